@@ -1,0 +1,63 @@
+// One gathering's place in the diary, and what has happened to it so far.
+import json { Json }
+import ./marae { People, Room }
+import ./span { Slot, day_of }
+import ./spot { Spot }
+import ./tangihanga { TangihangaId }
+import ./tikanga { Kind }
+
+pub type BookingId = distinct Int
+
+// Bookings that are linked are in the same party. Any other booking is a party of one.
+pub type PartyId = distinct Int
+
+pub type TravelDays = Int where 0 <= it <= 30
+
+// What an alternative has to provide.
+pub data Needs { kind: Kind, guests: People, room: Room, kitchen: Bool = false }
+
+pub data Gathering {
+  title: Text,
+  needs: Needs,
+  contact: Text,
+  phone: Text,
+  // How many days before it begins its guests set out, and from where, if that's known.
+  travel_days: TravelDays = 0,
+  travel_from: Text = "",
+  note: Text = "",
+}
+
+// A booking that's waiting has been put off until a new date can be agreed.
+pub type Standing = on | waiting | cancelled
+
+pub data Booking {
+  key id: BookingId,
+  party: PartyId,
+  gathering: Gathering,
+  // Unless the booking is on, this is only where it was last, and is free for others.
+  spot: Spot,
+  standing: Standing = :on,
+  // An alternative that's awaiting the family's answer.
+  held: Spot? = none,
+  // When it began at the time that it was linked. Moves are measured from here.
+  linked_at: Slot,
+  // What it was first booked for, once an alternative has been agreed.
+  first_spot: Spot? = none,
+  // The tangihanga that the family has agreed to go ahead beside.
+  beside: List<TangihangaId> = [],
+  declined: List<Spot> = [],
+  // The latest alternative, if it had to be withdrawn before the family answered.
+  lost_hold: Spot? = none,
+}
+
+pub Booking is Json
+
+// Whether any of a spot is booked by this booking, or is held for it.
+pub fn Booking.blocks(self, spot: Spot) -> Bool { @occupies(spot) or @holds(spot) }
+
+pub fn Booking.occupies(self, spot: Spot) -> Bool { @standing == :on and @spot.clashes_with(spot) }
+
+pub fn Booking.holds(self, spot: Spot) -> Bool { @held is some(held) and held.clashes_with(spot) }
+
+// The day when its guests set out.
+pub fn Booking.departure(self) -> Int { day_of(@spot.span.first) - @gathering.travel_days }

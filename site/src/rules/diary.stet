@@ -1,0 +1,185 @@
+// The marae's diary. Only this file can change a booking, and every function here has to keep the
+// claims on Diary, as does a diary that's read from the browser's storage or from a file.
+import json { Json }
+import ./booking { Booking, BookingId, Gathering, PartyId }
+import ./grounds { Grounds }
+import ./objection { Objection, rival, unsuitable }
+import ./spot { Spot }
+
+pub type Diary { pub readonly grounds: Grounds, pub readonly bookings: List<Booking>, next_id: Int }
+  // No space or time that's set aside for a tangihanga is on offer to anyone. Nor is a spot that
+  // the tikanga rules out, or that a neighbour has said is closed.
+  claim every booking in @bookings {
+    if booking.held is some(held) { @grounds.allows(booking.gathering.needs.kind, held) }
+  }
+  // What's held for one booking is neither held for another nor booked by another.
+  // allow(slow-guard): a marae's diary has some hundreds of bookings.
+  claim every a in @bookings {
+    every b in @bookings {
+      if a.id != b.id and a.held is some(held) { not b.blocks(held) }
+    }
+  }
+  // No space is booked twice at once.
+  // allow(slow-guard): as above.
+  claim every a in @bookings {
+    every b in @bookings {
+      if a.id != b.id and a.standing == :on { not b.occupies(a.spot) }
+    }
+  }
+  // allow(slow-guard): as above.
+  claim every later in 0..@bookings.size {
+    every earlier in 0..later { @bookings[earlier].id != @bookings[later].id }
+  }
+  claim every booking in @bookings { Int(booking.id) < @next_id and Int(booking.party) < @next_id }
+
+pub Diary is Json
+
+// One booking's part in an alternative.
+pub data Move { booking: BookingId, spot: Spot }
+
+// A booking that was taken before a tangihanga was known of can be entered in its spaces. It then
+// joins the queue, like any other that has to move.
+pub type Taken = now | before_tangihanga
+
+pub fn Diary.new(take grounds: Grounds) -> Diary { Diary { grounds, bookings: [], next_id: 1 } }
+
+pub fn Diary.booking(self, id: BookingId) -> Booking? { @bookings.first_where(it => it.id == id) }
+
+pub fn Diary.add(edit self, take gathering: Gathering, take spot: Spot, taken: Taken) -> BookingId {
+  claim if succeeds and taken == :now { @grounds.allows(gathering.needs.kind, spot) }
+  claim if fails { identical(self, old self) }
+
+  id = BookingId(@next_id)
+  if not @grounds.marae.has_spot(spot) { fail Objection.no_such_spaces }
+  if rival(@bookings, id, spot) is some(objection) { fail objection }
+  if taken == :now and @grounds.obstacle(gathering.needs.kind, spot) is some(obstacle) {
+    fail Objection.obstacle(obstacle)
+  }
+
+  party = PartyId(@next_id)
+  @next_id += 1
+  @bookings.push(Booking { id, party, gathering, linked_at: spot.span.first, spot })
+  id
+}
+
+// Why a spot can't be offered to a booking, if it can't.
+pub fn Diary.objection(self, booking: Booking, spot: Spot, today: Int) -> Objection? {
+  claim (result is none)
+    == (@is_free_for(booking, spot) and unsuitable(@grounds.marae, booking, spot, today) is none)
+
+  if @grounds.obstacle(booking.gathering.needs.kind, spot) is some(obstacle) {
+    return :obstacle(obstacle)
+  }
+
+  if rival(@bookings, booking.id, spot) is some(objection) { return objection }
+  unsuitable(@grounds.marae, booking, spot, today)
+}
+
+pub fn Diary.is_free_for(self, booking: Booking, spot: Spot) -> Bool {
+  @grounds.allows(booking.gathering.needs.kind, spot)
+    and @bookings.all(other => other.id == booking.id or not other.blocks(spot))
+}
+
+// Holds all of an alternative for a party, or none of it. A party has one on offer at a time.
+pub fn Diary.hold(edit self, party: PartyId, moves: [Move], today: Int) {
+  claim if fails { identical(self, old self) }
+  claim if succeeds {
+    every move in moves {
+      any it in @bookings { it.id == move.booking and it.held == move.spot }
+    }
+  }
+
+  if @bookings.any(it => it.party == party and it.held is not none) { fail Objection.already_held }
+  var changed = copy self
+  for done, move in moves {
+    invariant every earlier in moves[..done] {
+      any it in changed.bookings { it.id == earlier.booking and it.held == earlier.spot }
+    }
+
+    changed.hold_one(party, move, today)
+  }
+
+  self = changed
+}
+
+fn Diary.hold_one(edit self, party: PartyId, move: Move, today: Int) {
+  at = @bookings.find_where(it => it.id == move.booking and it.party == party)
+    else fail Objection.no_such_booking
+  if @bookings[at].held is not none { fail Objection.already_held }
+  if @objection(@bookings[at], move.spot, today) is some(objection) { fail objection }
+  @bookings[at].held = move.spot
+  @bookings[at].lost_hold = none
+}
+
+// The family said yes. Everything that's held for the party is booked at once, and it can't fail.
+pub fn Diary.accept(edit self, party: PartyId) {
+  claim @bookings.size == old @bookings.size
+  claim every at, before in old @bookings {
+    if before.party == party and before.held is some(held) {
+      @bookings[at].spot == held and @bookings[at].standing == :on and @bookings[at].held is none
+    } else {
+      @bookings[at] == before
+    }
+  }
+
+  @bookings = @bookings.map(it => if it.party == party { accepted(it, @grounds) } else { it })
+}
+
+fn accepted(booking: Booking, grounds: Grounds) -> Booking {
+  spot = booking.held else return booking
+  first_spot = booking.first_spot else booking.spot
+  Booking {
+    ..booking,
+    spot,
+    first_spot,
+    standing: :on,
+    held: none,
+    beside: grounds.alongside(spot),
+  }
+}
+
+// The family said no, so the alternative is freed, and isn't suggested to them again.
+pub fn Diary.decline(edit self, party: PartyId) {
+  @bookings = @bookings.map(it => if it.party == party { declined(it) } else { it })
+}
+
+fn declined(booking: Booking) -> Booking {
+  spot = booking.held else return booking
+  Booking { ..booking, held: none, declined: booking.declined + [spot] }
+}
+
+pub fn Diary.release(edit self, party: PartyId) {
+  @bookings = @bookings.map(it => if it.party == party { Booking { ..it, held: none } } else { it })
+}
+
+// Enters a tangihanga, extends one, or changes the marae or its tikanga. No booking moves. A party
+// loses its hold, and all of it, just if some of that hold is no longer allowed.
+pub fn Diary.change_grounds(edit self, take grounds: Grounds) {
+  claim @grounds == grounds and @bookings.size == old @bookings.size
+  claim every at, before in old @bookings {
+    @bookings[at].spot == before.spot and @bookings[at].standing == before.standing
+  }
+
+  claim every at, before in old @bookings {
+    if any it in old @bookings { it.party == before.party and is_hold_lost(it, grounds) } {
+      @bookings[at].held is none
+    } else {
+      @bookings[at] == before
+    }
+  }
+
+  losers = @bookings.filter(it => is_hold_lost(it, grounds))
+  @bookings = @bookings.map(booking => {
+    if losers.any(it => it.party == booking.party) { withdrawn(booking) } else { booking }
+  })
+
+  @grounds = grounds
+}
+
+fn is_hold_lost(booking: Booking, grounds: Grounds) -> Bool {
+  booking.held is some(held) and not grounds.allows(booking.gathering.needs.kind, held)
+}
+
+fn withdrawn(booking: Booking) -> Booking {
+  Booking { ..booking, held: none, lost_hold: booking.held }
+}

@@ -1,0 +1,84 @@
+import ./fixtures { agree, all_day, book, classroom, gathering, hall, koro, offer, party_of }
+import ./fixtures { quiet_diary, set_aside, their_hall }
+
+test "the tangihanga's spaces aren't offered, even on the day of preparation" {
+  var diary = quiet_diary()
+  hui = book(edit diary, hall, 12)
+  set_aside(edit diary)
+  expect offer(edit diary, hui, all_day(hall, each(10, 13))) fails Objection.obstacle(:set_aside(_))
+  offer(edit diary, hui, all_day(hall, each(9, 14)))
+}
+
+test "a new booking can't have them either, unless it was taken beforehand" {
+  var diary = quiet_diary()
+  set_aside(edit diary)
+  expect book(edit diary, hall, 10) fails Objection.obstacle(:set_aside(_))
+  _ = diary.add(gathering(), all_day(hall, 10), :before_tangihanga)
+  expect diary.add(gathering(), all_day(hall, 10), :before_tangihanga) fails Objection.booked_by(_)
+}
+
+test "what's held for one family can't be offered or booked until they say no" {
+  var diary = quiet_diary()
+  first = book(edit diary, hall, 11)
+  second = book(edit diary, hall, 12)
+  offer(edit diary, first, all_day(hall, 20))
+  expect offer(edit diary, second, all_day(hall, 20)) fails Objection.held_for(_)
+  expect book(edit diary, hall, 20) fails Objection.held_for(_)
+  expect offer(edit diary, first, all_day(hall, 21)) fails Objection.already_held
+
+  diary.decline(party_of(diary, first))
+  offer(edit diary, second, all_day(hall, 20))
+}
+
+test "a family keeps its old spot until it says yes" {
+  var diary = quiet_diary()
+  hui = book(edit diary, classroom, 12)
+  offer(edit diary, hui, all_day(classroom, 20))
+  expect book(edit diary, classroom, 12) fails Objection.booked_by(_)
+  diary.accept(party_of(diary, hui))
+  _ = book(edit diary, classroom, 12)
+  expect book(edit diary, classroom, 20) fails Objection.booked_by(_)
+}
+
+test "the tikanga says who may share the grounds, who may go next door, and how far off" {
+  var diary = quiet_diary()
+  unveiling = book(edit diary, hall, 12, kind: :unveiling)
+  set_aside(edit diary)
+  expect offer(edit diary, unveiling, all_day(classroom, 12)) fails Objection.obstacle(
+    :may_not_share(_)
+  )
+  expect offer(edit diary, unveiling, all_day(their_hall, 12)) fails Objection.must_stay_home
+  expect offer(edit diary, unveiling, all_day(hall, 69)) fails Objection.too_far_off
+  expect offer(edit diary, unveiling, all_day(hall, 8)) fails Objection.in_the_past
+  offer(edit diary, unveiling, all_day(hall, 68))
+}
+
+test "an alternative has room for every guest" {
+  var diary = quiet_diary()
+  too_many = diary.add(gathering(guests: 21), all_day(hall, 11), :now)
+  just_enough = diary.add(gathering(guests: 20), all_day(hall, 12), :now)
+  expect offer(edit diary, too_many, all_day(classroom, 11)) fails Objection.too_small
+  agree(edit diary, just_enough, all_day(classroom, 12))
+}
+
+test "an extension withdraws the hold that it reaches, and leaves the next day's" {
+  var diary = quiet_diary()
+  first = book(edit diary, hall, 11)
+  second = book(edit diary, hall, 12)
+  set_aside(edit diary)
+  offer(edit diary, first, all_day(hall, 14))
+  offer(edit diary, second, all_day(hall, 15))
+  set_aside(edit diary, until: 14)
+  expect diary.bookings.map(it => it.held) == [none, some(all_day(hall, 15))]
+  expect diary.bookings.map(it => it.lost_hold) == [some(all_day(hall, 14)), none]
+}
+
+test "a saved diary that offers the tangihanga's space isn't read" {
+  var diary = quiet_diary()
+  hui = book(edit diary, hall, 12)
+  set_aside(edit diary)
+  offer(edit diary, hui, all_day(hall, 14))
+  saved = json.encode(diary)
+  expect json.try_decode<Diary>(saved) == diary
+  expect json.try_decode<Diary>(saved.replace(`"clearing":0`, `"clearing":1`)) is none
+}

@@ -1,0 +1,42 @@
+// All that decides whether a spot can be used, apart from the other bookings.
+import json { Json }
+import ./marae { Marae }
+import ./spot { Spot }
+import ./tangihanga { Tangihanga, TangihangaId }
+import ./tikanga { Kind }
+
+pub data Grounds {
+  marae: Marae,
+  tangihanga: List<Tangihanga>,
+  // The id for the next space, neighbour or tangihanga. None is ever used twice.
+  next_id: Int,
+}
+
+pub Grounds is Json
+
+pub type Obstacle = set_aside(TangihangaId) | may_not_share(TangihangaId) | venue_closed
+
+// What keeps a kind of gathering out of a spot, if anything does.
+pub fn Grounds.obstacle(self, kind: Kind, spot: Spot) -> Obstacle? {
+  claim (result is none) == @allows(kind, spot)
+
+  if @tangihanga.first_where(it => it.takes(spot)) is some(taker) { return :set_aside(taker.id) }
+  if not @marae.tikanga.may_share.has(kind) {
+    if @tangihanga.first_where(it => it.is_during(spot)) is some(host) {
+      return :may_not_share(host.id)
+    }
+  }
+
+  if @marae.is_closed(spot) { :venue_closed } else { none }
+}
+
+pub fn Grounds.allows(self, kind: Kind, spot: Spot) -> Bool {
+  not @tangihanga.any(it => it.takes(spot))
+    and (@marae.tikanga.may_share.has(kind) or not @tangihanga.any(it => it.is_during(spot)))
+    and not @marae.is_closed(spot)
+}
+
+// The tangihanga that a gathering in this spot would share the grounds with.
+pub fn Grounds.alongside(self, spot: Spot) -> List<TangihangaId> {
+  @tangihanga.filter(it => it.is_during(spot)).map(it => it.id)
+}

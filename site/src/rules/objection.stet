@@ -1,0 +1,82 @@
+// The reasons why a spot can't be offered to a booking.
+import ./booking { Booking, BookingId, Needs }
+import ./grounds { Grounds, Obstacle }
+import ./marae { Marae, Space }
+import ./span { day_of }
+import ./spot { Spot, home }
+
+pub type Objection =
+  | obstacle(Obstacle)
+  | booked_by(BookingId)
+  | held_for(BookingId)
+  | no_such_spaces
+  | too_small
+  | no_kitchen
+  | in_the_past
+  | must_stay_home
+  | must_keep_date
+  | too_far_off
+  | already_held
+  | no_such_booking
+
+// Why no booking of this id may have a spot: it's another's, or is held for another.
+pub fn rival(bookings: [Booking], id: BookingId, spot: Spot) -> Objection? {
+  claim (result is none) == every other in bookings { other.id == id or not other.blocks(spot) }
+
+  other = try bookings.first_where(it => it.id != id and it.blocks(spot))
+  if other.holds(spot) { :held_for(other.id) } else { :booked_by(other.id) }
+}
+
+pub fn shortfall(spaces: [Space], needs: Needs) -> Objection? {
+  if spaces.sum(space => Int(space.capacity(needs.room))) < needs.guests { return :too_small }
+  if needs.kitchen and not spaces.any(space => space.has_kitchen) { return :no_kitchen }
+  none
+}
+
+// Why a spot won't do as a booking's new place, however free it is.
+pub fn unsuitable(marae: Marae, booking: Booking, spot: Spot, today: Int) -> Objection? {
+  claim if result is none and spot.venue != home and spot.venue != booking.spot.venue {
+    marae.tikanga.may_go_to_neighbour.has(booking.gathering.needs.kind)
+  }
+
+  claim if result is none and booking.standing != :waiting and is_new_date(booking, spot) {
+    marae.tikanga.may_change_date.has(booking.gathering.needs.kind)
+  }
+
+  if not marae.has_spot(spot) { return :no_such_spaces }
+  if is_past(booking, spot, today) { return :in_the_past }
+  if against_tikanga(marae, booking, spot, today) is some(objection) { return objection }
+
+  // The spaces that a family chose for itself are good enough, whatever the numbers say.
+  chosen = booking.first_spot else booking.spot
+  if spot.spaces == chosen.spaces { return none }
+  shortfall(marae.spaces_of(spot), booking.gathering.needs)
+}
+
+// A gathering that's under way can still change its spaces.
+fn is_past(booking: Booking, spot: Spot, today: Int) -> Bool {
+  is_under_way = booking.standing == :on and spot.span == booking.spot.span
+  day_of(if is_under_way { spot.span.last } else { spot.span.first }) < today
+}
+
+fn against_tikanga(marae: Marae, booking: Booking, spot: Spot, today: Int) -> Objection? {
+  (tikanga, kind) = (marae.tikanga, booking.gathering.needs.kind)
+  is_new_neighbour = spot.venue != home and spot.venue != booking.spot.venue
+  if is_new_neighbour and not tikanga.may_go_to_neighbour.has(kind) { return :must_stay_home }
+  if not is_new_date(booking, spot) { return none }
+
+  // One that's waiting has already lost its date, and would otherwise wait for ever.
+  if booking.standing != :waiting and not tikanga.may_change_date.has(kind) {
+    return :must_keep_date
+  }
+
+  days_later = day_of(spot.span.first) - max(today, day_of(booking.spot.span.first))
+  if days_later > tikanga.furthest_move * 7 { :too_far_off } else { none }
+}
+
+// Going back to the date that was first booked doesn't count as a change.
+fn is_new_date(booking: Booking, spot: Spot) -> Bool {
+  day = day_of(spot.span.first)
+  first_spot = booking.first_spot else booking.spot
+  day != day_of(booking.spot.span.first) and day != day_of(first_spot.span.first)
+}
