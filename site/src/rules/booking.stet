@@ -61,3 +61,6 @@ pub fn Booking.holds(self, spot: Spot) -> Bool { @held is some(held) and held.cl
 
 // The day when its guests set out.
 pub fn Booking.departure(self) -> Int { day_of(@spot.span.first) - @gathering.travel_days }
+
+// How many slots later it begins than it did when it was linked.
+pub fn Booking.shift(self) -> Int { @spot.span.first - @linked_at }

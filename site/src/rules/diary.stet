@@ -1,7 +1,7 @@
 // The marae's diary. Only this file can change a booking, and every function here has to keep the
 // claims on Diary, as does a diary that's read from the browser's storage or from a file.
 import json { Json }
-import ./booking { Booking, BookingId, Gathering, PartyId }
+import ./booking { Booking, BookingId, Gathering, PartyId, Standing }
 import ./grounds { Grounds }
 import ./objection { Objection, rival, unsuitable }
 import ./spot { Spot }
@@ -182,4 +182,36 @@ fn is_hold_lost(booking: Booking, grounds: Grounds) -> Bool {
 
 fn withdrawn(booking: Booking) -> Booking {
   Booking { ..booking, held: none, lost_hold: booking.held }
+}
+
+// Puts bookings off, or cancels them. Their spots are freed, and so is what's held for the party.
+pub fn Diary.stand_down(edit self, party: PartyId, ids: [BookingId], standing: Standing) {
+  require standing != :on
+
+  @release(party)
+  @bookings = @bookings.map(booking => {
+    is_chosen = booking.party == party and ids.has(booking.id)
+    if is_chosen { Booking { ..booking, standing, lost_hold: none } } else { booking }
+  })
+}
+
+// Makes these bookings a party of their own, in step as they now stand. To unlink a booking, link
+// it alone. A hold was made for a party as it was, so each party that changes loses its hold.
+pub fn Diary.link(edit self, ids: [BookingId]) {
+  party = PartyId(@next_id)
+  @next_id += 1
+  linked = @bookings.filter(it => ids.has(it.id))
+  @bookings = @bookings.map(booking => {
+    if ids.has(booking.id) {
+      Booking { ..booking, party, linked_at: booking.spot.span.first, held: none }
+    } else if linked.any(it => it.party == booking.party) {
+      Booking { ..booking, held: none }
+    } else {
+      booking
+    }
+  })
+}
+
+pub fn Diary.unlink(edit self, party: PartyId) {
+  for booking in @bookings.filter(it => it.party == party) { @link([booking.id]) }
 }

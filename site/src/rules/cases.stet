@@ -1,0 +1,184 @@
+// The queue. A case is a party that a tangihanga has touched. Cases aren't stored, but are worked
+// out afresh from the diary, which is how an extension comes to reopen just the right ones.
+import ./booking { Booking, PartyId }
+import ./diary { Diary }
+import ./grounds { Grounds, Obstacle }
+import ./span { day_of }
+import ./tangihanga { TangihangaId }
+
+// A booking that could share the grounds is in trouble too, until its family has agreed to.
+pub type Trouble = must_move(Obstacle) | could_share(TangihangaId)
+
+pub table Stage | label: Str {
+  to_decide     | "To decide"
+  held          | "Awaiting an answer"
+  apart         | "Linked, but apart"
+  waiting       | "Waiting for a date"
+  settled       | "Settled"
+}
+
+pub data Case {
+  key party: PartyId,
+  // These are in the order that they begin.
+  bookings: List<Booking>,
+  stage: Stage,
+  // The day when the first of its guests set out.
+  departure: Int,
+  // Whether its bookings have failed to move together. This can be so at any stage.
+  is_flagged: Bool,
+}
+
+pub fn trouble(grounds: Grounds, booking: Booking) -> Trouble? {
+  claim (result is none) == not is_in_trouble(grounds, booking)
+
+  if booking.standing != :on { return none }
+  if grounds.obstacle(booking.gathering.needs.kind, booking.spot) is some(obstacle) {
+    return :must_move(obstacle)
+  }
+
+  host = try grounds.tangihanga.first_where(
+    it => it.is_during(booking.spot) and not booking.beside.has(it.id)
+  )
+  :could_share(host.id)
+}
+
+spec fn is_in_trouble(grounds: Grounds, booking: Booking) -> Bool {
+  booking.standing == :on
+    and (not grounds.allows(booking.gathering.needs.kind, booking.spot)
+      or any it in grounds.tangihanga {
+        it.is_during(booking.spot) and not booking.beside.has(it.id)
+      })
+}
+
+// Every case, starting with those whose guests set out soonest.
+pub fn queue(diary: Diary, today: Int) -> List<Case> {
+  spec to_come = diary.bookings.filter(it => not is_over(diary.grounds, it, today))
+  claim every at in 1..result.size { result[at - 1].departure <= result[at].departure }
+  claim every case in result { is_true_to_its_bookings(diary.grounds, case) }
+  claim every case in result {
+    every it in to_come {
+      if it.party == case.party { case.bookings.has(it) }
+    }
+  }
+
+  claim every it in to_come {
+    if is_touched(diary.grounds, to_come, it) {
+      any case in result { case.party == it.party }
+    }
+  }
+
+  current = diary.bookings.filter(it => not is_over(diary.grounds, it, today))
+  var cases = List<Case>()
+  for done, booking in current {
+    invariant every case in cases { is_true_to_its_bookings(diary.grounds, case) }
+    invariant every case in cases {
+      every it in current {
+        if it.party == case.party { case.bookings.has(it) }
+      }
+    }
+
+    invariant every it in current[..done] {
+      if is_touched(diary.grounds, current, it) {
+        any case in cases { case.party == it.party }
+      }
+    }
+
+    if cases.any(it => it.party == booking.party) { continue }
+    if is_touched(diary.grounds, current, booking) {
+      cases.push(case_of(diary.grounds, current, booking.party))
+    }
+  }
+
+  cases.sort_by(case => (case.departure, case.bookings[0].spot.span.first))
+  cases
+}
+
+fn is_touched(grounds: Grounds, current: [Booking], booking: Booking) -> Bool {
+  has_history(booking)
+    or trouble(grounds, booking) is not none
+    or current.any(other => other.party == booking.party and not are_in_step(booking, other))
+}
+
+fn case_of(grounds: Grounds, current: [Booking], party: PartyId) -> Case {
+  claim result.party == party and is_true_to_its_bookings(grounds, result)
+  claim every it in current {
+    if it.party == party { result.bookings.has(it) }
+  }
+
+  bookings = current.filter(it => it.party == party).sorted_by(it => it.spot.span.first)
+  is_flagged = bookings.any(a => bookings.any(b => not are_in_step(a, b)))
+  departure = bookings.map(it => it.departure()).min() else panic("a case has a booking")
+  Case { party, stage: stage_of(grounds, bookings, is_flagged), bookings, departure, is_flagged }
+}
+
+spec fn is_true_to_its_bookings(grounds: Grounds, case: Case) -> Bool {
+  (case.stage == :to_decide)
+      == (any it in case.bookings { is_in_trouble(grounds, it) and it.held is none })
+    and (case.stage is :to_decide | :held
+      or every it in case.bookings { not is_in_trouble(grounds, it) })
+    and (every it in case.bookings { case.departure <= it.departure() })
+    and (any it in case.bookings { case.departure == it.departure() })
+    and case.is_flagged != (every a in case.bookings {
+      every b in case.bookings { moved_together(a, b) }
+    })
+}
+
+spec fn moved_together(a: Booking, b: Booking) -> Bool {
+  a.standing == b.standing
+    and (a.standing != :on
+      or (a.spot.venue == b.spot.venue
+        and a.spot.span.first - b.spot.span.first == a.linked_at - b.linked_at))
+}
+
+fn stage_of(grounds: Grounds, bookings: [Booking], is_flagged: Bool) -> Stage {
+  if bookings.any(it => trouble(grounds, it) is not none and it.held is none) { return :to_decide }
+  if bookings.any(it => it.held is not none) { return :held }
+  if is_flagged { return :apart }
+  if bookings.any(it => it.standing == :waiting) { :waiting } else { :settled }
+}
+
+pub fn are_in_step(a: Booking, b: Booking) -> Bool {
+  if a.standing != :on or b.standing != :on { return a.standing == b.standing }
+  a.spot.venue == b.spot.venue and a.shift() == b.shift()
+}
+
+fn has_history(booking: Booking) -> Bool {
+  booking.standing != :on or booking.held is not none or booking.first_spot is not none
+}
+
+// A gathering that lost its place still needs a new one after its own date has passed.
+pub fn is_over(grounds: Grounds, booking: Booking, today: Int) -> Bool {
+  if day_of(booking.spot.span.last) >= today { return false }
+  if booking.held is not none or booking.standing == :waiting { return false }
+  match trouble(grounds, booking) {
+    some(:must_move(:may_not_share(host))) => booking.beside.has(host)
+    some(:must_move(_)) => false
+    else => true
+  }
+}
+
+// Whether it's back to be decided, after something had been offered or agreed.
+pub fn Case.is_reopened(self) -> Bool {
+  @stage == :to_decide
+    and @bookings.any(it => it.first_spot is not none or it.lost_hold is not none)
+}
+
+pub fn Case.has_hold(self) -> Bool { @bookings.any(it => it.held is not none) }
+
+// A booking that a tangihanga has displaced is never out of the queue, or shown as settled.
+pub proof fn nobody_is_forgotten(diary: Diary, today: Int, booking: Booking) {
+  require diary.bookings.has(booking) and booking.standing == :on
+  require any it in diary.grounds.tangihanga { it.takes(booking.spot) }
+  claim any case in queue(diary, today) {
+    case.bookings.has(booking) and (case.stage == :to_decide or case.stage == :held)
+  }
+}
+
+// Two linked bookings that are still to come have moved together, or are in a flagged case.
+pub proof fn together_or_flagged(diary: Diary, today: Int, a: Booking, b: Booking) {
+  require diary.bookings.has(a) and diary.bookings.has(b) and a.party == b.party
+  require day_of(a.spot.span.last) >= today and day_of(b.spot.span.last) >= today
+  claim moved_together(a, b) or any case in queue(diary, today) {
+    case.is_flagged and case.bookings.has(a) and case.bookings.has(b)
+  }
+}

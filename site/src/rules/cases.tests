@@ -1,0 +1,105 @@
+import ./booking { BookingId }
+import ./diary { Move }
+import ./fixtures { agree, all_day, book, classroom, gathering, hall, koro, offer, party_of }
+import ./fixtures { quiet_diary, set_aside, their_hall, today }
+import ./objection { Objection }
+import ./tangihanga { Tangihanga }
+
+fn stages(diary: Diary, day: Int = today) -> List<Stage> { queue(diary, day).map(it => it.stage) }
+
+fn first_ids(diary: Diary) -> List<BookingId> { queue(diary, today).map(it => it.bookings[0].id) }
+
+test "the queue goes by when guests set out, and not by when they're due" {
+  var diary = quiet_diary()
+  local = book(edit diary, hall, 11)
+  from_afar = diary.add(gathering(travel_days: 3), all_day(hall, 13), :now)
+  same_day = diary.add(gathering(travel_days: 1), all_day(hall, 12), :now)
+  _ = book(edit diary, hall, 14)
+  expect stages(diary) == []
+  set_aside(edit diary)
+  expect first_ids(diary) == [from_afar, local, same_day]
+}
+
+test "an extension reopens the moves and holds that it reaches, and no others" {
+  var diary = quiet_diary()
+  to_next_day = book(edit diary, hall, 10)
+  to_next_door = book(edit diary, hall, 11)
+  offered = book(edit diary, hall, 12)
+  sharing = book(edit diary, classroom, 13)
+  _ = book(edit diary, classroom, 15)
+  set_aside(edit diary)
+  agree(edit diary, to_next_day, all_day(hall, 14))
+  agree(edit diary, to_next_door, all_day(their_hall, 14))
+  offer(edit diary, offered, all_day(hall, 15))
+  agree(edit diary, sharing, all_day(classroom, 13))
+  expect first_ids(diary) == [offered, sharing, to_next_day, to_next_door]
+  expect stages(diary) == [:held, :settled, :settled, :settled]
+
+  set_aside(edit diary, until: 14)
+  expect stages(diary) == [:held, :settled, :to_decide, :settled]
+
+  set_aside(edit diary, until: 15)
+  expect stages(diary) == [:to_decide, :settled, :to_decide, :settled, :to_decide]
+  expect queue(diary, today).map(it => it.is_reopened()) == [true, false, true, false, false]
+}
+
+test "agreeing to share with one tangihanga isn't agreeing to share with a second" {
+  var diary = quiet_diary()
+  hui = book(edit diary, classroom, 12)
+  set_aside(edit diary)
+  agree(edit diary, hui, all_day(classroom, 12))
+  second = Tangihanga { ..koro, id: TangihangaId(6) }
+  diary.change_grounds(Grounds { ..diary.grounds, tangihanga: [koro, second] })
+  expect stages(diary) == [:to_decide]
+}
+
+test "a case that was never decided outlasts its date, and a settled one doesn't" {
+  var diary = quiet_diary()
+  _ = book(edit diary, hall, 11)
+  moved = book(edit diary, hall, 12)
+  set_aside(edit diary)
+  agree(edit diary, moved, all_day(hall, 20))
+  expect stages(diary, day: 20) == [:to_decide, :settled]
+  expect stages(diary, day: 21) == [:to_decide]
+}
+
+test "linked bookings are one case, which is flagged while only one of them has moved" {
+  var diary = quiet_diary()
+  hui = book(edit diary, hall, 13)
+  stay = book(edit diary, hall, 14, kind: :stay)
+  diary.link([hui, stay])
+  set_aside(edit diary)
+  expect queue(diary, today).map(it => (it.bookings.size, it.is_flagged)) == [(2, false)]
+
+  agree(edit diary, hui, all_day(hall, 20))
+  expect stages(diary) == [:apart]
+  agree(edit diary, stay, all_day(their_hall, 21))
+  expect stages(diary) == [:apart]
+  agree(edit diary, stay, all_day(hall, 21))
+  expect stages(diary) == [:settled]
+
+  diary.stand_down(party_of(diary, hui), [hui], :cancelled)
+  expect stages(diary) == [:apart]
+  diary.unlink(party_of(diary, hui))
+  expect stages(diary) == [:settled, :settled]
+}
+
+test "linked bookings are held together or not at all, and lose their hold together" {
+  var diary = quiet_diary()
+  hui = book(edit diary, hall, 11)
+  stay = book(edit diary, hall, 12, kind: :stay)
+  diary.link([hui, stay])
+  set_aside(edit diary)
+  party = party_of(diary, hui)
+  first = Move { booking: hui, spot: all_day(hall, 14) }
+  expect diary.hold(
+    party,
+    [first, Move { ..first, booking: stay }],
+    today,
+  ) fails Objection.held_for(_)
+  expect diary.bookings.all(it => it.held is none)
+
+  diary.hold(party, [first, Move { booking: stay, spot: all_day(hall, 15) }], today)
+  set_aside(edit diary, until: 14)
+  expect diary.bookings.all(it => it.held is none)
+}
