@@ -1,0 +1,83 @@
+import ./booking { BookingId, Gathering }
+import ./cases { queue }
+import ./fixtures { agree, all_day, book, classroom, gathering, hall, offer, party_of }
+import ./fixtures { quiet_diary, set_aside, their_hall, today }
+
+// Each alternative for a booking's whole case, as its spots.
+fn spots_for(diary: Diary, id: BookingId, day: Int = today) -> List<List<Spot>> {
+  case = queue(diary, day).first_where(it => it.party == party_of(diary, id)) else return []
+  alternatives(diary, case, case.bookings, day).map(it => it.moves.map(move => move.spot))
+}
+
+fn first_spots(diary: Diary, id: BookingId, day: Int = today) -> List<Spot> {
+  spots_for(diary, id, day: day).map(it => it[0])
+}
+
+fn in_hall(days: [Int]) -> List<Spot> { days.map(day => all_day(hall, day)) }
+
+test "a small hui can use another space, go next door, or come on the same weekday later" {
+  var diary = quiet_diary()
+  hui = book(edit diary, hall, 12)
+  set_aside(edit diary)
+  expect first_spots(diary, hui)
+    == [all_day(classroom, 12), all_day(their_hall, 12)] + in_hall([19, 26, 33, 40])
+}
+
+test "an unveiling is only offered dates, and skips those that are booked, held or turned down" {
+  var diary = quiet_diary()
+  unveiling = diary.add(gathering(kind: :unveiling, guests: 80), all_day(hall, 12), :now)
+  other = book(edit diary, hall, 11)
+  _ = book(edit diary, hall, 19)
+  set_aside(edit diary)
+  offer(edit diary, other, all_day(hall, 26))
+  offer(edit diary, unveiling, all_day(hall, 40))
+  diary.decline(party_of(diary, unveiling))
+  expect first_spots(diary, unveiling) == in_hall([33, 47, 54, 61])
+}
+
+test "a new date leaves the guests time to travel" {
+  var diary = quiet_diary()
+  unveiling = diary.add(gathering(kind: :unveiling, travel_days: 11), all_day(hall, 12), :now)
+  set_aside(edit diary)
+  expect first_spots(diary, unveiling)[0] == all_day(hall, 26)
+}
+
+test "one that has waited for a long time is offered dates from today" {
+  var diary = quiet_diary()
+  hui = book(edit diary, hall, 12)
+  diary.stand_down(party_of(diary, hui), [hui], :waiting)
+  expect first_spots(diary, hui, day: 200) == in_hall([201, 208, 215, 222])
+}
+
+test "linked bookings are only offered what has room for both" {
+  var diary = quiet_diary()
+  hui = book(edit diary, hall, 12)
+  needs = Needs { kind: :stay, guests: 40, room: :beds }
+  stay = diary.add(Gathering { ..gathering(), needs }, all_day(hall, 13), :now)
+  _ = book(edit diary, hall, 20)
+  diary.link([hui, stay])
+  set_aside(edit diary)
+  expect spots_for(diary, hui) == [26, 33, 40, 47].map(day => in_hall([day, day + 1]))
+}
+
+test "the first date is offered back when the tangihanga is shortened" {
+  var diary = quiet_diary()
+  hui = book(edit diary, hall, 13)
+  set_aside(edit diary)
+  agree(edit diary, hui, all_day(hall, 20))
+  expect not first_spots(diary, hui).has(all_day(hall, 13))
+  set_aside(edit diary, until: 12)
+  expect first_spots(diary, hui)[0] == all_day(hall, 13)
+}
+
+test "spaces are put together when none is large enough, and a kitchen is added if it's needed" {
+  room = Space { id: SpaceId(1), venue: home, name: "Room", seats: 20 }
+  larger = Space { ..room, id: SpaceId(2), seats: 30 }
+  kitchen = Space { ..room, id: SpaceId(3), seats: 0, has_kitchen: true }
+  needs = Needs { kind: :hui, guests: 50, room: :seats, kitchen: true }
+  expect space_choices([room, larger, kitchen], needs) == [[room.id, larger.id, kitchen.id]]
+  expect space_choices([room, larger], needs).is_empty()
+  expect space_choices([room, larger, kitchen], Needs { ..needs, guests: 51 }).is_empty()
+  expect space_choices([larger, room], Needs { ..needs, guests: 20, kitchen: false })
+    == [[room.id], [larger.id]]
+}
