@@ -1,0 +1,175 @@
+// The calls to make. A call is owed wherever what someone last heard differs from what's now true,
+// so one that's overtaken by events changes or goes by itself.
+import json { Json }
+import ./booking { Booking, BookingId }
+import ./cases { is_over, trouble }
+import ./diary { Diary }
+import ./span { day_of }
+import ./spot { Spot, VenueId, home }
+
+// What a family should know about one of its bookings.
+pub type News =
+  | going_ahead(Spot)
+  | must_move
+  | could_share
+  | linked_in_doubt
+  | offered(spot: Spot, is_alongside: Bool)
+  | waiting
+  | cancelled
+
+pub data Update { booking: Booking, heard: News, news: News }
+
+// What we need of a neighbour. It has its own copy of the title, so that the spaces can still be
+// given back if the booking is deleted.
+pub data Request { booking: BookingId, title: Text, guests: Int, spot: Spot, is_firm: Bool }
+
+pub type Message =
+  | family(List<Update>)
+  | neighbour(venue: VenueId, wanted: List<Request>, released: List<Request>)
+
+// `departure` is the day when the first of the guests that it concerns set out.
+pub data Call { key key: Text, who: Text, phone: Text, departure: Int, message: Message }
+
+pub data Told { families: Map<BookingId, News> = Map(), neighbours: List<Request> = [] }
+pub Told is Json
+
+pub fn news_of(diary: Diary, booking: Booking, today: Int) -> News {
+  if booking.held is some(spot) {
+    return :offered(spot, not diary.grounds.alongside(spot).is_empty())
+  }
+
+  if booking.standing == :waiting { return :waiting }
+  if booking.standing == :cancelled { return :cancelled }
+  if is_over(diary.grounds, booking, today) { return :going_ahead(booking.spot) }
+  match trouble(diary.grounds, booking) {
+    some(:must_move(_)) => :must_move
+    some(:could_share(_)) => :could_share
+    none if has_undecided_link(diary, booking, today) => :linked_in_doubt
+    none => :going_ahead(booking.spot)
+  }
+}
+
+fn has_undecided_link(diary: Diary, booking: Booking, today: Int) -> Bool {
+  diary.bookings.any(
+    it => it.party == booking.party
+      and it.held is none
+      and trouble(diary.grounds, it) is not none
+      and not is_over(diary.grounds, it, today)
+  )
+}
+
+// A family that we haven't rung believes that its booking stands.
+pub fn Told.heard(self, booking: Booking) -> News {
+  @families.get(booking.id) else :going_ahead(booking.spot)
+}
+
+// What each family has yet to hear.
+pub fn updates(diary: Diary, told: Told, today: Int) -> List<Update> {
+  diary.bookings.filter_map(booking => {
+    (heard, news) = (told.heard(booking), news_of(diary, booking, today))
+    has_happened = news is :going_ahead(spot) and day_of(spot.span.last) < today
+    if heard == news or has_happened { none } else { Update { booking, heard, news } }
+  })
+}
+
+// The most pressing come first. On a tie that's a neighbour, whose answer a family will want.
+pub fn calls(diary: Diary, told: Told, today: Int) -> List<Call> {
+  claim every at in 1..result.size { result[at - 1].departure <= result[at].departure }
+
+  var found = neighbour_calls(diary, told, today) + family_calls(diary, told, today)
+  found.sort_by(call => call.departure)
+  found
+}
+
+// One call covers all of a party's bookings that have the same contact.
+fn family_calls(diary: Diary, told: Told, today: Int) -> List<Call> {
+  var by_contact = Map<(Int, Text, Text), List<Update>>()
+  for update in updates(diary, told, today).sorted_by(it => it.booking.spot.span.first) {
+    (party, gathering) = (update.booking.party, update.booking.gathering)
+    by_contact.get_or_insert((Int(party), gathering.contact, gathering.phone), []).push(update)
+  }
+
+  by_contact.map((contact, owed) => Call {
+    key: "family {Int(owed[0].booking.id)}",
+    who: contact.1,
+    phone: contact.2,
+    departure: owed.map(it => first_departure(it.booking)).min() else today,
+    message: :family(owed),
+  })
+}
+
+// An offer may be for a date before the one that's booked.
+fn first_departure(booking: Booking) -> Int {
+  held = booking.held else return booking.departure()
+  min(booking.departure(), day_of(held.span.first) - booking.gathering.travel_days)
+}
+
+fn neighbour_calls(diary: Diary, told: Told, today: Int) -> List<Call> {
+  marae = diary.grounds.marae
+  needed = diary.bookings.flat_map(requests_for)
+  known = needed + told.neighbours
+  marae.neighbours.filter_map(neighbour => {
+    // They don't need to hear about a time that has passed, or that they've said is closed.
+    theirs = known.filter(
+      it => it.spot.venue == neighbour.id
+        and day_of(it.spot.span.last) >= today
+        and not marae.is_closed(it.spot)
+    )
+    wanted = theirs.filter(it => not told.neighbours.has(it))
+    released = theirs.filter(it => not needed.any(other => is_same_place(it, other)))
+    departure = try (wanted + released).map(it => departure_for(diary, it)).min()
+    Call {
+      key: "neighbour {Int(neighbour.id)}",
+      who: if neighbour.contact.is_empty() {
+        neighbour.name
+      } else {
+        "{neighbour.contact} at {neighbour.name}"
+      },
+      phone: neighbour.phone,
+      departure,
+      message: :neighbour(neighbour.id, wanted, released),
+    }
+  })
+}
+
+fn requests_for(booking: Booking) -> List<Request> {
+  (title, guests) = (booking.gathering.title, booking.gathering.needs.guests)
+  var requests = List<Request>()
+  if booking.standing == :on {
+    requests.push(Request { booking: booking.id, title, guests, spot: booking.spot, is_firm: true })
+  }
+
+  if booking.held is some(spot) and not requests.any(it => it.spot == spot) {
+    requests.push(Request { booking: booking.id, title, guests, spot, is_firm: false })
+  }
+
+  requests.filter(it => it.spot.venue != home)
+}
+
+fn is_same_place(a: Request, b: Request) -> Bool { a.booking == b.booking and a.spot == b.spot }
+
+fn departure_for(diary: Diary, request: Request) -> Int {
+  booking = diary.booking(request.booking) else return day_of(request.spot.span.first)
+  first_departure(booking)
+}
+
+// Notes what was said in a call. If things have changed since it was listed, another is owed.
+pub fn Told.note(edit self, message: Message) {
+  match message {
+    :family(said) => for update in said { @families[update.booking.id] = update.news }
+    :neighbour(_, wanted, released) => {
+      mentioned = wanted + released
+      @neighbours.retain(it => not mentioned.any(other => is_same_place(it, other)))
+      @neighbours += wanted
+    }
+  }
+}
+
+// Unless the last thing that a family heard is the truth, a displaced booking has an update.
+pub proof fn the_displaced_are_warned(diary: Diary, told: Told, today: Int, booking: Booking) {
+  require diary.bookings.has(booking) and booking.standing == :on and booking.held is none
+  require any it in diary.grounds.tangihanga { it.takes(booking.spot) }
+  claim told.heard(booking) == :must_move or any update in updates(diary, told, today) {
+    update.booking == booking and update.news == :must_move
+  }
+}

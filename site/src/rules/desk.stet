@@ -1,0 +1,40 @@
+// All that the page saves: the diary, and who has been told what.
+import json { Json }
+import ./booking { PartyId }
+import ./calls { Call, Told, news_of }
+import ./diary { Diary }
+
+pub data MadeCall { who: Text, said: List<Text>, day: Int }
+
+pub data Desk {
+  diary: Diary,
+  told: Told = Told {},
+  // The latest is first.
+  made_calls: List<MadeCall> = [],
+  is_example: Bool = false,
+}
+
+pub Desk is Json
+
+pub type Answer = yes | no
+
+const most_made_calls = 100
+
+// A family that has just answered an offer knows how it now stands, and needs no call to say so.
+pub fn Desk.answer(edit self, party: PartyId, answer: Answer, today: Int) {
+  asked = @diary.bookings.filter(it => it.party == party and it.held is not none).map(it => it.id)
+  match answer {
+    :yes => @diary.accept(party)
+    :no => @diary.decline(party)
+  }
+
+  for booking in @diary.bookings.filter(it => asked.has(it.id)) {
+    @told.families[booking.id] = news_of(@diary, booking, today)
+  }
+}
+
+pub fn Desk.note_call(edit self, call: Call, take said: List<Text>, today: Int) {
+  @told.note(call.message)
+  @made_calls.insert(0, MadeCall { who: call.who, said, day: today })
+  @made_calls.truncate(most_made_calls)
+}

@@ -1,0 +1,88 @@
+import ./booking { BookingId }
+import ./calls { News, calls }
+import ./fixtures { all_day, book, classroom, gathering, hall, offer, party_of, quiet_diary }
+import ./fixtures { set_aside, their_hall, today }
+
+// A hui on day 12, which the tangihanga has displaced.
+fn displaced() -> (Desk, BookingId) {
+  var diary = quiet_diary()
+  hui = book(edit diary, hall, 12)
+  set_aside(edit diary)
+  (Desk { diary }, hui)
+}
+
+fn owed(desk: Desk) -> List<Call> { calls(desk.diary, desk.told, today) }
+
+fn news_owed(desk: Desk) -> List<News> {
+  owed(desk)
+    .flat_map(call => if call.message is :family(said) { said.map(it => it.news) } else { [] })
+}
+
+// Whether each thing that's wanted of the neighbour is firm, and how many are given back.
+fn asked_next_door(desk: Desk) -> (List<Bool>, Int)? {
+  :neighbour(_, wanted, released) = try owed(desk).first()?.message else return none
+  (wanted.map(it => it.is_firm), released.size)
+}
+
+fn make_calls(edit desk: Desk) {
+  for call in owed(desk) { desk.note_call(call, [], today) }
+  expect owed(desk).is_empty()
+}
+
+test "a family is warned, then offered an alternative, and needs no call once it has agreed" {
+  var (desk, hui) = displaced()
+  expect news_owed(desk) == [:must_move]
+  make_calls(edit desk)
+  offer(edit desk.diary, hui, all_day(hall, 19))
+  expect news_owed(desk) == [:offered(all_day(hall, 19), false)]
+  desk.answer(party_of(desk.diary, hui), :yes, today)
+  expect owed(desk).is_empty()
+}
+
+test "an offer that's withdrawn needs a call just if the family had heard it" {
+  var (desk, hui) = displaced()
+  has_heard = each(false, true)
+  make_calls(edit desk)
+  offer(edit desk.diary, hui, all_day(hall, 14))
+  if has_heard { make_calls(edit desk) }
+  set_aside(edit desk.diary, until: 14)
+  expect news_owed(desk).size == if has_heard { 1 } else { 0 }
+}
+
+test "a family hears again if an extension brings the tangihanga alongside its offer" {
+  var (desk, hui) = displaced()
+  offer(edit desk.diary, hui, all_day(classroom, 14))
+  make_calls(edit desk)
+  set_aside(edit desk.diary, until: 14)
+  expect news_owed(desk) == [:offered(all_day(classroom, 14), true)]
+}
+
+test "a family that was warned hears that it can go ahead after all" {
+  var (desk, _) = displaced()
+  make_calls(edit desk)
+  set_aside(edit desk.diary, until: 11)
+  expect news_owed(desk) == [:going_ahead(all_day(hall, 12))]
+}
+
+test "a neighbour is asked first, and then hears whether it's confirmed or given back" {
+  var (desk, hui) = displaced()
+  offer(edit desk.diary, hui, all_day(their_hall, 12))
+  expect owed(desk).map(it => it.who) == ["Pita at Next door", "Mere"]
+  expect asked_next_door(desk) == some(([false], 0))
+  make_calls(edit desk)
+
+  answer = each(Answer.yes, Answer.no)
+  desk.answer(party_of(desk.diary, hui), answer, today)
+  expect asked_next_door(desk) == if answer == :yes { some(([true], 0)) } else { some(([], 1)) }
+  make_calls(edit desk)
+}
+
+test "the family of a linked booking is warned too, and those who travel first are rung first" {
+  var (desk, hui) = displaced()
+  var visitors = gathering(travel_days: 4)
+  visitors.contact = "Hana"
+  stay = desk.diary.add(visitors, all_day(hall, 14), :now)
+  desk.diary.link([hui, stay])
+  expect owed(desk).map(it => it.who) == ["Hana", "Mere"]
+  expect news_owed(desk) == [:linked_in_doubt, :must_move]
+}
