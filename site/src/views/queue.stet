@@ -1,0 +1,52 @@
+// The cases, by stage, each starting with those whose guests set out soonest.
+import icons { Icon }
+import ../rules/cases { Case, Stage }
+import ../state
+import ../words/reasons { case_title, departure_text, must_move }
+
+pub view Queue() {
+  <nav class="queue" aria-label="Queue">
+    for stage in Stage.all {
+      cases = state.queue.filter(it => it.stage == stage)
+      if cases.is_empty() { continue }
+      <section class="stage-{stage.name}">
+        <h2>{stage.label} " " <span class="count">"{cases.size}"</span></h2>
+        <ol>
+          for case in cases { <li><CaseButton case={case}/></li> }
+        </ol>
+      </section>
+    }
+  </nav>
+}
+
+view CaseButton(case: Case) {
+  live is_pressing = case.stage != :settled and case.departure <= state.today + 1
+
+  <button
+    class="plain case-button"
+    aria-current={if state.open_case?.party == case.party { "true" }}
+    on.click={state.choose_case(case.party)}
+  >
+    <strong>{case_title(case)}</strong>
+    <small class.pressing={@is_pressing}>{departure_text(case, state.today)}</small>
+    <Badges case={case}/>
+  </button>
+}
+
+pub view Badges(case: Case) {
+  <span class="badges">
+    if case.is_reopened() { <span class="badge warning">"Reopened"</span> }
+    if case.stage == :to_decide {
+      if case.bookings.any(it => must_move(state.grounds, it)) {
+        <span class="badge danger">"Must move"</span>
+      } else {
+        <span class="badge success">"Could share"</span>
+      }
+    }
+    if case.is_flagged {
+      <span class="badge warning"><Icon name={icons.flag}/>"Not together"</span>
+    } else if case.bookings.size > 1 {
+      <span class="badge"><Icon name={icons.link}/>"Linked"</span>
+    }
+  </span>
+}
