@@ -14,7 +14,8 @@
   --agreed: light-dark(#39704a, #7dbb8e);
 }
 
-body { background: var(--paper) }
+html, body { background: var(--paper) }
+h2 { font-family: var(--font-heading); letter-spacing: 0 }
 
 .top {
   display: flex;
@@ -48,3 +49,17 @@ body { background: var(--paper) }
 }
 
 main { max-width: 96rem; margin: 0 auto; padding: 1rem 1.5rem 5rem }
+
+.tools { display: flex; gap: 0.25rem; margin-left: auto }
+
+.desk { display: grid; grid-template-columns: 20rem minmax(0, 1fr); gap: 1rem 1.25rem; align-items: start }
+
+.sheet {
+  padding: 1.1rem 1.25rem;
+  border: 1px solid var(--border);
+  border-radius: 12px;
+  background: var(--card);
+  overflow-wrap: anywhere;
+}
+
+.actions { display: flex; flex-wrap: wrap; align-items: center; gap: 0.5rem }

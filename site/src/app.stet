@@ -1,5 +1,10 @@
 // A queue for rearranging a marae's bookings when a tangihanga takes precedence.
+import icons { Icon }
+import widgets/toasts
+import widgets/tooltips
+import ./deciding
 import ./state
+import ./views/case { CasePanel }
 import ./views/queue { Queue }
 
 view Page() {
@@ -10,6 +15,27 @@ view Page() {
       </svg>
       <hgroup><h1>"Bookings That Must Move"</h1><p>{state.marae.name}</p></hgroup>
     </div>
+    <div class="tools">
+      <button class="ghost" disabled={not state.can_undo} on.click={state.undo_change()}>
+        <Icon name={icons.undo_2}/>"Undo"
+      </button>
+      <button
+        class="ghost icon"
+        aria-label="Redo"
+        data-tip="Redo"
+        disabled={not state.can_redo}
+        on.click={state.redo_change()}
+      >
+        <Icon name={icons.redo_2}/>
+      </button>
+    </div>
   </header>
-  <main><Queue/></main>
+  <main>
+    <div class="desk">
+      <Queue/>
+      if deciding.case is some(case) { <CasePanel case={case} key={case.party}/> }
+    </div>
+  </main>
+  <toasts.ToastList/>
+  <tooltips.Tooltips/>
 }

@@ -1,6 +1,4 @@
-// A test's clock starts on Monday 1 March 2027, so the example's tangihanga runs from Tuesday to
-// Friday, and its spaces are set aside from Monday afternoon to Friday night.
-import test_tabs { css, open_tab, wait }
+import test_tabs { css, open_tab }
 
 with test_tabs
 

@@ -2,28 +2,43 @@
 import locale
 import storage
 import time
+import extra/undo
 import ./example { example_desk }
-import ./rules/booking { PartyId }
 import ./rules/cases
+import ./rules/desk { Desk }
 
 pub var today = current_day()
 
-// The area :unsent outlasts a browser that's killed.
-live store = storage.slot("desk", example_desk(@today), area: :unsent)
+var history = undo.History<Desk>.new(max_steps: 100)
+
+// The area :unsent outlasts a browser that's killed. Undo mustn't erase another tab's work.
+live store =
+  storage.slot("desk", example_desk(@today), area: :unsent, on.outside_change: @history.clear())
 
 pub live desk = @store.value
 pub live diary = @desk.diary
 pub live grounds = @diary.grounds
 pub live marae = @grounds.marae
 pub live queue = cases.queue(@diary, @today)
+pub live can_undo = @history.can_undo()
+pub live can_redo = @history.can_redo()
 
-var chosen_party: PartyId? = none
+// Makes a change as one step for Undo. If it fails, nothing is saved.
+pub fn change<E>(make_change: pure fn(edit Desk) fails E) fails E {
+  before = copy @desk
+  @store.change(make_change)
+  if @store.value != before { @history.record(before) }
+}
 
-// Until a case is chosen, it's the most pressing.
-pub live open_case =
-  @queue.first_where(it => it.party == @chosen_party) else @queue.min_by(it => Int(it.stage))
+pub fn undo_change() {
+  var earlier = copy @desk
+  if @history.undo(edit earlier) { @store.set(earlier) }
+}
 
-pub fn choose_case(party: PartyId?) { @chosen_party = party }
+pub fn redo_change() {
+  var later = copy @desk
+  if @history.redo(edit later) { @store.set(later) }
+}
 
 fn current_day() -> Int {
   now = Clock.now()

@@ -164,11 +164,13 @@ fn spots_at(
   choices.map(spaces => Spot { venue, spaces, span })
 }
 
-// Each space that's large enough, smallest first, or failing that several together.
+// Each space that's large enough, or failing that several together. The smallest comes first, but
+// one with a kitchen that isn't needed comes last.
 fn space_choices(free: [Space], needs: Needs) -> List<List<SpaceId>> {
   useful = free.filter(it => it.capacity(needs.room) > 0).sorted_by(it => it.capacity(needs.room))
   var groups =
     useful.filter(it => it.capacity(needs.room) >= needs.guests).map(it => List.filled(1, it))
+  groups.sort_by(it => it[0].has_kitchen and not needs.kitchen)
   if groups.is_empty() and largest_together(useful, needs) is some(group) { groups.push(group) }
   groups.filter_map(group => with_kitchen(group, free, needs))
 }

@@ -2,7 +2,7 @@
 // so one that's overtaken by events changes or goes by itself.
 import json { Json }
 import ./booking { Booking, BookingId }
-import ./cases { is_over, trouble }
+import ./cases { is_over, needs_deciding, trouble }
 import ./diary { Diary }
 import ./span { day_of }
 import ./spot { Spot, VenueId, home }
@@ -50,12 +50,8 @@ pub fn news_of(diary: Diary, booking: Booking, today: Int) -> News {
 }
 
 fn has_undecided_link(diary: Diary, booking: Booking, today: Int) -> Bool {
-  diary.bookings.any(
-    it => it.party == booking.party
-      and it.held is none
-      and trouble(diary.grounds, it) is not none
-      and not is_over(diary.grounds, it, today)
-  )
+  party = diary.bookings.filter(it => it.party == booking.party)
+  party.any(it => needs_deciding(diary.grounds, it) and not is_over(diary.grounds, it, today))
 }
 
 // A family that we haven't rung believes that its booking stands.

@@ -19,7 +19,7 @@ pub table Stage | label: Str {
 
 pub data Case {
   key party: PartyId,
-  // These are in the order that they begin.
+  // These are in the order that they were to begin when they were linked.
   bookings: List<Booking>,
   stage: Stage,
   // The day when the first of its guests set out.
@@ -105,7 +105,7 @@ fn case_of(grounds: Grounds, current: [Booking], party: PartyId) -> Case {
     if it.party == party { result.bookings.has(it) }
   }
 
-  bookings = current.filter(it => it.party == party).sorted_by(it => it.spot.span.first)
+  bookings = current.filter(it => it.party == party).sorted_by(it => it.linked_at)
   is_flagged = bookings.any(a => bookings.any(b => not are_in_step(a, b)))
   departure = bookings.map(it => it.departure()).min() else panic("a case has a booking")
   Case { party, stage: stage_of(grounds, bookings, is_flagged), bookings, departure, is_flagged }
@@ -131,7 +131,7 @@ spec fn moved_together(a: Booking, b: Booking) -> Bool {
 }
 
 fn stage_of(grounds: Grounds, bookings: [Booking], is_flagged: Bool) -> Stage {
-  if bookings.any(it => trouble(grounds, it) is not none and it.held is none) { return :to_decide }
+  if bookings.any(it => needs_deciding(grounds, it)) { return :to_decide }
   if bookings.any(it => it.held is not none) { return :held }
   if is_flagged { return :apart }
   if bookings.any(it => it.standing == :waiting) { :waiting } else { :settled }
@@ -157,10 +157,15 @@ pub fn is_over(grounds: Grounds, booking: Booking, today: Int) -> Bool {
   }
 }
 
-// Whether it's back to be decided, after something had been offered or agreed.
-pub fn Case.is_reopened(self) -> Bool {
-  @stage == :to_decide
-    and @bookings.any(it => it.first_spot is not none or it.lost_hold is not none)
+// Whether one of its bookings is to be decided again, after something had been offered or agreed.
+pub fn Case.is_reopened(self, grounds: Grounds) -> Bool {
+  @bookings.any(
+    it => needs_deciding(grounds, it) and (it.first_spot is not none or it.lost_hold is not none)
+  )
+}
+
+pub fn needs_deciding(grounds: Grounds, booking: Booking) -> Bool {
+  booking.held is none and trouble(grounds, booking) is not none
 }
 
 pub fn Case.has_hold(self) -> Bool { @bookings.any(it => it.held is not none) }

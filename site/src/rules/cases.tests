@@ -40,7 +40,8 @@ test "an extension reopens the moves and holds that it reaches, and no others" {
 
   set_aside(edit diary, until: 15)
   expect stages(diary) == [:to_decide, :settled, :to_decide, :settled, :to_decide]
-  expect queue(diary, today).map(it => it.is_reopened()) == [true, false, true, false, false]
+  expect queue(diary, today).map(it => it.is_reopened(diary.grounds))
+    == [true, false, true, false, false]
 }
 
 test "agreeing to share with one tangihanga isn't agreeing to share with a second" {

@@ -19,6 +19,7 @@ ol { display: grid; gap: 0.4rem; margin: 0; padding: 0; list-style: none }
 
 .case-button {
   display: grid;
+  grid-template-columns: 100%;
   gap: 0.2rem;
   width: 100%;
   padding: 0.6rem 0.8rem;

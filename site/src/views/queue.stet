@@ -1,5 +1,6 @@
 // The cases, by stage, each starting with those whose guests set out soonest.
 import icons { Icon }
+import ../deciding
 import ../rules/cases { Case, Stage }
 import ../state
 import ../words/reasons { case_title, departure_text, must_move }
@@ -24,8 +25,8 @@ view CaseButton(case: Case) {
 
   <button
     class="plain case-button"
-    aria-current={if state.open_case?.party == case.party { "true" }}
-    on.click={state.choose_case(case.party)}
+    aria-current={if deciding.case?.party == case.party { "true" }}
+    on.click={deciding.open(case.party)}
   >
     <strong>{case_title(case)}</strong>
     <small class.pressing={@is_pressing}>{departure_text(case, state.today)}</small>
@@ -35,7 +36,7 @@ view CaseButton(case: Case) {
 
 pub view Badges(case: Case) {
   <span class="badges">
-    if case.is_reopened() { <span class="badge warning">"Reopened"</span> }
+    if case.is_reopened(state.grounds) { <span class="badge warning">"Reopened"</span> }
     if case.stage == :to_decide {
       if case.bookings.any(it => must_move(state.grounds, it)) {
         <span class="badge danger">"Must move"</span>

@@ -1,8 +1,14 @@
 // Why a booking is in the queue, and why it can't have a spot, in words.
-import ../rules/booking { Booking }
+import ../rules/booking { Booking, BookingId, Needs }
 import ../rules/cases { Case, trouble }
-import ../rules/grounds { Grounds }
+import ../rules/diary { Diary }
+import ../rules/grounds { Grounds, Obstacle }
+import ../rules/objection { Objection }
+import ../rules/spot { Spot }
+import ../rules/tangihanga { TangihangaId }
+import ../rules/tikanga { Kind }
 import ./dates { relative_day_text }
+import ./places { listed, spaces_text, venue_name }
 
 pub fn case_title(case: Case) -> Text { case.bookings.map(it => it.gathering.title).join(" + ") }
 
@@ -20,4 +26,77 @@ pub fn departure_text(case: Case, today: Int) -> Text {
 
 pub fn must_move(grounds: Grounds, booking: Booking) -> Bool {
   trouble(grounds, booking) is some(:must_move(_))
+}
+
+pub fn contacts_text(bookings: [Booking]) -> Text {
+  var names = List<Text>()
+  for booking in bookings {
+    if not names.has(booking.gathering.contact) { names.push(booking.gathering.contact) }
+  }
+
+  listed(names)
+}
+
+pub fn needs_text(needs: Needs) -> Text {
+  guests = needs.guests.with_noun("guest", "guests")
+  room = match needs.room {
+    :seats => ""
+    :beds => " sleeping"
+    :open_air => " outdoors"
+  }
+
+  if needs.kitchen { "{guests}{room}, with a kitchen" } else { "{guests}{room}" }
+}
+
+pub fn tangihanga_text(grounds: Grounds, id: TangihangaId) -> Text {
+  found = grounds.tangihanga.first_where(it => it.id == id) else return "the tangihanga"
+  "the tangihanga for {found.name}"
+}
+
+pub fn trouble_text(grounds: Grounds, booking: Booking) -> Text? {
+  match try trouble(grounds, booking) {
+    :must_move(obstacle) =>
+      obstacle_text(grounds, booking.gathering.needs.kind, booking.spot, obstacle)
+    :could_share(id) =>
+      "Its spaces are free, but {tangihanga_text(grounds, id)} will be on the grounds."
+  }
+}
+
+fn obstacle_text(grounds: Grounds, kind: Kind, spot: Spot, obstacle: Obstacle) -> Text {
+  match obstacle {
+    :set_aside(id) => {
+      taken = spot.spaces.filter(
+        space => grounds.tangihanga.any(it => it.id == id and it.spaces.has(space))
+      )
+      verb = if taken.size == 1 { "is" } else { "are" }
+      "{spaces_text(grounds.marae, taken)} {verb} set aside for {tangihanga_text(grounds, id)}."
+    }
+    :may_not_share(_) =>
+      "Under our tikanga, {kind.plural} don't share the grounds with a tangihanga."
+    :venue_closed => "{venue_name(grounds.marae, spot.venue)} isn't available then."
+  }
+}
+
+pub fn objection_text(diary: Diary, kind: Kind, spot: Spot, objection: Objection) -> Text {
+  match objection {
+    :obstacle(obstacle) => obstacle_text(diary.grounds, kind, spot, obstacle)
+    :booked_by(id) => "That's booked for {title_of(diary, id)}."
+    :held_for(id) => "That's being held for {title_of(diary, id)}, until they answer."
+    :no_such_spaces => "Choose at least one space."
+    :too_small => "There isn't room there for all the guests."
+    :no_kitchen => "They need a kitchen too."
+    :in_the_past => "That time has passed."
+    :must_stay_home => "Under our tikanga, {kind.plural} stay on our own marae."
+    :must_keep_date => "Under our tikanga, {kind.plural} keep their date."
+    :too_far_off => {
+      weeks = diary.grounds.marae.tikanga.furthest_move.with_noun("week", "weeks")
+      "Under our tikanga, a gathering moves by {weeks} at most."
+    }
+    :already_held => "Something else is already being held for them."
+    :no_such_booking => "That booking is no longer in the diary."
+  }
+}
+
+fn title_of(diary: Diary, id: BookingId) -> Text {
+  diary.booking(id)?.gathering.title else "another gathering"
 }

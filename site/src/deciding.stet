@@ -1,0 +1,86 @@
+// The case that's open, the alternative that's being considered for it, and the decisions.
+import widgets/toasts
+import ./rules/alternatives { alternatives }
+import ./rules/booking { Booking, BookingId, PartyId, Standing }
+import ./rules/cases { Case }
+import ./rules/desk { Answer }
+import ./rules/diary { Move }
+import ./state
+
+var opened: PartyId? = none
+var ticks = Map<BookingId, Bool>()
+var considered = List<Move>()
+
+// Until a case is opened, it's the most pressing.
+pub live case =
+  state.queue.first_where(it => it.party == @opened) else state.queue.min_by(it => Int(it.stage))
+
+pub live next_case =
+  state.queue.first_where(it => it.stage == :to_decide and it.party != @case?.party)
+
+// The bookings that the next decision is about.
+pub live chosen: List<Booking> = if @case is some(open_case) {
+  open_case.bookings.filter(it => @ticks.get(it.id) else is_chosen_at_first(open_case, it))
+} else {
+  []
+}
+
+pub live options = if @case is some(open_case) and not open_case.has_hold() {
+  alternatives(state.diary, open_case, @chosen, state.today)
+} else {
+  []
+}
+
+// This is none once what was picked is no longer to be had.
+pub live picked = @options.first_where(it => it.moves == @considered)
+
+// A cancelled booking isn't brought back just because one that it's linked to moves.
+fn is_chosen_at_first(of_case: Case, booking: Booking) -> Bool {
+  booking.standing != :cancelled or of_case.bookings.all(it => it.standing == :cancelled)
+}
+
+pub fn open(party: PartyId?) {
+  @opened = party
+  @ticks.clear()
+  @considered.clear()
+}
+
+pub fn choose(booking: BookingId, is_chosen: Bool) { @ticks[booking] = is_chosen }
+
+pub fn consider(moves: [Move]) { @considered = copy moves }
+
+// Holds an alternative, and books it at once if the family has already agreed.
+pub fn offer(party: PartyId, moves: [Move], is_agreed: Bool) {
+  today = state.today
+  state.change(desk => {
+    desk.diary.hold(party, moves, today)
+    if is_agreed { desk.answer(party, :yes, today) }
+  }) catch _ {
+    toasts.show("That's no longer free, so nothing was held.", kind: :error)
+  }
+
+  open(party)
+}
+
+pub fn answer(party: PartyId, reply: Answer) {
+  today = state.today
+  state.change(desk => desk.answer(party, reply, today))
+  open(party)
+}
+
+pub fn release(party: PartyId) {
+  state.change(desk => desk.diary.release(party))
+  open(party)
+}
+
+pub fn stand_down(party: PartyId, standing: Standing) {
+  ids = @chosen.map(it => it.id)
+  state.change(desk => desk.diary.stand_down(party, ids, standing))
+  open(party)
+}
+
+pub fn unlink(party: PartyId) {
+  state.change(desk => desk.diary.unlink(party))
+  toasts.show("They're no longer linked.")
+  open(none)
+}

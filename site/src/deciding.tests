@@ -1,0 +1,99 @@
+import test_tabs { css, open_tab }
+import ./steps { agree, cases_at, class, headlines, health_hui, hold, linked, open_case, pick }
+import ./steps { tournament, unveiling }
+
+with test_tabs
+
+test "each case is offered what the tikanga allows and what has room, or is told why not" {
+  tab = open_tab("/")
+  expect headlines(tab) == ["Te Pae Marae", "Wed 17 Mar", "Wed 24 Mar", "Wed 31 Mar", "Wed 7 Apr"]
+  expect tab.texts(css(".avenue-neighbour small"))
+    == ["Wed: Wharenui and Wharekai", "Thu: Wharenui"]
+
+  open_case(tab, unveiling)
+  expect headlines(tab) == ["Fri 12 Mar", "Fri 19 Mar", "Fri 26 Mar", "Fri 2 Apr"]
+  expect tab.texts(css(".nothing")) == [
+    "Under our tikanga, unveilings don't share the grounds with a tangihanga.",
+    "Under our tikanga, unveilings stay on our own marae.",
+  ]
+
+  open_case(tab, health_hui)
+  expect tab.texts(css(".position"))
+    == ["Wharekai is set aside for the tangihanga for Koro Wiremu."]
+  expect tab.texts(css(".avenue-same_date .option")) == [
+    "Committee room Room for 14 Alongside the tangihanga",
+    "Classroom Room for 30 Alongside the tangihanga",
+  ]
+}
+
+test "an alternative is held, survives a reload, and is booked when they say yes" {
+  tab = open_tab("/")
+  expect tab.is_disabled("Hold it for Mereana")
+  hold(tab, tournament, "Kōwhai School")
+  tab.reload()
+  expect cases_at(tab, "held") == [tournament]
+  open_case(tab, tournament)
+  place = "Thu 4 Mar, morning to evening · Sports ground at Kōwhai School"
+  expect tab.texts(css(".hold > ul li")) == [place]
+
+  tab.click("They said yes")
+  expect cases_at(tab, "settled") == [tournament]
+  expect tab.texts(css(".case .spot")) == [place]
+  tab.click("Next to decide")
+  expect tab.texts(css(".case h2")) == [linked]
+}
+
+test "an offer can be withdrawn, and one that's turned down isn't suggested again" {
+  tab = open_tab("/")
+  tab.click("Include Overnight stay for the owners")
+  pick(tab, "Kōwhai School")
+  tab.click("Hold it for Mereana")
+  expect tab.is_visible(
+    "Once they've answered, there's still Overnight stay for the owners to decide."
+  )
+  tab.click("Withdraw the offer")
+
+  hold(tab, linked, "Wed 17 Mar")
+  tab.click("They said no")
+  expect headlines(tab) == ["Te Pae Marae", "Wed 24 Mar", "Wed 31 Mar", "Wed 7 Apr", "Wed 14 Apr"]
+}
+
+test "a class can share the grounds as it is" {
+  tab = open_tab("/")
+  agree(tab, class, "Go ahead as booked")
+  expect tab.texts(css(".position")) == ["Agreed, sharing the grounds with the tangihanga."]
+  expect cases_at(tab, "settled") == [class]
+}
+
+test "linked bookings that are moved one at a time are flagged until they're together" {
+  tab = open_tab("/")
+  tab.click("Include Overnight stay for the owners")
+  agree_here = "They've already agreed"
+  pick(tab, "Te Pae Marae")
+  tab.click(agree_here)
+  expect tab.texts(css(".case .badge")) == ["Must move", "Not together"]
+
+  tab.click("Include Land trust hui")
+  pick(tab, "Wed 10 Mar")
+  tab.click(agree_here)
+  expect cases_at(tab, "apart") == [linked]
+
+  pick(tab, "Wed 3 Mar at Te Pae Marae")
+  tab.click(agree_here)
+  expect cases_at(tab, "settled") == [linked]
+  expect tab.texts(css(".case .badge")) == ["Linked"]
+}
+
+test "a gathering can wait or be cancelled, and each decision can be undone" {
+  tab = open_tab("/")
+  open_case(tab, unveiling)
+  tab.click("Wait for a date")
+  expect cases_at(tab, "waiting") == [unveiling]
+  tab.click("Cancel the gathering")
+  expect cases_at(tab, "settled") == [unveiling]
+  tab.click("Undo")
+  tab.click("Undo")
+  expect cases_at(tab, "to_decide").size == 5 and tab.is_disabled("Undo")
+  tab.click("Redo")
+  expect cases_at(tab, "waiting") == [unveiling]
+}

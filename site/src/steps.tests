@@ -1,0 +1,34 @@
+// Steps and questions that the page's tests share.
+//
+// A test's clock starts on Monday 1 March 2027. So the example's tangihanga runs from Tuesday to
+// Friday, and its spaces are set aside from Monday afternoon to Friday night.
+import test_tabs { BrowserTab, css }
+
+pub const linked = "Overnight stay for the owners + Land trust hui"
+pub const class = "Te reo class"
+pub const unveiling = "Unveiling for Nanny Pare"
+pub const health_hui = "Kaumātua health hui"
+pub const tournament = "Kī-o-rahi tournament"
+pub const birthday = "Aroha's 21st"
+
+pub fn open_case(tab: BrowserTab, title: Str) { tab.click(css(".case-button strong", text: title)) }
+
+pub fn pick(tab: BrowserTab, headline: Str) { tab.click(css(".option strong", text: headline)) }
+
+pub fn hold(tab: BrowserTab, title: Str, headline: Str) {
+  open_case(tab, title)
+  pick(tab, headline)
+  tab.click(css(".options .primary"))
+}
+
+pub fn agree(tab: BrowserTab, title: Str, headline: Str) {
+  open_case(tab, title)
+  pick(tab, headline)
+  tab.click("They've already agreed")
+}
+
+pub fn headlines(tab: BrowserTab) -> List<Text> { tab.texts(css(".option strong")) }
+
+pub fn cases_at(tab: BrowserTab, stage: Str) -> List<Text> {
+  tab.texts(css(".stage-{stage} .case-button strong"))
+}

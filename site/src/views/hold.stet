@@ -1,0 +1,36 @@
+// What's being held for a case, and the answers that can end the hold.
+import icons { Icon }
+import ../deciding
+import ../rules/cases { Case, needs_deciding }
+import ../state
+import ../words/places { listed, spot_text }
+import ../words/reasons { contacts_text }
+
+pub view Hold(case: Case) {
+  live offered = case.bookings.filter(it => it.held is not none)
+  live undecided = case.bookings.filter(it => needs_deciding(state.grounds, it))
+
+  <section class="hold">
+    <h3><Icon name={icons.lock}/>"Held for {contacts_text(@offered)} alone, until they answer"</h3>
+    <ul>
+      for booking in @offered {
+        spot = booking.held else continue
+        <li>
+          if case.bookings.size > 1 { <b>"{booking.gathering.title}: "</b> }
+          {spot_text(state.marae, spot)}
+          if not state.grounds.alongside(spot).is_empty() { ", alongside the tangihanga" }
+        </li>
+      }
+    </ul>
+    if not @undecided.is_empty() {
+      <p>
+        "Once they've answered, there's still {listed(@undecided.map(it => it.gathering.title))} to decide."
+      </p>
+    }
+    <div class="actions">
+      <button class="primary" on.click={deciding.answer(case.party, :yes)}>"They said yes"</button>
+      <button on.click={deciding.answer(case.party, :no)}>"They said no"</button>
+      <button class="ghost" on.click={deciding.release(case.party)}>"Withdraw the offer"</button>
+    </div>
+  </section>
+}
