@@ -6,12 +6,26 @@
 :root {
   --font-heading: "Iowan Old Style", "Palatino Linotype", Palatino, Georgia, "Liberation Serif", serif;
   --radius: 8px;
-  --paper: light-dark(#f6f2ea, #171412);
-  --charcoal: light-dark(#27221f, #0d0b0a);
+  --paper: #f6f2ea;
+  --charcoal: #27221f;
   --on-charcoal: #f4ede2;
-  --trouble: light-dark(#b0432c, #e5836b);
-  --held: light-dark(#9a6a08, #e3b04d);
-  --agreed: light-dark(#39704a, #7dbb8e);
+  --trouble: #b0432c;
+  --set-aside: #3a332e;
+  --held: #9a6a08;
+  --sharing: #2f6584;
+  --agreed: #39704a;
+}
+
+@media screen and (prefers-color-scheme: dark) {
+  :root {
+    --paper: #171412;
+    --charcoal: #0d0b0a;
+    --trouble: #e5836b;
+    --set-aside: #5b524a;
+    --held: #e3b04d;
+    --sharing: #82b8d6;
+    --agreed: #7dbb8e;
+  }
 }
 
 html, body { background: var(--paper) }
@@ -63,3 +77,12 @@ main { max-width: 96rem; margin: 0 auto; padding: 1rem 1.5rem 5rem }
 }
 
 .actions { display: flex; flex-wrap: wrap; align-items: center; gap: 0.5rem }
+
+dialog.form { width: min(38rem, calc(100vw - 1.5rem)); max-width: none }
+dialog.form h2 { margin: 0; font-size: 1.4rem }
+dialog.form p { margin: 0; overflow-wrap: anywhere }
+dialog.form .remove { margin-right: auto; color: var(--destructive) }
+
+.pair { display: grid; grid-template-columns: repeat(auto-fit, minmax(min(15rem, 100%), 1fr)); gap: 0.9rem; align-items: start }
+.slot { display: grid; grid-template-columns: minmax(0, 1fr) auto; gap: 0.4rem; align-items: end }
+.ticks { display: grid; grid-template-columns: repeat(auto-fill, minmax(9.5rem, 1fr)); gap: 0.4rem 1rem }

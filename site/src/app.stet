@@ -5,7 +5,9 @@ import widgets/tooltips
 import ./deciding
 import ./state
 import ./views/case { CasePanel }
+import ./views/chart { Chart }
 import ./views/queue { Queue }
+import ./views/tangihanga { TangihangaPanel }
 
 view Page() {
   <header class="top">
@@ -32,6 +34,8 @@ view Page() {
   </header>
   <main>
     <div class="desk">
+      <TangihangaPanel/>
+      <Chart/>
       <Queue/>
       if deciding.case is some(case) { <CasePanel case={case} key={case.party}/> }
     </div>

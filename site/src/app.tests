@@ -5,7 +5,7 @@ with test_tabs
 test "the queue has each affected booking, starting with those whose guests set out soonest" {
   tab = open_tab("/")
   expect tab.texts(css(".case-button strong")) == [
-    "Overnight stay for the owners + Land trust hui",
+    "Owners' overnight stay + Land trust hui",
     "Te reo class",
     "Unveiling for Nanny Pare",
     "Kaumātua health hui",

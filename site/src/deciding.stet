@@ -5,6 +5,7 @@ import ./rules/booking { Booking, BookingId, PartyId, Standing }
 import ./rules/cases { Case }
 import ./rules/desk { Answer }
 import ./rules/diary { Move }
+import ./rules/span { Span }
 import ./state
 
 var opened: PartyId? = none
@@ -33,6 +34,11 @@ pub live options = if @case is some(open_case) and not open_case.has_hold() {
 
 // This is none once what was picked is no longer to be had.
 pub live picked = @options.first_where(it => it.moves == @considered)
+
+// The time that the chart should show: what's picked, or else what's held, or else what's booked.
+pub live focus: Span? = @picked?.moves.first()?.spot.span
+  else @case?.bookings.filter_map(it => it.held).first()?.span
+  else @case?.bookings.first()?.spot.span
 
 // A cancelled booking isn't brought back just because one that it's linked to moves.
 fn is_chosen_at_first(of_case: Case, booking: Booking) -> Bool {

@@ -45,12 +45,10 @@ test "an alternative is held, survives a reload, and is booked when they say yes
 
 test "an offer can be withdrawn, and one that's turned down isn't suggested again" {
   tab = open_tab("/")
-  tab.click("Include Overnight stay for the owners")
+  tab.click("Include Owners' overnight stay")
   pick(tab, "Kōwhai School")
   tab.click("Hold it for Mereana")
-  expect tab.is_visible(
-    "Once they've answered, there's still Overnight stay for the owners to decide."
-  )
+  expect tab.is_visible("Once they've answered, there's still Owners' overnight stay to decide.")
   tab.click("Withdraw the offer")
 
   hold(tab, linked, "Wed 17 Mar")
@@ -67,7 +65,7 @@ test "a class can share the grounds as it is" {
 
 test "linked bookings that are moved one at a time are flagged until they're together" {
   tab = open_tab("/")
-  tab.click("Include Overnight stay for the owners")
+  tab.click("Include Owners' overnight stay")
   agree_here = "They've already agreed"
   pick(tab, "Te Pae Marae")
   tab.click(agree_here)

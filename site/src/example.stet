@@ -9,8 +9,8 @@ import ./rules/spot { SpaceId, Spot, VenueId, home }
 import ./rules/tangihanga { Tangihanga, TangihangaId }
 import ./rules/tikanga { starting_tikanga }
 
-const wharenui = SpaceId(1)
-const atea = SpaceId(2)
+const atea = SpaceId(1)
+const wharenui = SpaceId(2)
 const wharekai = SpaceId(3)
 const classroom = SpaceId(4)
 const committee_room = SpaceId(5)
@@ -20,8 +20,8 @@ const school = VenueId(8)
 
 fn example_marae() -> Marae {
   spaces: List<Space> = [
-    Space { id: wharenui, venue: home, name: "Wharenui", seats: 150, beds: 70 },
     Space { id: atea, venue: home, name: "Marae ātea", open_air: 300 },
+    Space { id: wharenui, venue: home, name: "Wharenui", seats: 150, beds: 70 },
     Space { id: wharekai, venue: home, name: "Wharekai", seats: 120, has_kitchen: true },
     Space { id: classroom, venue: home, name: "Classroom", seats: 30 },
     Space { id: committee_room, venue: home, name: "Committee room", seats: 14 },
@@ -46,7 +46,7 @@ data Entry { gathering: Gathering, day: Int, from: Part, to: Part, spaces: List<
 const entries: List<Entry> = [
   Entry {
     gathering: Gathering {
-      title: "Overnight stay for the owners",
+      title: "Owners' overnight stay",
       needs: Needs { kind: :stay, guests: 32, room: :beds, kitchen: true },
       contact: "Mereana",
       phone: "021 555 0142",
@@ -164,7 +164,7 @@ pub fn example_desk(today: Int) -> Desk {
     id: TangihangaId(13),
     name: "Koro Wiremu",
     span: Span { first: slot_at(today + 1, :afternoon), last: slot_at(today + 4, :afternoon) },
-    spaces: [wharenui, atea, wharekai],
+    spaces: [atea, wharenui, wharekai],
     preparation: starting_tikanga.preparation,
     clearing: starting_tikanga.clearing,
   }

@@ -24,10 +24,11 @@ pub live can_undo = @history.can_undo()
 pub live can_redo = @history.can_redo()
 
 // Makes a change as one step for Undo. If it fails, nothing is saved.
-pub fn change<E>(make_change: pure fn(edit Desk) fails E) fails E {
+pub fn change<R: Owned, E>(make_change: pure fn(edit Desk) -> R fails E) -> R fails E {
   before = copy @desk
-  @store.change(make_change)
+  outcome = @store.change(make_change)
   if @store.value != before { @history.record(before) }
+  outcome
 }
 
 pub fn undo_change() {

@@ -4,7 +4,7 @@
 // Friday, and its spaces are set aside from Monday afternoon to Friday night.
 import test_tabs { BrowserTab, css }
 
-pub const linked = "Overnight stay for the owners + Land trust hui"
+pub const linked = "Owners' overnight stay + Land trust hui"
 pub const class = "Te reo class"
 pub const unveiling = "Unveiling for Nanny Pare"
 pub const health_hui = "Kaumātua health hui"
@@ -31,4 +31,9 @@ pub fn headlines(tab: BrowserTab) -> List<Text> { tab.texts(css(".option strong"
 
 pub fn cases_at(tab: BrowserTab, stage: Str) -> List<Text> {
   tab.texts(css(".stage-{stage} .case-button strong"))
+}
+
+// The newest toast, without the button that dismisses it.
+pub fn last_toast(tab: BrowserTab) -> Text {
+  (tab.texts(css(".toast")).first() else "").replace(" ×", "")
 }

@@ -14,6 +14,9 @@ pub data Grounds {
 
 pub Grounds is Json
 
+// A space, neighbour or tangihanga has this id until it's put on the grounds.
+pub const unsaved_id = -1
+
 pub type Obstacle = set_aside(TangihangaId) | may_not_share(TangihangaId) | venue_closed
 
 // What keeps a kind of gathering out of a spot, if anything does.
@@ -39,4 +42,18 @@ pub fn Grounds.allows(self, kind: Kind, spot: Spot) -> Bool {
 // The tangihanga that a gathering in this spot would share the grounds with.
 pub fn Grounds.alongside(self, spot: Spot) -> List<TangihangaId> {
   @tangihanga.filter(it => it.is_during(spot)).map(it => it.id)
+}
+
+// Replaces the tangihanga that has this one's id, or else adds it with an id of its own.
+pub fn Grounds.put_tangihanga(edit self, take tangihanga: Tangihanga) {
+  if @tangihanga.find_where(it => it.id == tangihanga.id) is some(at) {
+    @tangihanga[at] = tangihanga
+  } else {
+    @tangihanga.push(Tangihanga { ..tangihanga, id: TangihangaId(@take_id()) })
+  }
+}
+
+fn Grounds.take_id(edit self) -> Int {
+  @next_id += 1
+  @next_id - 1
 }

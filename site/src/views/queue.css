@@ -39,3 +39,4 @@ ol { display: grid; gap: 0.4rem; margin: 0; padding: 0; list-style: none }
 
 .badges { display: flex; flex-wrap: wrap; gap: 0.3rem }
 .badges:empty { display: none }
+.sharing { background: color-mix(in srgb, var(--sharing) 12%, var(--card)); color: var(--sharing) }

@@ -41,7 +41,7 @@ pub view Badges(case: Case) {
       if case.bookings.any(it => must_move(state.grounds, it)) {
         <span class="badge danger">"Must move"</span>
       } else {
-        <span class="badge success">"Could share"</span>
+        <span class="badge sharing">"Could share"</span>
       }
     }
     if case.is_flagged {

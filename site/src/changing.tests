@@ -1,0 +1,100 @@
+import test_tabs { css, open_tab, wait }
+import ./steps { agree, birthday, cases_at, class, health_hui, hold, last_toast, linked, open_case }
+import ./steps { tournament, unveiling }
+
+with test_tabs
+
+test "the tangihanga's card gives its days, and the longer time that's set aside" {
+  tab = open_tab("/")
+  expect tab.texts(css(".summary .when")) == ["Tue 2 Mar afternoon to Fri 5 Mar afternoon"]
+  expect tab.texts(css(".summary dd"))
+    == ["Marae ātea, Wharenui and Wharekai", "Mon 1 Mar afternoon", "Fri 5 Mar night"]
+}
+
+test "extensions open and reopen the cases that they reach, and leave the rest settled" {
+  tab = open_tab("/")
+  agree(tab, class, "Go ahead as booked")
+  agree(tab, linked, "Te Pae Marae")
+  agree(tab, health_hui, "Wed 10 Mar")
+  hold(tab, unveiling, "Fri 12 Mar")
+  tab.click("Extend by a day")
+  expect last_toast(tab) == "Extended to Sat 6 Mar. 1 new case."
+  expect cases_at(tab, "to_decide") == [tournament, birthday]
+
+  for _ in 0..4 { tab.click("Extend by a day") }
+  expect last_toast(tab) == "Extended to Wed 10 Mar. 1 case reopened."
+  expect cases_at(tab, "held") == [unveiling]
+
+  for _ in 0..2 { tab.click("Extend by a day") }
+  expect last_toast(tab) == "Extended to Fri 12 Mar. 1 case reopened, 1 offer withdrawn."
+  expect cases_at(tab, "settled") == [linked, class]
+  expect tab.count(css(".case-button .badge", text: "Reopened")) == 2
+  expect tab.texts(css(".history"))
+    == ["We had to withdraw the offer of Fri 12 Mar, morning and afternoon · Wharenui and Wharekai"]
+}
+
+test "the form says what a change would do, and does nothing until it's saved" {
+  tab = open_tab("/")
+  tab.click("Change")
+  tab.type("Until", "2027-03-03")
+  tab.type("Clearing up after", "None")
+  expect tab.texts(css(".forecast"))
+    == ["Set aside over 3 days: Mon 1 Mar afternoon to Wed 3 Mar afternoon. 3 cases cleared."]
+  tab.click("Close")
+  expect cases_at(tab, "to_decide").size == 5
+
+  tab.click("Change")
+  expect tab.value("Until") == "2027-03-05"
+  tab.click("Classroom")
+  tab.click("Set aside")
+  open_case(tab, class)
+  expect tab.texts(css(".position"))
+    == ["Classroom is set aside for the tangihanga for Koro Wiremu."]
+}
+
+test "a tangihanga needs a name, spaces, and days that make sense" {
+  tab = open_tab("/")
+  tab.click("Enter another tangihanga")
+  tab.click("Set aside")
+  expect tab.is_visible("Say whose tangihanga it is.")
+  tab.type("Tangihanga for", "Kuia Mere")
+  for (date, problem) in [
+    ("", "Fill in each date."),
+    ("2027-03-01", "It can't end before it begins."),
+    ("9999-12-31", "Check the year. It's more than 10 years from now."),
+  ] {
+    tab.type("Until", date)
+    tab.click("Set aside")
+    expect tab.is_visible(problem)
+  }
+
+  tab.type("Until", "2027-03-11")
+  for space in ["Wharenui", "Marae ātea", "Wharekai"] { tab.click(space) }
+  tab.click("Set aside")
+  expect tab.is_visible("Tick the spaces to set aside.")
+  tab.click("Wharenui")
+  tab.click("Set aside")
+  expect last_toast(tab) == "The days and spaces are set aside. 2 new cases."
+  expect tab.count(css(".summary")) == 2
+}
+
+test "removing a tangihanga clears the cases that hadn't been decided" {
+  tab = open_tab("/")
+  agree(tab, unveiling, "Fri 12 Mar")
+  tab.click("Change")
+  tab.click("Remove")
+  expect last_toast(tab) == "The tangihanga was removed. 4 cases cleared."
+  expect tab.texts(css(".case-button strong")) == [unveiling]
+  expect tab.is_visible("Enter a tangihanga")
+}
+
+test "a page that's left open follows the date" {
+  tab = open_tab("/")
+  agree(tab, class, "Go ahead as booked")
+  wait(24h)
+  expect tab.texts(css(".pressing")) == [
+    "Guests were to set out from Sydney yesterday",
+    "Guests set out from Invercargill today",
+    "Guests set out tomorrow",
+  ]
+}
