@@ -86,3 +86,29 @@ dialog.form .remove { margin-right: auto; color: var(--destructive) }
 .pair { display: grid; grid-template-columns: repeat(auto-fit, minmax(min(15rem, 100%), 1fr)); gap: 0.9rem; align-items: start }
 .slot { display: grid; grid-template-columns: minmax(0, 1fr) auto; gap: 0.4rem; align-items: end }
 .ticks { display: grid; grid-template-columns: repeat(auto-fill, minmax(9.5rem, 1fr)); gap: 0.4rem 1rem }
+
+.top [role=tablist] { align-self: stretch; align-items: stretch; border: 0; box-shadow: none }
+.top [role=tab] { height: auto; min-height: 2.6rem }
+.tally { padding: 0 0.4rem; border-radius: 1rem; background: var(--trouble); color: var(--card); font-size: 0.72rem; font-weight: 600; line-height: 1.5 }
+[role=tabpanel] { margin: 0; padding: 0 }
+
+.clear { grid-column: 1 / -1; margin: 0; text-align: center; color: var(--muted-foreground) }
+
+.page {
+  display: grid;
+  grid-template-columns: 100%;
+  gap: 1rem;
+  max-width: 76rem;
+  margin: 0.5rem auto;
+
+  > header { display: flex; flex-wrap: wrap; align-items: center; justify-content: space-between; gap: 0.75rem }
+  > header h2 { margin: 0; font-size: 1.6rem }
+  > header p { margin: 0; color: var(--muted-foreground) }
+}
+
+.narrow-page { max-width: 60rem }
+
+@media print {
+  html, body { background: white }
+  .top [role=tablist], .tools { display: none }
+}

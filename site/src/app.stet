@@ -1,13 +1,18 @@
 // A queue for rearranging a marae's bookings when a tangihanga takes precedence.
 import icons { Icon }
+import widgets/tabs
 import widgets/toasts
 import widgets/tooltips
-import ./deciding
 import ./state
-import ./views/case { CasePanel }
-import ./views/chart { Chart }
-import ./views/queue { Queue }
-import ./views/tangihanga { TangihangaPanel }
+import ./views/calls { CallsScreen }
+import ./views/queue_screen { QueueScreen }
+
+table Screen | label: Str {
+  queue      | "Queue"
+  calls      | "Calls"
+}
+
+var screen = Screen.queue
 
 view Page() {
   <header class="top">
@@ -17,29 +22,53 @@ view Page() {
       </svg>
       <hgroup><h1>"Bookings That Must Move"</h1><p>{state.marae.name}</p></hgroup>
     </div>
-    <div class="tools">
-      <button class="ghost" disabled={not state.can_undo} on.click={state.undo_change()}>
-        <Icon name={icons.undo_2}/>"Undo"
-      </button>
-      <button
-        class="ghost icon"
-        aria-label="Redo"
-        data-tip="Redo"
-        disabled={not state.can_redo}
-        on.click={state.redo_change()}
-      >
-        <Icon name={icons.redo_2}/>
-      </button>
-    </div>
+    <tabs.Tabs
+      id="screens"
+      aria-label="Screens"
+      items={Screen.all}
+      selected={@screen}
+      on.select={@screen = value}
+    >
+      view label(shown) {
+        <span class="label">{shown.label}</span>
+        if count_for(shown) > 0 { " " <span class="tally">"{count_for(shown)}"</span> }
+      }
+    </tabs.Tabs>
+    <Tools/>
   </header>
   <main>
-    <div class="desk">
-      <TangihangaPanel/>
-      <Chart/>
-      <Queue/>
-      if deciding.case is some(case) { <CasePanel case={case} key={case.party}/> }
-    </div>
+    <tabs.Panel id="screens">
+      match @screen {
+        :queue => <QueueScreen/>
+        :calls => <CallsScreen/>
+      }
+    </tabs.Panel>
   </main>
   <toasts.ToastList/>
   <tooltips.Tooltips/>
+}
+
+// How many things on a screen need the secretary to act.
+fn count_for(shown: Screen) -> Int {
+  match shown {
+    :queue => state.queue.count(it => it.stage == :to_decide or it.stage == :apart)
+    :calls => state.calls.size
+  }
+}
+
+view Tools() {
+  <div class="tools">
+    <button class="ghost" disabled={not state.can_undo} on.click={state.undo_change()}>
+      <Icon name={icons.undo_2}/>"Undo"
+    </button>
+    <button
+      class="ghost icon"
+      aria-label="Redo"
+      data-tip="Redo"
+      disabled={not state.can_redo}
+      on.click={state.redo_change()}
+    >
+      <Icon name={icons.redo_2}/>
+    </button>
+  </div>
 }

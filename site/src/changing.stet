@@ -1,5 +1,6 @@
 // Changes to the grounds: a tangihanga, the places and the tikanga.
 import widgets/toasts
+import ./rules/cases { Case }
 import ./rules/effect { Effect, effect_of }
 import ./rules/grounds { Grounds }
 import ./rules/span { day_of }
@@ -28,4 +29,15 @@ pub fn extend(tangihanga: Tangihanga) {
   longer = tangihanga.extended_by_a_day()
   done = "Extended to {day_text(day_of(longer.span.last))}."
   change_grounds(done, grounds => grounds.put_tangihanga(longer))
+}
+
+// A neighbour has turned down what's held there. Marking it closed withdraws the offer, and keeps
+// that time from being suggested to anyone else.
+pub fn note_venue_closed(case: Case) {
+  refused = case.bookings.filter_map(it => it.held)
+  change_grounds("The venue is marked as not available then.", grounds => {
+    for edit neighbour in grounds.marae.neighbours {
+      neighbour.closed += refused.filter(it => it.venue == neighbour.id).map(it => it.span)
+    }
+  })
 }

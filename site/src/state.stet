@@ -4,6 +4,7 @@ import storage
 import time
 import extra/undo
 import ./example { example_desk }
+import ./rules/calls { calls_to_make }
 import ./rules/cases
 import ./rules/desk { Desk }
 
@@ -20,6 +21,7 @@ pub live diary = @desk.diary
 pub live grounds = @diary.grounds
 pub live marae = @grounds.marae
 pub live queue = cases.queue(@diary, @today)
+pub live calls = calls_to_make(@diary, @desk.told, @today)
 pub live can_undo = @history.can_undo()
 pub live can_redo = @history.can_redo()
 

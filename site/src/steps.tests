@@ -37,3 +37,5 @@ pub fn cases_at(tab: BrowserTab, stage: Str) -> List<Text> {
 pub fn last_toast(tab: BrowserTab) -> Text {
   (tab.texts(css(".toast")).first() else "").replace(" ×", "")
 }
+
+pub fn go_to(tab: BrowserTab, screen: Str) { tab.click(css("[role=tab] .label", text: screen)) }

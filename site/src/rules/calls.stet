@@ -69,7 +69,7 @@ pub fn updates(diary: Diary, told: Told, today: Int) -> List<Update> {
 }
 
 // The most pressing come first. On a tie that's a neighbour, whose answer a family will want.
-pub fn calls(diary: Diary, told: Told, today: Int) -> List<Call> {
+pub fn calls_to_make(diary: Diary, told: Told, today: Int) -> List<Call> {
   claim every at in 1..result.size { result[at - 1].departure <= result[at].departure }
 
   var found = neighbour_calls(diary, told, today) + family_calls(diary, told, today)
@@ -167,5 +167,13 @@ pub proof fn the_displaced_are_warned(diary: Diary, told: Told, today: Int, book
   require any it in diary.grounds.tangihanga { it.takes(booking.spot) }
   claim told.heard(booking) == :must_move or any update in updates(diary, told, today) {
     update.booking == booking and update.news == :must_move
+  }
+}
+
+pub fn Call.is_about(self, id: BookingId) -> Bool {
+  match @message {
+    :family(said) => said.any(it => it.booking.id == id)
+    :neighbour(_, wanted, released) =>
+      wanted.any(it => it.booking == id) or released.any(it => it.booking == id)
   }
 }

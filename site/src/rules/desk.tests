@@ -1,5 +1,5 @@
 import ./booking { BookingId }
-import ./calls { News, calls }
+import ./calls { News, calls_to_make }
 import ./fixtures { all_day, book, classroom, gathering, hall, offer, party_of, quiet_diary }
 import ./fixtures { set_aside, their_hall, today }
 
@@ -11,7 +11,7 @@ fn displaced() -> (Desk, BookingId) {
   (Desk { diary }, hui)
 }
 
-fn owed(desk: Desk) -> List<Call> { calls(desk.diary, desk.told, today) }
+fn owed(desk: Desk) -> List<Call> { calls_to_make(desk.diary, desk.told, today) }
 
 fn news_owed(desk: Desk) -> List<News> {
   owed(desk)

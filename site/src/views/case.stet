@@ -6,6 +6,7 @@ import ../rules/cases { Case }
 import ../state
 import ../words/places { spot_text }
 import ../words/reasons { case_title, must_move, needs_text, trouble_text }
+import ./calls { CallList }
 import ./hold { Hold }
 import ./options { Options }
 import ./queue { Badges }
@@ -41,6 +42,7 @@ pub view CasePanel(case: Case) {
     } else {
       <Options case={case}/>
     }
+    <CallList calls={state.calls.filter(call => case.bookings.any(it => call.is_about(it.id)))}/>
   </article>
 }
 
@@ -48,13 +50,14 @@ view BookingSummary(booking: Booking, case: Case) {
   live gathering = booking.gathering
 
   <li>
-    if case.bookings.size > 1 {
+    if case.bookings.size > 1 and case.has_hold() {
+      <strong>{@gathering.title}</strong>
+    } else if case.bookings.size > 1 {
       <label class="choice">
         <input
           type="checkbox"
           aria-label="Include {@gathering.title}"
           checked={deciding.chosen.any(it => it.id == booking.id)}
-          disabled={case.has_hold()}
           on.change={deciding.choose(booking.id, checked)}
         />
         <strong>{@gathering.title}</strong>

@@ -1,7 +1,9 @@
 // What's being held for a case, and the answers that can end the hold.
 import icons { Icon }
+import ../changing
 import ../deciding
 import ../rules/cases { Case, needs_deciding }
+import ../rules/spot { home }
 import ../state
 import ../words/places { listed, spot_text }
 import ../words/reasons { contacts_text }
@@ -30,6 +32,9 @@ pub view Hold(case: Case) {
     <div class="actions">
       <button class="primary" on.click={deciding.answer(case.party, :yes)}>"They said yes"</button>
       <button on.click={deciding.answer(case.party, :no)}>"They said no"</button>
+      if @offered.any(it => it.held?.venue != home) {
+        <button on.click={changing.note_venue_closed(case)}>"The venue can't take them"</button>
+      }
       <button class="ghost" on.click={deciding.release(case.party)}>"Withdraw the offer"</button>
     </div>
   </section>

@@ -1,0 +1,83 @@
+// The calls to make, with what to say in each, and those that have been made.
+import icons { Icon }
+import widgets/toasts
+import ../rules/calls { Call }
+import ../state
+import ../words/dates { day_text }
+import ../words/scripts { call_sheet, script, urgency_text }
+
+action copy_list() {
+  skip if running
+
+  if await Clipboard.write(call_sheet(state.grounds, state.calls)) {
+    toasts.show("The list is copied.", kind: :success)
+  } else {
+    toasts.show("This browser wouldn't copy the list.", kind: :error)
+  }
+}
+
+pub view CallsScreen() {
+  <div class="page narrow-page">
+    <header>
+      <hgroup>
+        <h2>"Calls to make"</h2>
+        <p>"The guests who set out soonest come first. The list changes as you decide."</p>
+      </hgroup>
+      if not state.calls.is_empty() {
+        <div class="actions">
+          <button on.click={copy_list()}><Icon name={icons.copy_icon}/>"Copy"</button>
+          <button on.click={Window.print()}><Icon name={icons.printer}/>"Print"</button>
+        </div>
+      }
+    </header>
+    if state.calls.is_empty() {
+      <p class="sheet muted">"There's nobody to ring. Everyone has heard how things stand."</p>
+    }
+    <CallList calls={state.calls}/>
+    if not state.desk.made_calls.is_empty() { <MadeCalls/> }
+  </div>
+}
+
+pub view CallList(calls: [Call]) {
+  <ol class="calls" tabindex="-1">
+    for call in calls { <CallCard call={call}/> }
+  </ol>
+}
+
+view CallCard(call: Call) {
+  live lines = script(state.grounds, call)
+
+  fn mark_made() {
+    (made, said, today) = (copy call, copy @lines, state.today)
+    state.change(desk => desk.note_call(made, said, today))
+  }
+
+  <li class="call">
+    <div class="who">
+      <strong>{call.who}</strong>
+      if call.phone.is_empty() {
+        <span class="muted">"No number"</span>
+      } else {
+        <a href="tel:{call.phone.replace(" ", "")}">{call.phone}</a>
+      }
+      <small class.pressing={call.departure <= state.today + 1}>
+        {urgency_text(call, state.today)}
+      </small>
+    </div>
+    <div class="script">
+      for at, line in @lines key at { <p>{line}</p> }
+    </div>
+    <button class="small" aria-label="Called {call.who}" on.click={mark_made()}>
+      <Icon name={icons.check}/>"Called"
+    </button>
+  </li>
+}
+
+view MadeCalls() {
+  <details class="made">
+    <summary>"Calls made ({state.desk.made_calls.size})"</summary>
+    for at, call in state.desk.made_calls key at {
+      <p><strong>"{call.who}, {day_text(call.day)}. "</strong>{call.said.join(" ")}</p>
+    }
+  </details>
+}

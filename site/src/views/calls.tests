@@ -1,0 +1,71 @@
+import test_tabs { BrowserTab, css, open_tab }
+import ../steps { go_to, headlines, hold, open_case, tournament, unveiling }
+
+with test_tabs
+
+fn people(tab: BrowserTab) -> List<Text> { tab.texts(css(".who strong")) }
+
+fn lines(tab: BrowserTab) -> List<Text> { tab.texts(css(".script p")) }
+
+test "every affected family is to be rung, those who travel soonest first" {
+  tab = open_tab("/")
+  go_to(tab, "Calls")
+  expect tab.texts(css(".tally")) == ["5", "5"]
+  expect people(tab) == ["Mereana", "Whaea Rina", "Hōne", "Ana", "Tama"]
+  expect tab.attribute(css("a", text: "027 555 0117"), "href") == "tel:0275550117"
+  expect lines(tab)[3]
+    == "Unveiling for Nanny Pare: Wharenui and Wharekai are set aside for the "
+      + "tangihanga for Koro Wiremu. It can't go ahead as booked for Fri 5 Mar, morning and "
+      + "afternoon. Ask the guests not to set out until we've found another way."
+
+  for who in people(tab) { tab.click("Called {who}") }
+  expect tab.is_visible("There's nobody to ring. Everyone has heard how things stand.")
+  expect tab.is_visible("Calls made (5)")
+}
+
+test "a double click ticks off one call" {
+  tab = open_tab("/")
+  go_to(tab, "Calls")
+  tab.double_click("Called Hōne")
+  expect people(tab) == ["Mereana", "Whaea Rina", "Ana", "Tama"]
+}
+
+test "a neighbour is asked, the family gets the offer, and then the neighbour hears it's firm" {
+  tab = open_tab("/")
+  open_case(tab, tournament)
+  tab.click("Called Tama")
+  hold(tab, tournament, "Kōwhai School")
+  request = "Sports ground for Kī-o-rahi tournament (80 guests), Thu 4 Mar, morning to evening."
+  expect lines(tab) == [
+    "Ask them to hold {request}",
+    "Kī-o-rahi tournament: Offer Sports ground at Kōwhai School, Thu 4 Mar, morning to evening. "
+      + "It's held for them until they answer.",
+  ]
+
+  tab.click("Called Dean Harris at Kōwhai School")
+  tab.click("They said yes")
+  expect lines(tab) == ["Confirm {request}"]
+}
+
+test "when a neighbour says no, the offer is withdrawn and the venue isn't suggested again" {
+  tab = open_tab("/")
+  hold(tab, tournament, "Kōwhai School")
+  tab.click("Called Tama")
+  tab.click("The venue can't take them")
+  expect headlines(tab) == ["Thu 11 Mar", "Thu 18 Mar", "Thu 25 Mar", "Thu 1 Apr"]
+  expect people(tab) == ["Tama"]
+  expect lines(tab)[0].starts_with("Kī-o-rahi tournament: We can no longer offer Sports ground at")
+}
+
+test "the list can be copied" {
+  tab = open_tab("/")
+  open_case(tab, unveiling)
+  tab.click("Wait for a date")
+  go_to(tab, "Calls")
+  for who in ["Mereana", "Whaea Rina", "Ana", "Tama"] { tab.click("Called {who}") }
+  tab.click("Copy")
+  expect tab.copied()
+    == "Calls to make for Te Awaiti Marae\n\n1. Hōne 027 555 0117\n"
+      + "- Unveiling for Nanny Pare: It's put off from Fri 5 Mar, morning and afternoon, until we "
+      + "can agree on a new date.\n"
+}

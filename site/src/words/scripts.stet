@@ -1,0 +1,89 @@
+// What to say in a call.
+import ../rules/calls { Call, Request, Update }
+import ../rules/grounds { Grounds }
+import ../rules/marae { Marae }
+import ../rules/spot { Spot }
+import ./dates { relative_day_text, span_text }
+import ./places { place_text, spaces_text }
+import ./reasons { trouble_text }
+
+// There's a line for each thing to cover.
+pub fn script(grounds: Grounds, call: Call) -> List<Text> {
+  marae = grounds.marae
+  match call.message {
+    :family(updates) =>
+      updates.map(it => "{it.booking.gathering.title}: {update_text(grounds, it)}")
+    :neighbour(_, wanted, released) => {
+      wanted.map(
+        it => "{if it.is_firm { "Confirm" } else { "Ask them to hold" }} {request_text(marae, it)}."
+      ) + released.map(it => "We no longer need {request_text(marae, it)}.")
+    }
+  }
+}
+
+fn request_text(marae: Marae, request: Request) -> Text {
+  spaces = spaces_text(marae, request.spot.spaces)
+  guests = request.guests.with_noun("guest", "guests")
+  "{spaces} for {request.title} ({guests}), {span_text(request.spot.span)}"
+}
+
+fn update_text(grounds: Grounds, update: Update) -> Text {
+  sentences: List<Text?> = [
+    withdrawal(grounds.marae, update),
+    reason(grounds, update),
+    news_text(grounds.marae, update),
+  ]
+  sentences.filter_map(it => it).join(" ")
+}
+
+fn withdrawal(marae: Marae, update: Update) -> Text? {
+  :offered(heard, _) = update.heard else return none
+  if update.booking.held == heard or update.news == :going_ahead(heard) { return none }
+  "We can no longer offer {where_and_when(marae, heard)}."
+}
+
+// A family that has been warned doesn't need the reason again.
+fn reason(grounds: Grounds, update: Update) -> Text? {
+  if update.heard is :must_move | :offered(_, _) {
+    none
+  } else {
+    trouble_text(grounds, update.booking)
+  }
+}
+
+fn news_text(marae: Marae, update: Update) -> Text {
+  booked = span_text(update.booking.spot.span)
+  match update.news {
+    :going_ahead(spot) => "It's going ahead in {where_and_when(marae, spot)}."
+    :must_move => "It can't go ahead as booked for {booked}. Ask the guests not to set out until we've found another way."
+    :could_share => "Ask whether they'd still like to come on {booked}."
+    :linked_in_doubt =>
+      "A booking that it's linked to may have to move, so it may not stay on {booked}."
+    :offered(spot, is_alongside) => {
+      alongside = if is_alongside { ", alongside the tangihanga" } else { "" }
+      "Offer {where_and_when(marae, spot)}{alongside}. It's held for them until they answer."
+    }
+    :waiting => "It's put off from {booked}, until we can agree on a new date."
+    :cancelled => "It's cancelled, and won't go ahead on {booked}."
+  }
+}
+
+fn where_and_when(marae: Marae, spot: Spot) -> Text {
+  "{place_text(marae, spot)}, {span_text(spot.span)}"
+}
+
+pub fn urgency_text(call: Call, today: Int) -> Text {
+  verb = if call.departure < today { "were to set out" } else { "set out" }
+  "Guests {verb} {relative_day_text(call.departure, today)}"
+}
+
+// The whole list as plain text, to send to whoever is helping with the calls.
+pub fn call_sheet(grounds: Grounds, calls: [Call]) -> Text {
+  var sheet = "Calls to make for {grounds.marae.name}\n"
+  for at, call in calls {
+    sheet.add("\n{at + 1}. {"{call.who} {call.phone}".trim()}\n")
+    for line in script(grounds, call) { sheet.add("- {line}\n") }
+  }
+
+  sheet
+}
