@@ -5,6 +5,7 @@ import ../rules/cases { Case }
 import ../state
 import ../words/options { detail_lines, headline, is_as_first_booked, why_none }
 import ../words/reasons { contacts_text }
+import ./own_choice { OwnChoice }
 
 pub view Options(case: Case) {
   if deciding.chosen.is_empty() {
@@ -62,6 +63,8 @@ view OptionCard(option: Alternative) {
 }
 
 view Decisions(case: Case) {
+  var is_choosing = false
+
   fn offer(is_agreed: Bool) {
     option = copy (deciding.picked else return)
     deciding.offer(case.party, option.moves, is_agreed)
@@ -75,6 +78,7 @@ view Decisions(case: Case) {
       "They've already agreed"
     </button>
     <span class="gap"></span>
+    <button class="ghost" on.click={@is_choosing = true}>"Something else…"</button>
     if deciding.chosen.any(it => it.standing != :waiting) {
       <button class="ghost" on.click={deciding.stand_down(case.party, :waiting)}>
         "Wait for a date"
@@ -86,4 +90,12 @@ view Decisions(case: Case) {
       </button>
     }
   </div>
+  if @is_choosing {
+    <OwnChoice
+      key={deciding.chosen.map(it => it.id)}
+      party={case.party}
+      bookings={deciding.chosen}
+      on.close={@is_choosing = false}
+    />
+  }
 }

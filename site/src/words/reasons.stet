@@ -79,8 +79,9 @@ fn obstacle_text(grounds: Grounds, kind: Kind, spot: Spot, obstacle: Obstacle) -
 pub fn objection_text(diary: Diary, kind: Kind, spot: Spot, objection: Objection) -> Text {
   match objection {
     :obstacle(obstacle) => obstacle_text(diary.grounds, kind, spot, obstacle)
-    :booked_by(id) => "That's booked for {title_of(diary, id)}."
-    :held_for(id) => "That's being held for {title_of(diary, id)}, until they answer."
+    :booked_by(id) => "{title_of(diary, id)} is booked in {overlap_text(diary, id, spot)} then."
+    :held_for(id) =>
+      "We're holding {overlap_text(diary, id, spot)} for {title_of(diary, id)}, until they answer."
     :no_such_spaces => "Choose at least one space."
     :too_small => "There isn't room there for all the guests."
     :no_kitchen => "They need a kitchen too."
@@ -98,4 +99,13 @@ pub fn objection_text(diary: Diary, kind: Kind, spot: Spot, objection: Objection
 
 fn title_of(diary: Diary, id: BookingId) -> Text {
   diary.booking(id)?.gathering.title else "another gathering"
+}
+
+// The spaces in a spot that another booking has, or has held for it.
+fn overlap_text(diary: Diary, id: BookingId, spot: Spot) -> Text {
+  other = diary.booking(id) else return "that space"
+  spaces_text(diary.grounds.marae, spot.spaces.filter(space => other.blocks(Spot {
+    ..spot,
+    spaces: [space],
+  })))
 }
