@@ -84,6 +84,8 @@ dialog.form p { margin: 0; overflow-wrap: anywhere }
 dialog.form .remove { margin-right: auto; color: var(--destructive) }
 
 .pair { display: grid; grid-template-columns: repeat(auto-fit, minmax(min(15rem, 100%), 1fr)); gap: 0.9rem; align-items: start }
+.trio { display: grid; grid-template-columns: repeat(auto-fit, minmax(8rem, 1fr)); gap: 0.9rem; align-items: end }
+.field { --gap: 0.35rem }
 .slot { display: grid; grid-template-columns: minmax(0, 1fr) auto; gap: 0.4rem; align-items: end }
 .ticks { display: grid; grid-template-columns: repeat(auto-fill, minmax(9.5rem, 1fr)); gap: 0.4rem 1rem }
 

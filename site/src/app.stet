@@ -4,12 +4,14 @@ import widgets/tabs
 import widgets/toasts
 import widgets/tooltips
 import ./state
+import ./views/bookings { BookingsScreen }
 import ./views/calls { CallsScreen }
 import ./views/queue_screen { QueueScreen }
 
 table Screen | label: Str {
   queue      | "Queue"
   calls      | "Calls"
+  bookings   | "Bookings"
 }
 
 var screen = Screen.queue
@@ -41,6 +43,7 @@ view Page() {
       match @screen {
         :queue => <QueueScreen/>
         :calls => <CallsScreen/>
+        :bookings => <BookingsScreen/>
       }
     </tabs.Panel>
   </main>
@@ -53,6 +56,7 @@ fn count_for(shown: Screen) -> Int {
   match shown {
     :queue => state.queue.count(it => it.stage == :to_decide or it.stage == :apart)
     :calls => state.calls.size
+    else => 0
   }
 }
 

@@ -39,3 +39,14 @@ pub fn last_toast(tab: BrowserTab) -> Text {
 }
 
 pub fn go_to(tab: BrowserTab, screen: Str) { tab.click(css("[role=tab] .label", text: screen)) }
+
+// Fills in the form for a hui of 20 on one day, and leaves it open.
+pub fn fill_in_booking(tab: BrowserTab, title: Str, date: Str, space: Str) {
+  go_to(tab, "Bookings")
+  tab.click("Add a booking")
+  tab.type("Gathering", title)
+  tab.type("Guests", "20")
+  tab.type("From", date)
+  tab.type("Who to ring", "Pita")
+  tab.click(space)
+}

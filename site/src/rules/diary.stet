@@ -5,6 +5,7 @@ import ./booking { Booking, BookingId, Gathering, PartyId, Standing }
 import ./grounds { Grounds }
 import ./objection { Objection, rival, unsuitable }
 import ./spot { Spot }
+import ./tikanga { Kind }
 
 pub type Diary { pub readonly grounds: Grounds, pub readonly bookings: List<Booking>, next_id: Int }
   // No space or time that's set aside for a tangihanga is on offer to anyone. Nor is a spot that
@@ -50,17 +51,46 @@ pub fn Diary.add(edit self, take gathering: Gathering, take spot: Spot, taken: T
   claim if fails { identical(self, old self) }
 
   id = BookingId(@next_id)
-  if not @grounds.marae.has_spot(spot) { fail Objection.no_such_spaces }
-  if rival(@bookings, id, spot) is some(objection) { fail objection }
-  if taken == :now and @grounds.obstacle(gathering.needs.kind, spot) is some(obstacle) {
-    fail Objection.obstacle(obstacle)
-  }
-
+  @check_entry(id, gathering.needs.kind, spot, taken)
   party = PartyId(@next_id)
   @next_id += 1
   @bookings.push(Booking { id, party, gathering, linked_at: spot.span.first, spot })
   id
 }
+
+// Corrects a booking. If its time, spaces or needs change, then what was held for its party may no
+// longer suit, and is let go.
+pub fn Diary.revise(
+  edit self,
+  id: BookingId,
+  take gathering: Gathering,
+  take spot: Spot,
+  taken: Taken,
+) {
+  claim if succeeds and taken == :now and (old self).booking(id)?.spot != spot {
+    @grounds.allows(gathering.needs.kind, spot)
+  }
+
+  claim if fails { identical(self, old self) }
+
+  at = @bookings.find_where(it => it.id == id) else fail Objection.no_such_booking
+  before = copy @bookings[at]
+  if spot != before.spot { @check_entry(id, gathering.needs.kind, spot, taken) }
+  if spot != before.spot or gathering.needs != before.gathering.needs { @release(before.party) }
+  if spot != before.spot { @bookings[at].beside.clear() }
+  @bookings[at].gathering = gathering
+  @bookings[at].spot = spot
+}
+
+fn Diary.check_entry(self, id: BookingId, kind: Kind, spot: Spot, taken: Taken) {
+  if not @grounds.marae.has_spot(spot) { fail Objection.no_such_spaces }
+  if rival(@bookings, id, spot) is some(objection) { fail objection }
+  if taken == :now and @grounds.obstacle(kind, spot) is some(obstacle) {
+    fail Objection.obstacle(obstacle)
+  }
+}
+
+pub fn Diary.remove(edit self, id: BookingId) { @bookings.retain(it => it.id != id) }
 
 // Why a spot can't be offered to a booking, if it can't.
 pub fn Diary.objection(self, booking: Booking, spot: Spot, today: Int) -> Objection? {
@@ -214,4 +244,17 @@ pub fn Diary.link(edit self, ids: [BookingId]) {
 
 pub fn Diary.unlink(edit self, party: PartyId) {
   for booking in @bookings.filter(it => it.party == party) { @link([booking.id]) }
+}
+
+// Links a booking with just these others. If that's how it stands, nothing changes, so a party that
+// has come apart stays flagged.
+pub fn Diary.link_with(edit self, id: BookingId, others: [BookingId]) {
+  linked = @linked_with(id).map(it => it.id)
+  if linked.size == others.size and linked.all(it => others.has(it)) { return }
+  @link([id] + others)
+}
+
+pub fn Diary.linked_with(self, id: BookingId) -> List<Booking> {
+  party = @booking(id)?.party
+  @bookings.filter(it => it.party == party and it.id != id)
 }

@@ -1,0 +1,63 @@
+// A booking as it's entered in a form, where it may be unfinished.
+import unicode
+import ./rules/booking { Booking, BookingId, Gathering, Needs }
+import ./rules/diary { Diary }
+import ./rules/marae { People }
+import ./rules/span { Span, day_of, slot_at }
+import ./rules/spot { SpaceId, Spot, VenueId, home }
+import ./span_draft { Mistake, SpanDraft, draft_of }
+
+pub data BookingDraft {
+  // This is none for a new booking.
+  id: BookingId?,
+  gathering: Gathering,
+  guests: People?,
+  days: SpanDraft,
+  venue: VenueId,
+  spaces: List<SpaceId>,
+  linked: List<BookingId>,
+}
+
+pub fn blank_draft(today: Int) -> BookingDraft {
+  needs = Needs { kind: :hui, guests: 0, room: :seats }
+  BookingDraft {
+    id: none,
+    gathering: Gathering { title: "", needs, contact: "", phone: "" },
+    guests: none,
+    days: draft_of(Span { first: slot_at(today, :morning), last: slot_at(today, :afternoon) }),
+    venue: home,
+    spaces: [],
+    linked: [],
+  }
+}
+
+pub fn draft_for(diary: Diary, booking: Booking) -> BookingDraft {
+  BookingDraft {
+    id: booking.id,
+    gathering: booking.gathering,
+    guests: booking.gathering.needs.guests,
+    days: draft_of(booking.spot.span),
+    venue: booking.spot.venue,
+    spaces: booking.spot.spaces,
+    linked: diary.linked_with(booking.id).map(it => it.id),
+  }
+}
+
+pub fn BookingDraft.filled_in(self, today: Int) -> (Gathering, Spot) {
+  (title, contact) = (unicode.trim(@gathering.title), unicode.trim(@gathering.contact))
+  if title.is_empty() { fail Mistake { text: "Give the gathering a name." } }
+  guests = @guests else fail Mistake { text: "Say about how many guests there'll be." }
+  span = @days.span(today)
+  if @id is none and day_of(span.last) < today { fail Mistake { text: "That time has passed." } }
+  if contact.is_empty() { fail Mistake { text: "Say who to ring about it." } }
+  gathering = Gathering {
+    ..@gathering,
+    title,
+    contact,
+    needs: Needs { ..@gathering.needs, guests },
+    phone: unicode.trim(@gathering.phone),
+    travel_from: unicode.trim(@gathering.travel_from),
+  }
+
+  (gathering, Spot { venue: @venue, spaces: @spaces, span })
+}

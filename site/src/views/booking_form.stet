@@ -1,0 +1,172 @@
+// The form that adds or corrects a booking.
+import text_search
+import widgets/combobox { MultiSelect, Option }
+import widgets/dialog
+import widgets/toasts
+import ../booking_draft { BookingDraft }
+import ../rules/booking { Booking, BookingId, Gathering }
+import ../rules/cases { is_over }
+import ../rules/diary { Taken }
+import ../rules/marae { Room }
+import ../rules/span { day_of }
+import ../rules/tikanga { Kind }
+import ../state
+import ../words/dates { day_text }
+import ../words/places { venue_name }
+import ../words/reasons { objection_text }
+import ./fields { Problem, SpacePicker, SpanFields }
+
+pub view BookingForm(start: BookingDraft, on.close) {
+  var draft = start
+  var problem: Text? = none
+  var is_in_tangihanga = false
+
+  fn save(taken: Taken) {
+    (gathering, spot) = @draft.filled_in(state.today) catch mistake {
+      @problem = mistake.text
+      return
+    }
+
+    (id, linked) = (start.id, copy @draft.linked)
+    state.change(desk => {
+      if id is some(existing) { desk.diary.revise(existing, gathering, spot, taken) }
+      desk.diary.link_with(id else desk.diary.add(gathering, spot, taken), linked)
+    }) catch objection {
+      @problem = objection_text(state.diary, gathering.needs.kind, spot, objection)
+      @is_in_tangihanga = objection is :obstacle(:set_aside(_) | :may_not_share(_))
+      return
+    }
+
+    toasts.show("{gathering.title} is saved.", kind: :success)
+    on.close()
+  }
+
+  fn remove(id: BookingId) {
+    state.change(desk => desk.diary.remove(id))
+    toasts.show("{start.gathering.title} was deleted. Undo brings it back.")
+    on.close()
+  }
+
+  <dialog.AlertDialog aria-label="Booking" class="form" on.close={on.close()}>
+    <form on.submit={save(:now)} on.input={(@problem, @is_in_tangihanga) = (none, false)}>
+      <h2>
+        if start.id is none { "Add a booking" } else { "Correct a booking" }
+      </h2>
+      <GatheringFields draft={edit @draft}/>
+      <SpanFields draft={edit @draft.days}/>
+      <SpacePicker
+        legend="Spaces at {venue_name(state.marae, @draft.venue)}"
+        spaces={state.marae.spaces_at(@draft.venue)}
+        ticked={edit @draft.spaces}
+      />
+      <PeopleFields gathering={edit @draft.gathering}/>
+      <LinkField id={start.id} linked={edit @draft.linked}/>
+      <label>"Note" <input value={edit @draft.gathering.note}/></label>
+      if start.id is some(id) and is_party_held(id) {
+        <p class="alert warning">
+          "An alternative is being held. Changing the kind, needs, time, spaces or links withdraws it."
+        </p>
+      }
+      <Problem text={@problem}/>
+      if @is_in_tangihanga {
+        <button type="button" on.click={save(:before_tangihanga)}>
+          "It was booked before word came, so put it in the queue"
+        </button>
+      }
+      <footer>
+        if start.id is some(id) {
+          <button type="button" class="ghost remove" on.click={remove(id)}>"Delete"</button>
+        }
+        <button type="button" on.click={on.close()}>"Close"</button>
+        <button class="primary">"Save"</button>
+      </footer>
+    </form>
+  </dialog.AlertDialog>
+}
+
+fn is_party_held(id: BookingId) -> Bool {
+  party = state.diary.booking(id)?.party
+  state.diary.bookings.any(it => it.party == party and it.held is not none)
+}
+
+view GatheringFields(edit draft: BookingDraft) {
+  fn follow_kind() {
+    if @draft.gathering.needs.kind == :stay { @draft.gathering.needs.room = :beds }
+  }
+
+  <div class="pair">
+    <label>"Gathering" <input autofocus value={edit @draft.gathering.title}/></label>
+    <label>
+      "Kind"
+      <select value={edit @draft.gathering.needs.kind} on.change={follow_kind()}>
+        for kind in Kind.all { <option value={kind.name}>{kind.label}</option> }
+      </select>
+    </label>
+  </div>
+  <div class="trio">
+    <label>"Guests" <input inputmode="numeric" value={edit @draft.guests}/></label>
+    <label>
+      "They need"
+      <select value={edit @draft.gathering.needs.room}>
+        for room in Room.all { <option value={room.name}>{room.label}</option> }
+      </select>
+    </label>
+    <label>
+      <input type="checkbox" checked={edit @draft.gathering.needs.kitchen}/>"And a kitchen"
+    </label>
+  </div>
+}
+
+view PeopleFields(edit gathering: Gathering) {
+  <div class="pair">
+    <label>"Who to ring" <input value={edit @gathering.contact}/></label>
+    <label>"Phone" <input type="tel" value={edit @gathering.phone}/></label>
+    <label>
+      "The first guests set out"
+      <select value={edit @gathering.travel_days}>
+        <option value="0">"On the day"</option>
+        for days in 1..=30 {
+          <option value="{days}">"{days.with_noun("day", "days")} before"</option>
+        }
+      </select>
+    </label>
+    <label>"Setting out from" <input value={edit @gathering.travel_from}/></label>
+  </div>
+}
+
+view LinkField(id: BookingId?, edit linked: List<BookingId>) {
+  var search = ""
+  live others = state.diary.bookings.filter(it => it.id != id)
+  live options = @others.filter(it => {
+    not is_over(state.grounds, it, state.today)
+      and text_search.contains(it.gathering.title, @search)
+  })
+
+  // A booking that's added brings along those that it's already linked with.
+  fn change_links(picked: [Option]) {
+    ticked = @others.filter(it => picked.has(option_for(it)))
+    added = ticked.filter(it => not @linked.has(it.id))
+    @linked = @others
+      .filter(it => ticked.has(it) or added.any(other => other.party == it.party))
+      .map(it => it.id)
+  }
+
+  <div class="stack field">
+    <label for="links">"Linked with"</label>
+    <MultiSelect
+      id="links"
+      chosen={@others.filter(it => @linked.has(it.id)).map(option_for)}
+      options={@options.map(option_for)}
+      on.search={@search = value}
+      on.change={change_links(value)}
+    />
+    <small class="muted">
+      "Linked bookings, such as a hui and its overnight stay, move together or are flagged."
+    </small>
+  </div>
+}
+
+fn option_for(booking: Booking) -> Option {
+  label = "{booking.gathering.title}, {day_text(day_of(booking.spot.span.first))}"
+  Option { value: "{Int(booking.id)}", label }
+}

@@ -1,0 +1,119 @@
+import test_tabs { BrowserTab, css, open_tab, role }
+import ../steps { agree, birthday, cases_at, class, fill_in_booking, go_to, health_hui, hold }
+import ../steps { linked, tournament, unveiling }
+
+with test_tabs
+
+fn problem_on_saving(tab: BrowserTab) -> List<Text> {
+  tab.click("Save")
+  tab.texts(css("dialog [role=alert]"))
+}
+
+test "the table has every booking in order of time, with how it stands" {
+  tab = open_tab("/")
+  agree(tab, class, "Go ahead as booked")
+  agree(tab, tournament, "Thu 18 Mar")
+  hold(tab, unveiling, "Fri 12 Mar")
+  go_to(tab, "Bookings")
+  expect tab.texts(css("td .link")) == [
+    class,
+    health_hui,
+    "Owners' overnight stay",
+    "Land trust hui",
+    unveiling,
+    birthday,
+    "Weaving wānanga",
+    tournament,
+  ]
+  expect tab.texts(css("td .badge")) == [
+    "Sharing", "Must move", "Must move", "Must move", "Awaiting an answer", "Booked", "Booked",
+    "Moved",
+  ]
+}
+
+test "a new booking can't have what's set aside, booked or held" {
+  tab = open_tab("/")
+  hold(tab, unveiling, "Fri 12 Mar")
+  fill_in_booking(tab, "Committee", "2027-03-01", "Wharenui")
+  expect problem_on_saving(tab) == ["Wharenui is set aside for the tangihanga for Koro Wiremu."]
+  tab.type("From", "2027-03-11")
+  expect problem_on_saving(tab) == ["Weaving wānanga is booked in Wharenui then."]
+  tab.type("From", "2027-03-12")
+  expect problem_on_saving(tab)
+    == ["We're holding Wharenui for Unveiling for Nanny Pare, until they answer."]
+  tab.type("From", "2027-03-13")
+  tab.click("Save")
+  expect tab.texts(css("td .link")).last() == "Committee"
+}
+
+test "a booking that was taken before word came goes straight to the queue" {
+  tab = open_tab("/")
+  fill_in_booking(tab, "Committee", "2027-03-02", "Wharenui")
+  tab.type("The first guests set out", "2 days before")
+  tab.click("Save")
+  tab.click("It was booked before word came, so put it in the queue")
+  go_to(tab, "Queue")
+  expect cases_at(tab, "to_decide")[0] == "Committee"
+}
+
+test "a form that's half filled says what's missing" {
+  tab = open_tab("/")
+  go_to(tab, "Bookings")
+  tab.click("Add a booking")
+  expect problem_on_saving(tab) == ["Give the gathering a name."]
+  tab.type("Gathering", "Committee")
+  expect problem_on_saving(tab) == ["Say about how many guests there'll be."]
+  tab.type("Guests", "8")
+  expect problem_on_saving(tab) == ["Say who to ring about it."]
+  tab.type("Who to ring", "Pita")
+  expect problem_on_saving(tab) == ["Choose at least one space."]
+}
+
+test "correcting a number keeps a hold, and adding guests withdraws it" {
+  tab = open_tab("/")
+  hold(tab, health_hui, "Committee room")
+  for (field, entry, held) in [("Phone", "021 555 0000", 1), ("Guests", "20", 0)] {
+    go_to(tab, "Bookings")
+    tab.click(health_hui)
+    tab.type(field, entry)
+    tab.click("Save")
+    go_to(tab, "Queue")
+    expect cases_at(tab, "held").size == held
+  }
+}
+
+test "a booking that's linked to a case joins it" {
+  tab = open_tab("/")
+  go_to(tab, "Bookings")
+  tab.click(birthday)
+  tab.type("Linked with", "land")
+  tab.click(role(:option, "Land trust hui, Thu 4 Mar"))
+  tab.click("Save")
+  go_to(tab, "Queue")
+  expect cases_at(tab, "to_decide")[0] == "{linked} + {birthday}"
+}
+
+test "changing the time of one linked booking flags them, until they're unlinked" {
+  tab = open_tab("/")
+  go_to(tab, "Bookings")
+  tab.click("Land trust hui")
+  tab.type("From", "2027-03-20")
+  tab.click("Save")
+  go_to(tab, "Queue")
+  expect tab.texts(css(".case .badge")) == ["Must move", "Not together"]
+  tab.click("Unlink them")
+  expect tab.texts(css(".case h2")) == ["Owners' overnight stay"]
+  expect tab.texts(css(".case .badge")) == ["Must move"]
+}
+
+test "a neighbour still hears that its spaces are free when the booking is deleted" {
+  tab = open_tab("/")
+  agree(tab, tournament, "Kōwhai School")
+  tab.click("Called Dean Harris at Kōwhai School")
+  go_to(tab, "Bookings")
+  tab.click(tournament)
+  tab.click("Delete")
+  go_to(tab, "Calls")
+  expect tab.texts(css(".script p")).count(it => it.starts_with("We no longer need Sports ground"))
+    == 1
+}
