@@ -105,6 +105,7 @@ dialog.form .remove { margin-right: auto; color: var(--destructive) }
 
   > header { display: flex; flex-wrap: wrap; align-items: center; justify-content: space-between; gap: 0.75rem }
   > header h2 { margin: 0; font-size: 1.6rem }
+  h3 { margin: 0; font: 600 1.1rem var(--font-heading) }
   > header p { margin: 0; color: var(--muted-foreground) }
 }
 

@@ -7,11 +7,13 @@ import ./state
 import ./views/bookings { BookingsScreen }
 import ./views/calls { CallsScreen }
 import ./views/queue_screen { QueueScreen }
+import ./views/tikanga { TikangaScreen }
 
 table Screen | label: Str {
   queue      | "Queue"
   calls      | "Calls"
   bookings   | "Bookings"
+  tikanga    | "Tikanga"
 }
 
 var screen = Screen.queue
@@ -44,6 +46,7 @@ view Page() {
         :queue => <QueueScreen/>
         :calls => <CallsScreen/>
         :bookings => <BookingsScreen/>
+        :tikanga => <TikangaScreen/>
       }
     </tabs.Panel>
   </main>

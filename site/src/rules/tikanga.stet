@@ -13,6 +13,12 @@ pub table Kind | label: Str           | plural: Str {
 
 pub Kind is Json
 
+pub table Permission | label: Str {
+  share_grounds      | "May share the grounds"
+  go_to_neighbour    | "May go to a neighbour"
+  change_date        | "May change its date"
+}
+
 pub type Weeks = Int where 1 <= it <= 52
 
 pub data Tikanga {
@@ -29,6 +35,24 @@ pub data Tikanga {
 }
 
 pub Tikanga is Json
+
+pub fn Tikanga.permits(self, kind: Kind, permission: Permission) -> Bool {
+  @kinds_that_may(permission).has(kind)
+}
+
+pub fn Tikanga.set(edit self, kind: Kind, permission: Permission, is_allowed: Bool) {
+  edit kinds = @kinds_that_may(permission)
+  kinds.retain(it => it != kind)
+  if is_allowed { kinds.push(kind) }
+}
+
+fn Tikanga.kinds_that_may(self, permission: Permission) -> edit List<Kind> {
+  match permission {
+    :share_grounds => @may_share
+    :go_to_neighbour => @may_go_to_neighbour
+    :change_date => @may_change_date
+  }
+}
 
 // This is only somewhere to start from, and isn't any real marae's tikanga.
 pub const starting_tikanga = Tikanga {

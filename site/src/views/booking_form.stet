@@ -14,7 +14,7 @@ import ../state
 import ../words/dates { day_text }
 import ../words/places { venue_name }
 import ../words/reasons { objection_text }
-import ./fields { Problem, SpacePicker, SpanFields }
+import ./form_parts { Problem, SpacePicker, SpanFields }
 
 pub view BookingForm(start: BookingDraft, on.close) {
   var draft = start

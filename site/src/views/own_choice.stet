@@ -12,7 +12,7 @@ import ../state
 import ../words/dates { date_of, span_text }
 import ../words/places { venue_name }
 import ../words/reasons { contacts_text, needs_text, objection_text }
-import ./fields { Problem, SlotFields, SpacePicker }
+import ./form_parts { Problem, SlotFields, SpacePicker }
 
 // The first booking begins at `start`, and the others keep their distance from it.
 fn moves_from(

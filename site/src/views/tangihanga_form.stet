@@ -12,7 +12,7 @@ import ../span_draft { Mistake, SpanDraft, draft_of }
 import ../state
 import ../words/dates { span_text }
 import ../words/effects { effect_text }
-import ./fields { MarginField, Problem, SpacePicker, SpanFields }
+import ./form_parts { MarginField, Problem, SpacePicker, SpanFields }
 
 // It's likely to begin tomorrow, last three days, and need the spaces that the last one did.
 pub fn blank_tangihanga(grounds: Grounds, today: Int) -> Tangihanga {

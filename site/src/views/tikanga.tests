@@ -1,0 +1,61 @@
+import test_tabs { BrowserTab, css, open_tab }
+import ../steps {
+  agree, cases_at, class, go_to, headlines, health_hui, hold, last_toast, open_case,
+}
+import ../steps { tournament, unveiling }
+
+with test_tabs
+
+fn toggle(tab: BrowserTab, rule: Str) {
+  go_to(tab, "Tikanga")
+  tab.click(rule)
+  go_to(tab, "Queue")
+}
+
+test "each permission opens or closes its own kind of alternative" {
+  tab = open_tab("/")
+  open_case(tab, unveiling)
+  toggle(tab, "Unveiling: May go to a neighbour")
+  expect headlines(tab)[..3] == ["Te Pae Marae", "Kōwhai School", "Fri 12 Mar"]
+  toggle(tab, "Unveiling: May change its date")
+  expect headlines(tab) == ["Te Pae Marae", "Kōwhai School"]
+  expect tab.is_visible("Under our tikanga, unveilings keep their date.")
+
+  open_case(tab, tournament)
+  toggle(tab, "Sport or kapa haka: May share the grounds")
+  expect headlines(tab)[0] == "Go ahead as booked"
+}
+
+test "forbidding a kind to share reopens what was agreed, and withdraws what was offered" {
+  tab = open_tab("/")
+  agree(tab, class, "Go ahead as booked")
+  hold(tab, health_hui, "Committee room")
+  toggle(tab, "Class or wānanga: May share the grounds")
+  expect last_toast(tab) == "1 case reopened."
+  toggle(tab, "Hui (meeting): May share the grounds")
+  expect last_toast(tab) == "1 case reopened, 1 offer withdrawn."
+  expect cases_at(tab, "to_decide").size == 5
+}
+
+test "the dates that are suggested keep to the weekday and the limit" {
+  tab = open_tab("/")
+  open_case(tab, unveiling)
+  go_to(tab, "Tikanga")
+  tab.type("Move a gathering by at most", "1 week")
+  go_to(tab, "Queue")
+  expect headlines(tab) == ["Fri 12 Mar"]
+
+  // Aroha's 21st has the kitchen on Saturday afternoon.
+  toggle(tab, "Suggest only the same day of the week")
+  expect headlines(tab) == ["Sun 7 Mar", "Mon 8 Mar", "Tue 9 Mar", "Wed 10 Mar"]
+}
+
+test "a new tangihanga starts with the usual preparation, and one that's entered keeps its own" {
+  tab = open_tab("/")
+  go_to(tab, "Tikanga")
+  tab.type("Preparation before", "2 days")
+  go_to(tab, "Queue")
+  expect tab.texts(css(".summary dd"))[1] == "Mon 1 Mar afternoon"
+  tab.click("Enter another tangihanga")
+  expect tab.has_text(css(".forecast"), "Sun 28 Feb to Thu 4 Mar")
+}
