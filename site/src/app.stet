@@ -6,6 +6,7 @@ import widgets/tooltips
 import ./state
 import ./views/bookings { BookingsScreen }
 import ./views/calls { CallsScreen }
+import ./views/places { PlacesScreen }
 import ./views/queue_screen { QueueScreen }
 import ./views/tikanga { TikangaScreen }
 
@@ -13,6 +14,7 @@ table Screen | label: Str {
   queue      | "Queue"
   calls      | "Calls"
   bookings   | "Bookings"
+  places     | "Places"
   tikanga    | "Tikanga"
 }
 
@@ -46,6 +48,7 @@ view Page() {
         :queue => <QueueScreen/>
         :calls => <CallsScreen/>
         :bookings => <BookingsScreen/>
+        :places => <PlacesScreen/>
         :tikanga => <TikangaScreen/>
       }
     </tabs.Panel>

@@ -1,7 +1,7 @@
 // All that decides whether a spot can be used, apart from the other bookings.
 import json { Json }
-import ./marae { Marae }
-import ./spot { Spot }
+import ./marae { Marae, Neighbour, Space }
+import ./spot { SpaceId, Spot, VenueId }
 import ./tangihanga { Tangihanga, TangihangaId }
 import ./tikanga { Kind }
 
@@ -51,6 +51,34 @@ pub fn Grounds.put_tangihanga(edit self, take tangihanga: Tangihanga) {
   } else {
     @tangihanga.push(Tangihanga { ..tangihanga, id: TangihangaId(@take_id()) })
   }
+}
+
+pub fn Grounds.put_space(edit self, take space: Space) {
+  if @marae.spaces.find_where(it => it.id == space.id) is some(at) {
+    @marae.spaces[at] = space
+  } else {
+    id = SpaceId(@take_id())
+    @marae.spaces.push(Space { ..space, id })
+  }
+}
+
+pub fn Grounds.put_neighbour(edit self, take neighbour: Neighbour) {
+  if @marae.neighbours.find_where(it => it.id == neighbour.id) is some(at) {
+    @marae.neighbours[at] = neighbour
+  } else {
+    id = VenueId(@take_id())
+    @marae.neighbours.push(Neighbour { ..neighbour, id })
+  }
+}
+
+pub fn Grounds.remove_space(edit self, id: SpaceId) {
+  @marae.spaces.retain(it => it.id != id)
+  for edit tangihanga in @tangihanga { tangihanga.spaces.retain(it => it != id) }
+}
+
+pub fn Grounds.remove_neighbour(edit self, id: VenueId) {
+  @marae.neighbours.retain(it => it.id != id)
+  @marae.spaces.retain(it => it.venue != id)
 }
 
 fn Grounds.take_id(edit self) -> Int {

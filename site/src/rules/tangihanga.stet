@@ -1,6 +1,6 @@
 // A tangihanga, and the spaces and time that are set aside for it.
 import json { Json }
-import ./span { Span, parts_a_day }
+import ./span { Span, day_of, parts_a_day }
 import ./spot { SpaceId, Spot, home }
 
 pub type TangihangaId = distinct Int
@@ -37,6 +37,8 @@ pub fn Tangihanga.takes(self, spot: Spot) -> Bool {
 fn Tangihanga.is_on_in(self, span: Span) -> Bool {
   span.first - @clearing <= @span.last and @span.first <= span.last + @preparation
 }
+
+pub fn Tangihanga.has_ended(self, today: Int) -> Bool { day_of(@whole_span().last) < today }
 
 pub fn Tangihanga.extended_by_a_day(self) -> Tangihanga {
   Tangihanga { ..self, span: Span { first: @span.first, last: @span.last + parts_a_day } }

@@ -62,7 +62,8 @@ pub view SpacePicker(
   barred: [SpaceId] = [],
 ) {
   fn tick(id: SpaceId, is_ticked: Bool) {
-    @ticked.retain(it => it != id)
+    // A past booking may name a space that has since been removed, and so has no box to untick.
+    @ticked.retain(it => it != id and spaces.any(space => space.id == it))
     if is_ticked { @ticked.push(id) }
     @ticked.sort_by(it => Int(it))
   }

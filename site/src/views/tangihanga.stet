@@ -1,7 +1,6 @@
 // The tangihanga that are on or to come, with the buttons that enter, extend and change one.
 import icons { Icon }
 import ../changing
-import ../rules/span { day_of }
 import ../rules/tangihanga { Tangihanga }
 import ../state
 import ../words/dates { slot_text, span_text }
@@ -10,8 +9,8 @@ import ./tangihanga_form { TangihangaForm, blank_tangihanga }
 
 pub view TangihangaPanel() {
   var editing: Tangihanga? = none
-  live current = state.grounds.tangihanga.filter(it => not has_ended(it, state.today))
-  live earlier = state.grounds.tangihanga.filter(it => has_ended(it, state.today))
+  live current = state.grounds.tangihanga.filter(it => not it.has_ended(state.today))
+  live earlier = state.grounds.tangihanga.filter(it => it.has_ended(state.today))
 
   fn enter() { @editing = blank_tangihanga(state.grounds, state.today) }
 
@@ -49,10 +48,6 @@ pub view TangihangaPanel() {
   if @editing is some(tangihanga) {
     <TangihangaForm start={tangihanga} key={tangihanga.id} on.close={@editing = none}/>
   }
-}
-
-fn has_ended(tangihanga: Tangihanga, today: Int) -> Bool {
-  day_of(tangihanga.whole_span().last) < today
 }
 
 view Summary(tangihanga: Tangihanga, on.edit) {

@@ -1,5 +1,5 @@
 // Venues, spaces and spots in words.
-import ../rules/marae { Marae }
+import ../rules/marae { Marae, Space }
 import ../rules/spot { SpaceId, Spot, VenueId, home }
 import ./dates { span_text }
 
@@ -15,6 +15,15 @@ pub fn venue_name(marae: Marae, venue: VenueId) -> Text {
 pub fn spaces_text(marae: Marae, spaces: [SpaceId]) -> Text {
   names = marae.spaces.filter(it => spaces.has(it.id)).map(it => it.name)
   if names.is_empty() { "a space that's since been removed" } else { listed(names) }
+}
+
+pub fn capacity_text(space: Space) -> Text {
+  var parts = List<Text>()
+  if space.seats > 0 { parts.push("Seats {space.seats}") }
+  if space.beds > 0 { parts.push("Sleeps {space.beds}") }
+  if space.open_air > 0 { parts.push("{space.open_air} outdoors") }
+  if space.has_kitchen { parts.push("Kitchen") }
+  if parts.is_empty() { "No room for guests" } else { parts.join(" · ") }
 }
 
 // Our own spaces need no venue.

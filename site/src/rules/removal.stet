@@ -1,0 +1,21 @@
+// Whether a space or a neighbour can be taken off the page without stranding anyone.
+import ./cases { is_over }
+import ./desk { Desk }
+import ./span { day_of }
+import ./spot { SpaceId, VenueId }
+
+pub fn is_space_needed(desk: Desk, space: SpaceId, today: Int) -> Bool {
+  grounds = desk.diary.grounds
+  to_come = desk.diary.bookings.filter(it => not is_over(grounds, it, today))
+  to_come.any(it => it.spot.spaces.has(space) or (it.held?.spaces.has(space) else false))
+    or grounds.tangihanga.any(it => it.spaces.has(space) and not it.has_ended(today))
+    or desk.told.neighbours.any(
+      it => it.spot.spaces.has(space)
+        and day_of(it.spot.span.last) >= today
+        and not grounds.marae.is_closed(it.spot)
+    )
+}
+
+pub fn is_neighbour_needed(desk: Desk, venue: VenueId, today: Int) -> Bool {
+  desk.diary.grounds.marae.spaces_at(venue).any(it => is_space_needed(desk, it.id, today))
+}
