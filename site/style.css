@@ -66,6 +66,20 @@ main { max-width: 96rem; margin: 0 auto; padding: 1rem 1.5rem 5rem }
 
 .tools { display: flex; gap: 0.25rem; margin-left: auto }
 
+.notice {
+  display: flex;
+  flex-wrap: wrap;
+  align-items: center;
+  gap: 0.1rem 1rem;
+  margin: 0;
+  padding: 0.2rem 1.5rem;
+  border-bottom: 1px solid var(--border);
+  color: var(--muted-foreground);
+  font-size: 0.82rem;
+
+  .link { font-size: inherit }
+}
+
 .desk { display: grid; grid-template-columns: 20rem minmax(0, 1fr); gap: 1rem 1.25rem; align-items: start }
 
 .sheet {
@@ -113,5 +127,5 @@ dialog.form .remove { margin-right: auto; color: var(--destructive) }
 
 @media print {
   html, body { background: white }
-  .top [role=tablist], .tools { display: none }
+  .top [role=tablist], .tools, .notice { display: none }
 }

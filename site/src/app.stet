@@ -1,9 +1,11 @@
 // A queue for rearranging a marae's bookings when a tangihanga takes precedence.
 import icons { Icon }
+import widgets/dialog
 import widgets/tabs
 import widgets/toasts
 import widgets/tooltips
 import ./state
+import ./views/backups { Backups, Notices }
 import ./views/bookings { BookingsScreen }
 import ./views/calls { CallsScreen }
 import ./views/places { PlacesScreen }
@@ -19,6 +21,10 @@ table Screen | label: Str {
 }
 
 var screen = Screen.queue
+var shows_backups = false
+
+// A new marae's spaces have to be described before anything else.
+fn start_own() { (@screen, @shows_backups) = (:places, false) }
 
 view Page() {
   <header class="top">
@@ -42,6 +48,7 @@ view Page() {
     </tabs.Tabs>
     <Tools/>
   </header>
+  <Notices on.start_own={start_own()}/>
   <main>
     <tabs.Panel id="screens">
       match @screen {
@@ -53,6 +60,10 @@ view Page() {
       }
     </tabs.Panel>
   </main>
+  if @shows_backups {
+    <Backups on.close={@shows_backups = false} on.start_own={start_own()}/>
+  }
+  <dialog.ConfirmDialog/>
   <toasts.ToastList/>
   <tooltips.Tooltips/>
 }
@@ -79,6 +90,14 @@ view Tools() {
       on.click={state.redo_change()}
     >
       <Icon name={icons.redo_2}/>
+    </button>
+    <button
+      class="ghost icon"
+      aria-label="Backups"
+      data-tip="Backups"
+      on.click={@shows_backups = true}
+    >
+      <Icon name={icons.save}/>
     </button>
   </div>
 }

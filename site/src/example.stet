@@ -172,3 +172,10 @@ pub fn example_desk(today: Int) -> Desk {
   diary.change_grounds(Grounds { ..diary.grounds, tangihanga: [tangihanga] })
   Desk { diary, is_example: true }
 }
+
+// A marae with only the spaces that nearly every one has, for a secretary to make her own.
+pub fn empty_desk() -> Desk {
+  spaces = example_marae().spaces.filter(it => [atea, wharenui, wharekai].has(it.id))
+  marae = Marae { name: "Our marae", spaces, neighbours: [], tikanga: starting_tikanga }
+  Desk { diary: Diary(Grounds { marae, tangihanga: [], next_id: Int(wharekai) + 1 }) }
+}

@@ -22,6 +22,7 @@ pub live grounds = @diary.grounds
 pub live marae = @grounds.marae
 pub live queue = cases.queue(@diary, @today)
 pub live calls = calls_to_make(@diary, @desk.told, @today)
+pub live is_unreadable = @store.is_unreadable
 pub live can_undo = @history.can_undo()
 pub live can_redo = @history.can_redo()
 
