@@ -72,7 +72,7 @@ main { max-width: 96rem; margin: 0 auto; padding: 1rem 1.5rem 5rem }
   align-items: center;
   gap: 0.1rem 1rem;
   margin: 0;
-  padding: 0.2rem 1.5rem;
+  padding: 0.25rem 1.5rem;
   border-bottom: 1px solid var(--border);
   color: var(--muted-foreground);
   font-size: 0.82rem;
@@ -90,6 +90,9 @@ main { max-width: 96rem; margin: 0 auto; padding: 1rem 1.5rem 5rem }
   overflow-wrap: anywhere;
 }
 
+.sheet table { --background: var(--card) }
+.sheet td { white-space: normal }
+
 .actions { display: flex; flex-wrap: wrap; align-items: center; gap: 0.5rem }
 
 dialog.form { width: min(38rem, calc(100vw - 1.5rem)); max-width: none }
@@ -99,9 +102,10 @@ dialog.form .remove { margin-right: auto; color: var(--destructive) }
 
 .pair { display: grid; grid-template-columns: repeat(auto-fit, minmax(min(15rem, 100%), 1fr)); gap: 0.9rem; align-items: start }
 .trio { display: grid; grid-template-columns: repeat(auto-fit, minmax(8rem, 1fr)); gap: 0.9rem; align-items: end }
+.trio > label:has([type=checkbox]) { margin-bottom: 0.4rem }
 .field { --gap: 0.35rem }
 .slot { display: grid; grid-template-columns: minmax(0, 1fr) auto; gap: 0.4rem; align-items: end }
-.ticks { display: grid; grid-template-columns: repeat(auto-fill, minmax(9.5rem, 1fr)); gap: 0.4rem 1rem }
+.ticks { display: grid; grid-template-columns: repeat(auto-fill, minmax(9rem, 1fr)); gap: 0.4rem 1rem }
 
 .top [role=tablist] { align-self: stretch; align-items: stretch; border: 0; box-shadow: none }
 .top [role=tab] { height: auto; min-height: 2.6rem }
@@ -124,6 +128,23 @@ dialog.form .remove { margin-right: auto; color: var(--destructive) }
 }
 
 .narrow-page { max-width: 60rem }
+
+/* The chart goes last on a narrow screen, where it has to be scrolled sideways. */
+@media screen and (max-width: 60rem) {
+  .desk { grid-template-columns: 100% }
+  .desk > .chart { order: 1 }
+  .top { gap: 0 0.5rem }
+  .top [role=tablist] { order: 1; width: 100% }
+  .top, .notice, main { padding-inline: 0.75rem }
+}
+
+@media screen and (max-width: 30rem) {
+  .title { flex: 1 1 0; gap: 0.5rem }
+  .title svg { width: 1.8rem }
+  .title h1 { font-size: 1rem }
+  .tools { gap: 0 }
+  .sheet { padding: 0.9rem }
+}
 
 @media print {
   html, body { background: white }

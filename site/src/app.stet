@@ -79,8 +79,13 @@ fn count_for(shown: Screen) -> Int {
 
 view Tools() {
   <div class="tools">
-    <button class="ghost" disabled={not state.can_undo} on.click={state.undo_change()}>
-      <Icon name={icons.undo_2}/>"Undo"
+    <button
+      class="ghost"
+      aria-label="Undo"
+      disabled={not state.can_undo}
+      on.click={state.undo_change()}
+    >
+      <Icon name={icons.undo_2}/><span class="wide-only">"Undo"</span>
     </button>
     <button
       class="ghost icon"

@@ -1,4 +1,5 @@
 import test_tabs { css, open_tab }
+import ./steps { go_to, open_case, unveiling }
 
 with test_tabs
 
@@ -20,4 +21,15 @@ test "the queue has each affected booking, starting with those whose guests set 
   ]
   expect tab.texts(css(".case-button .badge"))
     == ["Must move", "Linked", "Could share", "Must move", "Must move", "Must move"]
+}
+
+test "every screen fits a phone, and choosing a case brings it to the top" {
+  tab = open_tab("/")
+  tab.resize(360, 740)
+  open_case(tab, unveiling)
+  expect 0 <= tab.bounding_box(css(".case")).y < 40
+  for screen in ["Queue", "Calls", "Bookings", "Places", "Tikanga"] {
+    go_to(tab, screen)
+    expect not tab.overflows_horizontally(css("html"))
+  }
 }

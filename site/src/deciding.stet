@@ -51,6 +51,17 @@ pub fn open(party: PartyId?) {
   @considered.clear()
 }
 
+// On a phone the case is below the queue, and in a long queue it may be far above.
+pub fn go_to_case(party: PartyId) {
+  open(party)
+  Window.focus("case")
+  if Window.matches_media("(max-width: 60rem)") {
+    Window.scroll_to("case")
+  } else {
+    Window.scroll_into_view("case-title")
+  }
+}
+
 pub fn choose(booking: BookingId, is_chosen: Bool) { @ticks[booking] = is_chosen }
 
 pub fn consider(moves: [Move]) { @considered = copy moves }

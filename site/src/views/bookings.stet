@@ -15,7 +15,8 @@ data Row {
   id: Int,
   title: Text,
   linked: Text,
-  begins: Int,
+  // This sorts by time, and `when` is shown in its place.
+  begins: Text,
   when: Text,
   place: Text,
   guests: Int,
@@ -32,7 +33,7 @@ fn row_for(booking: Booking) -> Row {
     id: Int(booking.id),
     title: gathering.title,
     linked: listed(state.diary.linked_with(booking.id).map(it => it.gathering.title)),
-    begins: span.first,
+    begins: span.first.zero_pad(8),
     when: if year == date_of(state.today).year {
       span_text(span)
     } else {
@@ -69,12 +70,11 @@ pub view BookingsScreen() {
     data_table.column("title", "Gathering"),
     data_table.column("begins", "When", searchable: false, also_shows: ["when"]),
     data_table.column("place", "Where"),
-    data_table.column("guests", "Guests", numeric: true),
-    data_table.column("contact", "Who to ring"),
-    data_table.column("status", "Status"),
+    data_table.column("guests", "Guests", width: 110, numeric: true),
+    data_table.column("contact", "Who to ring", width: 150),
+    data_table.column("status", "Status", width: 160),
   ]
-  live table =
-    data_table.table(@rows, row => "{row.id}", @columns, default_sort: "begins", is_paged: false)
+  live table = data_table.table(@rows, row => "{row.id}", @columns, default_sort: "begins")
 
   fn correct(id: Int) {
     booking = state.diary.booking(BookingId(id)) else return
@@ -114,6 +114,7 @@ pub view BookingsScreen() {
           }
         }
       </data_table.Table>
+      <data_table.Footer table={@table}/>
     </div>
   </div>
   if @editing is some(draft) {

@@ -1,7 +1,7 @@
 .case { display: grid; gap: 0.9rem; outline: none; scroll-margin: 1rem }
 
 header { display: flex; flex-wrap: wrap; align-items: center; gap: 0.4rem 0.8rem }
-h2 { margin: 0; font-size: 1.4rem }
+h2 { scroll-margin: 6rem; margin: 0; font-size: 1.4rem }
 .next { margin-left: auto }
 
 .bookings {

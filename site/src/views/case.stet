@@ -14,10 +14,10 @@ import ./queue { Badges }
 pub view CasePanel(case: Case) {
   <article id="case" class="sheet case" tabindex="-1" aria-label="The open case">
     <header>
-      <h2>{case_title(case)}</h2>
+      <h2 id="case-title">{case_title(case)}</h2>
       <Badges case={case}/>
       if case.stage != :to_decide and deciding.next_case is some(next) {
-        <button class="small next" on.click={deciding.open(next.party)}>
+        <button class="small next" on.click={deciding.go_to_case(next.party)}>
           "Next to decide"<Icon name={icons.arrow_right}/>
         </button>
       }

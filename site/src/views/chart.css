@@ -19,7 +19,7 @@ h2 { margin: 0; font-size: 1rem; white-space: nowrap }
 
 .scroller { --lane: 1.45rem; overflow-x: auto }
 
-.block { display: grid; grid-template-columns: 11.5rem minmax(0, 1fr); min-width: 50rem; font-size: 0.78rem; line-height: var(--lane) }
+.block { display: grid; grid-template-columns: 11.5rem minmax(0, 1fr); min-width: 38rem; font-size: 0.78rem; line-height: var(--lane) }
 .venue { border-top: 1px solid var(--input) }
 
 .names { position: sticky; left: 0; z-index: 1; background: var(--card) }
@@ -86,3 +86,8 @@ h2 { margin: 0; font-size: 1rem; white-space: nowrap }
 
 .open:not(.look-considered) { background: var(--ink); color: var(--card) }
 .look-considered { border: 2px dashed var(--ink) }
+
+@media (max-width: 40rem) {
+  .block { grid-template-columns: 6.5rem minmax(0, 1fr) }
+  .key { margin: 0.3rem 0 }
+}

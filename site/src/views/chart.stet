@@ -58,7 +58,7 @@ view VenueBlock(block: Block, week: Span) {
     <div class="names">
       for space in block.spaces {
         <span class="name">
-          if block.venue != home { <small>"{@name} "</small> } {space.name}
+          {space.name} if block.venue != home { <small>" {@name}"</small> }
         </span>
       }
     </div>

@@ -16,10 +16,11 @@ h3 {
   color: var(--muted-foreground);
 }
 
-.cards { display: grid; gap: 0.4rem }
+.cards { display: grid; grid-template-columns: repeat(auto-fit, minmax(9.5rem, 1fr)); gap: 0.4rem }
 
 @container (min-width: 44rem) {
   .avenues { grid-template-columns: 1fr 1fr 2fr }
+  .cards { grid-template-columns: 1fr }
   .avenue-other_date .cards { grid-template-columns: 1fr 1fr }
 }
 
@@ -41,7 +42,11 @@ h3 {
   span { display: grid; gap: 0.1rem }
   strong { font-weight: 600 }
   small { font-size: 0.78rem; line-height: 1.3; color: var(--muted-foreground) }
-  .remark { color: var(--agreed); font-weight: 600 }
+  .remark { color: var(--sharing); font-weight: 600 }
 }
 
 .gap { flex: 1 }
+
+@container (max-width: 50rem) {
+  .gap { flex-basis: 100% }
+}

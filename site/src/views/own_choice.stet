@@ -103,7 +103,7 @@ view FreeSpaces(booking: Booking, spot: Spot, edit ticked: List<SpaceId>) {
   live barred =
     @spaces.map(it => it.id).filter(id => not state.diary.is_free_for(booking, only(spot, id)))
 
-  <div class="stack">
+  <div class="stack field">
     <SpacePicker
       legend="{booking.gathering.title}: {span_text(spot.span)}"
       spaces={@spaces}

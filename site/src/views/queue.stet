@@ -26,7 +26,7 @@ view CaseButton(case: Case) {
   <button
     class="plain case-button"
     aria-current={if deciding.case?.party == case.party { "true" }}
-    on.click={deciding.open(case.party)}
+    on.click={deciding.go_to_case(case.party)}
   >
     <strong>{case_title(case)}</strong>
     <small class.pressing={@is_pressing}>{departure_text(case, state.today)}</small>
