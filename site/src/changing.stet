@@ -1,9 +1,9 @@
 // Changes to the grounds: a tangihanga, the places and the tikanga.
 import widgets/toasts
-import ./rules/cases { Case }
 import ./rules/effect { Effect, effect_of }
 import ./rules/grounds { Grounds }
 import ./rules/span { day_of }
+import ./rules/spot { Spot }
 import ./rules/tangihanga { Tangihanga }
 import ./state
 import ./words/dates { day_text }
@@ -31,13 +31,12 @@ pub fn extend(tangihanga: Tangihanga) {
   change_grounds(done, grounds => grounds.put_tangihanga(longer))
 }
 
-// A neighbour has turned down what's held there. Marking it closed withdraws the offer, and keeps
-// that time from being suggested to anyone else.
-pub fn note_venue_closed(case: Case) {
-  refused = case.bookings.filter_map(it => it.held)
-  change_grounds("The venue is marked as not available then.", grounds => {
+// A neighbour has turned down some spots. Marking them closed withdraws an offer or reopens a move,
+// and keeps them from being suggested to anyone else.
+pub fn note_venue_closed(refused: [Spot]) {
+  change_grounds("Those spaces are marked as not available.", grounds => {
     for edit neighbour in grounds.marae.neighbours {
-      neighbour.closed += refused.filter(it => it.venue == neighbour.id).map(it => it.span)
+      neighbour.closed += refused.filter(it => it.venue == neighbour.id)
     }
   })
 }

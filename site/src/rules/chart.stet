@@ -97,9 +97,7 @@ fn grounds_uses(diary: Diary) -> List<Use> {
   }
 
   for neighbour in diary.grounds.marae.neighbours {
-    spaces = diary.grounds.marae.spaces_at(neighbour.id).map(it => it.id)
-    for span in neighbour.closed {
-      spot = Spot { venue: neighbour.id, spaces: copy spaces, span }
+    for spot in neighbour.closed {
       uses.push(Use { look: :closed, title: Look.closed.label, spot })
     }
   }

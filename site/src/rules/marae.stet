@@ -1,6 +1,5 @@
 // Our marae and its neighbours: what spaces they have, and what each space is good for.
 import json { Json }
-import ./span { Span }
 import ./spot { SpaceId, Spot, VenueId, home }
 import ./tikanga { Tikanga }
 
@@ -30,8 +29,8 @@ pub data Neighbour {
   name: Text,
   contact: Text,
   phone: Text,
-  // The times when they've told us that they can't take anyone.
-  closed: List<Span> = [],
+  // The spaces and times that they've told us we can't have.
+  closed: List<Spot> = [],
 }
 
 pub data Marae { name: Text, spaces: List<Space>, neighbours: List<Neighbour>, tikanga: Tikanga }
@@ -65,5 +64,5 @@ pub fn Marae.has_spot(self, spot: Spot) -> Bool {
 }
 
 pub fn Marae.is_closed(self, spot: Spot) -> Bool {
-  @neighbours.any(it => it.id == spot.venue and it.closed.any(span => span.overlaps(spot.span)))
+  @neighbours.any(it => it.closed.any(closed => closed.clashes_with(spot)))
 }

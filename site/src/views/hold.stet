@@ -33,7 +33,9 @@ pub view Hold(case: Case) {
       <button class="primary" on.click={deciding.answer(case.party, :yes)}>"They said yes"</button>
       <button on.click={deciding.answer(case.party, :no)}>"They said no"</button>
       if @offered.any(it => it.held?.venue != home) {
-        <button on.click={changing.note_venue_closed(case)}>"The venue can't take them"</button>
+        <button on.click={changing.note_venue_closed(@offered.filter_map(it => it.held))}>
+          "The venue can't take them"
+        </button>
       }
       <button class="ghost" on.click={deciding.release(case.party)}>"Withdraw the offer"</button>
     </div>

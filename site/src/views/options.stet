@@ -1,7 +1,9 @@
 // The alternatives for a case, and the buttons that act on the one that's picked.
+import ../changing
 import ../deciding
 import ../rules/alternatives { Alternative, Avenue }
 import ../rules/cases { Case }
+import ../rules/spot { home }
 import ../state
 import ../words/options { detail_lines, headline, is_as_first_booked, why_none }
 import ../words/reasons { contacts_text }
@@ -64,6 +66,10 @@ view OptionCard(option: Alternative) {
 
 view Decisions(case: Case) {
   var is_choosing = false
+  live next_door = deciding.chosen
+    .filter(it => it.standing == :on)
+    .map(it => it.spot)
+    .filter(it => it.venue != home and not state.marae.is_closed(it))
 
   fn offer(is_agreed: Bool) {
     option = copy (deciding.picked else return)
@@ -78,6 +84,11 @@ view Decisions(case: Case) {
       "They've already agreed"
     </button>
     <span class="gap"></span>
+    if not @next_door.is_empty() {
+      <button class="ghost" on.click={changing.note_venue_closed(@next_door)}>
+        "The venue can't take them"
+      </button>
+    }
     <button class="ghost" on.click={@is_choosing = true}>"Something else…"</button>
     if deciding.chosen.any(it => it.standing != :waiting) {
       <button class="ghost" on.click={deciding.stand_down(case.party, :waiting)}>

@@ -6,10 +6,11 @@ import ../changing
 import ../rules/grounds { unsaved_id }
 import ../rules/marae { Neighbour, People, Space }
 import ../rules/removal { is_neighbour_needed, is_space_needed }
-import ../rules/span { whole_days }
-import ../span_draft { SpanDraft, draft_of }
+import ../rules/span { day_of, whole_days }
+import ../rules/spot { SpaceId, Spot, VenueId }
+import ../span_draft { Mistake, SpanDraft, draft_of }
 import ../state
-import ./form_parts { Problem, SpanFields }
+import ./form_parts { Problem, SpacePicker, SpanFields }
 
 pub view SpaceForm(start: Space, on.close) {
   var draft = start
@@ -65,18 +66,33 @@ pub view SpaceForm(start: Space, on.close) {
   </dialog.AlertDialog>
 }
 
+data ClosedDraft { days: SpanDraft, spaces: List<SpaceId> }
+
+fn closed_spot(draft: ClosedDraft, venue: VenueId, today: Int) -> Spot {
+  if draft.spaces.is_empty() {
+    fail Mistake { text: "Tick the spaces that aren't available." }
+  }
+
+  Spot { venue, spaces: draft.spaces, span: draft.days.span(today) }
+}
+
 pub view NeighbourForm(start: Neighbour, on.close) {
   var draft = start
-  var closed = start.closed.map(draft_of)
+
+  // Times that have passed are left as they are.
+  live past = start.closed.filter(it => day_of(it.span.last) < state.today)
+  var closed = start.closed
+    .filter(it => day_of(it.span.last) >= state.today)
+    .map(it => ClosedDraft { days: draft_of(it.span), spaces: it.spaces })
   var problem: Text? = none
 
   fn save() {
-    spans = @closed.map(it => it.span(state.today)) catch mistake {
+    spots = @closed.map(it => closed_spot(it, start.id, state.today)) catch mistake {
       @problem = mistake.text
       return
     }
 
-    neighbour = Neighbour { ..@draft, name: unicode.trim(@draft.name), closed: spans }
+    neighbour = Neighbour { ..@draft, name: unicode.trim(@draft.name), closed: @past + spots }
     if neighbour.name.is_empty() {
       @problem = "Give the venue a name."
       return
@@ -107,34 +123,37 @@ pub view NeighbourForm(start: Neighbour, on.close) {
         <label>"Who to ring" <input value={edit @draft.contact}/></label>
         <label>"Phone" <input type="tel" value={edit @draft.phone}/></label>
       </div>
-      <ClosedTimes closed={edit @closed}/>
+      <ClosedTimes spaces={state.marae.spaces_at(start.id)} closed={edit @closed}/>
       <Problem text={@problem}/>
       <Buttons can_remove={Int(start.id) != unsaved_id} on.remove={remove()} on.close={on.close()}/>
     </form>
   </dialog.AlertDialog>
 }
 
-view ClosedTimes(edit closed: List<SpanDraft>) {
+view ClosedTimes(spaces: [Space], edit closed: List<ClosedDraft>) {
+  fn add() {
+    days = draft_of(whole_days(state.today, state.today))
+    @closed.push(ClosedDraft { days, spaces: spaces.map(it => it.id) })
+  }
+
   for at, _ in @closed key at {
-    <fieldset>
-      <legend>"Not available"</legend>
-      <SpanFields draft={edit @closed[at]}/>
+    <div class="sheet stack">
+      <SpacePicker legend="Not available" spaces={spaces} ticked={edit @closed[at].spaces}/>
+      <SpanFields draft={edit @closed[at].days}/>
       <div>
         <button type="button" class="link" on.click={_ = @closed.remove(at)}>
           "It's available then after all"
         </button>
       </div>
-    </fieldset>
+    </div>
   }
-  <div>
-    <button
-      type="button"
-      class="small"
-      on.click={@closed.push(draft_of(whole_days(state.today, state.today)))}
-    >
-      <Icon name={icons.plus}/>"Add a time when it's not available"
-    </button>
-  </div>
+  if not spaces.is_empty() {
+    <div>
+      <button type="button" class="small" on.click={add()}>
+        <Icon name={icons.plus}/>"Add a time when it's not available"
+      </button>
+    </div>
+  }
 }
 
 view Buttons(can_remove: Bool, on.remove, on.close) {

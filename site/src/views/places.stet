@@ -8,7 +8,7 @@ import ../rules/span { day_of }
 import ../rules/spot { SpaceId, VenueId, home }
 import ../state
 import ../words/dates { span_text }
-import ../words/places { capacity_text, venue_name }
+import ../words/places { capacity_text, spaces_text, venue_name }
 import ./place_forms { NeighbourForm, SpaceForm }
 
 pub view PlacesScreen() {
@@ -59,8 +59,10 @@ view NeighbourCard(neighbour: Neighbour, on.edit) {
         "Change"
       </button>
     </div>
-    for at, span in neighbour.closed.filter(it => day_of(it.last) >= state.today) key at {
-      <small class="closed">"Not available {span_text(span)}"</small>
+    for at, spot in neighbour.closed.filter(it => day_of(it.span.last) >= state.today) key at {
+      <small class="closed">
+        "Not available: {spaces_text(state.marae, spot.spaces)}, {span_text(spot.span)}"
+      </small>
     }
     <Spaces venue={neighbour.id}/>
   </section>

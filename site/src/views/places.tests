@@ -30,7 +30,8 @@ test "a neighbour that closes reopens what had moved there" {
   tab.click("Add a time when it's not available")
   tab.type("From", "2027-03-04")
   tab.click("Save")
-  expect tab.texts(css(".closed")) == ["Not available Thu 4 Mar, all day and night"]
+  expect tab.texts(css(".closed"))
+    == ["Not available: Wharenui and Wharekai, Thu 4 Mar, all day and night"]
   expect last_toast(tab) == "1 case reopened."
 
   tab.click("Change Te Pae Marae")
@@ -67,4 +68,17 @@ test "the marae can be renamed, but not to nothing" {
     tab.press("enter")
     expect tab.texts(css(".title p")) == ["Te Kōpua Marae"]
   }
+}
+
+test "a neighbour that turns down one space leaves alone a gathering in another" {
+  tab = open_tab("/")
+  tab.click("Include Owners' overnight stay")
+  tab.click(css(".option strong", text: "Kōwhai School"))
+  tab.click("They've already agreed")
+  agree(tab, tournament, "Kōwhai School")
+  tab.click("Change this arrangement")
+  tab.click("The venue can't take them")
+  expect tab.texts(css(".position")) == ["Kōwhai School can't take them there at that time."]
+  open_case(tab, linked)
+  expect tab.texts(css(".position"))[1] == "Agreed."
 }

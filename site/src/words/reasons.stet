@@ -72,7 +72,7 @@ fn obstacle_text(grounds: Grounds, kind: Kind, spot: Spot, obstacle: Obstacle) -
       "{spaces_text(grounds.marae, taken)} {verb} set aside for {tangihanga_text(grounds, id)}."
     }
     :may_not_share(id) => "Under our tikanga, {kind.plural} don't share the grounds with {tangihanga_text(grounds, id)}."
-    :venue_closed => "{venue_name(grounds.marae, spot.venue)} isn't available then."
+    :venue_closed => "{venue_name(grounds.marae, spot.venue)} can't take them there at that time."
   }
 }
 
