@@ -1,8 +1,9 @@
 // All that the page saves: the diary, and who has been told what.
 import json { Json }
-import ./booking { PartyId }
+import ./booking { BookingId, Gathering, PartyId }
 import ./calls { Call, Told, news_of }
-import ./diary { Diary }
+import ./diary { Diary, Taken }
+import ./spot { Spot }
 
 pub data MadeCall { who: Text, said: List<Text>, day: Int }
 
@@ -31,6 +32,19 @@ pub fn Desk.answer(edit self, party: PartyId, answer: Answer, today: Int) {
   for booking in @diary.bookings.filter(it => asked.has(it.id)) {
     @told.families[booking.id] = news_of(@diary, booking, today)
   }
+}
+
+// The family still believes what it did before, so a change of time or spaces leaves a call owed.
+pub fn Desk.revise(
+  edit self,
+  id: BookingId,
+  take gathering: Gathering,
+  take spot: Spot,
+  taken: Taken,
+) {
+  before = @diary.booking(id)
+  @diary.revise(id, gathering, spot, taken)
+  if before is some(booking) { @told.families[id] = @told.heard(booking) }
 }
 
 pub fn Desk.note_call(edit self, call: Call, take said: List<Text>, today: Int) {

@@ -29,7 +29,7 @@ pub view BookingForm(start: BookingDraft, on.close) {
 
     (id, linked) = (start.id, copy @draft.linked)
     state.change(desk => {
-      if id is some(existing) { desk.diary.revise(existing, gathering, spot, taken) }
+      if id is some(existing) { desk.revise(existing, gathering, spot, taken) }
       desk.diary.link_with(id else desk.diary.add(gathering, spot, taken), linked)
     }) catch objection {
       @problem = objection_text(state.diary, gathering.needs.kind, spot, objection)

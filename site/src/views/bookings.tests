@@ -117,3 +117,15 @@ test "a neighbour still hears that its spaces are free when the booking is delet
   expect tab.texts(css(".script p")).count(it => it.starts_with("We no longer need Sports ground"))
     == 1
 }
+
+test "a booking that's moved by hand leaves its family to be rung" {
+  tab = open_tab("/")
+  go_to(tab, "Bookings")
+  tab.click(health_hui)
+  tab.type("From", "2028-03-09")
+  tab.type("From", "2027-03-09")
+  tab.click("Save")
+  go_to(tab, "Calls")
+  expect tab.texts(css(".script p")).last()
+    == "Kaumātua health hui: It's going ahead in Wharekai, Tue 9 Mar, morning and afternoon."
+}

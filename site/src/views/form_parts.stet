@@ -16,11 +16,14 @@ pub view SlotFields(label: Str, edit date: time.Date?, edit part: Part, on.chang
 }
 
 pub view SpanFields(edit draft: SpanDraft) {
-  // A first day that passes the last takes it along, which saves entering a single day twice.
+  var previous_first = @draft.first_date
+
+  // A span of one day stays one day, so a slip in its date that's put right can't leave it long.
   fn follow_first_date() {
     first = @draft.first_date else return
-    if @draft.last_date is some(last) and last >= first { return }
-    @draft.last_date = first
+    is_longer = @draft.last_date is some(last) and last >= first and @previous_first != last
+    if not is_longer { @draft.last_date = first }
+    @previous_first = first
   }
 
   <div class="pair">
