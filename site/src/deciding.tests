@@ -95,3 +95,21 @@ test "a gathering can wait or be cancelled, and each decision can be undone" {
   tab.click("Redo")
   expect cases_at(tab, "waiting") == [unveiling]
 }
+
+test "the queue says what became of each case" {
+  tab = open_tab("/")
+  agree(tab, linked, "Te Pae Marae")
+  agree(tab, health_hui, "Wed 10 Mar")
+  open_case(tab, unveiling)
+  tab.click("Wait for a date")
+  open_case(tab, class)
+  tab.click("Cancel the gathering")
+  expect tab.texts(css(".case-button small")) == [
+    "Guests set out on Thu 4 Mar",
+    "Put off from Fri 5 Mar",
+    "Wed 3 Mar, at Te Pae Marae",
+    "Cancelled",
+    "Wed 10 Mar, at Te Awaiti Marae",
+  ]
+  expect tab.texts(css(".count")) == ["1", "1", "3"]
+}

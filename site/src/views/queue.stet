@@ -3,7 +3,7 @@ import icons { Icon }
 import ../deciding
 import ../rules/cases { Case, Stage }
 import ../state
-import ../words/reasons { case_title, departure_text, must_move }
+import ../words/reasons { case_summary, case_title, must_move }
 
 pub view Queue() {
   <nav class="queue" aria-label="Queue">
@@ -21,7 +21,7 @@ pub view Queue() {
 }
 
 view CaseButton(case: Case) {
-  live is_pressing = case.stage != :settled and case.departure <= state.today + 1
+  live is_pressing = case.stage is not :settled | :waiting and case.departure <= state.today + 1
 
   <button
     class="plain case-button"
@@ -29,7 +29,7 @@ view CaseButton(case: Case) {
     on.click={deciding.go_to_case(case.party)}
   >
     <strong>{case_title(case)}</strong>
-    <small class.pressing={@is_pressing}>{departure_text(case, state.today)}</small>
+    <small class.pressing={@is_pressing}>{case_summary(state.marae, case, state.today)}</small>
     <Badges case={case}/>
   </button>
 }

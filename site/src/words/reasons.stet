@@ -3,16 +3,30 @@ import ../rules/booking { Booking, BookingId, Needs }
 import ../rules/cases { Case, trouble }
 import ../rules/diary { Diary }
 import ../rules/grounds { Grounds, Obstacle }
+import ../rules/marae { Marae }
 import ../rules/objection { Objection }
+import ../rules/span { day_of }
 import ../rules/spot { Spot }
 import ../rules/tangihanga { TangihangaId }
 import ../rules/tikanga { Kind }
-import ./dates { relative_day_text }
+import ./dates { day_text, relative_day_text }
 import ./places { listed, spaces_text, venue_name }
 
 pub fn case_title(case: Case) -> Text { case.bookings.map(it => it.gathering.title).join(" + ") }
 
-pub fn departure_text(case: Case, today: Int) -> Text {
+// The line under a case's title in the queue.
+pub fn case_summary(marae: Marae, case: Case, today: Int) -> Text {
+  first = case.bookings[0]
+  day = day_text(day_of(first.spot.span.first))
+  match case.stage {
+    :waiting => "Put off from {day}"
+    :settled if first.standing == :cancelled => "Cancelled"
+    :settled => "{day}, at {venue_name(marae, first.spot.venue)}"
+    else => departure_text(case, today)
+  }
+}
+
+fn departure_text(case: Case, today: Int) -> Text {
   first = case.bookings.min_by(it => it.departure()) else panic("a case has a booking")
   from = if first.gathering.travel_from.is_empty() {
     ""
