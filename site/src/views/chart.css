@@ -64,7 +64,7 @@ h2 { margin: 0; font-size: 1rem; white-space: nowrap }
   .beside { position: absolute; left: 100%; width: max-content; max-width: 7.5rem; padding-left: 0.35rem; color: var(--foreground) }
 }
 
-.case-bar { cursor: pointer }
+.bar button { position: absolute; inset: 0; width: auto; height: auto; min-height: 0; background: none }
 
 .look-tangihanga { align-items: start; background: var(--set-aside); color: var(--on-charcoal) }
 .look-tangihanga span { padding: 0.25rem 0.4rem; font: italic 0.85rem/1.15 var(--font-heading) }

@@ -74,21 +74,25 @@ view BarBox(bar: Bar, week: Span, has_title_beside: Bool) {
   live is_case = state.queue.any(it => it.party == bar.party)
   live tip = "{bar.title}, {span_text(bar.span)}. {bar.look.label}."
 
-  // The queue has a button for each case, so the keyboard needs none here.
   <div
     class="bar look-{bar.look.name}"
     class.tall={bar.bottom > bar.top}
-    class.case-bar={@is_case}
     class.open={@is_case and deciding.case?.party == bar.party}
     style.grid-column-start={bar.shown.first - week.first + 1}
     style.grid-column-end={bar.shown.last - week.first + 2}
     style.grid-row-start={bar.top + 1}
     style.grid-row-end={bar.bottom + 2}
-    role="img"
+    role="group"
     aria-label={@tip}
     data-tip={@tip}
-    on.click={if @is_case and deciding.case?.party != bar.party { deciding.open(bar.party) }}
   >
     if bar.look != :margin { <span class.beside={has_title_beside}>{bar.title}</span> }
+    if @is_case {
+      <button
+        class="plain"
+        aria-label="Open {bar.title}"
+        on.click={deciding.open(bar.party)}
+      ></button>
+    }
   </div>
 }

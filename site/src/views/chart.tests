@@ -37,7 +37,7 @@ test "the chart draws what's set aside, and each booking in its own spaces and t
 test "an alternative shows as it's picked, held and agreed" {
   tab = open_tab("/")
   next_door: List<(Text, Int, Int)> = [("Sports ground Kōwhai School", 12, 14)]
-  tab.click(css(".bar", text: tournament))
+  tab.click("Open {tournament}")
   pick(tab, "Kōwhai School")
   expect drawn(tab, "considered") == next_door
   tab.click("Hold it for Tama")

@@ -50,7 +50,7 @@ pub view OwnChoice(party: PartyId, bookings: [Booking], on.close) {
   var venue = Int(bookings[0].spot.venue)
   var date: time.Date? = date_of(day_of(bookings[0].spot.span.first))
   var part = part_of(bookings[0].spot.span.first)
-  var spaces = bookings.map(it => List<SpaceId>())
+  var spaces = List.filled(bookings.size, List<SpaceId>())
   var problem: Text? = none
   live moves = moves_so_far()
 
@@ -78,7 +78,10 @@ pub view OwnChoice(party: PartyId, bookings: [Booking], on.close) {
       <div class="pair">
         <label>
           "Venue"
-          <select value={edit @venue} on.change={@spaces = bookings.map(it => List<SpaceId>())}>
+          <select
+            value={edit @venue}
+            on.change={@spaces = List.filled(bookings.size, List<SpaceId>())}
+          >
             for id in state.marae.venues() {
               <option value="{Int(id)}">{venue_name(state.marae, id)}</option>
             }
@@ -87,6 +90,7 @@ pub view OwnChoice(party: PartyId, bookings: [Booking], on.close) {
         <SlotFields label="Beginning" date={edit @date} part={edit @part}/>
       </div>
       for at, move in @moves key move.booking {
+        // allow(old-index): the form starts over if its bookings change, so they never move.
         <FreeSpaces booking={bookings[at]} spot={move.spot} ticked={edit @spaces[at]}/>
       }
       <Problem text={@problem}/>
