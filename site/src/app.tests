@@ -1,5 +1,5 @@
 import test_tabs { css, open_tab }
-import ./steps { go_to, open_case, unveiling }
+import ./steps { cases_at, go_to, headlines, health_hui, hold, open_case, pick, unveiling }
 
 with test_tabs
 
@@ -32,4 +32,25 @@ test "every screen fits a phone, and choosing a case brings it to the top" {
     go_to(tab, screen)
     expect not tab.overflows_horizontally(css("html"))
   }
+}
+
+test "two tabs share one diary, and neither can undo the other's work" {
+  (first, second) = (open_tab("/"), open_tab("/"))
+  hold(first, health_hui, "Committee room")
+  open_case(second, unveiling)
+  pick(second, "Fri 12 Mar")
+
+  // The first tab takes what the second has picked but not yet held.
+  for _ in 0..7 { first.click("Extend by a day") }
+  expect headlines(second)[0] == "Fri 19 Mar" and second.is_disabled("Hold it for Hōne")
+  hold(second, unveiling, "Fri 19 Mar")
+  expect cases_at(first, "held") == [unveiling, health_hui]
+  expect first.is_disabled("Undo") and second.is_enabled("Undo")
+}
+
+test "random clicks and typing never break the page" {
+  set_time_limit(180s)
+  tab = open_tab("/")
+  go_to(tab, each("Queue", "Bookings", "Places"))
+  tab.run_random_steps(80)
 }

@@ -1,0 +1,44 @@
+// What must never happen to anyone, stated for one space at one moment. None of this leans on the
+// diary's own tests for a clash, so a slip in those couldn't hide here.
+import ./booking { Booking }
+import ./diary { Diary }
+import ./spot { SpaceId, Spot }
+
+spec fn covers(spot: Spot, space: SpaceId, slot: Int) -> Bool {
+  spot.spaces.has(space) and spot.span.first <= slot <= spot.span.last
+}
+
+spec fn is_offered(booking: Booking, space: SpaceId, slot: Int) -> Bool {
+  booking.held is some(held) and covers(held, space, slot)
+}
+
+spec fn is_booked(booking: Booking, space: SpaceId, slot: Int) -> Bool {
+  booking.standing == :on and covers(booking.spot, space, slot)
+}
+
+// A grieving whānau never finds that one of its spaces is on offer, even while it's being prepared.
+pub proof fn nothing_set_aside_is_on_offer(
+  diary: Diary,
+  booking: Booking,
+  space: SpaceId,
+  slot: Int,
+) {
+  require diary.bookings.has(booking) and is_offered(booking, space, slot)
+  claim every it in diary.grounds.tangihanga {
+    not (it.spaces.has(space)
+      and it.span.first - it.preparation <= slot <= it.span.last + it.clearing)
+  }
+}
+
+// Two families are never given the same space at once, whether it's offered or booked.
+pub proof fn nothing_is_promised_twice(
+  diary: Diary,
+  a: Booking,
+  b: Booking,
+  space: SpaceId,
+  slot: Int,
+) {
+  require diary.bookings.has(a) and diary.bookings.has(b) and a != b
+  require is_offered(a, space, slot) or is_booked(a, space, slot)
+  claim not is_offered(b, space, slot) and not is_booked(b, space, slot)
+}
