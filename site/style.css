@@ -83,6 +83,7 @@ main { max-width: 96rem; margin: 0 auto; padding: 1rem 1.5rem 5rem }
 .desk { display: grid; grid-template-columns: 20rem minmax(0, 1fr); gap: 1rem 1.25rem; align-items: start }
 
 .sheet {
+  --background: var(--card);
   padding: 1.1rem 1.25rem;
   border: 1px solid var(--border);
   border-radius: 12px;
@@ -90,8 +91,7 @@ main { max-width: 96rem; margin: 0 auto; padding: 1rem 1.5rem 5rem }
   overflow-wrap: anywhere;
 }
 
-.sheet table { --background: var(--card) }
-.sheet td { white-space: normal }
+.sheet td { padding-block: 0.45rem; white-space: normal }
 
 .actions { display: flex; flex-wrap: wrap; align-items: center; gap: 0.5rem }
 
@@ -128,6 +128,10 @@ dialog.form .remove { margin-right: auto; color: var(--destructive) }
 }
 
 .narrow-page { max-width: 60rem }
+
+@media screen and (max-width: 75rem) {
+  .desk { grid-template-columns: 17rem minmax(0, 1fr) }
+}
 
 /* The chart goes last on a narrow screen, where it has to be scrolled sideways. */
 @media screen and (max-width: 60rem) {

@@ -20,7 +20,7 @@ const school = VenueId(8)
 
 fn example_marae() -> Marae {
   spaces: List<Space> = [
-    Space { id: atea, venue: home, name: "Marae ātea", open_air: 300 },
+    Space { id: atea, venue: home, name: "Marae ātea" },
     Space { id: wharenui, venue: home, name: "Wharenui", seats: 150, beds: 70 },
     Space { id: wharekai, venue: home, name: "Wharekai", seats: 120, has_kitchen: true },
     Space { id: classroom, venue: home, name: "Classroom", seats: 30 },

@@ -66,7 +66,7 @@ pub view Backups(on.close, on.start_own) {
         </FileButton>
       </div>
       <Problem text={@problem}/>
-      <div class="actions">
+      <div class="row">
         <StartButtons on.start_own={on.start_own()} on.start_example={on.close()}/>
         <button class="end" on.click={on.close()}>"Close"</button>
       </div>

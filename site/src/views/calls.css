@@ -1,4 +1,4 @@
-.calls { display: grid; gap: 0.5rem; margin: 0; padding: 0; list-style: none; outline: none }
+.calls { display: grid; gap: 0.5rem; margin: 0; padding: 0; list-style: none; outline: none; container-type: inline-size }
 .calls:empty { display: none }
 
 .call {
@@ -24,7 +24,7 @@
 
 .made p { margin: 0.6rem 0; color: var(--muted-foreground); font-size: 0.85rem }
 
-@media screen and (max-width: 44rem) {
+@container (max-width: 40rem) {
   .call { grid-template-columns: minmax(0, 1fr) auto }
   .script { grid-area: 2 / 1 / auto / -1 }
 }

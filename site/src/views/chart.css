@@ -1,4 +1,4 @@
-.chart { padding: 0.6rem 1rem 0.8rem; min-width: 0 }
+.chart { padding: 0.6rem 1rem 0.8rem; min-width: 0; align-self: stretch }
 
 header { display: flex; flex-wrap: wrap; align-items: center; gap: 0.15rem }
 h2 { margin: 0; font-size: 1rem; white-space: nowrap }
@@ -87,7 +87,7 @@ h2 { margin: 0; font-size: 1rem; white-space: nowrap }
 .open:not(.look-considered) { background: var(--ink); color: var(--card) }
 .look-considered { border: 2px dashed var(--ink) }
 
-@media (max-width: 40rem) {
-  .block { grid-template-columns: 6.5rem minmax(0, 1fr) }
+@media (max-width: 75rem) {
+  .block { grid-template-columns: 7rem minmax(0, 1fr) }
   .key { margin: 0.3rem 0 }
 }

@@ -16,7 +16,7 @@ h3 {
   color: var(--muted-foreground);
 }
 
-.cards { display: grid; grid-template-columns: repeat(auto-fit, minmax(9.5rem, 1fr)); gap: 0.4rem }
+.cards { display: grid; grid-template-columns: repeat(auto-fill, minmax(min(14rem, 100%), 1fr)); gap: 0.4rem }
 
 @container (min-width: 44rem) {
   .avenues { grid-template-columns: 1fr 1fr 2fr }
@@ -45,8 +45,6 @@ h3 {
   .remark { color: var(--sharing); font-weight: 600 }
 }
 
-.gap { flex: 1 }
-
-@container (max-width: 50rem) {
-  .gap { flex-basis: 100% }
-}
+.decisions { justify-content: space-between }
+.other-ways { gap: 0 }
+.other-ways > button { color: var(--primary-text) }

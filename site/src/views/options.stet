@@ -2,6 +2,7 @@
 import ../changing
 import ../deciding
 import ../rules/alternatives { Alternative, Avenue }
+import ../rules/booking { PartyId }
 import ../rules/cases { Case }
 import ../rules/spot { home }
 import ../state
@@ -65,46 +66,51 @@ view OptionCard(option: Alternative) {
 }
 
 view Decisions(case: Case) {
-  var is_choosing = false
-  live next_door = deciding.chosen
-    .filter(it => it.standing == :on)
-    .map(it => it.spot)
-    .filter(it => it.venue != home and not state.marae.is_closed(it))
-
   fn offer(is_agreed: Bool) {
     option = copy (deciding.picked else return)
     deciding.offer(case.party, option.moves, is_agreed)
   }
 
-  <div class="actions">
-    <button class="primary" disabled={deciding.picked is none} on.click={offer(false)}>
-      "Hold it for {contacts_text(deciding.chosen)}"
-    </button>
-    <button disabled={deciding.picked is none} on.click={offer(true)}>
-      "They've already agreed"
-    </button>
-    <span class="gap"></span>
-    if not @next_door.is_empty() {
-      <button class="ghost" on.click={changing.note_venue_closed(@next_door)}>
-        "The venue can't take them"
+  <div class="actions decisions">
+    <div class="actions">
+      <button class="primary" disabled={deciding.picked is none} on.click={offer(false)}>
+        "Hold it for {contacts_text(deciding.chosen)}"
       </button>
-    }
+      <button disabled={deciding.picked is none} on.click={offer(true)}>
+        "They've already agreed"
+      </button>
+    </div>
+    <OtherWays party={case.party}/>
+  </div>
+}
+
+view OtherWays(party: PartyId) {
+  var is_choosing = false
+  live booked = deciding.chosen.filter(it => it.standing == :on).map(it => it.spot)
+  live next_door = @booked.filter(it => it.venue != home and not state.marae.is_closed(it))
+
+  <div class="actions other-ways">
     <button class="ghost" on.click={@is_choosing = true}>"Something else…"</button>
     if deciding.chosen.any(it => it.standing != :waiting) {
-      <button class="ghost" on.click={deciding.stand_down(case.party, :waiting)}>
+      <button class="ghost" on.click={deciding.stand_down(party, :waiting)}>
         "Wait for a date"
       </button>
     }
     if deciding.chosen.any(it => it.standing != :cancelled) {
-      <button class="ghost" on.click={deciding.stand_down(case.party, :cancelled)}>
+      <button class="ghost" on.click={deciding.stand_down(party, :cancelled)}>
         "Cancel the gathering"
+      </button>
+    }
+    if not @next_door.is_empty() {
+      <button class="ghost" on.click={changing.note_venue_closed(@next_door)}>
+        "The venue can't take them"
       </button>
     }
   </div>
   if @is_choosing {
     <OwnChoice
       key={deciding.chosen.map(it => it.id)}
-      party={case.party}
+      party={party}
       bookings={deciding.chosen}
       on.close={@is_choosing = false}
     />

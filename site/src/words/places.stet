@@ -23,7 +23,7 @@ pub fn capacity_text(space: Space) -> Text {
   if space.beds > 0 { parts.push("Sleeps {space.beds}") }
   if space.open_air > 0 { parts.push("{space.open_air} outdoors") }
   if space.has_kitchen { parts.push("Kitchen") }
-  if parts.is_empty() { "No room for guests" } else { parts.join(" · ") }
+  if parts.is_empty() { "Not suggested as an alternative" } else { parts.join(" · ") }
 }
 
 // Our own spaces need no venue.
