@@ -113,3 +113,13 @@ test "the queue says what became of each case" {
   ]
   expect tab.texts(css(".count")) == ["1", "1", "3"]
 }
+
+test "a cancelled booking isn't brought back when the one that it's linked to moves" {
+  tab = open_tab("/")
+  tab.click("Include Land trust hui")
+  tab.click("Cancel the gathering")
+  expect not tab.is_checked("Include Owners' overnight stay")
+  agree(tab, linked, "Te Pae Marae")
+  expect tab.texts(css(".position")) == ["Cancelled. Its spaces have been freed.", "Agreed."]
+  expect cases_at(tab, "apart") == [linked]
+}

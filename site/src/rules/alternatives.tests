@@ -81,3 +81,11 @@ test "spaces are put together when none is large enough, and a kitchen is added 
   expect space_choices([larger, room], Needs { ..needs, guests: 20, kitchen: false })
     == [[room.id], [larger.id]]
 }
+
+test "linked bookings that are on at once are given different spaces" {
+  var diary = quiet_diary()
+  first = book(edit diary, classroom, 12)
+  second = diary.add(gathering(), all_day(their_hall, 12), :now)
+  diary.link([first, second])
+  expect spots_for(diary, first)[0] == [all_day(classroom, 12), all_day(hall, 12)]
+}

@@ -104,3 +104,23 @@ test "linked bookings are held together or not at all, and lose their hold toget
   set_aside(edit diary, until: 14)
   expect diary.bookings.all(it => it.held is none)
 }
+
+test "a gathering that went ahead alongside isn't brought back by a later change of tikanga" {
+  var diary = quiet_diary()
+  hui = book(edit diary, classroom, 12)
+  set_aside(edit diary)
+  agree(edit diary, hui, all_day(classroom, 12))
+  var grounds = copy diary.grounds
+  grounds.marae.tikanga.set(:hui, :share_grounds, false)
+  diary.change_grounds(grounds)
+  expect stages(diary, day: 12) == [:to_decide] and stages(diary, day: 13) == []
+}
+
+test "an agreement to share doesn't carry over to a time that's entered by hand" {
+  var diary = quiet_diary()
+  hui = book(edit diary, classroom, 12)
+  set_aside(edit diary)
+  agree(edit diary, hui, all_day(classroom, 12))
+  diary.revise(hui, gathering(), all_day(classroom, 13), :now)
+  expect stages(diary) == [:to_decide]
+}

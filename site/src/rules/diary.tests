@@ -1,4 +1,4 @@
-import ./fixtures { agree, all_day, book, classroom, gathering, hall, koro, offer, party_of }
+import ./fixtures { agree, all_day, book, classroom, gathering, hall, offer, party_of }
 import ./fixtures { quiet_diary, set_aside, their_hall }
 
 test "the tangihanga's spaces aren't offered, even on the day of preparation" {
@@ -81,4 +81,21 @@ test "a saved diary that offers the tangihanga's space isn't read" {
   saved = json.encode(diary)
   expect json.try_decode<Diary>(saved) == diary
   expect json.try_decode<Diary>(saved.replace(`"clearing":0`, `"clearing":1`)) is none
+}
+
+test "a kind that keeps its date can still be given a new one once it's waiting" {
+  var diary = quiet_diary()
+  hui = book(edit diary, hall, 12)
+  var grounds = copy diary.grounds
+  grounds.marae.tikanga.set(:hui, :change_date, false)
+  diary.change_grounds(grounds)
+  expect offer(edit diary, hui, all_day(hall, 19)) fails Objection.must_keep_date
+  diary.stand_down(party_of(diary, hui), [hui], :waiting)
+  offer(edit diary, hui, all_day(hall, 19))
+}
+
+test "a family can keep the space that it chose, even if that's a squeeze" {
+  var diary = quiet_diary()
+  hui = diary.add(gathering(guests: 25), all_day(classroom, 12), :now)
+  expect offer(edit diary, hui, all_day(classroom, 19)) succeeds
 }

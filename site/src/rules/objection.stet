@@ -1,6 +1,6 @@
 // The reasons why a spot can't be offered to a booking.
 import ./booking { Booking, BookingId, Needs }
-import ./grounds { Grounds, Obstacle }
+import ./grounds { Obstacle }
 import ./marae { Marae, Space }
 import ./span { day_of }
 import ./spot { Spot, home }

@@ -1,4 +1,4 @@
-import test_tabs { BrowserTab, css, open_tab, role }
+import test_tabs { BrowserTab, css, open_tab, role, wait }
 import ../steps { agree, birthday, cases_at, class, fill_in_booking, go_to, health_hui, hold }
 import ../steps { linked, tournament, unveiling }
 
@@ -128,4 +128,14 @@ test "a booking that's moved by hand leaves its family to be rung" {
   go_to(tab, "Calls")
   expect tab.texts(css(".script p")).last()
     == "Kaumātua health hui: It's going ahead in Wharekai, Tue 9 Mar, morning and afternoon."
+}
+
+test "a booking that's over is only listed on request" {
+  tab = open_tab("/")
+  agree(tab, class, "Go ahead as booked")
+  wait(48h)
+  go_to(tab, "Bookings")
+  expect tab.texts(css("td .link"))[0] == health_hui
+  tab.click("Show past bookings")
+  expect tab.texts(css("td .link"))[0] == class and tab.texts(css("td .badge"))[0] == "Past"
 }

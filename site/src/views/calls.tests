@@ -50,6 +50,7 @@ test "a neighbour is asked, the family gets the offer, and then the neighbour he
 test "when a neighbour says no, the offer is withdrawn and the venue isn't suggested again" {
   tab = open_tab("/")
   hold(tab, tournament, "Kōwhai School")
+  tab.click("Called Dean Harris at Kōwhai School")
   tab.click("Called Tama")
   tab.click("The venue can't take them")
   expect headlines(tab) == ["Thu 11 Mar", "Thu 18 Mar", "Thu 25 Mar", "Thu 1 Apr"]

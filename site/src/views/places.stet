@@ -22,7 +22,7 @@ pub view PlacesScreen() {
     <header>
       <hgroup>
         <h2>"Places"</h2>
-        <p>"An alternative is only suggested where there's room for the guests."</p>
+        <p>"Other spaces are only suggested if they have room for the guests."</p>
       </hgroup>
       <button on.click={add_neighbour()}>
         <Icon name={icons.plus}/>"Add a neighbouring venue"
