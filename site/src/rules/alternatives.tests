@@ -87,5 +87,6 @@ test "linked bookings that are on at once are given different spaces" {
   first = book(edit diary, classroom, 12)
   second = diary.add(gathering(), all_day(their_hall, 12), :now)
   diary.link([first, second])
-  expect spots_for(diary, first)[0] == [all_day(classroom, 12), all_day(hall, 12)]
+  expect spots_for(diary, first)
+    == [12, 19, 26, 33, 40].map(day => [classroom, hall].map(space => all_day(space, day)))
 }
