@@ -26,8 +26,6 @@ pub fn alternatives(diary: Diary, case: Case, chosen: [Booking], today: Int) -> 
   var found = List<Alternative>()
   if chosen.is_empty() { return found }
   for moves in proposals(diary, case, chosen, today) {
-    invariant every it in found { can_offer(diary, chosen, it.moves, today) }
-
     if found.any(it => it.moves == moves) or not can_offer(diary, chosen, moves, today) { continue }
     if is_worth_asking(diary, chosen, moves) {
       found.push(Alternative { avenue: avenue_of(chosen, moves), moves })
@@ -46,10 +44,6 @@ fn can_offer(diary: Diary, chosen: [Booking], moves: [Move], today: Int) -> Bool
 
   if moves.size != chosen.size { return false }
   for at, move in moves {
-    invariant every done in 0..at {
-      moves[done].booking == chosen[done].id and diary.is_free_for(chosen[done], moves[done].spot)
-    }
-
     if move.booking != chosen[at].id { return false }
     if diary.objection(chosen[at], move.spot, today) is not none { return false }
     if moves[..at].any(it => it.spot.clashes_with(move.spot)) { return false }

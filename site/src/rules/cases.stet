@@ -70,13 +70,6 @@ pub fn queue(diary: Diary, today: Int) -> List<Case> {
   current = diary.bookings.filter(it => not is_over(diary.grounds, it, today))
   var cases = List<Case>()
   for done, booking in current {
-    invariant every case in cases { is_true_to_its_bookings(diary.grounds, case) }
-    invariant every case in cases {
-      every it in current {
-        if it.party == case.party { case.bookings.has(it) }
-      }
-    }
-
     invariant every it in current[..done] {
       if is_touched(diary.grounds, current, it) {
         any case in cases { case.party == it.party }

@@ -121,13 +121,7 @@ pub fn Diary.hold(edit self, party: PartyId, moves: [Move], today: Int) {
 
   if @bookings.any(it => it.party == party and it.held is not none) { fail Objection.already_held }
   var changed = copy self
-  for done, move in moves {
-    invariant every earlier in moves[..done] {
-      any it in changed.bookings { it.id == earlier.booking and it.held == earlier.spot }
-    }
-
-    changed.hold_one(party, move, today)
-  }
+  for move in moves { changed.hold_one(party, move, today) }
 
   self = changed
 }
@@ -144,6 +138,12 @@ fn Diary.hold_one(edit self, party: PartyId, move: Move, today: Int) {
 // The family said yes. Everything that's held for the party is booked at once, and it can't fail.
 pub fn Diary.accept(edit self, party: PartyId) {
   claim @bookings.size == old @bookings.size
+
+  // A move can't hide from the flag by changing what it's measured from.
+  claim every at, before in old @bookings {
+    @bookings[at].party == before.party and @bookings[at].linked_at == before.linked_at
+  }
+
   claim every at, before in old @bookings {
     if before.party == party and before.held is some(held) {
       @bookings[at].spot == held and @bookings[at].standing == :on and @bookings[at].held is none
