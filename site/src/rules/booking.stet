@@ -39,7 +39,7 @@ pub data Booking {
   standing: Standing = :on,
   // An alternative that's awaiting the family's answer.
   held: Spot? = none,
-  // When it began at the time that it was linked. Moves are measured from here.
+  // Moves are measured from here. Two linked bookings are meant to begin as far apart as these are.
   linked_at: Slot,
   // What it was first booked for, once an alternative has been agreed.
   first_spot: Spot? = none,
@@ -62,5 +62,5 @@ pub fn Booking.holds(self, spot: Spot) -> Bool { @held is some(held) and held.cl
 // The day when its guests set out.
 pub fn Booking.departure(self) -> Int { day_of(@spot.span.first) - @gathering.travel_days }
 
-// How many slots later it begins than it did when it was linked.
+// How many slots it has moved. Linked bookings that have moved together have the same shift.
 pub fn Booking.shift(self) -> Int { @spot.span.first - @linked_at }

@@ -116,7 +116,7 @@ spec fn is_true_to_its_bookings(grounds: Grounds, case: Case) -> Bool {
     })
 }
 
-spec fn moved_together(a: Booking, b: Booking) -> Bool {
+pub spec fn moved_together(a: Booking, b: Booking) -> Bool {
   a.standing == b.standing
     and (a.standing != :on
       or (a.spot.venue == b.spot.venue

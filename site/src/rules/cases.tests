@@ -124,3 +124,50 @@ test "an agreement to share doesn't carry over to a time that's entered by hand"
   diary.revise(hui, gathering(), all_day(classroom, 13), :now)
   expect stages(diary) == [:to_decide]
 }
+
+// A hui and its stay, which were a day apart when they were linked, and are now eight.
+fn parted() -> (Diary, BookingId, BookingId) {
+  var diary = quiet_diary()
+  hui = book(edit diary, hall, 12)
+  stay = book(edit diary, hall, 13, kind: :stay)
+  diary.link([hui, stay])
+  agree(edit diary, hui, all_day(hall, 19))
+  agree(edit diary, stay, all_day(hall, 27))
+  (diary, hui, stay)
+}
+
+test "linking a third booking, or unlinking it again, doesn't clear the flag on two that have parted" {
+  var (diary, hui, stay) = parted()
+  class = book(edit diary, classroom, 20)
+  diary.link_with(class, [stay, hui])
+  expect stages(diary) == [:apart]
+  diary.link_with(hui, [stay])
+  expect stages(diary) == [:apart]
+  agree(edit diary, stay, all_day(hall, 20))
+  expect stages(diary) == [:settled]
+}
+
+test "a booking that joins two that have parted is in step with the one that's named first" {
+  var (diary, hui, stay) = parted()
+  class = book(edit diary, classroom, 20)
+  diary.link_with(class, [stay, hui])
+  agree(edit diary, hui, all_day(hall, 26))
+  expect stages(diary) == [:settled]
+}
+
+test "a booking that joins a party is in step with those that are on, and not with one that's put off" {
+  var (diary, hui, stay) = parted()
+  diary.stand_down(party_of(diary, hui), [hui], :waiting)
+  class = book(edit diary, classroom, 20)
+  diary.link_with(class, [hui, stay])
+  expect stages(diary) == [:apart]
+  agree(edit diary, hui, all_day(hall, 26))
+  expect stages(diary) == [:settled]
+}
+
+test "a booking that joins two that moved together isn't flagged" {
+  var (diary, hui, stay) = parted()
+  agree(edit diary, stay, all_day(hall, 20))
+  diary.link_with(book(edit diary, classroom, 30), [hui, stay])
+  expect queue(diary, today).map(it => (it.bookings.size, it.stage)) == [(3, :settled)]
+}

@@ -32,6 +32,9 @@ pub type Diary { pub readonly grounds: Grounds, pub readonly bookings: List<Book
     every earlier in 0..later { @bookings[earlier].id != @bookings[later].id }
   }
   claim every booking in @bookings { Int(booking.id) < @next_id and Int(booking.party) < @next_id }
+  // While two bookings stay linked, nothing changes what their moves are measured from. So only
+  // bringing them back together, or unlinking them, clears their flag.
+  claim every method { keeps_links_as_measured(old @bookings, @bookings) }
 
 pub Diary is Json
 
@@ -41,6 +44,23 @@ pub data Move { booking: BookingId, spot: Spot }
 // A booking that was taken before a tangihanga was known of can be entered in its spaces. It then
 // joins the queue, like any other that has to move.
 pub type Taken = now | before_tangihanga
+
+spec fn keeps_links_as_measured(before: [Booking], after: [Booking]) -> Bool {
+  every a in before {
+    every b in before {
+      every a_now in after {
+        every b_now in after {
+          if a.id == a_now.id
+              and b.id == b_now.id
+              and a.party == b.party
+              and a_now.party == b_now.party {
+            a_now.linked_at - b_now.linked_at == a.linked_at - b.linked_at
+          }
+        }
+      }
+    }
+  }
+}
 
 pub fn Diary.new(take grounds: Grounds) -> Diary { Diary { grounds, bookings: [], next_id: 1 } }
 
@@ -225,32 +245,112 @@ pub fn Diary.stand_down(edit self, party: PartyId, ids: [BookingId], standing: S
   })
 }
 
-// Makes these bookings a party of their own, in step as they now stand. To unlink a booking, link
-// it alone. A hold was made for a party as it was, so each party that changes loses its hold.
+// Makes these bookings a party of their own. To unlink a booking, link it alone. Those that were
+// already linked stay as far out of step as they were, and the first of them that's on is put in
+// step with the rest. A hold was made for a party as it was, so each party that changes loses it.
 pub fn Diary.link(edit self, ids: [BookingId]) {
+  claim @bookings.size == old @bookings.size
+  claim every at, before in old @bookings {
+    now = @bookings[at]
+    if ids.has(before.id) {
+      now == Booking { ..before, party: now.party, linked_at: now.linked_at, held: none }
+    } else if any it in old @bookings { ids.has(it.id) and it.party == before.party } {
+      now == Booking { ..before, held: none }
+    } else {
+      now == before
+    }
+  }
+
+  // Those that are named are linked with each other, and with nobody else.
+  claim every at, a in old @bookings {
+    every other, b in old @bookings {
+      if ids.has(a.id) {
+        (@bookings[at].party == @bookings[other].party) == ids.has(b.id)
+      }
+    }
+  }
+
+  // Unless it had parted from one that's named with it, a booking is measured from where it is now.
+  claim every at, before in old @bookings {
+    if ids.has(before.id) and every it in old @bookings {
+      if ids.has(it.id) and it.party == before.party { it.shift() == before.shift() }
+    } {
+      @bookings[at].linked_at == before.spot.span.first
+    }
+  }
+
   party = PartyId(@next_id)
   @next_id += 1
-  linked = @bookings.filter(it => ids.has(it.id))
+  named = ids.filter_map(id => @booking(id))
   @bookings = @bookings.map(booking => {
-    if ids.has(booking.id) {
-      Booking { ..booking, party, linked_at: booking.spot.span.first, held: none }
-    } else if linked.any(it => it.party == booking.party) {
-      Booking { ..booking, held: none }
-    } else {
-      booking
-    }
+    anchor = anchor_for(booking.party, named) else return booking
+    if not ids.has(booking.id) { return Booking { ..booking, held: none } }
+    Booking { ..booking, party, linked_at: booking.linked_at + anchor.shift(), held: none }
   })
 }
 
+// Of a party's bookings that are being linked afresh, the one that's to count as not having moved.
+fn anchor_for(party: PartyId, named: [Booking]) -> Booking? {
+  named.first_where(it => it.party == party and it.standing == :on)
+    else named.first_where(it => it.party == party)
+}
+
 pub fn Diary.unlink(edit self, party: PartyId) {
-  for booking in @bookings.filter(it => it.party == party) { @link([booking.id]) }
+  claim @bookings.size == old @bookings.size
+  claim every at, before in old @bookings {
+    now = @bookings[at]
+    if before.party == party {
+      now == Booking { ..before, party: now.party, linked_at: now.linked_at, held: none }
+        and is_alone(@bookings, now)
+    } else {
+      now == before
+    }
+  }
+
+  members = @bookings.filter(it => it.party == party)
+  for done, booking in members {
+    invariant @bookings.size == old @bookings.size
+    invariant every at, before in old @bookings {
+      now = @bookings[at]
+      if any it in members[..done] { it.id == before.id } {
+        now == Booking { ..before, party: now.party, linked_at: now.linked_at, held: none }
+          and is_alone(@bookings, now)
+      } else {
+        now == before or (before.party == party and now == Booking { ..before, held: none })
+      }
+    }
+
+    @link([booking.id])
+  }
+}
+
+spec fn is_alone(bookings: [Booking], booking: Booking) -> Bool {
+  every it in bookings { it.party != booking.party or it.id == booking.id }
 }
 
 // Links a booking with just these others. If that's how it stands, nothing changes, so a party that
 // has come apart stays flagged.
 pub fn Diary.link_with(edit self, id: BookingId, others: [BookingId]) {
+  claim @bookings.size == old @bookings.size
+  claim every at, before in old @bookings {
+    now = @bookings[at]
+    if any it in old @bookings {
+      (it.id == id or others.has(it.id)) and it.party == before.party
+    } {
+      now == Booking { ..before, party: now.party, linked_at: now.linked_at, held: now.held }
+    } else {
+      now == before
+    }
+  }
+
+  claim every a in @bookings {
+    every b in @bookings {
+      if a.id == id and b.id != id { (a.party == b.party) == others.has(b.id) }
+    }
+  }
+
   linked = @linked_with(id).map(it => it.id)
-  if linked.size == others.size and linked.all(it => others.has(it)) { return }
+  if others.all(it => linked.has(it)) and linked.all(it => others.has(it)) { return }
   @link([id] + others)
 }
 

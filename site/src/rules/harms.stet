@@ -1,7 +1,9 @@
 // What must never happen to anyone, stated for one space at one moment. None of this leans on the
 // diary's own tests for a clash, so a slip in those couldn't hide here.
-import ./booking { Booking }
+import ./booking { Booking, BookingId }
+import ./cases { moved_together, queue, together_or_flagged }
 import ./diary { Diary }
+import ./span { day_of }
 import ./spot { SpaceId, Spot }
 
 spec fn covers(spot: Spot, space: SpaceId, slot: Int) -> Bool {
@@ -41,4 +43,37 @@ pub proof fn nothing_is_promised_twice(
   require diary.bookings.has(a) and diary.bookings.has(b) and a != b
   require is_offered(a, space, slot) or is_booked(a, space, slot)
   claim not is_offered(b, space, slot) and not is_booked(b, space, slot)
+}
+
+// Whatever is done to the links, two that have moved apart and are still linked are still flagged.
+pub proof fn linking_clears_no_flag(
+  diary: Diary,
+  id: BookingId,
+  others: [BookingId],
+  today: Int,
+  a: Booking,
+  b: Booking,
+  a_now: Booking,
+  b_now: Booking,
+) {
+  require diary.bookings.has(a) and diary.bookings.has(b) and a.party == b.party
+  require day_of(a.spot.span.last) >= today and day_of(b.spot.span.last) >= today
+  require not moved_together(a, b)
+
+  spec after = relinked(diary, id, others)
+
+  require after.bookings.has(a_now) and after.bookings.has(b_now)
+  require a_now.id == a.id and b_now.id == b.id and a_now.party == b_now.party
+
+  claim any case in queue(after, today) {
+    case.is_flagged and case.bookings.has(a_now) and case.bookings.has(b_now)
+  }
+
+  together_or_flagged(after, today, a_now, b_now)
+}
+
+fn relinked(diary: Diary, id: BookingId, others: [BookingId]) -> Diary {
+  var after = copy diary
+  after.link_with(id, others)
+  after
 }

@@ -142,13 +142,14 @@ view LinkField(id: BookingId?, edit linked: List<BookingId>) {
       and text_search.contains(it.gathering.title, @search)
   })
 
-  // A booking that's added brings along those that it's already linked with.
+  // A booking that's added brings along those that it's already linked with. They come after it,
+  // so that if they've parted, this one is in step with the one that was picked.
   fn change_links(picked: [Option]) {
     ticked = @others.filter(it => picked.has(option_for(it)))
     added = ticked.filter(it => not @linked.has(it.id))
-    @linked = @others
-      .filter(it => ticked.has(it) or added.any(other => other.party == it.party))
-      .map(it => it.id)
+    brought = @others.filter(it => not ticked.has(it) and added.any(new => new.party == it.party))
+    @linked.retain(id => ticked.any(it => it.id == id))
+    @linked += (added + brought).map(it => it.id)
   }
 
   <div class="stack field">

@@ -1,6 +1,6 @@
 import test_tabs { BrowserTab, css, open_tab, role, wait }
 import ../steps { agree, birthday, cases_at, class, fill_in_booking, go_to, health_hui, hold }
-import ../steps { linked, tournament, unveiling }
+import ../steps { linked, open_case, pick, tournament, unveiling }
 
 with test_tabs
 
@@ -91,6 +91,33 @@ test "a booking that's linked to a case joins it" {
   tab.click("Save")
   go_to(tab, "Queue")
   expect cases_at(tab, "to_decide")[0] == "{linked} + {birthday}"
+}
+
+test "two that have moved apart stay flagged when a third is linked with one of them" {
+  tab = open_tab("/")
+  tab.click("Include Land trust hui")
+  pick(tab, "Wed 10 Mar")
+  tab.click("They've already agreed")
+  tab.click("Include Owners' overnight stay")
+  pick(tab, "Thu 25 Mar")
+  tab.click("They've already agreed")
+  expect cases_at(tab, "apart") == [linked]
+
+  go_to(tab, "Bookings")
+  tab.click(birthday)
+  tab.type("Linked with", "land")
+  tab.click(role(:option, "Land trust hui, Thu 25 Mar"))
+  tab.click("Save")
+  go_to(tab, "Queue")
+  all_three = "{birthday} + {linked}"
+  expect cases_at(tab, "apart") == [all_three]
+
+  // The birthday was linked with the hui, so it's only the stay that has to catch up.
+  open_case(tab, all_three)
+  for title in [birthday, "Land trust hui"] { tab.click("Include {title}") }
+  pick(tab, "Wed 24 Mar")
+  tab.click("They've already agreed")
+  expect cases_at(tab, "settled") == [all_three]
 }
 
 test "changing the time of one linked booking flags them, until they're unlinked" {
