@@ -123,3 +123,18 @@ test "a cancelled booking isn't brought back when the one that it's linked to mo
   expect tab.texts(css(".position")) == ["Cancelled. Its spaces have been freed.", "Agreed."]
   expect cases_at(tab, "apart") == [linked]
 }
+
+test "one family's offer stays held whatever is decided for another" {
+  tab = open_tab("/")
+  hold(tab, unveiling, "Fri 12 Mar")
+  hold(tab, tournament, "Kōwhai School")
+  tab.click(
+    each("They said yes", "They said no", "Withdraw the offer", "The venue can't take them")
+  )
+  open_case(tab, linked)
+  tab.click("Cancel the gathering")
+  expect cases_at(tab, "held") == [unveiling]
+  open_case(tab, unveiling)
+  expect tab.texts(css(".hold > ul li"))
+    == ["Fri 12 Mar, morning and afternoon · Wharenui and Wharekai"]
+}

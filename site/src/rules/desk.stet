@@ -2,7 +2,7 @@
 import json { Json }
 import ./booking { BookingId, Gathering, PartyId }
 import ./calls { Call, Told, news_of }
-import ./diary { Diary, Taken }
+import ./diary { Diary, Taken, leaves_others_alone }
 import ./spot { Spot }
 
 pub data MadeCall { who: Text, said: List<Text>, day: Int }
@@ -23,6 +23,16 @@ const most_made_calls = 100
 
 // A family that has just answered an offer knows how it now stands, and needs no call to say so.
 pub fn Desk.answer(edit self, party: PartyId, answer: Answer, today: Int) {
+  claim leaves_others_alone(old @diary.bookings, @diary.bookings, party)
+  claim every at, before in old @diary.bookings {
+    now = @diary.bookings[at]
+    if before.party == party and before.held is some(held) {
+      now.held is none and now.spot == if answer == :yes { held } else { before.spot }
+    } else {
+      now == before and @told.heard(now) == (old @told).heard(before)
+    }
+  }
+
   asked = @diary.bookings.filter(it => it.party == party and it.held is not none).map(it => it.id)
   match answer {
     :yes => @diary.accept(party)
@@ -42,6 +52,11 @@ pub fn Desk.revise(
   take spot: Spot,
   taken: Taken,
 ) {
+  claim leaves_others_alone(old @diary.bookings, @diary.bookings, (old @diary).booking(id)?.party)
+  claim every at, before in old @diary.bookings {
+    @told.heard(@diary.bookings[at]) == (old @told).heard(before)
+  }
+
   before = @diary.booking(id)
   @diary.revise(id, gathering, spot, taken)
   if before is some(booking) { @told.families[id] = @told.heard(booking) }

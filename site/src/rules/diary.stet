@@ -35,6 +35,13 @@ pub type Diary { pub readonly grounds: Grounds, pub readonly bookings: List<Book
   // While two bookings stay linked, nothing changes what their moves are measured from. So only
   // bringing them back together, or unlinking them, clears their flag.
   claim every method { keeps_links_as_measured(old @bookings, @bookings) }
+  // Deciding a case never changes what's set aside, the places or the tikanga.
+  claim every method except [change_grounds] { @grounds == old @grounds }
+  // No booking is lost, unless it's deleted.
+  claim every method except [remove] {
+    old @bookings.size <= @bookings.size
+      and every at, before in old @bookings { @bookings[at].id == before.id }
+  }
 
 pub Diary is Json
 
@@ -62,6 +69,13 @@ spec fn keeps_links_as_measured(before: [Booking], after: [Booking]) -> Bool {
   }
 }
 
+// Every other party still has just the bookings, holds and links that it had.
+pub spec fn leaves_others_alone(before: [Booking], after: [Booking], party: PartyId?) -> Bool {
+  after.size == before.size and every at, booking in before {
+    after[at].party == booking.party and (booking.party == party or after[at] == booking)
+  }
+}
+
 pub fn Diary.new(take grounds: Grounds) -> Diary { Diary { grounds, bookings: [], next_id: 1 } }
 
 pub fn Diary.booking(self, id: BookingId) -> Booking? { @bookings.first_where(it => it.id == id) }
@@ -69,6 +83,18 @@ pub fn Diary.booking(self, id: BookingId) -> Booking? { @bookings.first_where(it
 pub fn Diary.add(edit self, take gathering: Gathering, take spot: Spot, taken: Taken) -> BookingId {
   claim if succeeds and taken == :now { @grounds.allows(gathering.needs.kind, spot) }
   claim if fails { identical(self, old self) }
+  claim succeeds
+    == (@grounds.marae.has_spot(spot)
+      and (taken == :before_tangihanga or @grounds.allows(gathering.needs.kind, spot))
+      and every other in old @bookings { not other.blocks(spot) })
+
+  claim if succeeds {
+    added = @bookings[old @bookings.size]
+    @bookings == old @bookings + [added]
+      and added
+        == Booking { id: result, party: added.party, gathering, spot, linked_at: spot.span.first }
+      and is_alone(@bookings, added)
+  }
 
   id = BookingId(@next_id)
   @check_entry(id, gathering.needs.kind, spot, taken)
@@ -92,6 +118,19 @@ pub fn Diary.revise(
   }
 
   claim if fails { identical(self, old self) }
+  claim leaves_others_alone(old @bookings, @bookings, (old self).booking(id)?.party)
+  claim if succeeds and (old self).booking(id) is some(revised) {
+    keeps_hold = spot == revised.spot and gathering.needs == revised.gathering.needs
+    every at, before in old @bookings {
+      held = if before.party == revised.party and not keeps_hold { none } else { before.held }
+      if before.id == id {
+        beside = if spot == before.spot { before.beside } else { [] }
+        @bookings[at] == Booking { ..before, gathering, spot, held, beside }
+      } else {
+        @bookings[at] == Booking { ..before, held }
+      }
+    }
+  }
 
   at = @bookings.find_where(it => it.id == id) else fail Objection.no_such_booking
   before = copy @bookings[at]
@@ -110,7 +149,12 @@ fn Diary.check_entry(self, id: BookingId, kind: Kind, spot: Spot, taken: Taken) 
   }
 }
 
-pub fn Diary.remove(edit self, id: BookingId) { @bookings.retain(it => it.id != id) }
+pub fn Diary.remove(edit self, id: BookingId) {
+  claim every it in old @bookings { @bookings.has(it) == (it.id != id) }
+  claim every it in @bookings { (old @bookings).has(it) }
+
+  @bookings.retain(it => it.id != id)
+}
 
 // Why a spot can't be offered to a booking, if it can't.
 pub fn Diary.objection(self, booking: Booking, spot: Spot, today: Int) -> Objection? {
@@ -139,6 +183,17 @@ pub fn Diary.hold(edit self, party: PartyId, moves: [Move], today: Int) {
     }
   }
 
+  claim leaves_others_alone(old @bookings, @bookings, party)
+
+  // Nothing moves, nothing more is held than was asked for, and no hold is replaced.
+  claim every at, before in old @bookings {
+    now = @bookings[at]
+    now == before
+      or (before.held is none and any move in moves {
+        move.booking == before.id and now == Booking { ..before, held: move.spot, lost_hold: none }
+      })
+  }
+
   if @bookings.any(it => it.party == party and it.held is not none) { fail Objection.already_held }
   var changed = copy self
   for move in moves { changed.hold_one(party, move, today) }
@@ -157,7 +212,7 @@ fn Diary.hold_one(edit self, party: PartyId, move: Move, today: Int) {
 
 // The family said yes. Everything that's held for the party is booked at once, and it can't fail.
 pub fn Diary.accept(edit self, party: PartyId) {
-  claim @bookings.size == old @bookings.size
+  claim leaves_others_alone(old @bookings, @bookings, party)
 
   // A move can't hide from the flag by changing what it's measured from.
   claim every at, before in old @bookings {
@@ -166,7 +221,11 @@ pub fn Diary.accept(edit self, party: PartyId) {
 
   claim every at, before in old @bookings {
     if before.party == party and before.held is some(held) {
-      @bookings[at].spot == held and @bookings[at].standing == :on and @bookings[at].held is none
+      now = @bookings[at]
+      now.spot == held
+        and now.standing == :on
+        and now.held is none
+        and now.gathering == before.gathering
     } else {
       @bookings[at] == before
     }
@@ -190,6 +249,19 @@ fn accepted(booking: Booking, grounds: Grounds) -> Booking {
 
 // The family said no, so the alternative is freed, and isn't suggested to them again.
 pub fn Diary.decline(edit self, party: PartyId) {
+  claim leaves_others_alone(old @bookings, @bookings, party)
+  claim every at, before in old @bookings {
+    if before.party == party {
+      now = @bookings[at]
+      now == Booking { ..before, held: none, declined: now.declined }
+        and if before.held is some(held) {
+          now.declined == before.declined + [held]
+        } else {
+          now == before
+        }
+    }
+  }
+
   @bookings = @bookings.map(it => if it.party == party { declined(it) } else { it })
 }
 
@@ -199,6 +271,11 @@ fn declined(booking: Booking) -> Booking {
 }
 
 pub fn Diary.release(edit self, party: PartyId) {
+  claim leaves_others_alone(old @bookings, @bookings, party)
+  claim every at, before in old @bookings {
+    if before.party == party { @bookings[at] == Booking { ..before, held: none } }
+  }
+
   @bookings = @bookings.map(it => if it.party == party { Booking { ..it, held: none } } else { it })
 }
 
@@ -212,7 +289,7 @@ pub fn Diary.change_grounds(edit self, take grounds: Grounds) {
 
   claim every at, before in old @bookings {
     if any it in old @bookings { it.party == before.party and is_hold_lost(it, grounds) } {
-      @bookings[at].held is none
+      @bookings[at] == Booking { ..before, held: none, lost_hold: before.held }
     } else {
       @bookings[at] == before
     }
@@ -237,6 +314,14 @@ fn withdrawn(booking: Booking) -> Booking {
 // Puts bookings off, or cancels them. Their spots are freed, and so is what's held for the party.
 pub fn Diary.stand_down(edit self, party: PartyId, ids: [BookingId], standing: Standing) {
   require standing != :on
+  claim leaves_others_alone(old @bookings, @bookings, party)
+  claim every at, before in old @bookings {
+    if before.party == party and ids.has(before.id) {
+      @bookings[at] == Booking { ..before, standing, held: none, lost_hold: none }
+    } else if before.party == party {
+      @bookings[at] == Booking { ..before, held: none }
+    }
+  }
 
   @release(party)
   @bookings = @bookings.map(booking => {
