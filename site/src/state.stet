@@ -28,8 +28,13 @@ pub live can_redo = @history.can_redo()
 
 // Makes a change as one step for Undo. If it fails, nothing is saved.
 pub fn change<R: Owned, E>(make_change: pure fn(edit Desk) -> R fails E) -> R fails E {
-  before = copy @desk
-  outcome = @store.change(make_change)
+  (before, day) = (copy @desk, @today)
+  outcome = @store.change(saved => {
+    made = make_change(edit saved)
+    saved.diary.note_barred(day)
+    made
+  })
+
   if @store.value != before { @history.record(before) }
   outcome
 }

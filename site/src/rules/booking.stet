@@ -45,6 +45,8 @@ pub data Booking {
   first_spot: Spot? = none,
   // The tangihanga that the family has agreed to go ahead beside.
   beside: List<TangihangaId> = [],
+  // Whether it couldn't stay where it is, as things stood before its date passed.
+  was_barred: Bool = false,
   declined: List<Spot> = [],
   // The latest alternative, if it had to be withdrawn before the family answered.
   lost_hold: Spot? = none,

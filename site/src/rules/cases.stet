@@ -4,6 +4,7 @@ import ./booking { Booking, PartyId }
 import ./diary { Diary }
 import ./grounds { Grounds, Obstacle }
 import ./span { day_of }
+import ./spot { home }
 import ./tangihanga { TangihangaId }
 
 // A booking that could share the grounds is in trouble too, until its family has agreed to.
@@ -144,10 +145,15 @@ pub fn is_over(grounds: Grounds, booking: Booking, today: Int) -> Bool {
   if day_of(booking.spot.span.last) >= today { return false }
   if booking.held is not none or booking.standing == :waiting { return false }
   match trouble(grounds, booking) {
-    some(:must_move(:may_not_share(host))) => booking.beside.has(host)
+    some(:must_move(:may_not_share(_))) => went_ahead_alongside(grounds, booking)
     some(:must_move(_)) => false
     else => true
   }
+}
+
+// One that has shared the grounds as agreed isn't brought back by a later change of tikanga.
+fn went_ahead_alongside(grounds: Grounds, booking: Booking) -> Bool {
+  not booking.was_barred and grounds.alongside(booking.spot).all(id => booking.beside.has(id))
 }
 
 // Whether one of its bookings is to be decided again, after something had been offered or agreed.
@@ -163,10 +169,26 @@ pub fn needs_deciding(grounds: Grounds, booking: Booking) -> Bool {
 
 pub fn Case.has_hold(self) -> Bool { @bookings.any(it => it.held is not none) }
 
-// A booking that a tangihanga has displaced is never out of the queue, or shown as settled.
+// Its spaces are set aside, a neighbour has turned it down, or the tikanga keeps it off the
+// grounds. That last doesn't count if it had agreed to share them, and was over before it was
+// barred.
+pub spec fn is_displaced(grounds: Grounds, booking: Booking, today: Int) -> Bool {
+  spot = booking.spot
+  booking.standing == :on
+    and ((any it in grounds.tangihanga { it.takes(spot) })
+      or (spot.venue != home and grounds.marae.is_closed(spot))
+      or (not grounds.marae.tikanga.may_share.has(booking.gathering.needs.kind)
+        and any it in grounds.tangihanga {
+          it.is_during(spot)
+            and (day_of(spot.span.last) >= today
+              or booking.was_barred
+              or not booking.beside.has(it.id))
+        }))
+}
+
+// A booking that has been displaced is never out of the queue, or shown as settled.
 pub proof fn nobody_is_forgotten(diary: Diary, today: Int, booking: Booking) {
-  require diary.bookings.has(booking) and booking.standing == :on
-  require any it in diary.grounds.tangihanga { it.takes(booking.spot) }
+  require diary.bookings.has(booking) and is_displaced(diary.grounds, booking, today)
   claim any case in queue(diary, today) {
     case.bookings.has(booking) and (case.stage == :to_decide or case.stage == :held)
   }

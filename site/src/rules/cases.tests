@@ -2,6 +2,7 @@ import ./booking { BookingId }
 import ./diary { Move }
 import ./fixtures { agree, all_day, book, classroom, gathering, hall, koro, offer, party_of }
 import ./fixtures { quiet_diary, set_aside, their_hall, today }
+import ./grounds { unsaved_id }
 import ./objection { Objection }
 import ./tangihanga { Tangihanga }
 
@@ -114,6 +115,31 @@ test "a gathering that went ahead alongside isn't brought back by a later change
   grounds.marae.tikanga.set(:hui, :share_grounds, false)
   diary.change_grounds(grounds)
   expect stages(diary, day: 12) == [:to_decide] and stages(diary, day: 13) == []
+}
+
+test "an agreement to share only lets a booking go if the tikanga was changed after its date" {
+  var diary = quiet_diary()
+  hui = book(edit diary, classroom, 12)
+  set_aside(edit diary)
+  agree(edit diary, hui, all_day(classroom, 12))
+  changed_on = each(11, 12, 13)
+  var grounds = copy diary.grounds
+  grounds.marae.tikanga.set(:hui, :share_grounds, false)
+  diary.change_grounds(grounds)
+  for day in changed_on..=14 { diary.note_barred(day) }
+  expect stages(diary, day: 14).size == if changed_on <= 12 { 1 } else { 0 }
+}
+
+test "one that's kept off the grounds outlasts its date, unless it agreed to every tangihanga" {
+  var diary = quiet_diary()
+  hui = book(edit diary, classroom, 12)
+  set_aside(edit diary)
+  agree(edit diary, hui, all_day(classroom, 12))
+  var grounds = copy diary.grounds
+  grounds.put_tangihanga(Tangihanga { ..koro, id: TangihangaId(unsaved_id) })
+  grounds.marae.tikanga.set(:hui, :share_grounds, false)
+  diary.change_grounds(grounds)
+  expect stages(diary, day: each(12, 13, 400)) == [:to_decide]
 }
 
 test "an agreement to share doesn't carry over to a time that's entered by hand" {

@@ -4,6 +4,7 @@ import json { Json }
 import ./booking { Booking, BookingId, Gathering, PartyId, Standing }
 import ./grounds { Grounds }
 import ./objection { Objection, rival, unsuitable }
+import ./span { day_of }
 import ./spot { Spot }
 import ./tikanga { Kind }
 
@@ -309,6 +310,26 @@ fn is_hold_lost(booking: Booking, grounds: Grounds) -> Bool {
 
 fn withdrawn(booking: Booking) -> Booking {
   Booking { ..booking, held: none, lost_hold: booking.held }
+}
+
+// Notes which of the bookings to come can't stay where they are. Once a date has passed, nothing
+// else would tell one that the tikanga had barred from one that went ahead before the tikanga
+// changed.
+pub fn Diary.note_barred(edit self, today: Int) {
+  claim @bookings.size == old @bookings.size
+  claim every at, before in old @bookings {
+    if day_of(before.spot.span.last) < today {
+      @bookings[at] == before
+    } else {
+      was_barred = not @grounds.allows(before.gathering.needs.kind, before.spot)
+      @bookings[at] == Booking { ..before, was_barred }
+    }
+  }
+
+  for edit booking in @bookings {
+    if day_of(booking.spot.span.last) < today { continue }
+    booking.was_barred = not @grounds.allows(booking.gathering.needs.kind, booking.spot)
+  }
 }
 
 // Puts bookings off, or cancels them. Their spots are freed, and so is what's held for the party.

@@ -1,7 +1,7 @@
 // What must never happen to anyone, stated for one space at one moment. None of this leans on the
 // diary's own tests for a clash, so a slip in those couldn't hide here.
 import ./booking { Booking, BookingId }
-import ./cases { moved_together, queue, together_or_flagged }
+import ./cases { is_displaced, moved_together, nobody_is_forgotten, queue, together_or_flagged }
 import ./diary { Diary }
 import ./span { day_of }
 import ./spot { SpaceId, Spot }
@@ -75,5 +75,26 @@ pub proof fn linking_clears_no_flag(
 fn relinked(diary: Diary, id: BookingId, others: [BookingId]) -> Diary {
   var after = copy diary
   after.link_with(id, others)
+  after
+}
+
+// A family that can't have its place isn't dropped from the queue just because its date goes by.
+pub proof fn waiting_clears_no_case(diary: Diary, today: Int, later: Int, booking: Booking) {
+  spec saved = noted(diary, today)
+
+  require saved.bookings.has(booking) and booking.standing == :on
+  require day_of(booking.spot.span.last) >= today and is_displaced(saved.grounds, booking, today)
+
+  claim any case in queue(saved, later) {
+    case.bookings.has(booking) and (case.stage == :to_decide or case.stage == :held)
+  }
+
+  nobody_is_forgotten(saved, later, booking)
+}
+
+// The diary as the page saves it after any change.
+fn noted(diary: Diary, today: Int) -> Diary {
+  var after = copy diary
+  after.note_barred(today)
   after
 }

@@ -1,4 +1,4 @@
-import test_tabs { BrowserTab, css, open_tab }
+import test_tabs { BrowserTab, css, open_tab, wait }
 import ../steps {
   agree, cases_at, class, go_to, headlines, health_hui, hold, last_toast, open_case,
 }
@@ -35,6 +35,25 @@ test "forbidding a kind to share reopens what was agreed, and withdraws what was
   toggle(tab, "Hui (meeting): May share the grounds")
   expect last_toast(tab) == "1 case reopened, 1 offer withdrawn."
   expect cases_at(tab, "to_decide").size == 5
+}
+
+test "a gathering that's barred from sharing before its date is still to be decided after it" {
+  tab = open_tab("/")
+  agree(tab, class, "Go ahead as booked")
+  toggle(tab, "Class or wānanga: May share the grounds")
+  tab.reload()
+  wait(48h)
+  expect cases_at(tab, "to_decide").has(class)
+}
+
+test "it isn't if the bar was lifted in time, or only came afterwards" {
+  tab = open_tab("/")
+  agree(tab, class, "Go ahead as booked")
+  for _ in 0..2 { toggle(tab, "Class or wānanga: May share the grounds") }
+  expect cases_at(tab, "settled") == [class]
+  wait(48h)
+  toggle(tab, "Class or wānanga: May share the grounds")
+  expect not tab.texts(css(".case-button strong")).has(class)
 }
 
 test "the dates that are suggested keep to the weekday and the limit" {
