@@ -2,7 +2,7 @@
 // so one that's overtaken by events changes or goes by itself.
 import json { Json }
 import ./booking { Booking, BookingId }
-import ./cases { is_over, needs_deciding, trouble }
+import ./cases { is_displaced, is_over, needs_deciding, trouble }
 import ./diary { Diary }
 import ./span { day_of }
 import ./spot { Spot, VenueId, home }
@@ -71,18 +71,37 @@ pub fn updates(diary: Diary, told: Told, today: Int) -> List<Update> {
 // The most pressing come first. On a tie that's a neighbour, whose answer a family will want.
 pub fn calls_to_make(diary: Diary, told: Told, today: Int) -> List<Call> {
   claim every at in 1..result.size { result[at - 1].departure <= result[at].departure }
+  claim every update in updates(diary, told, today) {
+    any call in result { passes_on(call, update) }
+  }
 
   var found = neighbour_calls(diary, told, today) + family_calls(diary, told, today)
   found.sort_by(call => call.departure)
   found
 }
 
+// Whether a call is to this booking's own contact, and has this in what's to be said.
+pub spec fn passes_on(call: Call, update: Update) -> Bool {
+  call.who == update.booking.gathering.contact
+    and call.phone == update.booking.gathering.phone
+    and call.message is :family(said)
+    and said.has(update)
+}
+
 // One call covers all of a party's bookings that have the same contact.
 fn family_calls(diary: Diary, told: Told, today: Int) -> List<Call> {
+  claim every update in updates(diary, told, today) {
+    any call in result { passes_on(call, update) }
+  }
+
+  in_order = updates(diary, told, today).sorted_by(it => it.booking.spot.span.first)
   var by_contact = Map<(Int, Text, Text), List<Update>>()
-  for update in updates(diary, told, today).sorted_by(it => it.booking.spot.span.first) {
-    (party, gathering) = (update.booking.party, update.booking.gathering)
-    by_contact.get_or_insert((Int(party), gathering.contact, gathering.phone), []).push(update)
+  for done, update in in_order {
+    invariant every it in in_order[..done] {
+      by_contact.get(contact_for(it.booking)) is some(owed) and owed.has(it)
+    }
+
+    by_contact.get_or_insert(contact_for(update.booking), []).push(update)
   }
 
   by_contact.map((contact, owed) => Call {
@@ -92,6 +111,10 @@ fn family_calls(diary: Diary, told: Told, today: Int) -> List<Call> {
     departure: owed.map(it => first_departure(it.booking)).min() else today,
     message: :family(owed),
   })
+}
+
+fn contact_for(booking: Booking) -> (Int, Text, Text) {
+  (Int(booking.party), booking.gathering.contact, booking.gathering.phone)
 }
 
 // An offer may be for a date before the one that's booked.
@@ -151,6 +174,13 @@ fn departure_for(diary: Diary, request: Request) -> Int {
 
 // Notes what was said in a call. If things have changed since it was listed, another is owed.
 pub fn Told.note(edit self, message: Message) {
+  // No family is taken to have heard anything that wasn't in the call.
+  claim every id: BookingId {
+    @families.get(id) == (old @families).get(id)
+      or (message is :family(said)
+        and any it in said { it.booking.id == id and @families.get(id) == it.news })
+  }
+
   match message {
     :family(said) => for update in said { @families[update.booking.id] = update.news }
     :neighbour(_, wanted, released) => {
@@ -161,12 +191,33 @@ pub fn Told.note(edit self, message: Message) {
   }
 }
 
-// Unless the last thing that a family heard is the truth, a displaced booking has an update.
+// Unless the last thing that a family heard is the truth, a displaced booking has a call on the
+// list.
 pub proof fn the_displaced_are_warned(diary: Diary, told: Told, today: Int, booking: Booking) {
-  require diary.bookings.has(booking) and booking.standing == :on and booking.held is none
-  require any it in diary.grounds.tangihanga { it.takes(booking.spot) }
-  claim told.heard(booking) == :must_move or any update in updates(diary, told, today) {
-    update.booking == booking and update.news == :must_move
+  require diary.bookings.has(booking) and booking.held is none
+  require is_displaced(diary.grounds, booking, today)
+
+  spec warning = Update { booking, heard: told.heard(booking), news: :must_move }
+  claim if told.heard(booking) != :must_move and calls_to_make(diary, told, today) returns calls {
+    any call in calls { passes_on(call, warning) }
+  }
+}
+
+// Nothing is held for a family without its being told what, or being on the list to be told.
+pub proof fn every_offer_is_passed_on(
+  diary: Diary,
+  told: Told,
+  today: Int,
+  booking: Booking,
+  held: Spot,
+) {
+  require diary.bookings.has(booking) and booking.held == held
+
+  spec offer = News.offered(held, any it in diary.grounds.tangihanga { it.is_during(held) })
+  claim if told.heard(booking) != offer and calls_to_make(diary, told, today) returns calls {
+    any call in calls {
+      passes_on(call, Update { booking, heard: told.heard(booking), news: offer })
+    }
   }
 }
 

@@ -1,4 +1,4 @@
-import ./booking { BookingId }
+import ./booking { BookingId, Gathering }
 import ./calls { News, calls_to_make }
 import ./fixtures { all_day, book, classroom, gathering, hall, offer, party_of, quiet_diary }
 import ./fixtures { set_aside, their_hall, today }
@@ -85,4 +85,14 @@ test "the family of a linked booking is warned too, and those who travel first a
   desk.diary.link([hui, stay])
   expect owed(desk).map(it => it.who) == ["Hana", "Mere"]
   expect news_owed(desk) == [:linked_in_doubt, :must_move]
+}
+
+test "two people with one name each get their own call, even about linked bookings" {
+  var (desk, hui) = displaced()
+  namesake = Gathering { ..gathering(kind: :sport), phone: "9" }
+  sport = desk.diary.add(namesake, all_day(classroom, 13), :before_tangihanga)
+  desk.diary.link([hui, sport])
+  expect owed(desk).map(it => (it.who, it.phone)) == [("Mere", "1"), ("Mere", "9")]
+  desk.note_call(owed(desk)[0], [], today)
+  expect owed(desk).map(it => it.phone) == ["9"] and news_owed(desk) == [:must_move]
 }
