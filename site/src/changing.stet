@@ -34,9 +34,5 @@ pub fn extend(tangihanga: Tangihanga) {
 // A neighbour has turned down some spots. Marking them closed withdraws an offer or reopens a move,
 // and keeps them from being suggested to anyone else.
 pub fn note_venue_closed(refused: [Spot]) {
-  change_grounds("Those spaces are marked as not available.", grounds => {
-    for edit neighbour in grounds.marae.neighbours {
-      neighbour.closed += refused.filter(it => it.venue == neighbour.id)
-    }
-  })
+  change_grounds("Those spaces are marked as not available.", it => it.close(refused))
 }

@@ -2,7 +2,7 @@
 import ./rules/booking { Gathering, Needs }
 import ./rules/desk { Desk }
 import ./rules/diary { Diary }
-import ./rules/grounds { Grounds }
+import ./rules/grounds { Grounds, unsaved_id }
 import ./rules/marae { Marae, Neighbour, Space }
 import ./rules/span { Part, Span, slot_at }
 import ./rules/spot { SpaceId, Spot, VenueId, home }
@@ -150,7 +150,7 @@ const entries: List<Entry> = [
 ]
 
 pub fn example_desk(today: Int) -> Desk {
-  var diary = Diary(Grounds { marae: example_marae(), tangihanga: [], next_id: 14 })
+  var diary = Diary(Grounds(example_marae()))
   for entry in entries {
     day = today + entry.day
     span = Span { first: slot_at(day, entry.from), last: slot_at(day, entry.to) }
@@ -161,7 +161,7 @@ pub fn example_desk(today: Int) -> Desk {
 
   diary.link(diary.bookings[..2].map(it => it.id))
   tangihanga = Tangihanga {
-    id: TangihangaId(13),
+    id: TangihangaId(unsaved_id),
     name: "Koro Wiremu",
     span: Span { first: slot_at(today + 1, :afternoon), last: slot_at(today + 4, :afternoon) },
     spaces: [atea, wharenui, wharekai],
@@ -169,7 +169,9 @@ pub fn example_desk(today: Int) -> Desk {
     clearing: starting_tikanga.clearing,
   }
 
-  diary.change_grounds(Grounds { ..diary.grounds, tangihanga: [tangihanga] })
+  var grounds = copy diary.grounds
+  grounds.put_tangihanga(tangihanga)
+  diary.change_grounds(grounds)
   Desk { diary, is_example: true }
 }
 
@@ -177,5 +179,5 @@ pub fn example_desk(today: Int) -> Desk {
 pub fn empty_desk() -> Desk {
   spaces = example_marae().spaces.filter(it => [atea, wharenui, wharekai].has(it.id))
   marae = Marae { name: "Our marae", spaces, neighbours: [], tikanga: starting_tikanga }
-  Desk { diary: Diary(Grounds { marae, tangihanga: [], next_id: Int(wharekai) + 1 }) }
+  Desk { diary: Diary(Grounds(marae)) }
 }

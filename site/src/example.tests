@@ -7,6 +7,7 @@ import ./rules/booking { Standing }
 import ./rules/calls { calls_to_make, news_of }
 import ./rules/cases { Case, queue }
 import ./rules/desk { Answer }
+import ./rules/fixtures { permit }
 import ./rules/tikanga { Kind, Permission }
 
 type Pick = Int where 0 <= it <= 7
@@ -53,11 +54,7 @@ fn take_step(edit desk: Desk, step: Step, today: Int) {
       desk.diary.stand_down(chosen.party, [chosen.bookings[0].id], standing)
     }
     :extend(days) => for _ in 0..days { extend(edit desk, today) }
-    :permit(kind, permission, is_allowed) => {
-      var grounds = copy desk.diary.grounds
-      grounds.marae.tikanga.set(kind, permission, is_allowed)
-      desk.diary.change_grounds(grounds)
-    }
+    :permit(kind, permission, is_allowed) => permit(edit desk.diary, kind, permission, is_allowed)
     :link(a, b) => desk.diary.link([desk.diary.bookings[a].id, desk.diary.bookings[b].id])
     :make_calls => make_calls(edit desk, today)
     :next_day => {}

@@ -1,7 +1,7 @@
 import ./booking { BookingId }
 import ./diary { Move }
 import ./fixtures { agree, all_day, book, classroom, gathering, hall, koro, offer, party_of }
-import ./fixtures { quiet_diary, set_aside, their_hall, today }
+import ./fixtures { permit, put, quiet_diary, set_aside, their_hall, today }
 import ./grounds { unsaved_id }
 import ./objection { Objection }
 import ./tangihanga { Tangihanga }
@@ -50,8 +50,7 @@ test "agreeing to share with one tangihanga isn't agreeing to share with a secon
   hui = book(edit diary, classroom, 12)
   set_aside(edit diary)
   agree(edit diary, hui, all_day(classroom, 12))
-  second = Tangihanga { ..koro, id: TangihangaId(6) }
-  diary.change_grounds(Grounds { ..diary.grounds, tangihanga: [koro, second] })
+  put(edit diary, Tangihanga { ..koro, id: TangihangaId(unsaved_id) })
   expect stages(diary) == [:to_decide]
 }
 
@@ -111,9 +110,7 @@ test "a gathering that went ahead alongside isn't brought back by a later change
   hui = book(edit diary, classroom, 12)
   set_aside(edit diary)
   agree(edit diary, hui, all_day(classroom, 12))
-  var grounds = copy diary.grounds
-  grounds.marae.tikanga.set(:hui, :share_grounds, false)
-  diary.change_grounds(grounds)
+  permit(edit diary, :hui, :share_grounds, false)
   expect stages(diary, day: 12) == [:to_decide] and stages(diary, day: 13) == []
 }
 
@@ -123,9 +120,7 @@ test "an agreement to share only lets a booking go if the tikanga was changed af
   set_aside(edit diary)
   agree(edit diary, hui, all_day(classroom, 12))
   changed_on = each(11, 12, 13)
-  var grounds = copy diary.grounds
-  grounds.marae.tikanga.set(:hui, :share_grounds, false)
-  diary.change_grounds(grounds)
+  permit(edit diary, :hui, :share_grounds, false)
   for day in changed_on..=14 { diary.note_barred(day) }
   expect stages(diary, day: 14).size == if changed_on <= 12 { 1 } else { 0 }
 }
@@ -135,10 +130,8 @@ test "one that's kept off the grounds outlasts its date, unless it agreed to eve
   hui = book(edit diary, classroom, 12)
   set_aside(edit diary)
   agree(edit diary, hui, all_day(classroom, 12))
-  var grounds = copy diary.grounds
-  grounds.put_tangihanga(Tangihanga { ..koro, id: TangihangaId(unsaved_id) })
-  grounds.marae.tikanga.set(:hui, :share_grounds, false)
-  diary.change_grounds(grounds)
+  put(edit diary, Tangihanga { ..koro, id: TangihangaId(unsaved_id) })
+  permit(edit diary, :hui, :share_grounds, false)
   expect stages(diary, day: each(12, 13, 400)) == [:to_decide]
 }
 

@@ -33,6 +33,10 @@ pub type Diary { pub readonly grounds: Grounds, pub readonly bookings: List<Book
     every earlier in 0..later { @bookings[earlier].id != @bookings[later].id }
   }
   claim every booking in @bookings { Int(booking.id) < @next_id and Int(booking.party) < @next_id }
+  // No family has agreed to share the grounds with a tangihanga that's yet to be entered.
+  claim every booking in @bookings {
+    every host in booking.beside { Int(host) < @grounds.next_id }
+  }
   // While two bookings stay linked, nothing changes what their moves are measured from. So only
   // bringing them back together, or unlinking them, clears their flag.
   claim every method { keeps_links_as_measured(old @bookings, @bookings) }
@@ -283,6 +287,7 @@ pub fn Diary.release(edit self, party: PartyId) {
 // Enters a tangihanga, extends one, or changes the marae or its tikanga. No booking moves. A party
 // loses its hold, and all of it, just if some of that hold is no longer allowed.
 pub fn Diary.change_grounds(edit self, take grounds: Grounds) {
+  require grounds.next_id >= @grounds.next_id
   claim @grounds == grounds and @bookings.size == old @bookings.size
   claim every at, before in old @bookings {
     @bookings[at].spot == before.spot and @bookings[at].standing == before.standing

@@ -1,5 +1,5 @@
 import ./fixtures { agree, all_day, book, classroom, gathering, hall, offer, party_of }
-import ./fixtures { quiet_diary, set_aside, their_hall }
+import ./fixtures { permit, quiet_diary, set_aside, their_hall }
 
 test "the tangihanga's spaces aren't offered, even on the day of preparation" {
   var diary = quiet_diary()
@@ -86,9 +86,7 @@ test "a saved diary that offers the tangihanga's space isn't read" {
 test "a kind that keeps its date can still be given a new one once it's waiting" {
   var diary = quiet_diary()
   hui = book(edit diary, hall, 12)
-  var grounds = copy diary.grounds
-  grounds.marae.tikanga.set(:hui, :change_date, false)
-  diary.change_grounds(grounds)
+  permit(edit diary, :hui, :change_date, false)
   expect offer(edit diary, hui, all_day(hall, 19)) fails Objection.must_keep_date
   diary.stand_down(party_of(diary, hui), [hui], :waiting)
   offer(edit diary, hui, all_day(hall, 19))

@@ -7,7 +7,7 @@ import ./marae { Marae, Neighbour, Space }
 import ./span { whole_days }
 import ./spot { SpaceId, Spot, VenueId, home }
 import ./tangihanga { Tangihanga, TangihangaId }
-import ./tikanga { Kind, starting_tikanga }
+import ./tikanga { Kind, Permission, starting_tikanga }
 
 pub const today = 9
 pub const next_door = VenueId(1)
@@ -33,7 +33,7 @@ pub fn quiet_diary() -> Diary {
 
   neighbour = Neighbour { id: next_door, name: "Next door", contact: "Pita", phone: "2" }
   marae = Marae { name: "Ours", spaces, neighbours: [neighbour], tikanga: starting_tikanga }
-  Diary(Grounds { marae, tangihanga: [], next_id: 6 })
+  Diary(Grounds(marae))
 }
 
 pub fn all_day(space: SpaceId, day: Int) -> Spot {
@@ -64,6 +64,18 @@ pub fn agree(edit diary: Diary, id: BookingId, spot: Spot) {
 }
 
 pub fn set_aside(edit diary: Diary, until: Int = 13) {
-  tangihanga = Tangihanga { ..koro, span: whole_days(11, until) }
-  diary.change_grounds(Grounds { ..diary.grounds, tangihanga: [tangihanga] })
+  put(edit diary, Tangihanga { ..koro, span: whole_days(11, until) })
+}
+
+pub fn put(edit diary: Diary, tangihanga: Tangihanga) {
+  var grounds = copy diary.grounds
+  grounds.put_tangihanga(tangihanga)
+  diary.change_grounds(grounds)
+}
+
+pub fn permit(edit diary: Diary, kind: Kind, permission: Permission, is_allowed: Bool) {
+  var grounds = copy diary.grounds, tikanga = copy diary.grounds.marae.tikanga
+  tikanga.set(kind, permission, is_allowed)
+  grounds.set_tikanga(tikanga)
+  diary.change_grounds(grounds)
 }

@@ -3,14 +3,20 @@ import json { Json }
 import ./marae { Marae, Neighbour, Space }
 import ./spot { SpaceId, Spot, VenueId }
 import ./tangihanga { Tangihanga, TangihangaId }
-import ./tikanga { Kind }
+import ./tikanga { Kind, Tikanga }
 
-pub data Grounds {
-  marae: Marae,
-  tangihanga: List<Tangihanga>,
-  // The id for the next space, neighbour or tangihanga. None is ever used twice.
-  next_id: Int,
+pub type Grounds {
+  pub readonly marae: Marae,
+  pub readonly tangihanga: List<Tangihanga>,
+  // The id for the next space, neighbour or tangihanga.
+  pub readonly next_id: Int,
 }
+  // No id is ever given out twice, so changing one thing can't change another. Our marae's is 0.
+  claim @next_id > 0
+  claim are_own_ids(@tangihanga.map(it => Int(it.id)), @next_id)
+  claim are_own_ids(@marae.spaces.map(it => Int(it.id)), @next_id)
+  claim are_own_ids(@marae.neighbours.map(it => Int(it.id)), @next_id)
+  claim every method { @next_id >= old @next_id }
 
 pub Grounds is Json
 
@@ -18,6 +24,21 @@ pub Grounds is Json
 pub const unsaved_id = -1
 
 pub type Obstacle = set_aside(TangihangaId) | may_not_share(TangihangaId) | venue_closed
+
+fn are_own_ids(ids: [Int], next_id: Int) -> Bool {
+  every later in 0..ids.size {
+    0 < ids[later] < next_id and every earlier in 0..later { ids[earlier] != ids[later] }
+  }
+}
+
+pub fn Grounds.new(take marae: Marae) -> Grounds {
+  require are_own_ids(marae.spaces.map(it => Int(it.id)), Int.max_value())
+  require are_own_ids(marae.neighbours.map(it => Int(it.id)), Int.max_value())
+
+  last_space = marae.spaces.map(it => Int(it.id)).max() else 0
+  last_neighbour = marae.neighbours.map(it => Int(it.id)).max() else 0
+  Grounds { marae, tangihanga: [], next_id: max(last_space, last_neighbour) + 1 }
+}
 
 // What keeps a kind of gathering out of a spot, if anything does.
 pub fn Grounds.obstacle(self, kind: Kind, spot: Spot) -> Obstacle? {
@@ -49,7 +70,23 @@ pub fn Grounds.put_tangihanga(edit self, take tangihanga: Tangihanga) {
   if @tangihanga.find_where(it => it.id == tangihanga.id) is some(at) {
     @tangihanga[at] = tangihanga
   } else {
-    @tangihanga.push(Tangihanga { ..tangihanga, id: TangihangaId(@take_id()) })
+    id = TangihangaId(@take_id())
+    @tangihanga.push(Tangihanga { ..tangihanga, id })
+  }
+}
+
+pub fn Grounds.remove_tangihanga(edit self, id: TangihangaId) {
+  @tangihanga.retain(it => it.id != id)
+}
+
+pub fn Grounds.rename(edit self, take name: Text) { @marae.name = name }
+
+pub fn Grounds.set_tikanga(edit self, take tikanga: Tikanga) { @marae.tikanga = tikanga }
+
+// Notes that each of these spots has been turned down by the neighbour whose it is.
+pub fn Grounds.close(edit self, refused: [Spot]) {
+  for edit neighbour in @marae.neighbours {
+    neighbour.closed += refused.filter(it => it.venue == neighbour.id)
   }
 }
 

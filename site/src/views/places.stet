@@ -45,7 +45,7 @@ pub view PlacesScreen() {
 
 fn rename(typed: Str) {
   name = unicode.trim(typed)
-  if not name.is_empty() { changing.change_grounds("", it => it.marae.name = name) }
+  if not name.is_empty() { changing.change_grounds("", it => it.rename(name)) }
 }
 
 view NeighbourCard(neighbour: Neighbour, on.edit) {

@@ -59,10 +59,7 @@ pub view TangihangaForm(start: Tangihanga, on.close) {
 
   fn remove() {
     id = start.id
-    changing.change_grounds(
-      "The tangihanga was removed.",
-      it => it.tangihanga.retain(other => other.id != id),
-    )
+    changing.change_grounds("The tangihanga was removed.", it => it.remove_tangihanga(id))
     on.close()
   }
 

@@ -12,7 +12,11 @@ pub Row is fields.Fields
 const rows = Kind.all.map(kind => Row { name: kind.name, label: kind.label })
 
 fn change(make_change: pure fn(edit Tikanga)) {
-  changing.change_grounds("", grounds => make_change(edit grounds.marae.tikanga))
+  changing.change_grounds("", grounds => {
+    var tikanga = copy grounds.marae.tikanga
+    make_change(edit tikanga)
+    grounds.set_tikanga(tikanga)
+  })
 }
 
 pub view TikangaScreen() {

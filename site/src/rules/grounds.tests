@@ -1,0 +1,34 @@
+import ./cases { queue }
+import ./desk { Desk }
+import ./fixtures { today }
+
+// What the first version of the page saved for a hui with an offer, and another that's sharing.
+const backup_bytes: [u8] = embed "first_backup.json"
+
+fn read_backup(from: Str, to: Str) -> Desk? {
+  text = backup_bytes.utf8_lossy()
+  expect text.contains(from)
+  json.try_decode<Desk>(text.replace(from, to))
+}
+
+test "a backup from the first version is still read" {
+  desk = read_backup("Koro", "Kuia") else panic("it was refused")
+  expect queue(desk.diary, today).map(it => it.stage) == [:held, :settled]
+}
+
+test "a backup isn't read if an id would be given out again, or is in use twice" {
+  twin =
+    `{"id":5,"name":"Kuia","span":{"first":0,"last":3},"spaces":[2],"preparation":0,"clearing":0}`
+  (from, to) = each(
+    (`"next_id":6`, `"next_id":5`),
+    (`{"id":5,`, `{"id":6,`),
+    (`{"id":5,`, `{"id":-1,`),
+    (`{"id":5,`, twin + `,{"id":5,`),
+    (`"beside":[5]`, `"beside":[6]`),
+    (`{"id":4,`, `{"id":6,`),
+    (`{"id":4,`, `{"id":2,`),
+    (`{"id":1,"name"`, `{"id":6,"name"`),
+    (`{"id":1,"name"`, `{"id":0,"name"`),
+  )
+  expect read_backup(from, to) is none
+}
