@@ -26,9 +26,9 @@ pub fn change_grounds(done: Str, make_change: pure fn(edit Grounds)) {
 }
 
 pub fn extend(tangihanga: Tangihanga) {
-  longer = tangihanga.extended_by_a_day()
+  (id, longer) = (tangihanga.id, tangihanga.extended_by_a_day())
   done = "Extended to {day_text(day_of(longer.span.last))}."
-  change_grounds(done, grounds => grounds.put_tangihanga(longer))
+  change_grounds(done, it => it.extend(id))
 }
 
 // A neighbour has turned down some spots. Marking them closed withdraws an offer or reopens a move,

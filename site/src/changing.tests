@@ -78,6 +78,26 @@ test "a tangihanga needs a name, spaces, and days that make sense" {
   expect tab.count(css(".summary")) == 2
 }
 
+test "extending, changing or removing one tangihanga leaves another as it was" {
+  tab = open_tab("/")
+  tab.click("Enter another tangihanga")
+  tab.type("Tangihanga for", "Kuia Mere")
+  tab.type("From", "2027-03-20")
+  tab.click("Set aside")
+  koro = "Tue 2 Mar afternoon to Fri 5 Mar afternoon"
+  tab.click(css(".summary + .summary button", text: "Extend by a day"))
+  expect tab.texts(css(".summary .when")) == [koro, "Sat 20 Mar morning to Sun 21 Mar afternoon"]
+
+  tab.click(css(".summary + .summary button", text: "Change"))
+  tab.type("Until", "2027-03-23")
+  tab.click("Set aside")
+  expect tab.texts(css(".summary .when")) == [koro, "Sat 20 Mar morning to Tue 23 Mar afternoon"]
+
+  tab.click(css(".summary + .summary button", text: "Change"))
+  tab.click("Remove")
+  expect tab.texts(css(".summary .when")) == [koro]
+}
+
 test "removing a tangihanga clears the cases that hadn't been decided" {
   tab = open_tab("/")
   agree(tab, unveiling, "Fri 12 Mar")

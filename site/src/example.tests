@@ -80,7 +80,7 @@ fn extend(edit desk: Desk, today: Int) {
   before = queue(desk.diary, today).filter(it => it.stage == :settled)
   var grounds = copy desk.diary.grounds
   old_end = grounds.tangihanga[0].span.last + grounds.tangihanga[0].clearing
-  grounds.put_tangihanga(grounds.tangihanga[0].extended_by_a_day())
+  grounds.extend(grounds.tangihanga[0].id)
   desk.diary.change_grounds(grounds)
 
   after = queue(desk.diary, today)

@@ -17,6 +17,11 @@ pub type Grounds {
   claim are_own_ids(@marae.spaces.map(it => Int(it.id)), @next_id)
   claim are_own_ids(@marae.neighbours.map(it => Int(it.id)), @next_id)
   claim every method { @next_id >= old @next_id }
+  // Changing the places or the tikanga sets nothing aside and frees nothing, bar a space that's
+  // gone.
+  claim every method except [put_tangihanga, extend, remove_tangihanga, remove_space] {
+    @tangihanga == old @tangihanga
+  }
 
 pub Grounds is Json
 
@@ -67,6 +72,14 @@ pub fn Grounds.alongside(self, spot: Spot) -> List<TangihangaId> {
 
 // Replaces the tangihanga that has this one's id, or else adds it with an id of its own.
 pub fn Grounds.put_tangihanga(edit self, take tangihanga: Tangihanga) {
+  claim @marae == old @marae
+  claim if any it in old @tangihanga { it.id == tangihanga.id } {
+    @tangihanga == (old @tangihanga).map(it => if it.id == tangihanga.id { tangihanga } else { it })
+  } else {
+    @tangihanga == old @tangihanga + [Tangihanga { ..tangihanga, id: TangihangaId(old @next_id) }]
+      and @next_id > old @next_id
+  }
+
   if @tangihanga.find_where(it => it.id == tangihanga.id) is some(at) {
     @tangihanga[at] = tangihanga
   } else {
@@ -75,7 +88,19 @@ pub fn Grounds.put_tangihanga(edit self, take tangihanga: Tangihanga) {
   }
 }
 
+pub fn Grounds.extend(edit self, id: TangihangaId) {
+  claim @marae == old @marae and @tangihanga.size == old @tangihanga.size
+  claim every at, before in old @tangihanga {
+    @tangihanga[at] == if before.id == id { before.extended_by_a_day() } else { before }
+  }
+
+  at = @tangihanga.find_where(it => it.id == id) else return
+  @tangihanga[at] = @tangihanga[at].extended_by_a_day()
+}
+
 pub fn Grounds.remove_tangihanga(edit self, id: TangihangaId) {
+  claim @marae == old @marae and @tangihanga == (old @tangihanga).filter(it => it.id != id)
+
   @tangihanga.retain(it => it.id != id)
 }
 
@@ -85,6 +110,14 @@ pub fn Grounds.set_tikanga(edit self, take tikanga: Tikanga) { @marae.tikanga = 
 
 // Notes that each of these spots has been turned down by the neighbour whose it is.
 pub fn Grounds.close(edit self, refused: [Spot]) {
+  claim @marae.neighbours.size == old @marae.neighbours.size
+  claim every at, before in old @marae.neighbours {
+    now = @marae.neighbours[at]
+    (every spot in before.closed { now.closed.has(spot) })
+      and (every spot in refused { spot.venue != before.id or now.closed.has(spot) })
+      and (every spot in now.closed { before.closed.has(spot) or refused.has(spot) })
+  }
+
   for edit neighbour in @marae.neighbours {
     neighbour.closed += refused.filter(it => it.venue == neighbour.id)
   }
@@ -109,6 +142,11 @@ pub fn Grounds.put_neighbour(edit self, take neighbour: Neighbour) {
 }
 
 pub fn Grounds.remove_space(edit self, id: SpaceId) {
+  claim @tangihanga.size == old @tangihanga.size
+  claim every at, before in old @tangihanga {
+    @tangihanga[at] == Tangihanga { ..before, spaces: before.spaces.filter(it => it != id) }
+  }
+
   @marae.spaces.retain(it => it.id != id)
   for edit tangihanga in @tangihanga { tangihanga.spaces.retain(it => it != id) }
 }

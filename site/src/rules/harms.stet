@@ -3,8 +3,10 @@
 import ./booking { Booking, BookingId }
 import ./cases { is_displaced, moved_together, nobody_is_forgotten, queue, together_or_flagged }
 import ./diary { Diary }
+import ./grounds { Grounds }
 import ./span { day_of }
 import ./spot { SpaceId, Spot }
+import ./tangihanga { Tangihanga, TangihangaId }
 
 spec fn covers(spot: Spot, space: SpaceId, slot: Int) -> Bool {
   spot.spaces.has(space) and spot.span.first <= slot <= spot.span.last
@@ -18,6 +20,12 @@ spec fn is_booked(booking: Booking, space: SpaceId, slot: Int) -> Bool {
   booking.standing == :on and covers(booking.spot, space, slot)
 }
 
+spec fn is_set_aside(grounds: Grounds, space: SpaceId, slot: Int) -> Bool {
+  any it in grounds.tangihanga {
+    it.spaces.has(space) and it.span.first - it.preparation <= slot <= it.span.last + it.clearing
+  }
+}
+
 // A grieving whānau never finds that one of its spaces is on offer, even while it's being prepared.
 pub proof fn nothing_set_aside_is_on_offer(
   diary: Diary,
@@ -26,10 +34,31 @@ pub proof fn nothing_set_aside_is_on_offer(
   slot: Int,
 ) {
   require diary.bookings.has(booking) and is_offered(booking, space, slot)
-  claim every it in diary.grounds.tangihanga {
-    not (it.spaces.has(space)
-      and it.span.first - it.preparation <= slot <= it.span.last + it.clearing)
+  claim not is_set_aside(diary.grounds, space, slot)
+}
+
+// An extension frees nothing. It adds that tangihanga's spaces for the next morning, afternoon,
+// evening and night after its clearing up, and takes nothing else from anyone.
+pub proof fn an_extension_adds_just_a_day(
+  grounds: Grounds,
+  tangihanga: Tangihanga,
+  space: SpaceId,
+  slot: Int,
+) {
+  require grounds.tangihanga.has(tangihanga)
+
+  spec end = tangihanga.span.last + tangihanga.clearing
+  claim if extended(grounds, tangihanga.id) returns after {
+    is_set_aside(after, space, slot)
+      == (is_set_aside(grounds, space, slot)
+        or (tangihanga.spaces.has(space) and end < slot <= end + 4))
   }
+}
+
+fn extended(grounds: Grounds, id: TangihangaId) -> Grounds {
+  var after = copy grounds
+  after.extend(id)
+  after
 }
 
 // Two families are never given the same space at once, whether it's offered or booked.

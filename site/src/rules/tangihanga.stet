@@ -1,6 +1,6 @@
 // A tangihanga, and the spaces and time that are set aside for it.
 import json { Json }
-import ./span { Span, day_of, parts_a_day }
+import ./span { Span, day_of, part_of, parts_a_day }
 import ./spot { SpaceId, Spot, home }
 
 pub type TangihangaId = distinct Int
@@ -41,6 +41,10 @@ fn Tangihanga.is_on_in(self, span: Span) -> Bool {
 pub fn Tangihanga.has_ended(self, today: Int) -> Bool { day_of(@whole_span().last) < today }
 
 pub fn Tangihanga.extended_by_a_day(self) -> Tangihanga {
+  claim result == Tangihanga { ..self, span: result.span } and result.span.first == @span.first
+  claim day_of(result.span.last) == day_of(@span.last) + 1
+  claim part_of(result.span.last) == part_of(@span.last)
+
   Tangihanga { ..self, span: Span { first: @span.first, last: @span.last + parts_a_day } }
 }
 
