@@ -4,13 +4,24 @@ import widgets/dialog
 import widgets/tabs
 import widgets/toasts
 import widgets/tooltips
+import ./rules/diary { Diary }
 import ./state
 import ./views/backups { Backups, Notices }
+import ./views/booking_form
 import ./views/bookings { BookingsScreen }
 import ./views/calls { CallsScreen }
 import ./views/places { PlacesScreen }
 import ./views/queue_screen { QueueScreen }
 import ./views/tikanga { TikangaScreen }
+
+// Only the booking form's second button enters a booking as taken before word came.
+claim before Diary.add(taken: taken) { taken == :now or booking_form.vouch_taken_beforehand called }
+
+claim before Diary.revise(taken: taken) {
+  taken == :now or booking_form.vouch_taken_beforehand called
+}
+
+claim never uses booking_form.vouch_taken_beforehand except [booking_form.SecondButton]
 
 table Screen | label: Str {
   queue      | "Queue"

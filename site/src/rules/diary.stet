@@ -40,6 +40,8 @@ pub type Diary { pub readonly grounds: Grounds, pub readonly bookings: List<Book
   // While two bookings stay linked, nothing changes what their moves are measured from. So only
   // bringing them back together, or unlinking them, clears their flag.
   claim every method { keeps_links_as_measured(old @bookings, @bookings) }
+  // Only those two can put a booking where it may not be, and then only if it was taken beforehand.
+  claim every method except [add, revise] { enters_only_where_allowed(old self, self) }
   // Deciding a case never changes what's set aside, the places or the tikanga.
   claim every method except [change_grounds] { @grounds == old @grounds }
   // No booking is lost, unless it's deleted.
@@ -74,6 +76,17 @@ spec fn keeps_links_as_measured(before: [Booking], after: [Booking]) -> Bool {
   }
 }
 
+// A booking that's on is where the grounds allow it, unless it was on in that spot already.
+pub spec fn enters_only_where_allowed(before: Diary, after: Diary) -> Bool {
+  every now in after.bookings {
+    now.standing != :on
+      or after.grounds.allows(now.gathering.needs.kind, now.spot)
+      or any it in before.bookings {
+        it.id == now.id and it.standing == :on and it.spot == now.spot
+      }
+  }
+}
+
 // Every other party still has just the bookings, holds and links that it had.
 pub spec fn leaves_others_alone(before: [Booking], after: [Booking], party: PartyId?) -> Bool {
   after.size == before.size and every at, booking in before {
@@ -86,6 +99,7 @@ pub fn Diary.new(take grounds: Grounds) -> Diary { Diary { grounds, bookings: []
 pub fn Diary.booking(self, id: BookingId) -> Booking? { @bookings.first_where(it => it.id == id) }
 
 pub fn Diary.add(edit self, take gathering: Gathering, take spot: Spot, taken: Taken) -> BookingId {
+  claim if taken == :now { enters_only_where_allowed(old self, self) }
   claim if succeeds and taken == :now { @grounds.allows(gathering.needs.kind, spot) }
   claim if fails { identical(self, old self) }
   claim succeeds
@@ -118,6 +132,7 @@ pub fn Diary.revise(
   take spot: Spot,
   taken: Taken,
 ) {
+  claim if taken == :now { enters_only_where_allowed(old self, self) }
   claim if succeeds and taken == :now and (old self).booking(id)?.spot != spot {
     @grounds.allows(gathering.needs.kind, spot)
   }

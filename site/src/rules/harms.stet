@@ -2,7 +2,7 @@
 // diary's own tests for a clash, so a slip in those couldn't hide here.
 import ./booking { Booking, BookingId }
 import ./cases { is_displaced, moved_together, nobody_is_forgotten, queue, together_or_flagged }
-import ./diary { Diary }
+import ./diary { Diary, enters_only_where_allowed }
 import ./grounds { Grounds }
 import ./span { day_of }
 import ./spot { SpaceId, Spot }
@@ -35,6 +35,20 @@ pub proof fn nothing_set_aside_is_on_offer(
 ) {
   require diary.bookings.has(booking) and is_offered(booking, space, slot)
   claim not is_set_aside(diary.grounds, space, slot)
+}
+
+// Nor that a booking has newly been put in one, by a change that wasn't marked as taken beforehand.
+pub proof fn nothing_set_aside_is_newly_booked(
+  before: Diary,
+  after: Diary,
+  booking: Booking,
+  space: SpaceId,
+  slot: Int,
+) {
+  require enters_only_where_allowed(before, after)
+  require after.bookings.has(booking) and is_booked(booking, space, slot)
+  require is_set_aside(after.grounds, space, slot)
+  claim any it in before.bookings { it.id == booking.id and is_booked(it, space, slot) }
 }
 
 // An extension frees nothing. It adds that tangihanga's spaces for the next morning, afternoon,

@@ -16,29 +16,36 @@ import ../words/places { venue_name }
 import ../words/reasons { objection_text }
 import ./form_parts { Problem, SpacePicker, SpanFields }
 
+data Refusal { text: Text, is_in_tangihanga: Bool = false }
+
+// Returns none once it's saved.
+fn save(draft: BookingDraft, taken: Taken) -> Refusal? {
+  (gathering, spot) = draft.filled_in(state.today) catch mistake {
+    return Refusal { text: mistake.text }
+  }
+
+  (id, linked) = (draft.id, copy draft.linked)
+  state.change(desk => {
+    if id is some(existing) { desk.revise(existing, gathering, spot, taken) }
+    desk.diary.link_with(id else desk.diary.add(gathering, spot, taken), linked)
+  }) catch objection {
+    return Refusal {
+      text: objection_text(state.diary, gathering.needs.kind, spot, objection),
+      is_in_tangihanga: objection is :obstacle(:set_aside(_) | :may_not_share(_)),
+    }
+  }
+
+  toasts.show("{gathering.title} is saved.", kind: :success)
+  none
+}
+
 pub view BookingForm(start: BookingDraft, on.close) {
   var draft = start
-  var problem: Text? = none
-  var is_in_tangihanga = false
+  var refusal: Refusal? = none
 
-  fn save(taken: Taken) {
-    (gathering, spot) = @draft.filled_in(state.today) catch mistake {
-      @problem = mistake.text
-      return
-    }
-
-    (id, linked) = (start.id, copy @draft.linked)
-    state.change(desk => {
-      if id is some(existing) { desk.revise(existing, gathering, spot, taken) }
-      desk.diary.link_with(id else desk.diary.add(gathering, spot, taken), linked)
-    }) catch objection {
-      @problem = objection_text(state.diary, gathering.needs.kind, spot, objection)
-      @is_in_tangihanga = objection is :obstacle(:set_aside(_) | :may_not_share(_))
-      return
-    }
-
-    toasts.show("{gathering.title} is saved.", kind: :success)
-    on.close()
+  fn finish(take outcome: Refusal?) {
+    @refusal = outcome
+    if @refusal is none { on.close() }
   }
 
   fn remove(id: BookingId) {
@@ -48,7 +55,7 @@ pub view BookingForm(start: BookingDraft, on.close) {
   }
 
   <dialog.AlertDialog aria-label="Booking" class="form" on.close={on.close()}>
-    <form on.submit={save(:now)} on.input={(@problem, @is_in_tangihanga) = (none, false)}>
+    <form on.submit={finish(save(@draft, :now))} on.input={@refusal = none}>
       <h2>
         if start.id is none { "Add a booking" } else { "Correct a booking" }
       </h2>
@@ -67,11 +74,9 @@ pub view BookingForm(start: BookingDraft, on.close) {
           "An alternative is being held. Changing the kind, needs, time, spaces or links withdraws it."
         </p>
       }
-      <Problem text={@problem}/>
-      if @is_in_tangihanga {
-        <button type="button" on.click={save(:before_tangihanga)}>
-          "It was booked before word came, so put it in the queue"
-        </button>
+      <Problem text={@refusal?.text}/>
+      if @refusal?.is_in_tangihanga == true {
+        <SecondButton draft={@draft} on.done={finish(value)}/>
       }
       <footer>
         if start.id is some(id) {
@@ -83,6 +88,15 @@ pub view BookingForm(start: BookingDraft, on.close) {
     </form>
   </dialog.AlertDialog>
 }
+
+// This is the one way into a tangihanga's spaces, by the claims in app.stet.
+view SecondButton(draft: BookingDraft, on.done: Refusal?) {
+  <button type="button" on.click={on.done(save(draft, vouch_taken_beforehand()))}>
+    "It was booked before word came, so put it in the queue"
+  </button>
+}
+
+fn vouch_taken_beforehand() -> Taken { :before_tangihanga }
 
 fn is_party_held(id: BookingId) -> Bool {
   party = state.diary.booking(id)?.party

@@ -4,6 +4,8 @@ import ../steps { linked, open_case, pick, tournament, unveiling }
 
 with test_tabs
 
+const second_button = "It was booked before word came, so put it in the queue"
+
 fn problem_on_saving(tab: BrowserTab) -> List<Text> {
   tab.click("Save")
   tab.texts(css("dialog [role=alert]"))
@@ -51,9 +53,34 @@ test "a booking that was taken before word came goes straight to the queue" {
   fill_in_booking(tab, "Committee", "2027-03-02", "Wharenui")
   tab.type("The first guests set out", "2 days before")
   tab.click("Save")
-  tab.click("It was booked before word came, so put it in the queue")
+  tab.click(second_button)
   go_to(tab, "Queue")
   expect cases_at(tab, "to_decide")[0] == "Committee"
+}
+
+test "the second button is only there after a refusal for the tangihanga, until the form changes" {
+  tab = open_tab("/")
+  fill_in_booking(tab, "Committee", "2027-03-02", "Wharenui")
+  expect not tab.is_visible(second_button)
+  for _ in 0..2 {
+    expect problem_on_saving(tab).size == 1 and tab.is_visible(second_button)
+  }
+
+  tab.type("From", "2027-03-11")
+  expect not tab.is_visible(second_button)
+  expect problem_on_saving(tab) == ["Weaving wānanga is booked in Wharenui then."]
+  expect not tab.is_visible(second_button)
+}
+
+test "correcting a booking into the tangihanga's spaces takes the second button too" {
+  tab = open_tab("/")
+  go_to(tab, "Bookings")
+  tab.click(birthday)
+  tab.type("From", "2027-03-02")
+  expect problem_on_saving(tab) == ["Wharekai is set aside for the tangihanga for Koro Wiremu."]
+  tab.click(second_button)
+  go_to(tab, "Queue")
+  expect cases_at(tab, "to_decide").has(birthday)
 }
 
 test "a form that's half filled says what's missing" {
