@@ -1,7 +1,7 @@
 // One gathering's place in the diary, and what has happened to it so far.
 import json { Json }
 import ./marae { People, Room }
-import ./span { Slot, day_of }
+import ./span { Slot, day_of, parts_a_day }
 import ./spot { Spot }
 import ./tangihanga { TangihangaId }
 import ./tikanga { Kind }
@@ -62,7 +62,12 @@ pub fn Booking.occupies(self, spot: Spot) -> Bool { @standing == :on and @spot.c
 pub fn Booking.holds(self, spot: Spot) -> Bool { @held is some(held) and held.clashes_with(spot) }
 
 // The day when its guests set out.
-pub fn Booking.departure(self) -> Int { day_of(@spot.span.first) - @gathering.travel_days }
+pub fn Booking.departure(self) -> Int {
+  spec arrival = result + @gathering.travel_days
+  claim arrival * parts_a_day <= @spot.span.first < (arrival + 1) * parts_a_day
+
+  day_of(@spot.span.first) - @gathering.travel_days
+}
 
 // How many slots it has moved. Linked bookings that have moved together have the same shift.
 pub fn Booking.shift(self) -> Int { @spot.span.first - @linked_at }

@@ -57,6 +57,10 @@ pub fn queue(diary: Diary, today: Int) -> List<Case> {
   claim every at in 1..result.size { result[at - 1].departure <= result[at].departure }
   claim every case in result { is_true_to_its_bookings(diary.grounds, case) }
   claim every case in result {
+    every it in case.bookings { to_come.has(it) and it.party == case.party }
+  }
+
+  claim every case in result {
     every it in to_come {
       if it.party == case.party { case.bookings.has(it) }
     }
@@ -95,6 +99,7 @@ fn is_touched(grounds: Grounds, current: [Booking], booking: Booking) -> Bool {
 
 fn case_of(grounds: Grounds, current: [Booking], party: PartyId) -> Case {
   claim result.party == party and is_true_to_its_bookings(grounds, result)
+  claim every it in result.bookings { current.has(it) and it.party == party }
   claim every it in current {
     if it.party == party { result.bookings.has(it) }
   }
@@ -110,6 +115,10 @@ spec fn is_true_to_its_bookings(grounds: Grounds, case: Case) -> Bool {
       == (any it in case.bookings { is_in_trouble(grounds, it) and it.held is none })
     and (case.stage is :to_decide | :held
       or every it in case.bookings { not is_in_trouble(grounds, it) })
+    and (case.stage == :to_decide
+      or (case.stage == :held) == any it in case.bookings { it.held is not none })
+    and (case.stage != :settled
+      or (not case.is_flagged and every it in case.bookings { it.standing != :waiting }))
     and (every it in case.bookings { case.departure <= it.departure() })
     and (any it in case.bookings { case.departure == it.departure() })
     and case.is_flagged != (every a in case.bookings {
@@ -192,6 +201,10 @@ pub proof fn nobody_is_forgotten(diary: Diary, today: Int, booking: Booking) {
   claim any case in queue(diary, today) {
     case.bookings.has(booking) and (case.stage == :to_decide or case.stage == :held)
   }
+
+  // It's in trouble, and its date going by doesn't end that.
+  prove is_in_trouble(diary.grounds, booking)
+  prove not is_over(diary.grounds, booking, today)
 }
 
 // Two linked bookings that are still to come have moved together, or are in a flagged case.

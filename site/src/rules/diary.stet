@@ -246,6 +246,9 @@ pub fn Diary.accept(edit self, party: PartyId) {
         and now.standing == :on
         and now.held is none
         and now.gathering == before.gathering
+        and every host in now.beside {
+          any it in @grounds.tangihanga { it.id == host and it.is_during(held) }
+        }
     } else {
       @bookings[at] == before
     }
