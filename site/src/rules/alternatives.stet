@@ -4,6 +4,7 @@ import ./booking { Booking, Needs }
 import ./cases { Case, trouble }
 import ./diary { Diary, Move }
 import ./marae { Space }
+import ./objection { keeps_the_rules }
 import ./span { Span, day_of, parts_a_day }
 import ./spot { SpaceId, Spot, VenueId, home }
 
@@ -22,6 +23,7 @@ pub data Alternative { avenue: Avenue, moves: List<Move> }
 // The alternatives for some of a case's bookings, each of which moves them all together.
 pub fn alternatives(diary: Diary, case: Case, chosen: [Booking], today: Int) -> List<Alternative> {
   claim every found in result { can_offer(diary, chosen, found.moves, today) }
+  claim every found in result { moves_together(chosen, found.moves) }
 
   var found = List<Alternative>()
   if chosen.is_empty() { return found }
@@ -35,10 +37,21 @@ pub fn alternatives(diary: Diary, case: Case, chosen: [Booking], today: Int) -> 
   found
 }
 
+// They're all at one venue, and as far apart in time as they were linked to be.
+spec fn moves_together(chosen: [Booking], moves: [Move]) -> Bool {
+  moves.size == chosen.size and every at, move in moves {
+    move.spot.venue == moves[0].spot.venue
+      and move.spot.span.first - moves[0].spot.span.first
+        == chosen[at].linked_at - chosen[0].linked_at
+  }
+}
+
 fn can_offer(diary: Diary, chosen: [Booking], moves: [Move], today: Int) -> Bool {
   claim if result {
     moves.size == chosen.size and every at, move in moves {
-      move.booking == chosen[at].id and diary.is_free_for(chosen[at], move.spot)
+      move.booking == chosen[at].id
+        and diary.is_free_for(chosen[at], move.spot)
+        and keeps_the_rules(diary.grounds.marae, chosen[at], move.spot, today)
     }
   }
 
@@ -71,6 +84,8 @@ fn avenue_of(chosen: [Booking], moves: [Move]) -> Avenue {
 }
 
 fn proposals(diary: Diary, case: Case, chosen: [Booking], today: Int) -> List<List<Move>> {
+  claim every moves in result { moves_together(chosen, moves) }
+
   var found = List<List<Move>>()
   as_first_booked = chosen.map(it => Move { booking: it.id, spot: it.first_spot else it.spot })
   if keeps_together(chosen, as_first_booked) { found.push(as_first_booked) }
@@ -101,6 +116,8 @@ fn keeps_together(chosen: [Booking], moves: [Move]) -> Bool {
 
 // The first few dates at our own marae that leave the guests time to travel.
 fn later_dates(diary: Diary, chosen: [Booking], today: Int) -> List<List<Move>> {
+  claim every moves in result { moves_together(chosen, moves) }
+
   tikanga = diary.grounds.marae.tikanga
   latest = chosen.max_by(it => it.shift()) else return []
   days_late = max(0, today - day_of(latest.spot.span.first))
@@ -125,8 +142,14 @@ fn later_dates(diary: Diary, chosen: [Booking], today: Int) -> List<List<Move>> 
 // Places every booking at one venue, each shifted by the same time. A rank of 0 gives each its best
 // spaces, and a higher one gives its next best, where it has any.
 fn arrange(diary: Diary, chosen: [Booking], venue: VenueId, shift: Int, rank: Int) -> List<Move>? {
+  claim if result is some(moves) { moves_together(chosen, moves) }
+
   var moves = List<Move>()
-  for booking in chosen {
+  for done, booking in chosen {
+    invariant moves.size == done and every at, move in moves {
+      move.spot.venue == venue and move.spot.span.first == chosen[at].linked_at + shift
+    }
+
     span = booking.spot.span.starting_at(booking.linked_at + shift)
     spots = spots_at(diary, booking, venue, span, moves)
     spot = spots.get(rank) else try spots.first()
@@ -144,6 +167,8 @@ fn spots_at(
   span: Span,
   placed: [Move],
 ) -> List<Spot> {
+  claim every spot in result { spot.venue == venue and spot.span == span }
+
   free = diary.grounds.marae.spaces_at(venue).filter(space => {
     spot = Spot { venue, spaces: [space.id], span }
     diary.is_free_for(booking, spot) and not placed.any(it => it.spot.clashes_with(spot))

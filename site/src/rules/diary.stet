@@ -3,7 +3,7 @@
 import json { Json }
 import ./booking { Booking, BookingId, Gathering, PartyId, Standing }
 import ./grounds { Grounds }
-import ./objection { Objection, rival, unsuitable }
+import ./objection { Objection, keeps_the_rules, rival, unsuitable }
 import ./span { day_of }
 import ./spot { Spot }
 import ./tikanga { Kind }
@@ -212,6 +212,12 @@ pub fn Diary.hold(edit self, party: PartyId, moves: [Move], today: Int) {
       or (before.held is none and any move in moves {
         move.booking == before.id and now == Booking { ..before, held: move.spot, lost_hold: none }
       })
+  }
+
+  claim every at, before in old @bookings {
+    if before.held is none and @bookings[at].held is some(held) {
+      keeps_the_rules(@grounds.marae, before, held, today)
+    }
   }
 
   if @bookings.any(it => it.party == party and it.held is not none) { fail Objection.already_held }

@@ -1,7 +1,10 @@
 // What must never happen to anyone, stated for one space at one moment. None of this leans on the
 // diary's own tests for a clash, so a slip in those couldn't hide here.
+import ./alternatives { alternatives }
 import ./booking { Booking, BookingId }
-import ./cases { is_displaced, moved_together, nobody_is_forgotten, queue, together_or_flagged }
+import ./cases {
+  Case, is_displaced, moved_together, nobody_is_forgotten, queue, together_or_flagged,
+}
 import ./diary { Diary, enters_only_where_allowed }
 import ./grounds { Grounds }
 import ./span { day_of }
@@ -49,6 +52,28 @@ pub proof fn nothing_set_aside_is_newly_booked(
   require after.bookings.has(booking) and is_booked(booking, space, slot)
   require is_set_aside(after.grounds, space, slot)
   claim any it in before.bookings { it.id == booking.id and is_booked(it, space, slot) }
+}
+
+// No family is even shown a space that's set aside, or that another has booked or on offer.
+pub proof fn nothing_taken_is_suggested(
+  diary: Diary,
+  case: Case,
+  chosen: [Booking],
+  today: Int,
+  space: SpaceId,
+  slot: Int,
+) {
+  claim if alternatives(diary, case, chosen, today) returns found {
+    every option in found {
+      every move in option.moves {
+        if covers(move.spot, space, slot) {
+          not is_set_aside(diary.grounds, space, slot) and every it in diary.bookings {
+            it.id == move.booking or not (is_offered(it, space, slot) or is_booked(it, space, slot))
+          }
+        }
+      }
+    }
+  }
 }
 
 // An extension frees nothing. It adds that tangihanga's spaces for the next morning, afternoon,

@@ -43,6 +43,8 @@ pub fn unsuitable(marae: Marae, booking: Booking, spot: Spot, today: Int) -> Obj
     marae.tikanga.may_change_date.has(booking.gathering.needs.kind)
   }
 
+  claim if result is none { keeps_the_rules(marae, booking, spot, today) }
+
   if not marae.has_spot(spot) { return :no_such_spaces }
   if is_past(booking, spot, today) { return :in_the_past }
   if against_tikanga(marae, booking, spot, today) is some(objection) { return objection }
@@ -51,6 +53,25 @@ pub fn unsuitable(marae: Marae, booking: Booking, spot: Spot, today: Int) -> Obj
   chosen = booking.first_spot else booking.spot
   if spot.spaces == chosen.spaces { return none }
   shortfall(marae.spaces_of(spot), booking.gathering.needs)
+}
+
+// What the community asks of any alternative, stated apart from the code that checks it.
+pub spec fn keeps_the_rules(marae: Marae, booking: Booking, spot: Spot, today: Int) -> Bool {
+  (tikanga, needs) = (marae.tikanga, booking.gathering.needs)
+  chosen = booking.first_spot else booking.spot
+  (day, booked_day) = (day_of(spot.span.first), day_of(booking.spot.span.first))
+  spaces = marae.spaces_of(spot)
+  may_go = spot.venue == home
+    or spot.venue == booking.spot.venue
+    or tikanga.may_go_to_neighbour.has(needs.kind)
+  may_come_then = day == booked_day
+    or day == day_of(chosen.span.first)
+    or ((booking.standing == :waiting or tikanga.may_change_date.has(needs.kind))
+      and day <= max(today, booked_day) + tikanga.furthest_move * 7)
+  has_room = spot.spaces == chosen.spaces
+    or (spaces.sum(space => Int(space.capacity(needs.room))) >= needs.guests
+      and (not needs.kitchen or any space in spaces { space.has_kitchen }))
+  may_go and may_come_then and has_room and day_of(spot.span.last) >= today
 }
 
 // A gathering that's under way can still change its spaces.
