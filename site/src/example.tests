@@ -3,7 +3,7 @@
 // owed, and that an extension reopens just what it reaches.
 import json
 import ./rules/alternatives { alternatives }
-import ./rules/booking { Standing }
+import ./rules/booking { Booking, Standing }
 import ./rules/calls { calls_to_make, news_of }
 import ./rules/cases { Case, queue }
 import ./rules/desk { Answer }
@@ -19,6 +19,9 @@ type Step =
   | extend(days: Pick)
   | permit(Kind, Permission, Bool)
   | link(Pick, Pick)
+  | move_by_hand(booking: Pick, days: Pick)
+  | delete(booking: Pick)
+  | turn_down(booking: Pick)
   | make_calls
   | next_day
 
@@ -30,8 +33,10 @@ test "the desk stays sound through any run of decisions" (steps: List<Step>) {
   for step in steps[..min(steps.size, 20)] {
     if step == :next_day { today += 1 }
     take_step(edit desk, step, today)
+    desk.diary.note_barred(today)
   }
 
+  make_calls(edit desk, today)
   expect json.try_decode<Desk>(json.encode(desk)) == desk
 }
 
@@ -55,10 +60,35 @@ fn take_step(edit desk: Desk, step: Step, today: Int) {
     }
     :extend(days) => for _ in 0..days { extend(edit desk, today) }
     :permit(kind, permission, is_allowed) => permit(edit desk.diary, kind, permission, is_allowed)
-    :link(a, b) => desk.diary.link([desk.diary.bookings[a].id, desk.diary.bookings[b].id])
+    :link(a, b) => desk.diary.link([booking_at(desk, a).id, booking_at(desk, b).id])
+    :move_by_hand(pick, days) => {
+      booking = booking_at(desk, pick)
+      span = booking.spot.span.starting_at(booking.spot.span.first + days * 4)
+      _ = desk.revise(
+        booking.id,
+        booking.gathering,
+        Spot { ..booking.spot, span },
+        :now,
+      ) catch why {
+        expect why is :obstacle(_) | :booked_by(_) | :held_for(_)
+      }
+    }
+    :delete(pick) => if desk.diary.bookings.size > 1 {
+      desk.diary.remove(booking_at(desk, pick).id)
+    }
+    :turn_down(pick) => {
+      booking = booking_at(desk, pick)
+      var grounds = copy desk.diary.grounds
+      grounds.close([booking.held else booking.spot])
+      desk.diary.change_grounds(grounds)
+    }
     :make_calls => make_calls(edit desk, today)
     :next_day => {}
   }
+}
+
+fn booking_at(desk: Desk, pick: Pick) -> Booking {
+  desk.diary.bookings[pick % desk.diary.bookings.size]
 }
 
 fn case_at(desk: Desk, pick: Pick, today: Int) -> Case? {
@@ -85,8 +115,11 @@ fn extend(edit desk: Desk, today: Int) {
 
   after = queue(desk.diary, today)
   for case in before {
-    is_reached = case.bookings.any(
-      it => it.standing == :on
+    // A linked booking that's over isn't listed in its case, but a late extension can still reach
+    // it.
+    is_reached = desk.diary.bookings.any(
+      it => it.party == case.party
+        and it.standing == :on
         and it.spot.venue == home
         and old_end < it.spot.span.first <= old_end + 4
     )
@@ -100,8 +133,31 @@ fn make_calls(edit desk: Desk, today: Int) {
   expect calls_to_make(desk.diary, desk.told, today).is_empty()
   for booking in desk.diary.bookings.filter(it => it.spot.span.last >= slot_at(today, :morning)) {
     expect desk.told.heard(booking) == news_of(desk.diary, booking, today)
-    if booking.standing == :on and booking.spot.venue != home {
+    if booking.standing == :on and is_next_door(desk, booking.spot, today) {
       expect desk.told.neighbours.any(it => it.spot == booking.spot and it.is_firm)
     }
   }
+
+  // Each neighbour is keeping all that's on offer there, and nothing that we no longer need.
+  for held in desk.diary.bookings.filter_map(it => it.held) {
+    if is_next_door(desk, held, today) { expect desk.told.neighbours.any(it => it.spot == held) }
+  }
+
+  for kept in desk.told.neighbours.filter(it => is_next_door(desk, it.spot, today)) {
+    expect desk.diary.bookings.any(
+      it => it.id == kept.booking
+        and if kept.is_firm {
+          it.standing == :on and it.spot == kept.spot
+        } else {
+          it.held == kept.spot
+        }
+    )
+  }
+}
+
+// A neighbour isn't rung about a time that has passed, or that it has turned down.
+fn is_next_door(desk: Desk, spot: Spot, today: Int) -> Bool {
+  spot.venue != home
+    and spot.span.last >= slot_at(today, :morning)
+    and not desk.diary.grounds.marae.is_closed(spot)
 }

@@ -45,6 +45,18 @@ test "an extension reopens the moves and holds that it reaches, and no others" {
     == [true, false, true, false, false]
 }
 
+test "an extension that's entered late reopens a case through a linked booking that's over" {
+  var diary = quiet_diary()
+  hui = book(edit diary, hall, 12)
+  stay = book(edit diary, hall, 14, kind: :stay)
+  set_aside(edit diary)
+  agree(edit diary, hui, all_day(hall, 19))
+  diary.link([hui, stay])
+  expect stages(diary, day: 15) == [:settled]
+  set_aside(edit diary, until: 14)
+  expect stages(diary, day: 15) == [:to_decide]
+}
+
 test "agreeing to share with one tangihanga isn't agreeing to share with a second" {
   var diary = quiet_diary()
   hui = book(edit diary, classroom, 12)
