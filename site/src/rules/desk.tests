@@ -1,7 +1,8 @@
 import ./booking { BookingId, Gathering }
 import ./calls { News, calls_to_make }
 import ./fixtures { all_day, book, classroom, gathering, hall, offer, party_of, quiet_diary }
-import ./fixtures { set_aside, their_hall, today }
+import ./fixtures { next_door, set_aside, their_hall, today }
+import ./removal { is_neighbour_needed }
 
 // A hui on day 12, which the tangihanga has displaced.
 fn displaced() -> (Desk, BookingId) {
@@ -95,4 +96,22 @@ test "two people with one name each get their own call, even about linked bookin
   expect owed(desk).map(it => (it.who, it.phone)) == [("Mere", "1"), ("Mere", "9")]
   desk.note_call(owed(desk)[0], [], today)
   expect owed(desk).map(it => it.phone) == ["9"] and news_owed(desk) == [:must_move]
+}
+
+test "an offer for an earlier date brings its call forward, and one for a later date doesn't delay it" {
+  var (desk, hui) = displaced()
+  (day, departure) = each((9, 9), (19, 12))
+  offer(edit desk.diary, hui, all_day(hall, day))
+  expect owed(desk).map(it => it.departure) == [departure]
+}
+
+test "a neighbour can't be removed while it has an offer, or is keeping spaces for us" {
+  var (desk, hui) = displaced()
+  offer(edit desk.diary, hui, all_day(their_hall, 12))
+  expect is_neighbour_needed(desk, next_door, today)
+  make_calls(edit desk)
+  desk.answer(party_of(desk.diary, hui), :no, today)
+  expect is_neighbour_needed(desk, next_door, 12) and not is_neighbour_needed(desk, next_door, 13)
+  make_calls(edit desk)
+  expect not is_neighbour_needed(desk, next_door, today)
 }

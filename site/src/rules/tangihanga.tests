@@ -30,3 +30,8 @@ test "another space is alongside it, but isn't taken" {
 test "an extension moves the clearing up along too" {
   expect tangihanga.extended_by_a_day().whole_span() == Span { first: 16, last: 35 }
 }
+
+test "it hasn't ended until the day after its clearing up" {
+  longer = Tangihanga { ..tangihanga, clearing: 3 }
+  expect not longer.has_ended(8) and longer.has_ended(9)
+}

@@ -120,6 +120,15 @@ test "a booking that's linked to a case joins it" {
   expect cases_at(tab, "to_decide")[0] == "{linked} + {birthday}"
 }
 
+test "a link can be taken off in the form" {
+  tab = open_tab("/")
+  go_to(tab, "Bookings")
+  tab.click("Land trust hui")
+  tab.click("Remove: Owners' overnight stay, Wed 3 Mar")
+  tab.click("Save")
+  expect tab.count(css("td .linked")) == 0
+}
+
 test "two that have moved apart stay flagged when a third is linked with one of them" {
   tab = open_tab("/")
   tab.click("Include Land trust hui")

@@ -1,5 +1,5 @@
 import test_tabs { css, open_tab, role }
-import ../steps { cases_at, class, health_hui, hold, open_case, unveiling }
+import ../steps { cases_at, class, health_hui, hold, open_case, pick, unveiling }
 
 with test_tabs
 
@@ -76,5 +76,18 @@ test "linked bookings keep their distance from each other" {
   expect tab.texts(css("legend")) == [
     "Owners' overnight stay: Fri 19 Mar, evening and overnight",
     "Land trust hui: Sat 20 Mar, morning and afternoon",
+  ]
+}
+
+test "an alternative of one's own brings linked bookings that have parted back together" {
+  tab = open_tab("/")
+  tab.click("Include Land trust hui")
+  pick(tab, "Wed 10 Mar")
+  tab.click("They've already agreed")
+  tab.click("Something else…")
+  tab.type("Beginning", "2027-03-17")
+  expect tab.texts(css("dialog legend")) == [
+    "Owners' overnight stay: Wed 17 Mar, evening and overnight",
+    "Land trust hui: Thu 18 Mar, morning and afternoon",
   ]
 }
