@@ -37,10 +37,10 @@ pub type Diary { pub readonly grounds: Grounds, pub readonly bookings: List<Book
   claim every booking in @bookings {
     every host in booking.beside { Int(host) < @grounds.next_id }
   }
-  // While two bookings stay linked, nothing changes what their moves are measured from. So only
-  // bringing them back together, or unlinking them, clears their flag.
+  // While two bookings stay linked, nothing changes how far apart they're meant to be, so nothing
+  // can pass off two that have parted as being together.
   claim every method { keeps_links_as_measured(old @bookings, @bookings) }
-  // Only those two can put a booking where it may not be, and then only if it was taken beforehand.
+  // Only add and revise can put a booking where it may not be, if it was taken beforehand.
   claim every method except [add, revise] { enters_only_where_allowed(old self, self) }
   // Deciding a case never changes what's set aside, the places or the tikanga.
   claim every method except [change_grounds] { @grounds == old @grounds }
@@ -482,6 +482,13 @@ pub fn Diary.link_with(edit self, id: BookingId, others: [BookingId]) {
     every b in @bookings {
       if a.id == id and b.id != id { (a.party == b.party) == others.has(b.id) }
     }
+  }
+
+  // Correcting a booking goes through here, and mustn't cost its party a hold.
+  claim if every it in others {
+    any other in (old self).linked_with(id) { other.id == it }
+  } {
+    if every it in (old self).linked_with(id) { others.has(it.id) } { identical(self, old self) }
   }
 
   linked = @linked_with(id).map(it => it.id)
