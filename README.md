@@ -34,29 +34,52 @@ a file or opens one.
 
 ## The rules, and what's proved
 
-These are proved for every diary, by the claims in site/src/rules.
+These are proved for every diary, by the claims in site/src/rules and at the top of app.stet.
 
 - **The tangihanga's spaces are never on offer,** from the start of preparation to the end of
-  clearing up. Nothing is suggested or held there, and nothing new is booked there, apart from a
-  booking that's marked as taken beforehand.
+  clearing up. Nothing is suggested or held there. No booking is added or moved there except as taken
+  before word came, and only the booking form's second button enters one as that. That the button
+  only shows after a refusal is tested. Undo and opening a backup put back a whole diary as it was.
 - **What's held for a family is theirs alone.** No space is ever held or booked for two gatherings at
   once. When a family says yes, it gets just what was held.
+- **It stays held.** Holding, answering, withdrawing, putting off, cancelling, adding, correcting,
+  deleting, linking and unlinking leave every other family's hold, booking and link as they were.
+  Bookings that are linked, or are being linked, count as one family's.
 - **Linked bookings move together or are flagged.** Of any two that are still to come, either they're
   at one venue and as far apart in time as when they were linked, or both are waiting or both
-  cancelled, or they're in a flagged case. Recording their times as they're linked is only tested.
-- **Nobody is forgotten.** A booking whose spaces are set aside is in the queue, to be decided or
-  awaiting an answer. If nothing is held for it, its family has been warned or is owed a warning.
-  Gathering those warnings into calls is only tested.
-- **The queue is in order** of when each case's first guests set out. Working out that day for a
-  booking is only tested.
+  cancelled, or they're in a flagged case, which is never settled. While two stay linked, no change
+  alters how far apart they're meant to be, and linking or unlinking others doesn't clear their flag.
+  Each suggestion keeps together the bookings that it's for.
+- **Nobody is forgotten.** A booking is in the queue, to be decided or awaiting an answer, if its
+  spaces are set aside, a neighbour has turned it down, or the tikanga keeps it off the grounds. It
+  stays there after its date. A gathering that had agreed to share, and was over before the tikanga
+  barred it, isn't brought back. That the page notes who's barred at each change is only tested.
+- **Those families are rung.** Each has been warned, or the list of calls has a warning for its own
+  contact and number. If something is held for it, the same goes for the offer. Marking a call as
+  made counts only what was in it. The wording of a call is only tested.
+- **What's suggested or held keeps the community's rules,** as they were when it was offered: who may
+  share the grounds, go to a neighbour or change date and by how much, and room and a kitchen for the
+  guests. Finding a spot's spaces and their sizes is only tested.
+- **The queue is in order** of when each case's first guests set out.
+- **An extension adds just a day.** All that was set aside stays so, and only that tangihanga's spaces
+  are added. Entering, changing, extending or removing one tangihanga leaves the others as they were.
 - **An extension reopens the right cases.** It moves no booking, and withdraws an offer just if some
   of it is no longer allowed. A case is to be decided just when one of its bookings has no offer, and
   either can't stay where it is or is beside a tangihanga that it hasn't agreed to share with.
+- **A space counts as needed** while a tangihanga, an offer, or a booking that's displaced or still to
+  come has it. That the page then won't remove it is only tested.
 
-All else is only tested. That includes whether a free alternative is found and can be held, room for
-the guests, the tikanga on neighbours and dates, the calls to neighbours, saving, and all that's
-drawn. The tests read back the lists and measure the chart, run the example through generated
-decisions, and click at random.
+A backup, or what the browser has saved, is checked as it's read. It's refused if it offers what's set
+aside, promises a space twice, or has an id that's used twice or would be given out again.
+
+The proofs say nothing of a change that panics, which saves nothing. They stop at the rules: that a
+button acts on the case or tangihanga that it's drawn beside is only tested. The proof about the
+second button covers every handler, and rests on Stet's experimental model of a page.
+
+All else is only tested. That includes whether a free alternative is found and can be held, which
+booking a newcomer is put in step with, the calls to neighbours, saving, and all that's drawn. The
+tests read back the lists and measure the chart, run the example through generated decisions, and
+click at random.
 
 ## Smaller rules
 
@@ -70,17 +93,20 @@ decisions, and click at random.
 - The spaces that a family first chose always count as large enough.
 - A neighbour is taken to be free until it says otherwise, so each offer there brings a call to ask.
 - A gathering that's waiting may take a new date even if its kind usually keeps its date.
+- A booking that's linked to two that have parted is taken to be in step with the one that was picked,
+  or with one that's on if that one isn't. The case stays flagged until the other catches up.
 - A displaced booking stays in the queue after its date, until it's decided. Any other leaves once
   it's over, and then no longer counts toward a flag.
 - Deleting a booking is for mistakes, and rings no family. Cancelling one does.
-- Tabs in one browser share the diary. A change in one clears the other's Undo.
+- Tabs in one browser share the diary. A change in one clears the other's Undo. A form that was
+  left open saves what it shows, even if another tab has changed that booking or tangihanga since.
 
 ## The code
 
-site/src/rules has no vars or views. Start at diary.stet, which alone can change a booking, and
-harms.stet. The queue and the calls are never stored, but worked out from the diary. site/src/words
-turns them into sentences, state.stet, deciding.stet and changing.stet hold the page's state, and
-site/src/views draws it.
+site/src/rules has no vars or views. Start at diary.stet, which alone can change a booking,
+grounds.stet, which alone can change a tangihanga, and harms.stet. The queue and the calls are never
+stored, but worked out from the diary. site/src/words turns them into sentences, state.stet,
+deciding.stet and changing.stet hold the page's state, and site/src/views draws it.
 
 The page uses Stet's look, data table, tabs, dialogs, toasts, tooltips, MultiSelect, file button, icons
 and undo. The week's chart is drawn by hand, since it's bars on a time line, and not rows of fields as
