@@ -50,13 +50,14 @@ These are proved for every diary, by the claims in site/src/rules and at the top
   cancelled, or they're in a flagged case, which is never settled. While two stay linked, no change
   alters how far apart they're meant to be, and linking or unlinking others doesn't clear their flag.
   Each suggestion keeps together the bookings that it's for.
-- **Nobody is forgotten.** A booking is in the queue, to be decided or awaiting an answer, if its
-  spaces are set aside, a neighbour has turned it down, or the tikanga keeps it off the grounds. It
-  stays there after its date. A gathering that had agreed to share, and was over before the tikanga
+- **Nobody is forgotten.** A booking that's on is in the queue, to be decided or awaiting an answer,
+  if its spaces are set aside, a neighbour has turned it down, or the tikanga keeps it off the grounds.
+  It stays there after its date. A gathering that had agreed to share, and was over before the tikanga
   barred it, isn't brought back. That the page notes who's barred at each change is only tested.
 - **Those families are rung.** Each has been warned, or the list of calls has a warning for its own
   contact and number. If something is held for it, the same goes for the offer. Marking a call as
-  made counts only what was in it. The wording of a call is only tested.
+  made counts only what was in it, and a family that has just answered an offer is taken to know how
+  it stands. The wording of a call is only tested.
 - **What's suggested or held keeps the community's rules,** as they were when it was offered: who may
   share the grounds, go to a neighbour or change date and by how much, and room and a kitchen for the
   guests. Finding a spot's spaces and their sizes is only tested.

@@ -8,7 +8,7 @@ import ./cases {
 import ./diary { Diary, enters_only_where_allowed }
 import ./grounds { Grounds }
 import ./span { day_of }
-import ./spot { SpaceId, Spot }
+import ./spot { SpaceId, Spot, home }
 import ./tangihanga { Tangihanga, TangihangaId }
 
 spec fn covers(spot: Spot, space: SpaceId, slot: Int) -> Bool {
@@ -144,6 +144,32 @@ fn relinked(diary: Diary, id: BookingId, others: [BookingId]) -> Diary {
   var after = copy diary
   after.link_with(id, others)
   after
+}
+
+// No guests are left to turn up, at any moment, to a space that they can't have.
+pub proof fn nobody_turns_up_in_vain(
+  grounds: Grounds,
+  booking: Booking,
+  today: Int,
+  space: SpaceId,
+  slot: Int,
+) {
+  require is_booked(booking, space, slot) and day_of(slot) >= today
+
+  spec is_closed = any it in grounds.marae.neighbours {
+    any spot in it.closed { covers(spot, space, slot) }
+  }
+
+  spec is_mourning = any it in grounds.tangihanga {
+    it.span.first - it.preparation <= slot <= it.span.last + it.clearing
+  }
+
+  spec may_share = grounds.marae.tikanga.may_share.has(booking.gathering.needs.kind)
+
+  require is_set_aside(grounds, space, slot)
+    or if booking.spot.venue == home { is_mourning and not may_share } else { is_closed }
+
+  claim is_displaced(grounds, booking, today)
 }
 
 // A family that can't have its place isn't dropped from the queue just because its date goes by.
