@@ -118,3 +118,14 @@ test "a page that's left open follows the date" {
     "Guests set out tomorrow",
   ]
 }
+
+test "a form that was left open doesn't take back another tab's extension" {
+  (first, second) = (open_tab("/"), open_tab("/"))
+  first.click("Change")
+  second.click("Extend by a day")
+  first.type("Tangihanga for", "Koro Wiremu Hēnare")
+  first.click("Set aside")
+  expect second.texts(css(".summary .when")) == ["Tue 2 Mar afternoon to Sat 6 Mar afternoon"]
+  expect first.has_text(css("dialog [role=alert]"), "changed in another tab")
+  expect first.value("Tangihanga for") == "Koro Wiremu Hēnare"
+}
