@@ -1,5 +1,6 @@
-import test_tabs { css, open_tab }
-import ./steps { cases_at, go_to, headlines, health_hui, hold, open_case, pick, unveiling }
+import test_tabs { BrowserTab, css, open_tab, role }
+import ./steps { agree, birthday, cases_at, go_to, headlines, health_hui, hold, open_case, pick }
+import ./steps { tournament, unveiling }
 
 with test_tabs
 
@@ -46,6 +47,73 @@ test "two tabs share one diary, and neither can undo the other's work" {
   hold(second, unveiling, "Fri 19 Mar")
   expect cases_at(first, "held") == [unveiling, health_hui]
   expect first.is_disabled("Undo") and second.is_enabled("Undo")
+}
+
+table Form   | screen: Str | opener: Str                                | field: Str       | save: Str   | remove: Str {
+  tangihanga | "Queue"     | "Change"                                   | "Tangihanga for" | "Set aside" | "Remove"
+  booking    | "Bookings"  | "Kī-o-rahi tournament"                     | "Gathering"      | "Save"      | "Delete"
+  space      | "Places"    | "Change Committee room at Te Awaiti Marae" | "Name"           | "Save"      | "Remove"
+  neighbour  | "Places"    | "Change Kōwhai School"                     | "Name"           | "Save"      | "Remove"
+}
+
+type Work = rename(Form) | remove(Form) | extend | move | turn_down | link
+
+fn open_form(tab: BrowserTab, form: Form) {
+  go_to(tab, form.screen)
+  tab.click(form.opener)
+}
+
+fn do_work(tab: BrowserTab, work: Work) {
+  match work {
+    :rename(form) => {
+      open_form(tab, form)
+      tab.type(form.field, "Renamed")
+      tab.click(form.save)
+    }
+    :remove(form) => {
+      open_form(tab, form)
+      tab.click(form.remove)
+    }
+    :extend => tab.click("Extend by a day")
+    :move => agree(tab, tournament, "Thu 11 Mar")
+    :turn_down => {
+      hold(tab, tournament, "Kōwhai School")
+      tab.click("The venue can't take them")
+    }
+    :link => {
+      open_form(tab, :booking)
+      tab.type("Linked with", "aroha")
+      tab.click(role(:option, "{birthday}, Sat 6 Mar"))
+      tab.click("Save")
+    }
+  }
+}
+
+test "whatever another tab has done, saving a form that wasn't touched changes nothing" {
+  set_time_limit(120s)
+  form = each(Form.all)
+  (first, second) = (open_tab("/"), open_tab("/"))
+  open_form(first, form)
+  do_work(
+    second,
+    each(Work.rename(form), Work.remove(form), Work.extend, Work.move, Work.turn_down, Work.link),
+  )
+  saved = second.stored(:unsent, "desk")
+  expect saved is not none
+  if first.count(css("dialog")) > 0 { first.click(form.save) }
+  expect second.stored(:unsent, "desk") == saved
+}
+
+test "a form is still saved if another tab has only changed something else" {
+  (form, other) = (each(Form.all), each(Form.all))
+  if form == other { return }
+  (first, second) = (open_tab("/"), open_tab("/"))
+  open_form(first, form)
+  do_work(second, :rename(other))
+  first.type(form.field, "Corrected")
+  first.click(form.save)
+  saved = second.stored(:unsent, "desk") else ""
+  expect saved.contains("Renamed") and saved.contains("Corrected")
 }
 
 test "random clicks and typing never break the page" {
