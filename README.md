@@ -100,7 +100,7 @@ click at random.
   it's over, and then no longer counts toward a flag.
 - Deleting a booking is for mistakes, and rings no family. Cancelling one does.
 - Tabs in one browser share the diary. A change in one clears the other's Undo. A form that was
-  left open saves what it shows, even if another tab has changed that booking or tangihanga since.
+  left open isn't saved if another tab has since changed or removed what it shows.
 
 ## The code
 

@@ -59,7 +59,7 @@ pub fn Desk.revise(
 
   before = @diary.booking(id)
   @diary.revise(id, gathering, spot, taken)
-  if before is some(booking) { @told.families[id] = @told.heard(booking) }
+  if before is some(booking) and booking.spot != spot { @told.families[id] = @told.heard(booking) }
 }
 
 pub fn Desk.note_call(edit self, call: Call, take said: List<Text>, today: Int) {

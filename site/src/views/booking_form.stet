@@ -3,7 +3,7 @@ import text_search
 import widgets/combobox { MultiSelect, Option }
 import widgets/dialog
 import widgets/toasts
-import ../booking_draft { BookingDraft }
+import ../booking_draft { BookingDraft, draft_for }
 import ../rules/booking { Booking, BookingId, Gathering }
 import ../rules/cases { is_over }
 import ../rules/diary { Taken }
@@ -14,12 +14,17 @@ import ../state
 import ../words/dates { day_text }
 import ../words/places { venue_name }
 import ../words/reasons { objection_text }
-import ./form_parts { Problem, SpacePicker, SpanFields }
+import ./form_parts { Problem, SpacePicker, SpanFields, changed_elsewhere }
 
 data Refusal { text: Text, is_in_tangihanga: Bool = false }
 
 // Returns none once it's saved.
-fn save(draft: BookingDraft, taken: Taken) -> Refusal? {
+fn save(start: BookingDraft, draft: BookingDraft, taken: Taken) -> Refusal? {
+  if start.id is some(id)
+      and state.diary.booking(id).map(it => draft_for(state.diary, it)) != start {
+    return Refusal { text: changed_elsewhere }
+  }
+
   (gathering, spot) = draft.filled_in(state.today) catch mistake {
     return Refusal { text: mistake.text }
   }
@@ -55,7 +60,7 @@ pub view BookingForm(start: BookingDraft, on.close) {
   }
 
   <dialog.AlertDialog aria-label="Booking" class="form" on.close={on.close()}>
-    <form on.submit={finish(save(@draft, :now))} on.input={@refusal = none}>
+    <form on.submit={finish(save(start, @draft, :now))} on.input={@refusal = none}>
       <h2>
         if start.id is none { "Add a booking" } else { "Correct a booking" }
       </h2>
@@ -76,7 +81,7 @@ pub view BookingForm(start: BookingDraft, on.close) {
       }
       <Problem text={@refusal?.text}/>
       if @refusal?.is_in_tangihanga == true {
-        <SecondButton draft={@draft} on.done={finish(value)}/>
+        <SecondButton start={start} draft={@draft} on.done={finish(value)}/>
       }
       <footer>
         if start.id is some(id) {
@@ -90,8 +95,8 @@ pub view BookingForm(start: BookingDraft, on.close) {
 }
 
 // This is the one way into a tangihanga's spaces, by the claims in app.stet.
-view SecondButton(draft: BookingDraft, on.done: Refusal?) {
-  <button type="button" on.click={on.done(save(draft, vouch_taken_beforehand()))}>
+view SecondButton(start: BookingDraft, draft: BookingDraft, on.done: Refusal?) {
+  <button type="button" on.click={on.done(save(start, draft, vouch_taken_beforehand()))}>
     "It was booked before word came, so put it in the queue"
   </button>
 }

@@ -6,6 +6,9 @@ import ../rules/spot { SpaceId }
 import ../rules/tangihanga { Margin }
 import ../span_draft { SpanDraft }
 
+// A form saves all that it shows, which would undo the other change.
+pub const changed_elsewhere = "This was changed in another tab after you opened it, so nothing was saved. Close it and open it again."
+
 pub view SlotFields(label: Str, edit date: time.Date?, edit part: Part, on.change) {
   <div class="slot">
     <label>{label} <input type="date" value={edit @date} on.change={on.change()}/></label>

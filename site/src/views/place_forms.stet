@@ -10,7 +10,7 @@ import ../rules/span { day_of, whole_days }
 import ../rules/spot { SpaceId, Spot, VenueId }
 import ../span_draft { Mistake, SpanDraft, draft_of }
 import ../state
-import ./form_parts { Problem, SpacePicker, SpanFields }
+import ./form_parts { Problem, SpacePicker, SpanFields, changed_elsewhere }
 
 pub view SpaceForm(start: Space, on.close) {
   var draft = start
@@ -20,6 +20,11 @@ pub view SpaceForm(start: Space, on.close) {
   var problem: Text? = none
 
   fn save() {
+    if Int(start.id) != unsaved_id and not state.marae.spaces.has(start) {
+      @problem = changed_elsewhere
+      return
+    }
+
     space = Space {
       ..@draft,
       name: unicode.trim(@draft.name),
@@ -87,6 +92,11 @@ pub view NeighbourForm(start: Neighbour, on.close) {
   var problem: Text? = none
 
   fn save() {
+    if Int(start.id) != unsaved_id and not state.marae.neighbours.has(start) {
+      @problem = changed_elsewhere
+      return
+    }
+
     spots = @closed.map(it => closed_spot(it, start.id, state.today)) catch mistake {
       @problem = mistake.text
       return

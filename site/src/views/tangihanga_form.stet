@@ -12,7 +12,7 @@ import ../span_draft { Mistake, SpanDraft, draft_of }
 import ../state
 import ../words/dates { span_text }
 import ../words/effects { effect_text }
-import ./form_parts { MarginField, Problem, SpacePicker, SpanFields }
+import ./form_parts { MarginField, Problem, SpacePicker, SpanFields, changed_elsewhere }
 
 // It's likely to begin tomorrow, last three days, and need the spaces that the last one did.
 pub fn blank_tangihanga(grounds: Grounds, today: Int) -> Tangihanga {
@@ -40,6 +40,11 @@ pub view TangihangaForm(start: Tangihanga, on.close) {
   live is_new = Int(start.id) == unsaved_id
 
   fn save() {
+    if not @is_new and not state.grounds.tangihanga.has(start) {
+      @problem = changed_elsewhere
+      return
+    }
+
     tangihanga = filled_in(@draft, @days, state.today) catch mistake {
       @problem = mistake.text
       return
