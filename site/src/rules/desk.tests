@@ -1,5 +1,6 @@
 import ./booking { BookingId, Gathering }
 import ./calls { News, calls_to_make }
+import ./diary { Move }
 import ./fixtures { all_day, book, classroom, gathering, hall, offer, party_of, quiet_diary }
 import ./fixtures { next_door, set_aside, their_hall, today }
 import ./removal { is_neighbour_needed }
@@ -114,4 +115,24 @@ test "a neighbour can't be removed while it has an offer, or is keeping spaces f
   expect is_neighbour_needed(desk, next_door, 12) and not is_neighbour_needed(desk, next_door, 13)
   make_calls(edit desk)
   expect not is_neighbour_needed(desk, next_door, today)
+}
+
+test "an answer from one of two contacts leaves the other to be rung" {
+  var (desk, hui) = displaced()
+  visitors = Gathering { ..gathering(kind: :stay), contact: "Hana" }
+  stay = desk.diary.add(visitors, all_day(hall, 13), :before_tangihanga)
+  desk.diary.link([hui, stay])
+  party = party_of(desk.diary, hui)
+  moves = [
+    Move { booking: hui, spot: all_day(hall, 19) },
+    Move { booking: stay, spot: all_day(hall, 20) },
+  ]
+  desk.diary.hold(party, moves, today)
+  desk.note_call(owed(desk)[0], [], today)
+  expect owed(desk).map(it => it.who) == ["Hana"]
+
+  (answer, news) =
+    each((Answer.no, News.must_move), (Answer.yes, News.going_ahead(all_day(hall, 20))))
+  desk.answer(party, answer, today)
+  expect owed(desk).last()?.who == "Hana" and news_owed(desk).last() == news
 }
