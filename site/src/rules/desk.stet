@@ -33,6 +33,17 @@ pub fn Desk.answer(edit self, party: PartyId, answer: Answer, today: Int) {
     }
   }
 
+  // One person's answer never counts as word to someone else.
+  claim every at, before in old @diary.bookings {
+    @told.heard(@diary.bookings[at]) == (old @told).heard(before)
+      or every it in old @diary.bookings {
+        if it.party == party and it.held is not none {
+          it.gathering.contact == before.gathering.contact
+            and it.gathering.phone == before.gathering.phone
+        }
+      }
+  }
+
   asked = @diary.bookings.filter(it => it.party == party and it.held is not none).map(it => it.id)
   match answer {
     :yes => @diary.accept(party)
