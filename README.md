@@ -56,8 +56,8 @@ These are proved for every diary, by the claims in site/src/rules and at the top
   barred it, isn't brought back. That the page notes who's barred at each change is only tested.
 - **Those families are rung.** Each has been warned, or the list of calls has a warning for its own
   contact and number. If something is held for it, the same goes for the offer. Marking a call as
-  made counts only what was in it, and a family that has just answered an offer is taken to know how
-  it stands. The wording of a call is only tested.
+  made counts only what was in it. A family that has just answered an offer is taken to know how it
+  stands, unless the offer was to more than one contact. The wording of a call is only tested.
 - **What's suggested or held keeps the community's rules,** as they were when it was offered: who may
   share the grounds, go to a neighbour or change date and by how much, and room and a kitchen for the
   guests. Finding a spot's spaces and their sizes is only tested.

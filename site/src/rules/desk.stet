@@ -22,6 +22,7 @@ pub type Answer = yes | no
 const most_made_calls = 100
 
 // A family that has just answered an offer knows how it now stands, and needs no call to say so.
+// If the offer was to several contacts, the page can't tell which answered, so each is still rung.
 pub fn Desk.answer(edit self, party: PartyId, answer: Answer, today: Int) {
   claim leaves_others_alone(old @diary.bookings, @diary.bookings, party)
   claim every at, before in old @diary.bookings {
@@ -44,15 +45,27 @@ pub fn Desk.answer(edit self, party: PartyId, answer: Answer, today: Int) {
       }
   }
 
-  asked = @diary.bookings.filter(it => it.party == party and it.held is not none).map(it => it.id)
+  asked = @diary.bookings.filter(it => it.party == party and it.held is not none)
+  for done, booking in asked {
+    invariant every it in @diary.bookings { @told.heard(it) == (old @told).heard(it) }
+    invariant every it in asked[..done] { @told.families.has(it.id) }
+
+    @told.families[booking.id] = @told.heard(booking)
+  }
+
   match answer {
     :yes => @diary.accept(party)
     :no => @diary.decline(party)
   }
 
-  for booking in @diary.bookings.filter(it => asked.has(it.id)) {
+  if asked.any(a => asked.any(b => not has_same_contact(a.gathering, b.gathering))) { return }
+  for booking in @diary.bookings.filter(it => asked.any(before => before.id == it.id)) {
     @told.families[booking.id] = news_of(@diary, booking, today)
   }
+}
+
+fn has_same_contact(a: Gathering, b: Gathering) -> Bool {
+  a.contact == b.contact and a.phone == b.phone
 }
 
 // The family still believes what it did before, so a change of time or spaces leaves a call owed.
