@@ -129,3 +129,20 @@ test "a form that was left open doesn't take back another tab's extension" {
   expect first.has_text(css("dialog [role=alert]"), "changed in another tab")
   expect first.value("Tangihanga for") == "Koro Wiremu Hēnare"
 }
+
+test "an offer that's withdrawn after the booked date has passed reopens its case, and brings a call" {
+  tab = open_tab("/")
+  hold(tab, class, "Tue 9 Mar")
+  tab.click("Called Whaea Rina")
+  wait(48h)
+  tab.click("Enter another tangihanga")
+  tab.type("Tangihanga for", "Kuia Mere")
+  tab.type("From", "2027-03-09")
+  tab.click("Classroom")
+  tab.click("Set aside")
+  expect cases_at(tab, "to_decide").has(class)
+  expect tab.texts(css(".script p")) == [
+    "Te reo class: We can no longer offer Classroom, Tue 9 Mar, evening. "
+      + "Its date, Tue 2 Mar, evening, has passed. Ask whether they need a new one.",
+  ]
+}
