@@ -2,6 +2,7 @@
 // diary's own tests for a clash, so a slip in those couldn't hide here.
 import ./alternatives { alternatives }
 import ./booking { Booking, BookingId }
+import ./calls { Told, Update, calls_to_make, news_of, passes_on }
 import ./cases {
   Case, is_displaced, moved_together, nobody_is_forgotten, queue, together_or_flagged,
 }
@@ -170,6 +171,40 @@ pub proof fn nobody_turns_up_in_vain(
     or if booking.spot.venue == home { is_mourning and not may_share } else { is_closed }
 
   claim is_displaced(grounds, booking, today)
+}
+
+// No family is left expecting a place that it was promised or offered, and no longer has.
+pub proof fn nobody_counts_on_a_lost_place(
+  diary: Diary,
+  told: Told,
+  today: Int,
+  booking: Booking,
+  spot: Spot,
+  is_alongside: Bool,
+) {
+  spec heard = told.heard(booking)
+
+  require diary.bookings.has(booking) and day_of(spot.span.last) >= today
+  require heard == :going_ahead(spot) or heard == :offered(spot, is_alongside)
+  require booking.held != spot and not (booking.standing == :on and booking.spot == spot)
+
+  claim if calls_to_make(diary, told, today) returns calls {
+    any call in calls {
+      passes_on(call, Update { booking, heard, news: news_of(diary, booking, today) })
+    }
+  }
+}
+
+// A family that never agreed to share, and loses the offer that it had instead, is back in the
+// queue.
+pub proof fn a_lost_offer_reopens_its_case(diary: Diary, today: Int, booking: Booking, lost: Spot) {
+  require diary.bookings.has(booking) and booking.standing == :on and booking.held is none
+  require booking.lost_hold == lost and day_of(lost.span.last) >= today
+  require any it in diary.grounds.tangihanga {
+    it.is_during(booking.spot) and not booking.beside.has(it.id)
+  }
+
+  claim any case in queue(diary, today) { case.bookings.has(booking) and case.stage == :to_decide }
 }
 
 // A family that can't have its place isn't dropped from the queue just because its date goes by.
