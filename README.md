@@ -55,7 +55,8 @@ These are proved for every diary, by the claims in site/src/rules and at the top
   It stays there after its date. A gathering that had agreed to share, and was over before the tikanga
   barred it, isn't brought back. That the page notes who's barred at each change is only tested.
 - **Those families are rung.** Each has been warned, or the list of calls has a warning for its own
-  contact and number. If something is held for it, the same goes for the offer. Marking a call as
+  contact and number. If something is held for it, the same goes for the offer, and any family that
+  expects a place that it no longer has is on the list too. Marking a call as
   made counts only what was in it. A family that has just answered an offer is taken to know how it
   stands, unless the offer was to more than one contact. The wording of a call is only tested.
 - **What's suggested or held keeps the community's rules,** as they were when it was offered: who may
@@ -96,7 +97,8 @@ click at random.
 - A gathering that's waiting may take a new date even if its kind usually keeps its date.
 - A booking that's linked to two that have parted is taken to be in step with the one that was picked,
   or with one that's on if that one isn't. The case stays flagged until the other catches up.
-- A displaced booking stays in the queue after its date, until it's decided. Any other leaves once
+- A displaced booking stays in the queue after its date, until it's decided. One that could have
+  shared the grounds, and has lost an offer, stays until the date of that offer. Any other leaves once
   it's over, and then no longer counts toward a flag.
 - Deleting a booking is for mistakes, and rings no family. Cancelling one does.
 - Tabs in one browser share the diary. A change in one clears the other's Undo. A form that was

@@ -64,8 +64,16 @@ pub fn updates(diary: Diary, told: Told, today: Int) -> List<Update> {
   diary.bookings.filter_map(booking => {
     (heard, news) = (told.heard(booking), news_of(diary, booking, today))
     has_happened = news is :going_ahead(spot) and day_of(spot.span.last) < today
-    if heard == news or has_happened { none } else { Update { booking, heard, news } }
+    if heard == news or (has_happened and not heard.is_of_a_place_to_come(today)) { return none }
+    Update { booking, heard, news }
   })
+}
+
+fn News.is_of_a_place_to_come(self, today: Int) -> Bool {
+  match self {
+    :going_ahead(spot) | :offered(spot, _) => day_of(spot.span.last) >= today
+    else => false
+  }
 }
 
 // The most pressing come first. On a tie that's a neighbour, whose answer a family will want.

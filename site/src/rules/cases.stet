@@ -75,6 +75,11 @@ pub fn queue(diary: Diary, today: Int) -> List<Case> {
   current = diary.bookings.filter(it => not is_over(diary.grounds, it, today))
   var cases = List<Case>()
   for done, booking in current {
+    invariant every case in cases {
+      (every it in case.bookings { current.has(it) and it.party == case.party })
+        and every it in current { it.party != case.party or case.bookings.has(it) }
+    }
+
     invariant every it in current[..done] {
       if is_touched(diary.grounds, current, it) {
         any case in cases { case.party == it.party }
@@ -149,14 +154,17 @@ fn has_history(booking: Booking) -> Bool {
   booking.standing != :on or booking.held is not none or booking.first_spot is not none
 }
 
-// A gathering that lost its place still needs a new one after its own date has passed.
+// A gathering that lost its place, or the offer of a later one, still needs a new one after its own
+// date has passed.
 pub fn is_over(grounds: Grounds, booking: Booking, today: Int) -> Bool {
   if day_of(booking.spot.span.last) >= today { return false }
   if booking.held is not none or booking.standing == :waiting { return false }
   match trouble(grounds, booking) {
     some(:must_move(:may_not_share(_))) => went_ahead_alongside(grounds, booking)
     some(:must_move(_)) => false
-    else => true
+    some(:could_share(_)) =>
+      not (booking.lost_hold is some(lost) and day_of(lost.span.last) >= today)
+    none => true
   }
 }
 

@@ -136,3 +136,12 @@ test "an answer from one of two contacts leaves the other to be rung" {
   desk.answer(party, answer, today)
   expect owed(desk).last()?.who == "Hana" and news_owed(desk).last() == news
 }
+
+test "an offer that's withdrawn after the booked date needs a call until its own date has passed" {
+  var desk = Desk { diary: quiet_diary() }
+  hui = book(edit desk.diary, hall, 12)
+  offer(edit desk.diary, hui, all_day(hall, 19))
+  make_calls(edit desk)
+  desk.diary.release(party_of(desk.diary, hui))
+  expect [13, 19, 20].map(day => calls_to_make(desk.diary, desk.told, day).size) == [1, 1, 0]
+}

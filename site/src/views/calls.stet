@@ -9,7 +9,7 @@ import ../words/scripts { call_sheet, script, urgency_text }
 action copy_list() {
   skip if running
 
-  if await Clipboard.write(call_sheet(state.grounds, state.calls)) {
+  if await Clipboard.write(call_sheet(state.grounds, state.calls, state.today)) {
     toasts.show("The list is copied.", kind: :success)
   } else {
     toasts.show("This browser wouldn't copy the list.", kind: :error)
@@ -45,7 +45,7 @@ pub view CallList(calls: [Call]) {
 }
 
 view CallCard(call: Call) {
-  live lines = script(state.grounds, call)
+  live lines = script(state.grounds, call, state.today)
 
   fn mark_made() {
     (made, said, today) = (copy call, copy @lines, state.today)

@@ -2,17 +2,18 @@
 import ../rules/calls { Call, Request, Update }
 import ../rules/grounds { Grounds }
 import ../rules/marae { Marae }
+import ../rules/span { day_of }
 import ../rules/spot { Spot }
 import ./dates { relative_day_text, span_text }
 import ./places { place_text, spaces_text }
 import ./reasons { trouble_text }
 
 // There's a line for each thing to cover.
-pub fn script(grounds: Grounds, call: Call) -> List<Text> {
+pub fn script(grounds: Grounds, call: Call, today: Int) -> List<Text> {
   marae = grounds.marae
   match call.message {
     :family(updates) =>
-      updates.map(it => "{it.booking.gathering.title}: {update_text(grounds, it)}")
+      updates.map(it => "{it.booking.gathering.title}: {update_text(grounds, it, today)}")
     :neighbour(_, wanted, released) => {
       wanted.map(
         it => "{if it.is_firm { "Confirm" } else { "Ask them to hold" }} {request_text(marae, it)}."
@@ -27,11 +28,11 @@ fn request_text(marae: Marae, request: Request) -> Text {
   "{spaces} for {request.title} ({guests}), {span_text(request.spot.span)}"
 }
 
-fn update_text(grounds: Grounds, update: Update) -> Text {
+fn update_text(grounds: Grounds, update: Update, today: Int) -> Text {
   sentences: List<Text?> = [
     withdrawal(grounds.marae, update),
     reason(grounds, update),
-    news_text(grounds.marae, update),
+    news_text(grounds.marae, update, today),
   ]
   sentences.filter_map(it => it).join(" ")
 }
@@ -51,9 +52,12 @@ fn reason(grounds: Grounds, update: Update) -> Text? {
   }
 }
 
-fn news_text(marae: Marae, update: Update) -> Text {
+fn news_text(marae: Marae, update: Update, today: Int) -> Text {
   booked = span_text(update.booking.spot.span)
+  has_passed = day_of(update.booking.spot.span.last) < today
   match update.news {
+    :going_ahead(_) | :could_share if has_passed =>
+      "Its date, {booked}, has passed. Ask whether they need a new one."
     :going_ahead(spot) => "It's going ahead in {where_and_when(marae, spot)}."
     :must_move => "It can't go ahead as booked for {booked}. Ask the guests not to set out until we've found another way."
     :could_share => "Ask whether they'd still like to come on {booked}."
@@ -78,11 +82,11 @@ pub fn urgency_text(call: Call, today: Int) -> Text {
 }
 
 // The whole list as plain text, to send to whoever is helping with the calls.
-pub fn call_sheet(grounds: Grounds, calls: [Call]) -> Text {
+pub fn call_sheet(grounds: Grounds, calls: [Call], today: Int) -> Text {
   var sheet = "Calls to make for {grounds.marae.name}\n"
   for at, call in calls {
     sheet.add("\n{at + 1}. {"{call.who} {call.phone}".trim()}\n")
-    for line in script(grounds, call) { sheet.add("- {line}\n") }
+    for line in script(grounds, call, today) { sheet.add("- {line}\n") }
   }
 
   sheet
