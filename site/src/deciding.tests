@@ -138,3 +138,11 @@ test "one family's offer stays held whatever is decided for another" {
   expect tab.texts(css(".hold > ul li"))
     == ["Fri 12 Mar, morning and afternoon · Wharenui and Wharekai"]
 }
+
+test "a cancelled booking's guests don't keep its case at the top of the queue" {
+  tab = open_tab("/")
+  tab.click("Include Land trust hui")
+  tab.click("Cancel the gathering")
+  expect cases_at(tab, "to_decide") == [class, unveiling, health_hui, linked, tournament]
+  expect tab.texts(css(".case-button small"))[3] == "Guests set out on Thu 4 Mar"
+}

@@ -202,3 +202,13 @@ test "a booking that's over is only listed on request" {
   tab.click("Show past bookings")
   expect tab.texts(css("td .link"))[0] == class and tab.texts(css("td .badge"))[0] == "Past"
 }
+
+test "a family whose booking is moved later by hand is rung before it sets out for the old date" {
+  tab = open_tab("/")
+  go_to(tab, "Bookings")
+  tab.click(unveiling)
+  tab.type("From", "2027-04-20")
+  tab.click("Save")
+  go_to(tab, "Calls")
+  expect tab.texts(css(".who"))[2] == "Hōne 027 555 0117 Guests set out tomorrow"
+}
