@@ -69,5 +69,20 @@ pub fn Booking.departure(self) -> Int {
   day_of(@spot.span.first) - @gathering.travel_days
 }
 
+pub spec fn sets_out(booking: Booking, spot: Spot) -> Int {
+  day_of(spot.span.first) - booking.gathering.travel_days
+}
+
+// Guests are expected where a booking is on, and may be where something is held for it.
+pub spec fn sets_out_no_sooner(booking: Booking, day: Int) -> Bool {
+  (booking.standing != :on or day <= sets_out(booking, booking.spot))
+    and if booking.held is some(held) { day <= sets_out(booking, held) }
+}
+
+pub spec fn sets_out_on(booking: Booking, day: Int) -> Bool {
+  (booking.standing == :on and day == sets_out(booking, booking.spot))
+    or (booking.held is some(held) and day == sets_out(booking, held))
+}
+
 // How many slots it has moved. Linked bookings that have moved together have the same shift.
 pub fn Booking.shift(self) -> Int { @spot.span.first - @linked_at }

@@ -1,7 +1,7 @@
 // The calls to make. A call is owed wherever what someone last heard differs from what's now true,
 // so one that's overtaken by events changes or goes by itself.
 import json { Json }
-import ./booking { Booking, BookingId }
+import ./booking { Booking, BookingId, sets_out, sets_out_no_sooner }
 import ./cases { is_displaced, is_over, needs_deciding, trouble }
 import ./diary { Diary }
 import ./span { day_of }
@@ -83,6 +83,8 @@ pub fn calls_to_make(diary: Diary, told: Told, today: Int) -> List<Call> {
     any call in result { passes_on(call, update) }
   }
 
+  claim every call in result { is_in_time(call) }
+
   var found = neighbour_calls(diary, told, today) + family_calls(diary, told, today)
   found.sort_by(call => call.departure)
   found
@@ -94,6 +96,21 @@ pub spec fn passes_on(call: Call, update: Update) -> Bool {
     and call.phone == update.booking.gathering.phone
     and call.message is :family(said)
     and said.has(update)
+}
+
+// Nobody sets out before a call is due, for any place that it's about or that they were told of.
+spec fn is_in_time(call: Call) -> Bool {
+  match call.message {
+    :family(said) => every it in said {
+      sets_out_no_sooner(it.booking, call.departure) and match it.heard {
+        :going_ahead(spot) | :offered(spot, _) => call.departure <= sets_out(it.booking, spot)
+        else => true
+      }
+    }
+    :neighbour(_, wanted, released) => (every it in wanted {
+      call.departure <= day_of(it.spot.span.first)
+    }) and every it in released { call.departure <= day_of(it.spot.span.first) }
+  }
 }
 
 // One call covers all of a party's bookings that have the same contact.

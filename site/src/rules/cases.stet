@@ -1,6 +1,6 @@
 // The queue. A case is a party that a tangihanga has touched. Cases aren't stored, but are worked
 // out afresh from the diary, which is how an extension comes to reopen just the right ones.
-import ./booking { Booking, PartyId }
+import ./booking { Booking, PartyId, sets_out_no_sooner, sets_out_on }
 import ./diary { Diary }
 import ./grounds { Grounds, Obstacle }
 import ./span { day_of }
@@ -124,8 +124,13 @@ spec fn is_true_to_its_bookings(grounds: Grounds, case: Case) -> Bool {
       or (case.stage == :held) == any it in case.bookings { it.held is not none })
     and (case.stage != :settled
       or (not case.is_flagged and every it in case.bookings { it.standing != :waiting }))
-    and (every it in case.bookings { case.departure <= it.departure() })
-    and (any it in case.bookings { case.departure == it.departure() })
+    and (every it in case.bookings { sets_out_no_sooner(it, case.departure) })
+    and if any it in case.bookings { it.standing == :on or it.held is not none } {
+      any it in case.bookings { sets_out_on(it, case.departure) }
+    } else {
+      (every it in case.bookings { case.departure <= it.departure() })
+        and any it in case.bookings { case.departure == it.departure() }
+    }
     and case.is_flagged != (every a in case.bookings {
       every b in case.bookings { moved_together(a, b) }
     })
