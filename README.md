@@ -62,7 +62,9 @@ These are proved for every diary, by the claims in site/src/rules and at the top
 - **What's suggested or held keeps the community's rules,** as they were when it was offered: who may
   share the grounds, go to a neighbour or change date and by how much, and room and a kitchen for the
   guests. Finding a spot's spaces and their sizes is only tested.
-- **The queue is in order** of when each case's first guests set out.
+- **The queue is in order** of when each case's first guests set out, for a booking that's on or for
+  an offer. The calls are in order of when they're due, which is never after the guests would set out,
+  even for a date that has since changed. That a call isn't due too soon is only tested.
 - **An extension adds just a day.** All that was set aside stays so, and only that tangihanga's spaces
   are added. Entering, changing, extending or removing one tangihanga leaves the others as they were.
 - **An extension reopens the right cases.** It moves no booking, and withdraws an offer just if some

@@ -61,13 +61,22 @@ pub fn Booking.occupies(self, spot: Spot) -> Bool { @standing == :on and @spot.c
 
 pub fn Booking.holds(self, spot: Spot) -> Bool { @held is some(held) and held.clashes_with(spot) }
 
-// The day when its guests set out.
-pub fn Booking.departure(self) -> Int {
+// The day when its guests would set out for a spot.
+pub fn Booking.departure_for(self, spot: Spot) -> Int {
   spec arrival = result + @gathering.travel_days
-  claim arrival * parts_a_day <= @spot.span.first < (arrival + 1) * parts_a_day
+  claim arrival * parts_a_day <= spot.span.first < (arrival + 1) * parts_a_day
 
-  day_of(@spot.span.first) - @gathering.travel_days
+  day_of(spot.span.first) - @gathering.travel_days
 }
+
+// The first day when they may set out. An offer may be for a date before the one that's booked.
+pub fn Booking.departure(self) -> Int {
+  held = @held else return @departure_for(@spot)
+  if @standing != :on { return @departure_for(held) }
+  min(@departure_for(@spot), @departure_for(held))
+}
+
+pub fn Booking.expects_guests(self) -> Bool { @standing == :on or @held is not none }
 
 pub spec fn sets_out(booking: Booking, spot: Spot) -> Int {
   day_of(spot.span.first) - booking.gathering.travel_days

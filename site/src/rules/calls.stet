@@ -64,15 +64,16 @@ pub fn updates(diary: Diary, told: Told, today: Int) -> List<Update> {
   diary.bookings.filter_map(booking => {
     (heard, news) = (told.heard(booking), news_of(diary, booking, today))
     has_happened = news is :going_ahead(spot) and day_of(spot.span.last) < today
-    if heard == news or (has_happened and not heard.is_of_a_place_to_come(today)) { return none }
+    is_expected = heard.place() is some(spot) and day_of(spot.span.last) >= today
+    if heard == news or (has_happened and not is_expected) { return none }
     Update { booking, heard, news }
   })
 }
 
-fn News.is_of_a_place_to_come(self, today: Int) -> Bool {
+fn News.place(self) -> Spot? {
   match self {
-    :going_ahead(spot) | :offered(spot, _) => day_of(spot.span.last) >= today
-    else => false
+    :going_ahead(spot) | :offered(spot, _) => spot
+    else => none
   }
 }
 
@@ -119,6 +120,8 @@ fn family_calls(diary: Diary, told: Told, today: Int) -> List<Call> {
     any call in result { passes_on(call, update) }
   }
 
+  claim every call in result { is_in_time(call) }
+
   in_order = updates(diary, told, today).sorted_by(it => it.booking.spot.span.first)
   var by_contact = Map<(Int, Text, Text), List<Update>>()
   for done, update in in_order {
@@ -133,7 +136,7 @@ fn family_calls(diary: Diary, told: Told, today: Int) -> List<Call> {
     key: "family {Int(owed[0].booking.id)}",
     who: contact.1,
     phone: contact.2,
-    departure: owed.map(it => first_departure(it.booking)).min() else today,
+    departure: owed.map(it => first_departure(it)).min() else today,
     message: :family(owed),
   })
 }
@@ -142,13 +145,16 @@ fn contact_for(booking: Booking) -> (Int, Text, Text) {
   (Int(booking.party), booking.gathering.contact, booking.gathering.phone)
 }
 
-// An offer may be for a date before the one that's booked.
-fn first_departure(booking: Booking) -> Int {
-  held = booking.held else return booking.departure()
-  min(booking.departure(), day_of(held.span.first) - booking.gathering.travel_days)
+// Until it's rung, a family will set out for the place that it last heard of.
+fn first_departure(update: Update) -> Int {
+  booking = update.booking
+  expected = update.heard.place() else return booking.departure()
+  min(booking.departure(), booking.departure_for(expected))
 }
 
 fn neighbour_calls(diary: Diary, told: Told, today: Int) -> List<Call> {
+  claim every call in result { is_in_time(call) }
+
   marae = diary.grounds.marae
   needed = diary.bookings.flat_map(requests_for)
   known = needed + told.neighbours
@@ -194,7 +200,7 @@ fn is_same_place(a: Request, b: Request) -> Bool { a.booking == b.booking and a.
 
 fn departure_for(diary: Diary, request: Request) -> Int {
   booking = diary.booking(request.booking) else return day_of(request.spot.span.first)
-  first_departure(booking)
+  min(booking.departure(), booking.departure_for(request.spot))
 }
 
 // Notes what was said in a call. If things have changed since it was listed, another is owed.

@@ -23,8 +23,9 @@ pub data Case {
   // These are in the order that they were to begin when they were linked.
   bookings: List<Booking>,
   stage: Stage,
-  // The day when the first of its guests set out.
+  // The day when the first of its guests set out, and from where, if that's known.
   departure: Int,
+  travel_from: Text,
   // Whether its bookings have failed to move together. This can be so at any stage.
   is_flagged: Bool,
 }
@@ -111,8 +112,17 @@ fn case_of(grounds: Grounds, current: [Booking], party: PartyId) -> Case {
 
   bookings = current.filter(it => it.party == party).sorted_by(it => it.linked_at)
   is_flagged = bookings.any(a => bookings.any(b => not are_in_step(a, b)))
-  departure = bookings.map(it => it.departure()).min() else panic("a case has a booking")
-  Case { party, stage: stage_of(grounds, bookings, is_flagged), bookings, departure, is_flagged }
+  soonest = bookings.filter(it => it.expects_guests()).min_by(it => it.departure())
+    else bookings.min_by(it => it.departure())
+    else panic("a case has a booking")
+  Case {
+    party,
+    stage: stage_of(grounds, bookings, is_flagged),
+    departure: soonest.departure(),
+    travel_from: soonest.gathering.travel_from,
+    bookings,
+    is_flagged,
+  }
 }
 
 spec fn is_true_to_its_bookings(grounds: Grounds, case: Case) -> Bool {

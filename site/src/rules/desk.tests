@@ -1,7 +1,7 @@
 import ./booking { BookingId, Gathering }
 import ./calls { News, calls_to_make }
 import ./diary { Move }
-import ./fixtures { all_day, book, classroom, gathering, hall, offer, party_of, quiet_diary }
+import ./fixtures { agree, all_day, book, classroom, gathering, hall, offer, party_of, quiet_diary }
 import ./fixtures { next_door, set_aside, their_hall, today }
 import ./removal { is_neighbour_needed }
 
@@ -134,7 +134,8 @@ test "an answer from one of two contacts leaves the other to be rung" {
   (answer, news) =
     each((Answer.no, News.must_move), (Answer.yes, News.going_ahead(all_day(hall, 20))))
   desk.answer(party, answer, today)
-  expect owed(desk).last()?.who == "Hana" and news_owed(desk).last() == news
+  at = owed(desk).find_where(it => it.who == "Hana") else panic("Hana isn't to be rung")
+  expect owed(desk).size == 2 and news_owed(desk)[at] == news
 }
 
 test "an offer that's withdrawn after the booked date needs a call until its own date has passed" {
@@ -144,4 +145,12 @@ test "an offer that's withdrawn after the booked date needs a call until its own
   make_calls(edit desk)
   desk.diary.release(party_of(desk.diary, hui))
   expect [13, 19, 20].map(day => calls_to_make(desk.diary, desk.told, day).size) == [1, 1, 0]
+}
+
+test "a neighbour hears that its spaces are free by their date, and not by the booking's new one" {
+  var (desk, hui) = displaced()
+  agree(edit desk.diary, hui, all_day(their_hall, 12))
+  make_calls(edit desk)
+  agree(edit desk.diary, hui, all_day(hall, 19))
+  expect owed(desk).map(it => (it.who, it.departure)) == [("Pita at Next door", 12)]
 }

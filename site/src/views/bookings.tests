@@ -189,7 +189,7 @@ test "a booking that's moved by hand leaves its family to be rung" {
   tab.type("From", "2027-03-09")
   tab.click("Save")
   go_to(tab, "Calls")
-  expect tab.texts(css(".script p")).last()
+  expect tab.texts(css(".script p"))[4]
     == "Kaumātua health hui: It's going ahead in Wharekai, Tue 9 Mar, morning and afternoon."
 }
 

@@ -27,13 +27,7 @@ pub fn case_summary(marae: Marae, case: Case, today: Int) -> Text {
 }
 
 fn departure_text(case: Case, today: Int) -> Text {
-  first = case.bookings.min_by(it => it.departure()) else panic("a case has a booking")
-  from = if first.gathering.travel_from.is_empty() {
-    ""
-  } else {
-    " from {first.gathering.travel_from}"
-  }
-
+  from = if case.travel_from.is_empty() { "" } else { " from {case.travel_from}" }
   verb = if case.departure < today { "were to set out" } else { "set out" }
   "Guests {verb}{from} {relative_day_text(case.departure, today)}"
 }
