@@ -1,4 +1,4 @@
-import test_tabs { css, open_tab }
+import test_tabs { css, open_tab, wait }
 import ./steps { agree, cases_at, class, headlines, health_hui, hold, linked, open_case, pick }
 import ./steps { tournament, unveiling }
 
@@ -145,4 +145,25 @@ test "a cancelled booking's guests don't keep its case at the top of the queue" 
   tab.click("Cancel the gathering")
   expect cases_at(tab, "to_decide") == [class, unveiling, health_hui, linked, tournament]
   expect tab.texts(css(".case-button small"))[3] == "Guests set out on Thu 4 Mar"
+}
+
+test "a linked booking whose date passes before the answer is flagged if it's left behind" {
+  tab = open_tab("/")
+  tab.click("Change")
+  tab.type("From", "2027-03-04")
+  tab.type("From, time of day", "morning")
+  tab.type("Preparation before", "None")
+  tab.click("Set aside")
+  hold(tab, linked, "Wed 17 Mar")
+  wait(72h)
+  tab.click("They said no")
+  pick(tab, "Thu 25 Mar")
+  tab.click("They've already agreed")
+  expect cases_at(tab, "apart") == [linked]
+
+  // The stay never went ahead, so it catches up.
+  tab.click("Include Owners' overnight stay")
+  pick(tab, "Wed 24 Mar")
+  tab.click("They've already agreed")
+  expect cases_at(tab, "settled") == [linked]
 }
