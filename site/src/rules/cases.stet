@@ -230,11 +230,14 @@ pub proof fn nobody_is_forgotten(diary: Diary, today: Int, booking: Booking) {
   prove not is_over(diary.grounds, booking, today)
 }
 
-// Two linked bookings that are still to come have moved together, or are in a flagged case.
+// A booking that's still to come has moved together with each that it's linked to, even one whose
+// date has passed, or is in a flagged case.
 pub proof fn together_or_flagged(diary: Diary, today: Int, a: Booking, b: Booking) {
   require diary.bookings.has(a) and diary.bookings.has(b) and a.party == b.party
-  require day_of(a.spot.span.last) >= today and day_of(b.spot.span.last) >= today
+  require day_of(a.spot.span.last) >= today
   claim moved_together(a, b) or any case in queue(diary, today) {
-    case.is_flagged and case.bookings.has(a) and case.bookings.has(b)
+    case.is_flagged
+      and case.bookings.has(a)
+      and (case.bookings.has(b) or day_of(b.spot.span.last) < today)
   }
 }
