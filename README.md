@@ -45,7 +45,7 @@ These are proved for every diary, by the claims in site/src/rules and at the top
 - **It stays held.** Holding, answering, withdrawing, putting off, cancelling, adding, correcting,
   deleting, linking and unlinking leave every other family's hold, booking and link as they were.
   Bookings that are linked, or are being linked, count as one family's.
-- **Linked bookings move together or are flagged.** Of any two that are still to come, either they're
+- **Linked bookings move together or are flagged.** While either of two is still to come, they're
   at one venue and as far apart in time as when they were linked, or both are waiting or both
   cancelled, or they're in a flagged case, which is never settled. While two stay linked, no change
   alters how far apart they're meant to be, and linking or unlinking others doesn't clear their flag.
@@ -101,7 +101,7 @@ click at random.
   or with one that's on if that one isn't. The case stays flagged until the other catches up.
 - A displaced booking stays in the queue after its date, until it's decided. One that could have
   shared the grounds, and has lost an offer, stays until the date of that offer. Any other leaves once
-  it's over, and then no longer counts toward a flag.
+  it's over, unless one that it's linked to is in the queue. Then it's listed unticked, and can still move.
 - Deleting a booking is for mistakes, and rings no family. Cancelling one does.
 - Tabs in one browser share the diary. A change in one clears the other's Undo. A form that was
   left open isn't saved if another tab has since changed or removed what it shows.

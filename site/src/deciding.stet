@@ -21,7 +21,7 @@ pub live next_case =
 
 // The bookings that the next decision is about.
 pub live chosen: List<Booking> = if @case is some(open_case) {
-  open_case.bookings.filter(it => @ticks.get(it.id) else is_chosen_at_first(open_case, it))
+  open_case.whole_party().filter(it => @ticks.get(it.id) else is_chosen_at_first(open_case, it))
 } else {
   []
 }
@@ -40,8 +40,9 @@ pub live focus: Span? = @picked?.moves.first()?.spot.span
   else @case?.bookings.filter_map(it => it.held).first()?.span
   else @case?.bookings.first()?.spot.span
 
-// A cancelled booking isn't brought back just because one that it's linked to moves.
+// One that's over or cancelled isn't brought back just because one that it's linked to moves.
 fn is_chosen_at_first(of_case: Case, booking: Booking) -> Bool {
+  if of_case.past.has(booking) { return false }
   booking.standing != :cancelled or of_case.bookings.all(it => it.standing == :cancelled)
 }
 

@@ -161,6 +161,9 @@ test "a linked booking whose date passes before the answer is flagged if it's le
   tab.click("They've already agreed")
   expect cases_at(tab, "apart") == [linked]
 
+  expect tab.texts(css(".position"))
+    == ["Its date has passed. If it didn't go ahead, it can still move.", "Agreed."]
+
   // The stay never went ahead, so it catches up.
   tab.click("Include Owners' overnight stay")
   pick(tab, "Wed 24 Mar")

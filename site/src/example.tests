@@ -99,7 +99,7 @@ fn case_at(desk: Desk, pick: Pick, today: Int) -> Case? {
 // This fails the test if the diary refuses what was suggested.
 fn offer(edit desk: Desk, case: Case, pick: Pick, only_first: Bool, today: Int) -> Bool {
   if case.has_hold() { return false }
-  chosen = if only_first { case.bookings[..1] } else { case.bookings[..] }
+  chosen = if only_first { [copy case.bookings[0]] } else { case.whole_party() }
   options = alternatives(desk.diary, case, chosen, today)
   if options.is_empty() { return false }
   desk.diary.hold(case.party, options[pick % options.size].moves, today)
@@ -115,8 +115,7 @@ fn extend(edit desk: Desk, today: Int) {
 
   after = queue(desk.diary, today)
   for case in before {
-    // A linked booking that's over isn't listed in its case, but a late extension can still reach
-    // it.
+    // A late extension can still reach a linked booking that's over.
     is_reached = desk.diary.bookings.any(
       it => it.party == case.party
         and it.standing == :on

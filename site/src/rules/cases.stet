@@ -22,6 +22,8 @@ pub data Case {
   key party: PartyId,
   // These are in the order that they were to begin when they were linked.
   bookings: List<Booking>,
+  // Its linked bookings that are over. They need no decision, but may have been left behind.
+  past: List<Booking>,
   stage: Stage,
   // The day when the first of its guests set out, and from where, if that's known.
   departure: Int,
@@ -67,13 +69,20 @@ pub fn queue(diary: Diary, today: Int) -> List<Case> {
     }
   }
 
+  claim every case in result {
+    every it in diary.bookings {
+      if it.party == case.party { case.past.has(it) == is_over(diary.grounds, it, today) }
+    }
+  }
+
   claim every it in to_come {
-    if is_touched(diary.grounds, to_come, it) {
+    if is_touched(diary, it) {
       any case in result { case.party == it.party }
     }
   }
 
   current = diary.bookings.filter(it => not is_over(diary.grounds, it, today))
+  over = diary.bookings.filter(it => is_over(diary.grounds, it, today))
   var cases = List<Case>()
   for done, booking in current {
     invariant every case in cases {
@@ -82,14 +91,14 @@ pub fn queue(diary: Diary, today: Int) -> List<Case> {
     }
 
     invariant every it in current[..done] {
-      if is_touched(diary.grounds, current, it) {
+      if is_touched(diary, it) {
         any case in cases { case.party == it.party }
       }
     }
 
     if cases.any(it => it.party == booking.party) { continue }
-    if is_touched(diary.grounds, current, booking) {
-      cases.push(case_of(diary.grounds, current, booking.party))
+    if is_touched(diary, booking) {
+      cases.push(case_of(diary.grounds, current, over, booking.party))
     }
   }
 
@@ -97,21 +106,26 @@ pub fn queue(diary: Diary, today: Int) -> List<Case> {
   cases
 }
 
-fn is_touched(grounds: Grounds, current: [Booking], booking: Booking) -> Bool {
+fn is_touched(diary: Diary, booking: Booking) -> Bool {
   has_history(booking)
-    or trouble(grounds, booking) is not none
-    or current.any(other => other.party == booking.party and not are_in_step(booking, other))
+    or trouble(diary.grounds, booking) is not none
+    or diary.bookings.any(other => other.party == booking.party and not are_in_step(booking, other))
 }
 
-fn case_of(grounds: Grounds, current: [Booking], party: PartyId) -> Case {
+fn case_of(grounds: Grounds, current: [Booking], over: [Booking], party: PartyId) -> Case {
   claim result.party == party and is_true_to_its_bookings(grounds, result)
   claim every it in result.bookings { current.has(it) and it.party == party }
   claim every it in current {
     if it.party == party { result.bookings.has(it) }
   }
 
+  claim result.past == over.filter(it => it.party == party)
+
   bookings = current.filter(it => it.party == party).sorted_by(it => it.linked_at)
-  is_flagged = bookings.any(a => bookings.any(b => not are_in_step(a, b)))
+  past = over.filter(it => it.party == party)
+  is_flagged = bookings.any(
+    a => bookings.any(b => not are_in_step(a, b)) or past.any(b => not are_in_step(a, b))
+  )
   soonest = bookings.filter(it => it.expects_guests()).min_by(it => it.departure())
     else bookings.min_by(it => it.departure())
     else panic("a case has a booking")
@@ -121,6 +135,7 @@ fn case_of(grounds: Grounds, current: [Booking], party: PartyId) -> Case {
     departure: soonest.departure(),
     travel_from: soonest.gathering.travel_from,
     bookings,
+    past,
     is_flagged,
   }
 }
@@ -142,7 +157,8 @@ spec fn is_true_to_its_bookings(grounds: Grounds, case: Case) -> Bool {
         and any it in case.bookings { case.departure == it.departure() }
     }
     and case.is_flagged != (every a in case.bookings {
-      every b in case.bookings { moved_together(a, b) }
+      (every b in case.bookings { moved_together(a, b) })
+        and every b in case.past { moved_together(a, b) }
     })
 }
 
@@ -199,6 +215,9 @@ pub fn needs_deciding(grounds: Grounds, booking: Booking) -> Bool {
   booking.held is none and trouble(grounds, booking) is not none
 }
 
+// All of its bookings, whether they're over or not, in the order that they were to begin.
+pub fn Case.whole_party(self) -> List<Booking> { (@past + @bookings).sorted_by(it => it.linked_at) }
+
 pub fn Case.has_hold(self) -> Bool { @bookings.any(it => it.held is not none) }
 
 // Its spaces are set aside, a neighbour has turned it down, or the tikanga keeps it off the
@@ -238,6 +257,6 @@ pub proof fn together_or_flagged(diary: Diary, today: Int, a: Booking, b: Bookin
   claim moved_together(a, b) or any case in queue(diary, today) {
     case.is_flagged
       and case.bookings.has(a)
-      and (case.bookings.has(b) or day_of(b.spot.span.last) < today)
+      and (case.bookings.has(b) or (case.past.has(b) and day_of(b.spot.span.last) < today))
   }
 }

@@ -202,3 +202,17 @@ test "a booking that joins two that moved together isn't flagged" {
   diary.link_with(book(edit diary, classroom, 30), [hui, stay])
   expect queue(diary, today).map(it => (it.bookings.size, it.stage)) == [(3, :settled)]
 }
+
+test "a flag outlasts the first of two that have parted, until they're unlinked or both are over" {
+  var (diary, hui, _) = parted()
+  expect [19, 20, 27, 28].map(day => stages(diary, day: day)) == [[:apart], [:apart], [:apart], []]
+  expect queue(diary, 20).map(it => (it.departure, it.past.map(over => over.id))) == [(27, [hui])]
+  diary.unlink(party_of(diary, hui))
+  expect stages(diary, day: 20) == [:settled]
+}
+
+test "linked bookings that nothing has touched stay out of the queue when one is over" {
+  var diary = quiet_diary()
+  diary.link([book(edit diary, hall, 12), book(edit diary, hall, 20)])
+  expect stages(diary, day: 13) == []
+}

@@ -23,7 +23,7 @@ pub view CasePanel(case: Case) {
       }
     </header>
     <ul class="bookings">
-      for booking in case.bookings { <BookingSummary booking={booking} case={case}/> }
+      for booking in case.whole_party() { <BookingSummary booking={booking} case={case}/> }
     </ul>
     if case.is_flagged {
       <div class="alert warning flag" role="alert">
@@ -42,17 +42,20 @@ pub view CasePanel(case: Case) {
     } else {
       <Options case={case}/>
     }
-    <CallList calls={state.calls.filter(call => case.bookings.any(it => call.is_about(it.id)))}/>
+    <CallList
+      calls={state.calls.filter(call => case.whole_party().any(it => call.is_about(it.id)))}
+    />
   </article>
 }
 
 view BookingSummary(booking: Booking, case: Case) {
   live gathering = booking.gathering
+  live is_linked = case.whole_party().size > 1
 
   <li>
-    if case.bookings.size > 1 and case.has_hold() {
+    if @is_linked and case.has_hold() {
       <strong>{@gathering.title}</strong>
-    } else if case.bookings.size > 1 {
+    } else if @is_linked {
       <label class="choice">
         <input
           type="checkbox"
@@ -70,7 +73,7 @@ view BookingSummary(booking: Booking, case: Case) {
       "{needs_text(@gathering.needs)} · {@gathering.contact} {@gathering.phone}"
     </p>
     if not @gathering.note.is_empty() { <p class="muted"><i>{@gathering.note}</i></p> }
-    <Position booking={booking}/>
+    <Position booking={booking} is_past={case.past.has(booking)}/>
     if booking.first_spot is some(first) and first != booking.spot {
       <p class="muted history">"First booked for {spot_text(state.marae, first)}"</p>
     }
@@ -80,8 +83,10 @@ view BookingSummary(booking: Booking, case: Case) {
   </li>
 }
 
-view Position(booking: Booking) {
-  if trouble_text(state.grounds, booking) is some(reason) {
+view Position(booking: Booking, is_past: Bool) {
+  if is_past and booking.standing == :on {
+    <p class="position">"Its date has passed. If it didn't go ahead, it can still move."</p>
+  } else if trouble_text(state.grounds, booking) is some(reason) {
     <p class="position" class.trouble={must_move(state.grounds, booking)}>{reason}</p>
   } else if booking.standing == :waiting {
     <p class="position">"Waiting for a new date. Its spaces have been freed."</p>

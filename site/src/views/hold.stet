@@ -18,7 +18,7 @@ pub view Hold(case: Case) {
       for booking in @offered {
         spot = booking.held else continue
         <li>
-          if case.bookings.size > 1 { <b>"{booking.gathering.title}: "</b> }
+          if case.whole_party().size > 1 { <b>"{booking.gathering.title}: "</b> }
           {spot_text(state.marae, spot)}
           if not state.grounds.alongside(spot).is_empty() { ", alongside the tangihanga" }
         </li>

@@ -17,7 +17,7 @@ pub view Options(case: Case) {
   }
 
   <div class="options">
-    if deciding.chosen.size < case.bookings.size and not case.is_flagged {
+    if deciding.chosen.size < case.whole_party().size and not case.is_flagged {
       <p class="alert warning">
         "You've left out a linked booking. If the others move without it, they'll be flagged."
       </p>

@@ -46,7 +46,7 @@ pub view Badges(case: Case) {
     }
     if case.is_flagged {
       <span class="badge warning"><Icon name={icons.flag}/>"Not together"</span>
-    } else if case.bookings.size > 1 {
+    } else if case.whole_party().size > 1 {
       <span class="badge"><Icon name={icons.link}/>"Linked"</span>
     }
   </span>

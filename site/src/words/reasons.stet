@@ -12,7 +12,9 @@ import ../rules/tikanga { Kind }
 import ./dates { day_text, relative_day_text }
 import ./places { listed, spaces_text, venue_name }
 
-pub fn case_title(case: Case) -> Text { case.bookings.map(it => it.gathering.title).join(" + ") }
+pub fn case_title(case: Case) -> Text {
+  case.whole_party().map(it => it.gathering.title).join(" + ")
+}
 
 // The line under a case's title in the queue.
 pub fn case_summary(marae: Marae, case: Case, today: Int) -> Text {
