@@ -2,6 +2,7 @@ import ./booking { BookingId, Gathering }
 import ./cases { queue }
 import ./fixtures { agree, all_day, book, classroom, gathering, hall, offer, party_of }
 import ./fixtures { quiet_diary, set_aside, their_hall, today }
+import ./span { whole_days }
 
 // Each alternative for a booking's whole case, as its spots.
 fn spots_for(diary: Diary, id: BookingId, day: Int = today) -> List<List<Spot>> {
@@ -89,4 +90,29 @@ test "linked bookings that are on at once are given different spaces" {
   diary.link([first, second])
   expect spots_for(diary, first)
     == [12, 19, 26, 33, 40].map(day => [classroom, hall].map(space => all_day(space, day)))
+}
+
+test "the space that was first chosen isn't suggested once the gathering has outgrown it" {
+  var diary = quiet_diary()
+  hui = book(edit diary, classroom, 12)
+  agree(edit diary, hui, all_day(their_hall, 12))
+  diary.revise(hui, gathering(guests: 50), all_day(their_hall, 12), :now)
+  expect first_spots(diary, hui) == in_hall([12, 19, 26, 33, 40])
+}
+
+test "the time that was first booked isn't suggested once the gathering needs longer" {
+  var diary = quiet_diary()
+  hui = book(edit diary, hall, 12)
+  agree(edit diary, hui, all_day(hall, 19))
+  diary.revise(hui, gathering(), Spot { ..all_day(hall, 19), span: whole_days(19, 20) }, :now)
+  expect first_spots(diary, hui).map(it => it.span)
+    == [19, 26, 33, 40, 47].map(day => whole_days(day, day + 1))
+}
+
+test "a gathering that has outgrown the space that it moved to is offered a larger one" {
+  var diary = quiet_diary()
+  hui = book(edit diary, their_hall, 12)
+  agree(edit diary, hui, all_day(classroom, 12))
+  diary.revise(hui, gathering(guests: 70), all_day(classroom, 12), :now)
+  expect first_spots(diary, hui) == in_hall([12, 19, 26, 33, 40])
 }
