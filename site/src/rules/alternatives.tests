@@ -116,3 +116,17 @@ test "a gathering that has outgrown the space that it moved to is offered a larg
   diary.revise(hui, gathering(guests: 70), all_day(classroom, 12), :now)
   expect first_spots(diary, hui) == in_hall([12, 19, 26, 33, 40])
 }
+
+type Guests = Int where 1 <= it <= 100
+
+test "however a moved hui's numbers change, it's offered four dates, each with room" (
+  guests: Guests,
+) {
+  var diary = quiet_diary()
+  hui = book(edit diary, each(hall, classroom, their_hall), 12)
+  moved = all_day(each(hall, classroom), 13)
+  agree(edit diary, hui, moved)
+  diary.revise(hui, gathering(guests: guests), moved, :now)
+  later = first_spots(diary, hui).filter(it => day_of(it.span.first) > 13)
+  expect later.size == 4 and later.all(it => it.spaces == [hall] or guests <= 20)
+}

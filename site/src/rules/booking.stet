@@ -41,8 +41,9 @@ pub data Booking {
   held: Spot? = none,
   // Moves are measured from here. Two linked bookings are meant to begin as far apart as these are.
   linked_at: Slot,
-  // What it was first booked for, once an alternative has been agreed.
+  // What it was first booked for, once an alternative has been agreed, and what it needed then.
   first_spot: Spot? = none,
+  first_needs: Needs? = none,
   // The tangihanga that the family has agreed to go ahead beside.
   beside: List<TangihangaId> = [],
   // Whether it couldn't stay where it is, as things stood before its date passed.

@@ -68,10 +68,12 @@ pub spec fn keeps_the_rules(marae: Marae, booking: Booking, spot: Spot, today: I
     or day == day_of(chosen.span.first)
     or ((booking.standing == :waiting or tikanga.may_change_date.has(needs.kind))
       and day <= max(today, booked_day) + tikanga.furthest_move * 7)
-  has_room = spot.spaces == chosen.spaces
+  has_grown = booking.first_spot is not none and not (booking.first_needs is some(first) and first.room == needs.room and first.guests >= needs.guests and (first.kitchen or not needs.kitchen))
+  is_as_long = spot.span.last - spot.span.first == booking.spot.span.last - booking.spot.span.first
+  has_room = (spot.spaces == chosen.spaces and (not has_grown or spot == booking.spot))
     or (spaces.sum(space => Int(space.capacity(needs.room))) >= needs.guests
       and (not needs.kitchen or any space in spaces { space.has_kitchen }))
-  may_go and may_come_then and has_room and day_of(spot.span.last) >= today
+  may_go and may_come_then and has_room and is_as_long and day_of(spot.span.last) >= today
 }
 
 // A gathering that's under way can still change its spaces.
