@@ -61,7 +61,7 @@ These are proved for every diary, by the claims in site/src/rules and at the top
   stands, unless the offer was to more than one contact. The wording of a call is only tested.
 - **What's suggested or held keeps the community's rules,** as they were when it was offered: who may
   share the grounds, go to a neighbour or change date and by how much, and room and a kitchen for the
-  guests. Finding a spot's spaces and their sizes is only tested.
+  guests. It's as long as the booking is. Finding a spot's spaces and their sizes is only tested.
 - **The queue is in order** of when each case's first guests set out, for a booking that's on or for
   an offer. The calls are in order of when they're due, which is never after the guests would set out,
   even for a date that has since changed. That a call isn't due too soon is only tested.
@@ -94,7 +94,8 @@ click at random.
 - A family has one offer at a time, and keeps its old spaces until it says yes.
 - The search suggests up to four later dates, at our own marae, that leave the guests time to travel.
   It can miss an unusual mix of spaces. **Something else…** takes any choice that keeps the rules.
-- The spaces that a family first chose always count as large enough.
+- The spaces that a family first chose count as large enough, unless it has agreed to an alternative
+  and come to need more since.
 - A neighbour is taken to be free until it says otherwise, so each offer there brings a call to ask.
 - A gathering that's waiting may take a new date even if its kind usually keeps its date.
 - A booking that's linked to two that have parted is taken to be in step with the one that was picked,

@@ -4,7 +4,7 @@ import ./booking { Booking, Needs }
 import ./cases { Case, trouble }
 import ./diary { Diary, Move }
 import ./marae { Space }
-import ./objection { keeps_the_rules }
+import ./objection { keeps_the_rules, lack_of_room }
 import ./span { Span, day_of, parts_a_day }
 import ./spot { SpaceId, Spot, VenueId, home }
 
@@ -176,6 +176,11 @@ fn spots_at(
 
   var choices = List<List<SpaceId>>()
   for own in [booking.first_spot else booking.spot, booking.spot] {
+    if lack_of_room(diary.grounds.marae, booking, Spot { venue, spaces: own.spaces, span })
+        is not none {
+      continue
+    }
+
     if own.spaces.all(id => free.any(it => it.id == id)) { choices.push(own.spaces) }
   }
 

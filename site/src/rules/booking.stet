@@ -62,6 +62,13 @@ pub fn Booking.occupies(self, spot: Spot) -> Bool { @standing == :on and @spot.c
 
 pub fn Booking.holds(self, spot: Spot) -> Bool { @held is some(held) and held.clashes_with(spot) }
 
+// An older diary doesn't say what it first needed, so then it may do.
+pub fn Booking.needs_more_than_at_first(self) -> Bool {
+  if @first_spot is none { return false }
+  (first, now) = (@first_needs else return true, @gathering.needs)
+  now.room != first.room or now.guests > first.guests or (now.kitchen and not first.kitchen)
+}
+
 // The day when its guests would set out for a spot.
 pub fn Booking.departure_for(self, spot: Spot) -> Int {
   spec arrival = result + @gathering.travel_days

@@ -252,11 +252,12 @@ pub fn Diary.accept(edit self, party: PartyId) {
         and now.standing == :on
         and now.held is none
         and now.gathering == before.gathering
-        and (now.first_spot, now.first_needs) == if before.first_spot is none {
-          (some(before.spot), some(before.gathering.needs))
-        } else {
-          (before.first_spot, before.first_needs)
-        }
+        and (now.first_spot, now.first_needs)
+          == if before.first_spot is none {
+            (some(before.spot), some(before.gathering.needs))
+          } else {
+            (before.first_spot, before.first_needs)
+          }
         and every host in now.beside {
           any it in @grounds.tangihanga { it.id == host and it.is_during(held) }
         }
@@ -271,7 +272,12 @@ pub fn Diary.accept(edit self, party: PartyId) {
 fn accepted(booking: Booking, grounds: Grounds) -> Booking {
   spot = booking.held else return booking
   first_spot = booking.first_spot else booking.spot
-  first_needs = if booking.first_spot is none { some(booking.gathering.needs) } else { booking.first_needs }
+  first_needs = if booking.first_spot is none {
+    some(booking.gathering.needs)
+  } else {
+    booking.first_needs
+  }
+
   Booking {
     ..booking,
     spot,

@@ -1,3 +1,4 @@
+import ./booking { Needs }
 import ./fixtures { agree, all_day, book, classroom, gathering, hall, offer, party_of }
 import ./fixtures { permit, quiet_diary, set_aside, their_hall }
 
@@ -96,4 +97,21 @@ test "a family can keep the space that it chose, even if that's a squeeze" {
   var diary = quiet_diary()
   hui = diary.add(gathering(guests: 25), all_day(classroom, 12), :now)
   expect offer(edit diary, hui, all_day(classroom, 19)) succeeds
+}
+
+test "a family can go back to a squeeze that it chose, until it needs more than it did there" {
+  var diary = quiet_diary()
+  first = gathering(guests: 25)
+  hui = diary.add(first, all_day(classroom, 12), :now)
+  agree(edit diary, hui, all_day(hall, 12))
+  (needs, is_allowed) = each(
+    (first.needs, true),
+    (Needs { ..first.needs, guests: 24 }, true),
+    (Needs { ..first.needs, guests: 26 }, false),
+    (Needs { ..first.needs, room: :beds }, false),
+    (Needs { ..first.needs, kitchen: true }, false),
+  )
+  diary.revise(hui, Gathering { ..first, needs }, all_day(hall, 12), :now)
+  objection = diary.objection(diary.bookings[0], all_day(classroom, 12), 9)
+  expect objection == if is_allowed { none } else { some(Objection.too_small) }
 }

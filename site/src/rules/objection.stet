@@ -12,6 +12,7 @@ pub type Objection =
   | no_such_spaces
   | too_small
   | no_kitchen
+  | other_length
   | in_the_past
   | must_stay_home
   | must_keep_date
@@ -46,12 +47,21 @@ pub fn unsuitable(marae: Marae, booking: Booking, spot: Spot, today: Int) -> Obj
   claim if result is none { keeps_the_rules(marae, booking, spot, today) }
 
   if not marae.has_spot(spot) { return :no_such_spaces }
+  if spot.span.length() != booking.spot.span.length() { return :other_length }
   if is_past(booking, spot, today) { return :in_the_past }
   if against_tikanga(marae, booking, spot, today) is some(objection) { return objection }
+  lack_of_room(marae, booking, spot)
+}
 
-  // The spaces that a family chose for itself are good enough, whatever the numbers say.
+// The spaces that a family chose for itself are good enough, whatever the numbers say, unless it
+// has come to need more since. Even then it can stay where it is.
+pub fn lack_of_room(marae: Marae, booking: Booking, spot: Spot) -> Objection? {
   chosen = booking.first_spot else booking.spot
-  if spot.spaces == chosen.spaces { return none }
+  if spot.spaces == chosen.spaces
+      and (spot == booking.spot or not booking.needs_more_than_at_first()) {
+    return none
+  }
+
   shortfall(marae.spaces_of(spot), booking.gathering.needs)
 }
 
@@ -68,7 +78,11 @@ pub spec fn keeps_the_rules(marae: Marae, booking: Booking, spot: Spot, today: I
     or day == day_of(chosen.span.first)
     or ((booking.standing == :waiting or tikanga.may_change_date.has(needs.kind))
       and day <= max(today, booked_day) + tikanga.furthest_move * 7)
-  has_grown = booking.first_spot is not none and not (booking.first_needs is some(first) and first.room == needs.room and first.guests >= needs.guests and (first.kitchen or not needs.kitchen))
+  has_grown = booking.first_spot is not none
+    and not (booking.first_needs is some(first)
+      and first.room == needs.room
+      and first.guests >= needs.guests
+      and (first.kitchen or not needs.kitchen))
   is_as_long = spot.span.last - spot.span.first == booking.spot.span.last - booking.spot.span.first
   has_room = (spot.spaces == chosen.spaces and (not has_grown or spot == booking.spot))
     or (spaces.sum(space => Int(space.capacity(needs.room))) >= needs.guests

@@ -25,6 +25,8 @@ pub fn whole_days(first_day: Int, last_day: Int) -> Span {
 
 pub fn Span.has(self, slot: Int) -> Bool { @first <= slot <= @last }
 
+pub fn Span.length(self) -> Int { @last - @first + 1 }
+
 pub fn Span.overlaps(self, other: Span) -> Bool { @first <= other.last and other.first <= @last }
 
 pub fn Span.starting_at(self, first: Slot) -> Span {

@@ -95,6 +95,7 @@ pub fn objection_text(diary: Diary, kind: Kind, spot: Spot, objection: Objection
     :no_such_spaces => "Choose at least one space."
     :too_small => "There isn't room there for all the guests."
     :no_kitchen => "They need a kitchen too."
+    :other_length => "That isn't as long as the gathering is."
     :in_the_past => "That time has passed."
     :must_stay_home => "Under our tikanga, {kind.plural} stay on our own marae."
     :must_keep_date => "Under our tikanga, {kind.plural} keep their date."
