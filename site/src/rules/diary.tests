@@ -115,3 +115,10 @@ test "a family can go back to a squeeze that it chose, until it needs more than 
   objection = diary.objection(diary.bookings[0], all_day(classroom, 12), 9)
   expect objection == if is_allowed { none } else { some(Objection.too_small) }
 }
+
+test "a gathering can't be brought forward by more than the tikanga allows, either" {
+  var diary = quiet_diary()
+  hui = book(edit diary, hall, 100)
+  expect offer(edit diary, hui, all_day(hall, 43)) fails Objection.too_far_off
+  offer(edit diary, hui, all_day(hall, 44))
+}
