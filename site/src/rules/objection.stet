@@ -77,7 +77,9 @@ pub spec fn keeps_the_rules(marae: Marae, booking: Booking, spot: Spot, today: I
   may_come_then = day == booked_day
     or day == day_of(chosen.span.first)
     or ((booking.standing == :waiting or tikanga.may_change_date.has(needs.kind))
-      and day <= max(today, booked_day) + tikanga.furthest_move * 7)
+      and booked_day - tikanga.furthest_move * 7
+        <= day
+        <= max(today, booked_day) + tikanga.furthest_move * 7)
   has_grown = booking.first_spot is not none
     and not (booking.first_needs is some(first)
       and first.room == needs.room
