@@ -109,8 +109,9 @@ fn against_tikanga(marae: Marae, booking: Booking, spot: Spot, today: Int) -> Ob
     return :must_keep_date
   }
 
-  days_later = day_of(spot.span.first) - max(today, day_of(booking.spot.span.first))
-  if days_later > tikanga.furthest_move * 7 { :too_far_off } else { none }
+  (day, booked_day) = (day_of(spot.span.first), day_of(booking.spot.span.first))
+  days_moved = max(day - max(today, booked_day), booked_day - day)
+  if days_moved > tikanga.furthest_move * 7 { :too_far_off } else { none }
 }
 
 // Going back to the date that was first booked doesn't count as a change.
