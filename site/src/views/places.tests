@@ -82,3 +82,21 @@ test "a neighbour that turns down one space leaves alone a gathering in another"
   open_case(tab, linked)
   expect tab.texts(css(".position"))[1] == "Agreed."
 }
+
+test "a neighbour that turns down one of a gathering's spaces still hears that the other is free" {
+  tab = open_tab("/")
+  agree(tab, linked, "Te Pae Marae")
+  tab.click("Called Aunty Kui at Te Pae Marae")
+  go_to(tab, "Places")
+  tab.click("Change Te Pae Marae")
+  tab.click("Add a time when it's not available")
+  tab.type("From", "2027-03-03")
+  tab.click("Wharenui")
+  tab.click("Save")
+  go_to(tab, "Queue")
+  agree(tab, linked, "Wed 17 Mar")
+  expect tab.texts(css(".script p")) == [
+    "We no longer need Wharenui and Wharekai for Owners' overnight stay (32 guests), Wed 3 Mar, evening and overnight.",
+    "We no longer need Wharenui for Land trust hui (55 guests), Thu 4 Mar, morning and afternoon.",
+  ]
+}
