@@ -2,12 +2,13 @@
 // diary's own tests for a clash, so a slip in those couldn't hide here.
 import ./alternatives { alternatives }
 import ./booking { Booking, BookingId }
-import ./calls { Told, Update, calls_to_make, news_of, passes_on }
+import ./calls { Request, Told, Update, calls_to_make, news_of, passes_on }
 import ./cases {
   Case, is_displaced, moved_together, nobody_is_forgotten, queue, together_or_flagged,
 }
 import ./diary { Diary, enters_only_where_allowed }
 import ./grounds { Grounds }
+import ./marae { Neighbour }
 import ./span { day_of }
 import ./spot { SpaceId, Spot, home }
 import ./tangihanga { Tangihanga, TangihangaId }
@@ -191,6 +192,35 @@ pub proof fn nobody_counts_on_a_lost_place(
   claim if calls_to_make(diary, told, today) returns calls {
     any call in calls {
       passes_on(call, Update { booking, heard, news: news_of(diary, booking, today) })
+    }
+  }
+}
+
+// No neighbour is left keeping a space that we don't need, at any moment that it hasn't closed.
+pub proof fn nothing_is_kept_for_nobody(
+  diary: Diary,
+  told: Told,
+  today: Int,
+  neighbour: Neighbour,
+  kept: Request,
+  space: SpaceId,
+  slot: Int,
+) {
+  require diary.grounds.marae.neighbours.has(neighbour) and kept.spot.venue == neighbour.id
+  require told.neighbours.has(kept) and covers(kept.spot, space, slot) and day_of(slot) >= today
+  require every it in diary.grounds.marae.neighbours {
+    every spot in it.closed { not covers(spot, space, slot) }
+  }
+
+  require every it in diary.bookings {
+    it.id != kept.booking or not (is_booked(it, space, slot) or is_offered(it, space, slot))
+  }
+
+  claim if calls_to_make(diary, told, today) returns calls {
+    any call in calls {
+      call.phone == neighbour.phone
+        and call.message is :neighbour(_, _, released)
+        and released.has(kept)
     }
   }
 }
