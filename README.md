@@ -59,6 +59,8 @@ These are proved for every diary, by the claims in site/src/rules and at the top
   expects a place that it no longer has is on the list too. Marking a call as
   made counts only what was in it. A family that has just answered an offer is taken to know how it
   stands, unless the offer was to more than one contact. The wording of a call is only tested.
+- **A neighbour hears what we no longer need.** If it's keeping spaces for a booking that has left
+  them, there's a call to say so, unless their time has passed or it has closed all of them.
 - **What's suggested or held keeps the community's rules,** as they were when it was offered: who may
   share the grounds, go to a neighbour or change date and by how much, and room and a kitchen for the
   guests. It's as long as the booking is. Finding a spot's spaces and their sizes is only tested.
@@ -81,7 +83,7 @@ button acts on the case or tangihanga that it's drawn beside is only tested. The
 second button covers every handler, and rests on Stet's experimental model of a page.
 
 All else is only tested. That includes whether a free alternative is found and can be held, which
-booking a newcomer is put in step with, the calls to neighbours, saving, and all that's drawn. The
+booking a newcomer is put in step with, what's asked of neighbours, saving, and all that's drawn. The
 tests read back the lists and measure the chart, run the example through generated decisions, and
 click at random.
 

@@ -4,6 +4,7 @@ import json { Json }
 import ./booking { Booking, BookingId, sets_out, sets_out_no_sooner }
 import ./cases { is_displaced, is_over, needs_deciding, trouble }
 import ./diary { Diary }
+import ./marae { Marae, Neighbour }
 import ./span { day_of }
 import ./spot { Spot, VenueId, home }
 
@@ -85,6 +86,7 @@ pub fn calls_to_make(diary: Diary, told: Told, today: Int) -> List<Call> {
   }
 
   claim every call in result { is_in_time(call) }
+  claim gives_back_all_unwanted(diary, told, today, result)
 
   var found = neighbour_calls(diary, told, today) + family_calls(diary, told, today)
   found.sort_by(call => call.departure)
@@ -112,6 +114,30 @@ spec fn is_in_time(call: Call) -> Bool {
       call.departure <= day_of(it.spot.span.first)
     }) and every it in released { call.departure <= day_of(it.spot.span.first) }
   }
+}
+
+// Each neighbour hears of whatever it's keeping for a booking that no longer has it.
+spec fn gives_back_all_unwanted(diary: Diary, told: Told, today: Int, calls: [Call]) -> Bool {
+  every neighbour in diary.grounds.marae.neighbours {
+    every kept in told.neighbours {
+      if may_be_keeping(diary.grounds.marae, neighbour, kept, today) and is_unwanted(diary, kept) {
+        any call in calls { gives_back(call, neighbour, kept) }
+      }
+    }
+  }
+}
+
+spec fn is_unwanted(diary: Diary, kept: Request) -> Bool {
+  every it in diary.bookings {
+    it.id != kept.booking
+      or not (it.held == kept.spot or (it.standing == :on and it.spot == kept.spot))
+  }
+}
+
+spec fn gives_back(call: Call, neighbour: Neighbour, kept: Request) -> Bool {
+  call.phone == neighbour.phone
+    and call.message is :neighbour(_, _, released)
+    and released.has(kept)
 }
 
 // One call covers all of a party's bookings that have the same contact.
@@ -154,35 +180,65 @@ fn first_departure(update: Update) -> Int {
 
 fn neighbour_calls(diary: Diary, told: Told, today: Int) -> List<Call> {
   claim every call in result { is_in_time(call) }
+  claim gives_back_all_unwanted(diary, told, today, result)
+
+  needed = diary.bookings.flat_map(requests_for)
+  diary.grounds.marae.neighbours.filter_map(it => neighbour_call(diary, told, it, needed, today))
+}
+
+fn neighbour_call(
+  diary: Diary,
+  told: Told,
+  neighbour: Neighbour,
+  needed: [Request],
+  today: Int,
+) -> Call? {
+  claim if result is some(call) { is_in_time(call) }
+  claim every kept in told.neighbours {
+    if may_be_keeping(diary.grounds.marae, neighbour, kept, today)
+        and every it in needed { not is_same_place(kept, it) } {
+      result is some(call) and gives_back(call, neighbour, kept)
+    }
+  }
 
   marae = diary.grounds.marae
-  needed = diary.bookings.flat_map(requests_for)
-  known = needed + told.neighbours
-  marae.neighbours.filter_map(neighbour => {
-    // They don't need to hear about a time that has passed, or that they've said is closed.
-    theirs = known.filter(
-      it => it.spot.venue == neighbour.id
-        and day_of(it.spot.span.last) >= today
-        and not marae.is_closed(it.spot)
-    )
-    wanted = theirs.filter(it => not told.neighbours.has(it))
-    released = theirs.filter(it => not needed.any(other => is_same_place(it, other)))
-    departure = try (wanted + released).map(it => departure_for(diary, it)).min()
-    Call {
-      key: "neighbour {Int(neighbour.id)}",
-      who: if neighbour.contact.is_empty() {
-        neighbour.name
-      } else {
-        "{neighbour.contact} at {neighbour.name}"
-      },
-      phone: neighbour.phone,
-      departure,
-      message: :neighbour(neighbour.id, wanted, released),
-    }
-  })
+  wanted = needed.filter(
+    it => may_be_keeping(marae, neighbour, it, today)
+      and not told.neighbours.has(it)
+      and not marae.is_closed(it.spot)
+  )
+  released = told.neighbours.filter(
+    it => may_be_keeping(marae, neighbour, it, today)
+      and not needed.any(other => is_same_place(it, other))
+  )
+  departure = try (wanted + released).map(it => departure_for(diary, it)).min()
+  Call {
+    key: "neighbour {Int(neighbour.id)}",
+    who: if neighbour.contact.is_empty() {
+      neighbour.name
+    } else {
+      "{neighbour.contact} at {neighbour.name}"
+    },
+    phone: neighbour.phone,
+    departure,
+    message: :neighbour(neighbour.id, wanted, released),
+  }
+}
+
+// They don't need to hear about a time that has passed, or that they've said is closed. If only
+// some of it is closed, they may still be keeping the rest.
+fn may_be_keeping(marae: Marae, neighbour: Neighbour, request: Request, today: Int) -> Bool {
+  request.spot.venue == neighbour.id
+    and day_of(request.spot.span.last) >= today
+    and not marae.is_wholly_closed(request.spot)
 }
 
 fn requests_for(booking: Booking) -> List<Request> {
+  claim every it in result {
+    it.booking == booking.id
+      and (booking.held == it.spot or (booking.standing == :on and booking.spot == it.spot))
+  }
+
   (title, guests) = (booking.gathering.title, booking.gathering.needs.guests)
   var requests = List<Request>()
   if booking.standing == :on {

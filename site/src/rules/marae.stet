@@ -66,3 +66,7 @@ pub fn Marae.has_spot(self, spot: Spot) -> Bool {
 pub fn Marae.is_closed(self, spot: Spot) -> Bool {
   @neighbours.any(it => it.closed.any(closed => closed.clashes_with(spot)))
 }
+
+pub fn Marae.is_wholly_closed(self, spot: Spot) -> Bool {
+  @neighbours.any(it => it.closed.any(closed => closed.includes(spot)))
+}

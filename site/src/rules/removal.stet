@@ -23,7 +23,7 @@ pub fn is_space_needed(desk: Desk, space: SpaceId, today: Int) -> Bool {
     or desk.told.neighbours.any(
       it => it.spot.spaces.has(space)
         and day_of(it.spot.span.last) >= today
-        and not grounds.marae.is_closed(it.spot)
+        and not grounds.marae.is_wholly_closed(it.spot)
     )
 }
 

@@ -18,6 +18,12 @@ pub fn Spot.clashes_with(self, other: Spot) -> Bool {
   @span.overlaps(other.span) and @spaces.any(space => other.spaces.has(space))
 }
 
+pub fn Spot.includes(self, other: Spot) -> Bool {
+  @span.has(other.span.first)
+    and @span.has(other.span.last)
+    and other.spaces.all(space => @spaces.has(space))
+}
+
 // The diary's rules are stated by `clashes_with`, so this says that it means what it should.
 pub proof fn a_clash_is_one_space_wanted_twice_at_once(
   a: Spot,
