@@ -176,11 +176,8 @@ fn spots_at(
 
   var choices = List<List<SpaceId>>()
   for own in [booking.first_spot else booking.spot, booking.spot] {
-    if lack_of_room(diary.grounds.marae, booking, Spot { venue, spaces: own.spaces, span })
-        is not none {
-      continue
-    }
-
+    spot = Spot { venue, spaces: own.spaces, span }
+    if lack_of_room(diary.grounds.marae, booking, spot) is not none { continue }
     if own.spaces.all(id => free.any(it => it.id == id)) { choices.push(own.spaces) }
   }
 

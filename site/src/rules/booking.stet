@@ -62,7 +62,7 @@ pub fn Booking.occupies(self, spot: Spot) -> Bool { @standing == :on and @spot.c
 
 pub fn Booking.holds(self, spot: Spot) -> Bool { @held is some(held) and held.clashes_with(spot) }
 
-// An older diary doesn't say what it first needed, so then it may do.
+// An older diary doesn't say what it first needed, so it's then taken to need more.
 pub fn Booking.needs_more_than_at_first(self) -> Bool {
   if @first_spot is none { return false }
   (first, now) = (@first_needs else return true, @gathering.needs)

@@ -46,6 +46,8 @@ pub fn Desk.answer(edit self, party: PartyId, answer: Answer, today: Int) {
   }
 
   asked = @diary.bookings.filter(it => it.party == party and it.held is not none)
+
+  // What each family believes is written down first, or a move would pass for known to it.
   for done, booking in asked {
     invariant every it in @diary.bookings { @told.heard(it) == (old @told).heard(it) }
     invariant every it in asked[..done] { @told.families.has(it.id) }
