@@ -32,6 +32,29 @@ a file or opens one.
   refusal and a second button. It goes straight to the queue. Without this, a secretary who entered
   the tangihanga first could never enter the bookings that it displaces.
 
+The spec doesn't settle these. Each says what the page does now, and asks about the alternative.
+
+- **A gathering that has already happened** is queued as having to move if a tangihanga is then entered
+  over it, as when one begins today with a day to prepare. Shortening the preparation clears it. Should
+  there be a button to say that it went ahead?
+- **An offer stays held after its own date,** and a yes then records the gathering as over. Correcting
+  a booking to a past date does too, with no call if its family had been warned. A family that could
+  have shared leaves the queue once its date passes, even if it has just said no to another. Should the
+  page ask first whether these happened?
+- **An offer stays held** if its space is then made smaller, or the tikanga on neighbours or dates
+  changes. Should it be withdrawn?
+- **A family's own spaces count as large enough,** even after its numbers are raised, unless it had
+  already agreed to an alternative. Should the page warn of a squeeze?
+- **A neighbour is taken to be free,** so a case can be settled there before they've been rung. Should
+  it wait for their yes?
+- **An agreement to share covers the whole tangihanga,** so a hui that was to be during the clearing up
+  stays settled when an extension puts it beside the funeral itself. Should they be asked again?
+- **A kind that keeps its date** can take a new one once it's put off to wait. Should it be able to?
+- **Linked bookings can't move onto each other's old spaces and time,** since a family keeps those until
+  it says yes. They have to move one at a time, and are flagged in between. Should they go in one step?
+- **No call is listed** when a booking is deleted, when its contact changes after the warning, or when
+  Undo or a backup takes back an offer that the family has heard. Should one be?
+
 ## The rules, and what's proved
 
 These are proved for every diary, by the claims in site/src/rules and at the top of app.stet.
@@ -52,26 +75,29 @@ These are proved for every diary, by the claims in site/src/rules and at the top
   Each suggestion keeps together the bookings that it's for.
 - **Nobody is forgotten.** A booking that's on is in the queue, to be decided or awaiting an answer,
   if its spaces are set aside, a neighbour has turned it down, or the tikanga keeps it off the grounds.
-  It stays there after its date. A gathering that had agreed to share, and was over before the tikanga
-  barred it, isn't brought back. That the page notes who's barred at each change is only tested.
+  It stays there after its date. This leaves out a gathering that had agreed to share, and was over
+  before the tikanga barred it. That the page notes who's barred at each change is only tested.
 - **Those families are rung.** Each has been warned, or the list of calls has a warning for its own
-  contact and number. If something is held for it, the same goes for the offer, and any family that
-  expects a place that it no longer has is on the list too. Marking a call as
-  made counts only what was in it. A family that has just answered an offer is taken to know how it
-  stands, unless the offer was to more than one contact. The wording of a call is only tested.
+  contact and number. If something is held for it, the same goes for the offer, and any family that's
+  noted as expecting a place that it no longer has is on the list too. Marking a call as made counts
+  only what was in it. A family that has just answered an offer is taken to know how it stands, unless
+  the offer was to more than one contact. The wording of a call is only tested.
 - **A neighbour hears what we no longer need.** If it's keeping spaces for a booking that has left
-  them, there's a call to say so, unless their time has passed or it has closed all of them.
+  them, there's a call to say so, unless their time has passed or it has closed all of them. Noting
+  what it's keeping is only tested.
 - **What's suggested or held keeps the community's rules,** as they were when it was offered: who may
   share the grounds, go to a neighbour or change date and by how much, and room and a kitchen for the
-  guests. It's as long as the booking is. Finding a spot's spaces and their sizes is only tested.
-- **The queue is in order** of when each case's first guests set out, for a booking that's on or for
-  an offer. The calls are in order of when they're due, which is never after the guests would set out,
-  even for a date that has since changed. That a call isn't due too soon is only tested.
+  guests, unless the spaces are the family's own. It's as long as the booking is. Finding a spot's
+  spaces and their sizes is only tested.
+- **The queue is in order** of when each case's first guests set out, for an offer or for a booking
+  that's on and isn't over. The calls are in order of when they're due. A family's is never due after
+  its guests would set out, even for a date that has since changed, nor a neighbour's after the day
+  that it's about. That a call isn't due too soon is only tested.
 - **An extension adds just a day.** All that was set aside stays so, and only that tangihanga's spaces
   are added. Entering, changing, extending or removing one tangihanga leaves the others as they were.
 - **An extension reopens the right cases.** It moves no booking, and withdraws an offer just if some
-  of it is no longer allowed. A case is to be decided just when one of its bookings has no offer, and
-  either can't stay where it is or is beside a tangihanga that it hasn't agreed to share with.
+  of it is no longer allowed. A case is to be decided just when one of its bookings isn't over, has no
+  offer, and either can't stay where it is or is beside a tangihanga that it hasn't agreed to share with.
 - **A space counts as needed** while a tangihanga, an offer, or a booking that's displaced or still to
   come has it. That the page then won't remove it is only tested.
 
@@ -91,21 +117,19 @@ click at random.
 
 - Time goes in mornings, afternoons, evenings and nights. Dates over ten years away are refused.
 - A hold never lapses. It ends with an answer, when it's withdrawn, when its spaces can no longer be
-  had, or when a booking's kind, needs, time, spaces or links are changed. Changing the tikanga on
-  neighbours or dates, or a space's size, only affects later offers.
+  had, or when a booking's kind, needs, time, spaces or links are changed.
 - A family has one offer at a time, and keeps its old spaces until it says yes.
 - The search suggests up to four later dates, at our own marae, that leave the guests time to travel.
-  It can miss an unusual mix of spaces. **Something else…** takes any choice that keeps the rules.
+  It can miss an unusual mix of spaces. **Something else…** takes any free spot that keeps the rules.
 - The spaces that a family first chose count as large enough, unless it has agreed to an alternative
   and come to need more since.
-- A neighbour is taken to be free until it says otherwise, so each offer there brings a call to ask.
-- A gathering that's waiting may take a new date even if its kind usually keeps its date.
+- Each offer at a neighbour brings a call to ask them.
 - A booking that's linked to two that have parted is taken to be in step with the one that was picked,
   or with one that's on if that one isn't. The case stays flagged until the other catches up.
 - A displaced booking stays in the queue after its date, until it's decided. One that could have
   shared the grounds, and has lost an offer, stays until the date of that offer. Any other leaves once
-  it's over, unless one that it's linked to is in the queue. Then it's listed unticked, and can still move.
-- Deleting a booking is for mistakes, and rings no family. Cancelling one does.
+  it's over, unless one that it's linked to is in the queue. It's then unticked, but can still move.
+- Deleting a booking is for mistakes. Cancelling one brings a call to its family.
 - Tabs in one browser share the diary. A change in one clears the other's Undo. A form that was
   left open isn't saved if another tab has since changed or removed what it shows.
 
