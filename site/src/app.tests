@@ -105,6 +105,7 @@ test "whatever another tab has done, saving a form that wasn't touched changes n
 }
 
 test "a form is still saved if another tab has only changed something else" {
+  set_time_limit(120s)
   (form, other) = (each(Form.all), each(Form.all))
   if form == other { return }
   (first, second) = (open_tab("/"), open_tab("/"))
