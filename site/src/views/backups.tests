@@ -1,5 +1,5 @@
-import test_tabs { css, open_tab, role }
-import ../steps { cases_at, fill_in_booking, go_to, headlines, hold, unveiling }
+import test_tabs { BrowserTab, css, open_tab, role }
+import ../steps { cases_at, fill_in_booking, go_to, headlines, hold, open_case, unveiling }
 
 with test_tabs
 
@@ -56,4 +56,32 @@ test "the page says so if what was saved can't be read" {
   tab.store(:unsent, "desk", "damaged")
   tab.reload()
   expect tab.has_text(role(:alert), "couldn't be read")
+}
+
+fn download_backup(tab: BrowserTab) -> Text {
+  tab.click("Backups")
+  tab.click("Download a backup")
+  tab.click("Close")
+  tab.downloads()[0].body.utf8_lossy()
+}
+
+fn offer_backup(tab: BrowserTab, text: Str) {
+  tab.add_file("backup.json", "application/json", text.bytes)
+  tab.click("Backups")
+  tab.type(css("input[type=file]"), "backup.json")
+}
+
+test "a booking that's waiting on the last date that can be written is shown like any other" {
+  tab = open_tab("/")
+  edited = download_backup(tab).replace(
+    `{"first":83528,"last":83529}},"standing":"on"`,
+    `{"first":11000000,"last":11000000}},"standing":"waiting"`,
+  )
+  offer_backup(tab, edited)
+  tab.click("Replace")
+  open_case(tab, unveiling)
+  expect cases_at(tab, "waiting") == [unveiling]
+  expect tab.texts(css(".case .spot")) == ["Fri 31 Mar, morning · Wharenui and Wharekai"]
+  expect tab.texts(css(".chart h2")) == ["Wed 29 Mar to Tue 4 Apr"]
+  for screen in ["Calls", "Bookings", "Places", "Tikanga"] { go_to(tab, screen) }
 }
