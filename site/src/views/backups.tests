@@ -1,5 +1,6 @@
 import test_tabs { BrowserTab, css, open_tab, role }
-import ../steps { cases_at, fill_in_booking, go_to, headlines, hold, open_case, unveiling }
+import ../steps { agree, cases_at, class, fill_in_booking, go_to, headlines, hold, linked }
+import ../steps { open_case, tournament, unveiling }
 
 with test_tabs
 
@@ -84,4 +85,56 @@ test "a booking that's waiting on the last date that can be written is shown lik
   expect tab.texts(css(".case .spot")) == ["Fri 31 Mar, morning · Wharenui and Wharekai"]
   expect tab.texts(css(".chart h2")) == ["Wed 29 Mar to Tue 4 Apr"]
   for screen in ["Calls", "Bookings", "Places", "Tikanga"] { go_to(tab, screen) }
+}
+
+// Each way that a backup gives a date, as the text on either side of it, with a value to try there.
+data FarDate { before: Text, value: Text, after: Text }
+
+const far_dates: List<FarDate> = [
+  FarDate { before: `"span":{`, value: `"first":11000000,"last":11000000`, after: "}" },
+  FarDate { before: `"span":{`, value: `"first":-2000000,"last":-2000000`, after: "}" },
+  FarDate { before: `"span":{`, value: `"first":-2000000,"last":11000000`, after: "}" },
+  FarDate { before: `"linked_at":`, value: "11000000", after: "," },
+  FarDate { before: `"linked_at":`, value: "-2000000", after: "," },
+  FarDate { before: `"day":`, value: "11000000", after: "}" },
+  FarDate { before: `"day":`, value: "-2000000", after: "}" },
+]
+
+fn look_at_everything(tab: BrowserTab) {
+  for title in tab.texts(css(".case-button strong")) {
+    open_case(tab, title)
+    for week in ["Later week", "Earlier week", "Earlier week"] { tab.click(week) }
+    if not tab.is_visible("Something else…") { continue }
+    tab.click("Something else…")
+    tab.click("Close")
+  }
+
+  for screen in ["Calls", "Bookings", "Places", "Tikanga", "Queue"] { go_to(tab, screen) }
+}
+
+test "whichever date in a backup is far off, it's refused or all of it can be looked at" {
+  set_time_limit(180s)
+  far = each(far_dates)
+  tab = open_tab("/")
+  agree(tab, class, "Tue 9 Mar")
+  hold(tab, tournament, "Kōwhai School")
+  tab.click("Called Tama")
+  open_case(tab, linked)
+  tab.click("Wait for a date")
+  backup = download_backup(tab)
+  pieces = backup.split_text(far.before).list()
+  expect pieces.size > 1
+  for at in 1..pieces.size {
+    rest = pieces[at].cut_text(far.after).1 else panic("the date doesn't end")
+    edited = pieces[..at] + ["{far.value}{far.after}{rest}"] + pieces[at + 1..]
+    saved = tab.stored(:unsent, "desk")
+    offer_backup(tab, edited.join(far.before))
+    if tab.is_visible("Replace") {
+      tab.click("Replace")
+      look_at_everything(tab)
+    } else {
+      expect tab.has_text(role(:alert), "it's damaged") and tab.stored(:unsent, "desk") == saved
+      tab.click("Close")
+    }
+  }
 }
