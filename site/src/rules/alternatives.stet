@@ -150,7 +150,7 @@ fn arrange(diary: Diary, chosen: [Booking], venue: VenueId, shift: Int, rank: In
       move.spot.venue == venue and move.spot.span.first == chosen[at].linked_at + shift
     }
 
-    span = booking.spot.span.starting_at(booking.linked_at + shift)
+    span = try booking.spot.span.starting_at(booking.linked_at + shift)
     spots = spots_at(diary, booking, venue, span, moves)
     spot = spots.get(rank) else try spots.first()
     moves.push(Move { booking: booking.id, spot })

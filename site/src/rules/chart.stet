@@ -3,7 +3,7 @@ import ./booking { Booking, PartyId }
 import ./cases { trouble }
 import ./diary { Diary, Move }
 import ./marae { Space }
-import ./span { Span, day_of, whole_days }
+import ./span { Span, day_of, nearest_slot, parts_a_day }
 import ./spot { Spot, VenueId, home }
 
 pub const days_shown = 7
@@ -38,7 +38,10 @@ data Use { look: Look, title: Text, spot: Spot, party: PartyId? = none }
 // One venue's lanes. A later bar is drawn over an earlier one.
 pub data Block { key venue: VenueId, spaces: List<Space>, bars: List<Bar> }
 
-pub fn week_from(first_day: Int) -> Span { whole_days(first_day, first_day + days_shown - 1) }
+pub fn week_from(first_day: Int) -> Span {
+  first = nearest_slot(first_day * parts_a_day)
+  Span { first, last: nearest_slot(first + days_shown * parts_a_day - 1) }
+}
 
 // The week starts today if that shows all of a span, and otherwise a little before the span.
 pub fn first_day_showing(span: Span, today: Int) -> Int {
@@ -78,10 +81,10 @@ fn bars_for(use: Use, spaces: [Space], week: Span) -> List<Bar> {
 
 // A bar that's too short for its title has it alongside, if nothing else is drawn there.
 pub fn Block.has_title_beside(self, bar: Bar, week: Span) -> Bool {
+  if not week.has(bar.shown.last + slots_for_a_title) { return false }
   beside = Span { first: bar.shown.last + 1, last: bar.shown.last + slots_for_a_title }
   is_short = bar.shown.last - bar.shown.first + 1 < slots_for_a_title
   is_short
-    and week.has(beside.last)
     and not @bars.any(
       it => it.top <= bar.bottom and bar.top <= it.bottom and it.shown.overlaps(beside)
     )

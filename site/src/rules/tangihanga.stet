@@ -1,6 +1,6 @@
 // A tangihanga, and the spaces and time that are set aside for it.
 import json { Json }
-import ./span { Span, day_of, part_of, parts_a_day }
+import ./span { Slot, Span, day_of, nearest_slot, part_of, parts_a_day }
 import ./spot { SpaceId, Spot, home }
 
 pub type TangihangaId = distinct Int
@@ -21,7 +21,7 @@ pub Tangihanga is Json
 
 // All the time that's set aside, from the start of preparation to the end of clearing up.
 pub fn Tangihanga.whole_span(self) -> Span {
-  Span { first: @span.first - @preparation, last: @span.last + @clearing }
+  Span { first: nearest_slot(@span.first - @preparation), last: nearest_slot(@span.last + @clearing) }
 }
 
 // Whether a spot is on our grounds at any time that's set aside, in whichever spaces.
@@ -39,6 +39,8 @@ fn Tangihanga.is_on_in(self, span: Span) -> Bool {
 }
 
 pub fn Tangihanga.has_ended(self, today: Int) -> Bool { day_of(@whole_span().last) < today }
+
+pub fn Tangihanga.can_be_extended(self) -> Bool { Slot.of(@span.last + parts_a_day) is not none }
 
 pub fn Tangihanga.extended_by_a_day(self) -> Tangihanga {
   claim result == Tangihanga { ..self, span: result.span } and result.span.first == @span.first

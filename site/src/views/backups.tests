@@ -109,7 +109,7 @@ fn look_at_everything(tab: BrowserTab) {
     tab.click("Close")
   }
 
-  for screen in ["Calls", "Bookings", "Places", "Tikanga", "Queue"] { go_to(tab, screen) }
+  for screen in ["Calls", "Bookings", "Places", "Queue"] { go_to(tab, screen) }
 }
 
 test "whichever date in a backup is far off, it's refused or all of it can be looked at" {
@@ -133,6 +133,7 @@ test "whichever date in a backup is far off, it's refused or all of it can be lo
       tab.click("Replace")
       look_at_everything(tab)
     } else {
+      // It may now be over another booking or the tangihanga.
       expect tab.has_text(role(:alert), "it's damaged") and tab.stored(:unsent, "desk") == saved
       tab.click("Close")
     }

@@ -1,5 +1,6 @@
 // The calls to make, with what to say in each, and those that have been made.
 import icons { Icon }
+import time { DayNumber }
 import widgets/toasts
 import ../rules/calls { Call }
 import ../state
@@ -77,7 +78,8 @@ view MadeCalls() {
   <details class="made">
     <summary>"Calls made ({state.desk.made_calls.size})"</summary>
     for at, call in state.desk.made_calls key at {
-      <p><strong>"{call.who}, {day_text(call.day)}. "</strong>{call.said.join(" ")}</p>
+      day = DayNumber.of(call.day).map(it => day_text(it)) else "on an unknown date"
+      <p><strong>"{call.who}, {day}. "</strong>{call.said.join(" ")}</p>
     }
   </details>
 }

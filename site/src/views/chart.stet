@@ -2,7 +2,7 @@
 import icons { Icon }
 import ../deciding
 import ../rules/chart { Bar, Block, Look, blocks, days_shown, first_day_showing, week_from }
-import ../rules/span { Span }
+import ../rules/span { Span, day_of }
 import ../rules/spot { home }
 import ../state
 import ../words/dates { date_of, day_text, span_text, weekday_text }
@@ -13,8 +13,8 @@ const keyed: List<Look> = [:tangihanga, :margin, :must_move, :could_share, :held
 pub view Chart() {
   var weeks_paged = 0
   live followed = first_day_showing(deciding.focus else week_from(state.today), state.today)
-  live first_day = @followed + @weeks_paged * days_shown
-  live week = week_from(@first_day)
+  live week = week_from(@followed + @weeks_paged * days_shown)
+  live first_day = day_of(@week.first)
 
   task follow_the_case {
     restart on deciding.focus

@@ -7,7 +7,7 @@ import ../rules/diary { Diary, Move }
 import ../rules/objection { Objection }
 import ../rules/span { Slot, day_of, part_of }
 import ../rules/spot { SpaceId, Spot, VenueId }
-import ../span_draft { read_slot }
+import ../span_draft { Mistake, read_slot }
 import ../state
 import ../words/dates { date_of, span_text }
 import ../words/places { venue_name }
@@ -24,6 +24,7 @@ fn moves_from(
   var moves = List<Move>()
   for at, booking in bookings {
     span = booking.spot.span.starting_at(start + booking.linked_at - bookings[0].linked_at)
+      else fail Mistake { text: "That would run off the end of the calendar." }
     moves.push(Move { booking: booking.id, spot: Spot { venue, spaces: copy spaces[at], span } })
   }
 
@@ -52,15 +53,14 @@ pub view OwnChoice(party: PartyId, bookings: [Booking], on.close) {
   var part = part_of(bookings[0].spot.span.first)
   var spaces = List.filled(bookings.size, List<SpaceId>())
   var problem: Text? = none
-  live moves = moves_so_far()
+  live moves = moves_so_far() catch _ { [] }
 
   fn moves_so_far() -> List<Move> {
-    start = read_slot(@date, @part, state.today) catch _ { return [] }
-    moves_from(bookings, VenueId(@venue), start, @spaces)
+    moves_from(bookings, VenueId(@venue), read_slot(@date, @part, state.today), @spaces)
   }
 
   fn hold() {
-    _ = read_slot(@date, @part, state.today) catch mistake {
+    _ = moves_so_far() catch mistake {
       @problem = mistake.text
       return
     }
