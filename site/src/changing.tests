@@ -1,6 +1,6 @@
-import test_tabs { css, open_tab, wait }
+import test_tabs { BrowserTab, css, open_tab, wait }
 import ./steps { agree, birthday, cases_at, class, health_hui, hold, last_toast, linked, open_case }
-import ./steps { tournament, unveiling }
+import ./steps { go_to, scripts, tournament, unveiling }
 
 with test_tabs
 
@@ -145,4 +145,58 @@ test "an offer that's withdrawn after the booked date has passed reopens its cas
     "Te reo class: We can no longer offer Classroom, Tue 9 Mar, evening. "
       + "Its date, Tue 2 Mar, evening, has passed. Ask whether they need a new one.",
   ]
+}
+
+type Change = no_neighbours | room_for(Int)
+
+fn make_change(tab: BrowserTab, change: Change) {
+  match change {
+    :no_neighbours => {
+      go_to(tab, "Tikanga")
+      tab.click("Sport or kapa haka: May go to a neighbour")
+    }
+    :room_for(guests) => {
+      go_to(tab, "Places")
+      tab.click("Change Sports ground at Kōwhai School")
+      tab.type("Room outdoors", "{guests}")
+      tab.click("Save")
+    }
+  }
+
+  go_to(tab, "Queue")
+}
+
+fn offer_the_school(tab: BrowserTab) {
+  hold(tab, tournament, "Kōwhai School")
+  tab.click("Called Tama")
+  tab.click("Called Dean Harris at Kōwhai School")
+}
+
+test "an offer that the tikanga comes to forbid, or that no longer has room, is withdrawn" {
+  tab = open_tab("/")
+  offer_the_school(tab)
+  make_change(tab, each(Change.no_neighbours, Change.room_for(79)))
+  expect cases_at(tab, "to_decide").has(tournament)
+  expect last_toast(tab) == "1 case reopened, 1 offer withdrawn."
+  expect scripts(tab) == [
+    "We no longer need Sports ground for Kī-o-rahi tournament (80 guests), Thu 4 Mar, morning to evening.",
+    "Kī-o-rahi tournament: We can no longer offer Sports ground at Kōwhai School, Thu 4 Mar, morning "
+      + "to evening. It can't go ahead as booked for Thu 4 Mar, morning to evening. Ask the guests "
+      + "not to set out until we've found another way.",
+  ]
+}
+
+test "an offer that has just enough room stays held" {
+  tab = open_tab("/")
+  offer_the_school(tab)
+  make_change(tab, :room_for(80))
+  expect cases_at(tab, "held") == [tournament] and scripts(tab).is_empty()
+}
+
+test "what a family has already said yes to stays settled when the rules change" {
+  tab = open_tab("/")
+  offer_the_school(tab)
+  tab.click("They said yes")
+  make_change(tab, each(Change.no_neighbours, Change.room_for(79), Change.room_for(80)))
+  expect cases_at(tab, "settled") == [tournament]
 }

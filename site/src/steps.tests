@@ -33,6 +33,9 @@ pub fn cases_at(tab: BrowserTab, stage: Str) -> List<Text> {
   tab.texts(css(".stage-{stage} .case-button strong"))
 }
 
+// What's to be said in each call that's showing.
+pub fn scripts(tab: BrowserTab) -> List<Text> { tab.texts(css(".script p")) }
+
 // The newest toast, without the button that dismisses it.
 pub fn last_toast(tab: BrowserTab) -> Text {
   (tab.texts(css(".toast")).first() else "").replace(" ×", "")
