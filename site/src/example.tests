@@ -63,7 +63,8 @@ fn take_step(edit desk: Desk, step: Step, today: Int) {
     :link(a, b) => desk.diary.link([booking_at(desk, a).id, booking_at(desk, b).id])
     :move_by_hand(pick, days) => {
       booking = booking_at(desk, pick)
-      span = booking.spot.span.starting_at(booking.spot.span.first + days * 4) else panic("it's off the calendar")
+      span = booking.spot.span.starting_at(booking.spot.span.first + days * 4)
+        else panic("it's off the calendar")
       _ = desk.revise(
         booking.id,
         booking.gathering,

@@ -37,7 +37,9 @@ pub fn Span.overlaps(self, other: Span) -> Bool { @first <= other.last and other
 
 // This is none if it would run off either end of the calendar.
 pub fn Span.starting_at(self, first: Int) -> Span? {
-  claim if result is some(span) { span.first == first and span.last - span.first == @last - @first }
+  claim if result is some(span) {
+    span.first == first and span.last - span.first == @last - @first
+  }
 
   Span { first: try Slot.of(first), last: try Slot.of(first + (@last - @first)) }
 }

@@ -21,7 +21,10 @@ pub Tangihanga is Json
 
 // All the time that's set aside, from the start of preparation to the end of clearing up.
 pub fn Tangihanga.whole_span(self) -> Span {
-  Span { first: nearest_slot(@span.first - @preparation), last: nearest_slot(@span.last + @clearing) }
+  Span {
+    first: nearest_slot(@span.first - @preparation),
+    last: nearest_slot(@span.last + @clearing),
+  }
 }
 
 // Whether a spot is on our grounds at any time that's set aside, in whichever spaces.
@@ -38,7 +41,7 @@ fn Tangihanga.is_on_in(self, span: Span) -> Bool {
   span.first - @clearing <= @span.last and @span.first <= span.last + @preparation
 }
 
-pub fn Tangihanga.has_ended(self, today: Int) -> Bool { day_of(@whole_span().last) < today }
+pub fn Tangihanga.has_ended(self, today: Int) -> Bool { day_of(@span.last + @clearing) < today }
 
 pub fn Tangihanga.can_be_extended(self) -> Bool { Slot.of(@span.last + parts_a_day) is not none }
 

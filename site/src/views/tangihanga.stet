@@ -60,7 +60,13 @@ view Summary(tangihanga: Tangihanga, on.edit) {
       <dt>"Until"</dt><dd>{slot_text(tangihanga.whole_span().last)}</dd>
     </dl>
     <div class="actions">
-      <button class="bright" disabled={not tangihanga.can_be_extended()} on.click={changing.extend(tangihanga)}>"Extend by a day"</button>
+      <button
+        class="bright"
+        disabled={not tangihanga.can_be_extended()}
+        on.click={changing.extend(tangihanga)}
+      >
+        "Extend by a day"
+      </button>
       <button on.click={on.edit()}>"Change"</button>
     </div>
   </div>
