@@ -9,6 +9,7 @@ import ./cases {
 import ./diary { Diary, enters_only_where_allowed }
 import ./grounds { Grounds }
 import ./marae { Neighbour }
+import ./objection { keeps_the_rules }
 import ./span { day_of }
 import ./spot { SpaceId, Spot, home }
 import ./tangihanga { Tangihanga, TangihangaId }
@@ -255,5 +256,26 @@ pub proof fn waiting_clears_no_case(diary: Diary, today: Int, later: Int, bookin
 fn noted(diary: Diary, today: Int) -> Diary {
   var after = copy diary
   after.note_barred(today)
+  after
+}
+
+// Whatever is changed, no family is left with an offer to come that the community wouldn't make
+// now.
+pub proof fn no_offer_outlives_the_rules(
+  diary: Diary,
+  grounds: Grounds,
+  today: Int,
+  booking: Booking,
+  held: Spot,
+) {
+  require grounds.next_id >= diary.grounds.next_id
+  require changed_to(diary, grounds, today).bookings.has(booking) and booking.held == held
+  require day_of(held.span.last) >= today
+  claim keeps_the_rules(grounds.marae, booking, held, today)
+}
+
+fn changed_to(diary: Diary, grounds: Grounds, today: Int) -> Diary {
+  var after = copy diary
+  after.change_grounds(grounds)
   after
 }
