@@ -17,7 +17,7 @@ pub fn change_grounds(done: Str, make_change: pure fn(edit Grounds)) {
     var grounds = copy desk.diary.grounds
     make_change(edit grounds)
     foreseen = effect_of(desk.diary, grounds, today)
-    desk.diary.change_grounds(grounds)
+    desk.diary.change_grounds(grounds, today)
     foreseen
   })
 

@@ -171,7 +171,7 @@ pub fn example_desk(today: Int) -> Desk {
 
   var grounds = copy diary.grounds
   grounds.put_tangihanga(tangihanga)
-  diary.change_grounds(grounds)
+  diary.change_grounds(grounds, today)
   Desk { diary, is_example: true }
 }
 

@@ -59,7 +59,8 @@ fn take_step(edit desk: Desk, step: Step, today: Int) {
       desk.diary.stand_down(chosen.party, [chosen.bookings[0].id], standing)
     }
     :extend(days) => for _ in 0..days { extend(edit desk, today) }
-    :permit(kind, permission, is_allowed) => permit(edit desk.diary, kind, permission, is_allowed)
+    :permit(kind, permission, is_allowed) =>
+      permit(edit desk.diary, kind, permission, is_allowed, day: today)
     :link(a, b) => desk.diary.link([booking_at(desk, a).id, booking_at(desk, b).id])
     :move_by_hand(pick, days) => {
       booking = booking_at(desk, pick)
@@ -81,7 +82,7 @@ fn take_step(edit desk: Desk, step: Step, today: Int) {
       booking = booking_at(desk, pick)
       var grounds = copy desk.diary.grounds
       grounds.close([booking.held else booking.spot])
-      desk.diary.change_grounds(grounds)
+      desk.diary.change_grounds(grounds, today)
     }
     :make_calls => make_calls(edit desk, today)
     :next_day => {}
@@ -112,7 +113,7 @@ fn extend(edit desk: Desk, today: Int) {
   var grounds = copy desk.diary.grounds
   old_end = grounds.tangihanga[0].span.last + grounds.tangihanga[0].clearing
   grounds.extend(grounds.tangihanga[0].id)
-  desk.diary.change_grounds(grounds)
+  desk.diary.change_grounds(grounds, today)
 
   after = queue(desk.diary, today)
   for case in before {

@@ -16,7 +16,7 @@ var history = undo.History<Desk>.new(max_steps: 100)
 live store =
   storage.slot("desk", example_desk(@today), area: :unsent, on.outside_change: @history.clear())
 
-pub live desk = @store.value
+pub live desk = reviewed(@store.value, @today)
 pub live diary = @desk.diary
 pub live grounds = @diary.grounds
 pub live marae = @grounds.marae
@@ -26,10 +26,16 @@ pub live is_unreadable = @store.is_unreadable
 pub live can_undo = @history.can_undo()
 pub live can_redo = @history.can_redo()
 
+fn reviewed(take saved: Desk, day: Int) -> Desk {
+  saved.diary.review_offers(day)
+  saved
+}
+
 // Makes a change as one step for Undo. If it fails, nothing is saved.
 pub fn change<R: Owned, E>(make_change: pure fn(edit Desk) -> R fails E) -> R fails E {
   (before, day) = (copy @desk, @today)
   outcome = @store.change(saved => {
+    saved.diary.review_offers(day)
     made = make_change(edit saved)
     saved.diary.note_barred(day)
     made

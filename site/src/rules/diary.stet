@@ -3,7 +3,7 @@
 import json { Json }
 import ./booking { Booking, BookingId, Gathering, PartyId, Standing }
 import ./grounds { Grounds }
-import ./objection { Objection, keeps_the_rules, rival, unsuitable }
+import ./objection { Objection, breaks_the_rules, keeps_the_rules, rival, unsuitable }
 import ./span { day_of }
 import ./spot { Spot }
 import ./tikanga { Kind }
@@ -322,8 +322,9 @@ pub fn Diary.release(edit self, party: PartyId) {
 }
 
 // Enters a tangihanga, extends one, or changes the marae or its tikanga. No booking moves. A party
-// loses its hold, and all of it, just if some of that hold is no longer allowed.
-pub fn Diary.change_grounds(edit self, take grounds: Grounds) {
+// loses its hold, and all of it, just if some of that hold is no longer allowed or breaks the
+// rules.
+pub fn Diary.change_grounds(edit self, take grounds: Grounds, today: Int) {
   require grounds.next_id >= @grounds.next_id
   claim @grounds == grounds and @bookings.size == old @bookings.size
   claim every at, before in old @bookings {
@@ -331,14 +332,16 @@ pub fn Diary.change_grounds(edit self, take grounds: Grounds) {
   }
 
   claim every at, before in old @bookings {
-    if any it in old @bookings { it.party == before.party and is_hold_lost(it, grounds) } {
+    if any it in old @bookings {
+      it.party == before.party and is_hold_lost(it, grounds, today)
+    } {
       @bookings[at] == Booking { ..before, held: none, lost_hold: before.held }
     } else {
       @bookings[at] == before
     }
   }
 
-  losers = @bookings.filter(it => is_hold_lost(it, grounds))
+  losers = @bookings.filter(it => is_hold_lost(it, grounds, today))
   @bookings = @bookings.map(booking => {
     if losers.any(it => it.party == booking.party) { withdrawn(booking) } else { booking }
   })
@@ -346,8 +349,13 @@ pub fn Diary.change_grounds(edit self, take grounds: Grounds) {
   @grounds = grounds
 }
 
-fn is_hold_lost(booking: Booking, grounds: Grounds) -> Bool {
-  booking.held is some(held) and not grounds.allows(booking.gathering.needs.kind, held)
+// A diary that's opened may have been saved with an offer that the rules had come to forbid.
+pub fn Diary.review_offers(edit self, today: Int) { @change_grounds(copy @grounds, today) }
+
+fn is_hold_lost(booking: Booking, grounds: Grounds, today: Int) -> Bool {
+  held = booking.held else return false
+  not grounds.allows(booking.gathering.needs.kind, held)
+    or breaks_the_rules(grounds.marae, booking, held, today)
 }
 
 fn withdrawn(booking: Booking) -> Booking {

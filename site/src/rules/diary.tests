@@ -1,6 +1,8 @@
 import ./booking { Needs }
 import ./fixtures { agree, all_day, book, classroom, gathering, hall, offer, party_of }
-import ./fixtures { permit, quiet_diary, set_aside, their_hall }
+import ./fixtures { permit, quiet_diary, set_aside, their_hall, today }
+import ./marae { Space }
+import ./tikanga { Tikanga }
 
 test "the tangihanga's spaces aren't offered, even on the day of preparation" {
   var diary = quiet_diary()
@@ -121,4 +123,39 @@ test "a gathering can't be brought forward by more than the tikanga allows, eith
   hui = book(edit diary, hall, 100)
   expect offer(edit diary, hui, all_day(hall, 43)) fails Objection.too_far_off
   offer(edit diary, hui, all_day(hall, 44))
+}
+
+test "an offer of another date is withdrawn once that's further than the tikanga allows" {
+  var diary = quiet_diary()
+  for day in [12, 13] {
+    offer(edit diary, book(edit diary, hall, day), all_day(hall, day * 2 - 5))
+  }
+
+  var grounds = copy diary.grounds
+  grounds.set_tikanga(Tikanga { ..diary.grounds.marae.tikanga, furthest_move: 1 })
+  diary.change_grounds(grounds, today)
+  expect diary.bookings.map(it => it.held) == [some(all_day(hall, 19)), none]
+  permit(edit diary, :hui, :change_date, false)
+  expect diary.bookings.map(it => it.lost_hold) == [19, 21].map(day => some(all_day(hall, day)))
+}
+
+test "an offer is withdrawn if it loses its kitchen, unless it's of the family's own spaces" {
+  var diary = quiet_diary(), feast = gathering()
+  feast.needs.kitchen = true
+  for (space, day) in [(hall, 12), (classroom, 13)] {
+    offer(edit diary, diary.add(feast, all_day(space, day), :now), all_day(hall, day + 7))
+  }
+
+  var grounds = copy diary.grounds
+  grounds.put_space(Space { ..diary.grounds.marae.spaces[0], has_kitchen: false })
+  diary.change_grounds(grounds, today)
+  expect diary.bookings.map(it => it.held) == [some(all_day(hall, 19)), none]
+}
+
+test "an offer whose date has passed isn't judged by a later tikanga" {
+  var diary = quiet_diary()
+  offer(edit diary, book(edit diary, hall, 12), all_day(their_hall, 12))
+  day = each(12, 13)
+  permit(edit diary, :hui, :go_to_neighbour, false, day: day)
+  expect (diary.bookings[0].held is none) == (day == 12)
 }

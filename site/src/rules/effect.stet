@@ -12,7 +12,7 @@ pub data Effect {
 
 pub fn effect_of(diary: Diary, grounds: Grounds, today: Int) -> Effect {
   var changed = copy diary
-  changed.change_grounds(grounds)
+  changed.change_grounds(grounds, today)
   (before, after) = (queue(diary, today), queue(changed, today))
   (undecided_before, undecided_after) = (undecided(before), undecided(after))
   Effect {

@@ -70,12 +70,18 @@ pub fn set_aside(edit diary: Diary, until: Int = 13) {
 pub fn put(edit diary: Diary, tangihanga: Tangihanga) {
   var grounds = copy diary.grounds
   grounds.put_tangihanga(tangihanga)
-  diary.change_grounds(grounds)
+  diary.change_grounds(grounds, today)
 }
 
-pub fn permit(edit diary: Diary, kind: Kind, permission: Permission, is_allowed: Bool) {
+pub fn permit(
+  edit diary: Diary,
+  kind: Kind,
+  permission: Permission,
+  is_allowed: Bool,
+  day: Int = today,
+) {
   var grounds = copy diary.grounds, tikanga = copy diary.grounds.marae.tikanga
   tikanga.set(kind, permission, is_allowed)
   grounds.set_tikanga(tikanga)
-  diary.change_grounds(grounds)
+  diary.change_grounds(grounds, day)
 }

@@ -276,6 +276,6 @@ pub proof fn no_offer_outlives_the_rules(
 
 fn changed_to(diary: Diary, grounds: Grounds, today: Int) -> Diary {
   var after = copy diary
-  after.change_grounds(grounds)
+  after.change_grounds(grounds, today)
   after
 }

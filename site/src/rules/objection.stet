@@ -53,6 +53,18 @@ pub fn unsuitable(marae: Marae, booking: Booking, spot: Spot, today: Int) -> Obj
   lack_of_room(marae, booking, spot)
 }
 
+// Whether an offer that was made earlier couldn't be made now. One whose date has passed isn't
+// judged, since all that's left is to ask whether it went ahead.
+pub fn breaks_the_rules(marae: Marae, booking: Booking, held: Spot, today: Int) -> Bool {
+  claim result
+    == (day_of(held.span.last) >= today and not keeps_the_rules(marae, booking, held, today))
+
+  if day_of(held.span.last) < today { return false }
+  held.span.length() != booking.spot.span.length()
+    or against_tikanga(marae, booking, held, today) is not none
+    or lack_of_room(marae, booking, held) is not none
+}
+
 // The spaces that a family chose for itself are good enough, whatever the numbers say, unless it
 // has come to need more since. Even then it can stay where it is.
 pub fn lack_of_room(marae: Marae, booking: Booking, spot: Spot) -> Objection? {

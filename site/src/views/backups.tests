@@ -1,6 +1,6 @@
 import test_tabs { BrowserTab, css, open_tab, role }
 import ../steps { agree, cases_at, class, fill_in_booking, go_to, headlines, hold, linked }
-import ../steps { open_case, tournament, unveiling }
+import ../steps { open_case, scripts, tournament, unveiling }
 
 with test_tabs
 
@@ -138,4 +138,17 @@ test "whichever date in a backup is far off, it's refused or all of it can be lo
       tab.click("Close")
     }
   }
+}
+
+test "an offer that had outlived the rules when it was saved is withdrawn as the diary opens" {
+  tab = open_tab("/")
+  hold(tab, tournament, "Kōwhai School")
+  tab.click("Called Tama")
+  saved = tab.stored(:unsent, "desk") else ""
+  tab.store(:unsent, "desk", saved.replace(`"open_air":250`, `"open_air":79`))
+  tab.reload()
+  open_case(tab, tournament)
+  expect cases_at(tab, "held").is_empty() and scripts(tab)[0].contains("We can no longer offer")
+  hold(tab, tournament, "Thu 11 Mar")
+  expect cases_at(tab, "held") == [tournament]
 }
