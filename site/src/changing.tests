@@ -200,3 +200,58 @@ test "what a family has already said yes to stays settled when the rules change"
   make_change(tab, each(Change.no_neighbours, Change.room_for(79), Change.room_for(80)))
   expect cases_at(tab, "settled") == [tournament]
 }
+
+// Friday evening is in the clearing up, until the tangihanga is extended.
+fn move_class_to_friday(tab: BrowserTab) {
+  go_to(tab, "Bookings")
+  tab.click(class)
+  tab.type("From", "2027-03-05")
+  tab.click("Save")
+  go_to(tab, "Queue")
+}
+
+test "agreeing to share the clearing up isn't agreeing to share the funeral itself" {
+  tab = open_tab("/")
+  move_class_to_friday(tab)
+  agree(tab, class, "Go ahead as booked")
+  tab.click("Extend by a day")
+  expect cases_at(tab, "to_decide").has(class)
+  expect last_toast(tab) == "Extended to Sat 6 Mar. 1 new case, 1 case reopened."
+  expect tab.texts(css(".case .badge")) == ["Reopened", "Could share"]
+  expect tab.texts(css(".who strong")) == ["Whaea Rina"]
+  expect scripts(tab) == [
+    "Te reo class: Its spaces are free, but the tangihanga for Koro Wiremu will be on the grounds. "
+      + "It's now during the tangihanga itself. Ask whether they'd still like to come on Fri 5 Mar, "
+      + "evening.",
+  ]
+
+  agree(tab, class, "Go ahead as booked")
+  tab.click("Extend by a day")
+  expect cases_at(tab, "settled") == [class] and scripts(tab).is_empty()
+}
+
+test "an offer in the clearing up stays held when the funeral reaches it, and they're rung again" {
+  tab = open_tab("/")
+  move_class_to_friday(tab)
+  hold(tab, class, "Go ahead as booked")
+  tab.click("Called Whaea Rina")
+  tab.click("Extend by a day")
+  expect cases_at(tab, "held") == [class]
+  expect scripts(tab) == [
+    "Te reo class: Offer Classroom, Fri 5 Mar, evening. It's now during the tangihanga itself. "
+      + "It's held for them until they answer.",
+  ]
+
+  tab.click("Called Whaea Rina")
+  tab.click("Extend by a day")
+  expect scripts(tab).is_empty()
+  tab.click("They said yes")
+  expect cases_at(tab, "settled") == [class]
+}
+
+test "a class that agreed to share the funeral itself stays settled through an extension" {
+  tab = open_tab("/")
+  agree(tab, class, "Go ahead as booked")
+  tab.click("Extend by a day")
+  expect cases_at(tab, "settled") == [class] and scripts(tab).is_empty()
+}
