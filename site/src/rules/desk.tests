@@ -1,9 +1,12 @@
 import ./booking { BookingId, Gathering }
 import ./calls { News, calls_to_make }
+import ./cases { queue }
 import ./diary { Move }
 import ./fixtures { agree, all_day, book, classroom, gathering, hall, offer, party_of, quiet_diary }
-import ./fixtures { next_door, set_aside, their_hall, today }
+import ./fixtures { koro, next_door, put, set_aside, their_hall, today }
 import ./removal { is_neighbour_needed }
+import ./span { whole_days }
+import ./tangihanga { Tangihanga }
 
 // A hui on day 12, which the tangihanga has displaced.
 fn displaced() -> (Desk, BookingId) {
@@ -153,4 +156,52 @@ test "a neighbour hears that its spaces are free by their date, and not by the b
   make_calls(edit desk)
   agree(edit desk.diary, hui, all_day(hall, 19))
   expect owed(desk).map(it => (it.who, it.departure)) == [("Pita at Next door", 12)]
+}
+
+// The funeral is on one day, and day 12 is in its preparation, its clearing up or that day itself.
+type Day = Int where 11 <= it <= 13
+type Turn = move_funeral(Day) | hold_and_ring | ring | say_yes
+type Consent = nothing | margins | funeral
+
+fn move_funeral(edit desk: Desk, day: Day) {
+  put(edit desk.diary, Tangihanga { ..koro, span: whole_days(day, day), clearing: 4 })
+}
+
+test "however a funeral moves, a class is only settled beside it if that's what it said yes to" (
+  turns: List<Turn>,
+) {
+  var desk = Desk { diary: quiet_diary() }, day: Day = each(11, 12, 13)
+  class = book(edit desk.diary, classroom, 12)
+  move_funeral(edit desk, day)
+  var is_held = false, asked = Consent.nothing, agreed = Consent.nothing
+  for turn in turns {
+    match turn {
+      :move_funeral(to) => {
+        day = to
+        move_funeral(edit desk, day)
+      }
+      :hold_and_ring if not is_held => {
+        offer(edit desk.diary, class, all_day(classroom, 12))
+        make_calls(edit desk)
+        (is_held, asked) = (true, if day == 12 { :funeral } else { :margins })
+      }
+      :ring => {
+        make_calls(edit desk)
+        if day == 12 { asked = :funeral }
+      }
+      :say_yes if is_held => {
+        desk.answer(party_of(desk.diary, class), :yes, today)
+        is_held = false
+        agreed = if day == 12 { asked } else { :margins }
+      }
+      else => {}
+    }
+
+    is_covered = agreed == :funeral or (agreed == :margins and day != 12)
+    expect queue(desk.diary, today)[0].stage
+      == if is_held { :held } else if is_covered { :settled } else { :to_decide }
+    if day == 12 and asked == :margins and (is_held or not is_covered) {
+      expect owed(desk).size == 1
+    }
+  }
 }
