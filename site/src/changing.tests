@@ -255,3 +255,28 @@ test "a class that agreed to share the funeral itself stays settled through an e
   tab.click("Extend by a day")
   expect cases_at(tab, "settled") == [class] and scripts(tab).is_empty()
 }
+
+test "a yes from a family that hasn't heard of the extension doesn't settle it beside the funeral" {
+  tab = open_tab("/")
+  move_class_to_friday(tab)
+  hold(tab, class, "Go ahead as booked")
+  if each(true, false) { tab.click("Called Whaea Rina") }
+  expect tab.count(css(".caution")) == 0
+  tab.click("Extend by a day")
+  expect tab.has_text(css(".caution"), "It's now during the tangihanga itself.")
+  tab.click("They said yes")
+  expect cases_at(tab, "to_decide").has(class)
+  expect scripts(tab).size == 1 and scripts(tab)[0].contains("now during the tangihanga itself")
+  expect not scripts(tab)[0].contains("no longer")
+  agree(tab, class, "Go ahead as booked")
+  expect cases_at(tab, "settled") == [class] and scripts(tab).is_empty()
+}
+
+test "a family that's thinking over the clearing up is rung again when the funeral reaches it" {
+  tab = open_tab("/")
+  move_class_to_friday(tab)
+  open_case(tab, class)
+  tab.click("Called Whaea Rina")
+  tab.click("Extend by a day")
+  expect scripts(tab).size == 1 and scripts(tab)[0].contains("now during the tangihanga itself")
+}

@@ -72,7 +72,7 @@ pub fn offer(party: PartyId, moves: [Move], is_agreed: Bool) {
   today = state.today
   state.change(desk => {
     desk.diary.hold(party, moves, today)
-    if is_agreed { desk.answer(party, :yes, today) }
+    if is_agreed { desk.answer(party, :already_agreed, today) }
   }) catch _ {
     toasts.show("That's no longer free, so nothing was held.", kind: :error)
   }

@@ -3,7 +3,7 @@ import json { Json }
 import ./marae { People, Room }
 import ./span { Slot, day_of, parts_a_day }
 import ./spot { Spot }
-import ./tangihanga { TangihangaId }
+import ./tangihanga { Tangihanga, TangihangaId }
 import ./tikanga { Kind }
 
 pub type BookingId = distinct Int
@@ -39,13 +39,17 @@ pub data Booking {
   standing: Standing = :on,
   // An alternative that's awaiting the family's answer.
   held: Spot? = none,
+  // The tangihanga whose own days the latest alternative was during, when it was first held.
+  offered_funerals: List<TangihangaId> = [],
   // Moves are measured from here. Two linked bookings are meant to begin as far apart as these are.
   linked_at: Slot,
   // What it was first booked for, once an alternative has been agreed, and what it needed then.
   first_spot: Spot? = none,
   first_needs: Needs? = none,
-  // The tangihanga that the family has agreed to go ahead beside.
+  // The tangihanga that the family has agreed to go ahead beside, and those of them for which that
+  // takes in the funeral itself, as well as the preparation and clearing up.
   beside: List<TangihangaId> = [],
+  beside_funerals: List<TangihangaId> = [],
   // Whether it couldn't stay where it is, as things stood before its date passed.
   was_barred: Bool = false,
   declined: List<Spot> = [],
@@ -61,6 +65,10 @@ pub fn Booking.blocks(self, spot: Spot) -> Bool { @occupies(spot) or @holds(spot
 pub fn Booking.occupies(self, spot: Spot) -> Bool { @standing == :on and @spot.clashes_with(spot) }
 
 pub fn Booking.holds(self, spot: Spot) -> Bool { @held is some(held) and held.clashes_with(spot) }
+
+pub fn Booking.has_agreed_to(self, host: Tangihanga) -> Bool {
+  @beside.has(host.id) and (@beside_funerals.has(host.id) or not host.is_funeral_during(@spot))
+}
 
 // An older diary doesn't say what it first needed, so it's then taken to need more.
 pub fn Booking.needs_more_than_at_first(self) -> Bool {

@@ -2,11 +2,13 @@
 // so one that's overtaken by events changes or goes by itself.
 import json { Json }
 import ./booking { Booking, BookingId, sets_out, sets_out_no_sooner }
-import ./cases { is_displaced, is_over, needs_deciding, trouble }
+import ./cases { is_displaced, is_over, is_overtaken, needs_deciding, trouble }
 import ./diary { Diary }
+import ./grounds { Grounds }
 import ./marae { Marae, Neighbour }
 import ./span { day_of }
 import ./spot { Spot, VenueId, home }
+import ./tangihanga { TangihangaId }
 
 // What a family should know about one of its bookings.
 pub type News =
@@ -18,7 +20,15 @@ pub type News =
   | waiting
   | cancelled
 
-pub data Update { booking: Booking, heard: News, news: News }
+pub data Update {
+  booking: Booking,
+  heard: News,
+  news: News,
+  // The tangihanga whose own days its offer, or else its booking, is during.
+  funerals: List<TangihangaId>,
+  // Whether those days have come over what it's being asked about.
+  is_overtaken: Bool,
+}
 
 // What we need of a neighbour. It has its own copy of the title, so that the spaces can still be
 // given back if the booking is deleted.
@@ -31,7 +41,13 @@ pub type Message =
 // `departure` is the day when the first of the guests that it concerns set out.
 pub data Call { key key: Text, who: Text, phone: Text, departure: Int, message: Message }
 
-pub data Told { families: Map<BookingId, News> = Map(), neighbours: List<Request> = [] }
+pub data Told {
+  families: Map<BookingId, News> = Map(),
+  // The tangihanga whose own days it was during, when each family last heard.
+  funerals: Map<BookingId, List<TangihangaId>> = Map(),
+  neighbours: List<Request> = [],
+}
+
 pub Told is Json
 
 pub fn news_of(diary: Diary, booking: Booking, today: Int) -> News {
@@ -60,18 +76,59 @@ pub fn Told.heard(self, booking: Booking) -> News {
   @families.get(booking.id) else :going_ahead(booking.spot)
 }
 
+// Whether a funeral's own days have come over a family's offer, or else its booking, since that was
+// last put to it.
+pub fn Told.has_missed_a_funeral(self, grounds: Grounds, booking: Booking) -> Bool {
+  claim if not result and booking.held is some(held) {
+    every host in grounds.funerals_during(held) { was_put_to(self, booking, held, host) }
+  }
+
+  heard = @heard(booking)
+  was_asked = if booking.held is some(held) {
+    heard is :offered(spot, _) and spot == held
+  } else {
+    heard == :could_share
+  }
+
+  if not was_asked { return is_overtaken(grounds, booking) }
+  known = @funerals.get(booking.id) else []
+  grounds.funerals_during(booking.held else booking.spot).any(id => not known.has(id))
+}
+
+// Whether an offer was during a funeral's own days when the family was last rung about it, or, if
+// it hasn't been, when it was first held.
+pub spec fn was_put_to(told: Told, booking: Booking, held: Spot, host: TangihangaId) -> Bool {
+  if told.heard(booking) is :offered(spot, _) and spot == held {
+    told.funerals.get(booking.id) is some(known) and known.has(host)
+  } else {
+    booking.offered_funerals.has(host)
+  }
+}
+
+pub fn Told.update(self, grounds: Grounds, booking: Booking, news: News) -> Update {
+  Update {
+    booking,
+    heard: @heard(booking),
+    news,
+    funerals: grounds.funerals_during(booking.held else booking.spot),
+    is_overtaken: is_overtaken(grounds, booking) or @has_missed_a_funeral(grounds, booking),
+  }
+}
+
 // What each family has yet to hear.
 pub fn updates(diary: Diary, told: Told, today: Int) -> List<Update> {
   diary.bookings.filter_map(booking => {
     (heard, news) = (told.heard(booking), news_of(diary, booking, today))
     has_happened = news is :going_ahead(spot) and day_of(spot.span.last) < today
     is_expected = heard.place() is some(spot) and day_of(spot.span.last) >= today
-    if heard == news or (has_happened and not is_expected) { return none }
-    Update { booking, heard, news }
+    is_asked_again =
+      news is :offered(_, _) | :could_share and told.has_missed_a_funeral(diary.grounds, booking)
+    if (heard == news and not is_asked_again) or (has_happened and not is_expected) { return none }
+    told.update(diary.grounds, booking, news)
   })
 }
 
-fn News.place(self) -> Spot? {
+pub fn News.place(self) -> Spot? {
   match self {
     :going_ahead(spot) | :offered(spot, _) => spot
     else => none
@@ -269,7 +326,7 @@ pub fn Told.note(edit self, message: Message) {
   }
 
   match message {
-    :family(said) => for update in said { @families[update.booking.id] = update.news }
+    :family(said) => for update in said { @hear(update) }
     :neighbour(_, wanted, released) => {
       mentioned = wanted + released
       @neighbours.retain(it => not mentioned.any(other => is_same_place(it, other)))
@@ -278,19 +335,25 @@ pub fn Told.note(edit self, message: Message) {
   }
 }
 
+pub fn Told.hear(edit self, update: Update) {
+  @families[update.booking.id] = update.news
+  @funerals[update.booking.id] = copy update.funerals
+}
+
 // Unless the last thing that a family heard is the truth, a displaced booking has a call on the
 // list.
 pub proof fn the_displaced_are_warned(diary: Diary, told: Told, today: Int, booking: Booking) {
   require diary.bookings.has(booking) and booking.held is none
   require is_displaced(diary.grounds, booking, today)
 
-  spec warning = Update { booking, heard: told.heard(booking), news: :must_move }
+  spec warning = told.update(diary.grounds, booking, :must_move)
   claim if told.heard(booking) != :must_move and calls_to_make(diary, told, today) returns calls {
     any call in calls { passes_on(call, warning) }
   }
 }
 
-// Nothing is held for a family without its being told what, or being on the list to be told.
+// Nothing is held for a family without its being told what, and of each funeral that it's during,
+// or being on the list to be told.
 pub proof fn every_offer_is_passed_on(
   diary: Diary,
   told: Told,
@@ -301,10 +364,11 @@ pub proof fn every_offer_is_passed_on(
   require diary.bookings.has(booking) and booking.held == held
 
   spec offer = News.offered(held, any it in diary.grounds.tangihanga { it.is_during(held) })
-  claim if told.heard(booking) != offer and calls_to_make(diary, told, today) returns calls {
-    any call in calls {
-      passes_on(call, Update { booking, heard: told.heard(booking), news: offer })
-    }
+  spec is_news = told.heard(booking) != offer
+    or any host in diary.grounds.funerals_during(held) { not was_put_to(told, booking, held, host) }
+
+  claim if is_news and calls_to_make(diary, told, today) returns calls {
+    any call in calls { passes_on(call, told.update(diary.grounds, booking, offer)) }
   }
 }
 

@@ -41,7 +41,7 @@ pub fn trouble(grounds: Grounds, booking: Booking) -> Trouble? {
   }
 
   host = try grounds.tangihanga.first_where(
-    it => it.is_during(booking.spot) and not booking.beside.has(it.id)
+    it => it.is_during(booking.spot) and not booking.has_agreed_to(it)
   )
   :could_share(host.id)
 }
@@ -50,8 +50,18 @@ spec fn is_in_trouble(grounds: Grounds, booking: Booking) -> Bool {
   booking.standing == :on
     and (not grounds.allows(booking.gathering.needs.kind, booking.spot)
       or any it in grounds.tangihanga {
-        it.is_during(booking.spot) and not booking.beside.has(it.id)
+        it.is_during(booking.spot) and not booking.has_agreed_to(it)
       })
+}
+
+// Whether a funeral's own days have come over what's held for a booking, or else over a spot where
+// it agreed to share just the preparation or clearing up.
+pub fn is_overtaken(grounds: Grounds, booking: Booking) -> Bool {
+  if booking.held is some(held) {
+    return grounds.funerals_during(held).any(id => not booking.offered_funerals.has(id))
+  }
+
+  grounds.tangihanga.any(it => booking.beside.has(it.id) and not booking.has_agreed_to(it))
 }
 
 // Every case, starting with those whose guests set out soonest.
@@ -201,7 +211,8 @@ pub fn is_over(grounds: Grounds, booking: Booking, today: Int) -> Bool {
 
 // One that has shared the grounds as agreed isn't brought back by a later change of tikanga.
 fn went_ahead_alongside(grounds: Grounds, booking: Booking) -> Bool {
-  not booking.was_barred and grounds.alongside(booking.spot).all(id => booking.beside.has(id))
+  not booking.was_barred
+    and grounds.tangihanga.all(it => not it.is_during(booking.spot) or booking.has_agreed_to(it))
 }
 
 // Whether one of its bookings is to be decided again, after something had been offered or agreed.
@@ -233,7 +244,7 @@ pub spec fn is_displaced(grounds: Grounds, booking: Booking, today: Int) -> Bool
           it.is_during(spot)
             and (day_of(spot.span.last) >= today
               or booking.was_barred
-              or not booking.beside.has(it.id))
+              or not booking.has_agreed_to(it))
         }))
 }
 

@@ -1,7 +1,7 @@
 // All that the page saves: the diary, and who has been told what.
 import json { Json }
 import ./booking { BookingId, Gathering, PartyId }
-import ./calls { Call, Told, news_of }
+import ./calls { Call, Told, news_of, was_put_to }
 import ./diary { Diary, Taken, leaves_others_alone }
 import ./spot { Spot }
 
@@ -15,20 +15,49 @@ pub data Desk {
   is_example: Bool = false,
 }
 
-pub Desk is Json
+pub Desk is Json {
+  is_saved = true
+  version = 2
+  fn upgrade(take old: DeskV1) -> Desk { upgraded(old) }
+}
 
-pub type Answer = yes | no
+// The first version didn't tell a funeral's own days from its preparation and clearing up.
+data DeskV1 {
+  diary: Diary,
+  told: Told = Told {},
+  made_calls: List<MadeCall> = [],
+  is_example: Bool = false,
+}
+
+pub DeskV1 is Json
+
+// What a family was asked, and what it agreed to, stand for the days as they were saved.
+fn upgraded(take first: DeskV1) -> Desk {
+  var DeskV1 { diary, told, made_calls, is_example } = take first
+  diary.upgrade_bookings()
+  for booking in diary.bookings {
+    if not told.families.has(booking.id) { continue }
+    asked_about = told.heard(booking).place() else booking.spot
+    told.funerals[booking.id] = diary.grounds.funerals_during(asked_about)
+  }
+
+  Desk { diary, told, made_calls, is_example }
+}
+
+// `already_agreed` is a yes to the offer as it stands now, and not as they last heard it.
+pub type Answer = yes | already_agreed | no
 
 const most_made_calls = 100
 
 // A family that has just answered an offer knows how it now stands, and needs no call to say so.
 // If the offer was to several contacts, the page can't tell which answered, so each is still rung.
+// So is one that says yes without having heard that the offer is now during the funeral itself.
 pub fn Desk.answer(edit self, party: PartyId, answer: Answer, today: Int) {
   claim leaves_others_alone(old @diary.bookings, @diary.bookings, party)
   claim every at, before in old @diary.bookings {
     now = @diary.bookings[at]
     if before.party == party and before.held is some(held) {
-      now.held is none and now.spot == if answer == :yes { held } else { before.spot }
+      now.held is none and now.spot == if answer == :no { before.spot } else { held }
     } else {
       now == before and @told.heard(now) == (old @told).heard(before)
     }
@@ -45,7 +74,26 @@ pub fn Desk.answer(edit self, party: PartyId, answer: Answer, today: Int) {
       }
   }
 
+  // A yes only covers a funeral that the offer was during when it was last put to the family.
+  claim every at, before in old @diary.bookings {
+    if answer == :yes and before.party == party and before.held is some(held) {
+      every host in @diary.bookings[at].beside_funerals {
+        was_put_to(old @told, before, held, host)
+      }
+    }
+  }
+
   asked = @diary.bookings.filter(it => it.party == party and it.held is not none)
+
+  unaware = asked
+    .filter(it => answer == :yes and @told.has_missed_a_funeral(@diary.grounds, it))
+    .map(it => it.id)
+
+  prove every it in @diary.bookings {
+    if answer == :yes and it.party == party and not unaware.has(it.id) and it.held is some(held) {
+      every host in @diary.grounds.funerals_during(held) { was_put_to(@told, it, held, host) }
+    }
+  }
 
   // What each family believes is written down first, or a move would pass for known to it.
   for done, booking in asked {
@@ -56,13 +104,15 @@ pub fn Desk.answer(edit self, party: PartyId, answer: Answer, today: Int) {
   }
 
   match answer {
-    :yes => @diary.accept(party)
+    :yes | :already_agreed => @diary.accept(party, unaware: unaware)
     :no => @diary.decline(party)
   }
 
+  @told.funerals.retain((id, _) => not unaware.has(id))
   if asked.any(a => asked.any(b => not has_same_contact(a.gathering, b.gathering))) { return }
   for booking in @diary.bookings.filter(it => asked.any(before => before.id == it.id)) {
-    @told.families[booking.id] = news_of(@diary, booking, today)
+    if unaware.has(booking.id) { continue }
+    @told.hear(@told.update(@diary.grounds, booking, news_of(@diary, booking, today)))
   }
 }
 

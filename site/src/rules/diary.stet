@@ -210,7 +210,13 @@ pub fn Diary.hold(edit self, party: PartyId, moves: [Move], today: Int) {
     now = @bookings[at]
     now == before
       or (before.held is none and any move in moves {
-        move.booking == before.id and now == Booking { ..before, held: move.spot, lost_hold: none }
+        move.booking == before.id
+          and now == Booking {
+            ..before,
+            held: move.spot,
+            offered_funerals: @grounds.funerals_during(move.spot),
+            lost_hold: none,
+          }
       })
   }
 
@@ -233,11 +239,13 @@ fn Diary.hold_one(edit self, party: PartyId, move: Move, today: Int) {
   if @bookings[at].held is not none { fail Objection.already_held }
   if @objection(@bookings[at], move.spot, today) is some(objection) { fail objection }
   @bookings[at].held = move.spot
+  @bookings[at].offered_funerals = @grounds.funerals_during(move.spot)
   @bookings[at].lost_hold = none
 }
 
 // The family said yes. Everything that's held for the party is booked at once, and it can't fail.
-pub fn Diary.accept(edit self, party: PartyId) {
+// Those that are unaware of a funeral that has come over their offer don't agree to share with it.
+pub fn Diary.accept(edit self, party: PartyId, unaware: [BookingId] = []) {
   claim leaves_others_alone(old @bookings, @bookings, party)
 
   // A move can't hide from the flag by changing what it's measured from.
@@ -258,6 +266,8 @@ pub fn Diary.accept(edit self, party: PartyId) {
           } else {
             (before.first_spot, before.first_needs)
           }
+        and now.beside_funerals
+          == if unaware.has(before.id) { [] } else { @grounds.funerals_during(held) }
         and every host in now.beside {
           any it in @grounds.tangihanga { it.id == host and it.is_during(held) }
         }
@@ -266,10 +276,13 @@ pub fn Diary.accept(edit self, party: PartyId) {
     }
   }
 
-  @bookings = @bookings.map(it => if it.party == party { accepted(it, @grounds) } else { it })
+  @bookings = @bookings.map(booking => {
+    if booking.party != party { return booking }
+    accepted(booking, @grounds, unaware.has(booking.id))
+  })
 }
 
-fn accepted(booking: Booking, grounds: Grounds) -> Booking {
+fn accepted(booking: Booking, grounds: Grounds, is_unaware: Bool) -> Booking {
   spot = booking.held else return booking
   first_spot = booking.first_spot else booking.spot
   first_needs = if booking.first_spot is none {
@@ -286,6 +299,7 @@ fn accepted(booking: Booking, grounds: Grounds) -> Booking {
     standing: :on,
     held: none,
     beside: grounds.alongside(spot),
+    beside_funerals: if is_unaware { [] } else { grounds.funerals_during(spot) },
   }
 }
 
@@ -380,6 +394,16 @@ pub fn Diary.note_barred(edit self, today: Int) {
     if day_of(booking.spot.span.last) < today { continue }
     booking.was_barred = not @grounds.allows(booking.gathering.needs.kind, booking.spot)
   }
+}
+
+// For a diary that the first version saved. Its offers and agreements stand for the days as they
+// are.
+pub fn Diary.upgrade_bookings(edit self) {
+  @bookings = @bookings.map(booking => Booking {
+    ..booking,
+    offered_funerals: if booking.held is some(held) { @grounds.funerals_during(held) } else { [] },
+    beside_funerals: @grounds.funerals_during(booking.spot).filter(id => booking.beside.has(id)),
+  })
 }
 
 // Puts bookings off, or cancels them. Their spots are freed, and so is what's held for the party.

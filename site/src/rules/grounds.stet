@@ -70,6 +70,11 @@ pub fn Grounds.alongside(self, spot: Spot) -> List<TangihangaId> {
   @tangihanga.filter(it => it.is_during(spot)).map(it => it.id)
 }
 
+// Those of them whose own days it would share.
+pub fn Grounds.funerals_during(self, spot: Spot) -> List<TangihangaId> {
+  @tangihanga.filter(it => it.is_funeral_during(spot)).map(it => it.id)
+}
+
 // Replaces the tangihanga that has this one's id, or else adds it with an id of its own.
 pub fn Grounds.put_tangihanga(edit self, take tangihanga: Tangihanga) {
   claim @marae == old @marae

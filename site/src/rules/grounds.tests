@@ -1,6 +1,7 @@
-import ./cases { queue }
+import ./calls { calls_to_make }
+import ./cases { Stage, queue }
 import ./desk { Desk }
-import ./fixtures { today }
+import ./fixtures { set_aside, today }
 
 // What the first version of the page saved for a hui with an offer, and another that's sharing.
 const backup_bytes: [u8] = embed "first_backup.json"
@@ -31,4 +32,26 @@ test "a backup isn't read if an id would be given out again, or is in use twice"
     (`{"id":1,"name"`, `{"id":0,"name"`),
   )
   expect read_backup(from, to) is none
+}
+
+test "an agreement in an older diary stands for the days as they were saved" {
+  (first, stage) = each((`"first":48`, Stage.settled), (`"first":52`, Stage.to_decide))
+  saved = read_backup(`"first":44`, first) else panic("it was refused")
+  var desk = json.try_decode<Desk>(json.encode(saved)) else panic("it wasn't read back")
+  expect queue(desk.diary, today)[1].stage == :settled
+  set_aside(edit desk.diary)
+  expect queue(desk.diary, today)[1].stage == stage
+
+  // Reading it again doesn't stretch the agreement to the new days.
+  expect json.try_decode<Desk>(json.encode(desk)) == desk
+}
+
+test "a family that an older diary had asked about the funeral itself isn't rung again" {
+  text = backup_bytes.utf8_lossy()
+    .replace(`"beside":[5]`, `"beside":[]`)
+    .replace(`"families":[]`, `"families":[[2,"could_share"]]`)
+  desk = json.try_decode<Desk>(text) else panic("it was refused")
+  expect queue(desk.diary, today).map(it => it.stage) == [:held, :to_decide]
+  expect calls_to_make(desk.diary, desk.told, today).map(it => it.key)
+    == ["neighbour 1", "family 1"]
 }

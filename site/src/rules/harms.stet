@@ -2,7 +2,7 @@
 // diary's own tests for a clash, so a slip in those couldn't hide here.
 import ./alternatives { alternatives }
 import ./booking { Booking, BookingId }
-import ./calls { Request, Told, Update, calls_to_make, news_of, passes_on }
+import ./calls { Request, Told, calls_to_make, news_of, passes_on }
 import ./cases {
   Case, is_displaced, moved_together, nobody_is_forgotten, queue, together_or_flagged,
 }
@@ -192,7 +192,7 @@ pub proof fn nobody_counts_on_a_lost_place(
 
   claim if calls_to_make(diary, told, today) returns calls {
     any call in calls {
-      passes_on(call, Update { booking, heard, news: news_of(diary, booking, today) })
+      passes_on(call, told.update(diary.grounds, booking, news_of(diary, booking, today)))
     }
   }
 }
@@ -232,7 +232,7 @@ pub proof fn a_lost_offer_reopens_its_case(diary: Diary, today: Int, booking: Bo
   require diary.bookings.has(booking) and booking.standing == :on and booking.held is none
   require booking.lost_hold == lost and day_of(lost.span.last) >= today
   require any it in diary.grounds.tangihanga {
-    it.is_during(booking.spot) and not booking.beside.has(it.id)
+    it.is_during(booking.spot) and not booking.has_agreed_to(it)
   }
 
   claim any case in queue(diary, today) { case.bookings.has(booking) and case.stage == :to_decide }
@@ -278,4 +278,22 @@ fn changed_to(diary: Diary, grounds: Grounds, today: Int) -> Diary {
   var after = copy diary
   after.change_grounds(grounds, today)
   after
+}
+
+// No family is settled on the grounds, at any moment of a funeral, unless it agreed to the funeral.
+pub proof fn nobody_is_settled_beside_a_funeral_unasked(
+  diary: Diary,
+  today: Int,
+  booking: Booking,
+  host: Tangihanga,
+  space: SpaceId,
+  slot: Int,
+) {
+  require diary.bookings.has(booking) and is_booked(booking, space, slot) and day_of(slot) >= today
+  require diary.grounds.tangihanga.has(host) and host.span.first <= slot <= host.span.last
+  require booking.spot.venue == home and not booking.beside_funerals.has(host.id)
+
+  claim any case in queue(diary, today) {
+    case.bookings.has(booking) and (case.stage == :to_decide or case.stage == :held)
+  }
 }

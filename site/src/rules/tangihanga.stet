@@ -32,6 +32,11 @@ pub fn Tangihanga.is_during(self, spot: Spot) -> Bool {
   spot.venue == home and @is_on_in(spot.span)
 }
 
+// Whether it's there during the funeral itself, and not just the preparation or clearing up.
+pub fn Tangihanga.is_funeral_during(self, spot: Spot) -> Bool {
+  spot.venue == home and @span.overlaps(spot.span)
+}
+
 // Whether a spot needs a space that's set aside.
 pub fn Tangihanga.takes(self, spot: Spot) -> Bool {
   @is_on_in(spot.span) and spot.spaces.any(space => @spaces.has(space))

@@ -10,3 +10,4 @@
 h3 { display: flex; align-items: center; gap: 0.5rem; margin: 0; font: 600 1rem var(--font-sans); color: var(--warning) }
 ul { margin: 0; padding: 0; list-style: none }
 p { margin: 0 }
+.caution { font-weight: 550 }

@@ -6,7 +6,7 @@ import ../rules/cases { Case, needs_deciding }
 import ../rules/spot { home }
 import ../state
 import ../words/places { listed, spot_text }
-import ../words/reasons { contacts_text }
+import ../words/reasons { contacts_text, during_the_funeral }
 
 pub view Hold(case: Case) {
   live offered = case.bookings.filter(it => it.held is not none)
@@ -24,6 +24,11 @@ pub view Hold(case: Case) {
         </li>
       }
     </ul>
+    if @offered.any(it => state.desk.told.has_missed_a_funeral(state.grounds, it)) {
+      <p class="caution">
+        "{during_the_funeral} Tell them, and mark the call as made, or a yes won't cover that."
+      </p>
+    }
     if not @undecided.is_empty() {
       <p>
         "Once they've answered, there's still {listed(@undecided.map(it => it.gathering.title))} to decide."

@@ -12,6 +12,8 @@ import ../rules/tikanga { Kind }
 import ./dates { day_text, relative_day_text }
 import ./places { listed, spaces_text, venue_name }
 
+pub const during_the_funeral = "It's now during the tangihanga itself."
+
 pub fn case_title(case: Case) -> Text {
   case.whole_party().map(it => it.gathering.title).join(" + ")
 }

@@ -6,7 +6,7 @@ import ../rules/span { day_of }
 import ../rules/spot { Spot }
 import ./dates { relative_day_text, span_text }
 import ./places { place_text, spaces_text }
-import ./reasons { trouble_text }
+import ./reasons { during_the_funeral, trouble_text }
 
 // There's a line for each thing to cover.
 pub fn script(grounds: Grounds, call: Call, today: Int) -> List<Text> {
@@ -40,6 +40,12 @@ fn update_text(grounds: Grounds, update: Update, today: Int) -> Text {
 fn withdrawal(marae: Marae, update: Update) -> Text? {
   :offered(heard, _) = update.heard else return none
   if update.booking.held == heard or update.news == :going_ahead(heard) { return none }
+
+  // They said yes to it, and are being asked again.
+  if update.news == :could_share and update.is_overtaken and update.booking.spot == heard {
+    return none
+  }
+
   "We can no longer offer {where_and_when(marae, heard)}."
 }
 
@@ -60,9 +66,12 @@ fn news_text(marae: Marae, update: Update, today: Int) -> Text {
       "Its date, {booked}, has passed. Ask whether they need a new one."
     :going_ahead(spot) => "It's going ahead in {where_and_when(marae, spot)}."
     :must_move => "It can't go ahead as booked for {booked}. Ask the guests not to set out until we've found another way."
+    :could_share if update.is_overtaken =>
+      "{during_the_funeral} Ask whether they'd still like to come on {booked}."
     :could_share => "Ask whether they'd still like to come on {booked}."
     :linked_in_doubt =>
       "A booking that it's linked to may have to move, so it may not stay on {booked}."
+    :offered(spot, _) if update.is_overtaken => "Offer {where_and_when(marae, spot)}. {during_the_funeral} It's held for them until they answer."
     :offered(spot, is_alongside) => {
       alongside = if is_alongside { ", alongside the tangihanga" } else { "" }
       "Offer {where_and_when(marae, spot)}{alongside}. It's held for them until they answer."
