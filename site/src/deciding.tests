@@ -1,6 +1,6 @@
-import test_tabs { css, open_tab, wait }
+import test_tabs { BrowserTab, css, open_tab, wait }
 import ./steps { agree, cases_at, class, headlines, health_hui, hold, linked, open_case, pick }
-import ./steps { tournament, unveiling }
+import ./steps { birthday, go_to, open_saved_example, scripts, tournament, unveiling }
 
 with test_tabs
 
@@ -169,4 +169,48 @@ test "a linked booking whose date passes before the answer is flagged if it's le
   pick(tab, "Wed 24 Mar")
   tab.click("They've already agreed")
   expect cases_at(tab, "settled") == [linked]
+}
+
+// It has the same spaces as the example's, and a day to prepare.
+fn enter_tangihanga(tab: BrowserTab, from: Str, until: Str) {
+  tab.click("Enter a tangihanga")
+  tab.type("Tangihanga for", "Kuia Mere")
+  tab.type("From", from)
+  tab.type("Until", until)
+  tab.click("Set aside")
+}
+
+fn is_queued(tab: BrowserTab, title: Str) -> Bool {
+  tab.texts(css(".case-button strong")).has(title)
+}
+
+fn is_to_be_rung(tab: BrowserTab, who: Str) -> Bool {
+  go_to(tab, "Calls")
+  is_listed = tab.texts(css(".who strong")).has(who)
+  go_to(tab, "Queue")
+  is_listed
+}
+
+test "yesterday's gathering can be said to have gone ahead, and then stays over" {
+  tab = open_saved_example()
+  wait(144h)
+  enter_tangihanga(tab, "2027-03-07", "2027-03-09")
+  expect cases_at(tab, "to_decide").has(birthday) and is_to_be_rung(tab, "Lena")
+  open_case(tab, birthday)
+  tab.click("It went ahead")
+  expect not is_queued(tab, birthday) and not is_to_be_rung(tab, "Lena")
+  tab.click("Undo")
+  expect cases_at(tab, "to_decide").has(birthday)
+  tab.click("Redo")
+  tab.reload()
+  tab.click("Extend by a day")
+  expect not is_queued(tab, birthday) and not is_to_be_rung(tab, "Lena")
+}
+
+test "a gathering that ends today can't be said to have gone ahead" {
+  tab = open_saved_example()
+  wait(120h)
+  enter_tangihanga(tab, "2027-03-07", "2027-03-09")
+  open_case(tab, birthday)
+  expect cases_at(tab, "to_decide").has(birthday) and not tab.is_visible("It went ahead")
 }

@@ -2,7 +2,7 @@
 //
 // A test's clock starts on Monday 1 March 2027. So the example's tangihanga runs from Tuesday to
 // Friday, and its spaces are set aside from Monday afternoon to Friday night.
-import test_tabs { BrowserTab, css }
+import test_tabs { BrowserTab, css, open_tab }
 
 pub const linked = "Owners' overnight stay + Land trust hui"
 pub const class = "Te reo class"
@@ -10,6 +10,13 @@ pub const unveiling = "Unveiling for Nanny Pare"
 pub const health_hui = "Kaumātua health hui"
 pub const tournament = "Kī-o-rahi tournament"
 pub const birthday = "Aroha's 21st"
+
+// Until it's saved, the example's dates are counted from whatever day it is.
+pub fn open_saved_example() -> BrowserTab {
+  tab = open_tab("/")
+  tab.click("Hide this notice")
+  tab
+}
 
 pub fn open_case(tab: BrowserTab, title: Str) { tab.click(css(".case-button strong", text: title)) }
 
