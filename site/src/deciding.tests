@@ -214,3 +214,16 @@ test "a gathering that ends today can't be said to have gone ahead" {
   open_case(tab, birthday)
   expect cases_at(tab, "to_decide").has(birthday) and not tab.is_visible("It went ahead")
 }
+
+test "on any day, just the cases with an undecided booking that has passed can have gone ahead" {
+  tab = open_saved_example()
+  open_case(tab, health_hui)
+  tab.click("Wait for a date")
+  days = each(0..=5)
+  wait(24h * days)
+  expect cases_at(tab, "waiting") == [health_hui]
+  for (title, last_day) in [(linked, 2), (unveiling, 4), (tournament, 3), (health_hui, 99)] {
+    open_case(tab, title)
+    expect tab.is_visible("It went ahead") == (last_day < days)
+  }
+}
