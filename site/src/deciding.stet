@@ -2,7 +2,7 @@
 import widgets/toasts
 import ./rules/alternatives { alternatives }
 import ./rules/booking { Booking, BookingId, PartyId, Standing }
-import ./rules/cases { Case }
+import ./rules/cases { Case, needs_deciding }
 import ./rules/desk { Answer }
 import ./rules/diary { Move }
 import ./rules/span { Span }
@@ -31,6 +31,10 @@ pub live options = if @case is some(open_case) and not open_case.has_hold() {
 } else {
   []
 }
+
+pub live could_have_gone_ahead = @chosen.any(
+  it => it.has_passed(state.today) and needs_deciding(state.grounds, it) and not it.went_ahead
+)
 
 // This is none once what was picked is no longer to be had.
 pub live picked = @options.first_where(it => it.moves == @considered)
@@ -94,6 +98,13 @@ pub fn release(party: PartyId) {
 pub fn stand_down(party: PartyId, standing: Standing) {
   ids = @chosen.map(it => it.id)
   state.change(desk => desk.diary.stand_down(party, ids, standing))
+  open(party)
+}
+
+pub fn mark_gone_ahead(party: PartyId) {
+  (ids, today) = (@chosen.map(it => it.id), state.today)
+  state.change(desk => desk.diary.mark_gone_ahead(ids, today))
+  toasts.show("It's recorded as having gone ahead.")
   open(party)
 }
 

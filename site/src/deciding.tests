@@ -227,3 +227,37 @@ test "on any day, just the cases with an undecided booking that has passed can h
     expect tab.is_visible("It went ahead") == (last_day < days)
   }
 }
+
+test "of linked bookings, only those that are ticked and have passed are said to have gone ahead" {
+  tab = open_saved_example()
+  wait(72h)
+  open_case(tab, linked)
+  tab.click("Include Owners' overnight stay")
+  expect not tab.is_visible("It went ahead")
+  tab.click("Include Owners' overnight stay")
+  tab.click("It went ahead")
+  expect tab.texts(css(".position")) == [
+    "Recorded as having gone ahead.",
+    "Wharenui is set aside for the tangihanga for Koro Wiremu.",
+  ]
+  expect not tab.is_visible("It went ahead") and cases_at(tab, "to_decide").has(linked)
+  tab.click("Earlier week")
+  expect tab.count(css(".bar.look-booked", text: "Owners' overnight stay")) == 1
+
+  agree(tab, linked, "Thu 18 Mar")
+  expect cases_at(tab, "apart") == [linked]
+}
+
+test "a gathering that went ahead is only rung about an offer that it still expects" {
+  tab = open_saved_example()
+  hold(tab, tournament, "Thu 18 Mar")
+  tab.click("Called Tama")
+  wait(96h)
+  tab.click("Withdraw the offer")
+  tab.click("It went ahead")
+  go_to(tab, "Calls")
+  expect scripts(tab).has(
+    "Kī-o-rahi tournament: We can no longer offer Playing field, Thu 18 Mar, morning to evening. "
+      + "We have it as having gone ahead on Thu 4 Mar, morning to evening."
+  )
+}

@@ -196,10 +196,11 @@ fn has_history(booking: Booking) -> Bool {
 }
 
 // A gathering that lost its place, or the offer of a later one, still needs a new one after its own
-// date has passed.
+// date has passed, unless the secretary has said that it went ahead.
 pub fn is_over(grounds: Grounds, booking: Booking, today: Int) -> Bool {
-  if day_of(booking.spot.span.last) >= today { return false }
+  if not booking.has_passed(today) { return false }
   if booking.held is not none or booking.standing == :waiting { return false }
+  if booking.went_ahead { return true }
   match trouble(grounds, booking) {
     some(:must_move(:may_not_share(_))) => went_ahead_alongside(grounds, booking)
     some(:must_move(_)) => false
@@ -233,10 +234,11 @@ pub fn Case.has_hold(self) -> Bool { @bookings.any(it => it.held is not none) }
 
 // Its spaces are set aside, a neighbour has turned it down, or the tikanga keeps it off the
 // grounds. That last doesn't count if it had agreed to share them, and was over before it was
-// barred.
+// barred. None of them does once it has passed, and the secretary has said that it went ahead.
 pub spec fn is_displaced(grounds: Grounds, booking: Booking, today: Int) -> Bool {
   spot = booking.spot
   booking.standing == :on
+    and not (booking.went_ahead and booking.held is none and day_of(spot.span.last) < today)
     and ((any it in grounds.tangihanga { it.takes(spot) })
       or (spot.venue != home and grounds.marae.is_closed(spot))
       or (not grounds.marae.tikanga.may_share.has(booking.gathering.needs.kind)

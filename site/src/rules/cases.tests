@@ -216,3 +216,15 @@ test "linked bookings that nothing has touched stay out of the queue when one is
   diary.link([book(edit diary, hall, 12), book(edit diary, hall, 20)])
   expect stages(diary, day: 13) == []
 }
+
+test "one that went ahead outlasts any change but to its own time or spaces" {
+  var diary = quiet_diary()
+  hui = book(edit diary, hall, 12)
+  set_aside(edit diary)
+  diary.mark_gone_ahead([hui], 13)
+  put(edit diary, Tangihanga { ..koro, id: TangihangaId(unsaved_id) })
+  permit(edit diary, :hui, :share_grounds, false)
+  spot = each(all_day(hall, 12), all_day(hall, 11), all_day(classroom, 12))
+  diary.revise(hui, gathering(guests: 16), spot, :before_tangihanga)
+  expect stages(diary, day: 13).size == if spot == all_day(hall, 12) { 0 } else { 1 }
+}

@@ -44,6 +44,8 @@ pub type Diary { pub readonly grounds: Grounds, pub readonly bookings: List<Book
   claim every method except [add, revise] { enters_only_where_allowed(old self, self) }
   // Deciding a case never changes what's set aside, the places or the tikanga.
   claim every method except [change_grounds] { @grounds == old @grounds }
+  // Nothing else makes a booking count as having gone ahead, or lets it keep that in another spot.
+  claim every method except [mark_gone_ahead] { marks_no_more(old @bookings, @bookings) }
   // No booking is lost, unless it's deleted.
   claim every method except [remove] {
     old @bookings.size <= @bookings.size
@@ -73,6 +75,13 @@ spec fn keeps_links_as_measured(before: [Booking], after: [Booking]) -> Bool {
         }
       }
     }
+  }
+}
+
+spec fn marks_no_more(before: [Booking], after: [Booking]) -> Bool {
+  every now in after {
+    not now.went_ahead
+      or any it in before { it.id == now.id and it.went_ahead and it.spot == now.spot }
   }
 }
 
@@ -145,7 +154,8 @@ pub fn Diary.revise(
       held = if before.party == revised.party and not keeps_hold { none } else { before.held }
       if before.id == id {
         beside = if spot == before.spot { before.beside } else { [] }
-        @bookings[at] == Booking { ..before, gathering, spot, held, beside }
+        went_ahead = before.went_ahead and spot == before.spot
+        @bookings[at] == Booking { ..before, gathering, spot, held, beside, went_ahead }
       } else {
         @bookings[at] == Booking { ..before, held }
       }
@@ -156,7 +166,11 @@ pub fn Diary.revise(
   before = copy @bookings[at]
   if spot != before.spot { @check_entry(id, gathering.needs.kind, spot, taken) }
   if spot != before.spot or gathering.needs != before.gathering.needs { @release(before.party) }
-  if spot != before.spot { @bookings[at].beside.clear() }
+  if spot != before.spot {
+    @bookings[at].beside.clear()
+    @bookings[at].went_ahead = false
+  }
+
   @bookings[at].gathering = gathering
   @bookings[at].spot = spot
 }
@@ -298,6 +312,7 @@ fn accepted(booking: Booking, grounds: Grounds, is_unaware: Bool) -> Booking {
     first_needs,
     standing: :on,
     held: none,
+    went_ahead: false,
     beside: grounds.alongside(spot),
     beside_funerals: if is_unaware { [] } else { grounds.funerals_during(spot) },
   }
@@ -422,6 +437,30 @@ pub fn Diary.stand_down(edit self, party: PartyId, ids: [BookingId], standing: S
   @bookings = @bookings.map(booking => {
     is_chosen = booking.party == party and ids.has(booking.id)
     if is_chosen { Booking { ..booking, standing, lost_hold: none } } else { booking }
+  })
+}
+
+// The secretary says that these took place. That can only be so of those that have passed.
+pub fn Diary.mark_gone_ahead(edit self, ids: [BookingId], today: Int) {
+  claim @bookings.size == old @bookings.size
+  claim every at, before in old @bookings {
+    if ids.has(before.id)
+        and before.standing == :on
+        and before.held is none
+        and day_of(before.spot.span.last) < today {
+      @bookings[at] == Booking { ..before, went_ahead: true }
+    } else {
+      @bookings[at] == before
+    }
+  }
+
+  @bookings = @bookings.map(booking => {
+    could_have = booking.standing == :on and booking.held is none and booking.has_passed(today)
+    if could_have and ids.has(booking.id) {
+      Booking { ..booking, went_ahead: true }
+    } else {
+      booking
+    }
   })
 }
 

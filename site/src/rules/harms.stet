@@ -230,7 +230,7 @@ pub proof fn nothing_is_kept_for_nobody(
 // queue.
 pub proof fn a_lost_offer_reopens_its_case(diary: Diary, today: Int, booking: Booking, lost: Spot) {
   require diary.bookings.has(booking) and booking.standing == :on and booking.held is none
-  require booking.lost_hold == lost and day_of(lost.span.last) >= today
+  require booking.lost_hold == lost and day_of(lost.span.last) >= today and not booking.went_ahead
   require any it in diary.grounds.tangihanga {
     it.is_during(booking.spot) and not booking.has_agreed_to(it)
   }
@@ -242,7 +242,7 @@ pub proof fn a_lost_offer_reopens_its_case(diary: Diary, today: Int, booking: Bo
 pub proof fn waiting_clears_no_case(diary: Diary, today: Int, later: Int, booking: Booking) {
   spec saved = noted(diary, today)
 
-  require saved.bookings.has(booking) and booking.standing == :on
+  require saved.bookings.has(booking) and booking.standing == :on and not booking.went_ahead
   require day_of(booking.spot.span.last) >= today and is_displaced(saved.grounds, booking, today)
 
   claim any case in queue(saved, later) {
@@ -296,4 +296,11 @@ pub proof fn nobody_is_settled_beside_a_funeral_unasked(
   claim any case in queue(diary, today) {
     case.bookings.has(booking) and (case.stage == :to_decide or case.stage == :held)
   }
+}
+
+// Whatever the grounds have become, a gathering that went ahead is never to be decided again.
+pub proof fn what_went_ahead_stays_over(diary: Diary, today: Int, booking: Booking) {
+  require booking.went_ahead and day_of(booking.spot.span.last) < today
+  require booking.standing == :on and booking.held is none
+  claim every case in queue(diary, today) { not case.bookings.has(booking) }
 }

@@ -84,7 +84,9 @@ view BookingSummary(booking: Booking, case: Case) {
 }
 
 view Position(booking: Booking, is_past: Bool) {
-  if is_past and booking.standing == :on {
+  if booking.went_ahead and booking.standing == :on {
+    <p class="position">"Recorded as having gone ahead."</p>
+  } else if is_past and booking.standing == :on {
     <p class="position">"Its date has passed. If it didn't go ahead, it can still move."</p>
   } else if trouble_text(state.grounds, booking) is some(reason) {
     <p class="position" class.trouble={must_move(state.grounds, booking)}>{reason}</p>

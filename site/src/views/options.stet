@@ -79,6 +79,9 @@ view Decisions(case: Case) {
       <button disabled={deciding.picked is none} on.click={offer(true)}>
         "They've already agreed"
       </button>
+      if deciding.could_have_gone_ahead {
+        <button on.click={deciding.mark_gone_ahead(case.party)}>"It went ahead"</button>
+      }
     </div>
     <OtherWays party={case.party}/>
   </div>

@@ -2,7 +2,6 @@
 import ../rules/calls { Call, Request, Update }
 import ../rules/grounds { Grounds }
 import ../rules/marae { Marae }
-import ../rules/span { day_of }
 import ../rules/spot { Spot }
 import ./dates { relative_day_text, span_text }
 import ./places { place_text, spaces_text }
@@ -51,7 +50,7 @@ fn withdrawal(marae: Marae, update: Update) -> Text? {
 
 // A family that has been warned doesn't need the reason again.
 fn reason(grounds: Grounds, update: Update) -> Text? {
-  if update.heard is :must_move | :offered(_, _) {
+  if update.heard is :must_move | :offered(_, _) or update.booking.went_ahead {
     none
   } else {
     trouble_text(grounds, update.booking)
@@ -60,9 +59,9 @@ fn reason(grounds: Grounds, update: Update) -> Text? {
 
 fn news_text(marae: Marae, update: Update, today: Int) -> Text {
   booked = span_text(update.booking.spot.span)
-  has_passed = day_of(update.booking.spot.span.last) < today
   match update.news {
-    :going_ahead(_) | :could_share if has_passed =>
+    :going_ahead(_) if update.booking.went_ahead => "We have it as having gone ahead on {booked}."
+    :going_ahead(_) | :could_share if update.booking.has_passed(today) =>
       "Its date, {booked}, has passed. Ask whether they need a new one."
     :going_ahead(spot) => "It's going ahead in {where_and_when(marae, spot)}."
     :must_move => "It can't go ahead as booked for {booked}. Ask the guests not to set out until we've found another way."
