@@ -261,3 +261,41 @@ test "a gathering that went ahead is only rung about an offer that it still expe
       + "We have it as having gone ahead on Thu 4 Mar, morning to evening."
   )
 }
+
+// Hōne has been offered Friday 12 March, and it's now the Saturday after.
+fn let_offer_pass() -> BrowserTab {
+  tab = open_saved_example()
+  hold(tab, unveiling, "Fri 12 Mar")
+  if each(false, true) { tab.click("Called Hōne") }
+  wait(24h * 11)
+  expect tab.is_visible("They said yes")
+  wait(24h)
+  tab
+}
+
+test "once an offer's date has passed, the case and the call ask whether it went ahead" {
+  tab = let_offer_pass()
+  expect cases_at(tab, "held") == [unveiling]
+  expect tab.texts(css(".hold button")) == ["It went ahead", "They still need a date"]
+  expect tab.has_text(css(".hold"), "Its date has passed. Did it go ahead?")
+  expect scripts(tab) == [
+    "Unveiling for Nanny Pare: We held Wharenui and Wharekai, Fri 12 Mar, morning and afternoon, "
+      + "but its date has passed. Ask whether it went ahead.",
+  ]
+}
+
+test "a family that still needs a date is to be decided again" {
+  tab = let_offer_pass()
+  tab.click("They still need a date")
+  expect cases_at(tab, "to_decide").has(unveiling) and headlines(tab)[0] == "Fri 19 Mar"
+}
+
+test "an offer that went ahead is booked as it was offered, and is over" {
+  tab = let_offer_pass()
+  tab.click("It went ahead")
+  expect not is_queued(tab, unveiling) and not is_to_be_rung(tab, "Hōne")
+  go_to(tab, "Bookings")
+  tab.click("Show past bookings")
+  row = tab.texts(css("tbody tr")).first_where(it => it.contains(unveiling)) else ""
+  expect row.contains("Fri 12 Mar, morning and afternoon") and row.ends_with("Past")
+}
