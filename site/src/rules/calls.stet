@@ -51,6 +51,8 @@ pub data Told {
 pub Told is Json
 
 pub fn news_of(diary: Diary, booking: Booking, today: Int) -> News {
+  claim if result is :offered(spot, _) { day_of(spot.span.last) >= today }
+
   if booking.held is some(spot) {
     return :offered(spot, not diary.grounds.alongside(spot).is_empty())
   }

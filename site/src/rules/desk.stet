@@ -3,6 +3,7 @@ import json { Json }
 import ./booking { BookingId, Gathering, PartyId }
 import ./calls { Call, Told, news_of, was_put_to }
 import ./diary { Diary, Taken, leaves_others_alone }
+import ./span { day_of }
 import ./spot { Spot }
 
 pub data MadeCall { who: Text, said: List<Text>, day: Int }
@@ -60,6 +61,13 @@ pub fn Desk.answer(edit self, party: PartyId, answer: Answer, today: Int) {
       now.held is none and now.spot == if answer == :no { before.spot } else { held }
     } else {
       now == before and @told.heard(now) == (old @told).heard(before)
+    }
+  }
+
+  // Nobody can say yes to a date that has passed.
+  claim every at, before in old @diary.bookings {
+    if answer is :yes | :already_agreed and @diary.bookings[at].spot != before.spot {
+      day_of(@diary.bookings[at].spot.span.last) >= today
     }
   }
 
