@@ -299,3 +299,41 @@ test "an offer that went ahead is booked as it was offered, and is over" {
   row = tab.texts(css("tbody tr")).first_where(it => it.contains(unveiling)) else ""
   expect row.contains("Fri 12 Mar, morning and afternoon") and row.ends_with("Past")
 }
+
+test "once any of a linked offer has passed, none of it is offered, and going ahead books it all" {
+  tab = open_saved_example()
+  hold(tab, linked, "Wed 17 Mar")
+  wait(24h * 17)
+  expect tab.has_text(css(".caution"), "Did it go ahead? If so, Land trust hui will be booked too.")
+  expect scripts(tab)[1]
+    == "Land trust hui: We're holding Wharenui, Thu 18 Mar, morning and afternoon. It's linked to a "
+      + "booking whose date has passed, so ask whether that went ahead."
+  tab.click("It went ahead")
+  expect cases_at(tab, "settled") == [linked] and scripts(tab).is_empty()
+  expect tab.texts(css(".position")) == ["Recorded as having gone ahead.", "Agreed."]
+}
+
+test "a family that still needs a date is to be decided even if nothing was in its way" {
+  tab = open_saved_example()
+  agree(tab, class, "Go ahead as booked")
+  tab.click("Change this arrangement")
+  hold(tab, class, "Tue 9 Mar")
+  wait(24h * 9)
+  tab.click("They still need a date")
+  expect cases_at(tab, "to_decide").has(class)
+  expect tab.texts(css(".case .badge")) == ["Reopened", "Needs a date"]
+  agree(tab, class, "Tue 16 Mar")
+  expect cases_at(tab, "settled") == [class]
+}
+
+test "one that was put off or cancelled, and still needs a date, waits for one" {
+  tab = open_saved_example()
+  open_case(tab, unveiling)
+  is_cancelled = each(false, true)
+  tab.click(if is_cancelled { "Cancel the gathering" } else { "Wait for a date" })
+  if is_cancelled { tab.click("Change this arrangement") }
+  hold(tab, unveiling, "Fri 12 Mar")
+  wait(24h * 12)
+  tab.click("They still need a date")
+  expect cases_at(tab, "waiting") == [unveiling]
+}

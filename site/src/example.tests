@@ -46,7 +46,7 @@ fn take_step(edit desk: Desk, step: Step, today: Int) {
       chosen = case_at(desk, case, today) else return
       if not offer(edit desk, chosen, option, only_first, today) { return }
       if answer is some(reply) { desk.answer(chosen.party, reply, today) }
-      is_all_agreed = answer == :yes and not only_first
+      is_all_agreed = answer is some(:yes | :already_agreed) and not only_first
       if is_all_agreed {
         expect queue(desk.diary, today).all(it => it.party != chosen.party or it.stage == :settled)
       }

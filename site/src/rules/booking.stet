@@ -55,6 +55,8 @@ pub data Booking {
   declined: List<Spot> = [],
   // The latest alternative, if it had to be withdrawn before the family answered.
   lost_hold: Spot? = none,
+  // Whether its family has said that it still needs a date, after the one that was held had passed.
+  needs_date: Bool = false,
   // Whether the secretary has said that it took place in its spot, whatever was in its way.
   went_ahead: Bool = false,
 }
@@ -69,6 +71,10 @@ pub fn Booking.occupies(self, spot: Spot) -> Bool { @standing == :on and @spot.c
 pub fn Booking.holds(self, spot: Spot) -> Bool { @held is some(held) and held.clashes_with(spot) }
 
 pub fn Booking.has_passed(self, today: Int) -> Bool { day_of(@spot.span.last) < today }
+
+pub fn Booking.has_passed_offer(self, today: Int) -> Bool {
+  @held is some(held) and day_of(held.span.last) < today
+}
 
 pub fn Booking.has_agreed_to(self, host: Tangihanga) -> Bool {
   @beside.has(host.id) and (@beside_funerals.has(host.id) or not host.is_funeral_during(@spot))

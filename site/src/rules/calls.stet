@@ -17,6 +17,8 @@ pub type News =
   | could_share
   | linked_in_doubt
   | offered(spot: Spot, is_alongside: Bool)
+  // Some of what's held for its party has passed. The spot is this booking's part.
+  | offer_passed(Spot)
   | waiting
   | cancelled
 
@@ -54,6 +56,10 @@ pub fn news_of(diary: Diary, booking: Booking, today: Int) -> News {
   claim if result is :offered(spot, _) { day_of(spot.span.last) >= today }
 
   if booking.held is some(spot) {
+    if booking.has_passed_offer(today) or diary.has_passed_offer(booking.party, today) {
+      return :offer_passed(spot)
+    }
+
     return :offered(spot, not diary.grounds.alongside(spot).is_empty())
   }
 
@@ -63,6 +69,7 @@ pub fn news_of(diary: Diary, booking: Booking, today: Int) -> News {
   match trouble(diary.grounds, booking) {
     some(:must_move(_)) => :must_move
     some(:could_share(_)) => :could_share
+    some(:needs_date) => :waiting
     none if has_undecided_link(diary, booking, today) => :linked_in_doubt
     none => :going_ahead(booking.spot)
   }
@@ -132,7 +139,7 @@ pub fn updates(diary: Diary, told: Told, today: Int) -> List<Update> {
 
 pub fn News.place(self) -> Spot? {
   match self {
-    :going_ahead(spot) | :offered(spot, _) => spot
+    :going_ahead(spot) | :offered(spot, _) | :offer_passed(spot) => spot
     else => none
   }
 }
@@ -165,7 +172,8 @@ spec fn is_in_time(call: Call) -> Bool {
   match call.message {
     :family(said) => every it in said {
       sets_out_no_sooner(it.booking, call.departure) and match it.heard {
-        :going_ahead(spot) | :offered(spot, _) => call.departure <= sets_out(it.booking, spot)
+        :going_ahead(spot) | :offered(spot, _) | :offer_passed(spot) =>
+          call.departure <= sets_out(it.booking, spot)
         else => true
       }
     }
@@ -364,6 +372,7 @@ pub proof fn every_offer_is_passed_on(
   held: Spot,
 ) {
   require diary.bookings.has(booking) and booking.held == held
+  require not diary.has_passed_offer(booking.party, today)
 
   spec offer = News.offered(held, any it in diary.grounds.tangihanga { it.is_during(held) })
   spec is_news = told.heard(booking) != offer
@@ -371,6 +380,24 @@ pub proof fn every_offer_is_passed_on(
 
   claim if is_news and calls_to_make(diary, told, today) returns calls {
     any call in calls { passes_on(call, told.update(diary.grounds, booking, offer)) }
+  }
+}
+
+// Once any of an offer has passed, each of its families is asked whether it went ahead.
+pub proof fn every_passed_offer_is_asked_about(
+  diary: Diary,
+  told: Told,
+  today: Int,
+  booking: Booking,
+  held: Spot,
+) {
+  require diary.bookings.has(booking) and booking.held == held
+  require diary.has_passed_offer(booking.party, today)
+
+  spec question = told.update(diary.grounds, booking, :offer_passed(held))
+  claim if told.heard(booking) != question.news
+      and calls_to_make(diary, told, today) returns calls {
+    any call in calls { passes_on(call, question) }
   }
 }
 

@@ -5,10 +5,10 @@ import ./diary { Diary }
 import ./grounds { Grounds, Obstacle }
 import ./span { day_of }
 import ./spot { home }
-import ./tangihanga { TangihangaId }
+import ./tangihanga { Tangihanga, TangihangaId }
 
 // A booking that could share the grounds is in trouble too, until its family has agreed to.
-pub type Trouble = must_move(Obstacle) | could_share(TangihangaId)
+pub type Trouble = must_move(Obstacle) | could_share(TangihangaId) | needs_date
 
 pub table Stage | label: Str {
   to_decide     | "To decide"
@@ -40,15 +40,21 @@ pub fn trouble(grounds: Grounds, booking: Booking) -> Trouble? {
     return :must_move(obstacle)
   }
 
-  host = try grounds.tangihanga.first_where(
-    it => it.is_during(booking.spot) and not booking.has_agreed_to(it)
-  )
-  :could_share(host.id)
+  if grounds.tangihanga.first_where(it => is_unagreed(booking, it)) is some(host) {
+    return :could_share(host.id)
+  }
+
+  if booking.needs_date { :needs_date } else { none }
+}
+
+fn is_unagreed(booking: Booking, host: Tangihanga) -> Bool {
+  host.is_during(booking.spot) and not booking.has_agreed_to(host)
 }
 
 spec fn is_in_trouble(grounds: Grounds, booking: Booking) -> Bool {
   booking.standing == :on
     and (not grounds.allows(booking.gathering.needs.kind, booking.spot)
+      or booking.needs_date
       or any it in grounds.tangihanga {
         it.is_during(booking.spot) and not booking.has_agreed_to(it)
       })
@@ -202,8 +208,9 @@ pub fn is_over(grounds: Grounds, booking: Booking, today: Int) -> Bool {
   if booking.held is not none or booking.standing == :waiting { return false }
   if booking.went_ahead { return true }
   match trouble(grounds, booking) {
+    some(_) if booking.needs_date => false
     some(:must_move(:may_not_share(_))) => went_ahead_alongside(grounds, booking)
-    some(:must_move(_)) => false
+    some(:must_move(_) | :needs_date) => false
     some(:could_share(_)) =>
       not (booking.lost_hold is some(lost) and day_of(lost.span.last) >= today)
     none => true
@@ -212,8 +219,7 @@ pub fn is_over(grounds: Grounds, booking: Booking, today: Int) -> Bool {
 
 // One that has shared the grounds as agreed isn't brought back by a later change of tikanga.
 fn went_ahead_alongside(grounds: Grounds, booking: Booking) -> Bool {
-  not booking.was_barred
-    and grounds.tangihanga.all(it => not it.is_during(booking.spot) or booking.has_agreed_to(it))
+  not booking.was_barred and not grounds.tangihanga.any(it => is_unagreed(booking, it))
 }
 
 // Whether one of its bookings is to be decided again, after something had been offered or agreed.

@@ -129,7 +129,7 @@ fn booking_uses(diary: Diary, booking: Booking, considered: [Move]) -> List<Use>
 fn look_of(diary: Diary, booking: Booking) -> Look {
   in_the_way = if booking.went_ahead { none } else { trouble(diary.grounds, booking) }
   match in_the_way {
-    some(:must_move(_)) => :must_move
+    some(:must_move(_) | :needs_date) => :must_move
     some(:could_share(_)) => :could_share
     none if booking.first_spot is none => :booked
     none => :agreed

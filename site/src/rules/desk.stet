@@ -1,6 +1,6 @@
 // All that the page saves: the diary, and who has been told what.
 import json { Json }
-import ./booking { BookingId, Gathering, PartyId }
+import ./booking { Booking, BookingId, Gathering, PartyId }
 import ./calls { Call, Told, news_of, was_put_to }
 import ./diary { Diary, Taken, leaves_others_alone }
 import ./span { day_of }
@@ -45,8 +45,9 @@ fn upgraded(take first: DeskV1) -> Desk {
   Desk { diary, told, made_calls, is_example }
 }
 
-// `already_agreed` is a yes to the offer as it stands now, and not as they last heard it.
-pub type Answer = yes | already_agreed | no
+// `already_agreed` is a yes to the offer as it stands now, and not as they last heard it. The last
+// two are the only answers to an offer that has passed, and don't answer any other.
+pub type Answer = yes | already_agreed | no | went_ahead | still_need_date
 
 const most_made_calls = 100
 
@@ -54,11 +55,16 @@ const most_made_calls = 100
 // If the offer was to several contacts, the page can't tell which answered, so each is still rung.
 // So is one that says yes without having heard that the offer is now during the funeral itself.
 pub fn Desk.answer(edit self, party: PartyId, answer: Answer, today: Int) {
+  spec has_passed = any it in old @diary.bookings {
+    it.party == party and it.held is some(held) and day_of(held.span.last) < today
+  }
+
+  spec is_answer = has_passed == (answer is :went_ahead | :still_need_date)
   claim leaves_others_alone(old @diary.bookings, @diary.bookings, party)
   claim every at, before in old @diary.bookings {
     now = @diary.bookings[at]
-    if before.party == party and before.held is some(held) {
-      now.held is none and now.spot == if answer == :no { before.spot } else { held }
+    if is_answer and before.party == party and before.held is some(held) {
+      is_answered(before, held, now, answer, today)
     } else {
       now == before and @told.heard(now) == (old @told).heard(before)
     }
@@ -84,21 +90,28 @@ pub fn Desk.answer(edit self, party: PartyId, answer: Answer, today: Int) {
 
   // A yes only covers a funeral that the offer was during when it was last put to the family.
   claim every at, before in old @diary.bookings {
-    if answer == :yes and before.party == party and before.held is some(held) {
+    if is_answer
+        and answer is :yes | :went_ahead
+        and before.party == party
+        and before.held is some(held) {
       every host in @diary.bookings[at].beside_funerals {
         was_put_to(old @told, before, held, host)
       }
     }
   }
 
+  if @diary.has_passed_offer(party, today) != (answer is :went_ahead | :still_need_date) { return }
   asked = @diary.bookings.filter(it => it.party == party and it.held is not none)
 
   unaware = asked
-    .filter(it => answer == :yes and @told.has_missed_a_funeral(@diary.grounds, it))
+    .filter(it => answer is :yes | :went_ahead and @told.has_missed_a_funeral(@diary.grounds, it))
     .map(it => it.id)
 
   prove every it in @diary.bookings {
-    if answer == :yes and it.party == party and not unaware.has(it.id) and it.held is some(held) {
+    if answer is :yes | :went_ahead
+        and it.party == party
+        and not unaware.has(it.id)
+        and it.held is some(held) {
       every host in @diary.grounds.funerals_during(held) { was_put_to(@told, it, held, host) }
     }
   }
@@ -111,16 +124,54 @@ pub fn Desk.answer(edit self, party: PartyId, answer: Answer, today: Int) {
     @told.families[booking.id] = @told.heard(booking)
   }
 
-  match answer {
-    :yes | :already_agreed => @diary.accept(party, unaware: unaware)
-    :no => @diary.decline(party)
-  }
-
+  end_offer(edit @diary, party, answer, unaware, today)
   @told.funerals.retain((id, _) => not unaware.has(id))
   if asked.any(a => asked.any(b => not has_same_contact(a.gathering, b.gathering))) { return }
   for booking in @diary.bookings.filter(it => asked.any(before => before.id == it.id)) {
     if unaware.has(booking.id) { continue }
     @told.hear(@told.update(@diary.grounds, booking, news_of(@diary, booking, today)))
+  }
+}
+
+fn end_offer(edit diary: Diary, party: PartyId, answer: Answer, unaware: [BookingId], today: Int) {
+  claim diary.grounds == old diary.grounds
+  claim leaves_others_alone(old diary.bookings, diary.bookings, party)
+  claim every at, before in old diary.bookings {
+    now = diary.bookings[at]
+    if before.party == party and before.held is some(held) {
+      is_answered(before, held, now, answer, today)
+    } else {
+      now == before
+    }
+  }
+
+  claim every at, before in old diary.bookings {
+    if answer is :yes | :went_ahead and before.party == party and before.held is some(held) {
+      diary.bookings[at].beside_funerals
+        == if unaware.has(before.id) { [] } else { diary.grounds.funerals_during(held) }
+    }
+  }
+
+  match answer {
+    :yes | :already_agreed => diary.accept(party, unaware: unaware)
+    :no => diary.decline(party)
+    :went_ahead => {
+      offered =
+        diary.bookings.filter(it => it.party == party and it.held is not none).map(it => it.id)
+      diary.accept(party, unaware: unaware)
+      diary.mark_gone_ahead(offered, today)
+    }
+    :still_need_date => diary.seek_another_date(party)
+  }
+}
+
+// What an answer makes of a booking that had a spot held for it.
+spec fn is_answered(before: Booking, held: Spot, now: Booking, answer: Answer, today: Int) -> Bool {
+  now.id == before.id and now.held is none and match answer {
+    :yes | :already_agreed => now.spot == held and not now.went_ahead
+    :no => now.spot == before.spot and now.went_ahead == before.went_ahead
+    :went_ahead => now.spot == held and now.went_ahead == (day_of(held.span.last) < today)
+    :still_need_date => now.spot == before.spot and now.needs_date and not now.went_ahead
   }
 }
 

@@ -155,7 +155,8 @@ pub fn Diary.revise(
       if before.id == id {
         beside = if spot == before.spot { before.beside } else { [] }
         went_ahead = before.went_ahead and spot == before.spot
-        @bookings[at] == Booking { ..before, gathering, spot, held, beside, went_ahead }
+        needs_date = before.needs_date and spot == before.spot
+        @bookings[at] == Booking { ..before, gathering, spot, held, beside, went_ahead, needs_date }
       } else {
         @bookings[at] == Booking { ..before, held }
       }
@@ -169,6 +170,7 @@ pub fn Diary.revise(
   if spot != before.spot {
     @bookings[at].beside.clear()
     @bookings[at].went_ahead = false
+    @bookings[at].needs_date = false
   }
 
   @bookings[at].gathering = gathering
@@ -273,6 +275,7 @@ pub fn Diary.accept(edit self, party: PartyId, unaware: [BookingId] = []) {
       now.spot == held
         and now.standing == :on
         and now.held is none
+        and not now.went_ahead
         and now.gathering == before.gathering
         and (now.first_spot, now.first_needs)
           == if before.first_spot is none {
@@ -312,6 +315,7 @@ fn accepted(booking: Booking, grounds: Grounds, is_unaware: Bool) -> Booking {
     first_needs,
     standing: :on,
     held: none,
+    needs_date: false,
     went_ahead: false,
     beside: grounds.alongside(spot),
     beside_funerals: if is_unaware { [] } else { grounds.funerals_during(spot) },
@@ -339,6 +343,31 @@ pub fn Diary.decline(edit self, party: PartyId) {
 fn declined(booking: Booking) -> Booking {
   spot = booking.held else return booking
   Booking { ..booking, held: none, declined: booking.declined + [spot] }
+}
+
+// Once any of a party's offer has passed, all that can be asked is whether it went ahead.
+pub fn Diary.has_passed_offer(self, party: PartyId, today: Int) -> Bool {
+  @bookings.any(it => it.party == party and it.has_passed_offer(today))
+}
+
+// The offer has passed, and didn't go ahead. One that was put off or cancelled waits for a date.
+pub fn Diary.seek_another_date(edit self, party: PartyId) {
+  claim leaves_others_alone(old @bookings, @bookings, party)
+  claim every at, before in old @bookings {
+    if before.party == party and before.held is not none {
+      standing: Standing = if before.standing == :on { :on } else { :waiting }
+      @bookings[at]
+        == Booking { ..before, standing, held: none, needs_date: true, went_ahead: false }
+    } else {
+      @bookings[at] == before
+    }
+  }
+
+  @bookings = @bookings.map(booking => {
+    if booking.party != party or booking.held is none { return booking }
+    standing: Standing = if booking.standing == :cancelled { :waiting } else { booking.standing }
+    Booking { ..booking, standing, held: none, needs_date: true, went_ahead: false }
+  })
 }
 
 pub fn Diary.release(edit self, party: PartyId) {

@@ -187,7 +187,9 @@ pub proof fn nobody_counts_on_a_lost_place(
   spec heard = told.heard(booking)
 
   require diary.bookings.has(booking) and day_of(spot.span.last) >= today
-  require heard == :going_ahead(spot) or heard == :offered(spot, is_alongside)
+  require heard == :going_ahead(spot)
+    or heard == :offered(spot, is_alongside)
+    or heard == :offer_passed(spot)
   require booking.held != spot and not (booking.standing == :on and booking.spot == spot)
 
   claim if calls_to_make(diary, told, today) returns calls {
@@ -303,4 +305,11 @@ pub proof fn what_went_ahead_stays_over(diary: Diary, today: Int, booking: Booki
   require booking.went_ahead and day_of(booking.spot.span.last) < today
   require booking.standing == :on and booking.held is none
   claim every case in queue(diary, today) { not case.bookings.has(booking) }
+}
+
+// A family that has said that it still needs a date is to be decided, however long that takes.
+pub proof fn nobody_who_needs_a_date_is_dropped(diary: Diary, today: Int, booking: Booking) {
+  require diary.bookings.has(booking) and booking.standing == :on and booking.held is none
+  require booking.needs_date and not booking.went_ahead
+  claim any case in queue(diary, today) { case.bookings.has(booking) and case.stage == :to_decide }
 }

@@ -54,6 +54,7 @@ fn status_of(booking: Booking) -> Text {
   match trouble(state.grounds, booking) {
     some(:must_move(_)) => "Must move"
     some(:could_share(_)) => "Could share"
+    some(:needs_date) => "Needs a date"
     none if not state.grounds.alongside(booking.spot).is_empty() => "Sharing"
     none if booking.first_spot is some(first) and first != booking.spot => "Moved"
     none => "Booked"

@@ -2,6 +2,7 @@
 import icons { Icon }
 import ../changing
 import ../deciding
+import ../rules/booking { Booking, PartyId }
 import ../rules/cases { Case, needs_deciding }
 import ../rules/spot { home }
 import ../state
@@ -24,25 +25,48 @@ pub view Hold(case: Case) {
         </li>
       }
     </ul>
-    if @offered.any(it => state.desk.told.has_missed_a_funeral(state.grounds, it)) {
-      <p class="caution">
-        "{during_the_funeral} Tell them, and mark the call as made, or a yes won't cover that."
-      </p>
-    }
     if not @undecided.is_empty() {
       <p>
         "Once they've answered, there's still {listed(@undecided.map(it => it.gathering.title))} to decide."
       </p>
     }
-    <div class="actions">
-      <button class="primary" on.click={deciding.answer(case.party, :yes)}>"They said yes"</button>
-      <button on.click={deciding.answer(case.party, :no)}>"They said no"</button>
-      if @offered.any(it => it.held?.venue != home) {
-        <button on.click={changing.note_venue_closed(@offered.filter_map(it => it.held))}>
-          "The venue can't take them"
-        </button>
-      }
-      <button class="ghost" on.click={deciding.release(case.party)}>"Withdraw the offer"</button>
-    </div>
+    if state.diary.has_passed_offer(case.party, state.today) {
+      <PassedOffer party={case.party} offered={@offered}/>
+    } else {
+      <Answers party={case.party} offered={@offered}/>
+    }
   </section>
+}
+
+view Answers(party: PartyId, offered: [Booking]) {
+  if offered.any(it => state.desk.told.has_missed_a_funeral(state.grounds, it)) {
+    <p class="caution">
+      "{during_the_funeral} Tell them, and mark the call as made, or a yes won't cover that."
+    </p>
+  }
+  <div class="actions">
+    <button class="primary" on.click={deciding.answer(party, :yes)}>"They said yes"</button>
+    <button on.click={deciding.answer(party, :no)}>"They said no"</button>
+    if offered.any(it => it.held?.venue != home) {
+      <button on.click={changing.note_venue_closed(offered.filter_map(it => it.held))}>
+        "The venue can't take them"
+      </button>
+    }
+    <button class="ghost" on.click={deciding.release(party)}>"Withdraw the offer"</button>
+  </div>
+}
+
+view PassedOffer(party: PartyId, offered: [Booking]) {
+  live to_come = offered.filter(it => not it.has_passed_offer(state.today))
+
+  <p class="caution">
+    "Its date has passed. Did it go ahead?"
+    if not @to_come.is_empty() {
+      " If so, {listed(@to_come.map(it => it.gathering.title))} will be booked too."
+    }
+  </p>
+  <div class="actions">
+    <button on.click={deciding.answer(party, :went_ahead)}>"It went ahead"</button>
+    <button on.click={deciding.answer(party, :still_need_date)}>"They still need a date"</button>
+  </div>
 }

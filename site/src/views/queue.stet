@@ -1,7 +1,7 @@
 // The cases, by stage, each starting with those whose guests set out soonest.
 import icons { Icon }
 import ../deciding
-import ../rules/cases { Case, Stage }
+import ../rules/cases { Case, Stage, trouble }
 import ../state
 import ../words/reasons { case_summary, case_title, must_move }
 
@@ -40,8 +40,10 @@ pub view Badges(case: Case) {
     if case.stage == :to_decide {
       if case.bookings.any(it => must_move(state.grounds, it)) {
         <span class="badge danger">"Must move"</span>
-      } else {
+      } else if case.bookings.any(it => trouble(state.grounds, it) is some(:could_share(_))) {
         <span class="badge sharing">"Could share"</span>
+      } else {
+        <span class="badge warning">"Needs a date"</span>
       }
     }
     if case.is_flagged {

@@ -71,6 +71,7 @@ pub fn trouble_text(grounds: Grounds, booking: Booking) -> Text? {
       obstacle_text(grounds, booking.gathering.needs.kind, booking.spot, obstacle)
     :could_share(id) =>
       "Its spaces are free, but {tangihanga_text(grounds, id)} will be on the grounds."
+    :needs_date => "They still need a date."
   }
 }
 

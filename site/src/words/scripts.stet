@@ -37,7 +37,11 @@ fn update_text(grounds: Grounds, update: Update, today: Int) -> Text {
 }
 
 fn withdrawal(marae: Marae, update: Update) -> Text? {
-  :offered(heard, _) = update.heard else return none
+  heard = match update.heard {
+    :offered(spot, _) | :offer_passed(spot) => spot
+    else => return none
+  }
+
   if update.booking.held == heard or update.news == :going_ahead(heard) { return none }
 
   // They said yes to it, and are being asked again.
@@ -48,13 +52,11 @@ fn withdrawal(marae: Marae, update: Update) -> Text? {
   "We can no longer offer {where_and_when(marae, heard)}."
 }
 
-// A family that has been warned doesn't need the reason again.
+// A family that has been warned doesn't need the reason again, and nor does one that may have come.
 fn reason(grounds: Grounds, update: Update) -> Text? {
-  if update.heard is :must_move | :offered(_, _) or update.booking.went_ahead {
-    none
-  } else {
-    trouble_text(grounds, update.booking)
-  }
+  if update.heard is :must_move | :offered(_, _) | :offer_passed(_) { return none }
+  if update.news is :offer_passed(_) or update.booking.went_ahead { return none }
+  trouble_text(grounds, update.booking)
 }
 
 fn news_text(marae: Marae, update: Update, today: Int) -> Text {
@@ -75,6 +77,9 @@ fn news_text(marae: Marae, update: Update, today: Int) -> Text {
       alongside = if is_alongside { ", alongside the tangihanga" } else { "" }
       "Offer {where_and_when(marae, spot)}{alongside}. It's held for them until they answer."
     }
+    :offer_passed(spot) if update.booking.has_passed_offer(today) =>
+      "We held {where_and_when(marae, spot)}, but its date has passed. Ask whether it went ahead."
+    :offer_passed(spot) => "We're holding {where_and_when(marae, spot)}. It's linked to a booking whose date has passed, so ask whether that went ahead."
     :waiting => "It's put off from {booked}, until we can agree on a new date."
     :cancelled => "It's cancelled, and won't go ahead on {booked}."
   }
