@@ -337,3 +337,15 @@ test "one that was put off or cancelled, and still needs a date, waits for one" 
   tab.click("They still need a date")
   expect cases_at(tab, "waiting") == [unveiling]
 }
+
+test "a class that says no after its own date stays to be decided, until it's said to have gone ahead" {
+  tab = open_saved_example()
+  hold(tab, class, "Tue 9 Mar")
+  wait(48h)
+  tab.click("They said no")
+  expect cases_at(tab, "to_decide").has(class)
+  wait(24h * 7)
+  expect cases_at(tab, "to_decide").has(class)
+  tab.click("It went ahead")
+  expect not is_queued(tab, class)
+}
