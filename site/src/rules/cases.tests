@@ -228,3 +228,44 @@ test "one that went ahead outlasts any change but to its own time or spaces" {
   diary.revise(hui, gathering(guests: 16), spot, :before_tangihanga)
   expect stages(diary, day: 13).size == if spot == all_day(hall, 12) { 0 } else { 1 }
 }
+
+type Ending =
+  | said_no
+  | released
+  | set_aside
+  | tikanga
+  | corrected
+  | linked
+  | unlinked
+  | partner_put_off
+
+test "however its offer ends without a yes, one that could have shared outlasts every date" {
+  var diary = quiet_diary()
+  (class, partner) = (book(edit diary, classroom, 12), book(edit diary, their_hall, 12))
+  diary.link([class, partner])
+  set_aside(edit diary)
+  offer(edit diary, class, all_day(hall, 14))
+  party = party_of(diary, class)
+  match each(Ending.all) {
+    :said_no => diary.decline(party)
+    :released => diary.release(party)
+    :set_aside => set_aside(edit diary, until: 14)
+    :tikanga => permit(edit diary, :hui, :change_date, false)
+    :corrected => diary.revise(class, gathering(guests: 16), all_day(classroom, 12), :now)
+    :linked => diary.link_with(class, [partner, book(edit diary, hall, 9)])
+    :unlinked => diary.unlink(party)
+    :partner_put_off => diary.stand_down(party, [partner], :cancelled)
+  }
+
+  expect diary.bookings.all(it => it.held is none)
+  for day in [12, 13, 15, 400] {
+    expect queue(diary, day).any(it => it.stage == :to_decide and it.bookings[0].id == class)
+  }
+}
+
+test "one that could have shared, and was never offered anything, leaves once it's over" {
+  var diary = quiet_diary()
+  _ = book(edit diary, classroom, 12)
+  set_aside(edit diary)
+  expect stages(diary, day: 12) == [:to_decide] and stages(diary, day: 13) == []
+}
