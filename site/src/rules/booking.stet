@@ -55,6 +55,8 @@ pub data Booking {
   declined: List<Spot> = [],
   // The latest alternative, if it had to be withdrawn before the family answered.
   lost_hold: Spot? = none,
+  // Whether it has had an offer since it last said yes to one, and so may have stayed away.
+  was_offered: Bool = false,
   // Whether its family has said that it still needs a date, after the one that was held had passed.
   needs_date: Bool = false,
   // Whether the secretary has said that it took place in its spot, whatever was in its way.

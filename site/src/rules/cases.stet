@@ -211,8 +211,7 @@ pub fn is_over(grounds: Grounds, booking: Booking, today: Int) -> Bool {
     some(_) if booking.needs_date => false
     some(:must_move(:may_not_share(_))) => went_ahead_alongside(grounds, booking)
     some(:must_move(_) | :needs_date) => false
-    some(:could_share(_)) =>
-      not (booking.lost_hold is some(lost) and day_of(lost.span.last) >= today)
+    some(:could_share(_)) => not booking.was_offered
     none => true
   }
 }

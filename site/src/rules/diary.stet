@@ -46,6 +46,8 @@ pub type Diary { pub readonly grounds: Grounds, pub readonly bookings: List<Book
   claim every method except [change_grounds] { @grounds == old @grounds }
   // Nothing else makes a booking count as having gone ahead, or lets it keep that in another spot.
   claim every method except [mark_gone_ahead] { marks_no_more(old @bookings, @bookings) }
+  // However else an offer ends, only a yes forgets that it was made.
+  claim every method except [accept] { forgets_no_offer(old @bookings, @bookings) }
   // No booking is lost, unless it's deleted.
   claim every method except [remove] {
     old @bookings.size <= @bookings.size
@@ -82,6 +84,12 @@ spec fn marks_no_more(before: [Booking], after: [Booking]) -> Bool {
   every now in after {
     not now.went_ahead
       or any it in before { it.id == now.id and it.went_ahead and it.spot == now.spot }
+  }
+}
+
+spec fn forgets_no_offer(before: [Booking], after: [Booking]) -> Bool {
+  every was in before {
+    every now in after { now.id != was.id or now.was_offered or not was.was_offered }
   }
 }
 
@@ -232,6 +240,7 @@ pub fn Diary.hold(edit self, party: PartyId, moves: [Move], today: Int) {
             held: move.spot,
             offered_funerals: @grounds.funerals_during(move.spot),
             lost_hold: none,
+            was_offered: true,
           }
       })
   }
@@ -257,6 +266,7 @@ fn Diary.hold_one(edit self, party: PartyId, move: Move, today: Int) {
   @bookings[at].held = move.spot
   @bookings[at].offered_funerals = @grounds.funerals_during(move.spot)
   @bookings[at].lost_hold = none
+  @bookings[at].was_offered = true
 }
 
 // The family said yes. Everything that's held for the party is booked at once, and it can't fail.
@@ -315,6 +325,7 @@ fn accepted(booking: Booking, grounds: Grounds, is_unaware: Bool) -> Booking {
     first_needs,
     standing: :on,
     held: none,
+    was_offered: false,
     needs_date: false,
     went_ahead: false,
     beside: grounds.alongside(spot),
@@ -447,7 +458,15 @@ pub fn Diary.upgrade_bookings(edit self) {
     ..booking,
     offered_funerals: if booking.held is some(held) { @grounds.funerals_during(held) } else { [] },
     beside_funerals: @grounds.funerals_during(booking.spot).filter(id => booking.beside.has(id)),
+    was_offered: booking.was_offered or shows_an_offer(booking),
   })
+}
+
+// If it has both turned one down and agreed to one, there's no telling which came last.
+fn shows_an_offer(booking: Booking) -> Bool {
+  booking.held is not none
+    or booking.lost_hold is not none
+    or (not booking.declined.is_empty() and booking.first_spot is none)
 }
 
 // Puts bookings off, or cancels them. Their spots are freed, and so is what's held for the party.

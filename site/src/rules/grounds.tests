@@ -55,3 +55,11 @@ test "a family that an older diary had asked about the funeral itself isn't rung
   expect calls_to_make(desk.diary, desk.told, today).map(it => it.key)
     == ["neighbour 1", "family 1"]
 }
+
+test "an offer that an older diary holds, or had lost, keeps one that could share in the queue" {
+  lost = `"lost_hold":{"venue":0,"spaces":[3],"span":{"first":76,"last":79}}`
+  held = lost.replace("lost_hold", "held")
+  var desk = read_backup(`"beside":[5]`, each(lost, held)) else panic("it was refused")
+  desk.diary.release(desk.diary.bookings[1].party)
+  expect queue(desk.diary, 30).map(it => it.stage) == [:held, :to_decide]
+}

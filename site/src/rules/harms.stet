@@ -229,10 +229,10 @@ pub proof fn nothing_is_kept_for_nobody(
 }
 
 // A family that never agreed to share, and loses the offer that it had instead, is back in the
-// queue.
-pub proof fn a_lost_offer_reopens_its_case(diary: Diary, today: Int, booking: Booking, lost: Spot) {
+// queue, however late it is.
+pub proof fn a_lost_offer_reopens_its_case(diary: Diary, today: Int, booking: Booking) {
   require diary.bookings.has(booking) and booking.standing == :on and booking.held is none
-  require booking.lost_hold == lost and day_of(lost.span.last) >= today and not booking.went_ahead
+  require booking.was_offered and not booking.went_ahead
   require any it in diary.grounds.tangihanga {
     it.is_during(booking.spot) and not booking.has_agreed_to(it)
   }
