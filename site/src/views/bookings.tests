@@ -1,6 +1,6 @@
 import test_tabs { BrowserTab, css, open_tab, role, wait }
 import ../steps { agree, birthday, cases_at, class, fill_in_booking, go_to, health_hui, hold }
-import ../steps { linked, open_case, pick, tournament, unveiling }
+import ../steps { linked, open_case, scripts, pick, tournament, unveiling }
 
 with test_tabs
 
@@ -211,4 +211,39 @@ test "a family whose booking is moved later by hand is rung before it sets out f
   tab.click("Save")
   go_to(tab, "Calls")
   expect tab.texts(css(".who"))[2] == "Hōne 027 555 0117 Guests set out tomorrow"
+}
+
+test "a correction that would make a queued booking over asks first whether it went ahead" {
+  tab = open_tab("/")
+  open_case(tab, unveiling)
+  tab.click("Called Hōne")
+  saved = tab.stored(:unsent, "desk")
+  go_to(tab, "Bookings")
+  tab.click(unveiling)
+  tab.type("From", "2027-02-05")
+  tab.click("Save")
+  expect tab.is_visible(
+    "Did Unveiling for Nanny Pare go ahead on Fri 5 Feb, morning and afternoon?"
+  )
+  tab.click("Cancel")
+  expect tab.value("From") == "2027-02-05" and tab.stored(:unsent, "desk") == saved
+
+  tab.click("Save")
+  tab.click("It went ahead")
+  expect tab.count(css("dialog")) == 0
+  go_to(tab, "Queue")
+  expect not tab.texts(css(".case-button strong")).has(unveiling)
+  go_to(tab, "Calls")
+  expect not scripts(tab).any(it => it.contains(unveiling))
+}
+
+test "one that isn't in the queue, or that would still be, is corrected to the past unasked" {
+  tab = open_tab("/")
+  open_case(tab, unveiling)
+  tab.click("Wait for a date")
+  go_to(tab, "Bookings")
+  tab.click(each(birthday, unveiling))
+  tab.type("From", "2027-02-05")
+  tab.click("Save")
+  expect tab.count(css("dialog")) == 0
 }
