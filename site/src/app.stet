@@ -4,6 +4,7 @@ import widgets/dialog
 import widgets/tabs
 import widgets/toasts
 import widgets/tooltips
+import ./rules/desk { Desk }
 import ./rules/diary { Diary }
 import ./state
 import ./views/backups { Backups, Notices }
@@ -22,6 +23,9 @@ claim before Diary.revise(taken: taken) {
 }
 
 claim never uses booking_form.vouch_taken_beforehand except [booking_form.SecondButton]
+
+// A correction only says that a gathering went ahead once the secretary has been asked.
+claim before Desk.correct(went_ahead: went_ahead) { not went_ahead or dialog.confirm returned true }
 
 table Screen | label: Str {
   queue      | "Queue"

@@ -6,7 +6,7 @@ import ./rules/alternatives { alternatives }
 import ./rules/booking { Booking, Standing }
 import ./rules/calls { calls_to_make, news_of }
 import ./rules/cases { Case, queue }
-import ./rules/desk { Answer }
+import ./rules/desk { Answer, Correction }
 import ./rules/fixtures { permit }
 import ./rules/tikanga { Kind, Permission }
 
@@ -66,12 +66,14 @@ fn take_step(edit desk: Desk, step: Step, today: Int) {
       booking = booking_at(desk, pick)
       span = booking.spot.span.starting_at(booking.spot.span.first + days * 4)
         else panic("it's off the calendar")
-      _ = desk.revise(
-        booking.id,
-        booking.gathering,
-        Spot { ..booking.spot, span },
-        :now,
-      ) catch why {
+      linked = desk.diary.linked_with(booking.id).map(it => it.id)
+      correction = Correction {
+        gathering: booking.gathering,
+        spot: Spot { ..booking.spot, span },
+        linked,
+      }
+
+      _ = desk.correct(booking.id, correction, :now, today, went_ahead: true) catch why {
         expect why is :obstacle(_) | :booked_by(_) | :held_for(_)
       }
     }

@@ -1,6 +1,6 @@
 // The queue. A case is a party that a tangihanga has touched. Cases aren't stored, but are worked
 // out afresh from the diary, which is how an extension comes to reopen just the right ones.
-import ./booking { Booking, PartyId, sets_out_no_sooner, sets_out_on }
+import ./booking { Booking, BookingId, PartyId, sets_out_no_sooner, sets_out_on }
 import ./diary { Diary }
 import ./grounds { Grounds, Obstacle }
 import ./span { day_of }
@@ -120,6 +120,11 @@ pub fn queue(diary: Diary, today: Int) -> List<Case> {
 
   cases.sort_by(case => (case.departure, case.bookings[0].spot.span.first))
   cases
+}
+
+// Whether a booking is in a case, at any stage, and isn't over.
+pub fn is_queued(diary: Diary, id: BookingId, today: Int) -> Bool {
+  queue(diary, today).any(case => case.bookings.any(it => it.id == id))
 }
 
 fn is_touched(diary: Diary, booking: Booking) -> Bool {

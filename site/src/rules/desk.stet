@@ -2,7 +2,9 @@
 import json { Json }
 import ./booking { Booking, BookingId, Gathering, PartyId }
 import ./calls { Call, Told, news_of, was_put_to }
+import ./cases { is_over, is_queued }
 import ./diary { Diary, Taken, leaves_others_alone }
+import ./objection { Objection }
 import ./span { day_of }
 import ./spot { Spot }
 
@@ -48,6 +50,8 @@ fn upgraded(take first: DeskV1) -> Desk {
 // `already_agreed` is a yes to the offer as it stands now, and not as they last heard it. The last
 // two are the only answers to an offer that has passed, and don't answer any other.
 pub type Answer = yes | already_agreed | no | went_ahead | still_need_date
+
+pub data Correction { gathering: Gathering, spot: Spot, linked: List<BookingId> }
 
 const most_made_calls = 100
 
@@ -179,14 +183,37 @@ fn has_same_contact(a: Gathering, b: Gathering) -> Bool {
   a.contact == b.contact and a.phone == b.phone
 }
 
-// The family still believes what it did before, so a change of time or spaces leaves a call owed.
-pub fn Desk.revise(
+// What the booking form saves. A booking in the queue only becomes over if it's said to have gone
+// ahead then. One that's cancelled can't have.
+pub fn Desk.correct(
   edit self,
   id: BookingId,
-  take gathering: Gathering,
-  take spot: Spot,
+  take correction: Correction,
   taken: Taken,
+  today: Int,
+  went_ahead: Bool = false,
 ) {
+  claim if succeeds and is_queued(old @diary, id, today) {
+    every it in @diary.bookings {
+      if it.id == id and it.standing == :on and is_over(@diary.grounds, it, today) {
+        went_ahead and it.went_ahead
+      }
+    }
+  }
+
+  was_queued = is_queued(@diary, id, today)
+  @revise(id, correction.gathering, correction.spot, taken)
+  @diary.link_with(id, correction.linked)
+  is_now_over = @diary.bookings.any(
+    it => it.id == id and it.standing == :on and is_over(@diary.grounds, it, today)
+  )
+  if not (was_queued and is_now_over) { return }
+  if not went_ahead { fail Objection.would_be_over }
+  @diary.mark_gone_ahead([id], today)
+}
+
+// The family still believes what it did before, so a change of time or spaces leaves a call owed.
+fn Desk.revise(edit self, id: BookingId, take gathering: Gathering, take spot: Spot, taken: Taken) {
   claim leaves_others_alone(old @diary.bookings, @diary.bookings, (old @diary).booking(id)?.party)
   claim every at, before in old @diary.bookings {
     @told.heard(@diary.bookings[at]) == (old @told).heard(before)

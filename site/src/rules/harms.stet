@@ -1,12 +1,12 @@
 // What must never happen to anyone, stated for one space at one moment. None of this leans on the
 // diary's own tests for a clash, so a slip in those couldn't hide here.
 import ./alternatives { alternatives }
-import ./booking { Booking, BookingId, Gathering }
+import ./booking { Booking, BookingId }
 import ./calls { Request, Told, calls_to_make, news_of, passes_on }
 import ./cases {
   Case, is_displaced, is_over, moved_together, nobody_is_forgotten, queue, together_or_flagged,
 }
-import ./desk { Desk }
+import ./desk { Correction, Desk }
 import ./diary { Diary, Taken, enters_only_where_allowed }
 import ./grounds { Grounds }
 import ./marae { Neighbour }
@@ -319,26 +319,20 @@ pub proof fn nobody_who_needs_a_date_is_dropped(diary: Diary, today: Int, bookin
 pub proof fn no_correction_ends_a_case(
   desk: Desk,
   booking: Booking,
-  gathering: Gathering,
-  spot: Spot,
+  correction: Correction,
   taken: Taken,
   today: Int,
 ) {
   require desk.diary.bookings.has(booking) and is_displaced(desk.diary.grounds, booking, today)
-  claim if corrected(desk, booking.id, gathering, spot, taken, today) returns after {
+  claim if corrected(desk, booking.id, correction, taken, today) returns after {
     every it in after.bookings { it.id != booking.id or not is_over(after.grounds, it, today) }
   }
+
+  nobody_is_forgotten(desk.diary, today, booking)
 }
 
-fn corrected(
-  desk: Desk,
-  id: BookingId,
-  gathering: Gathering,
-  spot: Spot,
-  taken: Taken,
-  today: Int,
-) -> Diary {
+fn corrected(desk: Desk, id: BookingId, correction: Correction, taken: Taken, today: Int) -> Diary {
   var after = copy desk
-  after.revise(id, gathering, spot, taken)
+  after.correct(id, correction, taken, today)
   after.diary
 }

@@ -6,20 +6,29 @@ import widgets/toasts
 import ../booking_draft { BookingDraft, draft_for }
 import ../rules/booking { Booking, BookingId, Gathering }
 import ../rules/cases { is_over }
+import ../rules/desk { Correction }
 import ../rules/diary { Taken }
 import ../rules/marae { Room }
 import ../rules/span { day_of }
 import ../rules/tikanga { Kind }
 import ../state
-import ../words/dates { day_text }
+import ../words/dates { day_text, span_text }
 import ../words/places { venue_name }
 import ../words/reasons { objection_text }
 import ./form_parts { Problem, SpacePicker, SpanFields, changed_elsewhere }
 
-data Refusal { text: Text, is_in_tangihanga: Bool = false }
+data Refusal { text: Text, is_in_tangihanga: Bool = false, question: Text? = none }
 
 // Returns none once it's saved.
 fn save(start: BookingDraft, draft: BookingDraft, taken: Taken) -> Refusal? {
+  refusal = try enter(start, draft, taken, false)
+  question = refusal.question else return refusal
+  detail = "That time has passed, so it will count as over, and leave the queue."
+  if not await dialog.confirm(question, detail: detail, accept: "It went ahead") { return refusal }
+  enter(start, draft, taken, true)
+}
+
+fn enter(start: BookingDraft, draft: BookingDraft, taken: Taken, went_ahead: Bool) -> Refusal? {
   if start.id is some(id)
       and state.diary.booking(id).map(it => draft_for(state.diary, it)) != start {
     return Refusal { text: changed_elsewhere }
@@ -29,14 +38,23 @@ fn save(start: BookingDraft, draft: BookingDraft, taken: Taken) -> Refusal? {
     return Refusal { text: mistake.text }
   }
 
-  (id, linked) = (draft.id, copy draft.linked)
+  (id, linked, today) = (draft.id, copy draft.linked, state.today)
   state.change(desk => {
-    if id is some(existing) { desk.revise(existing, gathering, spot, taken) }
-    desk.diary.link_with(id else desk.diary.add(gathering, spot, taken), linked)
+    if id is some(existing) {
+      correction = Correction { gathering, spot, linked }
+      desk.correct(existing, correction, taken, today, went_ahead: went_ahead)
+    } else {
+      desk.diary.link_with(desk.diary.add(gathering, spot, taken), linked)
+    }
   }) catch objection {
     return Refusal {
       text: objection_text(state.diary, gathering.needs.kind, spot, objection),
       is_in_tangihanga: objection is :obstacle(:set_aside(_) | :may_not_share(_)),
+      question: if objection == :would_be_over {
+        "Did {gathering.title} go ahead on {span_text(spot.span)}?"
+      } else {
+        none
+      },
     }
   }
 
@@ -60,7 +78,7 @@ pub view BookingForm(start: BookingDraft, on.close) {
   }
 
   <dialog.AlertDialog aria-label="Booking" class="form" on.close={on.close()}>
-    <form on.submit={finish(save(start, @draft, :now))} on.input={@refusal = none}>
+    <form on.submit={finish(await save(start, @draft, :now))} on.input={@refusal = none}>
       <h2>
         if start.id is none { "Add a booking" } else { "Correct a booking" }
       </h2>
@@ -96,7 +114,10 @@ pub view BookingForm(start: BookingDraft, on.close) {
 
 // This is the one way into a tangihanga's spaces, by the claims in app.stet.
 view SecondButton(start: BookingDraft, draft: BookingDraft, on.done: Refusal?) {
-  <button type="button" on.click={on.done(save(start, draft, vouch_taken_beforehand()))}>
+  <button
+    type="button"
+    on.click={await on.done(await save(start, draft, vouch_taken_beforehand()))}
+  >
     "It was booked before word came, so put it in the queue"
   </button>
 }

@@ -108,6 +108,7 @@ pub fn objection_text(diary: Diary, kind: Kind, spot: Spot, objection: Objection
     }
     :already_held => "Something else is already being held for them."
     :no_such_booking => "That booking is no longer in the diary."
+    :would_be_over => "That time has passed, so nothing was saved. Check the date."
   }
 }
 
