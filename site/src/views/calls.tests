@@ -70,3 +70,23 @@ test "the list can be copied" {
       + "- Unveiling for Nanny Pare: It's put off from Fri 5 Mar, morning and afternoon, until we "
       + "can agree on a new date.\n"
 }
+
+fn correct(tab: BrowserTab, title: Str, entries: [(Str, Str)]) {
+  go_to(tab, "Bookings")
+  tab.click(title)
+  for (field, entry) in entries { tab.type(field, entry) }
+  tab.click("Save")
+  go_to(tab, "Calls")
+}
+
+test "a new contact is given the warning that the old one had" {
+  tab = open_tab("/")
+  go_to(tab, "Calls")
+  warning = lines(tab)[3]
+  tab.click("Called Hōne")
+  correct(tab, unveiling, [("Who to ring", "Rewi"), ("Phone", "027 555 0199")])
+  expect people(tab) == ["Mereana", "Whaea Rina", "Rewi", "Ana", "Tama"]
+  expect tab.texts(css(".who a"))[2] == "027 555 0199" and lines(tab)[3] == warning
+  tab.click("Called Rewi")
+  expect not people(tab).has("Rewi")
+}
