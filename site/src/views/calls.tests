@@ -1,5 +1,6 @@
 import test_tabs { BrowserTab, css, open_tab }
-import ../steps { go_to, headlines, hold, open_case, tournament, unveiling }
+import ../steps { agree, birthday, cases_at, class, go_to, headlines, health_hui, hold, linked }
+import ../steps { open_case, pick, tournament, unveiling }
 
 with test_tabs
 
@@ -89,4 +90,65 @@ test "a new contact is given the warning that the old one had" {
   expect tab.texts(css(".who a"))[2] == "027 555 0199" and lines(tab)[3] == warning
   tab.click("Called Rewi")
   expect not people(tab).has("Rewi")
+}
+
+type Position = could_share | must_move | held | apart | waiting | cancelled | settled
+
+// Gives the booking that's been brought to a position, and what a call should say of it.
+fn bring_to(tab: BrowserTab, position: Position) -> (Str, Str) {
+  match position {
+    :could_share => (class, "Ask whether they'd still like to come")
+    :must_move => (health_hui, "It can't go ahead as booked")
+    :held => {
+      hold(tab, unveiling, "Fri 12 Mar")
+      (unveiling, "Offer Wharenui and Wharekai, Fri 12 Mar")
+    }
+    :apart => {
+      for headline in ["Wed 10 Mar", "Thu 25 Mar"] {
+        is_first = headline == "Wed 10 Mar"
+        tab.click(
+          if is_first { "Include Land trust hui" } else { "Include Owners' overnight stay" }
+        )
+        pick(tab, headline)
+        tab.click("They've already agreed")
+      }
+
+      expect cases_at(tab, "apart") == [linked]
+      ("Land trust hui", "It's going ahead in Wharenui, Thu 25 Mar")
+    }
+    :waiting | :cancelled => {
+      open_case(tab, unveiling)
+      tab.click(if position == :waiting { "Wait for a date" } else { "Cancel the gathering" })
+      (unveiling, if position == :waiting { "It's put off" } else { "It's cancelled" })
+    }
+    :settled => {
+      agree(tab, unveiling, "Fri 12 Mar")
+      (unveiling, "It's going ahead in Wharenui and Wharekai, Fri 12 Mar")
+    }
+  }
+}
+
+test "at any stage, a new name or number brings a call that says how things stand" {
+  set_time_limit(120s)
+  tab = open_tab("/")
+  position = each(Position.all)
+  (title, news) = bring_to(tab, position)
+  go_to(tab, "Calls")
+  for who in people(tab) { tab.click("Called {who}") }
+  correct(tab, title, [("Note", "Ring after six.")])
+  expect people(tab).is_empty()
+  for entry in [("Who to ring", "Rewi"), ("Phone", "027 555 0199")] {
+    correct(tab, title, [entry])
+    expect people(tab) == ["Rewi"] and lines(tab).size == 1 and lines(tab)[0].contains(news)
+    tab.click("Called Rewi")
+  }
+
+  go_to(tab, "Queue")
+  expect cases_at(tab, "held").size == if position == :held { 1 } else { 0 }
+}
+
+test "a new contact for a booking that isn't in the queue needs no call" {
+  tab = open_tab("/")
+  correct(tab, birthday, [("Who to ring", "Rewi")])
+  expect people(tab) == ["Mereana", "Whaea Rina", "Hōne", "Ana", "Tama"]
 }
