@@ -30,6 +30,7 @@ pub data Update {
   funerals: List<TangihangaId>,
   // Whether those days have come over what it's being asked about.
   is_overtaken: Bool,
+  is_new_contact: Bool,
 }
 
 // What we need of a neighbour. It has its own copy of the title, so that the spaces can still be
@@ -47,6 +48,8 @@ pub data Told {
   families: Map<BookingId, News> = Map(),
   // The tangihanga whose own days it was during, when each family last heard.
   funerals: Map<BookingId, List<TangihangaId>> = Map(),
+  // The bookings whose name or number to ring has changed, and hasn't been rung since.
+  new_contacts: List<BookingId> = [],
   neighbours: List<Request> = [],
 }
 
@@ -121,6 +124,7 @@ pub fn Told.update(self, grounds: Grounds, booking: Booking, news: News) -> Upda
     news,
     funerals: grounds.funerals_during(booking.held else booking.spot),
     is_overtaken: is_overtaken(grounds, booking) or @has_missed_a_funeral(grounds, booking),
+    is_new_contact: @new_contacts.has(booking.id),
   }
 }
 
@@ -132,7 +136,8 @@ pub fn updates(diary: Diary, told: Told, today: Int) -> List<Update> {
     is_expected = heard.place() is some(spot) and day_of(spot.span.last) >= today
     is_asked_again =
       news is :offered(_, _) | :could_share and told.has_missed_a_funeral(diary.grounds, booking)
-    if (heard == news and not is_asked_again) or (has_happened and not is_expected) { return none }
+    is_known = heard == news and not is_asked_again and not told.new_contacts.has(booking.id)
+    if is_known or (has_happened and not is_expected) { return none }
     told.update(diary.grounds, booking, news)
   })
 }
@@ -348,6 +353,7 @@ pub fn Told.note(edit self, message: Message) {
 pub fn Told.hear(edit self, update: Update) {
   @families[update.booking.id] = update.news
   @funerals[update.booking.id] = copy update.funerals
+  if update.is_new_contact { @new_contacts.retain(id => id != update.booking.id) }
 }
 
 // Unless the last thing that a family heard is the truth, a displaced booking has a call on the
@@ -398,6 +404,17 @@ pub proof fn every_passed_offer_is_asked_about(
   claim if told.heard(booking) != question.news
       and calls_to_make(diary, told, today) returns calls {
     any call in calls { passes_on(call, question) }
+  }
+}
+
+// Whatever the last contact heard, a new one is told how things stand.
+pub proof fn a_new_contact_is_rung(diary: Diary, told: Told, today: Int, booking: Booking) {
+  require diary.bookings.has(booking) and told.new_contacts.has(booking.id)
+  require not is_over(diary.grounds, booking, today)
+
+  spec update = told.update(diary.grounds, booking, news_of(diary, booking, today))
+  claim if calls_to_make(diary, told, today) returns calls {
+    any call in calls { passes_on(call, update) }
   }
 }
 

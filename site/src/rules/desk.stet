@@ -184,7 +184,7 @@ fn has_same_contact(a: Gathering, b: Gathering) -> Bool {
 }
 
 // What the booking form saves. A booking in the queue only becomes over if it's said to have gone
-// ahead then. One that's cancelled can't have.
+// ahead then. One that's cancelled can't have. A new name or number for it is to be rung.
 pub fn Desk.correct(
   edit self,
   id: BookingId,
@@ -193,6 +193,7 @@ pub fn Desk.correct(
   today: Int,
   went_ahead: Bool = false,
 ) {
+  claim if fails { identical(self, old self) }
   claim if succeeds and is_queued(old @diary, id, today) {
     every it in @diary.bookings {
       if it.id == id and it.standing == :on and is_over(@diary.grounds, it, today) {
@@ -201,15 +202,34 @@ pub fn Desk.correct(
     }
   }
 
+  claim if succeeds
+      and is_queued(old @diary, id, today)
+      and (old @diary).booking(id) is some(before) {
+    (before.gathering.contact == correction.gathering.contact
+        and before.gathering.phone == correction.gathering.phone)
+      or @told.new_contacts.has(id)
+  }
+
+  before = @diary.booking(id) else fail Objection.no_such_booking
   was_queued = is_queued(@diary, id, today)
-  @revise(id, correction.gathering, correction.spot, taken)
-  @diary.link_with(id, correction.linked)
-  is_now_over = @diary.bookings.any(
-    it => it.id == id and it.standing == :on and is_over(@diary.grounds, it, today)
+  var desk = copy self
+  desk.revise(id, correction.gathering, correction.spot, taken)
+  desk.diary.link_with(id, correction.linked)
+  is_now_over = desk.diary.bookings.any(
+    it => it.id == id and it.standing == :on and is_over(desk.diary.grounds, it, today)
   )
-  if not (was_queued and is_now_over) { return }
-  if not went_ahead { fail Objection.would_be_over }
-  @diary.mark_gone_ahead([id], today)
+  if was_queued and is_now_over {
+    if not went_ahead { fail Objection.would_be_over }
+    desk.diary.mark_gone_ahead([id], today)
+  }
+
+  if not has_same_contact(before.gathering, correction.gathering) {
+    // One that has left the queue may come back before a call that it's still owed is made.
+    is_owed = @told.heard(before) != news_of(@diary, before, today)
+    if was_queued or is_owed or is_queued(desk.diary, id, today) { desk.told.new_contacts.push(id) }
+  }
+
+  self = desk
 }
 
 // The family still believes what it did before, so a change of time or spaces leaves a call owed.

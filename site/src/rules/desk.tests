@@ -205,3 +205,18 @@ test "however a funeral moves, a class is only settled beside it if that's what 
     }
   }
 }
+
+test "a new contact is warned even if the booking was out of the queue when it changed" {
+  var (desk, hui) = displaced()
+  make_calls(edit desk)
+  set_aside(edit desk.diary, until: 11)
+  rewi = Gathering { ..gathering(), contact: "Rewi" }
+  desk.correct(
+    hui,
+    Correction { gathering: rewi, spot: all_day(hall, 12), linked: [] },
+    :now,
+    today,
+  )
+  set_aside(edit desk.diary)
+  expect owed(desk).map(it => it.who) == ["Rewi"] and news_owed(desk) == [:must_move]
+}

@@ -54,7 +54,8 @@ fn withdrawal(marae: Marae, update: Update) -> Text? {
 
 // A family that has been warned doesn't need the reason again, and nor does one that may have come.
 fn reason(grounds: Grounds, update: Update) -> Text? {
-  if update.heard is :must_move | :offered(_, _) | :offer_passed(_) { return none }
+  was_warned = update.heard is :must_move | :offered(_, _) | :offer_passed(_)
+  if was_warned and not update.is_new_contact { return none }
   if update.news is :offer_passed(_) or update.booking.went_ahead { return none }
   trouble_text(grounds, update.booking)
 }
