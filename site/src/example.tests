@@ -22,8 +22,9 @@ type Step =
   | move_by_hand(booking: Pick, days: Pick)
   | delete(booking: Pick)
   | turn_down(booking: Pick)
+  | went_ahead(booking: Pick)
   | make_calls
-  | next_day
+  | wait(days: Pick)
 
 const first_day = 20_878
 
@@ -31,7 +32,7 @@ test "the desk stays sound through any run of decisions" (steps: List<Step>) {
   set_time_limit(120s)
   var desk = example_desk(first_day), today = first_day
   for step in steps[..min(steps.size, 20)] {
-    if step == :next_day { today += 1 }
+    if step is :wait(days) { today += days }
     take_step(edit desk, step, today)
     desk.diary.note_barred(today)
   }
@@ -87,7 +88,8 @@ fn take_step(edit desk: Desk, step: Step, today: Int) {
       desk.diary.change_grounds(grounds, today)
     }
     :make_calls => make_calls(edit desk, today)
-    :next_day => {}
+    :went_ahead(pick) => desk.diary.mark_gone_ahead([booking_at(desk, pick).id], today)
+    :wait(_) => {}
   }
 }
 
@@ -113,22 +115,29 @@ fn offer(edit desk: Desk, case: Case, pick: Pick, only_first: Bool, today: Int) 
 fn extend(edit desk: Desk, today: Int) {
   before = queue(desk.diary, today).filter(it => it.stage == :settled)
   var grounds = copy desk.diary.grounds
-  old_end = grounds.tangihanga[0].span.last + grounds.tangihanga[0].clearing
+  funeral_end = grounds.tangihanga[0].span.last
+  old_end = funeral_end + grounds.tangihanga[0].clearing
   grounds.extend(grounds.tangihanga[0].id)
   desk.diary.change_grounds(grounds, today)
 
   after = queue(desk.diary, today)
   for case in before {
-    // A late extension can still reach a linked booking that's over.
+    // It reaches those that were sharing the clearing up. A late one can still reach a linked
+    // booking that's over, unless that went ahead or was free to.
     is_reached = desk.diary.bookings.any(
       it => it.party == case.party
         and it.standing == :on
         and it.spot.venue == home
-        and old_end < it.spot.span.first <= old_end + 4
+        and funeral_end < it.spot.span.first <= old_end + 4
+        and (not it.has_passed(today) or not (it.went_ahead or was_free_to_come(grounds, it)))
     )
     stage = after.first_where(it => it.party == case.party)?.stage
     expect stage == if is_reached { :to_decide } else { :settled }
   }
+}
+
+fn was_free_to_come(grounds: Grounds, booking: Booking) -> Bool {
+  grounds.allows(booking.gathering.needs.kind, booking.spot) and not booking.was_offered
 }
 
 fn make_calls(edit desk: Desk, today: Int) {

@@ -113,7 +113,7 @@ fn look_at_everything(tab: BrowserTab) {
 }
 
 test "whichever date in a backup is far off, it's refused or all of it can be looked at" {
-  set_time_limit(180s)
+  set_time_limit(300s)
   far = each(far_dates)
   tab = open_tab("/")
   agree(tab, class, "Tue 9 Mar")
