@@ -118,6 +118,8 @@ pub spec fn was_put_to(told: Told, booking: Booking, held: Spot, host: Tangihang
 }
 
 pub fn Told.update(self, grounds: Grounds, booking: Booking, news: News) -> Update {
+  claim result.booking == booking and result.heard == @heard(booking) and result.news == news
+
   Update {
     booking,
     heard: @heard(booking),

@@ -1,7 +1,7 @@
 // All that decides whether a spot can be used, apart from the other bookings.
 import json { Json }
 import ./marae { Marae, Neighbour, Space }
-import ./spot { SpaceId, Spot, VenueId }
+import ./spot { SpaceId, Spot, VenueId, home }
 import ./tangihanga { Tangihanga, TangihangaId }
 import ./tikanga { Kind, Tikanga }
 
@@ -72,6 +72,13 @@ pub fn Grounds.alongside(self, spot: Spot) -> List<TangihangaId> {
 
 // Those of them whose own days it would share.
 pub fn Grounds.funerals_during(self, spot: Spot) -> List<TangihangaId> {
+  claim every it in @tangihanga {
+    result.has(it.id)
+      == (spot.venue == home
+        and it.span.first <= spot.span.last
+        and spot.span.first <= it.span.last)
+  }
+
   @tangihanga.filter(it => it.is_funeral_during(spot)).map(it => it.id)
 }
 
