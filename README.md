@@ -20,40 +20,15 @@ Places, Tikanga and Bookings.
 3. **Hold an alternative** while the family thinks it over, and then record the answer.
 4. **Make the calls.** Each says who to ring and what to say. The list can be printed or copied.
 5. **Extend by a day** if need be. The cases that this reaches come back, and the rest stay settled.
+6. **Say what happened** once a date has passed. **It went ahead** closes a case, or books an offer.
 
 The last 100 changes can be undone until a reload. Backups, at the top right, saves the diary to
 a file or opens one.
 
-## For the owner to check
+## The tikanga is a placeholder
 
-- **The starting tikanga is a placeholder,** and no marae has reviewed it or the page's wording. It
-  lets hui and classes share the grounds, keeps unveilings at home, and allows a day to prepare.
-- **A booking that was taken before word came** can be entered in the tangihanga's spaces, after a
-  refusal and a second button. It goes straight to the queue. Without this, a secretary who entered
-  the tangihanga first could never enter the bookings that it displaces.
-
-The spec doesn't settle these. Each says what the page does now, and asks about the alternative.
-
-- **A gathering that has already happened** is queued as having to move if a tangihanga is then entered
-  over it, as when one begins today with a day to prepare. Shortening the preparation clears it. Should
-  there be a button to say that it went ahead?
-- **An offer stays held after its own date,** and a yes then records the gathering as over. Correcting
-  a booking to a past date does too, with no call if its family had been warned. A family that could
-  have shared leaves the queue once its date passes, even if it has just said no to another. Should the
-  page ask first whether these happened?
-- **An offer stays held** if its space is then made smaller, or the tikanga on neighbours or dates
-  changes. Should it be withdrawn?
-- **A family's own spaces count as large enough,** even after its numbers are raised, unless it had
-  already agreed to an alternative. Should the page warn of a squeeze?
-- **A neighbour is taken to be free,** so a case can be settled there before they've been rung. Should
-  it wait for their yes?
-- **An agreement to share covers the whole tangihanga,** so a hui that was to be during the clearing up
-  stays settled when an extension puts it beside the funeral itself. Should they be asked again?
-- **A kind that keeps its date** can take a new one once it's put off to wait. Should it be able to?
-- **Linked bookings can't move onto each other's old spaces and time,** since a family keeps those until
-  it says yes. They have to move one at a time, and are flagged in between. Should they go in one step?
-- **No call is listed** when a booking is deleted, when its contact changes after the warning, or when
-  Undo or a backup takes back an offer that the family has heard. Should one be?
+No marae has reviewed the starting tikanga or the page's wording. It lets hui and classes share the
+grounds, keeps unveilings at home, and allows a day to prepare.
 
 ## The rules, and what's proved
 
@@ -64,7 +39,7 @@ These are proved for every diary, by the claims in site/src/rules and at the top
   before word came, and only the booking form's second button enters one as that. That the button
   only shows after a refusal is tested. Undo and opening a backup put back a whole diary as it was.
 - **What's held for a family is theirs alone.** No space is ever held or booked for two gatherings at
-  once. When a family says yes, it gets just what was held.
+  once. When a family says yes, it gets just what was held, and it can't say yes once that has passed.
 - **It stays held.** Holding, answering, withdrawing, putting off, cancelling, adding, correcting,
   deleting, linking and unlinking leave every other family's hold, booking and link as they were.
   Bookings that are linked, or are being linked, count as one family's.
@@ -75,20 +50,35 @@ These are proved for every diary, by the claims in site/src/rules and at the top
   Each suggestion keeps together the bookings that it's for.
 - **Nobody is forgotten.** A booking that's on is in the queue, to be decided or awaiting an answer,
   if its spaces are set aside, a neighbour has turned it down, or the tikanga keeps it off the grounds.
-  It stays there after its date. This leaves out a gathering that had agreed to share, and was over
-  before the tikanga barred it. That the page notes who's barred at each change is only tested.
+  It stays there after its date, unless it's said to have gone ahead. This leaves out a gathering that
+  had agreed to share, and was over before the tikanga barred it. That the page notes who's barred at
+  each change is only tested. One that could have shared stays too, once it has had an offer that
+  ended without a yes, and so does one that still needs a date.
+- **A displaced gathering only counts as having happened when the secretary says so.** No correction
+  makes it over without a yes to the page's question. Only a booking that has passed can be marked as
+  having gone ahead. It's then over whatever becomes of the grounds, and loses the mark if it moves.
+  Which bookings the button shows for, and is applied to, is only tested.
+- **No family is settled beside a funeral that it didn't agree to.** A booking with time still to come
+  during a tangihanga's own days is to be decided, or awaiting an answer, unless its yes took in those
+  days. **They said yes** only takes in those that the offer was during when the family was last rung
+  about it, or else when it was held. **They've already agreed** is the secretary's word that they
+  know. Reading an older diary's agreements is only tested.
 - **Those families are rung.** Each has been warned, or the list of calls has a warning for its own
-  contact and number. If something is held for it, the same goes for the offer, and any family that's
-  noted as expecting a place that it no longer has is on the list too. Marking a call as made counts
-  only what was in it. A family that has just answered an offer is taken to know how it stands, unless
-  the offer was to more than one contact. The wording of a call is only tested.
+  contact and number. If something is held for it, the same goes for the offer, again if a funeral's
+  own days come over it, and for the question of whether it went ahead once it has passed. Any family
+  that's noted as expecting a place that it no longer has is on the list too. A correction to a queued
+  booking's name or number to ring notes a new contact, who's on the list while that note stands and
+  the booking isn't over. Marking a call as made counts only what was in it. A family that has just
+  answered an offer is taken to know how it stands, unless the offer was to more than one contact. The
+  wording of a call, when that note is cleared, and the call about a reopened agreement are only tested.
 - **A neighbour hears what we no longer need.** If it's keeping spaces for a booking that has left
   them, there's a call to say so, unless their time has passed or it has closed all of them. Noting
   what it's keeping is only tested.
-- **What's suggested or held keeps the community's rules,** as they were when it was offered: who may
-  share the grounds, go to a neighbour or change date and by how much, and room and a kitchen for the
-  guests, unless the spaces are the family's own. It's as long as the booking is. Finding a spot's
-  spaces and their sizes is only tested.
+- **What's suggested or held keeps the community's rules:** who may share the grounds, go to a
+  neighbour or change date and by how much, and room and a kitchen for the guests, unless the spaces
+  are the family's own. It's as long as the booking is. After any change to the tikanga or the places,
+  each offer that's yet to pass keeps them as they are now. Finding a spot's spaces and their sizes is
+  only tested, as is that the page reviews the offers in a diary that it opens.
 - **The queue is in order** of when each case's first guests set out, for an offer or for a booking
   that's on and isn't over. The calls are in order of when they're due. A family's is never due after
   its guests would set out, even for a date that has since changed, nor a neighbour's after the day
@@ -96,17 +86,21 @@ These are proved for every diary, by the claims in site/src/rules and at the top
 - **An extension adds just a day.** All that was set aside stays so, and only that tangihanga's spaces
   are added. Entering, changing, extending or removing one tangihanga leaves the others as they were.
 - **An extension reopens the right cases.** It moves no booking, and withdraws an offer just if some
-  of it is no longer allowed. A case is to be decided just when one of its bookings isn't over, has no
-  offer, and either can't stay where it is or is beside a tangihanga that it hasn't agreed to share with.
+  of it is no longer allowed or breaks those rules. A case is to be decided just when one of its
+  bookings isn't over, has no offer, and can't stay where it is, still needs a date, or is beside some
+  of a tangihanga that it hasn't agreed to share with.
 - **A space counts as needed** while a tangihanga, an offer, or a booking that's displaced or still to
   come has it. That the page then won't remove it is only tested.
 
 A backup, or what the browser has saved, is checked as it's read. It's refused if it offers what's set
-aside, promises a space twice, or has an id that's used twice or would be given out again.
+aside, promises a space twice, or has an id that's used twice or would be given out again. Any
+date from the year 601 to 31 March 9499 is shown, and nothing is suggested beyond those. A diary that
+this version has saved can't be opened by the one before.
 
 The proofs say nothing of a change that panics, which saves nothing. They stop at the rules: that a
-button acts on the case or tangihanga that it's drawn beside is only tested. The proof about the
-second button covers every handler, and rests on Stet's experimental model of a page.
+button acts on the case or tangihanga that it's drawn beside is only tested. The proofs about the
+second button and the correction's question cover every handler, and rest on Stet's experimental model
+of a page.
 
 All else is only tested. That includes whether a free alternative is found and can be held, which
 booking a newcomer is put in step with, what's asked of neighbours, saving, and all that's drawn. The
@@ -116,22 +110,47 @@ click at random.
 ## Smaller rules
 
 - Time goes in mornings, afternoons, evenings and nights. Dates over ten years away are refused.
+- A booking that was taken before word came can be entered in the tangihanga's spaces, after a refusal
+  and a second button. It goes straight to the queue.
+- An agreement to share just the preparation or clearing up is reopened, with a call, while the funeral
+  itself is over it. An offer stays held, and a yes before that new call is marked as made books it but
+  leaves it to decide. A family that was only asked about sharing is rung again too. What an older
+  diary has stands for the days as they were saved.
 - A hold never lapses. It ends with an answer, when it's withdrawn, when its spaces can no longer be
-  had, or when a booking's kind, needs, time, spaces or links are changed.
+  had, when it breaks the rules, or when a booking's kind, needs, time, spaces or links are changed.
+  What's already agreed stays when the tikanga on neighbours or dates, or a space's size, changes.
+- Once any of an offer has passed, the page asks whether it went ahead. If it did, all of it is booked.
+  If they still need a date, it's to be decided, or waits if it had been put off or cancelled. What has
+  passed isn't judged by a later tikanga on neighbours or dates, or by a space's size. It's still
+  withdrawn if it comes to be set aside, closed or kept off the grounds.
+- **It went ahead** is there for an undecided booking whose last day is before today, and applies to the
+  ticked bookings that have passed. Like any decision, it waits for the answer to a linked booking's
+  offer. It needs no call, unless the family still expects another place that's yet to come.
+- A correction that would make a queued booking over asks whether it went ahead, unless it's cancelled.
 - A family has one offer at a time, and keeps its old spaces until it says yes.
 - The search suggests up to four later dates, at our own marae, that leave the guests time to travel.
   It can miss an unusual mix of spaces. **Something else…** takes any free spot that keeps the rules.
-- The spaces that a family first chose count as large enough, unless it has agreed to an alternative
-  and come to need more since.
-- Each offer at a neighbour brings a call to ask them.
+- The spaces that a family first chose count as large enough, even if its numbers are raised or they
+  shrink, unless it has agreed to an alternative and come to need more since.
+- Each offer at a neighbour brings a call to ask them. They're taken to be free, so a case can be
+  settled there before they've been rung.
+- A kind that keeps its date can take a new one once it's put off to wait.
 - A booking that's linked to two that have parted is taken to be in step with the one that was picked,
   or with one that's on if that one isn't. The case stays flagged until the other catches up.
-- A displaced booking stays in the queue after its date, until it's decided. One that could have
-  shared the grounds, and has lost an offer, stays until the date of that offer. Any other leaves once
-  it's over, unless one that it's linked to is in the queue. It's then unticked, but can still move.
+- A displaced booking stays in the queue after its date, until it's decided or said to have gone ahead.
+  So does one that could have shared the grounds, and has had an offer. Any other leaves once it's
+  over, unless one that it's linked to is in the queue. It's then unticked, but can still move.
 - Deleting a booking is for mistakes. Cancelling one brings a call to its family.
 - Tabs in one browser share the diary. A change in one clears the other's Undo. A form that was
   left open isn't saved if another tab has since changed or removed what it shows.
+
+## Limits
+
+- Linked bookings can't move onto each other's old spaces and time in one step, since a family keeps
+  those until it says yes. They move one at a time, and are flagged in between.
+- No call is listed when a booking is deleted, or when Undo or a backup takes back an offer that the
+  family has heard.
+- Escape or a reload discards a form.
 
 ## The code
 
