@@ -99,11 +99,19 @@ pub fn queue(diary: Diary, today: Int) -> List<Case> {
 
   current = diary.bookings.filter(it => not is_over(diary.grounds, it, today))
   over = diary.bookings.filter(it => is_over(diary.grounds, it, today))
+  prove every it in diary.bookings { over.has(it) == is_over(diary.grounds, it, today) }
+
   var cases = List<Case>()
   for done, booking in current {
     invariant every case in cases {
       (every it in case.bookings { current.has(it) and it.party == case.party })
         and every it in current { it.party != case.party or case.bookings.has(it) }
+    }
+
+    invariant every case in cases {
+      every it in diary.bookings {
+        if it.party == case.party { case.past.has(it) == over.has(it) }
+      }
     }
 
     invariant every it in current[..done] {
