@@ -17,8 +17,10 @@ Places, Tikanga and Bookings.
 1. **Enter the tangihanga:** its days, its spaces, and the time to prepare and clear up.
 2. **Work down the queue,** which starts with the guests who set out soonest. Each case can share the
    grounds, go to a neighbour, take another date, wait or be cancelled. The chart shows what you pick.
-3. **Hold an alternative** while the family thinks it over, and then record the answer.
-4. **Make the calls.** Each says who to ring and what to say. The list can be printed or copied.
+3. **Hold an alternative** while the family thinks it over, and then record the answer. At a
+   neighbour, record theirs too. Either may answer first, and the case waits for both.
+4. **Make the calls.** Each says who to ring and what to say, and counts the tries that got
+   **No answer**. The list can be printed or copied.
 5. **Extend by a day** if need be. The cases that this reaches come back, and the rest stay settled.
 6. **Say what happened** once a date has passed. **It went ahead** closes a case, or books an offer.
 
@@ -107,6 +109,22 @@ booking a newcomer is put in step with, what's asked of neighbours, saving, and 
 tests read back the lists and measure the chart, run the example through generated decisions, and
 click at random.
 
+## Neighbours and calls
+
+- Each booking that's offered or booked at a neighbour is not asked, asked or confirmed. **Called**
+  only makes it asked. An answer is for one case, and counts as having rung about it.
+- A yes covers that booking, in those spaces, within that time, for up to that many guests. It ends
+  when they refuse, or the booking gives up the place, even if that's later held again.
+- A case with an unconfirmed booking is **Waiting on the venue**, unless it's to be decided or awaiting
+  an answer. If the date passes, the case and the family's call ask whether it went ahead.
+- Until the yes, the family's call says that the venue hasn't confirmed, and asks the guests not to set
+  out. The yes brings another call, and so does having to ask again.
+- A neighbour who has been asked is chased each day, until they answer or the place's last day is past.
+- A call with an offer also gives the warning, if the booking must move and its contact hasn't had it.
+- **No answer** tells nobody anything. Its count clears when the call is made or no longer needed, or
+  its name or number changes.
+- In an older diary, moves that were agreed count as confirmed, and offers don't.
+
 ## Smaller rules
 
 - Time goes in mornings, afternoons, evenings and nights. Dates over ten years away are refused.
@@ -132,8 +150,6 @@ click at random.
   It can miss an unusual mix of spaces. **Something else…** takes any free spot that keeps the rules.
 - The spaces that a family first chose count as large enough, even if its numbers are raised or they
   shrink, unless it has agreed to an alternative and come to need more since.
-- Each offer at a neighbour brings a call to ask them. They're taken to be free, so a case can be
-  settled there before they've been rung.
 - A kind that keeps its date can take a new one once it's put off to wait.
 - A booking that's linked to two that have parted is taken to be in step with the one that was picked,
   or with one that's on if that one isn't. The case stays flagged until the other catches up.
