@@ -2,7 +2,7 @@
 import json { Json }
 import ./marae { People, Room }
 import ./span { Slot, day_of, parts_a_day }
-import ./spot { Spot }
+import ./spot { Spot, home }
 import ./tangihanga { Tangihanga, TangihangaId }
 import ./tikanga { Kind }
 
@@ -29,6 +29,13 @@ pub data Gathering {
 
 // A booking that's waiting has been put off until a new date can be agreed.
 pub type Standing = on | waiting | cancelled
+
+// What a neighbour is asked for, or says yes to.
+pub data Terms { spot: Spot, guests: Int }
+
+pub fn Terms.covers(self, spot: Spot, guests: Int) -> Bool {
+  @spot.venue == spot.venue and @spot.includes(spot) and guests <= @guests
+}
 
 pub data Booking {
   key id: BookingId,
@@ -61,6 +68,10 @@ pub data Booking {
   needs_date: Bool = false,
   // Whether the secretary has said that it took place in its spot, whatever was in its way.
   went_ahead: Bool = false,
+  // What a neighbour has said yes to. The first only counts while the booking is on, and the second
+  // while its latest alternative is held.
+  spot_yes: Terms? = none,
+  held_yes: Terms? = none,
 }
 
 pub Booking is Json
@@ -77,6 +88,20 @@ pub fn Booking.has_passed(self, today: Int) -> Bool { day_of(@spot.span.last) < 
 pub fn Booking.has_passed_offer(self, today: Int) -> Bool {
   @held is some(held) and day_of(held.span.last) < today
 }
+
+// Whether a spot is at a neighbour, and no yes covers this booking there.
+pub fn Booking.lacks_yes_for(self, spot: Spot) -> Bool {
+  spot.venue != home and @yes_for(spot) is none
+}
+
+pub fn Booking.yes_for(self, spot: Spot) -> Terms? {
+  guests = @gathering.needs.guests
+  if @standing == :on and @spot_yes is some(yes) and yes.covers(spot, guests) { return yes }
+  if @held == spot and @held_yes is some(yes) and yes.covers(spot, guests) { return yes }
+  none
+}
+
+pub fn Booking.is_unconfirmed(self) -> Bool { @standing == :on and @lacks_yes_for(@spot) }
 
 pub fn Booking.has_agreed_to(self, host: Tangihanga) -> Bool {
   @beside.has(host.id) and (@beside_funerals.has(host.id) or not host.is_funeral_during(@spot))

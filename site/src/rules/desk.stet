@@ -20,8 +20,27 @@ pub data Desk {
 
 pub Desk is Json {
   is_saved = true
+  version = 3
+  fn upgrade(take old: DeskV2) -> Desk { upgraded_again(old) }
+}
+
+// The second version didn't record a neighbour's answer.
+data DeskV2 {
+  diary: Diary,
+  told: Told = Told {},
+  made_calls: List<MadeCall> = [],
+  is_example: Bool = false,
+}
+
+pub DeskV2 is Json {
   version = 2
-  fn upgrade(take old: DeskV1) -> Desk { upgraded(old) }
+  fn upgrade(take old: DeskV1) -> DeskV2 { upgraded(old) }
+}
+
+fn upgraded_again(take second: DeskV2) -> Desk {
+  var DeskV2 { diary, told, made_calls, is_example } = take second
+  diary.confirm_agreed_moves()
+  Desk { diary, told, made_calls, is_example }
 }
 
 // The first version didn't tell a funeral's own days from its preparation and clearing up.
@@ -35,7 +54,7 @@ data DeskV1 {
 pub DeskV1 is Json
 
 // What a family was asked, and what it agreed to, stand for the days as they were saved.
-fn upgraded(take first: DeskV1) -> Desk {
+fn upgraded(take first: DeskV1) -> DeskV2 {
   var DeskV1 { diary, told, made_calls, is_example } = take first
   diary.upgrade_bookings()
   for booking in diary.bookings {
@@ -44,7 +63,7 @@ fn upgraded(take first: DeskV1) -> Desk {
     told.funerals[booking.id] = diary.grounds.funerals_during(asked_about)
   }
 
-  Desk { diary, told, made_calls, is_example }
+  DeskV2 { diary, told, made_calls, is_example }
 }
 
 // `already_agreed` is a yes to the offer as it stands now, and not as they last heard it. The last

@@ -220,3 +220,16 @@ test "a new contact is warned even if the booking was out of the queue when it c
   set_aside(edit desk.diary)
   expect owed(desk).map(it => it.who) == ["Rewi"] and news_owed(desk) == [:must_move]
 }
+
+// What the second version saved, with every call made. Mere has agreed to go next door, and Tui has
+// an offer there. Hana and Rewi have offers here, and only Hana was warned before hers.
+const second_backup: [u8] = embed "second_backup.json"
+
+fn older_desk() -> Desk {
+  json.try_decode<Desk>(second_backup.utf8_lossy()) else panic("it was refused")
+}
+
+test "in an older diary, a move that was agreed is confirmed, and an offer isn't" {
+  bookings = older_desk().diary.bookings
+  expect bookings.map(it => it.lacks_yes_for(it.held else it.spot)) == [false, false, false, true]
+}

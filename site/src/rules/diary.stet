@@ -1,11 +1,11 @@
 // The marae's diary. Only this file can change a booking, and every function here has to keep the
 // claims on Diary, as does a diary that's read from the browser's storage or from a file.
 import json { Json }
-import ./booking { Booking, BookingId, Gathering, PartyId, Standing }
+import ./booking { Booking, BookingId, Gathering, PartyId, Standing, Terms }
 import ./grounds { Grounds }
 import ./objection { Objection, breaks_the_rules, keeps_the_rules, rival, unsuitable }
 import ./span { day_of }
-import ./spot { Spot }
+import ./spot { Spot, home }
 import ./tikanga { Kind }
 
 pub type Diary { pub readonly grounds: Grounds, pub readonly bookings: List<Booking>, next_id: Int }
@@ -164,7 +164,9 @@ pub fn Diary.revise(
         beside = if spot == before.spot { before.beside } else { [] }
         went_ahead = before.went_ahead and spot == before.spot
         needs_date = before.needs_date and spot == before.spot
-        @bookings[at] == Booking { ..before, gathering, spot, held, beside, went_ahead, needs_date }
+        spot_yes = if spot == before.spot { before.spot_yes } else { yes_after_move(before, spot) }
+        @bookings[at]
+          == Booking { ..before, gathering, spot, held, beside, went_ahead, needs_date, spot_yes }
       } else {
         @bookings[at] == Booking { ..before, held }
       }
@@ -179,10 +181,17 @@ pub fn Diary.revise(
     @bookings[at].beside.clear()
     @bookings[at].went_ahead = false
     @bookings[at].needs_date = false
+    @bookings[at].spot_yes = yes_after_move(before, spot)
   }
 
   @bookings[at].gathering = gathering
   @bookings[at].spot = spot
+}
+
+// A booking that keeps none of what a neighbour said yes to has given up the place.
+fn yes_after_move(booking: Booking, spot: Spot) -> Terms? {
+  yes = try booking.spot_yes
+  if yes.spot.clashes_with(spot) { yes } else { none }
 }
 
 fn Diary.check_entry(self, id: BookingId, kind: Kind, spot: Spot, taken: Taken) {
@@ -241,6 +250,7 @@ pub fn Diary.hold(edit self, party: PartyId, moves: [Move], today: Int) {
             offered_funerals: @grounds.funerals_during(move.spot),
             lost_hold: none,
             was_offered: true,
+            held_yes: none,
           }
       })
   }
@@ -267,6 +277,7 @@ fn Diary.hold_one(edit self, party: PartyId, move: Move, today: Int) {
   @bookings[at].offered_funerals = @grounds.funerals_during(move.spot)
   @bookings[at].lost_hold = none
   @bookings[at].was_offered = true
+  @bookings[at].held_yes = none
 }
 
 // The family said yes. Everything that's held for the party is booked at once, and it can't fail.
@@ -287,6 +298,7 @@ pub fn Diary.accept(edit self, party: PartyId, unaware: [BookingId] = []) {
         and now.held is none
         and not now.went_ahead
         and now.gathering == before.gathering
+        and now.spot_yes == before.yes_for(held)
         and (now.first_spot, now.first_needs)
           == if before.first_spot is none {
             (some(before.spot), some(before.gathering.needs))
@@ -328,9 +340,40 @@ fn accepted(booking: Booking, grounds: Grounds, is_unaware: Bool) -> Booking {
     was_offered: false,
     needs_date: false,
     went_ahead: false,
+    spot_yes: booking.yes_for(spot),
     beside: grounds.alongside(spot),
     beside_funerals: if is_unaware { [] } else { grounds.funerals_during(spot) },
   }
+}
+
+// A neighbour has said yes to a booking's place, or to what's held for it. Once that has passed,
+// all that can be asked is whether it went ahead.
+pub fn Diary.note_yes(edit self, id: BookingId, terms: Terms, today: Int) {
+  spec can_be_had =
+    day_of(terms.spot.span.last) >= today and not (old @grounds).marae.is_closed(terms.spot)
+  claim @bookings.size == old @bookings.size
+  claim every at, before in old @bookings {
+    now = @bookings[at]
+    is_theirs = can_be_had and before.id == id
+    if is_theirs and before.standing == :on and before.spot == terms.spot {
+      now == Booking { ..before, spot_yes: terms }
+    } else if is_theirs and before.held == terms.spot {
+      now == Booking { ..before, held_yes: terms }
+    } else {
+      now == before
+    }
+  }
+
+  if day_of(terms.spot.span.last) < today or @grounds.marae.is_closed(terms.spot) { return }
+  @bookings = @bookings.map(it => if it.id == id { confirmed(it, terms) } else { it })
+}
+
+fn confirmed(booking: Booking, terms: Terms) -> Booking {
+  if booking.standing == :on and booking.spot == terms.spot {
+    return Booking { ..booking, spot_yes: terms }
+  }
+
+  if booking.held == terms.spot { Booking { ..booking, held_yes: terms } } else { booking }
 }
 
 // The family said no, so the alternative is freed, and isn't suggested to them again.
@@ -392,7 +435,7 @@ pub fn Diary.release(edit self, party: PartyId) {
 
 // Enters a tangihanga, extends one, or changes the marae or its tikanga. No booking moves. A party
 // loses its hold, and all of it, just if some of that hold is no longer allowed or breaks the
-// rules.
+// rules. A neighbour's yes ends where it has closed.
 pub fn Diary.change_grounds(edit self, take grounds: Grounds, today: Int) {
   require grounds.next_id >= @grounds.next_id
   claim @grounds == grounds and @bookings.size == old @bookings.size
@@ -401,18 +444,20 @@ pub fn Diary.change_grounds(edit self, take grounds: Grounds, today: Int) {
   }
 
   claim every at, before in old @bookings {
+    spot_yes = unrefused_yes(before, grounds)
     if any it in old @bookings {
       it.party == before.party and is_hold_lost(it, grounds, today)
     } {
-      @bookings[at] == Booking { ..before, held: none, lost_hold: before.held }
+      @bookings[at] == Booking { ..before, spot_yes, held: none, lost_hold: before.held }
     } else {
-      @bookings[at] == before
+      @bookings[at] == Booking { ..before, spot_yes }
     }
   }
 
   losers = @bookings.filter(it => is_hold_lost(it, grounds, today))
   @bookings = @bookings.map(booking => {
-    if losers.any(it => it.party == booking.party) { withdrawn(booking) } else { booking }
+    kept = Booking { ..booking, spot_yes: unrefused_yes(booking, grounds) }
+    if losers.any(it => it.party == booking.party) { withdrawn(kept) } else { kept }
   })
 
   @grounds = grounds
@@ -425,6 +470,17 @@ fn is_hold_lost(booking: Booking, grounds: Grounds, today: Int) -> Bool {
   held = booking.held else return false
   not grounds.allows(booking.gathering.needs.kind, held)
     or breaks_the_rules(grounds.marae, booking, held, today)
+}
+
+// If they've only closed what the booking has stopped using, the rest of their yes stands.
+fn unrefused_yes(booking: Booking, grounds: Grounds) -> Terms? {
+  yes = try booking.spot_yes
+  if grounds.marae.is_closed(booking.spot) { return none }
+  if grounds.marae.is_closed(yes.spot) { cut_back(yes, booking.spot) } else { yes }
+}
+
+fn cut_back(yes: Terms, spot: Spot) -> Terms? {
+  if yes.covers(spot, yes.guests) { Terms { ..yes, spot } } else { none }
 }
 
 fn withdrawn(booking: Booking) -> Booking {
@@ -459,6 +515,19 @@ pub fn Diary.upgrade_bookings(edit self) {
     offered_funerals: if booking.held is some(held) { @grounds.funerals_during(held) } else { [] },
     beside_funerals: @grounds.funerals_during(booking.spot).filter(id => booking.beside.has(id)),
     was_offered: booking.was_offered or shows_an_offer(booking),
+  })
+}
+
+// For a diary from before neighbours' answers were recorded. What's been agreed counts as
+// confirmed.
+pub fn Diary.confirm_agreed_moves(edit self) {
+  @bookings = @bookings.map(booking => {
+    spot = booking.spot
+    if booking.standing != :on or spot.venue == home or @grounds.marae.is_closed(spot) {
+      return booking
+    }
+
+    Booking { ..booking, spot_yes: Terms { spot, guests: booking.gathering.needs.guests } }
   })
 }
 

@@ -1,7 +1,10 @@
 import ./booking { Needs }
 import ./fixtures { agree, all_day, book, classroom, gathering, hall, offer, party_of }
 import ./fixtures { permit, quiet_diary, set_aside, their_hall, today }
+import ./fixtures { close, confirm, next_door, reopen_next_door }
 import ./marae { Space }
+import ./span { whole_days }
+import ./spot { SpaceId }
 import ./tikanga { Tikanga }
 
 test "the tangihanga's spaces aren't offered, even on the day of preparation" {
@@ -158,4 +161,92 @@ test "an offer whose date has passed isn't judged by a later tikanga" {
   day = each(12, 13)
   permit(edit diary, :hui, :go_to_neighbour, false, day: day)
   expect (diary.bookings[0].held is none) == (day == 12)
+}
+
+fn next_door_from(first_day: Int, last_day: Int) -> Spot {
+  Spot { ..all_day(their_hall, first_day), span: whole_days(first_day, last_day) }
+}
+
+// A hui of 15 that has moved next door for days 12 and 13, with both yeses.
+fn confirmed_next_door() -> (Diary, BookingId) {
+  var diary = quiet_diary()
+  hui = diary.add(gathering(), Spot { ..all_day(hall, 12), span: whole_days(12, 13) }, :now)
+  offer(edit diary, hui, next_door_from(12, 13))
+  is_venue_first = each(false, true)
+  if is_venue_first { confirm(edit diary, hui) }
+  diary.accept(party_of(diary, hui))
+  expect diary.bookings[0].is_unconfirmed() != is_venue_first
+  if not is_venue_first { confirm(edit diary, hui) }
+  (diary, hui)
+}
+
+test "a yes covers just those spaces, within that time, for up to that many" {
+  var (diary, hui) = confirmed_next_door()
+  var grounds = copy diary.grounds
+  grounds.put_space(Space { ..grounds.marae.spaces[2], id: SpaceId(-1) })
+  diary.change_grounds(grounds, today)
+  both = grounds.marae.spaces_at(next_door).map(it => it.id)
+  (guests, spot, is_covered) = each(
+    (14, next_door_from(12, 13), true),
+    (15, next_door_from(13, 13), true),
+    (16, next_door_from(12, 13), false),
+    (15, next_door_from(11, 13), false),
+    (15, next_door_from(13, 14), false),
+    (15, Spot { ..next_door_from(12, 13), spaces: both }, false),
+  )
+  diary.revise(hui, gathering(guests: guests), spot, :now)
+  expect diary.bookings[0].is_unconfirmed() != is_covered
+  diary.revise(hui, gathering(), next_door_from(12, 13), :now)
+  expect not diary.bookings[0].is_unconfirmed()
+}
+
+type Parting = refused | corrected | moved | put_off | cancelled
+
+test "a yes ends when they refuse or the booking leaves, even if it comes back" {
+  var (diary, hui) = confirmed_next_door()
+  (party, spot) = (party_of(diary, hui), next_door_from(12, 13))
+  match each(Parting.all) {
+    :refused => {
+      close(edit diary, all_day(their_hall, 13))
+      reopen_next_door(edit diary)
+    }
+    :corrected => for to in [next_door_from(14, 15), spot] {
+      diary.revise(hui, gathering(), to, :now)
+    }
+    :moved => agree(edit diary, hui, next_door_from(13, 14))
+    :put_off => diary.stand_down(party, [hui], :waiting)
+    :cancelled => diary.stand_down(party, [hui], :cancelled)
+  }
+
+  agree(edit diary, hui, spot)
+  expect diary.bookings[0].is_unconfirmed()
+}
+
+test "a yes to an offer ends with it, and leaves alone the yes to what's booked" {
+  var (diary, hui) = confirmed_next_door()
+  (party, later) = (party_of(diary, hui), next_door_from(13, 14))
+  offer(edit diary, hui, later)
+  confirm(edit diary, hui)
+  expect not diary.bookings[0].lacks_yes_for(later)
+  if each(false, true) { diary.decline(party) } else { diary.release(party) }
+  offer(edit diary, hui, later)
+  expect diary.bookings[0].lacks_yes_for(later) and not diary.bookings[0].is_unconfirmed()
+}
+
+test "closing what a booking has stopped using ends just that much of the yes" {
+  var (diary, hui) = confirmed_next_door()
+  diary.revise(hui, gathering(), next_door_from(12, 12), :now)
+  close(edit diary, next_door_from(13, 13))
+  expect not diary.bookings[0].is_unconfirmed()
+  reopen_next_door(edit diary)
+  diary.revise(hui, gathering(), next_door_from(12, 13), :now)
+  expect diary.bookings[0].is_unconfirmed()
+}
+
+test "a neighbour can't say yes to a date that has passed" {
+  var diary = quiet_diary()
+  hui = book(edit diary, their_hall, 12)
+  day = each(12, 13)
+  confirm(edit diary, hui, day: day)
+  expect diary.bookings[0].is_unconfirmed() == (day == 13)
 }

@@ -1,6 +1,6 @@
 // A small marae for the tests of the rules. Its tangihanga runs from day 11 to day 13, and has the
 // hall set aside from day 10.
-import ./booking { BookingId, Gathering, Needs, PartyId }
+import ./booking { BookingId, Gathering, Needs, PartyId, Terms }
 import ./diary { Diary, Move }
 import ./grounds { Grounds }
 import ./marae { Marae, Neighbour, Space }
@@ -61,6 +61,25 @@ pub fn offer(edit diary: Diary, id: BookingId, spot: Spot) {
 pub fn agree(edit diary: Diary, id: BookingId, spot: Spot) {
   offer(edit diary, id, spot)
   diary.accept(party_of(diary, id))
+}
+
+// The neighbour says yes to what's held for a booking, or else to its spot.
+pub fn confirm(edit diary: Diary, id: BookingId, day: Int = today) {
+  booking = diary.booking(id) else panic("no booking has this id")
+  terms = Terms { spot: booking.held else booking.spot, guests: booking.gathering.needs.guests }
+  diary.note_yes(id, terms, day)
+}
+
+pub fn close(edit diary: Diary, spot: Spot) {
+  var grounds = copy diary.grounds
+  grounds.close([spot])
+  diary.change_grounds(grounds, today)
+}
+
+pub fn reopen_next_door(edit diary: Diary) {
+  var grounds = copy diary.grounds
+  grounds.put_neighbour(Neighbour { ..diary.grounds.marae.neighbours[0], closed: [] })
+  diary.change_grounds(grounds, today)
 }
 
 pub fn set_aside(edit diary: Diary, until: Int = 13) {
