@@ -34,7 +34,7 @@ test "the desk stays sound through any run of decisions" (steps: List<Step>) {
   for step in steps[..min(steps.size, 20)] {
     if step is :wait(days) { today += days }
     take_step(edit desk, step, today)
-    desk.diary.note_barred(today)
+    desk.tidy(today)
   }
 
   make_calls(edit desk, today)
@@ -146,7 +146,9 @@ fn make_calls(edit desk: Desk, today: Int) {
   for booking in desk.diary.bookings.filter(it => it.spot.span.last >= slot_at(today, :morning)) {
     expect desk.told.heard(booking) == news_of(desk.diary, booking, today)
     if booking.standing == :on and is_next_door(desk, booking.spot, today) {
-      expect desk.told.neighbours.any(it => it.spot == booking.spot and it.is_firm)
+      expect desk.told.neighbours.any(
+        it => it.spot == booking.spot and (it.is_firm or booking.is_unconfirmed())
+      )
     }
   }
 
@@ -161,7 +163,7 @@ fn make_calls(edit desk: Desk, today: Int) {
         and if kept.is_firm {
           it.standing == :on and it.spot == kept.spot
         } else {
-          it.held == kept.spot
+          it.held == kept.spot or (it.is_unconfirmed() and it.spot == kept.spot)
         }
     )
   }

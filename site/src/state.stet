@@ -37,7 +37,7 @@ pub fn change<R: Owned, E>(make_change: pure fn(edit Desk) -> R fails E) -> R fa
   outcome = @store.change(saved => {
     saved.diary.review_offers(day)
     made = make_change(edit saved)
-    saved.diary.note_barred(day)
+    saved.tidy(day)
     made
   })
 

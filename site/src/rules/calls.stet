@@ -1,7 +1,7 @@
 // The calls to make. A call is owed wherever what someone last heard differs from what's now true,
 // so one that's overtaken by events changes or goes by itself.
 import json { Json }
-import ./booking { Booking, BookingId, sets_out, sets_out_no_sooner }
+import ./booking { Booking, BookingId, PartyId, Terms, sets_out, sets_out_no_sooner }
 import ./cases { is_displaced, is_over, is_overtaken, needs_deciding, trouble }
 import ./diary { Diary }
 import ./grounds { Grounds }
@@ -37,9 +37,18 @@ pub data Update {
 // given back if the booking is deleted.
 pub data Request { booking: BookingId, title: Text, guests: Int, spot: Spot, is_firm: Bool }
 
+pub type Reply = not_asked | asked | confirmed
+
+// A place that a booking has at a neighbour, or that's held for it, and what they've said to it.
+pub data Enquiry { request: Request, party: PartyId, reply: Reply }
+
+// What a neighbour has yet to answer, and the day when it was last asked. An older diary has no
+// day.
+pub data Question { booking: BookingId, terms: Terms, day: Int? }
+
 pub type Message =
   | family(List<Update>)
-  | neighbour(venue: VenueId, wanted: List<Request>, released: List<Request>)
+  | neighbour(venue: VenueId, wanted: List<Enquiry>, released: List<Request>)
 
 // `departure` is the day when the first of the guests that it concerns set out.
 pub data Call { key key: Text, who: Text, phone: Text, departure: Int, message: Message }
@@ -51,6 +60,7 @@ pub data Told {
   // The bookings whose name or number to ring has changed, and hasn't been rung since.
   new_contacts: List<BookingId> = [],
   neighbours: List<Request> = [],
+  questions: List<Question> = [],
 }
 
 pub Told is Json
@@ -185,7 +195,7 @@ spec fn is_in_time(call: Call) -> Bool {
       }
     }
     :neighbour(_, wanted, released) => (every it in wanted {
-      call.departure <= day_of(it.spot.span.first)
+      call.departure <= day_of(it.request.spot.span.first)
     }) and every it in released { call.departure <= day_of(it.spot.span.first) }
   }
 }
@@ -256,7 +266,7 @@ fn neighbour_calls(diary: Diary, told: Told, today: Int) -> List<Call> {
   claim every call in result { is_in_time(call) }
   claim gives_back_all_unwanted(diary, told, today, result)
 
-  needed = diary.bookings.flat_map(requests_for)
+  needed = told.enquiries(diary.bookings)
   diary.grounds.marae.neighbours.filter_map(it => neighbour_call(diary, told, it, needed, today))
 }
 
@@ -264,28 +274,29 @@ fn neighbour_call(
   diary: Diary,
   told: Told,
   neighbour: Neighbour,
-  needed: [Request],
+  needed: [Enquiry],
   today: Int,
 ) -> Call? {
   claim if result is some(call) { is_in_time(call) }
   claim every kept in told.neighbours {
     if may_be_keeping(diary.grounds.marae, neighbour, kept, today)
-        and every it in needed { not is_same_place(kept, it) } {
+        and every it in needed { not is_same_place(kept, it.request) } {
       result is some(call) and gives_back(call, neighbour, kept)
     }
   }
 
   marae = diary.grounds.marae
   wanted = needed.filter(
-    it => may_be_keeping(marae, neighbour, it, today)
-      and not told.neighbours.has(it)
-      and not marae.is_closed(it.spot)
+    it => may_be_keeping(marae, neighbour, it.request, today)
+      and told.is_owed(it, today)
+      and not marae.is_closed(it.request.spot)
   )
   released = told.neighbours.filter(
     it => may_be_keeping(marae, neighbour, it, today)
-      and not needed.any(other => is_same_place(it, other))
+      and not needed.any(other => is_same_place(it, other.request))
   )
-  departure = try (wanted + released).map(it => departure_for(diary, it)).min()
+  departure =
+    try (wanted.map(it => it.request) + released).map(it => departure_for(diary, it)).min()
   Call {
     key: "neighbour {Int(neighbour.id)}",
     who: if neighbour.contact.is_empty() {
@@ -298,6 +309,33 @@ fn neighbour_call(
     message: :neighbour(neighbour.id, wanted, released),
   }
 }
+
+// One who has been asked is chased the next day. It only hears of the family's yes after its own.
+fn Told.is_owed(self, enquiry: Enquiry, today: Int) -> Bool {
+  request = enquiry.request
+  match enquiry.reply {
+    :not_asked => true
+    :asked => not @questions.any(it => it.is_about(request) and it.day == today)
+      or not @neighbours.any(it => Request { ..it, is_firm: request.is_firm } == request)
+    :confirmed => not @neighbours.has(request)
+  }
+}
+
+pub fn Told.enquiries(self, bookings: [Booking]) -> List<Enquiry> {
+  bookings.flat_map(booking => requests_for(booking)
+    .map(request => Enquiry { request, party: booking.party, reply: @reply_to(booking, request) }))
+}
+
+fn Told.reply_to(self, booking: Booking, request: Request) -> Reply {
+  if not booking.lacks_yes_for(request.spot) { return :confirmed }
+  if @questions.any(it => it.is_about(request)) { :asked } else { :not_asked }
+}
+
+fn Question.is_about(self, request: Request) -> Bool {
+  @booking == request.booking and @terms.covers(request.spot, request.guests)
+}
+
+pub fn Request.terms(self) -> Terms { Terms { spot: @spot, guests: @guests } }
 
 // They don't need to hear about a time that has passed, or that they've said is closed. If only
 // some of it is closed, they may still be keeping the rest.
@@ -334,7 +372,7 @@ fn departure_for(diary: Diary, request: Request) -> Int {
 }
 
 // Notes what was said in a call. If things have changed since it was listed, another is owed.
-pub fn Told.note(edit self, message: Message) {
+pub fn Told.note(edit self, message: Message, today: Int) {
   // No family is taken to have heard anything that wasn't in the call.
   claim every id: BookingId {
     @families.get(id) == (old @families).get(id)
@@ -345,11 +383,28 @@ pub fn Told.note(edit self, message: Message) {
   match message {
     :family(said) => for update in said { @hear(update) }
     :neighbour(_, wanted, released) => {
-      mentioned = wanted + released
+      requests = wanted.map(it => it.request)
+      mentioned = requests + released
       @neighbours.retain(it => not mentioned.any(other => is_same_place(it, other)))
-      @neighbours += wanted
+      @neighbours += requests
+      @questions.retain(
+        it => not mentioned.any(
+          other => it.booking == other.booking and it.terms.spot == other.spot
+        )
+      )
+      @questions += wanted
+        .filter(it => it.reply != :confirmed)
+        .map(it => Question { booking: it.request.booking, terms: it.request.terms(), day: today })
     }
   }
+}
+
+// A question lapses with its answer, or with the place that it was about, so it's never taken for a
+// later one.
+pub fn Told.drop_lapsed_questions(edit self, diary: Diary) {
+  open = @enquiries(diary.bookings)
+    .filter(it => it.reply == :asked and not diary.grounds.marae.is_closed(it.request.spot))
+  @questions.retain(question => open.any(it => question.is_about(it.request)))
 }
 
 pub fn Told.hear(edit self, update: Update) {
@@ -424,6 +479,6 @@ pub fn Call.is_about(self, id: BookingId) -> Bool {
   match @message {
     :family(said) => said.any(it => it.booking.id == id)
     :neighbour(_, wanted, released) =>
-      wanted.any(it => it.booking == id) or released.any(it => it.booking == id)
+      wanted.any(it => it.request.booking == id) or released.any(it => it.booking == id)
   }
 }

@@ -1,7 +1,7 @@
 // All that the page saves: the diary, and who has been told what.
 import json { Json }
 import ./booking { Booking, BookingId, Gathering, PartyId }
-import ./calls { Call, Told, news_of, was_put_to }
+import ./calls { Call, Enquiry, Message, Question, Told, calls_to_make, news_of, was_put_to }
 import ./cases { is_over, is_queued }
 import ./diary { Diary, Taken, leaves_others_alone }
 import ./objection { Objection }
@@ -40,6 +40,9 @@ pub DeskV2 is Json {
 fn upgraded_again(take second: DeskV2) -> Desk {
   var DeskV2 { diary, told, made_calls, is_example } = take second
   diary.confirm_agreed_moves()
+  told.questions = told.neighbours
+    .filter(it => not it.is_firm)
+    .map(it => Question { booking: it.booking, terms: it.terms(), day: none })
   Desk { diary, told, made_calls, is_example }
 }
 
@@ -264,7 +267,35 @@ fn Desk.revise(edit self, id: BookingId, take gathering: Gathering, take spot: S
 }
 
 pub fn Desk.note_call(edit self, call: Call, take said: List<Text>, today: Int) {
-  @told.note(call.message)
+  @note(call.message, today)
   @made_calls.insert(0, MadeCall { who: call.who, said, day: today })
   @made_calls.truncate(most_made_calls)
+}
+
+fn Desk.note(edit self, message: Message, today: Int) {
+  @told.note(message, today)
+  if message is :neighbour(_, _, released) {
+    for request in released { @diary.give_back(request.booking, request.spot) }
+  }
+}
+
+// A neighbour has said yes to these. That counts as having rung about their case, and no other.
+pub fn Desk.note_venue_yes(edit self, answered: [Enquiry], today: Int) {
+  for it in answered {
+    @diary.note_yes(it.request.booking, it.request.terms(), today)
+  }
+
+  first = answered.first() else return
+  for call in calls_to_make(@diary, @told, today) {
+    :neighbour(venue, wanted, released) = call.message else continue
+    if venue != first.request.spot.venue { continue }
+    given_back = released.filter(it => @diary.booking(it.booking)?.party == first.party)
+    @note(:neighbour(venue, wanted.filter(it => it.party == first.party), given_back), today)
+  }
+}
+
+// The page does this after every change.
+pub fn Desk.tidy(edit self, today: Int) {
+  @diary.note_barred(today)
+  @told.drop_lapsed_questions(@diary)
 }

@@ -1,11 +1,11 @@
 import ./booking { BookingId, Gathering }
-import ./calls { News, calls_to_make }
+import ./calls { News, Reply, calls_to_make }
 import ./cases { queue }
 import ./diary { Move }
 import ./fixtures { agree, all_day, book, classroom, gathering, hall, offer, party_of, quiet_diary }
-import ./fixtures { koro, next_door, put, set_aside, their_hall, today }
+import ./fixtures { close, koro, next_door, put, reopen_next_door, set_aside, their_hall, today }
 import ./removal { is_neighbour_needed }
-import ./span { whole_days }
+import ./span { Span, whole_days }
 import ./tangihanga { Tangihanga }
 
 // A hui on day 12, which the tangihanga has displaced.
@@ -26,12 +26,21 @@ fn news_owed(desk: Desk) -> List<News> {
 // Whether each thing that's wanted of the neighbour is firm, and how many are given back.
 fn asked_next_door(desk: Desk) -> (List<Bool>, Int)? {
   :neighbour(_, wanted, released) = try owed(desk).first()?.message else return none
-  (wanted.map(it => it.is_firm), released.size)
+  (wanted.map(it => it.request.is_firm), released.size)
 }
 
 fn make_calls(edit desk: Desk) {
   for call in owed(desk) { desk.note_call(call, [], today) }
   expect owed(desk).is_empty()
+}
+
+fn replies(desk: Desk) -> List<Reply> {
+  desk.told.enquiries(desk.diary.bookings).map(it => it.reply)
+}
+
+fn venue_says_yes(edit desk: Desk) {
+  desk.note_venue_yes(desk.told.enquiries(desk.diary.bookings), today)
+  desk.tidy(today)
 }
 
 test "a family is warned, then offered an alternative, and needs no call once it has agreed" {
@@ -75,6 +84,7 @@ test "a neighbour is asked first, and then hears whether it's confirmed or given
   expect owed(desk).map(it => it.who) == ["Pita at Next door", "Mere"]
   expect asked_next_door(desk) == some(([false], 0))
   make_calls(edit desk)
+  venue_says_yes(edit desk)
 
   answer = each(Answer.yes, Answer.no)
   desk.answer(party_of(desk.diary, hui), answer, today)
@@ -232,4 +242,82 @@ fn older_desk() -> Desk {
 test "in an older diary, a move that was agreed is confirmed, and an offer isn't" {
   bookings = older_desk().diary.bookings
   expect bookings.map(it => it.lacks_yes_for(it.held else it.spot)) == [false, false, false, true]
+  expect replies(older_desk()) == [:confirmed, :asked]
+  expect asked_next_door(older_desk()) == some(([false], 0))
+}
+
+fn is_neighbour_owed(desk: Desk, day: Int) -> Bool {
+  calls_to_make(desk.diary, desk.told, day).any(it => it.message is :neighbour(_, _, _))
+}
+
+test "a neighbour who has been asked is chased from the next day to the place's last" {
+  var (desk, hui) = displaced()
+  offer(edit desk.diary, hui, all_day(their_hall, 12))
+  expect replies(desk) == [:not_asked]
+  make_calls(edit desk)
+  if each(false, true) { desk.answer(party_of(desk.diary, hui), :yes, today) }
+  expect replies(desk) == [:asked]
+  expect [9, 10, 12, 13].map(day => is_neighbour_owed(desk, day)) == [false, true, true, false]
+  desk.note_call(calls_to_make(desk.diary, desk.told, 10)[0], [], 10)
+  expect [10, 11].map(day => is_neighbour_owed(desk, day)) == [false, true]
+  venue_says_yes(edit desk)
+  expect replies(desk) == [:confirmed] and not is_neighbour_owed(desk, 11)
+}
+
+test "a place that's held again is asked for again, however the last time ended" {
+  var (desk, hui) = displaced()
+  spot = all_day(their_hall, 12)
+  offer(edit desk.diary, hui, spot)
+  make_calls(edit desk)
+  if each(false, true) { venue_says_yes(edit desk) }
+  if each(false, true) { close(edit desk.diary, spot) }
+  desk.diary.release(party_of(desk.diary, hui))
+  desk.tidy(today)
+  reopen_next_door(edit desk.diary)
+  offer(edit desk.diary, hui, spot)
+  expect replies(desk) == [:not_asked] and is_neighbour_owed(desk, today)
+}
+
+fn correct_to(edit desk: Desk, id: BookingId, guests: Int, spot: Spot) {
+  correction = Correction { gathering: gathering(guests: guests), spot, linked: [] }
+  desk.correct(id, correction, :now, today)
+  desk.tidy(today)
+}
+
+test "a neighbour who has been asked hears of any correction, and is asked afresh for more" {
+  var (desk, hui) = displaced()
+  agree(edit desk.diary, hui, all_day(their_hall, 12))
+  make_calls(edit desk)
+  (guests, reply) = each((14, Reply.asked), (16, Reply.not_asked))
+  correct_to(edit desk, hui, guests, all_day(their_hall, 12))
+  expect replies(desk) == [reply] and is_neighbour_owed(desk, today)
+}
+
+test "time that a neighbour has been told we don't need has to be asked for again" {
+  var (desk, hui) = displaced()
+  whole_day = all_day(their_hall, 12)
+  agree(edit desk.diary, hui, whole_day)
+  venue_says_yes(edit desk)
+  correct_to(edit desk, hui, 15, Spot { ..whole_day, span: Span { first: 48, last: 48 } })
+  is_given_back = each(false, true)
+  if is_given_back { make_calls(edit desk) }
+  expect replies(desk) == [:confirmed]
+  correct_to(edit desk, hui, 15, whole_day)
+  expect replies(desk) == [if is_given_back { :not_asked } else { :confirmed }]
+}
+
+test "an answer counts as having rung about all of its case, and nothing of another" {
+  var (desk, hui) = displaced()
+  other = book(edit desk.diary, their_hall, 20)
+  agree(edit desk.diary, hui, all_day(their_hall, 12))
+  make_calls(edit desk)
+  correct_to(edit desk, hui, 15, all_day(their_hall, 13))
+  correct_to(edit desk, other, 15, all_day(their_hall, 21))
+  expect asked_next_door(desk) == some(([true, true], 2))
+  desk.note_venue_yes(desk.told.enquiries(desk.diary.bookings[..1]), today)
+  expect replies(desk) == [:confirmed, :not_asked]
+  call =
+    owed(desk).first_where(it => it.who == "Pita at Next door") else panic("Pita isn't to be rung")
+  expect not call.is_about(hui)
+  expect call.message is :neighbour(_, wanted, released) and (wanted.size, released.size) == (1, 1)
 }

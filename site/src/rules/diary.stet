@@ -376,6 +376,22 @@ fn confirmed(booking: Booking, terms: Terms) -> Booking {
   if booking.held == terms.spot { Booking { ..booking, held_yes: terms } } else { booking }
 }
 
+// A neighbour has been told that a spot is no longer needed. If its yes took in some of that, it
+// now covers only what the booking still has.
+pub fn Diary.give_back(edit self, id: BookingId, spot: Spot) {
+  claim @bookings.size == old @bookings.size
+  claim every at, before in old @bookings {
+    now = @bookings[at]
+    now == Booking { ..before, spot_yes: now.spot_yes } and (before.id == id or now == before)
+  }
+
+  @bookings = @bookings.map(booking => {
+    yes = booking.spot_yes else return booking
+    if booking.id != id or not yes.spot.clashes_with(spot) { return booking }
+    Booking { ..booking, spot_yes: cut_back(yes, booking.spot) }
+  })
+}
+
 // The family said no, so the alternative is freed, and isn't suggested to them again.
 pub fn Diary.decline(edit self, party: PartyId) {
   claim leaves_others_alone(old @bookings, @bookings, party)

@@ -31,7 +31,7 @@ test "a double click ticks off one call" {
   expect people(tab) == ["Mereana", "Whaea Rina", "Ana", "Tama"]
 }
 
-test "a neighbour is asked, the family gets the offer, and then the neighbour hears it's firm" {
+test "a neighbour is asked, the family gets the offer, and nothing is firm yet" {
   tab = open_tab("/")
   open_case(tab, tournament)
   tab.click("Called Tama")
@@ -45,7 +45,7 @@ test "a neighbour is asked, the family gets the offer, and then the neighbour he
 
   tab.click("Called Dean Harris at Kōwhai School")
   tab.click("They said yes")
-  expect lines(tab) == ["Confirm {request}"]
+  expect lines(tab).is_empty()
 }
 
 test "when a neighbour says no, the offer is withdrawn and the venue isn't suggested again" {

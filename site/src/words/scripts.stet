@@ -1,5 +1,5 @@
 // What to say in a call.
-import ../rules/calls { Call, Request, Update }
+import ../rules/calls { Call, Enquiry, Request, Update }
 import ../rules/grounds { Grounds }
 import ../rules/marae { Marae }
 import ../rules/spot { Spot }
@@ -13,12 +13,20 @@ pub fn script(grounds: Grounds, call: Call, today: Int) -> List<Text> {
   match call.message {
     :family(updates) =>
       updates.map(it => "{it.booking.gathering.title}: {update_text(grounds, it, today)}")
-    :neighbour(_, wanted, released) => {
-      wanted.map(
-        it => "{if it.is_firm { "Confirm" } else { "Ask them to hold" }} {request_text(marae, it)}."
-      ) + released.map(it => "We no longer need {request_text(marae, it)}.")
-    }
+    :neighbour(_, wanted, released) => wanted.map(it => enquiry_text(marae, it))
+      + released.map(it => "We no longer need {request_text(marae, it)}.")
   }
+}
+
+fn enquiry_text(marae: Marae, enquiry: Enquiry) -> Text {
+  opening = match enquiry.reply {
+    :not_asked => "Ask them to hold"
+    :asked => "Ask for their answer about"
+    :confirmed if enquiry.request.is_firm => "Confirm"
+    :confirmed => "Ask them to go on holding"
+  }
+
+  "{opening} {request_text(marae, enquiry.request)}."
 }
 
 fn request_text(marae: Marae, request: Request) -> Text {
