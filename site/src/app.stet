@@ -86,7 +86,8 @@ view Page() {
 // How many things on a screen need the secretary to act.
 fn count_for(shown: Screen) -> Int {
   match shown {
-    :queue => state.queue.count(it => it.stage == :to_decide or it.stage == :apart)
+    :queue =>
+      state.queue.count(it => it.stage == :to_decide or (it.is_flagged and it.stage != :held))
     :calls => state.calls.size
     else => 0
   }

@@ -1,6 +1,6 @@
 import test_tabs { BrowserTab, css, open_tab, wait }
 import ./steps { agree, birthday, cases_at, class, health_hui, hold, last_toast, linked, open_case }
-import ./steps { go_to, scripts, tournament, unveiling }
+import ./steps { go_to, scripts, settle_at, tournament, unveiling }
 
 with test_tabs
 
@@ -14,7 +14,7 @@ test "the tangihanga's card gives its days, and the longer time that's set aside
 test "extensions open and reopen the cases that they reach, and leave the rest settled" {
   tab = open_tab("/")
   agree(tab, class, "Go ahead as booked")
-  agree(tab, linked, "Te Pae Marae")
+  settle_at(tab, linked, "Te Pae Marae")
   agree(tab, health_hui, "Wed 10 Mar")
   hold(tab, unveiling, "Fri 12 Mar")
   tab.click("Extend by a day")
@@ -196,6 +196,7 @@ test "an offer that has just enough room stays held" {
 test "what a family has already said yes to stays settled when the rules change" {
   tab = open_tab("/")
   offer_the_school(tab)
+  tab.click("The venue said yes")
   tab.click("They said yes")
   make_change(tab, each(Change.no_neighbours, Change.room_for(79), Change.room_for(80)))
   expect cases_at(tab, "settled") == [tournament]

@@ -2,6 +2,7 @@
 import widgets/toasts
 import ./rules/alternatives { alternatives }
 import ./rules/booking { Booking, BookingId, PartyId, Standing }
+import ./rules/calls { Enquiry }
 import ./rules/cases { Case, needs_deciding }
 import ./rules/desk { Answer }
 import ./rules/diary { Move }
@@ -88,6 +89,13 @@ pub fn answer(party: PartyId, reply: Answer) {
   today = state.today
   state.change(desk => desk.answer(party, reply, today))
   open(party)
+}
+
+// The case stays open, though it may now be behind others in the queue.
+pub fn note_venue_yes(answered: [Enquiry]) {
+  (enquiries, today) = (copy answered, state.today)
+  @opened = @case?.party
+  state.change(desk => desk.note_venue_yes(enquiries, today))
 }
 
 pub fn release(party: PartyId) {

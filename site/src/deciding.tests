@@ -1,6 +1,6 @@
 import test_tabs { BrowserTab, css, open_tab, wait }
 import ./steps { agree, cases_at, class, headlines, health_hui, hold, linked, open_case, pick }
-import ./steps { birthday, go_to, open_saved_example, scripts, tournament, unveiling }
+import ./steps { birthday, go_to, open_saved_example, scripts, settle_at, tournament, unveiling }
 
 with test_tabs
 
@@ -36,6 +36,7 @@ test "an alternative is held, survives a reload, and is booked when they say yes
   place = "Thu 4 Mar, morning to evening · Sports ground at Kōwhai School"
   expect tab.texts(css(".hold > ul li")) == [place]
 
+  tab.click("The venue said yes")
   tab.click("They said yes")
   expect cases_at(tab, "settled") == [tournament]
   expect tab.texts(css(".case .spot")) == [place]
@@ -69,6 +70,7 @@ test "linked bookings that are moved one at a time are flagged until they're tog
   agree_here = "They've already agreed"
   pick(tab, "Te Pae Marae")
   tab.click(agree_here)
+  tab.click("The venue said yes")
   expect tab.texts(css(".case .badge")) == ["Must move", "Not together"]
 
   tab.click("Include Land trust hui")
@@ -78,6 +80,8 @@ test "linked bookings that are moved one at a time are flagged until they're tog
 
   pick(tab, "Wed 3 Mar at Te Pae Marae")
   tab.click(agree_here)
+  expect cases_at(tab, "venue") == [linked]
+  tab.click("The venue said yes")
   expect cases_at(tab, "settled") == [linked]
   expect tab.texts(css(".case .badge")) == ["Linked"]
 }
@@ -98,7 +102,7 @@ test "a gathering can wait or be cancelled, and each decision can be undone" {
 
 test "the queue says what became of each case" {
   tab = open_tab("/")
-  agree(tab, linked, "Te Pae Marae")
+  settle_at(tab, linked, "Te Pae Marae")
   agree(tab, health_hui, "Wed 10 Mar")
   open_case(tab, unveiling)
   tab.click("Wait for a date")
@@ -119,7 +123,7 @@ test "a cancelled booking isn't brought back when the one that it's linked to mo
   tab.click("Include Land trust hui")
   tab.click("Cancel the gathering")
   expect not tab.is_checked("Include Owners' overnight stay")
-  agree(tab, linked, "Te Pae Marae")
+  settle_at(tab, linked, "Te Pae Marae")
   expect tab.texts(css(".position")) == ["Cancelled. Its spaces have been freed.", "Agreed."]
   expect cases_at(tab, "apart") == [linked]
 }

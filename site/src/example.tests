@@ -49,7 +49,10 @@ fn take_step(edit desk: Desk, step: Step, today: Int) {
       if answer is some(reply) { desk.answer(chosen.party, reply, today) }
       is_all_agreed = answer is some(:yes | :already_agreed) and not only_first
       if is_all_agreed {
-        expect queue(desk.diary, today).all(it => it.party != chosen.party or it.stage == :settled)
+        for it in queue(desk.diary, today).filter(it => it.party == chosen.party) {
+          is_waiting = it.bookings.any(booking => booking.is_unconfirmed())
+          expect it.stage == if is_waiting { :venue } else { :settled }
+        }
       }
     }
     :answer(case, reply) =>

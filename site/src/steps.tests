@@ -34,6 +34,24 @@ pub fn agree(tab: BrowserTab, title: Str, headline: Str) {
   tab.click("They've already agreed")
 }
 
+// Both the family and the neighbour say yes.
+pub fn settle_at(tab: BrowserTab, title: Str, venue: Str) {
+  agree(tab, title, venue)
+  tab.click("The venue said yes")
+}
+
+// Corrects some of a booking's fields, and ends on the screen that's named.
+pub fn correct(tab: BrowserTab, title: Str, entries: [(Str, Str)], then: Str = "Calls") {
+  go_to(tab, "Bookings")
+  tab.click(title)
+  for (field, entry) in entries { tab.type(field, entry) }
+  tab.click("Save")
+  go_to(tab, then)
+}
+
+// Who's to be rung, in the calls that are showing.
+pub fn people(tab: BrowserTab) -> List<Text> { tab.texts(css(".who strong")) }
+
 pub fn headlines(tab: BrowserTab) -> List<Text> { tab.texts(css(".option strong")) }
 
 pub fn cases_at(tab: BrowserTab, stage: Str) -> List<Text> {

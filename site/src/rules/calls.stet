@@ -326,6 +326,16 @@ pub fn Told.enquiries(self, bookings: [Booking]) -> List<Enquiry> {
     .map(request => Enquiry { request, party: booking.party, reply: @reply_to(booking, request) }))
 }
 
+// A neighbour answers for one case at a time, and for its offer apart from what it has booked.
+pub fn by_answer(enquiries: [Enquiry]) -> List<List<Enquiry>> {
+  var groups = Map<(PartyId, VenueId, Bool), List<Enquiry>>()
+  for it in enquiries {
+    groups.get_or_insert((it.party, it.request.spot.venue, it.request.is_firm), []).push(it)
+  }
+
+  groups.values()
+}
+
 fn Told.reply_to(self, booking: Booking, request: Request) -> Reply {
   if not booking.lacks_yes_for(request.spot) { return :confirmed }
   if @questions.any(it => it.is_about(request)) { :asked } else { :not_asked }

@@ -13,6 +13,7 @@ pub type Trouble = must_move(Obstacle) | could_share(TangihangaId) | needs_date
 pub table Stage | label: Str {
   to_decide     | "To decide"
   held          | "Awaiting an answer"
+  venue         | "Waiting on the venue"
   apart         | "Linked, but apart"
   waiting       | "Waiting for a date"
   settled       | "Settled"
@@ -137,6 +138,7 @@ pub fn is_queued(diary: Diary, id: BookingId, today: Int) -> Bool {
 
 fn is_touched(diary: Diary, booking: Booking) -> Bool {
   has_history(booking)
+    or booking.is_unconfirmed()
     or trouble(diary.grounds, booking) is not none
     or diary.bookings.any(other => other.party == booking.party and not are_in_step(booking, other))
 }
@@ -176,6 +178,8 @@ spec fn is_true_to_its_bookings(grounds: Grounds, case: Case) -> Bool {
       or every it in case.bookings { not is_in_trouble(grounds, it) })
     and (case.stage == :to_decide
       or (case.stage == :held) == any it in case.bookings { it.held is not none })
+    and (case.stage is :to_decide | :held
+      or (case.stage == :venue) == any it in case.bookings { it.is_unconfirmed() })
     and (case.stage != :settled
       or (not case.is_flagged and every it in case.bookings { it.standing != :waiting }))
     and (every it in case.bookings { sets_out_no_sooner(it, case.departure) })
@@ -201,6 +205,7 @@ pub spec fn moved_together(a: Booking, b: Booking) -> Bool {
 fn stage_of(grounds: Grounds, bookings: [Booking], is_flagged: Bool) -> Stage {
   if bookings.any(it => needs_deciding(grounds, it)) { return :to_decide }
   if bookings.any(it => it.held is not none) { return :held }
+  if bookings.any(it => it.is_unconfirmed()) { return :venue }
   if is_flagged { return :apart }
   if bookings.any(it => it.standing == :waiting) { :waiting } else { :settled }
 }

@@ -1,7 +1,7 @@
 import ./booking { BookingId }
 import ./diary { Move }
 import ./fixtures { agree, all_day, book, classroom, gathering, hall, koro, offer, party_of }
-import ./fixtures { permit, put, quiet_diary, set_aside, their_hall, today }
+import ./fixtures { confirm, permit, put, quiet_diary, set_aside, their_hall, today }
 import ./grounds { unsaved_id }
 import ./objection { Objection }
 import ./tangihanga { Tangihanga }
@@ -31,6 +31,7 @@ test "an extension reopens the moves and holds that it reaches, and no others" {
   set_aside(edit diary)
   agree(edit diary, to_next_day, all_day(hall, 14))
   agree(edit diary, to_next_door, all_day(their_hall, 14))
+  confirm(edit diary, to_next_door)
   offer(edit diary, offered, all_day(hall, 15))
   agree(edit diary, sharing, all_day(classroom, 13))
   expect first_ids(diary) == [offered, sharing, to_next_day, to_next_door]
@@ -87,6 +88,8 @@ test "linked bookings are one case, which is flagged while only one of them has 
   agree(edit diary, hui, all_day(hall, 20))
   expect stages(diary) == [:apart]
   agree(edit diary, stay, all_day(their_hall, 21))
+  expect queue(diary, today).map(it => (it.stage, it.is_flagged)) == [(:venue, true)]
+  confirm(edit diary, stay)
   expect stages(diary) == [:apart]
   agree(edit diary, stay, all_day(hall, 21))
   expect stages(diary) == [:settled]

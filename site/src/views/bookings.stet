@@ -4,7 +4,7 @@ import icons { Icon }
 import extra/data_table
 import ../booking_draft { BookingDraft, blank_draft, draft_for }
 import ../rules/booking { Booking, BookingId }
-import ../rules/cases { is_over, trouble }
+import ../rules/cases { Stage, is_over, trouble }
 import ../rules/span { day_of }
 import ../state
 import ../words/dates { date_of, span_text }
@@ -55,6 +55,7 @@ fn status_of(booking: Booking) -> Text {
     some(:must_move(_)) => "Must move"
     some(:could_share(_)) => "Could share"
     some(:needs_date) => "Needs a date"
+    none if booking.is_unconfirmed() => Stage.venue.label
     none if not state.grounds.alongside(booking.spot).is_empty() => "Sharing"
     none if booking.first_spot is some(first) and first != booking.spot => "Moved"
     none => "Booked"
@@ -73,7 +74,7 @@ pub view BookingsScreen() {
     data_table.column("place", "Where"),
     data_table.column("guests", "Guests", width: 110, numeric: true),
     data_table.column("contact", "Who to ring", width: 150),
-    data_table.column("status", "Status", width: 160),
+    data_table.column("status", "Status", width: 175),
   ]
   live table = data_table.table(@rows, row => "{row.id}", @columns, default_sort: "begins")
 

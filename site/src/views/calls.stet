@@ -2,10 +2,12 @@
 import icons { Icon }
 import time { DayNumber }
 import widgets/toasts
-import ../rules/calls { Call }
+import ../rules/calls { Call, by_answer }
 import ../state
 import ../words/dates { day_text }
+import ../words/places { listed }
 import ../words/scripts { call_sheet, script, urgency_text }
+import ./venues { VenueAnswers }
 
 action copy_list() {
   skip if running
@@ -67,6 +69,12 @@ view CallCard(call: Call) {
     </div>
     <div class="script">
       for at, line in @lines key at { <p>{line}</p> }
+      if call.message is :neighbour(_, wanted, _) {
+        for answered in by_answer(wanted) key answered[0].request {
+          about = listed(answered.map(it => it.request.title))
+          <VenueAnswers enquiries={answered} about={about}/>
+        }
+      }
     </div>
     <button class="small" aria-label="Called {call.who}" on.click={mark_made()}>
       <Icon name={icons.check}/>"Called"

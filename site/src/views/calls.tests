@@ -1,10 +1,8 @@
 import test_tabs { BrowserTab, css, open_tab }
 import ../steps { agree, birthday, cases_at, class, go_to, headlines, health_hui, hold, linked }
-import ../steps { open_case, pick, tournament, unveiling }
+import ../steps { correct, open_case, people, pick, tournament, unveiling }
 
 with test_tabs
-
-fn people(tab: BrowserTab) -> List<Text> { tab.texts(css(".who strong")) }
 
 fn lines(tab: BrowserTab) -> List<Text> { tab.texts(css(".script p")) }
 
@@ -31,7 +29,7 @@ test "a double click ticks off one call" {
   expect people(tab) == ["Mereana", "Whaea Rina", "Ana", "Tama"]
 }
 
-test "a neighbour is asked, the family gets the offer, and nothing is firm yet" {
+test "a neighbour is asked, the family gets the offer, and then the neighbour hears it's firm" {
   tab = open_tab("/")
   open_case(tab, tournament)
   tab.click("Called Tama")
@@ -44,8 +42,9 @@ test "a neighbour is asked, the family gets the offer, and nothing is firm yet" 
   ]
 
   tab.click("Called Dean Harris at Kōwhai School")
+  tab.click("The venue said yes")
   tab.click("They said yes")
-  expect lines(tab).is_empty()
+  expect lines(tab) == ["Confirm {request}"]
 }
 
 test "when a neighbour says no, the offer is withdrawn and the venue isn't suggested again" {
@@ -70,14 +69,6 @@ test "the list can be copied" {
     == "Calls to make for Te Awaiti Marae\n\n1. Hōne 027 555 0117\n"
       + "- Unveiling for Nanny Pare: It's put off from Fri 5 Mar, morning and afternoon, until we "
       + "can agree on a new date.\n"
-}
-
-fn correct(tab: BrowserTab, title: Str, entries: [(Str, Str)]) {
-  go_to(tab, "Bookings")
-  tab.click(title)
-  for (field, entry) in entries { tab.type(field, entry) }
-  tab.click("Save")
-  go_to(tab, "Calls")
 }
 
 test "a new contact is given the warning that the old one had" {

@@ -10,6 +10,7 @@ import ./calls { CallList }
 import ./hold { Hold }
 import ./options { Options }
 import ./queue { Badges }
+import ./venues { Venues }
 
 pub view CasePanel(case: Case) {
   <article id="case" class="sheet case" tabindex="-1" aria-label="The open case">
@@ -35,6 +36,7 @@ pub view CasePanel(case: Case) {
         </button>
       </div>
     }
+    <Venues case={case}/>
     if case.has_hold() {
       <Hold case={case}/>
     } else if case.stage == :settled {
@@ -94,6 +96,8 @@ view Position(booking: Booking, is_past: Bool) {
     <p class="position">"Waiting for a new date. Its spaces have been freed."</p>
   } else if booking.standing == :cancelled {
     <p class="position">"Cancelled. Its spaces have been freed."</p>
+  } else if booking.is_unconfirmed() {
+    <p class="position">"Agreed, if the venue confirms."</p>
   } else if booking.first_spot is none {
     <p class="position">"Nothing is in the way of this booking."</p>
   } else if state.grounds.alongside(booking.spot).is_empty() {

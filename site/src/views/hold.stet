@@ -1,10 +1,8 @@
 // What's being held for a case, and the answers that can end the hold.
 import icons { Icon }
-import ../changing
 import ../deciding
 import ../rules/booking { Booking, PartyId }
 import ../rules/cases { Case, needs_deciding }
-import ../rules/spot { home }
 import ../state
 import ../words/places { listed, spot_text }
 import ../words/reasons { contacts_text, during_the_funeral }
@@ -47,11 +45,6 @@ view Answers(party: PartyId, offered: [Booking]) {
   <div class="actions">
     <button class="primary" on.click={deciding.answer(party, :yes)}>"They said yes"</button>
     <button on.click={deciding.answer(party, :no)}>"They said no"</button>
-    if offered.any(it => it.held?.venue != home) {
-      <button on.click={changing.note_venue_closed(offered.filter_map(it => it.held))}>
-        "The venue can't take them"
-      </button>
-    }
     <button class="ghost" on.click={deciding.release(party)}>"Withdraw the offer"</button>
   </div>
 }

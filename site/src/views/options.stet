@@ -1,10 +1,8 @@
 // The alternatives for a case, and the buttons that act on the one that's picked.
-import ../changing
 import ../deciding
 import ../rules/alternatives { Alternative, Avenue }
 import ../rules/booking { PartyId }
 import ../rules/cases { Case }
-import ../rules/spot { home }
 import ../state
 import ../words/options { detail_lines, headline, is_as_first_booked, why_none }
 import ../words/reasons { contacts_text }
@@ -89,8 +87,6 @@ view Decisions(case: Case) {
 
 view OtherWays(party: PartyId) {
   var is_choosing = false
-  live booked = deciding.chosen.filter(it => it.standing == :on).map(it => it.spot)
-  live next_door = @booked.filter(it => it.venue != home and not state.marae.is_closed(it))
 
   <div class="actions other-ways">
     <button class="ghost" on.click={@is_choosing = true}>"Something else…"</button>
@@ -102,11 +98,6 @@ view OtherWays(party: PartyId) {
     if deciding.chosen.any(it => it.standing != :cancelled) {
       <button class="ghost" on.click={deciding.stand_down(party, :cancelled)}>
         "Cancel the gathering"
-      </button>
-    }
-    if not @next_door.is_empty() {
-      <button class="ghost" on.click={changing.note_venue_closed(@next_door)}>
-        "The venue can't take them"
       </button>
     }
   </div>

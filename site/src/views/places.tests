@@ -1,5 +1,7 @@
 import test_tabs { css, open_tab, role }
-import ../steps { agree, cases_at, go_to, headlines, last_toast, linked, open_case, tournament }
+import ../steps {
+  agree, cases_at, go_to, headlines, last_toast, linked, open_case, settle_at, tournament,
+}
 
 with test_tabs
 
@@ -24,7 +26,7 @@ test "a new neighbour is suggested once it has a space that suits" {
 
 test "a neighbour that closes reopens what had moved there" {
   tab = open_tab("/")
-  agree(tab, linked, "Te Pae Marae")
+  settle_at(tab, linked, "Te Pae Marae")
   go_to(tab, "Places")
   tab.click("Change Te Pae Marae")
   tab.click("Add a time when it's not available")
@@ -38,6 +40,10 @@ test "a neighbour that closes reopens what had moved there" {
   tab.click("It's available then after all")
   tab.click("Save")
   go_to(tab, "Queue")
+  open_case(tab, linked)
+  expect tab.texts(css(".reply"))
+    == ["Te Pae Marae has confirmed.", "Te Pae Marae hasn't been asked."]
+  tab.click("The venue said yes")
   expect cases_at(tab, "settled") == [linked]
 }
 
@@ -75,8 +81,8 @@ test "a neighbour that turns down one space leaves alone a gathering in another"
   tab.click("Include Owners' overnight stay")
   tab.click(css(".option strong", text: "Kōwhai School"))
   tab.click("They've already agreed")
-  agree(tab, tournament, "Kōwhai School")
-  tab.click("Change this arrangement")
+  tab.click("The venue said yes")
+  settle_at(tab, tournament, "Kōwhai School")
   tab.click("The venue can't take them")
   expect tab.texts(css(".position")) == ["Kōwhai School can't take them there at that time."]
   open_case(tab, linked)

@@ -13,7 +13,7 @@ h2 {
 ol { display: grid; gap: 0.4rem; margin: 0; padding: 0; list-style: none }
 
 .stage-to_decide { --edge: var(--trouble) }
-.stage-held, .stage-apart { --edge: var(--held) }
+.stage-held, .stage-venue, .stage-apart { --edge: var(--held) }
 .stage-waiting { --edge: var(--input) }
 .stage-settled { --edge: var(--agreed) }
 

@@ -1,5 +1,6 @@
 // Why a booking is in the queue, and why it can't have a spot, in words.
 import ../rules/booking { Booking, BookingId, Needs }
+import ../rules/calls { Enquiry }
 import ../rules/cases { Case, trouble }
 import ../rules/diary { Diary }
 import ../rules/grounds { Grounds, Obstacle }
@@ -34,6 +35,15 @@ fn departure_text(case: Case, today: Int) -> Text {
   from = if case.travel_from.is_empty() { "" } else { " from {case.travel_from}" }
   verb = if case.departure < today { "were to set out" } else { "set out" }
   "Guests {verb}{from} {relative_day_text(case.departure, today)}"
+}
+
+pub fn reply_text(marae: Marae, enquiry: Enquiry) -> Text {
+  venue = venue_name(marae, enquiry.request.spot.venue)
+  match enquiry.reply {
+    :not_asked => "{venue} hasn't been asked."
+    :asked => "{venue} has been asked, and hasn't answered."
+    :confirmed => "{venue} has confirmed."
+  }
 }
 
 pub fn must_move(grounds: Grounds, booking: Booking) -> Bool {
