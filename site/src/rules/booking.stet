@@ -101,6 +101,14 @@ pub fn Booking.yes_for(self, spot: Spot) -> Terms? {
   none
 }
 
+// Where it's booked, and what's held for it.
+pub fn Booking.places(self) -> List<Spot> {
+  var places = List<Spot>()
+  if @standing == :on { places.push(@spot) }
+  if @held is some(held) and not places.has(held) { places.push(held) }
+  places
+}
+
 pub fn Booking.is_unconfirmed(self) -> Bool { @standing == :on and @lacks_yes_for(@spot) }
 
 pub fn Booking.has_agreed_to(self, host: Tangihanga) -> Bool {

@@ -13,6 +13,7 @@ import ./tangihanga { TangihangaId }
 // What a family should know about one of its bookings.
 pub type News =
   | going_ahead(Spot)
+  | awaiting_venue(Spot)
   | must_move
   | could_share
   | linked_in_doubt
@@ -31,6 +32,10 @@ pub data Update {
   // Whether those days have come over what it's being asked about.
   is_overtaken: Bool,
   is_new_contact: Bool,
+  // Its places that a neighbour has yet to confirm, and those confirmed since the family last
+  // heard.
+  unconfirmed: List<Spot>,
+  confirmed: List<Spot>,
 }
 
 // What we need of a neighbour. It has its own copy of the title, so that the spaces can still be
@@ -59,6 +64,10 @@ pub data Told {
   funerals: Map<BookingId, List<TangihangaId>> = Map(),
   // The bookings whose name or number to ring has changed, and hasn't been rung since.
   new_contacts: List<BookingId> = [],
+  // The places that each family was last told a neighbour hadn't confirmed.
+  unconfirmed: Map<BookingId, List<Spot>> = Map(),
+  // The bookings that a neighbour has said yes to since their family last heard.
+  newly_confirmed: List<BookingId> = [],
   neighbours: List<Request> = [],
   questions: List<Question> = [],
 }
@@ -84,6 +93,7 @@ pub fn news_of(diary: Diary, booking: Booking, today: Int) -> News {
     some(:could_share(_)) => :could_share
     some(:needs_date) => :waiting
     none if has_undecided_link(diary, booking, today) => :linked_in_doubt
+    none if booking.is_unconfirmed() => :awaiting_venue(booking.spot)
     none => :going_ahead(booking.spot)
   }
 }
@@ -137,8 +147,25 @@ pub fn Told.update(self, grounds: Grounds, booking: Booking, news: News) -> Upda
     funerals: grounds.funerals_during(booking.held else booking.spot),
     is_overtaken: is_overtaken(grounds, booking) or @has_missed_a_funeral(grounds, booking),
     is_new_contact: @new_contacts.has(booking.id),
+    unconfirmed: unconfirmed_places(grounds, booking),
+    confirmed: @confirmed_since(booking),
   }
 }
+
+// A place that it has to leave, or that it has been to, is no longer waiting on anyone.
+fn unconfirmed_places(grounds: Grounds, booking: Booking) -> List<Spot> {
+  booking.places().filter(
+    spot => booking.lacks_yes_for(spot)
+      and (booking.held == spot or (trouble(grounds, booking) is none and not booking.went_ahead))
+  )
+}
+
+fn Told.confirmed_since(self, booking: Booking) -> List<Spot> {
+  if not @newly_confirmed.has(booking.id) { return [] }
+  booking.places().filter(spot => booking.yes_for(spot) is not none)
+}
+
+pub fn Told.heard_unconfirmed(self, id: BookingId) -> List<Spot> { @unconfirmed.get(id) else [] }
 
 // What each family has yet to hear.
 pub fn updates(diary: Diary, told: Told, today: Int) -> List<Update> {
@@ -148,7 +175,12 @@ pub fn updates(diary: Diary, told: Told, today: Int) -> List<Update> {
     is_expected = heard.place() is some(spot) and day_of(spot.span.last) >= today
     is_asked_again =
       news is :offered(_, _) | :could_share and told.has_missed_a_funeral(diary.grounds, booking)
-    is_known = heard == news and not is_asked_again and not told.new_contacts.has(booking.id)
+    knows_of_venues = told.confirmed_since(booking).is_empty()
+      and told.heard_unconfirmed(booking.id) == unconfirmed_places(diary.grounds, booking)
+    is_known = heard == news
+      and knows_of_venues
+      and not is_asked_again
+      and not told.new_contacts.has(booking.id)
     if is_known or (has_happened and not is_expected) { return none }
     told.update(diary.grounds, booking, news)
   })
@@ -156,7 +188,7 @@ pub fn updates(diary: Diary, told: Told, today: Int) -> List<Update> {
 
 pub fn News.place(self) -> Spot? {
   match self {
-    :going_ahead(spot) | :offered(spot, _) | :offer_passed(spot) => spot
+    :going_ahead(spot) | :awaiting_venue(spot) | :offered(spot, _) | :offer_passed(spot) => spot
     else => none
   }
 }
@@ -189,7 +221,7 @@ spec fn is_in_time(call: Call) -> Bool {
   match call.message {
     :family(said) => every it in said {
       sets_out_no_sooner(it.booking, call.departure) and match it.heard {
-        :going_ahead(spot) | :offered(spot, _) | :offer_passed(spot) =>
+        :going_ahead(spot) | :awaiting_venue(spot) | :offered(spot, _) | :offer_passed(spot) =>
           call.departure <= sets_out(it.booking, spot)
         else => true
       }
@@ -420,7 +452,17 @@ pub fn Told.drop_lapsed_questions(edit self, diary: Diary) {
 pub fn Told.hear(edit self, update: Update) {
   @families[update.booking.id] = update.news
   @funerals[update.booking.id] = copy update.funerals
+  @unconfirmed[update.booking.id] = copy update.unconfirmed
+  if not update.confirmed.is_empty() { @newly_confirmed.retain(id => id != update.booking.id) }
   if update.is_new_contact { @new_contacts.retain(id => id != update.booking.id) }
+}
+
+// Only a call tells a family that a neighbour hasn't confirmed, since its guests may be setting
+// out.
+pub fn Told.hear_by_answering(edit self, take update: Update) {
+  known = @heard_unconfirmed(update.booking.id)
+  update.unconfirmed.retain(spot => known.has(spot))
+  @hear(update)
 }
 
 // Unless the last thing that a family heard is the truth, a displaced booking has a call on the

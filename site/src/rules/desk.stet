@@ -79,7 +79,8 @@ const most_made_calls = 100
 
 // A family that has just answered an offer knows how it now stands, and needs no call to say so.
 // If the offer was to several contacts, the page can't tell which answered, so each is still rung.
-// So is one that says yes without having heard that the offer is now during the funeral itself.
+// So is one that says yes without having heard that the offer is now during the funeral itself, or
+// that a neighbour hasn't confirmed.
 pub fn Desk.answer(edit self, party: PartyId, answer: Answer, today: Int) {
   spec has_passed = any it in old @diary.bookings {
     it.party == party and it.held is some(held) and day_of(held.span.last) < today
@@ -155,7 +156,7 @@ pub fn Desk.answer(edit self, party: PartyId, answer: Answer, today: Int) {
   if asked.any(a => asked.any(b => not has_same_contact(a.gathering, b.gathering))) { return }
   for booking in @diary.bookings.filter(it => asked.any(before => before.id == it.id)) {
     if unaware.has(booking.id) { continue }
-    @told.hear(@told.update(@diary.grounds, booking, news_of(@diary, booking, today)))
+    @told.hear_by_answering(@told.update(@diary.grounds, booking, news_of(@diary, booking, today)))
   }
 }
 
@@ -283,6 +284,7 @@ fn Desk.note(edit self, message: Message, today: Int) {
 pub fn Desk.note_venue_yes(edit self, answered: [Enquiry], today: Int) {
   for it in answered {
     @diary.note_yes(it.request.booking, it.request.terms(), today)
+    @told.newly_confirmed.push(it.request.booking)
   }
 
   first = answered.first() else return

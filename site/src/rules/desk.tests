@@ -3,7 +3,9 @@ import ./calls { News, Reply, calls_to_make }
 import ./cases { queue }
 import ./diary { Move }
 import ./fixtures { agree, all_day, book, classroom, gathering, hall, offer, party_of, quiet_diary }
-import ./fixtures { close, koro, next_door, put, reopen_next_door, set_aside, their_hall, today }
+import ./fixtures {
+  close, confirm, koro, next_door, put, reopen_next_door, set_aside, their_hall, today,
+}
 import ./removal { is_neighbour_needed }
 import ./span { Span, whole_days }
 import ./tangihanga { Tangihanga }
@@ -163,6 +165,7 @@ test "an offer that's withdrawn after the booked date needs a call until its own
 test "a neighbour hears that its spaces are free by their date, and not by the booking's new one" {
   var (desk, hui) = displaced()
   agree(edit desk.diary, hui, all_day(their_hall, 12))
+  confirm(edit desk.diary, hui)
   make_calls(edit desk)
   agree(edit desk.diary, hui, all_day(hall, 19))
   expect owed(desk).map(it => (it.who, it.departure)) == [("Pita at Next door", 12)]

@@ -189,6 +189,7 @@ pub proof fn nobody_counts_on_a_lost_place(
 
   require diary.bookings.has(booking) and day_of(spot.span.last) >= today
   require heard == :going_ahead(spot)
+    or heard == :awaiting_venue(spot)
     or heard == :offered(spot, is_alongside)
     or heard == :offer_passed(spot)
   require booking.held != spot and not (booking.standing == :on and booking.spot == spot)

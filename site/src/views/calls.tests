@@ -38,7 +38,7 @@ test "a neighbour is asked, the family gets the offer, and then the neighbour he
   expect lines(tab) == [
     "Ask them to hold {request}",
     "Kī-o-rahi tournament: Offer Sports ground at Kōwhai School, Thu 4 Mar, morning to evening. "
-      + "It's held for them until they answer.",
+      + "Kōwhai School hasn't confirmed. Ask the guests not to set out yet.",
   ]
 
   tab.click("Called Dean Harris at Kōwhai School")

@@ -11,6 +11,18 @@ const ground = "Sports ground for Kī-o-rahi tournament (80 guests), Thu 4 Mar, 
 
 fn replies(tab: BrowserTab) -> List<Text> { tab.texts(css(".reply")) }
 
+// What's to be said to a booking's family, in the calls that are showing.
+fn said_about(tab: BrowserTab, title: Str) -> Text {
+  scripts(tab).first_where(it => it.starts_with("{title}: ")) else ""
+}
+
+fn is_told_to_wait(tab: BrowserTab, title: Str, venue: Str) -> Bool {
+  said = said_about(tab, title)
+  said.contains("{venue} hasn't confirmed")
+    and said.contains("Ask the guests not to set out yet.")
+    and not ["held for them", "holding", "going ahead"].any(it => said.contains(it))
+}
+
 fn make_every_call(tab: BrowserTab) {
   go_to(tab, "Calls")
   for who in people(tab) { tab.click("Called {who}") }
@@ -21,6 +33,7 @@ test "ringing a neighbour only makes it asked, and it's then chased each day" {
   tab = open_saved_example()
   hold(tab, tournament, school)
   expect replies(tab) == ["Kōwhai School hasn't been asked."]
+  expect is_told_to_wait(tab, tournament, school)
   tab.click("Called {dean}")
   for _ in 0..2 {
     expect people(tab) == ["Tama"]
@@ -37,7 +50,11 @@ test "if the venue answers first, the family's yes settles it, and the venue hea
   hold(tab, tournament, school)
   tab.click("Called Tama")
   tab.click("The venue said yes")
-  expect replies(tab) == ["Kōwhai School has confirmed."] and not people(tab).has(dean)
+  expect replies(tab) == ["Kōwhai School has confirmed."] and people(tab) == ["Tama"]
+  expect scripts(tab) == [
+    "Kī-o-rahi tournament: Kōwhai School has confirmed. Offer Sports ground at Kōwhai School, "
+      + "Thu 4 Mar, morning to evening. It's held for them until they answer.",
+  ]
   tab.click("They said yes")
   expect cases_at(tab, "settled") == [tournament] and scripts(tab) == ["Confirm {ground}"]
   tab.click("Called {dean}")
@@ -56,7 +73,13 @@ test "if the family answers first, the case waits on the venue, whose one answer
   go_to(tab, "Queue")
   open_case(tab, linked)
   tab.click("The venue said yes")
-  expect cases_at(tab, "settled") == [linked] and not people(tab).has(kui)
+  expect cases_at(tab, "settled") == [linked] and people(tab) == ["Mereana"]
+  expect scripts(tab) == [
+    "Owners' overnight stay: Te Pae Marae has confirmed. It's going ahead in Wharenui and Wharekai "
+      + "at Te Pae Marae, Wed 3 Mar, evening and overnight.",
+    "Land trust hui: Te Pae Marae has confirmed. It's going ahead in Wharenui at Te Pae Marae, "
+      + "Thu 4 Mar, morning and afternoon.",
+  ]
   tab.click("Undo")
   expect cases_at(tab, "venue") == [linked] and people(tab).has(kui)
   tab.click("The venue can't take them")
@@ -73,7 +96,8 @@ test "a correction within the yes leaves it settled, and one beyond it means ask
   }
 
   correct(tab, tournament, [each(("Guests", "81"), ("From", "2027-03-05"))], then: "Queue")
-  expect cases_at(tab, "venue") == [tournament] and people(tab).has(dean)
+  expect cases_at(tab, "venue") == [tournament] and people(tab) == [dean, "Tama"]
+  expect is_told_to_wait(tab, tournament, school)
   expect replies(tab) == ["Kōwhai School hasn't been asked."]
 }
 
@@ -89,6 +113,7 @@ test "an answer on a call about two cases is for one of them" {
   is_yes = each(true, false)
   tab.click("The venue {if is_yes { "said yes" } else { "can't take them" }}: {tournament}")
   expect scripts(tab).has(hall) and not scripts(tab).any(it => it.contains(ground))
+  expect is_told_to_wait(tab, health_hui, school)
   go_to(tab, "Queue")
   expect cases_at(tab, "held").has(tournament) == is_yes
   expect replies(tab) == ["Kōwhai School hasn't been asked."]
@@ -133,4 +158,61 @@ test "a refusal on the case is for the bookings that are ticked" {
   tab.click("The venue can't take them")
   expect tab.texts(css(".position"))
     == ["Te Pae Marae can't take them there at that time.", "Agreed, if the venue confirms."]
+}
+
+test "a family's yes doesn't stand in for the call that asks its guests to wait" {
+  tab = open_tab("/")
+  hold(tab, tournament, school)
+  was_rung = each(false, true)
+  if was_rung { tab.click("Called Tama") }
+  tab.click("They said yes")
+  expect is_told_to_wait(tab, tournament, school) != was_rung
+  expect people(tab).has("Tama") != was_rung
+}
+
+test "a family that heard of a yes is rung again if the same offer comes to be unconfirmed" {
+  tab = open_tab("/")
+  hold(tab, tournament, school)
+  tab.click("The venue said yes")
+  tab.click("Called Tama")
+  tab.click("Withdraw the offer")
+  hold(tab, tournament, school)
+  expect is_told_to_wait(tab, tournament, school)
+}
+
+test "a second yes brings a call even if the family never heard that it was in doubt" {
+  tab = open_tab("/")
+  settle_at(tab, tournament, school)
+  make_every_call(tab)
+  correct(tab, tournament, [("Guests", "81")], then: "Queue")
+  open_case(tab, tournament)
+  tab.click("The venue said yes")
+  expect people(tab) == ["Tama"] and scripts(tab)[0].contains("has confirmed. It's going ahead")
+}
+
+test "a family hears how the venue stands, even while other news comes first" {
+  tab = open_tab("/")
+  tab.click("Include Land trust hui")
+  pick(tab, "Te Pae Marae")
+  tab.click("They've already agreed")
+  if each(false, true) { hold(tab, linked, "Wed 17 Mar") }
+  stay = "Owners' overnight stay"
+  place = "Wharenui and Wharekai, Wed 3 Mar, evening and overnight."
+  expect said_about(tab, stay)
+    .ends_with("Te Pae Marae hasn't confirmed {place} Ask the guests not to set out yet.")
+  tab.click("Called Mereana")
+  tab.click("The venue said yes")
+  expect said_about(tab, stay).contains("Te Pae Marae has confirmed {place}")
+}
+
+test "an unconfirmed offer that has passed isn't said to have been held" {
+  tab = open_saved_example()
+  hold(tab, linked, "Te Pae Marae")
+  wait(72h)
+  expect said_about(tab, "Owners' overnight stay")
+    == "Owners' overnight stay: The venue hasn't confirmed Wharenui and Wharekai at Te Pae Marae, "
+      + "Wed 3 Mar, evening and overnight, and its date has passed. Ask whether it went ahead."
+  expect is_told_to_wait(tab, "Land trust hui", "Te Pae Marae")
+  tab.click("It went ahead")
+  expect cases_at(tab, "venue") == [linked] and replies(tab) == ["Te Pae Marae hasn't been asked."]
 }

@@ -2,9 +2,10 @@
 import ../rules/calls { Call, Enquiry, Request, Update }
 import ../rules/grounds { Grounds }
 import ../rules/marae { Marae }
+import ../rules/span { day_of }
 import ../rules/spot { Spot }
 import ./dates { relative_day_text, span_text }
-import ./places { place_text, spaces_text }
+import ./places { place_text, spaces_text, venue_name }
 import ./reasons { during_the_funeral, trouble_text }
 
 // There's a line for each thing to cover.
@@ -36,12 +37,27 @@ fn request_text(marae: Marae, request: Request) -> Text {
 }
 
 fn update_text(grounds: Grounds, update: Update, today: Int) -> Text {
-  sentences: List<Text?> = [
-    withdrawal(grounds.marae, update),
-    reason(grounds, update),
-    news_text(grounds.marae, update, today),
-  ]
-  sentences.filter_map(it => it).join(" ")
+  marae = grounds.marae
+  opening: List<Text?> = [withdrawal(marae, update), reason(grounds, update)]
+  var sentences = opening.filter_map(it => it)
+  for spot in update.confirmed {
+    sentences.push("{venue_name(marae, spot.venue)} has confirmed{which(marae, update, spot)}.")
+  }
+
+  sentences.push(news_text(marae, update, today))
+  to_come = update.unconfirmed.filter(it => day_of(it.span.last) >= today)
+  for spot in to_come {
+    sentences.push("{venue_name(marae, spot.venue)} hasn't confirmed{which(marae, update, spot)}.")
+  }
+
+  if not to_come.is_empty() { sentences.push("Ask the guests not to set out yet.") }
+  sentences.join(" ")
+}
+
+// A place is only spelled out if it isn't the one that the news is about.
+fn which(marae: Marae, update: Update, spot: Spot) -> Text {
+  if update.news.place() == spot { return "" }
+  " {spaces_text(marae, spot.spaces)}, {span_text(spot.span)}"
 }
 
 fn withdrawal(marae: Marae, update: Update) -> Text? {
@@ -50,7 +66,7 @@ fn withdrawal(marae: Marae, update: Update) -> Text? {
     else => return none
   }
 
-  if update.booking.held == heard or update.news == :going_ahead(heard) { return none }
+  if update.booking.held == heard or update.news.place() == heard { return none }
 
   // They said yes to it, and are being asked again.
   if update.news == :could_share and update.is_overtaken and update.booking.spot == heard {
@@ -70,28 +86,40 @@ fn reason(grounds: Grounds, update: Update) -> Text? {
 
 fn news_text(marae: Marae, update: Update, today: Int) -> Text {
   booked = span_text(update.booking.spot.span)
+  is_unconfirmed = update.news.place() is some(place) and update.unconfirmed.has(place)
   match update.news {
     :going_ahead(_) if update.booking.went_ahead => "We have it as having gone ahead on {booked}."
     :going_ahead(_) | :could_share if update.booking.has_passed(today) =>
       "Its date, {booked}, has passed. Ask whether they need a new one."
     :going_ahead(spot) => "It's going ahead in {where_and_when(marae, spot)}."
+    :awaiting_venue(spot) => "We're hoping for {where_and_when(marae, spot)}."
     :must_move => "It can't go ahead as booked for {booked}. Ask the guests not to set out until we've found another way."
     :could_share if update.is_overtaken =>
       "{during_the_funeral} Ask whether they'd still like to come on {booked}."
     :could_share => "Ask whether they'd still like to come on {booked}."
     :linked_in_doubt =>
       "A booking that it's linked to may have to move, so it may not stay on {booked}."
+    :offered(spot, _) if is_unconfirmed => "Offer {where_and_when(marae, spot)}."
     :offered(spot, _) if update.is_overtaken => "Offer {where_and_when(marae, spot)}. {during_the_funeral} It's held for them until they answer."
     :offered(spot, is_alongside) => {
       alongside = if is_alongside { ", alongside the tangihanga" } else { "" }
       "Offer {where_and_when(marae, spot)}{alongside}. It's held for them until they answer."
     }
+    :offer_passed(spot) if update.booking.has_passed_offer(today) and is_unconfirmed =>
+      never_confirmed(marae, spot)
     :offer_passed(spot) if update.booking.has_passed_offer(today) =>
       "We held {where_and_when(marae, spot)}, but its date has passed. Ask whether it went ahead."
-    :offer_passed(spot) => "We're holding {where_and_when(marae, spot)}. It's linked to a booking whose date has passed, so ask whether that went ahead."
+    :offer_passed(spot) => {
+      opening = if is_unconfirmed { "We've offered" } else { "We're holding" }
+      "{opening} {where_and_when(marae, spot)}. It's linked to a booking whose date has passed, so ask whether that went ahead."
+    }
     :waiting => "It's put off from {booked}, until we can agree on a new date."
     :cancelled => "It's cancelled, and won't go ahead on {booked}."
   }
+}
+
+fn never_confirmed(marae: Marae, spot: Spot) -> Text {
+  "The venue hasn't confirmed {where_and_when(marae, spot)}, and its date has passed. Ask whether it went ahead."
 }
 
 fn where_and_when(marae: Marae, spot: Spot) -> Text {
