@@ -91,6 +91,12 @@ pub fn answer(party: PartyId, reply: Answer) {
   open(party)
 }
 
+pub fn answer_for_unconfirmed(party: PartyId, went_ahead: Bool) {
+  today = state.today
+  state.change(desk => desk.answer_for_unconfirmed(party, went_ahead, today))
+  open(party)
+}
+
 // The case stays open, though it may now be behind others in the queue.
 pub fn note_venue_yes(answered: [Enquiry]) {
   (enquiries, today) = (copy answered, state.today)

@@ -2,7 +2,9 @@
 // so one that's overtaken by events changes or goes by itself.
 import json { Json }
 import ./booking { Booking, BookingId, PartyId, Terms, sets_out, sets_out_no_sooner }
-import ./cases { is_displaced, is_over, is_overtaken, needs_deciding, trouble }
+import ./cases {
+  has_passed_unconfirmed, is_displaced, is_over, is_overtaken, needs_deciding, trouble,
+}
 import ./diary { Diary }
 import ./grounds { Grounds }
 import ./marae { Marae, Neighbour }
@@ -20,6 +22,7 @@ pub type News =
   | offered(spot: Spot, is_alongside: Bool)
   // Some of what's held for its party has passed. The spot is this booking's part.
   | offer_passed(Spot)
+  | passed_unconfirmed(Spot)
   | waiting
   | cancelled
 
@@ -88,6 +91,10 @@ pub fn news_of(diary: Diary, booking: Booking, today: Int) -> News {
   if booking.standing == :waiting { return :waiting }
   if booking.standing == :cancelled { return :cancelled }
   if is_over(diary.grounds, booking, today) { return :going_ahead(booking.spot) }
+  if has_passed_unconfirmed(diary.grounds, booking, today) {
+    return :passed_unconfirmed(booking.spot)
+  }
+
   match trouble(diary.grounds, booking) {
     some(:must_move(_)) => :must_move
     some(:could_share(_)) => :could_share
@@ -188,7 +195,11 @@ pub fn updates(diary: Diary, told: Told, today: Int) -> List<Update> {
 
 pub fn News.place(self) -> Spot? {
   match self {
-    :going_ahead(spot) | :awaiting_venue(spot) | :offered(spot, _) | :offer_passed(spot) => spot
+    :going_ahead(spot)
+      | :awaiting_venue(spot)
+      | :offered(spot, _)
+      | :offer_passed(spot)
+      | :passed_unconfirmed(spot) => spot
     else => none
   }
 }

@@ -220,7 +220,8 @@ fn has_history(booking: Booking) -> Bool {
 }
 
 // A gathering that lost its place, or the offer of a later one, still needs a new one after its own
-// date has passed, unless the secretary has said that it went ahead.
+// date has passed, unless the secretary has said that it went ahead. So may one whose neighbour
+// never confirmed.
 pub fn is_over(grounds: Grounds, booking: Booking, today: Int) -> Bool {
   if not booking.has_passed(today) { return false }
   if booking.held is not none or booking.standing == :waiting { return false }
@@ -230,8 +231,17 @@ pub fn is_over(grounds: Grounds, booking: Booking, today: Int) -> Bool {
     some(:must_move(:may_not_share(_))) => went_ahead_alongside(grounds, booking)
     some(:must_move(_) | :needs_date) => false
     some(:could_share(_)) => not booking.was_offered
-    none => true
+    none => not booking.is_unconfirmed()
   }
+}
+
+// Whether all that's left is to ask if it went ahead, at a neighbour that never confirmed.
+pub fn has_passed_unconfirmed(grounds: Grounds, booking: Booking, today: Int) -> Bool {
+  booking.is_unconfirmed()
+    and booking.has_passed(today)
+    and booking.held is none
+    and not booking.went_ahead
+    and trouble(grounds, booking) is none
 }
 
 // One that has shared the grounds as agreed isn't brought back by a later change of tikanga.

@@ -2,7 +2,7 @@
 import json { Json }
 import ./booking { Booking, BookingId, Gathering, PartyId }
 import ./calls { Call, Enquiry, Message, Question, Told, calls_to_make, news_of, was_put_to }
-import ./cases { is_over, is_queued }
+import ./cases { has_passed_unconfirmed, is_over, is_queued }
 import ./diary { Diary, Taken, leaves_others_alone }
 import ./objection { Objection }
 import ./span { day_of }
@@ -199,6 +199,32 @@ spec fn is_answered(before: Booking, held: Spot, now: Booking, answer: Answer, t
     :no => now.spot == before.spot and now.went_ahead == before.went_ahead
     :went_ahead => now.spot == held and now.went_ahead == (day_of(held.span.last) < today)
     :still_need_date => now.spot == before.spot and now.needs_date and not now.went_ahead
+  }
+}
+
+// Whether the party's bookings that passed without a neighbour's yes went ahead, or still need a
+// date. As with an offer, a family that answers needs no call, unless there are several contacts.
+pub fn Desk.answer_for_unconfirmed(edit self, party: PartyId, went_ahead: Bool, today: Int) {
+  claim @diary.bookings.size == old @diary.bookings.size
+  claim every at, before in old @diary.bookings {
+    now = @diary.bookings[at]
+    if before.party != party or not has_passed_unconfirmed(@diary.grounds, before, today) {
+      now == before
+    } else if went_ahead {
+      now == Booking { ..before, went_ahead: true }
+    } else {
+      now == Booking { ..before, needs_date: true }
+    }
+  }
+
+  asked = @diary.bookings.filter(
+    it => it.party == party and has_passed_unconfirmed(@diary.grounds, it, today)
+  )
+  ids = asked.map(it => it.id)
+  if went_ahead { @diary.mark_gone_ahead(ids, today) } else { @diary.mark_needing_date(ids) }
+  if asked.any(a => asked.any(b => not has_same_contact(a.gathering, b.gathering))) { return }
+  for booking in @diary.bookings.filter(it => ids.has(it.id)) {
+    @told.hear(@told.update(@diary.grounds, booking, news_of(@diary, booking, today)))
   }
 }
 

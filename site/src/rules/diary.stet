@@ -440,6 +440,18 @@ pub fn Diary.seek_another_date(edit self, party: PartyId) {
   })
 }
 
+// These didn't go ahead where they were booked, and are to be decided again.
+pub fn Diary.mark_needing_date(edit self, ids: [BookingId]) {
+  claim @bookings.size == old @bookings.size
+  claim every at, before in old @bookings {
+    @bookings[at]
+      == if ids.has(before.id) { Booking { ..before, needs_date: true } } else { before }
+  }
+
+  @bookings =
+    @bookings.map(it => if ids.has(it.id) { Booking { ..it, needs_date: true } } else { it })
+}
+
 pub fn Diary.release(edit self, party: PartyId) {
   claim leaves_others_alone(old @bookings, @bookings, party)
   claim every at, before in old @bookings {

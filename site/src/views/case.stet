@@ -7,7 +7,7 @@ import ../state
 import ../words/places { spot_text }
 import ../words/reasons { case_title, must_move, needs_text, trouble_text }
 import ./calls { CallList }
-import ./hold { Hold }
+import ./hold { Hold, PassedUnconfirmed }
 import ./options { Options }
 import ./queue { Badges }
 import ./venues { Venues }
@@ -37,6 +37,7 @@ pub view CasePanel(case: Case) {
       </div>
     }
     <Venues case={case}/>
+    <PassedUnconfirmed case={case}/>
     if case.has_hold() {
       <Hold case={case}/>
     } else if case.stage == :settled {

@@ -1,8 +1,8 @@
-// What's being held for a case, and the answers that can end the hold.
+// What's being held for a case, the answers that can end the hold, and those for a date that has passed.
 import icons { Icon }
 import ../deciding
 import ../rules/booking { Booking, PartyId }
-import ../rules/cases { Case, needs_deciding }
+import ../rules/cases { Case, has_passed_unconfirmed, needs_deciding }
 import ../state
 import ../words/places { listed, spot_text }
 import ../words/reasons { contacts_text, during_the_funeral }
@@ -58,8 +58,25 @@ view PassedOffer(party: PartyId, offered: [Booking]) {
       " If so, {listed(@to_come.map(it => it.gathering.title))} will be booked too."
     }
   </p>
+  <DidItGoAhead on.answer={deciding.answer(party, if value { :went_ahead } else { :still_need_date })}/>
+}
+
+// One question is asked at a time, and an offer's comes first.
+pub view PassedUnconfirmed(case: Case) {
+  live passed = case.bookings.filter(it => has_passed_unconfirmed(state.grounds, it, state.today))
+
+  if @passed.is_empty() or state.diary.has_passed_offer(case.party, state.today) { return }
+  <section class="hold">
+    <p class="caution">
+      "The venue never confirmed {listed(@passed.map(it => it.gathering.title))}. Its date has passed. Did it go ahead?"
+    </p>
+    <DidItGoAhead on.answer={deciding.answer_for_unconfirmed(case.party, value)}/>
+  </section>
+}
+
+view DidItGoAhead(on.answer: Bool) {
   <div class="actions">
-    <button on.click={deciding.answer(party, :went_ahead)}>"It went ahead"</button>
-    <button on.click={deciding.answer(party, :still_need_date)}>"They still need a date"</button>
+    <button on.click={on.answer(true)}>"It went ahead"</button>
+    <button on.click={on.answer(false)}>"They still need a date"</button>
   </div>
 }

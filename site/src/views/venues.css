@@ -1,4 +1,4 @@
-.venue {
+.enquiry {
   display: flex;
   flex-wrap: wrap;
   align-items: center;

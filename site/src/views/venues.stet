@@ -14,7 +14,7 @@ pub view Venues(case: Case) {
     .filter(it => not state.marae.is_closed(it.request.spot))
 
   for group in by_answer(@enquiries) key (group[0].request.spot.venue, group[0].request.is_firm) {
-    <section class="venue">
+    <section class="enquiry">
       <ul>
         for enquiry in group key enquiry.request.booking { <Standing enquiry={enquiry}/> }
       </ul>

@@ -216,3 +216,57 @@ test "an unconfirmed offer that has passed isn't said to have been held" {
   tab.click("It went ahead")
   expect cases_at(tab, "venue") == [linked] and replies(tab) == ["Te Pae Marae hasn't been asked."]
 }
+
+// The tournament was agreed for Thursday at the school, which never answered, and it's now Friday.
+fn let_it_pass_unconfirmed() -> BrowserTab {
+  tab = open_saved_example()
+  hold(tab, tournament, school)
+  if each(false, true) { make_every_call(tab) }
+  tab.click("They said yes")
+  wait(72h)
+  expect cases_at(tab, "venue") == [tournament] and people(tab).has(dean)
+  expect not tab.is_visible("It went ahead")
+  wait(24h)
+  tab
+}
+
+test "once its date has passed unconfirmed, the case and the call ask whether it went ahead" {
+  tab = let_it_pass_unconfirmed()
+  wait(24h * each(0, 3))
+  expect cases_at(tab, "venue") == [tournament] and people(tab) == ["Tama"]
+  expect tab.has_text(css(".caution"), "Its date has passed. Did it go ahead?")
+  expect tab.texts(css(".hold button, .enquiry button"))
+    == ["It went ahead", "They still need a date"]
+  expect scripts(tab) == [
+    "Kī-o-rahi tournament: The venue hasn't confirmed Sports ground at Kōwhai School, Thu 4 Mar, "
+      + "morning to evening, and its date has passed. Ask whether it went ahead.",
+  ]
+}
+
+test "one that went ahead unconfirmed leaves the queue and the calls" {
+  tab = let_it_pass_unconfirmed()
+  tab.click("It went ahead")
+  expect not tab.texts(css(".case-button strong")).has(tournament)
+  go_to(tab, "Calls")
+  expect not people(tab).has("Tama") and not people(tab).has(dean)
+}
+
+test "one that passed unconfirmed, and still needs a date, is to be decided" {
+  tab = let_it_pass_unconfirmed()
+  tab.click("They still need a date")
+  expect cases_at(tab, "to_decide").has(tournament) and people(tab).is_empty()
+  agree(tab, tournament, "Thu 11 Mar")
+  expect cases_at(tab, "settled") == [tournament]
+}
+
+test "that one linked booking went ahead doesn't confirm another that's still to come" {
+  tab = open_saved_example()
+  agree(tab, linked, "Te Pae Marae")
+  wait(72h)
+  expect tab.has_text(css(".caution"), "never confirmed Owners' overnight stay. Its date")
+  is_answered_first = each(false, true)
+  tab.click(if is_answered_first { "The venue said yes" } else { "It went ahead" })
+  expect cases_at(tab, "venue") == [linked] and people(tab).has(kui) != is_answered_first
+  tab.click(if is_answered_first { "It went ahead" } else { "The venue said yes" })
+  expect cases_at(tab, "settled") == [linked]
+}

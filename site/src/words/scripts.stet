@@ -113,6 +113,7 @@ fn news_text(marae: Marae, update: Update, today: Int) -> Text {
       opening = if is_unconfirmed { "We've offered" } else { "We're holding" }
       "{opening} {where_and_when(marae, spot)}. It's linked to a booking whose date has passed, so ask whether that went ahead."
     }
+    :passed_unconfirmed(spot) => never_confirmed(marae, spot)
     :waiting => "It's put off from {booked}, until we can agree on a new date."
     :cancelled => "It's cancelled, and won't go ahead on {booked}."
   }
