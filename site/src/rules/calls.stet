@@ -26,6 +26,8 @@ pub type News =
   | waiting
   | cancelled
 
+pub type Warning = not_needed | owed | given
+
 pub data Update {
   booking: Booking,
   heard: News,
@@ -35,6 +37,8 @@ pub data Update {
   // Whether those days have come over what it's being asked about.
   is_overtaken: Bool,
   is_new_contact: Bool,
+  // Whether it must move from where it's booked while an offer is held, and if its contact knows.
+  warning: Warning,
   // Its places that a neighbour has yet to confirm, and those confirmed since the family last
   // heard.
   unconfirmed: List<Spot>,
@@ -67,6 +71,8 @@ pub data Told {
   funerals: Map<BookingId, List<TangihangaId>> = Map(),
   // The bookings whose name or number to ring has changed, and hasn't been rung since.
   new_contacts: List<BookingId> = [],
+  // The bookings whose family knew that it must move, when it last heard of an offer.
+  warned: List<BookingId> = [],
   // The places that each family was last told a neighbour hadn't confirmed.
   unconfirmed: Map<BookingId, List<Spot>> = Map(),
   // The bookings that a neighbour has said yes to since their family last heard.
@@ -154,9 +160,17 @@ pub fn Told.update(self, grounds: Grounds, booking: Booking, news: News) -> Upda
     funerals: grounds.funerals_during(booking.held else booking.spot),
     is_overtaken: is_overtaken(grounds, booking) or @has_missed_a_funeral(grounds, booking),
     is_new_contact: @new_contacts.has(booking.id),
+    warning: @warning_for(grounds, booking),
     unconfirmed: unconfirmed_places(grounds, booking),
     confirmed: @confirmed_since(booking),
   }
+}
+
+fn Told.warning_for(self, grounds: Grounds, booking: Booking) -> Warning {
+  if booking.held is none or booking.went_ahead { return :not_needed }
+  if trouble(grounds, booking) is not some(:must_move(_)) { return :not_needed }
+  was_warned = @heard(booking) == :must_move or @warned.has(booking.id)
+  if was_warned and not @new_contacts.has(booking.id) { :given } else { :owed }
 }
 
 // A place that it has to leave, or that it has been to, is no longer waiting on anyone.
@@ -186,6 +200,7 @@ pub fn updates(diary: Diary, told: Told, today: Int) -> List<Update> {
       and told.heard_unconfirmed(booking.id) == unconfirmed_places(diary.grounds, booking)
     is_known = heard == news
       and knows_of_venues
+      and told.warning_for(diary.grounds, booking) != :owed
       and not is_asked_again
       and not told.new_contacts.has(booking.id)
     if is_known or (has_happened and not is_expected) { return none }
@@ -463,6 +478,8 @@ pub fn Told.drop_lapsed_questions(edit self, diary: Diary) {
 pub fn Told.hear(edit self, update: Update) {
   @families[update.booking.id] = update.news
   @funerals[update.booking.id] = copy update.funerals
+  @warned.retain(id => id != update.booking.id)
+  if update.warning != :not_needed { @warned.push(update.booking.id) }
   @unconfirmed[update.booking.id] = copy update.unconfirmed
   if not update.confirmed.is_empty() { @newly_confirmed.retain(id => id != update.booking.id) }
   if update.is_new_contact { @new_contacts.retain(id => id != update.booking.id) }

@@ -43,7 +43,22 @@ fn upgraded_again(take second: DeskV2) -> Desk {
   told.questions = told.neighbours
     .filter(it => not it.is_firm)
     .map(it => Question { booking: it.booking, terms: it.terms(), day: none })
+  told.warned = diary.bookings.filter(it => shows_a_warning(made_calls, it)).map(it => it.id)
   Desk { diary, told, made_calls, is_example }
+}
+
+// Once a family had heard an offer, only the record of calls showed that it had been warned first.
+// If it has moved before, there's no telling which place that was about.
+fn shows_a_warning(made_calls: [MadeCall], booking: Booking) -> Bool {
+  gathering = booking.gathering
+  booking.held is not none
+    and booking.first_spot is none
+    and made_calls.any(
+      call => call.who == gathering.contact
+        and call.said.any(
+          it => it.starts_with("{gathering.title}: ") and it.contains("It can't go ahead as booked")
+        )
+    )
 }
 
 // The first version didn't tell a funeral's own days from its preparation and clearing up.

@@ -249,6 +249,10 @@ test "in an older diary, a move that was agreed is confirmed, and an offer isn't
   expect asked_next_door(older_desk()) == some(([false], 0))
 }
 
+test "an older diary's families are only rung if they've yet to be warned, or told of the venue" {
+  expect owed(older_desk()).map(it => it.who) == ["Pita at Next door", "Tui", "Rewi"]
+}
+
 fn is_neighbour_owed(desk: Desk, day: Int) -> Bool {
   calls_to_make(desk.diary, desk.told, day).any(it => it.message is :neighbour(_, _, _))
 }

@@ -47,6 +47,39 @@ test "a neighbour is asked, the family gets the offer, and then the neighbour he
   expect lines(tab) == ["Confirm {request}"]
 }
 
+const warning = "It can't go ahead as booked for Fri 5 Mar, morning and afternoon."
+
+test "an offer comes with the warning, until the family has had that" {
+  tab = open_tab("/")
+  hold(tab, unveiling, "Fri 12 Mar")
+  expect lines(tab) == [
+    "Unveiling for Nanny Pare: Wharenui and Wharekai are set aside for the tangihanga for Koro "
+      + "Wiremu. {warning} Offer Wharenui and Wharekai, Fri 12 Mar, morning and afternoon. It's held "
+      + "for them until they answer. Ask the guests not to set out yet.",
+  ]
+  tab.click("Called Hōne")
+  tab.click("Withdraw the offer")
+  hold(tab, unveiling, "Fri 19 Mar")
+  expect lines(tab)[0].contains("Fri 19 Mar") and not lines(tab)[0].contains(warning)
+  correct(tab, unveiling, [("Who to ring", "Rewi")], then: "Queue")
+  expect people(tab) == ["Rewi"] and lines(tab)[0].contains(warning)
+}
+
+test "a family that has heard an offer is rung again when its booking comes to have to move" {
+  tab = open_tab("/")
+  hold(tab, class, "Tue 9 Mar")
+  expect not lines(tab)[0].contains("can't go ahead")
+  tab.click("Called Whaea Rina")
+  tab.click("Change")
+  tab.click("Classroom")
+  tab.click("Set aside")
+  expect lines(tab) == [
+    "Te reo class: Classroom is set aside for the tangihanga for Koro Wiremu. It can't go ahead as "
+      + "booked for Tue 2 Mar, evening. Offer Classroom, Tue 9 Mar, evening. It's held for them until "
+      + "they answer. Ask the guests not to set out yet.",
+  ]
+}
+
 test "when a neighbour says no, the offer is withdrawn and the venue isn't suggested again" {
   tab = open_tab("/")
   hold(tab, tournament, "Kōwhai School")
@@ -74,11 +107,11 @@ test "the list can be copied" {
 test "a new contact is given the warning that the old one had" {
   tab = open_tab("/")
   go_to(tab, "Calls")
-  warning = lines(tab)[3]
+  first_warning = lines(tab)[3]
   tab.click("Called Hōne")
   correct(tab, unveiling, [("Who to ring", "Rewi"), ("Phone", "027 555 0199")])
   expect people(tab) == ["Mereana", "Whaea Rina", "Rewi", "Ana", "Tama"]
-  expect tab.texts(css(".who a"))[2] == "027 555 0199" and lines(tab)[3] == warning
+  expect tab.texts(css(".who a"))[2] == "027 555 0199" and lines(tab)[3] == first_warning
   tab.click("Called Rewi")
   expect not people(tab).has("Rewi")
 }

@@ -1,4 +1,5 @@
-// What's being held for a case, the answers that can end the hold, and those for a date that has passed.
+// What's being held for a case, the answers that can end the hold, and those for a date that has
+// passed.
 import icons { Icon }
 import ../deciding
 import ../rules/booking { Booking, PartyId }
@@ -58,7 +59,9 @@ view PassedOffer(party: PartyId, offered: [Booking]) {
       " If so, {listed(@to_come.map(it => it.gathering.title))} will be booked too."
     }
   </p>
-  <DidItGoAhead on.answer={deciding.answer(party, if value { :went_ahead } else { :still_need_date })}/>
+  <DidItGoAhead
+    on.answer={deciding.answer(party, if value { :went_ahead } else { :still_need_date })}
+  />
 }
 
 // One question is asked at a time, and an offer's comes first.

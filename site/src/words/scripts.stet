@@ -38,7 +38,8 @@ fn request_text(marae: Marae, request: Request) -> Text {
 
 fn update_text(grounds: Grounds, update: Update, today: Int) -> Text {
   marae = grounds.marae
-  opening: List<Text?> = [withdrawal(marae, update), reason(grounds, update)]
+  warning = warning_text(update, today)
+  opening: List<Text?> = [withdrawal(marae, update), reason(grounds, update), warning]
   var sentences = opening.filter_map(it => it)
   for spot in update.confirmed {
     sentences.push("{venue_name(marae, spot.venue)} has confirmed{which(marae, update, spot)}.")
@@ -50,8 +51,18 @@ fn update_text(grounds: Grounds, update: Update, today: Int) -> Text {
     sentences.push("{venue_name(marae, spot.venue)} hasn't confirmed{which(marae, update, spot)}.")
   }
 
-  if not to_come.is_empty() { sentences.push("Ask the guests not to set out yet.") }
+  if warning is not none or not to_come.is_empty() {
+    sentences.push("Ask the guests not to set out yet.")
+  }
+
   sentences.join(" ")
+}
+
+// Once both of its dates have passed, there's nobody left to stop.
+fn warning_text(update: Update, today: Int) -> Text? {
+  is_too_late = update.news is :offer_passed(_) and update.booking.has_passed(today)
+  if update.warning != :owed or is_too_late { return none }
+  "It can't go ahead as booked for {span_text(update.booking.spot.span)}."
 }
 
 // A place is only spelled out if it isn't the one that the news is about.
@@ -79,7 +90,7 @@ fn withdrawal(marae: Marae, update: Update) -> Text? {
 // A family that has been warned doesn't need the reason again, and nor does one that may have come.
 fn reason(grounds: Grounds, update: Update) -> Text? {
   was_warned = update.heard is :must_move | :offered(_, _) | :offer_passed(_)
-  if was_warned and not update.is_new_contact { return none }
+  if was_warned and not update.is_new_contact and update.warning != :owed { return none }
   if update.news is :offer_passed(_) or update.booking.went_ahead { return none }
   trouble_text(grounds, update.booking)
 }
