@@ -35,7 +35,7 @@ fn reviewed(take saved: Desk, day: Int) -> Desk {
 pub fn change<R: Owned, E>(make_change: pure fn(edit Desk) -> R fails E) -> R fails E {
   (before, day) = (copy @desk, @today)
   outcome = @store.change(saved => {
-    saved.diary.review_offers(day)
+    saved.catch_up(day)
     made = make_change(edit saved)
     saved.tidy(day)
     made

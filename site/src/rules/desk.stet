@@ -7,6 +7,7 @@ import ./diary { Diary, Taken, leaves_others_alone }
 import ./objection { Objection }
 import ./span { day_of }
 import ./spot { Spot }
+import ./tries { Tries, carried_over }
 
 pub data MadeCall { who: Text, said: List<Text>, day: Int }
 
@@ -15,6 +16,7 @@ pub data Desk {
   told: Told = Told {},
   // The latest is first.
   made_calls: List<MadeCall> = [],
+  tries: List<Tries> = [],
   is_example: Bool = false,
 }
 
@@ -310,9 +312,21 @@ fn Desk.revise(edit self, id: BookingId, take gathering: Gathering, take spot: S
 
 pub fn Desk.note_call(edit self, call: Call, take said: List<Text>, today: Int) {
   @note(call.message, today)
+  @tries.retain(it => not it.is_for(call))
   @made_calls.insert(0, MadeCall { who: call.who, said, day: today })
   @made_calls.truncate(most_made_calls)
 }
+
+pub fn Desk.note_no_answer(edit self, call: Call, today: Int) {
+  // Nobody is taken to have heard anything, so every call keeps its place and its words.
+  claim identical(self, Desk { ..old self, tries: @tries })
+
+  count = @tries_at(call)?.count else 0
+  @tries.retain(it => not it.is_for(call))
+  @tries.push(Tries(call, count + 1, today))
+}
+
+pub fn Desk.tries_at(self, call: Call) -> Tries? { @tries.first_where(it => it.is_for(call)) }
 
 fn Desk.note(edit self, message: Message, today: Int) {
   @told.note(message, today)
@@ -337,8 +351,18 @@ pub fn Desk.note_venue_yes(edit self, answered: [Enquiry], today: Int) {
   }
 }
 
-// The page does this after every change.
+// The page does this before every change, since a call may have gone just by its date passing.
+pub fn Desk.catch_up(edit self, today: Int) {
+  @diary.review_offers(today)
+  if @tries.is_empty() { return }
+  listed = calls_to_make(@diary, @told, today)
+  @tries.retain(it => listed.any(call => it.is_for(call)))
+}
+
+// And it does this after every change.
 pub fn Desk.tidy(edit self, today: Int) {
   @diary.note_barred(today)
   @told.drop_lapsed_questions(@diary)
+  if @tries.is_empty() { return }
+  @tries = carried_over(@tries, @diary, calls_to_make(@diary, @told, today))
 }

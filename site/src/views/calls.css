@@ -18,6 +18,9 @@
 .who { display: grid; justify-items: start; gap: 0.1rem }
 .who small { color: var(--muted-foreground) }
 .who .pressing { color: var(--primary-text); font-weight: 600 }
+.who .tries { color: var(--warning); font-weight: 600 }
+
+.outcomes { display: grid; gap: 0.4rem }
 
 .script { display: grid; gap: 0.4rem }
 .script p { margin: 0 }
@@ -30,6 +33,6 @@
 }
 
 @media print {
-  .actions, .made { display: none }
+  .actions, .made, .unanswered { display: none }
   .call button :global(svg) { border: 1px solid black; color: transparent }
 }

@@ -6,13 +6,13 @@ import ../rules/calls { Call, by_answer }
 import ../state
 import ../words/dates { day_text }
 import ../words/places { listed }
-import ../words/scripts { call_sheet, script, urgency_text }
+import ../words/scripts { call_sheet, script, tries_text, urgency_text }
 import ./venues { VenueAnswers }
 
 action copy_list() {
   skip if running
 
-  if await Clipboard.write(call_sheet(state.grounds, state.calls, state.today)) {
+  if await Clipboard.write(call_sheet(state.desk, state.calls, state.today)) {
     toasts.show("The list is copied.", kind: :success)
   } else {
     toasts.show("This browser wouldn't copy the list.", kind: :error)
@@ -55,6 +55,11 @@ view CallCard(call: Call) {
     state.change(desk => desk.note_call(made, said, today))
   }
 
+  fn mark_unanswered() {
+    (tried, today) = (copy call, state.today)
+    state.change(desk => desk.note_no_answer(tried, today))
+  }
+
   <li class="call">
     <div class="who">
       <strong>{call.who}</strong>
@@ -66,6 +71,9 @@ view CallCard(call: Call) {
       <small class.pressing={call.departure <= state.today + 1}>
         {urgency_text(call, state.today)}
       </small>
+      if state.desk.tries_at(call) is some(tries) {
+        <small class="tries">{tries_text(tries, state.today)}</small>
+      }
     </div>
     <div class="script">
       for at, line in @lines key at { <p>{line}</p> }
@@ -76,9 +84,18 @@ view CallCard(call: Call) {
         }
       }
     </div>
-    <button class="small" aria-label="Called {call.who}" on.click={mark_made()}>
-      <Icon name={icons.check}/>"Called"
-    </button>
+    <div class="outcomes">
+      <button class="small" aria-label="Called {call.who}" on.click={mark_made()}>
+        <Icon name={icons.check}/>"Called"
+      </button>
+      <button
+        class="small unanswered"
+        aria-label="No answer from {call.who}"
+        on.click={mark_unanswered()}
+      >
+        <Icon name={icons.phone_missed}/>"No answer"
+      </button>
+    </div>
   </li>
 }
 

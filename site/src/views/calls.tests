@@ -1,6 +1,6 @@
-import test_tabs { BrowserTab, css, open_tab }
+import test_tabs { BrowserTab, css, open_tab, role, wait }
 import ../steps { agree, birthday, cases_at, class, go_to, headlines, health_hui, hold, linked }
-import ../steps { correct, open_case, people, pick, tournament, unveiling }
+import ../steps { correct, open_case, open_saved_example, people, pick, tournament, unveiling }
 
 with test_tabs
 
@@ -175,4 +175,95 @@ test "a new contact for a booking that isn't in the queue needs no call" {
   tab = open_tab("/")
   correct(tab, birthday, [("Who to ring", "Rewi")])
   expect people(tab) == ["Mereana", "Whaea Rina", "Hōne", "Ana", "Tama"]
+}
+
+fn tries(tab: BrowserTab) -> List<Text> { tab.texts(css(".tries")) }
+
+const two_tries = "No answer: 2 tries, the last today (Mon 1 Mar)."
+
+test "an unanswered call keeps its place and its words, and counts its tries" {
+  tab = open_saved_example()
+  go_to(tab, "Calls")
+  (order, words) = (people(tab), lines(tab))
+  for _ in 0..2 { tab.click("No answer from Hōne") }
+  expect people(tab) == order and order[2] == "Hōne" and lines(tab) == words
+  expect tab.texts(css(".who"))[2].ends_with(two_tries) and tries(tab).size == 1
+  expect tab.count(css(".made")) == 0
+  tab.click("Copy")
+  expect (tab.copied() else "").contains("3. Hōne 027 555 0117\n{two_tries}\n- Unveiling")
+  tab.click("Undo")
+  expect tries(tab) == ["No answer: 1 try, the last today (Mon 1 Mar)."]
+  tab.click("Redo")
+  tab.reload()
+
+  hold(tab, unveiling, "Fri 12 Mar")
+  expect tries(tab) == [two_tries]
+  for part in [
+    warning,
+    "Ask the guests not to set out",
+    "Offer Wharenui and Wharekai, Fri 12 Mar",
+  ] {
+    expect lines(tab)[0].contains(part)
+  }
+
+  for number in ["027 555 0199", "027 555 0117"] {
+    correct(tab, unveiling, [("Phone", number)])
+    expect people(tab).has("Hōne") and tries(tab).is_empty()
+  }
+}
+
+type Ending = made | answered | not_needed | renamed
+
+test "a count doesn't come back with a later call" {
+  tab = open_tab("/")
+  open_case(tab, unveiling)
+  tab.click("No answer from Hōne")
+  match each(Ending.all) {
+    :made => tab.click("Called Hōne")
+    :answered => agree(tab, unveiling, "Fri 12 Mar")
+    :not_needed => {
+      tab.click("Change")
+      tab.click("Remove")
+    }
+    :renamed => for name in ["Rewi", "Hōne"] { correct(tab, unveiling, [("Who to ring", name)]) }
+  }
+
+  correct(tab, unveiling, [("From", "2027-04-20")])
+  expect people(tab).has("Hōne") and tries(tab).is_empty()
+}
+
+test "a count outlasts linking, and isn't shared with another case that has the same contact" {
+  tab = open_tab("/")
+  correct(tab, health_hui, [("Who to ring", "Hōne"), ("Phone", "027 555 0117")], then: "Queue")
+  open_case(tab, unveiling)
+  for _ in 0..2 { tab.click("No answer from Hōne") }
+  go_to(tab, "Bookings")
+  tab.click(unveiling)
+  tab.type("Linked with", "aroha")
+  tab.click(role(:option, "{birthday}, Sat 6 Mar"))
+  tab.click("Save")
+  go_to(tab, "Calls")
+  expect people(tab).count(it => it == "Hōne") == 2 and tries(tab) == [two_tries]
+  expect tab.texts(css(".who"))[2].ends_with(two_tries)
+}
+
+test "a neighbour who doesn't pick up hasn't been asked, and its count goes with its call" {
+  tab = open_saved_example()
+  hold(tab, tournament, "Kōwhai School")
+  tab.click("No answer from Dean Harris at Kōwhai School")
+  hold(tab, health_hui, "Kōwhai School")
+  wait(48h)
+  expect tab.texts(css(".reply")) == ["Kōwhai School hasn't been asked."]
+  expect tries(tab) == ["No answer: 1 try, the last on Mon 1 Mar."]
+
+  // Both dates pass, and the next change is one that lists Dean Harris again.
+  wait(48h)
+  open_case(tab, linked)
+  tab.click("Include Owners' overnight stay")
+  tab.click("Something else…")
+  tab.type("Venue", "Kōwhai School")
+  tab.type("Beginning", "2027-03-09")
+  tab.click("Hall")
+  tab.click("Hold this for Mereana")
+  expect people(tab).has("Dean Harris at Kōwhai School") and tries(tab).is_empty()
 }

@@ -1,10 +1,13 @@
 // What to say in a call.
+import time { DayNumber }
 import ../rules/calls { Call, Enquiry, Request, Update }
+import ../rules/desk { Desk }
 import ../rules/grounds { Grounds }
 import ../rules/marae { Marae }
 import ../rules/span { day_of }
 import ../rules/spot { Spot }
-import ./dates { relative_day_text, span_text }
+import ../rules/tries { Tries }
+import ./dates { day_text, relative_day_text, span_text }
 import ./places { place_text, spaces_text, venue_name }
 import ./reasons { during_the_funeral, trouble_text }
 
@@ -143,11 +146,21 @@ pub fn urgency_text(call: Call, today: Int) -> Text {
   "Guests {verb} {relative_day_text(call.departure, today)}"
 }
 
+// It gives the date as well, since a printed or copied list may be read on another day.
+pub fn tries_text(tries: Tries, today: Int) -> Text {
+  count = "No answer: {tries.count.with_noun("try", "tries")}"
+  day = DayNumber.of(tries.day) else return "{count}."
+  date = if (day - today).abs() <= 1 { " ({day_text(day)})" } else { "" }
+  "{count}, the last {relative_day_text(day, today)}{date}."
+}
+
 // The whole list as plain text, to send to whoever is helping with the calls.
-pub fn call_sheet(grounds: Grounds, calls: [Call], today: Int) -> Text {
+pub fn call_sheet(desk: Desk, calls: [Call], today: Int) -> Text {
+  grounds = desk.diary.grounds
   var sheet = "Calls to make for {grounds.marae.name}\n"
   for at, call in calls {
     sheet.add("\n{at + 1}. {"{call.who} {call.phone}".trim()}\n")
+    if desk.tries_at(call) is some(tries) { sheet.add("{tries_text(tries, today)}\n") }
     for line in script(grounds, call, today) { sheet.add("- {line}\n") }
   }
 
