@@ -92,22 +92,24 @@ pub view BookingForm(start: BookingDraft, on.close) {
       <PeopleFields gathering={edit @draft.gathering}/>
       <LinkField id={start.id} linked={edit @draft.linked}/>
       <label>"Note" <input value={edit @draft.gathering.note}/></label>
-      if start.id is some(id) and is_party_held(id) {
-        <p class="alert warning">
-          "An alternative is being held. Changing the kind, needs, time, spaces or links withdraws it."
-        </p>
-      }
-      <Problem text={@refusal?.text}/>
-      if @refusal?.is_in_tangihanga == true {
-        <SecondButton start={start} draft={@draft} on.done={finish(value)}/>
-      }
-      <footer>
-        if start.id is some(id) {
-          <button type="button" class="ghost remove" on.click={remove(id)}>"Delete"</button>
+      <div class="ending">
+        if start.id is some(id) and is_party_held(id) {
+          <p class="alert warning">
+            "An alternative is being held. Changing the kind, needs, time, spaces or links withdraws it."
+          </p>
         }
-        <button type="button" on.click={on.close()}>"Close"</button>
-        <button class="primary">"Save"</button>
-      </footer>
+        <Problem text={@refusal?.text}/>
+        if @refusal?.is_in_tangihanga == true {
+          <SecondButton start={start} draft={@draft} on.done={finish(value)}/>
+        }
+        <footer>
+          if start.id is some(id) {
+            <button type="button" class="ghost remove" on.click={remove(id)}>"Delete"</button>
+          }
+          <button type="button" on.click={on.close()}>"Close"</button>
+          <button class="primary">"Save"</button>
+        </footer>
+      </div>
     </form>
   </dialog.AlertDialog>
 }

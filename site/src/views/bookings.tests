@@ -247,3 +247,25 @@ test "one that isn't in the queue, or that would still be, is corrected to the p
   tab.click("Save")
   expect tab.count(css("dialog")) == 0
 }
+
+fn is_in_view(tab: BrowserTab, target: Str) -> Bool {
+  (box, dialog) = (tab.bounding_box(target), tab.bounding_box(css("dialog")))
+  dialog.y <= box.y and box.y + box.height <= min(dialog.y + dialog.height, 800.0)
+}
+
+test "Save is in view at 1280 by 800, and so is the reason for a refusal" {
+  tab = open_tab("/")
+  tab.resize(1280, 800)
+  hold(tab, linked, "Wed 17 Mar")
+  go_to(tab, "Bookings")
+  tab.click("Add a booking")
+  expect is_in_view(tab, "Save")
+  tab.click("Close")
+  tab.click("Land trust hui")
+  expect is_in_view(tab, "Save")
+  tab.type("From", "2027-03-02")
+  tab.click("Save")
+  expect is_in_view(tab, "Save") and is_in_view(tab, second_button)
+  tab.resize(360, 740)
+  expect is_in_view(tab, "Save") and not tab.overflows_horizontally(css("dialog"))
+}
