@@ -1,14 +1,16 @@
 // Runs the example marae through many made-up days, and checks the jobs that aren't proved: that
 // what's suggested can be held and keeps linked bookings together, that the calls cover all that's
-// owed, and that an extension reopens just what it reaches.
+// owed, that an extension reopens just what it reaches, and that nothing is said or shown to be at
+// a neighbour without its yes.
 import json
 import ./rules/alternatives { alternatives }
-import ./rules/booking { Booking, Standing }
-import ./rules/calls { calls_to_make, news_of }
+import ./rules/booking { Booking, BookingId, Standing }
+import ./rules/calls { Enquiry, by_answer, calls_to_make, news_of }
 import ./rules/cases { Case, queue }
 import ./rules/desk { Answer, Correction }
 import ./rules/fixtures { permit }
 import ./rules/tikanga { Kind, Permission }
+import ./words/scripts { script }
 
 type Pick = Int where 0 <= it <= 7
 
@@ -22,7 +24,12 @@ type Step =
   | move_by_hand(booking: Pick, days: Pick)
   | delete(booking: Pick)
   | turn_down(booking: Pick)
+  | venue_says_yes(Pick)
+  | reopen_venues
+  | change_guests(booking: Pick, is_more: Bool)
   | went_ahead(booking: Pick)
+  | answer_for_unconfirmed(case: Pick, went_ahead: Bool)
+  | no_answer(call: Pick)
   | make_calls
   | wait(days: Pick)
 
@@ -30,15 +37,84 @@ const first_day = 20_878
 
 test "the desk stays sound through any run of decisions" (steps: List<Step>) {
   set_time_limit(120s)
-  var desk = example_desk(first_day), today = first_day
+  var desk = example_desk(first_day), today = first_day, yeses = List<Yes>()
+
+  // Few runs would otherwise come to anything at a neighbour.
+  if each(false, true) {
+    for case in queue(desk.diary, today) { offer_next_door(edit desk, case, today) }
+  }
+
   for step in steps[..min(steps.size, 20)] {
     if step is :wait(days) { today += days }
+    if step is :venue_says_yes(pick) {
+      yeses += answer_at(desk, pick, today).map(it => Yes {
+        booking: it.request.booking,
+        spot: it.request.spot,
+        guests: it.request.guests,
+      })
+    }
+
+    desk.catch_up(today)
     take_step(edit desk, step, today)
     desk.tidy(today)
+    yeses.retain(it => still_stands(desk, it))
+    check_against(desk, yeses, today)
   }
 
   make_calls(edit desk, today)
   expect json.try_decode<Desk>(json.encode(desk)) == desk
+}
+
+// A plain record of what the neighbours have said yes to, kept apart from the diary's.
+data Yes { booking: BookingId, spot: Spot, guests: Int }
+
+fn still_stands(desk: Desk, yes: Yes) -> Bool {
+  booking = desk.diary.booking(yes.booking) else return false
+  booking.blocks(yes.spot) and not desk.diary.grounds.marae.is_closed(yes.spot)
+}
+
+fn lacks_yes(booking: Booking, spot: Spot, yeses: [Yes]) -> Bool {
+  spot.venue != home
+    and not yeses.any(
+      it => it.booking == booking.id
+        and it.spot.includes(spot)
+        and booking.gathering.needs.guests <= it.guests
+    )
+}
+
+fn check_against(desk: Desk, yeses: [Yes], today: Int) {
+  cases = queue(desk.diary, today)
+  for booking in desk.diary.bookings.filter(it => it.standing == :on and not it.went_ahead) {
+    if lacks_yes(booking, booking.spot, yeses) {
+      expect cases.any(it => it.bookings.has(booking) and it.stage is :to_decide | :held | :venue)
+    }
+  }
+
+  for call in calls_to_make(desk.diary, desk.told, today) {
+    :family(said) = call.message else continue
+    for at, line in script(desk.diary.grounds, call, today) {
+      spot = said[at].news.place() else continue
+      if said[at].booking.went_ahead or not lacks_yes(said[at].booking, spot, yeses) { continue }
+      expect line.contains("hasn't confirmed")
+      expect line.contains("not to set out") or spot.span.last < slot_at(today, :morning)
+      expect not ["held", "holding", "going ahead"].any(it => line.contains(it))
+    }
+  }
+}
+
+fn offer_next_door(edit desk: Desk, case: Case, today: Int) {
+  options = alternatives(desk.diary, case, case.bookings, today)
+  option = options.first_where(it => it.avenue == :neighbour) else return
+  desk.diary.hold(case.party, option.moves, today)
+}
+
+// What one press of "The venue said yes" would be for.
+fn answer_at(desk: Desk, pick: Pick, today: Int) -> List<Enquiry> {
+  enquiries = desk.told.enquiries(desk.diary.bookings)
+  groups = by_answer(
+    enquiries.filter(it => it.reply != :confirmed and is_next_door(desk, it.request.spot, today))
+  )
+  if groups.is_empty() { [] } else { groups[pick % groups.size] }
 }
 
 fn take_step(edit desk: Desk, step: Step, today: Int) {
@@ -89,6 +165,46 @@ fn take_step(edit desk: Desk, step: Step, today: Int) {
       var grounds = copy desk.diary.grounds
       grounds.close([booking.held else booking.spot])
       desk.diary.change_grounds(grounds, today)
+    }
+    :venue_says_yes(pick) => {
+      answered = answer_at(desk, pick, today)
+      desk.note_venue_yes(answered, today)
+      for it in answered {
+        expect desk.diary.booking(it.request.booking)?.lacks_yes_for(it.request.spot) == false
+        expect calls_to_make(desk.diary, desk.told, today)
+          .filter(call => call.is_about(it.request.booking))
+          .any(call => call.message is :family(_))
+      }
+    }
+    :reopen_venues => {
+      var grounds = copy desk.diary.grounds
+      for it in desk.diary.grounds.marae.neighbours {
+        grounds.put_neighbour(Neighbour { ..it, closed: [] })
+      }
+
+      desk.diary.change_grounds(grounds, today)
+    }
+    :change_guests(pick, is_more) => {
+      booking = booking_at(desk, pick)
+      var gathering = copy booking.gathering
+      gathering.needs.guests = max(0, gathering.needs.guests + if is_more { 1 } else { -1 })
+      linked = desk.diary.linked_with(booking.id).map(it => it.id)
+      correction = Correction { gathering, spot: booking.spot, linked }
+      desk.correct(booking.id, correction, :now, today, went_ahead: true)
+    }
+    :answer_for_unconfirmed(case, went_ahead) =>
+      desk.answer_for_unconfirmed((case_at(desk, case, today) else return).party, went_ahead, today)
+    :no_answer(pick) => {
+      listed = calls_to_make(desk.diary, desk.told, today)
+      if listed.is_empty() { return }
+      tried = pick % listed.size
+      var counts = listed.map(it => desk.tries_at(it)?.count else 0)
+      counts[tried] += 1
+      desk.note_no_answer(listed[tried], today)
+      desk.tidy(today)
+      expect calls_to_make(desk.diary, desk.told, today).map(it => it.who)
+        == listed.map(it => it.who)
+      expect listed.map(it => desk.tries_at(it)?.count else 0) == counts
     }
     :make_calls => make_calls(edit desk, today)
     :went_ahead(pick) => desk.diary.mark_gone_ahead([booking_at(desk, pick).id], today)

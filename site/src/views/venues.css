@@ -13,6 +13,7 @@ ul { display: grid; gap: 0.4rem; margin: 0; padding: 0; list-style: none }
 li { display: grid; margin: 0 }
 .reply { color: var(--warning); font-weight: 600 }
 .confirmed { color: var(--agreed) }
+.actions small { flex-basis: 100% }
 
 @media print {
   .actions { display: none }
