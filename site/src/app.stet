@@ -14,6 +14,7 @@ import ./views/calls { CallsScreen }
 import ./views/places { PlacesScreen }
 import ./views/queue_screen { QueueScreen }
 import ./views/tikanga { TikangaScreen }
+import ./views/venues
 
 // Only the booking form's second button enters a booking as taken before word came.
 claim before Diary.add(taken: taken) { taken == :now or booking_form.vouch_taken_beforehand called }
@@ -26,6 +27,9 @@ claim never uses booking_form.vouch_taken_beforehand except [booking_form.Second
 
 // A correction only says that a gathering went ahead once the secretary has been asked.
 claim before Desk.correct(went_ahead: went_ahead) { not went_ahead or dialog.confirm returned true }
+
+// Nothing but the answer's own button confirms a place. Marking a call as made doesn't.
+claim never uses Diary.note_yes except [venues.VenueAnswers]
 
 table Screen | label: Str {
   queue      | "Queue"

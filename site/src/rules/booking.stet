@@ -101,6 +101,12 @@ pub fn Booking.yes_for(self, spot: Spot) -> Terms? {
   none
 }
 
+// Whether this is a yes that still counts for a booking.
+pub spec fn has_yes(booking: Booking, yes: Terms) -> Bool {
+  (booking.standing == :on and booking.spot_yes == yes)
+    or (booking.held is not none and booking.held_yes == yes)
+}
+
 // Where it's booked, and what's held for it.
 pub fn Booking.places(self) -> List<Spot> {
   var places = List<Spot>()

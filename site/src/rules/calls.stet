@@ -175,6 +175,13 @@ fn Told.warning_for(self, grounds: Grounds, booking: Booking) -> Warning {
 
 // A place that it has to leave, or that it has been to, is no longer waiting on anyone.
 fn unconfirmed_places(grounds: Grounds, booking: Booking) -> List<Spot> {
+  claim if booking.held is some(held) and booking.lacks_yes_for(held) { result.has(held) }
+  claim if booking.is_unconfirmed()
+      and not booking.went_ahead
+      and trouble(grounds, booking) is none {
+    result.has(booking.spot)
+  }
+
   booking.places().filter(
     spot => booking.lacks_yes_for(spot)
       and (booking.held == spot or (trouble(grounds, booking) is none and not booking.went_ahead))
@@ -190,6 +197,8 @@ pub fn Told.heard_unconfirmed(self, id: BookingId) -> List<Spot> { @unconfirmed.
 
 // What each family has yet to hear.
 pub fn updates(diary: Diary, told: Told, today: Int) -> List<Update> {
+  claim every it in result { owns_up(it) }
+
   diary.bookings.filter_map(booking => {
     (heard, news) = (told.heard(booking), news_of(diary, booking, today))
     has_happened = news is :going_ahead(spot) and day_of(spot.span.last) < today
@@ -206,6 +215,15 @@ pub fn updates(diary: Diary, told: Told, today: Int) -> List<Update> {
     if is_known or (has_happened and not is_expected) { return none }
     told.update(diary.grounds, booking, news)
   })
+}
+
+// Whether it says so, if its news is of a place that a neighbour hasn't confirmed.
+pub spec fn owns_up(update: Update) -> Bool {
+  if update.news.place() is some(spot)
+      and update.booking.lacks_yes_for(spot)
+      and not update.booking.went_ahead {
+    update.news is not :going_ahead(_) and update.unconfirmed.has(spot)
+  }
 }
 
 pub fn News.place(self) -> Spot? {
@@ -226,8 +244,10 @@ pub fn calls_to_make(diary: Diary, told: Told, today: Int) -> List<Call> {
     any call in result { passes_on(call, update) }
   }
 
+  claim every call in result { says_only(call, updates(diary, told, today)) }
   claim every call in result { is_in_time(call) }
   claim gives_back_all_unwanted(diary, told, today, result)
+  claim asks_all_unanswered(diary, told, today, result)
 
   var found = neighbour_calls(diary, told, today) + family_calls(diary, told, today)
   found.sort_by(call => call.departure)
@@ -240,6 +260,40 @@ pub spec fn passes_on(call: Call, update: Update) -> Bool {
     and call.phone == update.booking.gathering.phone
     and call.message is :family(said)
     and said.has(update)
+}
+
+spec fn says_only(call: Call, owed: [Update]) -> Bool {
+  if call.message is :family(said) {
+    every it in said { owed.has(it) }
+  }
+}
+
+// Each neighbour is asked for whatever it has yet to answer, unless it was asked today.
+spec fn asks_all_unanswered(diary: Diary, told: Told, today: Int, calls: [Call]) -> Bool {
+  every neighbour in diary.grounds.marae.neighbours {
+    every it in told.enquiries(diary.bookings) {
+      if is_to_be_asked(diary.grounds.marae, told, neighbour, it, today) {
+        any call in calls { asks(call, neighbour, it) }
+      }
+    }
+  }
+}
+
+spec fn is_to_be_asked(
+  marae: Marae,
+  told: Told,
+  neighbour: Neighbour,
+  enquiry: Enquiry,
+  today: Int,
+) -> Bool {
+  enquiry.reply != :confirmed
+    and may_be_keeping(marae, neighbour, enquiry.request, today)
+    and not marae.is_closed(enquiry.request.spot)
+    and every it in told.questions { it.booking != enquiry.request.booking or it.day != today }
+}
+
+spec fn asks(call: Call, neighbour: Neighbour, enquiry: Enquiry) -> Bool {
+  call.phone == neighbour.phone and call.message is :neighbour(_, wanted, _) and wanted.has(enquiry)
 }
 
 // Nobody sets out before a call is due, for any place that it's about or that they were told of.
@@ -288,6 +342,7 @@ fn family_calls(diary: Diary, told: Told, today: Int) -> List<Call> {
     any call in result { passes_on(call, update) }
   }
 
+  claim every call in result { says_only(call, updates(diary, told, today)) }
   claim every call in result { is_in_time(call) }
 
   in_order = updates(diary, told, today).sorted_by(it => it.booking.spot.span.first)
@@ -295,6 +350,10 @@ fn family_calls(diary: Diary, told: Told, today: Int) -> List<Call> {
   for done, update in in_order {
     invariant every it in in_order[..done] {
       by_contact.get(contact_for(it.booking)) is some(owed) and owed.has(it)
+    }
+
+    invariant every _, owed in by_contact {
+      every it in owed { in_order.has(it) }
     }
 
     by_contact.get_or_insert(contact_for(update.booking), []).push(update)
@@ -322,7 +381,9 @@ fn first_departure(update: Update) -> Int {
 
 fn neighbour_calls(diary: Diary, told: Told, today: Int) -> List<Call> {
   claim every call in result { is_in_time(call) }
+  claim every call in result { call.message is :neighbour(_, _, _) }
   claim gives_back_all_unwanted(diary, told, today, result)
+  claim asks_all_unanswered(diary, told, today, result)
 
   needed = told.enquiries(diary.bookings)
   diary.grounds.marae.neighbours.filter_map(it => neighbour_call(diary, told, it, needed, today))
@@ -335,7 +396,13 @@ fn neighbour_call(
   needed: [Enquiry],
   today: Int,
 ) -> Call? {
-  claim if result is some(call) { is_in_time(call) }
+  claim if result is some(call) { is_in_time(call) and call.message is :neighbour(_, _, _) }
+  claim every it in needed {
+    if is_to_be_asked(diary.grounds.marae, told, neighbour, it, today) {
+      result is some(call) and asks(call, neighbour, it)
+    }
+  }
+
   claim every kept in told.neighbours {
     if may_be_keeping(diary.grounds.marae, neighbour, kept, today)
         and every it in needed { not is_same_place(kept, it.request) } {
@@ -380,8 +447,29 @@ fn Told.is_owed(self, enquiry: Enquiry, today: Int) -> Bool {
 }
 
 pub fn Told.enquiries(self, bookings: [Booking]) -> List<Enquiry> {
-  bookings.flat_map(booking => requests_for(booking)
-    .map(request => Enquiry { request, party: booking.party, reply: @reply_to(booking, request) }))
+  claim every it in bookings { are_open_if_unconfirmed(it, result) }
+
+  bookings.flat_map(booking => @enquiries_for(booking))
+}
+
+fn Told.enquiries_for(self, booking: Booking) -> List<Enquiry> {
+  claim are_open_if_unconfirmed(booking, result)
+
+  requests_for(booking)
+    .map(request => Enquiry { request, party: booking.party, reply: @reply_to(booking, request) })
+}
+
+spec fn are_open_if_unconfirmed(booking: Booking, enquiries: [Enquiry]) -> Bool {
+  (if booking.is_unconfirmed() { has_open(enquiries, booking.id, booking.spot) })
+    and if booking.held is some(held) and booking.lacks_yes_for(held) {
+      has_open(enquiries, booking.id, held)
+    }
+}
+
+pub spec fn has_open(enquiries: [Enquiry], id: BookingId, spot: Spot) -> Bool {
+  any it in enquiries {
+    it.request.booking == id and it.request.spot == spot and it.reply != :confirmed
+  }
 }
 
 // A neighbour answers for one case at a time, and for its offer apart from what it has booked.
@@ -417,6 +505,14 @@ fn requests_for(booking: Booking) -> List<Request> {
   claim every it in result {
     it.booking == booking.id
       and (booking.held == it.spot or (booking.standing == :on and booking.spot == it.spot))
+  }
+
+  claim if booking.standing == :on and booking.spot.venue != home {
+    any it in result { it.spot == booking.spot }
+  }
+
+  claim if booking.held is some(held) and held.venue != home {
+    any it in result { it.spot == held }
   }
 
   (title, guests) = (booking.gathering.title, booking.gathering.needs.guests)
@@ -552,6 +648,35 @@ pub proof fn a_new_contact_is_rung(diary: Diary, told: Told, today: Int, booking
   spec update = told.update(diary.grounds, booking, news_of(diary, booking, today))
   claim if calls_to_make(diary, told, today) returns calls {
     any call in calls { passes_on(call, update) }
+  }
+}
+
+// An offer never stands in for the warning that a booking can't go ahead where it is.
+pub proof fn no_offer_replaces_the_warning(diary: Diary, told: Told, today: Int, booking: Booking) {
+  require diary.bookings.has(booking) and booking.held is not none and not booking.went_ahead
+  require is_displaced(diary.grounds, booking, today)
+  require told.new_contacts.has(booking.id)
+    or (told.heard(booking) != :must_move and not told.warned.has(booking.id))
+
+  spec update = told.update(diary.grounds, booking, news_of(diary, booking, today))
+  claim if calls_to_make(diary, told, today) returns calls {
+    update.warning == :owed and any call in calls { passes_on(call, update) }
+  }
+}
+
+// Once a booking has passed without its neighbour's yes, its family is asked whether it went ahead.
+pub proof fn what_passed_unconfirmed_is_asked_about(
+  diary: Diary,
+  told: Told,
+  today: Int,
+  booking: Booking,
+) {
+  require diary.bookings.has(booking) and has_passed_unconfirmed(diary.grounds, booking, today)
+
+  spec question = told.update(diary.grounds, booking, :passed_unconfirmed(booking.spot))
+  claim if told.heard(booking) != question.news
+      and calls_to_make(diary, told, today) returns calls {
+    any call in calls { passes_on(call, question) }
   }
 }
 

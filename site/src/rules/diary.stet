@@ -1,7 +1,7 @@
 // The marae's diary. Only this file can change a booking, and every function here has to keep the
 // claims on Diary, as does a diary that's read from the browser's storage or from a file.
 import json { Json }
-import ./booking { Booking, BookingId, Gathering, PartyId, Standing, Terms }
+import ./booking { Booking, BookingId, Gathering, PartyId, Standing, Terms, has_yes }
 import ./grounds { Grounds }
 import ./objection { Objection, breaks_the_rules, keeps_the_rules, rival, unsuitable }
 import ./span { day_of }
@@ -48,6 +48,10 @@ pub type Diary { pub readonly grounds: Grounds, pub readonly bookings: List<Book
   claim every method except [mark_gone_ahead] { marks_no_more(old @bookings, @bookings) }
   // However else an offer ends, only a yes forgets that it was made.
   claim every method except [accept] { forgets_no_offer(old @bookings, @bookings) }
+  // Nothing else gives a booking a neighbour's yes, widens one, or brings back one that has ended.
+  claim every method except [note_yes, confirm_agreed_moves] {
+    gains_no_yes(old @bookings, @bookings)
+  }
   // No booking is lost, unless it's deleted.
   claim every method except [remove] {
     old @bookings.size <= @bookings.size
@@ -91,6 +95,26 @@ spec fn forgets_no_offer(before: [Booking], after: [Booking]) -> Bool {
   every was in before {
     every now in after { now.id != was.id or now.was_offered or not was.was_offered }
   }
+}
+
+spec fn gains_no_yes(before: [Booking], after: [Booking]) -> Bool {
+  every now in after {
+    (now.standing != :on and now.held is none)
+      or (now.spot_yes is none and now.held_yes is none)
+      or any was in before { was.id == now.id and has_no_more_yes(was, now) }
+  }
+}
+
+spec fn has_no_more_yes(was: Booking, now: Booking) -> Bool {
+  (if now.standing == :on and now.spot_yes is some(yes) {
+    has_yes(was, yes)
+      or (was.standing == :on
+        and was.spot_yes is some(wider)
+        and wider.covers(yes.spot, yes.guests))
+  })
+    and if now.held is not none and now.held_yes is not none {
+      was.held == now.held and was.held_yes == now.held_yes
+    }
 }
 
 // A booking that's on is where the grounds allow it, unless it was on in that spot already.
@@ -171,6 +195,12 @@ pub fn Diary.revise(
         @bookings[at] == Booking { ..before, held }
       }
     }
+  }
+
+  // A yes ends once the booking keeps none of what it was for.
+  claim every at, before in old @bookings {
+    now = @bookings[at]
+    if now.spot != before.spot and now.spot_yes is some(yes) { yes.spot.clashes_with(now.spot) }
   }
 
   at = @bookings.find_where(it => it.id == id) else fail Objection.no_such_booking
@@ -299,6 +329,7 @@ pub fn Diary.accept(edit self, party: PartyId, unaware: [BookingId] = []) {
         and not now.went_ahead
         and now.gathering == before.gathering
         and now.spot_yes == before.yes_for(held)
+        and (if now.spot_yes is some(yes) { yes.spot.includes(held) })
         and (now.first_spot, now.first_needs)
           == if before.first_spot is none {
             (some(before.spot), some(before.gathering.needs))
@@ -479,6 +510,12 @@ pub fn Diary.change_grounds(edit self, take grounds: Grounds, today: Int) {
       @bookings[at] == Booking { ..before, spot_yes, held: none, lost_hold: before.held }
     } else {
       @bookings[at] == Booking { ..before, spot_yes }
+    }
+  }
+
+  claim every it in @bookings {
+    if it.spot_yes is some(yes) {
+      not grounds.marae.is_closed(it.spot) and not grounds.marae.is_closed(yes.spot)
     }
   }
 

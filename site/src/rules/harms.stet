@@ -1,10 +1,11 @@
 // What must never happen to anyone, stated for one space at one moment. None of this leans on the
 // diary's own tests for a clash, so a slip in those couldn't hide here.
 import ./alternatives { alternatives }
-import ./booking { Booking, BookingId }
-import ./calls { Request, Told, calls_to_make, news_of, passes_on }
+import ./booking { Booking, BookingId, Terms, has_yes }
+import ./calls { Request, Told, Update, calls_to_make, has_open, news_of, passes_on }
 import ./cases {
   Case, is_displaced, is_over, moved_together, nobody_is_forgotten, queue, together_or_flagged,
+  trouble,
 }
 import ./desk { Correction, Desk }
 import ./diary { Diary, Taken, enters_only_where_allowed }
@@ -336,4 +337,111 @@ fn corrected(desk: Desk, id: BookingId, correction: Correction, taken: Taken, to
   var after = copy desk
   after.correct(id, correction, taken, today)
   after.diary
+}
+
+// Whether a neighbour has said yes to this many guests, in one of its spaces at one moment.
+spec fn is_welcome(booking: Booking, space: SpaceId, slot: Int) -> Bool {
+  (booking.spot_yes is some(yes) and takes_in(booking, yes, space, slot))
+    or (booking.held_yes is some(yes) and takes_in(booking, yes, space, slot))
+}
+
+spec fn takes_in(booking: Booking, yes: Terms, space: SpaceId, slot: Int) -> Bool {
+  has_yes(booking, yes)
+    and covers(yes.spot, space, slot)
+    and booking.gathering.needs.guests <= yes.guests
+}
+
+// A booking that a neighbour hasn't said yes to, at any moment of it, is never settled or out of
+// the queue, whatever the day, unless it's said to have gone ahead.
+pub proof fn nobody_is_settled_where_they_arent_expected(
+  diary: Diary,
+  today: Int,
+  booking: Booking,
+  space: SpaceId,
+  slot: Int,
+) {
+  require diary.bookings.has(booking) and is_booked(booking, space, slot)
+  require booking.spot.venue != home and not is_welcome(booking, space, slot)
+  require not booking.went_ahead
+  claim any case in queue(diary, today) {
+    case.bookings.has(booking) and case.stage is :to_decide | :held | :venue
+  }
+}
+
+// No call tells a family of such a place as if it had it.
+pub proof fn nobody_is_promised_what_a_neighbour_hasnt(
+  diary: Diary,
+  told: Told,
+  today: Int,
+  update: Update,
+  spot: Spot,
+  space: SpaceId,
+  slot: Int,
+) {
+  require update.news.place() == spot and spot.venue != home and covers(spot, space, slot)
+  require not is_welcome(update.booking, space, slot) and not update.booking.went_ahead
+  claim if calls_to_make(diary, told, today) returns calls {
+    every call in calls {
+      if passes_on(call, update) {
+        update.news is not :going_ahead(_) and update.unconfirmed.has(spot)
+      }
+    }
+  }
+}
+
+// And no family that's offered one, or is to go to one, is left unaware that it's unconfirmed.
+pub proof fn nobody_sets_out_unwarned_for_a_neighbour(
+  diary: Diary,
+  told: Told,
+  today: Int,
+  booking: Booking,
+  spot: Spot,
+  space: SpaceId,
+  slot: Int,
+) {
+  require diary.bookings.has(booking) and not booking.went_ahead
+  require booking.held == spot
+    or (booking.standing == :on
+      and booking.spot == spot
+      and trouble(diary.grounds, booking) is none)
+  require spot.venue != home and covers(spot, space, slot) and not is_welcome(booking, space, slot)
+  require not told.heard_unconfirmed(booking.id).has(spot)
+
+  spec update = told.update(diary.grounds, booking, news_of(diary, booking, today))
+  claim if calls_to_make(diary, told, today) returns calls {
+    update.unconfirmed.has(spot) and any call in calls { passes_on(call, update) }
+  }
+}
+
+// A neighbour that has yet to answer is on the list on each day that it hasn't been asked.
+pub proof fn no_neighbour_is_left_unasked(
+  diary: Diary,
+  told: Told,
+  today: Int,
+  neighbour: Neighbour,
+  booking: Booking,
+  spot: Spot,
+  space: SpaceId,
+  slot: Int,
+) {
+  require diary.bookings.has(booking) and diary.grounds.marae.neighbours.has(neighbour)
+  require booking.held == spot or (booking.standing == :on and booking.spot == spot)
+  require spot.venue == neighbour.id and not diary.grounds.marae.is_closed(spot)
+  require covers(spot, space, slot)
+    and day_of(slot) >= today
+    and not is_welcome(booking, space, slot)
+  require every it in told.questions { it.booking != booking.id or it.day != today }
+
+  claim if told.enquiries(diary.bookings) returns _
+      and calls_to_make(diary, told, today) returns calls {
+    any call in calls {
+      call.phone == neighbour.phone
+        and call.message is :neighbour(_, wanted, _)
+        and has_open(wanted, booking.id, spot)
+    }
+  }
+
+  // It has an enquiry that's unanswered, about a place that the neighbour may be keeping.
+  prove booking.lacks_yes_for(spot) and not diary.grounds.marae.is_wholly_closed(spot)
+  prove has_open(told.enquiries(diary.bookings), booking.id, spot)
 }
