@@ -226,12 +226,13 @@ pub fn is_over(grounds: Grounds, booking: Booking, today: Int) -> Bool {
   if not booking.has_passed(today) { return false }
   if booking.held is not none or booking.standing == :waiting { return false }
   if booking.went_ahead { return true }
+  if booking.is_unconfirmed() { return false }
   match trouble(grounds, booking) {
     some(_) if booking.needs_date => false
     some(:must_move(:may_not_share(_))) => went_ahead_alongside(grounds, booking)
     some(:must_move(_) | :needs_date) => false
     some(:could_share(_)) => not booking.was_offered
-    none => not booking.is_unconfirmed()
+    none => true
   }
 }
 
