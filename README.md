@@ -73,6 +73,25 @@ These are proved for every diary, by the claims in site/src/rules and at the top
   the booking isn't over. Marking a call as made counts only what was in it. A family that has just
   answered an offer is taken to know how it stands, unless the offer was to more than one contact. The
   wording of a call, when that note is cleared, and the call about a reopened agreement are only tested.
+- **An offer doesn't replace the warning.** If a displaced booking has an offer, and its contact isn't
+  noted as warned, there's a call that's marked to give the warning. This leaves out one that's said to
+  have gone ahead. Its words, and noting who has been warned, are only tested.
+- **Nothing is settled at a neighbour without its yes.** If any of a booking's spaces, time or guests
+  there is beyond the yes, it's to be decided, awaiting an answer or waiting on the venue. That's so on
+  every day, however late, unless it's said to have gone ahead.
+- **No family is promised such a place.** With that same exception, no call's news is that it's going
+  ahead there, and any news of the place is marked as unconfirmed. A family that's offered it, or is to
+  go there, is on the list until it's noted as having heard that, and is asked whether it went ahead
+  once it has passed. The words, that note, and the call that a yes brings are only tested.
+- **A yes comes only from the neighbour's answer,** or from opening an older diary. No other change to
+  the diary gives one, widens one or brings one back. It can't be given for a date that has passed. It
+  ends when its place is closed, when its offer ends unaccepted, when the booking is put off or
+  cancelled, and when it moves clear of it. Which bookings the button answers for, and that a yes lasts
+  through a correction within it, are only tested.
+- **A neighbour that hasn't said yes is on the list,** while the place is open and yet to pass, on each
+  day that it isn't noted as asked about that booking. Noting that is only tested.
+- **No answer tells nobody anything.** It changes nothing but the count of tries. The count itself is
+  only tested.
 - **A neighbour hears what we no longer need.** If it's keeping spaces for a booking that has left
   them, there's a call to say so, unless their time has passed or it has closed all of them. Noting
   what it's keeping is only tested.
@@ -101,29 +120,37 @@ this version has saved can't be opened by the one before.
 
 The proofs say nothing of a change that panics, which saves nothing. They stop at the rules: that a
 button acts on the case or tangihanga that it's drawn beside is only tested. The proofs about the
-second button and the correction's question cover every handler, and rest on Stet's experimental model
+second button, the correction's question and the neighbour's yes cover every handler, and rest on Stet's experimental model
 of a page.
 
 All else is only tested. That includes whether a free alternative is found and can be held, which
-booking a newcomer is put in step with, what's asked of neighbours, saving, and all that's drawn. The
+booking a newcomer is put in step with, the call that tells a neighbour it's firm, saving, and all that's drawn. The
 tests read back the lists and measure the chart, run the example through generated decisions, and
 click at random.
 
 ## Neighbours and calls
 
 - Each booking that's offered or booked at a neighbour is not asked, asked or confirmed. **Called**
-  only makes it asked. An answer is for one case, and counts as having rung about it.
+  only makes it asked. An answer is for one case, and a yes counts as having rung about all of it. A
+  refusal still leaves any call to give back other spaces.
+- A case has a pair of buttons for each neighbour, and for an offer apart from what's booked. On the
+  case they answer for the ticked bookings, and on a call for those that it lists.
 - A yes covers that booking, in those spaces, within that time, for up to that many guests. It ends
-  when they refuse, or the booking gives up the place, even if that's later held again.
+  when they refuse, or the booking gives up the place, even if that's later held again. A correction that
+  keeps some of the place doesn't end it, so correcting it back needs no new yes. But once the neighbour
+  has been told that we no longer need some of it, the yes covers only what's left.
 - A case with an unconfirmed booking is **Waiting on the venue**, unless it's to be decided or awaiting
   an answer. If the date passes, the case and the family's call ask whether it went ahead.
 - Until the yes, the family's call says that the venue hasn't confirmed, and asks the guests not to set
-  out. The yes brings another call, and so does having to ask again.
+  out. The yes brings another call, and so does having to ask again. If the family answers before that
+  first call is marked as made, the call stays.
 - A neighbour who has been asked is chased each day, until they answer or the place's last day is past.
 - A call with an offer also gives the warning, if the booking must move and its contact hasn't had it.
 - **No answer** tells nobody anything. Its count clears when the call is made or no longer needed, or
-  its name or number changes.
-- In an older diary, moves that were agreed count as confirmed, and offers don't.
+  its name or number changes. A neighbour's answer for one case leaves the count on a call about others.
+- In an older diary, moves that were agreed count as confirmed, and offers don't. A neighbour who had
+  been rung about an offer is chased at once. A family with an offer is rung again with the warning,
+  unless the calls made show that it had one.
 
 ## Smaller rules
 
@@ -172,7 +199,7 @@ click at random.
 
 site/src/rules has no vars or views. Start at diary.stet, which alone can change a booking,
 grounds.stet, which alone can change a tangihanga, and harms.stet. The queue and the calls are never
-stored, but worked out from the diary. site/src/words turns them into sentences, state.stet,
+stored, but worked out from the diary, so tries.stet matches each count to its call. site/src/words turns them into sentences, state.stet,
 deciding.stet and changing.stet hold the page's state, and site/src/views draws it.
 
 The page uses Stet's look, data table, tabs, dialogs, toasts, tooltips, MultiSelect, file button, icons
