@@ -120,13 +120,13 @@ this version has saved can't be opened by the one before.
 
 The proofs say nothing of a change that panics, which saves nothing. They stop at the rules: that a
 button acts on the case or tangihanga that it's drawn beside is only tested. The proofs about the
-second button, the correction's question and the neighbour's yes cover every handler, and rest on Stet's experimental model
-of a page.
+second button, the correction's question and the neighbour's yes cover every handler, and rest on
+Stet's experimental model of a page.
 
 All else is only tested. That includes whether a free alternative is found and can be held, which
-booking a newcomer is put in step with, the call that tells a neighbour it's firm, saving, and all that's drawn. The
-tests read back the lists and measure the chart, run the example through generated decisions, and
-click at random.
+booking a newcomer is put in step with, the call that tells a neighbour it's firm, saving, and all
+that's drawn. The tests read back the lists and measure the chart, run the example through generated
+decisions, and click at random.
 
 ## Neighbours and calls
 
@@ -136,9 +136,9 @@ click at random.
 - A case has a pair of buttons for each neighbour, and for an offer apart from what's booked. On the
   case they answer for the ticked bookings, and on a call for those that it lists.
 - A yes covers that booking, in those spaces, within that time, for up to that many guests. It ends
-  when they refuse, or the booking gives up the place, even if that's later held again. A correction that
-  keeps some of the place doesn't end it, so correcting it back needs no new yes. But once the neighbour
-  has been told that we no longer need some of it, the yes covers only what's left.
+  when they refuse, or the booking gives up the place, even if that's later held again. A correction
+  that keeps some of the place doesn't end it, so correcting it back needs no new yes. But once the
+  neighbour has been told that we no longer need some of it, the yes covers only what's left.
 - A case with an unconfirmed booking is **Waiting on the venue**, unless it's to be decided or awaiting
   an answer. If the date passes, the case and the family's call ask whether it went ahead.
 - Until the yes, the family's call says that the venue hasn't confirmed, and asks the guests not to set
@@ -199,8 +199,9 @@ click at random.
 
 site/src/rules has no vars or views. Start at diary.stet, which alone can change a booking,
 grounds.stet, which alone can change a tangihanga, and harms.stet. The queue and the calls are never
-stored, but worked out from the diary, so tries.stet matches each count to its call. site/src/words turns them into sentences, state.stet,
-deciding.stet and changing.stet hold the page's state, and site/src/views draws it.
+stored, but worked out from the diary. site/src/words turns them into sentences, state.stet,
+deciding.stet and changing.stet hold the page's state, and site/src/views draws it. tries.stet matches
+each count of tries to its call.
 
 The page uses Stet's look, data table, tabs, dialogs, toasts, tooltips, MultiSelect, file button, icons
 and undo. The week's chart is drawn by hand, since it's bars on a time line, and not rows of fields as
