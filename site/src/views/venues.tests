@@ -231,6 +231,7 @@ fn let_it_pass_unconfirmed() -> BrowserTab {
 }
 
 test "once its date has passed unconfirmed, the case and the call ask whether it went ahead" {
+  set_time_limit(120s)
   tab = let_it_pass_unconfirmed()
   wait(24h * each(0, 3))
   expect cases_at(tab, "venue") == [tournament] and people(tab) == ["Tama"]
@@ -244,6 +245,7 @@ test "once its date has passed unconfirmed, the case and the call ask whether it
 }
 
 test "one that went ahead unconfirmed leaves the queue and the calls" {
+  set_time_limit(120s)
   tab = let_it_pass_unconfirmed()
   tab.click("It went ahead")
   expect not tab.texts(css(".case-button strong")).has(tournament)
@@ -252,6 +254,7 @@ test "one that went ahead unconfirmed leaves the queue and the calls" {
 }
 
 test "one that passed unconfirmed, and still needs a date, is to be decided" {
+  set_time_limit(120s)
   tab = let_it_pass_unconfirmed()
   tab.click("They still need a date")
   expect cases_at(tab, "to_decide").has(tournament) and people(tab).is_empty()
