@@ -128,6 +128,18 @@ booking a newcomer is put in step with, the call that tells a neighbour it's fir
 that's drawn. The tests read back the lists and measure the chart, run the example through generated
 decisions, and click at random.
 
+## Weekly bookings
+
+- **Number of weeks,** in Add a booking, takes a whole number from 1 to 52. The booking is entered as
+  typed, and again every seven days, as one step for Undo. Each week is then an ordinary booking of its
+  own. Only the first gets what was chosen under **Linked with**.
+- All the weeks are added, or none. If any is booked, held, set aside or kept off the grounds, the form
+  says which and why. No week is skipped, so a term with a gap is entered in two parts.
+- The second button shows when only a tangihanga is in the way. It enters every week, and those that
+  the tangihanga touches go to the queue.
+- A booking that lasts more than seven days can't repeat, since it would run into its own next week.
+  The last week, like any date, can't be over ten years away.
+
 ## Neighbours and calls
 
 - Each booking that's offered or booked at a neighbour is not asked, asked or confirmed. **Called**
@@ -141,6 +153,8 @@ decisions, and click at random.
   neighbour has been told that we no longer need some of it, the yes covers only what's left.
 - A case with an unconfirmed booking is **Waiting on the venue**, unless it's to be decided or awaiting
   an answer. If the date passes, the case and the family's call ask whether it went ahead.
+- The chart draws such a booking as **Waiting on the venue** too, unless it must move or is said to have
+  gone ahead. An offer is drawn as **Held**, whatever the neighbour has said.
 - Until the yes, the family's call says that the venue hasn't confirmed, and asks the guests not to set
   out. The yes brings another call, and so does having to ask again. If the family answers before that
   first call is marked as made, the call stays.
