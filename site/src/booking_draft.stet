@@ -5,6 +5,7 @@ import ./rules/diary { Diary }
 import ./rules/marae { People }
 import ./rules/span { Span, day_of, slot_at }
 import ./rules/spot { SpaceId, Spot, VenueId, home }
+import ./rules/weekly { Weeks, most_weeks }
 import ./span_draft { Mistake, SpanDraft, draft_of }
 
 pub data BookingDraft {
@@ -13,6 +14,8 @@ pub data BookingDraft {
   gathering: Gathering,
   guests: People?,
   days: SpanDraft,
+  // This is as it's typed, so that the form can say what's wrong with it. A correction leaves it at 1.
+  weeks: Text = "1",
   venue: VenueId,
   spaces: List<SpaceId>,
   linked: List<BookingId>,
@@ -43,12 +46,13 @@ pub fn draft_for(diary: Diary, booking: Booking) -> BookingDraft {
   }
 }
 
-pub fn BookingDraft.filled_in(self, today: Int) -> (Gathering, Spot) {
+pub fn BookingDraft.filled_in(self, today: Int) -> (Gathering, Spot, Weeks) {
   (title, contact) = (unicode.trim(@gathering.title), unicode.trim(@gathering.contact))
   if title.is_empty() { fail Mistake { text: "Give the gathering a name." } }
   guests = @guests else fail Mistake { text: "Say about how many guests there'll be." }
   span = @days.span(today)
   if @id is none and day_of(span.last) < today { fail Mistake { text: "That time has passed." } }
+  weeks = read_weeks(@weeks)
   if contact.is_empty() { fail Mistake { text: "Say who to ring about it." } }
   gathering = Gathering {
     ..@gathering,
@@ -59,5 +63,11 @@ pub fn BookingDraft.filled_in(self, today: Int) -> (Gathering, Spot) {
     travel_from: unicode.trim(@gathering.travel_from),
   }
 
-  (gathering, Spot { venue: @venue, spaces: @spaces, span })
+  (gathering, Spot { venue: @venue, spaces: @spaces, span }, weeks)
+}
+
+fn read_weeks(typed: Str) -> Weeks {
+  mistake = Mistake { text: "The number of weeks must be a whole number from 1 to {most_weeks}." }
+  number = unicode.trim(typed).to_int() else fail mistake
+  Weeks.of(number) else fail mistake
 }

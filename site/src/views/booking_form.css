@@ -1,5 +1,7 @@
 form { gap: 0.85rem }
 
+.weeks { display: grid; grid-template-columns: 8rem minmax(0, 1fr); gap: 0.9rem; align-items: last baseline }
+
 /* Save stays in view however long the form is, and so does whatever it has to say about saving. */
 .ending {
   position: sticky;

@@ -9,13 +9,17 @@ import ../rules/cases { is_over }
 import ../rules/desk { Correction }
 import ../rules/diary { Taken }
 import ../rules/marae { Room }
+import ../rules/objection { Objection }
 import ../rules/span { day_of }
 import ../rules/tikanga { Kind }
+import ../rules/weekly { Refused, add_weekly }
 import ../state
 import ../words/dates { day_text, span_text }
 import ../words/places { venue_name }
 import ../words/reasons { objection_text }
+import ../words/weeks { saved_text }
 import ./form_parts { Problem, SpacePicker, SpanFields, changed_elsewhere }
+import ../rules/spot
 
 data Refusal { text: Text, is_in_tangihanga: Bool = false, question: Text? = none }
 
@@ -34,7 +38,7 @@ fn enter(start: BookingDraft, draft: BookingDraft, taken: Taken, went_ahead: Boo
     return Refusal { text: changed_elsewhere }
   }
 
-  (gathering, spot) = draft.filled_in(state.today) catch mistake {
+  (gathering, spot, weeks) = draft.filled_in(state.today) catch mistake {
     return Refusal { text: mistake.text }
   }
 
@@ -44,22 +48,31 @@ fn enter(start: BookingDraft, draft: BookingDraft, taken: Taken, went_ahead: Boo
       correction = Correction { gathering, spot, linked }
       desk.correct(existing, correction, taken, today, went_ahead: went_ahead)
     } else {
-      desk.diary.link_with(desk.diary.add(gathering, spot, taken), linked)
+      add_weekly(edit desk.diary, gathering, spot, weeks, linked, taken)
     }
-  }) catch objection {
-    return Refusal {
-      text: objection_text(state.diary, gathering.needs.kind, spot, objection),
-      is_in_tangihanga: objection is :obstacle(:set_aside(_) | :may_not_share(_)),
-      question: if objection == :would_be_over {
-        "Did {gathering.title} go ahead on {span_text(spot.span)}?"
-      } else {
-        none
-      },
+  }) catch failure {
+    return match failure {
+      Objection(objection) => refusal_for(gathering, spot, objection)
+      Refused(refused) =>
+        refusal_for(gathering, refused.clashes[0].spot, refused.clashes[0].objection)
     }
   }
 
-  toasts.show("{gathering.title} is saved.", kind: :success)
+  saved = saved_text(gathering.title, spot, weeks, today)
+  toasts.show(saved, kind: :success, duration: if weeks == 1 { 5s } else { 8s })
   none
+}
+
+fn refusal_for(gathering: Gathering, spot: spot.Spot, objection: Objection) -> Refusal {
+  Refusal {
+    text: objection_text(state.diary, gathering.needs.kind, spot, objection),
+    is_in_tangihanga: objection is :obstacle(:set_aside(_) | :may_not_share(_)),
+    question: if objection == :would_be_over {
+      "Did {gathering.title} go ahead on {span_text(spot.span)}?"
+    } else {
+      none
+    },
+  }
 }
 
 pub view BookingForm(start: BookingDraft, on.close) {
@@ -84,6 +97,7 @@ pub view BookingForm(start: BookingDraft, on.close) {
       </h2>
       <GatheringFields draft={edit @draft}/>
       <SpanFields draft={edit @draft.days}/>
+      if start.id is none { <WeeksField weeks={edit @draft.weeks}/> }
       <SpacePicker
         legend="Spaces at {venue_name(state.marae, @draft.venue)}"
         spaces={state.marae.spaces_at(@draft.venue)}
@@ -156,6 +170,16 @@ view GatheringFields(edit draft: BookingDraft) {
     <label>
       <input type="checkbox" checked={edit @draft.gathering.needs.kitchen}/>"And a kitchen"
     </label>
+  </div>
+}
+
+view WeeksField(edit weeks: Text) {
+  <div class="weeks">
+    <label>
+      "Number of weeks"
+      <input inputmode="numeric" aria-describedby="weeks-hint" value={edit @weeks}/>
+    </label>
+    <small id="weeks-hint" class="muted">"Each week is entered as a booking of its own."</small>
   </div>
 }
 

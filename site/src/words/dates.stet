@@ -13,6 +13,12 @@ pub fn day_text(day: Int) -> Text {
   "{weekday_text(day)} {date.day} {time.month_names[date.month - 1].first_bytes(3)}"
 }
 
+// The year is only given if it isn't this one.
+pub fn day_and_year_text(day: Int, today: Int) -> Text {
+  year = date_of(day).year
+  if year == date_of(today).year { day_text(day) } else { "{day_text(day)} {year}" }
+}
+
 pub fn slot_text(slot: Slot) -> Text { "{day_text(day_of(slot))} {part_of(slot).name}" }
 
 pub fn span_text(span: Span) -> Text {
