@@ -5,8 +5,9 @@ import ./rules/diary { Diary }
 import ./rules/marae { People }
 import ./rules/span { Span, day_of, slot_at }
 import ./rules/spot { SpaceId, Spot, VenueId, home }
-import ./rules/weekly { Weeks, most_weeks }
-import ./span_draft { Mistake, SpanDraft, draft_of }
+import ./rules/weekly { Weeks, most_weeks, slots_a_week, weeks_later }
+import ./span_draft { Mistake, SpanDraft, draft_of, is_too_far, most_years_away }
+import ./words/dates { date_of }
 
 pub data BookingDraft {
   // This is none for a new booking.
@@ -63,7 +64,20 @@ pub fn BookingDraft.filled_in(self, today: Int) -> (Gathering, Spot, Weeks) {
     travel_from: unicode.trim(@gathering.travel_from),
   }
 
-  (gathering, Spot { venue: @venue, spaces: @spaces, span }, weeks)
+  spot = Spot { venue: @venue, spaces: @spaces, span }
+  if weeks > 1 { check_repeats(spot, weeks, today) }
+  (gathering, spot, weeks)
+}
+
+fn check_repeats(first: Spot, weeks: Weeks, today: Int) {
+  if first.span.length() > slots_a_week {
+    fail Mistake { text: "It lasts more than seven days, so each week would run into the next." }
+  }
+
+  // The form would refuse to correct such a week.
+  if is_too_far(date_of(day_of(weeks_later(first, weeks - 1).span.last)), today) {
+    fail Mistake { text: "Check the year. The last week is more than {most_years_away} years from now." }
+  }
 }
 
 fn read_weeks(typed: Str) -> Weeks {

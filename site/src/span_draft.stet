@@ -14,7 +14,7 @@ pub data SpanDraft {
 }
 
 // A date that's further off than this has a slip in its year.
-const most_years_away = 10
+pub const most_years_away = 10
 
 pub fn draft_of(span: Span) -> SpanDraft {
   SpanDraft {
@@ -34,9 +34,13 @@ pub fn SpanDraft.span(self, today: Int) -> Span {
 
 pub fn read_slot(date: time.Date?, part: Part, today: Int) -> Slot {
   given = date else fail Mistake { text: "Fill in each date." }
-  if (given.year - date_of(today).year).abs() > most_years_away {
+  if is_too_far(given, today) {
     fail Mistake { text: "Check the year. It's more than {most_years_away} years from now." }
   }
 
   slot_at(given.day_number(), part)
+}
+
+pub fn is_too_far(date: time.Date, today: Int) -> Bool {
+  (date.year - date_of(today).year).abs() > most_years_away
 }

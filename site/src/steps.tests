@@ -10,6 +10,7 @@ pub const unveiling = "Unveiling for Nanny Pare"
 pub const health_hui = "Kaumātua health hui"
 pub const tournament = "Kī-o-rahi tournament"
 pub const birthday = "Aroha's 21st"
+pub const second_button = "It was booked before word came, so put it in the queue"
 
 // Until it's saved, the example's dates are counted from whatever day it is.
 pub fn open_saved_example() -> BrowserTab {
@@ -77,4 +78,14 @@ pub fn fill_in_booking(tab: BrowserTab, title: Str, date: Str, space: Str) {
   tab.type("From", date)
   tab.type("Who to ring", "Pita")
   tab.click(space)
+}
+
+pub fn problem_on_saving(tab: BrowserTab) -> List<Text> {
+  tab.click("Save")
+  tab.texts(css("dialog [role=alert]"))
+}
+
+pub fn is_in_view(tab: BrowserTab, target: Str) -> Bool {
+  (box, dialog) = (tab.bounding_box(target), tab.bounding_box(css("dialog")))
+  dialog.y <= box.y and box.y + box.height <= min(dialog.y + dialog.height, 800.0)
 }

@@ -12,14 +12,14 @@ import ../rules/marae { Room }
 import ../rules/objection { Objection }
 import ../rules/span { day_of }
 import ../rules/tikanga { Kind }
-import ../rules/weekly { Refused, add_weekly }
+import ../rules/weekly { Clash, Refused, Weeks, add_weekly }
 import ../state
 import ../words/dates { day_text, span_text }
 import ../words/places { venue_name }
 import ../words/reasons { objection_text }
-import ../words/weeks { saved_text }
+import ../words/weeks { clashes_text, saved_text }
 import ./form_parts { Problem, SpacePicker, SpanFields, changed_elsewhere }
-import ../rules/spot
+import ../rules/spot { Spot }
 
 data Refusal { text: Text, is_in_tangihanga: Bool = false, question: Text? = none }
 
@@ -53,8 +53,7 @@ fn enter(start: BookingDraft, draft: BookingDraft, taken: Taken, went_ahead: Boo
   }) catch failure {
     return match failure {
       Objection(objection) => refusal_for(gathering, spot, objection)
-      Refused(refused) =>
-        refusal_for(gathering, refused.clashes[0].spot, refused.clashes[0].objection)
+      Refused(refused) => refusal_for_weeks(gathering, weeks, refused.clashes)
     }
   }
 
@@ -63,16 +62,35 @@ fn enter(start: BookingDraft, draft: BookingDraft, taken: Taken, went_ahead: Boo
   none
 }
 
-fn refusal_for(gathering: Gathering, spot: spot.Spot, objection: Objection) -> Refusal {
+fn refusal_for(gathering: Gathering, spot: Spot, objection: Objection) -> Refusal {
   Refusal {
     text: objection_text(state.diary, gathering.needs.kind, spot, objection),
-    is_in_tangihanga: objection is :obstacle(:set_aside(_) | :may_not_share(_)),
+    is_in_tangihanga: is_for_tangihanga(objection),
     question: if objection == :would_be_over {
       "Did {gathering.title} go ahead on {span_text(spot.span)}?"
     } else {
       none
     },
   }
+}
+
+// The second button can't get past another booking, so it waits until no week has one in its way.
+fn refusal_for_weeks(gathering: Gathering, weeks: Weeks, clashes: [Clash]) -> Refusal {
+  first = clashes[0]
+  if weeks == 1 or first.objection == :no_such_spaces {
+    return refusal_for(gathering, first.spot, first.objection)
+  }
+
+  others = clashes.filter(it => not is_for_tangihanga(it.objection))
+  shown = if others.is_empty() { clashes } else { others }
+  Refusal {
+    text: clashes_text(state.diary, gathering.needs.kind, shown, state.today),
+    is_in_tangihanga: others.is_empty(),
+  }
+}
+
+fn is_for_tangihanga(objection: Objection) -> Bool {
+  objection is :obstacle(:set_aside(_) | :may_not_share(_))
 }
 
 pub view BookingForm(start: BookingDraft, on.close) {

@@ -1,5 +1,6 @@
 import test_tabs { BrowserTab, css, open_tab, role }
-import ../steps { fill_in_booking, go_to, last_toast, open_saved_example, scripts }
+import ../steps { cases_at, fill_in_booking, go_to, hold, is_in_view, last_toast, linked }
+import ../steps { open_saved_example, problem_on_saving, scripts, second_button }
 
 with test_tabs
 
@@ -35,11 +36,6 @@ fn queue_and_calls(tab: BrowserTab) -> List<Text> {
   cases = tab.texts(css(".case-button"))
   go_to(tab, "Calls")
   cases + scripts(tab)
-}
-
-fn problem_on_saving(tab: BrowserTab) -> List<Text> {
-  tab.click("Save")
-  tab.texts(css("dialog [role=alert]"))
 }
 
 test "four weeks are entered at once, and one Undo takes them all back" {
@@ -134,4 +130,89 @@ test "only the first week is linked with what was chosen" {
     "Thu 25 Mar, afternoon Classroom 20 Pita Booked",
   ]
   expect queue_and_calls(tab) == before
+}
+
+test "a later week that's booked is named, and the second button can't get past it" {
+  tab = open_saved_example()
+  saved = tab.stored(:unsent, "desk")
+  fill_in_weeks(tab, waiata, "Wharenui", "2027-03-04", "evening", "3")
+  expect problem_on_saving(tab)
+    == ["Nothing was added. Week 2, Thu 11 Mar: Weaving wānanga is booked in Wharenui then."]
+  expect not tab.is_visible(second_button) and tab.stored(:unsent, "desk") == saved
+  expect tab.value("Number of weeks") == "3"
+  tab.click("Wharenui")
+  expect problem_on_saving(tab) == ["Choose at least one space."]
+}
+
+test "a later week can't have what's held for a family" {
+  tab = open_saved_example()
+  hold(tab, linked, "Wed 17 Mar")
+  fill_in_weeks(tab, waiata, "Wharenui", "2027-03-10", "evening", "2")
+  expect problem_on_saving(tab) == [
+    "Nothing was added. Week 2, Wed 17 Mar: "
+      + "We're holding Wharenui for Owners' overnight stay, until they answer.",
+  ]
+}
+
+test "the second button enters every week, and queues those that the tangihanga touches" {
+  tab = open_saved_example()
+  for _ in 0..4 { tab.click("Extend by a day") }
+  fill_in_weeks(tab, waiata, "Wharenui", "2027-03-02", "evening", "3")
+  set_aside = "Wharenui is set aside for the tangihanga for Koro Wiremu."
+  expect problem_on_saving(tab)
+    == ["Nothing was added. Week 1, Tue 2 Mar: {set_aside} Week 2, Tue 9 Mar: {set_aside}"]
+  expect row_count(tab) == 8
+  tab.click(second_button)
+  expect rows_of(tab, waiata) == [
+    "Tue 2 Mar, evening Wharenui 20 Pita Must move",
+    "Tue 9 Mar, evening Wharenui 20 Pita Must move",
+    "Tue 16 Mar, evening Wharenui 20 Pita Booked",
+  ]
+  go_to(tab, "Queue")
+  expect cases_at(tab, "to_decide").count(it => it == waiata) == 2
+}
+
+test "a term that's entered twice is refused in a few lines, which leave Save in view" {
+  tab = open_saved_example()
+  tab.resize(1280, 800)
+  for _ in 0..2 {
+    fill_in_weeks(tab, "Trustees", "Committee room", "2027-03-10", "morning", "52")
+    expect is_in_view(tab, "Save") and is_in_view(tab, "Number of weeks")
+    tab.click("Save")
+  }
+
+  booked = "Trustees is booked in Committee room then."
+  expect problem_on_saving(tab) == [
+    "Nothing was added. Week 1, Wed 10 Mar: {booked} Week 2, Wed 17 Mar: {booked} "
+      + "Week 3, Wed 24 Mar: {booked} 49 later weeks aren't free either.",
+  ]
+  expect is_in_view(tab, "Save")
+}
+
+test "a booking can't run into its own next week" {
+  tab = open_saved_example()
+  fill_in_weeks(tab, "Carving", "Classroom", "2027-03-08", "afternoon", "2")
+  tab.type("Until", "2027-03-15")
+  expect problem_on_saving(tab)
+    == ["It lasts more than seven days, so each week would run into the next."]
+  tab.type("Until, time of day", "morning")
+  expect problem_on_saving(tab) == [] and row_count(tab) == 10
+}
+
+test "the last week can't be over ten years away" {
+  tab = open_saved_example()
+  fill_in_weeks(tab, "Carving", "Classroom", "2037-12-24", "evening", "3")
+  expect problem_on_saving(tab) == ["Check the year. The last week is more than 10 years from now."]
+  tab.type("Number of weeks", "2")
+  expect problem_on_saving(tab) == [] and row_count(tab) == 10
+}
+
+test "a week that another tab takes while the form is open is refused" {
+  (first, second) = (open_saved_example(), open_tab("/"))
+  fill_in_weeks(first, "Trustees", "Wharenui", "2027-03-29", "evening", "2")
+  add_waiata(second)
+  expect problem_on_saving(first)
+    == ["Nothing was added. Week 1, Mon 29 Mar: Waiata practice is booked in Wharenui then."]
+  first.type("From", "2027-04-05")
+  expect problem_on_saving(first) == [] and row_count(first) == 14 and row_count(second) == 14
 }

@@ -1,15 +1,9 @@
-import test_tabs { BrowserTab, css, open_tab, role, wait }
+import test_tabs { css, open_tab, role, wait }
 import ../steps { agree, birthday, cases_at, class, fill_in_booking, go_to, health_hui, hold }
-import ../steps { linked, open_case, scripts, pick, tournament, unveiling }
+import ../steps { is_in_view, linked, open_case, problem_on_saving, scripts, second_button, pick }
+import ../steps { tournament, unveiling }
 
 with test_tabs
-
-const second_button = "It was booked before word came, so put it in the queue"
-
-fn problem_on_saving(tab: BrowserTab) -> List<Text> {
-  tab.click("Save")
-  tab.texts(css("dialog [role=alert]"))
-}
 
 test "the table has every booking in order of time, with how it stands" {
   tab = open_tab("/")
@@ -246,11 +240,6 @@ test "one that isn't in the queue, or that would still be, is corrected to the p
   tab.type("From", "2027-02-05")
   tab.click("Save")
   expect tab.count(css("dialog")) == 0
-}
-
-fn is_in_view(tab: BrowserTab, target: Str) -> Bool {
-  (box, dialog) = (tab.bounding_box(target), tab.bounding_box(css("dialog")))
-  dialog.y <= box.y and box.y + box.height <= min(dialog.y + dialog.height, 800.0)
 }
 
 test "Save is in view at 1280 by 800, and so is the reason for a refusal" {
