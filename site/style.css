@@ -13,6 +13,7 @@
   --set-aside: #3a332e;
   --held: #9a6a08;
   --sharing: #2f6584;
+  --unconfirmed: #6b3f99;
   --agreed: #39704a;
 }
 
@@ -24,6 +25,7 @@
     --set-aside: #5b524a;
     --held: #e3b04d;
     --sharing: #82b8d6;
+    --unconfirmed: #c6a5ea;
     --agreed: #7dbb8e;
   }
 }

@@ -16,6 +16,7 @@ pub table Look | label: Str {
   booked       | "Booked"
   must_move    | "Must move"
   could_share  | "Could share"
+  venue        | "Waiting on the venue"
   agreed       | "Agreed"
   held         | "Held"
   considered   | "Being considered"
@@ -131,6 +132,7 @@ fn look_of(diary: Diary, booking: Booking) -> Look {
   match in_the_way {
     some(:must_move(_) | :needs_date) => :must_move
     some(:could_share(_)) => :could_share
+    none if booking.is_unconfirmed() and not booking.went_ahead => :venue
     none if booking.first_spot is none => :booked
     none => :agreed
   }

@@ -76,16 +76,25 @@ h2 { margin: 0; font-size: 1rem; white-space: nowrap }
 .look-booked { --ink: var(--muted-foreground); --pale: var(--secondary) }
 .look-must_move { --ink: var(--trouble); --pale: var(--destructive-soft) }
 .look-could_share { --ink: var(--sharing); --pale: color-mix(in srgb, var(--sharing) 12%, var(--card)) }
+.look-venue { --ink: var(--unconfirmed); --pale: color-mix(in srgb, var(--unconfirmed) 12%, var(--card)) }
 .look-agreed { --ink: var(--agreed); --pale: var(--success-soft) }
 .look-held, .look-considered { --ink: var(--held); --pale: var(--warning-soft) }
 
-.look-booked, .look-must_move, .look-could_share, .look-agreed, .look-held, .look-considered {
+.look-booked, .look-must_move, .look-could_share, .look-venue, .look-agreed, .look-held, .look-considered {
   border: 1px solid var(--ink);
   background: var(--pale);
 }
 
 .open:not(.look-considered) { background: var(--ink); color: var(--card) }
 .look-considered { border: 2px dashed var(--ink) }
+
+/* Its stripes tell it from the rest without the colour. */
+.look-venue, .open.look-venue {
+  background-image: repeating-linear-gradient(45deg, transparent 0 3px, var(--stripe) 3px 6px);
+}
+
+.look-venue { --stripe: color-mix(in srgb, var(--ink) 30%, var(--card)) }
+.open.look-venue { --stripe: color-mix(in srgb, var(--ink) 75%, var(--card)) }
 
 @media (max-width: 75rem) {
   .block { grid-template-columns: 7rem minmax(0, 1fr) }

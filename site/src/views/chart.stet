@@ -8,7 +8,9 @@ import ../state
 import ../words/dates { date_of, day_text, span_text, weekday_text }
 import ../words/places { venue_name }
 
-const keyed: List<Look> = [:tangihanga, :margin, :must_move, :could_share, :held, :agreed, :booked]
+const keyed: List<Look> = [
+  :tangihanga, :margin, :must_move, :could_share, :held, :venue, :agreed, :booked,
+]
 
 pub view Chart() {
   var weeks_paged = 0

@@ -1,5 +1,8 @@
-import test_tabs { BrowserTab, css, open_tab }
-import ../steps { open_case, pick, tournament, unveiling }
+import test_tabs { BrowserTab, css, open_tab, role, wait }
+import ../steps {
+  agree, correct, health_hui, hold, linked, open_case, open_saved_example, pick, settle_at,
+}
+import ../steps { tournament, unveiling }
 
 with test_tabs
 
@@ -43,7 +46,45 @@ test "an alternative shows as it's picked, held and agreed" {
   tab.click("Hold it for Tama")
   expect drawn(tab, "held") == next_door and tab.count(css(".look-considered")) == 0
   tab.click("They said yes")
+  expect drawn(tab, "venue") == next_door and tab.count(css(".bar.look-agreed")) == 0
+  tab.click("The venue said yes")
   expect drawn(tab, "agreed") == next_door and drawn(tab, "must_move").size == 6
+}
+
+fn titles(tab: BrowserTab, look: Str) -> List<Text> { tab.texts(css(".bar.look-{look} span")) }
+
+test "linked bookings are drawn as waiting on the venue, until it says yes" {
+  tab = open_saved_example()
+  both: List<Text> = ["Owners' overnight stay", "Land trust hui"]
+  agree(tab, linked, "Te Pae Marae")
+  expect titles(tab, "venue") == both and titles(tab, "agreed") == []
+  expect tab.texts(css(".key li:has(.look-venue)")) == ["Waiting on the venue"]
+  expect tab.is_visible(
+    role(:group, "Land trust hui, Thu 4 Mar, morning and afternoon. Waiting on the venue.")
+  )
+  tab.click("The venue said yes")
+  expect titles(tab, "agreed") == both and titles(tab, "venue") == []
+}
+
+test "a move at our own marae is agreed at once, and a confirmed offer is still only held" {
+  tab = open_saved_example()
+  agree(tab, health_hui, "Committee room")
+  hold(tab, tournament, "Kōwhai School")
+  tab.click("The venue said yes")
+  expect titles(tab, "agreed") == [health_hui] and titles(tab, "held") == [tournament]
+}
+
+test "a move that outgrows its yes is drawn as waiting, until it's said to have gone ahead" {
+  set_time_limit(120s)
+  tab = open_saved_example()
+  settle_at(tab, tournament, "Kōwhai School")
+  correct(tab, tournament, [("Guests", "81")], then: "Queue")
+  expect titles(tab, "venue") == [tournament]
+  wait(96h)
+  open_case(tab, tournament)
+  expect titles(tab, "venue") == [tournament]
+  tab.click("It went ahead")
+  expect titles(tab, "agreed") == [tournament] and titles(tab, "venue") == []
 }
 
 test "the chart goes to the date that's picked, and cuts a bar at the week's edge" {
