@@ -15,7 +15,8 @@ pub data BookingDraft {
   gathering: Gathering,
   guests: People?,
   days: SpanDraft,
-  // This is as it's typed, so that the form can say what's wrong with it. A correction leaves it at 1.
+  // This is as it's typed, so that the form can say what's wrong with it. A correction leaves it
+  // at 1.
   weeks: Text = "1",
   venue: VenueId,
   spaces: List<SpaceId>,
@@ -76,7 +77,9 @@ fn check_repeats(first: Spot, weeks: Weeks, today: Int) {
 
   // The form would refuse to correct such a week.
   if is_too_far(date_of(day_of(weeks_later(first, weeks - 1).span.last)), today) {
-    fail Mistake { text: "Check the year. The last week is more than {most_years_away} years from now." }
+    fail Mistake {
+      text: "Check the year. The last week is more than {most_years_away} years from now.",
+    }
   }
 }
 

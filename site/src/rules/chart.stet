@@ -128,6 +128,12 @@ fn booking_uses(diary: Diary, booking: Booking, considered: [Move]) -> List<Use>
 }
 
 fn look_of(diary: Diary, booking: Booking) -> Look {
+  // Nothing looks settled at a neighbour without its yes, and nothing else looks to be waiting on
+  // one.
+  spec lacks_yes = booking.is_unconfirmed() and not booking.went_ahead
+  claim if lacks_yes { result is not :agreed | :booked }
+  claim (result == :venue) == (lacks_yes and trouble(diary.grounds, booking) is none)
+
   in_the_way = if booking.went_ahead { none } else { trouble(diary.grounds, booking) }
   match in_the_way {
     some(:must_move(_) | :needs_date) => :must_move

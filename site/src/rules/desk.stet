@@ -260,6 +260,13 @@ pub fn Desk.correct(
   went_ahead: Bool = false,
 ) {
   claim if fails { identical(self, old self) }
+  claim @diary.bookings.size == old @diary.bookings.size
+  claim every at, before in old @diary.bookings {
+    @diary.bookings[at] == before or any it in old @diary.bookings {
+      (it.id == id or correction.linked.has(it.id)) and it.party == before.party
+    }
+  }
+
   claim if succeeds and is_queued(old @diary, id, today) {
     every it in @diary.bookings {
       if it.id == id and it.standing == :on and is_over(@diary.grounds, it, today) {

@@ -725,7 +725,7 @@ pub fn Diary.unlink(edit self, party: PartyId) {
   }
 }
 
-spec fn is_alone(bookings: [Booking], booking: Booking) -> Bool {
+pub spec fn is_alone(bookings: [Booking], booking: Booking) -> Bool {
   every it in bookings { it.party != booking.party or it.id == booking.id }
 }
 
@@ -748,6 +748,18 @@ pub fn Diary.link_with(edit self, id: BookingId, others: [BookingId]) {
     every b in @bookings {
       if a.id == id and b.id != id { (a.party == b.party) == others.has(b.id) }
     }
+  }
+
+  // Nothing comes to be held, and nobody who isn't named changes party.
+  claim every at, before in old @bookings {
+    now = @bookings[at]
+    (now.held is none or now.held == before.held)
+      and (before.id == id or others.has(before.id) or now.party == before.party)
+  }
+
+  // One that stood alone, where it was first booked, is still measured from there.
+  claim every at, before in old @bookings {
+    if is_alone(old @bookings, before) and before.shift() == 0 { @bookings[at].shift() == 0 }
   }
 
   // Correcting a booking goes through here, and mustn't cost its party a hold.

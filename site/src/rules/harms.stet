@@ -1,20 +1,21 @@
 // What must never happen to anyone, stated for one space at one moment. None of this leans on the
 // diary's own tests for a clash, so a slip in those couldn't hide here.
 import ./alternatives { alternatives }
-import ./booking { Booking, BookingId, Terms, has_yes }
+import ./booking { Booking, BookingId, Gathering, Terms, has_yes }
 import ./calls { Request, Told, Update, calls_to_make, has_open, news_of, passes_on }
 import ./cases {
   Case, is_displaced, is_over, moved_together, nobody_is_forgotten, queue, together_or_flagged,
   trouble,
 }
 import ./desk { Correction, Desk }
-import ./diary { Diary, Taken, enters_only_where_allowed }
+import ./diary { Diary, Move, Taken, enters_only_where_allowed }
 import ./grounds { Grounds }
 import ./marae { Neighbour }
 import ./objection { keeps_the_rules }
 import ./span { day_of }
 import ./spot { SpaceId, Spot, home }
 import ./tangihanga { Tangihanga, TangihangaId }
+import ./weekly { Weeks, add_weekly }
 
 spec fn covers(spot: Spot, space: SpaceId, slot: Int) -> Bool {
   spot.spaces.has(space) and spot.span.first <= slot <= spot.span.last
@@ -444,4 +445,74 @@ pub proof fn no_neighbour_is_left_unasked(
   // It has an enquiry that's unanswered, about a place that the neighbour may be keeping.
   prove booking.lacks_yes_for(spot) and not diary.grounds.marae.is_wholly_closed(spot)
   prove has_open(told.enquiries(diary.bookings), booking.id, spot)
+}
+
+// No two weeks that are entered together are linked, whatever was chosen for the first.
+pub proof fn no_week_is_tied_to_another(
+  diary: Diary,
+  gathering: Gathering,
+  first: Spot,
+  weeks: Weeks,
+  linked: [BookingId],
+  taken: Taken,
+) {
+  claim if with_weeks(diary, gathering, first, weeks, linked, taken) returns after {
+    every later in diary.bookings.size..after.bookings.size {
+      every earlier in diary.bookings.size..later {
+        after.bookings[earlier].party != after.bookings[later].party
+      }
+    }
+  }
+}
+
+fn with_weeks(
+  diary: Diary,
+  gathering: Gathering,
+  first: Spot,
+  weeks: Weeks,
+  linked: [BookingId],
+  taken: Taken,
+) -> Diary {
+  var after = copy diary
+  add_weekly(edit after, gathering, first, weeks, linked, taken)
+  after
+}
+
+pub type Change = correct(Correction, Taken, went_ahead: Bool) | move(List<Move>) | cancel | delete
+
+// So whatever becomes of one week, no family finds that another has changed, unless the secretary
+// links the two.
+pub proof fn one_week_leaves_another_alone(
+  desk: Desk,
+  week: Booking,
+  other_at: Int,
+  change: Change,
+  today: Int,
+) {
+  require desk.diary.bookings.has(week) and 0 <= other_at < desk.diary.bookings.size
+
+  spec other = desk.diary.bookings[other_at]
+
+  require week.party != other.party
+  require if change is :correct(correction, _, _) {
+    every it in desk.diary.bookings { it.party != other.party or not correction.linked.has(it.id) }
+  }
+
+  claim if after_change(desk, week, change, today) returns after { after.bookings.has(other) }
+}
+
+fn after_change(desk: Desk, booking: Booking, change: Change, today: Int) -> Diary {
+  var after = copy desk
+  match change {
+    :correct(correction, taken, went_ahead) =>
+      after.correct(booking.id, correction, taken, today, went_ahead: went_ahead)
+    :move(moves) => {
+      after.diary.hold(booking.party, moves, today)
+      after.answer(booking.party, :yes, today)
+    }
+    :cancel => after.diary.stand_down(booking.party, [booking.id], :cancelled)
+    :delete => after.diary.remove(booking.id)
+  }
+
+  after.diary
 }

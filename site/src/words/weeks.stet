@@ -24,7 +24,10 @@ pub fn clashes_text(diary: Diary, kind: Kind, clashes: [Clash], today: Int) -> T
   }
 
   more = clashes.size - most_reasons
-  if more > 0 { sentences.push("{more.with_noun("later week isn't", "later weeks aren't")} free either.") }
+  if more > 0 {
+    sentences.push("{more.with_noun("later week isn't", "later weeks aren't")} free either.")
+  }
+
   sentences.join(" ")
 }
 
