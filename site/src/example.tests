@@ -8,8 +8,10 @@ import ./rules/booking { Booking, BookingId, Standing }
 import ./rules/calls { Enquiry, by_answer, calls_to_make, news_of }
 import ./rules/cases { Case, queue }
 import ./rules/desk { Answer, Correction }
+import ./rules/diary { Taken }
 import ./rules/fixtures { permit }
 import ./rules/tikanga { Kind, Permission }
+import ./rules/weekly { add_weekly }
 import ./words/scripts { script }
 
 type Pick = Int where 0 <= it <= 7
@@ -22,6 +24,7 @@ type Step =
   | permit(Kind, Permission, Bool)
   | link(Pick, Pick)
   | move_by_hand(booking: Pick, days: Pick)
+  | add_weeks(like: Pick, days: Pick, more_weeks: Pick, taken: Taken)
   | delete(booking: Pick)
   | turn_down(booking: Pick)
   | venue_says_yes(Pick)
@@ -155,6 +158,16 @@ fn take_step(edit desk: Desk, step: Step, today: Int) {
 
       _ = desk.correct(booking.id, correction, :now, today, went_ahead: true) catch why {
         expect why is :obstacle(_) | :booked_by(_) | :held_for(_)
+      }
+    }
+    :add_weeks(like, days, more_weeks, taken) => {
+      gathering = copy booking_at(desk, like).gathering
+      evening = slot_at(today + days, :evening)
+      spot = Spot { venue: home, spaces: [wharenui], span: Span { first: evening, last: evening } }
+      _ = add_weekly(edit desk.diary, gathering, spot, 1 + more_weeks, [], taken) catch refused {
+        expect refused.clashes.all(
+          it => it.objection is :obstacle(_) | :booked_by(_) | :held_for(_)
+        )
       }
     }
     :delete(pick) => if desk.diary.bookings.size > 1 {
