@@ -12,7 +12,7 @@ the browser. It's written in Stet, whose pages are experimental, and has been tr
 ## Using it
 
 It opens on a made-up marae. To use it for real, choose **Start with your own marae**, and fill in
-Places, Tikanga and Bookings.
+Places, Tikanga and Bookings. A class that meets every week is entered once, with its number of weeks.
 
 1. **Enter the tangihanga:** its days, its spaces, and the time to prepare and clear up.
 2. **Work down the queue,** which starts with the guests who set out soonest. Each case can share the
@@ -50,6 +50,12 @@ These are proved for every diary, by the claims in site/src/rules and at the top
   cancelled, or they're in a flagged case, which is never settled. While two stay linked, no change
   alters how far apart they're meant to be, and linking or unlinking others doesn't clear their flag.
   Each suggestion keeps together the bookings that it's for.
+- **Every week that's added is the booking as typed,** a whole number of weeks later, with none missing.
+  They're refused, all together, just if one couldn't be added alone or would run into the next. Reading
+  the form, its ten-year limit, the messages and Undo are only tested.
+- **One week leaves the others alone.** The first is linked with just the bookings that were chosen, and
+  the rest with nothing. Correcting, moving, cancelling or deleting one changes no other, unless the
+  secretary links the two.
 - **Nobody is forgotten.** A booking that's on is in the queue, to be decided or awaiting an answer,
   if its spaces are set aside, a neighbour has turned it down, or the tikanga keeps it off the grounds.
   It stays there after its date, unless it's said to have gone ahead. This leaves out a gathering that
@@ -78,7 +84,8 @@ These are proved for every diary, by the claims in site/src/rules and at the top
   have gone ahead. Its words, and noting who has been warned, are only tested.
 - **Nothing is settled at a neighbour without its yes.** If any of a booking's spaces, time or guests
   there is beyond the yes, it's to be decided, awaiting an answer or waiting on the venue. That's so on
-  every day, however late, unless it's said to have gone ahead.
+  every day, however late, unless it's said to have gone ahead. Nor is its look in the chart Agreed or
+  Booked. Drawing that look is only tested.
 - **No family is promised such a place.** With that same exception, no call's news is that it's going
   ahead there, and any news of the place is marked as unconfirmed. A family that's offered it, or is to
   go there, is on the list until it's noted as having heard that, and is asked whether it went ahead
@@ -134,7 +141,7 @@ decisions, and click at random.
   typed, and again every seven days, as one step for Undo. Each week is then an ordinary booking of its
   own. Only the first gets what was chosen under **Linked with**.
 - All the weeks are added, or none. If any is booked, held, set aside or kept off the grounds, the form
-  says which and why. No week is skipped, so a term with a gap is entered in two parts.
+  says which and why, for up to three. No week is skipped, so a term with a gap is entered in two parts.
 - The second button shows when only a tangihanga is in the way. It enters every week, and those that
   the tangihanga touches go to the queue.
 - A booking that lasts more than seven days can't repeat, since it would run into its own next week.
@@ -207,6 +214,8 @@ decisions, and click at random.
   those until it says yes. They move one at a time, and are flagged in between.
 - No call is listed when a booking is deleted, or when Undo or a backup takes back an offer that the
   family has heard.
+- On a neighbour's call, the answer buttons are labelled by the booking's name alone, so two weeks of one
+  class look alike there. The buttons on each case can't be mistaken.
 - Escape or a reload discards a form.
 
 ## The code
