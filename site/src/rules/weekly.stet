@@ -64,7 +64,6 @@ pub fn add_weekly(
 
   var changed = copy diary, clashes = List<Clash>()
   for week in 0..weeks {
-    invariant changed.grounds == diary.grounds
     invariant if taken == :now { enters_only_where_allowed(diary, changed) }
     invariant clashes.is_empty()
       == ((week <= 1 or first.span.last - first.span.first < 28) and every done in 0..week {
