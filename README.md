@@ -146,6 +146,7 @@ decisions, and click at random.
   the tangihanga touches go to the queue.
 - A booking that lasts more than seven days can't repeat, since it would run into its own next week.
   The last week, like any date, can't be over ten years away.
+- If a neighbour's call is about two cases of the same name, its answer buttons give their dates too.
 
 ## Neighbours and calls
 
@@ -214,8 +215,6 @@ decisions, and click at random.
   those until it says yes. They move one at a time, and are flagged in between.
 - No call is listed when a booking is deleted, or when Undo or a backup takes back an offer that the
   family has heard.
-- On a neighbour's call, the answer buttons are labelled by the booking's name alone, so two weeks of one
-  class look alike there. The buttons on each case can't be mistaken.
 - Escape or a reload discards a form.
 
 ## The code

@@ -5,8 +5,7 @@ import widgets/toasts
 import ../rules/calls { Call, by_answer }
 import ../state
 import ../words/dates { day_text }
-import ../words/places { listed }
-import ../words/scripts { call_sheet, script, tries_text, urgency_text }
+import ../words/scripts { answer_label, call_sheet, script, tries_text, urgency_text }
 import ./venues { VenueAnswers }
 
 action copy_list() {
@@ -79,8 +78,7 @@ view CallCard(call: Call) {
       for at, line in @lines key at { <p>{line}</p> }
       if call.message is :neighbour(_, wanted, _) {
         for answered in by_answer(wanted) key answered[0].request {
-          about = listed(answered.map(it => it.request.title))
-          <VenueAnswers enquiries={answered} about={about}/>
+          <VenueAnswers enquiries={answered} about={answer_label(answered, wanted)}/>
         }
       }
     </div>

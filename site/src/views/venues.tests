@@ -1,6 +1,7 @@
 import test_tabs { BrowserTab, css, open_tab, wait }
 import ../steps { agree, cases_at, correct, go_to, health_hui, hold, linked, open_case }
-import ../steps { open_saved_example, people, pick, scripts, settle_at, tournament }
+import ../steps { fill_in_booking, open_saved_example, people, pick, scripts, second_button }
+import ../steps { settle_at, tournament }
 
 with test_tabs
 
@@ -272,4 +273,27 @@ test "that one linked booking went ahead doesn't confirm another that's still to
   expect cases_at(tab, "venue") == [linked] and people(tab).has(kui) != is_answered_first
   tab.click(if is_answered_first { "It went ahead" } else { "The venue said yes" })
   expect cases_at(tab, "settled") == [linked]
+}
+
+test "two weeks of one booking have their dates on a neighbour's call, and are answered apart" {
+  tab = open_saved_example()
+  for _ in 0..5 { tab.click("Extend by a day") }
+  fill_in_booking(tab, "Trustees", "2027-03-02", "Wharenui")
+  tab.type("Number of weeks", "2")
+  tab.click("Save")
+  tab.click(second_button)
+  go_to(tab, "Queue")
+  for title in ["Trustees Guests set out tomorrow", "Trustees Guests set out on Tue 9 Mar"] {
+    tab.click(css(".case-button", text: "{title} Must move"))
+    pick(tab, "Te Pae Marae")
+    tab.click("They've already agreed")
+  }
+
+  go_to(tab, "Calls")
+  expect tab.texts(css(".script .actions small"))
+    == ["Trustees, Tue 2 Mar:", "Trustees, Tue 9 Mar:"]
+  tab.click("The venue said yes: Trustees, Tue 9 Mar")
+  go_to(tab, "Queue")
+  expect tab.texts(css(".stage-settled .case-button small")) == ["Tue 9 Mar, at Te Pae Marae"]
+  expect cases_at(tab, "venue") == ["Trustees"]
 }

@@ -8,7 +8,7 @@ import ../rules/span { day_of }
 import ../rules/spot { Spot }
 import ../rules/tries { Tries }
 import ./dates { day_text, relative_day_text, span_text }
-import ./places { place_text, spaces_text, venue_name }
+import ./places { listed, place_text, spaces_text, venue_name }
 import ./reasons { during_the_funeral, trouble_text }
 
 // There's a line for each thing to cover.
@@ -31,6 +31,16 @@ fn enquiry_text(marae: Marae, enquiry: Enquiry) -> Text {
   }
 
   "{opening} {request_text(marae, enquiry.request)}."
+}
+
+// What one of a call's answers is for. The weeks of a class share a name, so they get their dates.
+pub fn answer_label(answered: [Enquiry], wanted: [Enquiry]) -> Text {
+  listed(answered.map(enquiry => {
+    request = enquiry.request
+    has_namesake = wanted.any(it => it.party != enquiry.party and it.request.title == request.title)
+    if not has_namesake { return request.title }
+    "{request.title}, {day_text(day_of(request.spot.span.first))}"
+  }))
 }
 
 fn request_text(marae: Marae, request: Request) -> Text {
