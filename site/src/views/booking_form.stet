@@ -11,6 +11,7 @@ import ../rules/diary { Taken }
 import ../rules/marae { Room }
 import ../rules/objection { Objection }
 import ../rules/span { day_of }
+import ../rules/spot { Spot }
 import ../rules/tikanga { Kind }
 import ../rules/weekly { Clash, Refused, Weeks, add_weekly }
 import ../state
@@ -19,7 +20,6 @@ import ../words/places { venue_name }
 import ../words/reasons { objection_text }
 import ../words/weeks { clashes_text, saved_text }
 import ./form_parts { Problem, SpacePicker, SpanFields, changed_elsewhere }
-import ../rules/spot { Spot }
 
 data Refusal { text: Text, is_in_tangihanga: Bool = false, question: Text? = none }
 
