@@ -34,106 +34,118 @@ grounds, keeps unveilings at home, and allows a day to prepare.
 
 ## The rules, and what's proved
 
-These are proved for every diary, by the claims in site/src/rules and at the top of app.stet.
+These rules are proved for every diary, except where one says otherwise. The claims are in
+site/src/rules and at the top of app.stet. REVIEWS.md has the bugs that are known.
 
-- **The tangihanga's spaces are never on offer,** from the start of preparation to the end of
-  clearing up. Nothing is suggested or held there. No booking is added or moved there except as taken
-  before word came, and only the booking form's second button enters one as that. That the button
-  only shows after a refusal is tested. Undo and opening a backup put back a whole diary as it was.
-- **What's held for a family is theirs alone.** No space is ever held or booked for two gatherings at
-  once. When a family says yes, it gets just what was held, and it can't say yes once that has passed.
-- **It stays held.** Holding, answering, withdrawing, putting off, cancelling, adding, correcting,
-  deleting, linking and unlinking leave every other family's hold, booking and link as they were.
-  Bookings that are linked, or are being linked, count as one family's.
-- **Linked bookings move together or are flagged.** While either of two is still to come, they're
-  at one venue and as far apart in time as when they were linked, or both are waiting or both
-  cancelled, or they're in a flagged case, which is never settled. While two stay linked, no change
-  alters how far apart they're meant to be, and linking or unlinking others doesn't clear their flag.
-  Each suggestion keeps together the bookings that it's for.
-- **Every week that's added is the booking as typed,** a whole number of weeks later, with none missing.
-  They're refused, all together, just if one couldn't be added alone or would run into the next. Reading
-  the form, its ten-year limit, the messages and Undo are only tested.
-- **One week leaves the others alone.** The first is linked with just the bookings that were chosen, and
-  the rest with nothing. Correcting, moving, cancelling or deleting one changes no other, unless the
-  secretary links the two.
-- **Nobody is forgotten.** A booking that's on is in the queue, to be decided or awaiting an answer,
-  if its spaces are set aside, a neighbour has turned it down, or the tikanga keeps it off the grounds.
-  It stays there after its date, unless it's said to have gone ahead. This leaves out a gathering that
-  had agreed to share, and was over before the tikanga barred it. That the page notes who's barred at
-  each change is only tested. One that could have shared stays too, once it has had an offer that
-  ended without a yes, and so does one that still needs a date.
-- **A displaced gathering only counts as having happened when the secretary says so.** No correction
-  makes it over without a yes to the page's question. Only a booking that has passed can be marked as
-  having gone ahead. It's then over whatever becomes of the grounds, and loses the mark if it moves.
-  Which bookings the button shows for, and is applied to, is only tested.
-- **No family is settled beside a funeral that it didn't agree to.** A booking with time still to come
-  during a tangihanga's own days is to be decided, or awaiting an answer, unless its yes took in those
-  days. **They said yes** only takes in those that the offer was during when the family was last rung
-  about it, or else when it was held. **They've already agreed** is the secretary's word that they
-  know. Reading an older diary's agreements is only tested.
-- **Those families are rung.** Each has been warned, or the list of calls has a warning for its own
-  contact and number. If something is held for it, the same goes for the offer, again if a funeral's
-  own days come over it, and for the question of whether it went ahead once it has passed. Any family
-  that's noted as expecting a place that it no longer has is on the list too. A correction to a queued
-  booking's name or number to ring notes a new contact, who's on the list while that note stands and
-  the booking isn't over. Marking a call as made counts only what was in it. A family that has just
-  answered an offer is taken to know how it stands, unless the offer was to more than one contact. The
-  wording of a call, when that note is cleared, and the call about a reopened agreement are only tested.
-- **An offer doesn't replace the warning.** If a displaced booking has an offer, and its contact isn't
-  noted as warned, there's a call that's marked to give the warning. This leaves out one that's said to
-  have gone ahead. Its words, and noting who has been warned, are only tested.
-- **Nothing is settled at a neighbour without its yes.** If any of a booking's spaces, time or guests
-  there is beyond the yes, it's to be decided, awaiting an answer or waiting on the venue. That's so on
-  every day, however late, unless it's said to have gone ahead. Nor is its look in the chart Agreed or
-  Booked. Drawing that look is only tested.
-- **No family is promised such a place.** With that same exception, no call's news is that it's going
-  ahead there, and any news of the place is marked as unconfirmed. A family that's offered it, or is to
-  go there, is on the list until it's noted as having heard that, and is asked whether it went ahead
-  once it has passed. The words, that note, and the call that a yes brings are only tested.
-- **A yes comes only from the neighbour's answer,** or from opening an older diary. No other change to
-  the diary gives one, widens one or brings one back. It can't be given for a date that has passed. It
-  ends when its place is closed, when its offer ends unaccepted, when the booking is put off or
-  cancelled, and when it moves clear of it. Which bookings the button answers for, and that a yes lasts
-  through a correction within it, are only tested.
-- **A neighbour that hasn't said yes is on the list,** while the place is open and yet to pass, on each
-  day that it isn't noted as asked about that booking. Noting that is only tested.
-- **No answer tells nobody anything.** It changes nothing but the count of tries. The count itself is
-  only tested.
-- **A neighbour hears what we no longer need.** If it's keeping spaces for a booking that has left
-  them, there's a call to say so, unless their time has passed or it has closed all of them. Noting
-  what it's keeping is only tested.
+An *offer* is an alternative that's held until a family answers. A booking is *displaced* if its spaces
+are set aside, a neighbour has turned it down, or the tikanga keeps it off the grounds. One that's said
+to have gone ahead isn't, and nor is one that shared the grounds as agreed before the tikanga changed.
+A booking is *over* once its date has passed and there's nothing left to decide.
+
+### Spaces and offers
+
+- **The tangihanga's spaces are never on offer,** from the start of preparation to the end of clearing
+  up. No booking is added or moved there, except by the booking form's second button, **It was booked
+  before word came**. That this button only shows after a refusal is only tested.
+- **What's held for a family is theirs alone.** No space is held or booked for two gatherings at once.
+  A family that says yes gets just what was held, and can't say yes once its last day has passed.
+- **It stays held.** Deciding, adding, correcting, deleting or linking one family's bookings leaves
+  every other family's as they were. Linked bookings count as one family's, so linking a booking with
+  one that has an offer can end that offer.
 - **What's suggested or held keeps the community's rules:** who may share the grounds, go to a
-  neighbour or change date and by how much, and room and a kitchen for the guests, unless the spaces
-  are the family's own. It's as long as the booking is. After any change to the tikanga or the places,
-  each offer that's yet to pass keeps them as they are now. Finding a spot's spaces and their sizes is
-  only tested, as is that the page reviews the offers in a diary that it opens.
-- **The queue is in order** of when each case's first guests set out, for an offer or for a booking
-  that's on and isn't over. The calls are in order of when they're due. A family's is never due after
-  its guests would set out, even for a date that has since changed, nor a neighbour's after the day
-  that it's about. That a call isn't due too soon is only tested.
-- **An extension adds just a day.** All that was set aside stays so, and only that tangihanga's spaces
-  are added. Entering, changing, extending or removing one tangihanga leaves the others as they were.
-- **An extension reopens the right cases.** It moves no booking, and withdraws an offer just if some
-  of it is no longer allowed or breaks those rules. A case is to be decided just when one of its
-  bookings isn't over, has no offer, and can't stay where it is, still needs a date, or is beside some
-  of a tangihanga that it hasn't agreed to share with.
+  neighbour or change date, and how far one move may go. It's as long as the booking, and has the room
+  and kitchen that the guests need, unless the family chose those spaces itself. An offer that's yet to
+  pass still keeps these rules after any change to the tikanga or the places. Looking up the spaces and
+  their sizes is only tested, as is checking the offers in a diary that's opened.
 - **A space counts as needed** while a tangihanga, an offer, or a booking that's displaced or still to
   come has it. That the page then won't remove it is only tested.
+
+### The queue
+
+- **Nobody is forgotten.** A displaced booking is in the queue, to be decided or awaiting an answer. So
+  is one that still needs a date, and one that could have shared the grounds and whose offer ended
+  without a yes. None of them leaves just because its date goes by. For one that the tikanga barred
+  after it had agreed to share, that rests on the page noting the bar, which is only tested.
+- **A displaced gathering only counts as having happened when the secretary says so.** She can only say
+  so once it has passed, and it's then over unless it moves. A correction that would make it over asks
+  her first. For a gathering that has passed, this rule and the one above hold only while the
+  tangihanga and the tikanga stay as they are. Changing either can drop it (REVIEWS.md, bug 3).
+- **The queue is in order,** within each stage, of when each case's first guests set out.
+- **No family is settled beside a funeral that it didn't agree to.** A yes only covers a funeral that
+  the offer was during when the family was last rung about it, or else when it was held. Choosing
+  **They've already agreed** is the secretary's word that they know. This is about the funeral itself,
+  and not its preparation or clearing up.
+- **An extension adds just a day,** in that tangihanga's spaces, and frees nothing. Entering, changing,
+  extending or removing one tangihanga leaves the others as they were.
+- **An extension reopens the right cases.** It moves no booking, and withdraws just the offers that are
+  no longer allowed. A case is to be decided just when a booking in it isn't over, has no offer, and
+  can't stay where it is, still needs a date, or has yet to agree to share the grounds.
+
+### Linked and weekly bookings
+
+- **Linked bookings move together or are flagged,** while either is still to come. Together means at
+  one venue and as far apart in time as when they were linked, or both waiting, or both cancelled. A
+  flagged case is never settled, and linking or unlinking others doesn't clear its flag. Each
+  suggestion keeps that first spacing, even if a time has since been corrected (bug 4).
+- **Every week that's added is the booking as typed,** a whole number of weeks later, with none missing.
+  They're all refused just if one couldn't be added alone, or would run into the next.
+- **One week leaves the others alone.** Only the first is linked with what was chosen. Correcting,
+  moving, cancelling or deleting one changes no other, unless the secretary links the two.
+
+### Calls to families
+
+- **A displaced family is on the list to be warned,** under its own contact and number, unless it's
+  noted as warned. That note may be about an earlier date that it lost (bug 2). The call to a family
+  that could share the grounds is only tested.
+- **Each offer brings a call,** and another if a funeral comes over it. Once it has passed, a call asks
+  whether it went ahead. An offer doesn't replace the warning: if that's still owed, the call has both.
+- **A family that's noted as expecting a place is rung** if it loses that place before the date.
+- **A new name or number is rung,** if the booking is in the queue and isn't over.
+- **Called counts only what was in the call, and No answer tells nobody anything.** A family that has
+  just answered an offer is taken to know how it stands, unless the offer was to more than one contact.
+- **The calls are in order** of when they're due. A family's is due by the day that its guests would
+  set out, even for a date that has since changed, and a neighbour's by the day that it's about.
+
+### Neighbours
+
+The first two rules leave out a booking that's said to have gone ahead.
+
+- **Nothing is settled at a neighbour without its yes** to those spaces, that time and that many guests.
+  Until then the booking stays in the queue, however late, and the chart doesn't class it as Agreed or
+  Booked.
+- **No family is promised such a place.** No call says that it's going ahead there. The family is on
+  the list until it's noted as having heard that the place is unconfirmed, and is asked whether it went
+  ahead once the date has passed. The call that a yes brings is only tested.
+- **A yes comes only from the neighbour's answer,** or from opening an older diary, and can't be given
+  for a date that has passed. It ends when the place is closed, the offer ends unaccepted, or the
+  booking is put off, cancelled or moved clear of it. That it lasts through a correction within it is
+  only tested.
+- **A neighbour that hasn't said yes is on the list** on each day that it isn't noted as asked about
+  that booking, while the place is open and yet to pass.
+- **A neighbour hears what we no longer need,** unless the time has passed or it has closed all of it.
+  It isn't proved that the call gives back only that, and it can give back a space that's still booked
+  (bug 1).
+
+### Where the proofs stop
+
+- The rules on calls go by the page's notes of who has been told what, and say which news a call has.
+  Keeping those notes true, the count of tries, and the words of a call are only tested.
+- Reading a form, which case or bookings a button acts on, saving, converting an older diary, and all
+  that's drawn are only tested.
+- Undo and opening a backup put back a whole diary as it was, so the rules on what a change may do
+  don't cover them. Nor do the proofs cover a change that panics, which saves nothing.
+- The proofs about the second button, the correction's question and the neighbour's yes cover every
+  handler, but rest on Stet's experimental model of a page.
+
+All else is only tested too. That includes whether a free alternative is found and can be held, which
+booking a newly linked one is put in step with, that no call is due too soon, and the call that tells a
+neighbour it's firm. The tests read back the lists and measure the chart, run the example through
+generated decisions, and click at random.
 
 A backup, or what the browser has saved, is checked as it's read. It's refused if it offers what's set
 aside, promises a space twice, or has an id that's used twice or would be given out again. Any
 date from the year 601 to 31 March 9499 is shown, and nothing is suggested beyond those. A diary that
 this version has saved can't be opened by the one before.
-
-The proofs say nothing of a change that panics, which saves nothing. They stop at the rules: that a
-button acts on the case or tangihanga that it's drawn beside is only tested. The proofs about the
-second button, the correction's question and the neighbour's yes cover every handler, and rest on
-Stet's experimental model of a page.
-
-All else is only tested. That includes whether a free alternative is found and can be held, which
-booking a newcomer is put in step with, the call that tells a neighbour it's firm, saving, and all
-that's drawn. The tests read back the lists and measure the chart, run the example through generated
-decisions, and click at random.
 
 ## Weekly bookings
 
