@@ -87,3 +87,88 @@ I saw each of these. They may be meant, and README.md allows most of them, but e
   evenings when the same class is already in the Wharenui.
 - **An agreed space isn't checked again.** Move the health hui to the Committee room, which seats 14,
   and correct it to 60 guests. It stays Settled.
+
+## 9 January 2027, a second review, of 2362651
+
+I looked where the review above didn't: two tangihanga at once, a change during an offer or a wait, the
+forms by real key presses, and backups between browsers. I drove the released page in Chromium, and
+used page tests that I didn't commit. These gave the right answers: a backup with yeses and tries
+opened in another browser, both older kinds of backup, a diary of 5,188 bookings (about a second a step
+at worst), a double click on Hold and on The venue said yes, Enter and Escape in Linked with, guest
+numbers that aren't whole numbers, odd phone numbers, searching without macrons, and a long space name.
+
+The cases start as above, and the bugs are numbered on from there.
+
+### Bugs, worst first
+
+**6. Families are settled beside a second tangihanga that their calls never mention.**
+- Input: hold the Committee room for the health hui, and mark every call as made. Enter another
+  tangihanga, for Kuia Mere, from Tue 2 to Thu 4 Mar. Mark the two new calls as made. Choose They said
+  yes for the hui, and They've already agreed to Go ahead as booked for the Te reo class.
+- Right: both calls say that there's now a second tangihanga, which is the only news. README.md says
+  that no family is settled beside a funeral that it didn't agree to.
+- Seen: Whaea Rina's call says "the tangihanga for Koro Wiremu will be on the grounds. It's now during
+  the tangihanga itself." Ana's repeats her offer, with that last sentence. Both were during his
+  tangihanga all along. Neither call, and neither case, mentions another. Both cases end up Settled.
+- Also: offer the class Tue 9 Mar, make the call, and enter Kuia Mere's for 8 to 10 Mar. The new call
+  says only "the tangihanga itself", and the only one that Whaea Rina has heard of is Koro Wiremu's.
+
+**7. Correcting a waiting booking's date makes its call put off the wrong day.**
+- Input: choose Wait for a date for the unveiling, and make no call. Under Bookings, correct it to
+  Sat 20 Mar.
+- Right: Hōne hears that Fri 5 Mar is off, since his guests leave Invercargill for it tomorrow. And the
+  page either books 20 Mar, as it does if the unveiling wasn't put off, or says that it hasn't.
+- Seen: "Unveiling for Nanny Pare is saved." His whole call is "It's put off from Sat 20 Mar, morning
+  and afternoon, until we can agree on a new date." No call mentions 5 Mar. Bookings has it on 20 Mar,
+  though still as Waiting for a date, and a wedding can then be booked in the Wharenui at that time.
+
+**8. A neighbour is suggested, held and settled for a kind that the tikanga keeps at home.**
+- Input: pick Te Pae Marae for the health hui, and choose They've already agreed, and then The venue
+  can't take them. Untick "May go to a neighbour" for hui, and open the case.
+- Right: "Under our tikanga, hui stay on our own marae", as it says if Te Pae was never tried. README.md
+  calls it proved that what's suggested or held keeps that rule. It spares what's already agreed, but
+  this is a new offer.
+- Seen: Te Pae's Wharekai is suggested. It can be held, and with both yeses the case is Settled there.
+- Also: settle the tournament at Kōwhai School, put it off, and untick the same box for sport. The
+  school is still suggested, and Something else… holds it for Thu 25 Mar, with calls to offer it.
+
+**9. Typing a new first day can cut a tangihanga or a booking down to one day.**
+- Input: enter a tangihanga from Tue 30 Mar to Sat 3 Apr. Choose Change, type 04 and 01 into From to
+  make it 1 April, and press Enter. My Chromium's date fields have the month first.
+- Right: it runs from 1 to 3 Apr. Until wasn't touched, and is after the new first day. A booking keeps
+  its Until when the whole date is set at once.
+- Seen: Until changes to 1 Apr during the typing, and it's saved as "Thu 1 Apr, morning and afternoon",
+  so 2 and 3 Apr are no longer set aside. The form shows the new Until, but doesn't point it out. A
+  booking on those days is cut short in the same way.
+
+**10. Typing a new limit on moves withdraws an offer that's within it.**
+- Input: set "Move a gathering by at most" to 26 weeks. Hold Fri 19 Mar for the unveiling, and mark
+  every call as made. Tab to that list, and type 12.
+- Right: the offer stays held. It's a move of two weeks, which both limits allow.
+- Seen: the limit is 12 weeks, but the message is "1 case reopened, 1 offer withdrawn", and Hōne's call
+  says that we can no longer offer Fri 19 Mar.
+
+### For the owner to decide
+
+I saw each of these too. The first could do as much harm as any of the bugs, but README.md allows it.
+
+- **A no counts as hearing that the old date is back on.** Warn Hōne, offer him Fri 12 Mar, and mark the
+  calls as made. End the tangihanga on Thursday instead. The message is "No change to the queue", and no
+  call tells him that Fri 5 Mar is free again. Choose They said no. The case leaves the queue, 5 Mar is
+  Booked, and Calls says that everyone has heard. He was last told that it can't go ahead. Withdraw the
+  offer, in place of the no, does bring the call.
+- **An answer drops a new contact's call.** Ring Hōne with an offer, change the contact to Rewi, and
+  choose They said no. Rewi's call goes, warning and all, though it may be Hōne who answered.
+- **Two tangihanga can have the same spaces with no warning.** In bug 6, the form says only "No change
+  to the queue". The chart then draws one block from Tuesday to Friday, under Kuia Mere's name alone.
+- **A stricter tikanga brings back what's long past.** Ring Whaea Rina, and leave her class undecided.
+  On 31 Mar, untick "May share the grounds" for classes. The class of 2 Mar is back as Must move, with a
+  call that asks its guests not to set out.
+- **Arrow keys in Kind change the need to Beds** as they pass Overnight stay. A new class is then saved
+  as "20 guests sleeping" unless she notices, and is offered only other spaces that have beds.
+- **A neighbour can be removed while a family's call is about it.** Offer Kōwhai School for the
+  tournament, make the calls, record its refusal, and remove it. Tama's call says "We can no longer
+  offer a space that's since been removed at a former neighbour".
+- **One click hides that the saved diary couldn't be read.** With the stored text cut short, the page
+  says so and shows the example. Extend by a day then saves the example, and the warning goes. The
+  browser keeps a second entry, "desk.unread", but the page has no way to get at it.
