@@ -50,6 +50,12 @@ pub fn correct(tab: BrowserTab, title: Str, entries: [(Str, Str)], then: Str = "
   go_to(tab, then)
 }
 
+pub fn make_every_call(tab: BrowserTab) {
+  go_to(tab, "Calls")
+  for who in people(tab) { tab.click("Called {who}") }
+  go_to(tab, "Queue")
+}
+
 // Who's to be rung, in the calls that are showing.
 pub fn people(tab: BrowserTab) -> List<Text> { tab.texts(css(".who strong")) }
 

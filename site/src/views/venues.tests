@@ -1,7 +1,7 @@
 import test_tabs { BrowserTab, css, open_tab, wait }
 import ../steps { agree, cases_at, correct, go_to, health_hui, hold, linked, open_case }
 import ../steps { fill_in_booking, open_saved_example, people, pick, scripts, second_button }
-import ../steps { settle_at, tournament }
+import ../steps { make_every_call, settle_at, tournament }
 
 with test_tabs
 
@@ -22,12 +22,6 @@ fn is_told_to_wait(tab: BrowserTab, title: Str, venue: Str) -> Bool {
   said.contains("{venue} hasn't confirmed")
     and said.contains("Ask the guests not to set out yet.")
     and not ["held for them", "holding", "going ahead"].any(it => said.contains(it))
-}
-
-fn make_every_call(tab: BrowserTab) {
-  go_to(tab, "Calls")
-  for who in people(tab) { tab.click("Called {who}") }
-  go_to(tab, "Queue")
 }
 
 test "ringing a neighbour only makes it asked, and it's then chased each day" {
@@ -296,4 +290,54 @@ test "two weeks of one booking have their dates on a neighbour's call, and are a
   go_to(tab, "Queue")
   expect tab.texts(css(".stage-settled .case-button small")) == ["Tue 9 Mar, at Te Pae Marae"]
   expect cases_at(tab, "venue") == ["Trustees"]
+}
+
+fn settle_at_the_school() -> BrowserTab {
+  tab = open_saved_example()
+  settle_at(tab, tournament, school)
+  make_every_call(tab)
+  tab
+}
+
+test "a no to more spaces gives back only those, and the rest stays confirmed" {
+  tab = settle_at_the_school()
+  tab.click("Change this arrangement")
+  tab.click("Something else…")
+  for space in ["Hall", "Sports ground"] { tab.click(space) }
+  tab.click("Hold this for Tama")
+  make_every_call(tab)
+  tab.click("They said no")
+  expect scripts(tab) == [
+    "We no longer need Hall for Kī-o-rahi tournament (80 guests), Thu 4 Mar, morning to evening.",
+  ]
+  tab.click("Called {dean}")
+  expect cases_at(tab, "settled") == [tournament] and people(tab).is_empty()
+  expect tab.texts(css(".case .spot"))
+    == ["Thu 4 Mar, morning to evening · Sports ground at Kōwhai School"]
+  expect replies(tab) == ["Kōwhai School has confirmed."]
+}
+
+const ground_on_thursday = "Sports ground for Kī-o-rahi tournament (80 guests), Thu 4 Mar"
+
+test "a booking that's made longer gives nothing back, until it's cancelled" {
+  tab = settle_at_the_school()
+  correct(tab, tournament, [("Until, time of day", "night")])
+  expect people(tab) == [dean, "Tama"] and scripts(tab).size == 2
+  expect scripts(tab)[0] == "Ask them to hold {ground_on_thursday}, all day and night."
+  make_every_call(tab)
+  tab.click("Cancel the gathering")
+  expect scripts(tab).filter(it => it.starts_with("We no longer need"))
+    == ["We no longer need {ground_on_thursday}, all day and night."]
+}
+
+test "a booking that's made shorter gives back just the time that it has left" {
+  tab = settle_at_the_school()
+  correct(tab, tournament, [("Until, time of day", "afternoon")])
+  expect people(tab) == [dean, "Tama"] and scripts(tab).size == 3
+  expect scripts(tab)[..2] == [
+    "Confirm {ground_on_thursday}, morning and afternoon.",
+    "We no longer need {ground_on_thursday}, evening.",
+  ]
+  make_every_call(tab)
+  expect cases_at(tab, "settled") == [tournament] and people(tab).is_empty()
 }
