@@ -232,6 +232,27 @@ pub proof fn nothing_is_kept_for_nobody(
   }
 }
 
+// Nor is it told to let go of a space, at any moment, that the booking still has or is offered.
+pub proof fn nothing_still_needed_is_given_back(
+  diary: Diary,
+  told: Told,
+  today: Int,
+  booking: Booking,
+  space: SpaceId,
+  slot: Int,
+) {
+  require diary.bookings.has(booking)
+  require is_booked(booking, space, slot) or is_offered(booking, space, slot)
+
+  claim if calls_to_make(diary, told, today) returns calls {
+    every call in calls {
+      if call.message is :neighbour(_, _, released) {
+        every it in released { it.booking != booking.id or not covers(it.spot, space, slot) }
+      }
+    }
+  }
+}
+
 // A family that never agreed to share, and loses the offer that it had instead, is back in the
 // queue, however late it is.
 pub proof fn a_lost_offer_reopens_its_case(diary: Diary, today: Int, booking: Booking) {
