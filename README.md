@@ -122,9 +122,10 @@ The first two rules leave out a booking that's said to have gone ahead.
   only tested.
 - **A neighbour that hasn't said yes is on the list** on each day that it isn't noted as asked about
   that booking, while the place is open and yet to pass.
-- **A neighbour hears what we no longer need,** unless the time has passed or it has closed all of it.
-  It isn't proved that the call gives back only that, and it can give back a space that's still booked
-  (bug 1).
+- **A neighbour hears what we no longer need,** of what it's noted as keeping, unless the time has
+  passed or it has closed it.
+- **It's never told that we no longer need what the same booking still has** there, booked or on offer,
+  in any space at any moment.
 
 ### Where the proofs stop
 
@@ -171,6 +172,8 @@ this version has saved can't be opened by the one before.
   when they refuse, or the booking gives up the place, even if that's later held again. A correction
   that keeps some of the place doesn't end it, so correcting it back needs no new yes. But once the
   neighbour has been told that we no longer need some of it, the yes covers only what's left.
+- What's given back is just the spaces and times that the booking has left, which may take several
+  lines. A booking that's made longer or larger gives nothing back.
 - A case with an unconfirmed booking is **Waiting on the venue**, unless it's to be decided or awaiting
   an answer. If the date passes, the case and the family's call ask whether it went ahead.
 - The chart draws such a booking as **Waiting on the venue** too, unless it must move or is said to have

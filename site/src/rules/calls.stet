@@ -9,7 +9,7 @@ import ./diary { Diary }
 import ./grounds { Grounds }
 import ./marae { Marae, Neighbour }
 import ./span { day_of }
-import ./spot { Spot, VenueId, home }
+import ./spot { SpaceId, Spot, VenueId, home }
 import ./tangihanga { TangihangaId }
 
 // What a family should know about one of its bookings.
@@ -247,6 +247,7 @@ pub fn calls_to_make(diary: Diary, told: Told, today: Int) -> List<Call> {
   claim every call in result { says_only(call, updates(diary, told, today)) }
   claim every call in result { is_in_time(call) }
   claim gives_back_all_unwanted(diary, told, today, result)
+  claim every call in result { gives_back_only_unwanted(diary, call) }
   claim asks_all_unanswered(diary, told, today, result)
 
   var found = neighbour_calls(diary, told, today) + family_calls(diary, told, today)
@@ -315,25 +316,73 @@ spec fn is_in_time(call: Call) -> Bool {
 // Each neighbour hears of whatever it's keeping for a booking that no longer has it.
 spec fn gives_back_all_unwanted(diary: Diary, told: Told, today: Int, calls: [Call]) -> Bool {
   every neighbour in diary.grounds.marae.neighbours {
-    every kept in told.neighbours {
-      if may_be_keeping(diary.grounds.marae, neighbour, kept, today) and is_unwanted(diary, kept) {
-        any call in calls { gives_back(call, neighbour, kept) }
+    has_all_unwanted(diary, told, neighbour, today, [])
+      or any call in calls { gives_back_all(diary, told, neighbour, today, call) }
+  }
+}
+
+spec fn gives_back_all(
+  diary: Diary,
+  told: Told,
+  neighbour: Neighbour,
+  today: Int,
+  call: Call,
+) -> Bool {
+  call.phone == neighbour.phone
+    and call.message is :neighbour(_, _, released)
+    and has_all_unwanted(diary, told, neighbour, today, released)
+}
+
+spec fn has_all_unwanted(
+  diary: Diary,
+  told: Told,
+  neighbour: Neighbour,
+  today: Int,
+  released: [Request],
+) -> Bool {
+  every kept in told.neighbours {
+    every space in kept.spot.spaces {
+      every slot in kept.spot.span.first..=kept.spot.span.last {
+        if is_kept_in_vain(diary, neighbour, kept, space, slot, today) {
+          any it in released { it.booking == kept.booking and it.spot.uses(space, slot) }
+        }
       }
     }
   }
 }
 
-spec fn is_unwanted(diary: Diary, kept: Request) -> Bool {
-  every it in diary.bookings {
-    it.id != kept.booking
-      or not (it.held == kept.spot or (it.standing == :on and it.spot == kept.spot))
+spec fn is_kept_in_vain(
+  diary: Diary,
+  neighbour: Neighbour,
+  kept: Request,
+  space: SpaceId,
+  slot: Int,
+  today: Int,
+) -> Bool {
+  kept.spot.venue == neighbour.id
+    and day_of(slot) >= today
+    and (every it in diary.grounds.marae.neighbours {
+      every closed in it.closed { not closed.uses(space, slot) }
+    })
+    and not is_needed(diary, kept.booking, space, slot)
+}
+
+spec fn is_needed(diary: Diary, id: BookingId, space: SpaceId, slot: Int) -> Bool {
+  any it in diary.bookings {
+    it.id == id
+      and ((it.standing == :on and it.spot.uses(space, slot))
+        or (it.held is some(held) and held.uses(space, slot)))
   }
 }
 
-spec fn gives_back(call: Call, neighbour: Neighbour, kept: Request) -> Bool {
-  call.phone == neighbour.phone
-    and call.message is :neighbour(_, _, released)
-    and released.has(kept)
+spec fn gives_back_only_unwanted(diary: Diary, call: Call) -> Bool {
+  if call.message is :neighbour(_, _, released) {
+    every it in released { is_unwanted(diary, it) }
+  }
+}
+
+spec fn is_unwanted(diary: Diary, request: Request) -> Bool {
+  every it in diary.bookings { it.id != request.booking or not it.blocks(request.spot) }
 }
 
 // One call covers all of a party's bookings that have the same contact.
@@ -343,7 +392,7 @@ fn family_calls(diary: Diary, told: Told, today: Int) -> List<Call> {
   }
 
   claim every call in result { says_only(call, updates(diary, told, today)) }
-  claim every call in result { is_in_time(call) }
+  claim every call in result { is_in_time(call) and call.message is :family(_) }
 
   in_order = updates(diary, told, today).sorted_by(it => it.booking.spot.span.first)
   var by_contact = Map<(Int, Text, Text), List<Update>>()
@@ -383,6 +432,7 @@ fn neighbour_calls(diary: Diary, told: Told, today: Int) -> List<Call> {
   claim every call in result { is_in_time(call) }
   claim every call in result { call.message is :neighbour(_, _, _) }
   claim gives_back_all_unwanted(diary, told, today, result)
+  claim every call in result { gives_back_only_unwanted(diary, call) }
   claim asks_all_unanswered(diary, told, today, result)
 
   needed = told.enquiries(diary.bookings)
@@ -403,11 +453,11 @@ fn neighbour_call(
     }
   }
 
-  claim every kept in told.neighbours {
-    if may_be_keeping(diary.grounds.marae, neighbour, kept, today)
-        and every it in needed { not is_same_place(kept, it.request) } {
-      result is some(call) and gives_back(call, neighbour, kept)
-    }
+  claim if result is some(call) { gives_back_only_unwanted(diary, call) }
+  claim if result is some(call) {
+    gives_back_all(diary, told, neighbour, today, call)
+  } else {
+    has_all_unwanted(diary, told, neighbour, today, [])
   }
 
   marae = diary.grounds.marae
@@ -416,10 +466,7 @@ fn neighbour_call(
       and told.is_owed(it, today)
       and not marae.is_closed(it.request.spot)
   )
-  released = told.neighbours.filter(
-    it => may_be_keeping(marae, neighbour, it, today)
-      and not needed.any(other => is_same_place(it, other.request))
-  )
+  released = to_give_back(diary, told, neighbour, today)
   departure =
     try (wanted.map(it => it.request) + released).map(it => departure_for(diary, it)).min()
   Call {
@@ -433,6 +480,59 @@ fn neighbour_call(
     departure,
     message: :neighbour(neighbour.id, wanted, released),
   }
+}
+
+fn to_give_back(diary: Diary, told: Told, neighbour: Neighbour, today: Int) -> List<Request> {
+  claim every it in result { is_unwanted(diary, it) }
+  claim has_all_unwanted(diary, told, neighbour, today, result)
+
+  marae = diary.grounds.marae
+  kept = told.neighbours.filter(it => may_be_keeping(marae, neighbour, it, today))
+  unwanted_parts(diary, kept).filter(it => may_be_keeping(marae, neighbour, it, today))
+}
+
+// The parts of what a neighbour is keeping that their bookings no longer have. Where a booking and
+// its offer overlapped, that's only given once.
+fn unwanted_parts(diary: Diary, kept: [Request]) -> List<Request> {
+  claim every part in result { is_unwanted(diary, part) }
+  claim every part in result {
+    any it in kept { part.spot.venue == it.spot.venue }
+  }
+
+  claim every it in kept { is_accounted_for(diary, it, result) }
+
+  var parts = List<Request>()
+  for done, request in kept {
+    invariant every part in parts { is_unwanted(diary, part) }
+    invariant every part in parts {
+      any it in kept { part.spot.venue == it.spot.venue }
+    }
+
+    invariant every it in kept[..done] { is_accounted_for(diary, it, parts) }
+
+    parts += request.without(places_of(diary, request.booking) + spots_for(request.booking, parts))
+  }
+
+  parts
+}
+
+spec fn is_accounted_for(diary: Diary, kept: Request, parts: [Request]) -> Bool {
+  every space in kept.spot.spaces {
+    every slot in kept.spot.span.first..=kept.spot.span.last {
+      is_needed(diary, kept.booking, space, slot)
+        or any it in parts { it.booking == kept.booking and it.spot.uses(space, slot) }
+    }
+  }
+}
+
+fn Request.without(self, others: [Spot]) -> List<Request> {
+  @spot.without_any(others).map(spot => Request { ..self, spot })
+}
+
+fn places_of(diary: Diary, id: BookingId) -> List<Spot> { diary.booking(id)?.places() else [] }
+
+fn spots_for(id: BookingId, requests: [Request]) -> List<Spot> {
+  requests.filter(it => it.booking == id).map(it => it.spot)
 }
 
 // One who has been asked is chased the next day. It only hears of the family's yes after its own.
@@ -536,7 +636,7 @@ fn departure_for(diary: Diary, request: Request) -> Int {
 }
 
 // Notes what was said in a call. If things have changed since it was listed, another is owed.
-pub fn Told.note(edit self, message: Message, today: Int) {
+pub fn Told.note(edit self, diary: Diary, message: Message, today: Int) {
   // No family is taken to have heard anything that wasn't in the call.
   claim every id: BookingId {
     @families.get(id) == (old @families).get(id)
@@ -548,19 +648,28 @@ pub fn Told.note(edit self, message: Message, today: Int) {
     :family(said) => for update in said { @hear(update) }
     :neighbour(_, wanted, released) => {
       requests = wanted.map(it => it.request)
-      mentioned = requests + released
-      @neighbours.retain(it => not mentioned.any(other => is_same_place(it, other)))
-      @neighbours += requests
+      @note_kept(diary, requests, released)
       @questions.retain(
-        it => not mentioned.any(
-          other => it.booking == other.booking and it.terms.spot == other.spot
-        )
+        it => not spots_for(it.booking, requests).has(it.terms.spot)
+          and not spots_for(it.booking, released).any(spot => spot.clashes_with(it.terms.spot))
       )
       @questions += wanted
         .filter(it => it.reply != :confirmed)
         .map(it => Question { booking: it.request.booking, terms: it.request.terms(), day: today })
     }
   }
+}
+
+// Of a place that a booking has left, a neighbour goes on keeping just what hasn't been given back
+// or asked for as part of another.
+fn Told.note_kept(edit self, diary: Diary, requests: [Request], released: [Request]) {
+  @neighbours.retain(it => not requests.any(other => is_same_place(it, other)))
+  @neighbours += requests
+  current = @neighbours.filter(it => places_of(diary, it.booking).has(it.spot))
+  mentioned = current + released
+  @neighbours = @neighbours.flat_map(
+    it => it.without(if current.has(it) { [] } else { spots_for(it.booking, mentioned) })
+  )
 }
 
 // A question lapses with its answer, or with the place that it was about, so it's never taken for a

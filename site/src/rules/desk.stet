@@ -336,7 +336,7 @@ pub fn Desk.note_no_answer(edit self, call: Call, today: Int) {
 pub fn Desk.tries_at(self, call: Call) -> Tries? { @tries.first_where(it => it.is_for(call)) }
 
 fn Desk.note(edit self, message: Message, today: Int) {
-  @told.note(message, today)
+  @told.note(@diary, message, today)
   if message is :neighbour(_, _, released) {
     for request in released { @diary.give_back(request.booking, request.spot) }
   }

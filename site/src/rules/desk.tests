@@ -31,6 +31,13 @@ fn asked_next_door(desk: Desk) -> (List<Bool>, Int)? {
   (wanted.map(it => it.request.is_firm), released.size)
 }
 
+// The first and last slot of each thing that the neighbour is to be told we no longer need.
+fn given_back(desk: Desk) -> List<(Int, Int)> {
+  owed(desk)
+    .flat_map(call => if call.message is :neighbour(_, _, released) { released } else { [] })
+    .map(it => (Int(it.spot.span.first), Int(it.spot.span.last)))
+}
+
 fn make_calls(edit desk: Desk) {
   for call in owed(desk) { desk.note_call(call, [], today) }
   expect owed(desk).is_empty()
@@ -327,4 +334,35 @@ test "an answer counts as having rung about all of its case, and nothing of anot
     owed(desk).first_where(it => it.who == "Pita at Next door") else panic("Pita isn't to be rung")
   expect not call.is_about(hui)
   expect call.message is :neighbour(_, wanted, released) and (wanted.size, released.size) == (1, 1)
+}
+
+test "what a booking and its offer both had next door is given back once" {
+  var (desk, hui) = displaced()
+  agree(edit desk.diary, hui, all_day(their_hall, 12))
+  offer(edit desk.diary, hui, Spot {
+    ..all_day(their_hall, 12),
+    span: Span { first: 50, last: 53 },
+  })
+
+  make_calls(edit desk)
+  correct_to(edit desk, hui, 15, Spot {
+    ..all_day(their_hall, 12),
+    span: Span { first: 49, last: 49 },
+  })
+
+  expect given_back(desk) == [(48, 48), (50, 51), (52, 53)]
+  make_calls(edit desk)
+  desk.diary.remove(hui)
+  expect given_back(desk) == [(49, 49)]
+}
+
+test "a question about time that has since been given back doesn't count as having asked for it" {
+  var (desk, hui) = displaced()
+  whole_day = all_day(their_hall, 12)
+  agree(edit desk.diary, hui, whole_day)
+  make_calls(edit desk)
+  correct_to(edit desk, hui, 15, Spot { ..whole_day, span: Span { first: 48, last: 48 } })
+  make_calls(edit desk)
+  correct_to(edit desk, hui, 15, whole_day)
+  expect replies(desk) == [:not_asked] and given_back(desk).is_empty()
 }

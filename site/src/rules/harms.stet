@@ -227,7 +227,7 @@ pub proof fn nothing_is_kept_for_nobody(
     any call in calls {
       call.phone == neighbour.phone
         and call.message is :neighbour(_, _, released)
-        and released.has(kept)
+        and any it in released { it.booking == kept.booking and covers(it.spot, space, slot) }
     }
   }
 }
