@@ -1,6 +1,7 @@
 import test_tabs { BrowserTab, css, open_tab, role, wait }
 import ../steps { agree, birthday, cases_at, class, go_to, headlines, health_hui, hold, linked }
 import ../steps { correct, open_case, open_saved_example, people, pick, tournament, unveiling }
+import ../steps { make_every_call }
 
 with test_tabs
 
@@ -266,4 +267,47 @@ test "a neighbour who doesn't pick up hasn't been asked, and its count goes with
   tab.click("Hall")
   tab.click("Hold this for Mereana")
   expect people(tab).has("Dean Harris at Kōwhai School") and tries(tab).is_empty()
+}
+
+// Mereana and Rewi have both been warned, and then one of them agrees to a move for both.
+fn agree_with_two_contacts(headline: Str) -> BrowserTab {
+  tab = open_saved_example()
+  correct(tab, "Land trust hui", [("Who to ring", "Rewi")])
+  make_every_call(tab)
+  agree(tab, linked, headline)
+  expect people(tab).has("Mereana") and people(tab).has("Rewi")
+  if each(false, true) { make_every_call(tab) }
+  tab
+}
+
+const stay_home = "Ask the guests not to set out until we've found another way."
+
+test "both contacts are warned when a new date is lost, whether or not they were rung about it" {
+  tab = agree_with_two_contacts("Wed 17 Mar")
+  tab.click("Enter another tangihanga")
+  tab.type("Tangihanga for", "Kuia Mere")
+  tab.type("From", "2027-03-16")
+  tab.type("Until", "2027-03-18")
+  tab.click("Set aside")
+  go_to(tab, "Calls")
+  expect people(tab) == ["Mereana", "Rewi"]
+  expect lines(tab) == [
+    "Owners' overnight stay: Wharenui and Wharekai are set aside for the tangihanga for Kuia Mere. "
+      + "It can't go ahead as booked for Wed 17 Mar, evening and overnight. {stay_home}",
+    "Land trust hui: Wharenui is set aside for the tangihanga for Kuia Mere. It can't go ahead as "
+      + "booked for Thu 18 Mar, morning and afternoon. {stay_home}",
+  ]
+  make_every_call(tab)
+  expect people(tab).is_empty()
+}
+
+test "both contacts are warned when the neighbour that they agreed to can't take them" {
+  tab = agree_with_two_contacts("Te Pae Marae")
+  tab.click("The venue can't take them")
+  refusal = "Te Pae Marae can't take them there at that time. It can't go ahead as booked for"
+  expect people(tab) == ["Mereana", "Rewi"]
+  expect lines(tab) == [
+    "Owners' overnight stay: {refusal} Wed 3 Mar, evening and overnight. {stay_home}",
+    "Land trust hui: {refusal} Thu 4 Mar, morning and afternoon. {stay_home}",
+  ]
 }
