@@ -95,16 +95,17 @@ A booking is *over* once its date has passed and there's nothing left to decide.
 ### Calls to families
 
 - **A displaced family is on the list to be warned,** under its own contact and number, unless it's
-  noted as warned. That note may be about an earlier date that it lost (bug 2). The call to a family
-  that could share the grounds is only tested.
+  noted as warned, and as having been given no place since. The call to a family that could share the
+  grounds is only tested.
 - **Each offer brings a call,** and another if a funeral comes over it. Once it has passed, a call asks
   whether it went ahead. An offer doesn't replace the warning: if that's still owed, the call has both.
-- **A family that's noted as expecting a place is rung** if it loses that place before the date.
+- **A family that's noted as expecting a place is rung** if it loses that place before the date. That
+  takes in a place that it agreed to, and hasn't yet been rung about.
 - **A new name or number is rung,** if the booking is in the queue and isn't over.
 - **Called counts only what was in the call, and No answer tells nobody anything.** A family that has
   just answered an offer is taken to know how it stands, unless the offer was to more than one contact.
 - **The calls are in order** of when they're due. A family's is due by the day that its guests would
-  set out, even for a date that has since changed, and a neighbour's by the day that it's about.
+  set out, even for a date that it heard or agreed to and that has since changed, and a neighbour's by the day that it's about.
 
 ### Neighbours
 
@@ -183,11 +184,14 @@ this version has saved can't be opened by the one before.
   first call is marked as made, the call stays.
 - A neighbour who has been asked is chased each day, until they answer or the place's last day is past.
 - A call with an offer also gives the warning, if the booking must move and its contact hasn't had it.
+- A warning is about one place. Once a booking has agreed to another, or its time or spaces have been
+  corrected, each contact is warned afresh of a loss, even if the call about the change was never made.
 - **No answer** tells nobody anything. Its count clears when the call is made or no longer needed, or
   its name or number changes. A neighbour's answer for one case leaves the count on a call about others.
 - In an older diary, moves that were agreed count as confirmed, and offers don't. A neighbour who had
   been rung about an offer is chased at once. A family with an offer is rung again with the warning,
-  unless the calls made show that it had one.
+  unless the calls made show that it had one. So is one of several contacts whose booking has moved,
+  since its warning may have been about the earlier date.
 
 ## Smaller rules
 

@@ -256,11 +256,11 @@ test "an agreement that the first version saved stands for the days as they were
   if is_on_friday { move_class_to_friday(tab) }
   agree(tab, class, "Go ahead as booked")
   saved = tab.stored(:unsent, "desk") else ""
-  expect saved.contains(`"stet_version":3,`)
+  expect saved.contains(`"stet_version":4,`)
   tab.store(
     :unsent,
     "desk",
-    saved.replace(`"stet_version":3,`, "").replace("_funerals", "_unknown"),
+    saved.replace(`"stet_version":4,`, "").replace("_funerals", "_unknown"),
   )
   tab.reload()
   expect cases_at(tab, "settled") == [class]

@@ -37,6 +37,8 @@ pub data Update {
   // Whether those days have come over what it's being asked about.
   is_overtaken: Bool,
   is_new_contact: Bool,
+  // The places that it has been given since its contact heard that.
+  new_places: List<Spot>,
   // Whether it must move from where it's booked while an offer is held, and if its contact knows.
   warning: Warning,
   // Its places that a neighbour has yet to confirm, and those confirmed since the family last
@@ -71,6 +73,9 @@ pub data Told {
   funerals: Map<BookingId, List<TangihangaId>> = Map(),
   // The bookings whose name or number to ring has changed, and hasn't been rung since.
   new_contacts: List<BookingId> = [],
+  // The places that each booking has been given, by a yes or a correction, since its contact last
+  // heard. The family may be counting on them, and what it heard wasn't about them.
+  new_places: Map<BookingId, List<Spot>> = Map(),
   // The bookings whose family knew that it must move, when it last heard of an offer.
   warned: List<BookingId> = [],
   // The places that each family was last told a neighbour hadn't confirmed.
@@ -121,6 +126,18 @@ pub fn Told.heard(self, booking: Booking) -> News {
   @families.get(booking.id) else :going_ahead(booking.spot)
 }
 
+pub fn Told.new_places_of(self, id: BookingId) -> List<Spot> { @new_places.get(id) else [] }
+
+pub fn Told.note_new_place(edit self, id: BookingId, spot: Spot) {
+  @new_places[id] = @new_places_of(id) + [spot]
+}
+
+// Whether a family knows that its booking can't go ahead in the place that it has now.
+pub fn Told.is_warned(self, booking: Booking) -> Bool {
+  (@heard(booking) == :must_move or @warned.has(booking.id))
+    and @new_places_of(booking.id).is_empty()
+}
+
 // Whether a funeral's own days have come over a family's offer, or else its booking, since that was
 // last put to it.
 pub fn Told.has_missed_a_funeral(self, grounds: Grounds, booking: Booking) -> Bool {
@@ -160,6 +177,7 @@ pub fn Told.update(self, grounds: Grounds, booking: Booking, news: News) -> Upda
     funerals: grounds.funerals_during(booking.held else booking.spot),
     is_overtaken: is_overtaken(grounds, booking) or @has_missed_a_funeral(grounds, booking),
     is_new_contact: @new_contacts.has(booking.id),
+    new_places: @new_places_of(booking.id),
     warning: @warning_for(grounds, booking),
     unconfirmed: unconfirmed_places(grounds, booking),
     confirmed: @confirmed_since(booking),
@@ -169,8 +187,7 @@ pub fn Told.update(self, grounds: Grounds, booking: Booking, news: News) -> Upda
 fn Told.warning_for(self, grounds: Grounds, booking: Booking) -> Warning {
   if booking.held is none or booking.went_ahead { return :not_needed }
   if trouble(grounds, booking) is not some(:must_move(_)) { return :not_needed }
-  was_warned = @heard(booking) == :must_move or @warned.has(booking.id)
-  if was_warned and not @new_contacts.has(booking.id) { :given } else { :owed }
+  if @is_warned(booking) and not @new_contacts.has(booking.id) { :given } else { :owed }
 }
 
 // A place that it has to leave, or that it has been to, is no longer waiting on anyone.
@@ -202,12 +219,14 @@ pub fn updates(diary: Diary, told: Told, today: Int) -> List<Update> {
   diary.bookings.filter_map(booking => {
     (heard, news) = (told.heard(booking), news_of(diary, booking, today))
     has_happened = news is :going_ahead(spot) and day_of(spot.span.last) < today
-    is_expected = heard.place() is some(spot) and day_of(spot.span.last) >= today
+    new_places = told.new_places_of(booking.id)
+    is_expected = expected_places(heard, new_places).any(it => day_of(it.span.last) >= today)
     is_asked_again =
       news is :offered(_, _) | :could_share and told.has_missed_a_funeral(diary.grounds, booking)
     knows_of_venues = told.confirmed_since(booking).is_empty()
       and told.heard_unconfirmed(booking.id) == unconfirmed_places(diary.grounds, booking)
     is_known = heard == news
+      and new_places.all(it => news.place() == it)
       and knows_of_venues
       and told.warning_for(diary.grounds, booking) != :owed
       and not is_asked_again
@@ -215,6 +234,11 @@ pub fn updates(diary: Diary, told: Told, today: Int) -> List<Update> {
     if is_known or (has_happened and not is_expected) { return none }
     told.update(diary.grounds, booking, news)
   })
+}
+
+// Until it's rung, a family may set out for the place that it last heard of, or for a newer one.
+fn expected_places(heard: News, new_places: [Spot]) -> List<Spot> {
+  if heard.place() is some(spot) { [spot] + new_places } else { copy new_places }
 }
 
 // Whether it says so, if its news is of a place that a neighbour hasn't confirmed.
@@ -301,7 +325,7 @@ spec fn asks(call: Call, neighbour: Neighbour, enquiry: Enquiry) -> Bool {
 spec fn is_in_time(call: Call) -> Bool {
   match call.message {
     :family(said) => every it in said {
-      sets_out_no_sooner(it.booking, call.departure) and match it.heard {
+      sets_out_no_sooner(it.booking, call.departure) and (every spot in it.new_places { call.departure <= sets_out(it.booking, spot) }) and match it.heard {
         :going_ahead(spot) | :awaiting_venue(spot) | :offered(spot, _) | :offer_passed(spot) =>
           call.departure <= sets_out(it.booking, spot)
         else => true
@@ -421,11 +445,11 @@ fn contact_for(booking: Booking) -> (Int, Text, Text) {
   (Int(booking.party), booking.gathering.contact, booking.gathering.phone)
 }
 
-// Until it's rung, a family will set out for the place that it last heard of.
 fn first_departure(update: Update) -> Int {
   booking = update.booking
-  expected = update.heard.place() else return booking.departure()
-  min(booking.departure(), booking.departure_for(expected))
+  expected = expected_places(update.heard, update.new_places)
+  soonest = expected.map(it => booking.departure_for(it)).min() else return booking.departure()
+  min(booking.departure(), soonest)
 }
 
 fn neighbour_calls(diary: Diary, told: Told, today: Int) -> List<Call> {
@@ -683,6 +707,7 @@ pub fn Told.drop_lapsed_questions(edit self, diary: Diary) {
 pub fn Told.hear(edit self, update: Update) {
   @families[update.booking.id] = update.news
   @funerals[update.booking.id] = copy update.funerals
+  _ = @new_places.swap_remove(update.booking.id)
   @warned.retain(id => id != update.booking.id)
   if update.warning != :not_needed { @warned.push(update.booking.id) }
   @unconfirmed[update.booking.id] = copy update.unconfirmed
@@ -698,14 +723,15 @@ pub fn Told.hear_by_answering(edit self, take update: Update) {
   @hear(update)
 }
 
-// Unless the last thing that a family heard is the truth, a displaced booking has a call on the
-// list.
+// Unless the last thing that a family heard was a warning about this very place, a displaced
+// booking has a call on the list.
 pub proof fn the_displaced_are_warned(diary: Diary, told: Told, today: Int, booking: Booking) {
   require diary.bookings.has(booking) and booking.held is none
   require is_displaced(diary.grounds, booking, today)
 
   spec warning = told.update(diary.grounds, booking, :must_move)
-  claim if told.heard(booking) != :must_move and calls_to_make(diary, told, today) returns calls {
+  spec is_news = told.heard(booking) != :must_move or not told.new_places_of(booking.id).is_empty()
+  claim if is_news and calls_to_make(diary, told, today) returns calls {
     any call in calls { passes_on(call, warning) }
   }
 }
@@ -765,6 +791,7 @@ pub proof fn no_offer_replaces_the_warning(diary: Diary, told: Told, today: Int,
   require diary.bookings.has(booking) and booking.held is not none and not booking.went_ahead
   require is_displaced(diary.grounds, booking, today)
   require told.new_contacts.has(booking.id)
+    or not told.new_places_of(booking.id).is_empty()
     or (told.heard(booking) != :must_move and not told.warned.has(booking.id))
 
   spec update = told.update(diary.grounds, booking, news_of(diary, booking, today))

@@ -22,8 +22,40 @@ pub data Desk {
 
 pub Desk is Json {
   is_saved = true
+  version = 4
+  fn upgrade(take old: DeskV3) -> Desk { upgraded_from_third(old) }
+}
+
+// The third version didn't note a place that was agreed after a family was last rung.
+data DeskV3 {
+  diary: Diary,
+  told: Told = Told {},
+  made_calls: List<MadeCall> = [],
+  tries: List<Tries> = [],
+  is_example: Bool = false,
+}
+
+pub DeskV3 is Json {
   version = 3
-  fn upgrade(take old: DeskV2) -> Desk { upgraded_again(old) }
+  fn upgrade(take old: DeskV2) -> DeskV3 { upgraded_again(old) }
+}
+
+fn upgraded_from_third(take third: DeskV3) -> Desk {
+  var DeskV3 { diary, told, made_calls, tries, is_example } = take third
+  for booking in diary.bookings {
+    if may_have_old_news(diary, told, booking) { told.note_new_place(booking.id, booking.spot) }
+  }
+
+  Desk { diary, told, made_calls, tries, is_example }
+}
+
+// One of several contacts may last have heard that it was off before it moved. There's no telling.
+fn may_have_old_news(diary: Diary, told: Told, booking: Booking) -> Bool {
+  booking.standing == :on
+    and booking.first_spot is not none
+    and (told.is_warned(booking) or told.heard(booking) is :waiting | :cancelled)
+    and diary.linked_with(booking.id)
+      .any(it => not has_same_contact(it.gathering, booking.gathering))
 }
 
 // The second version didn't record a neighbour's answer.
@@ -39,14 +71,14 @@ pub DeskV2 is Json {
   fn upgrade(take old: DeskV1) -> DeskV2 { upgraded(old) }
 }
 
-fn upgraded_again(take second: DeskV2) -> Desk {
+fn upgraded_again(take second: DeskV2) -> DeskV3 {
   var DeskV2 { diary, told, made_calls, is_example } = take second
   diary.confirm_agreed_moves()
   told.questions = told.neighbours
     .filter(it => not it.is_firm)
     .map(it => Question { booking: it.booking, terms: it.terms(), day: none })
   told.warned = diary.bookings.filter(it => shows_a_warning(made_calls, it)).map(it => it.id)
-  Desk { diary, told, made_calls, is_example }
+  DeskV3 { diary, told, made_calls, is_example }
 }
 
 // Once a family had heard an offer, only the record of calls showed that it had been warned first.
@@ -166,6 +198,9 @@ pub fn Desk.answer(edit self, party: PartyId, answer: Answer, today: Int) {
     invariant every it in asked[..done] { @told.families.has(it.id) }
 
     @told.families[booking.id] = @told.heard(booking)
+    if answer is :yes | :already_agreed | :went_ahead and booking.held is some(held) {
+      @told.note_new_place(booking.id, held)
+    }
   }
 
   end_offer(edit @diary, party, answer, unaware, today)
@@ -312,9 +347,16 @@ fn Desk.revise(edit self, id: BookingId, take gathering: Gathering, take spot: S
     @told.heard(@diary.bookings[at]) == (old @told).heard(before)
   }
 
-  before = @diary.booking(id)
+  before = @diary.booking(id) else fail Objection.no_such_booking
   @diary.revise(id, gathering, spot, taken)
-  if before is some(booking) and booking.spot != spot { @told.families[id] = @told.heard(booking) }
+  if before.spot == spot { return }
+  heard = @told.heard(before)
+  @told.families[id] = heard
+
+  // News of where it's going ahead shows by itself whether it's out of date.
+  if before.standing == :on and heard is not :going_ahead(_) | :awaiting_venue(_) {
+    @told.note_new_place(id, spot)
+  }
 }
 
 pub fn Desk.note_call(edit self, call: Call, take said: List<Text>, today: Int) {

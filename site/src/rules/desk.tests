@@ -366,3 +366,52 @@ test "a question about time that has since been given back doesn't count as havi
   correct_to(edit desk, hui, 15, whole_day)
   expect replies(desk) == [:not_asked] and given_back(desk).is_empty()
 }
+
+// Mere and Hana have been warned, and one of them has since agreed to days 19 and 20 for both.
+fn moved_with_two_contacts() -> (Desk, List<BookingId>) {
+  var (desk, hui) = displaced()
+  visitors = Gathering { ..gathering(), contact: "Hana" }
+  stay = desk.diary.add(visitors, all_day(hall, 13), :before_tangihanga)
+  desk.diary.link([hui, stay])
+  make_calls(edit desk)
+  agree_on(edit desk, [hui, stay], 19)
+  (desk, [hui, stay])
+}
+
+fn agree_on(edit desk: Desk, ids: [BookingId], day: Int) {
+  party = party_of(desk.diary, ids[0])
+  moves = [0, 1].map(at => Move { booking: ids[at], spot: all_day(hall, day + at) })
+  desk.diary.hold(party, moves, today)
+  desk.answer(party, :already_agreed, today)
+}
+
+test "a call is due by a date that was agreed, even once another has been" {
+  var (desk, ids) = moved_with_two_contacts()
+  agree_on(edit desk, ids, 26)
+  expect owed(desk).map(it => it.departure) == [19, 20]
+}
+
+// The same desk, as the third version would have saved it and this one reads it.
+fn through_third_version(desk: Desk) -> Desk {
+  saved = json.encode(desk)
+  expect saved.contains(`"stet_version":4,`)
+  older = saved.replace(`"stet_version":4,`, `"stet_version":3,`).replace("new_places", "unknown")
+  json.try_decode<Desk>(older) else panic("it was refused")
+}
+
+test "in an older diary, two contacts who may have lost a date that they agreed to are warned" {
+  var (desk, _) = moved_with_two_contacts()
+  is_lost_first = each(false, true)
+  if is_lost_first { set_aside(edit desk.diary, until: 20) }
+  desk = through_third_version(desk)
+  set_aside(edit desk.diary, until: 20)
+  expect news_owed(desk) == [:must_move, :must_move]
+}
+
+test "in an older diary, a lone contact who was warned after a move isn't rung again" {
+  var (desk, hui) = displaced()
+  agree(edit desk.diary, hui, all_day(hall, 19))
+  set_aside(edit desk.diary, until: 20)
+  make_calls(edit desk)
+  expect owed(through_third_version(desk)).is_empty()
+}

@@ -178,7 +178,7 @@ pub proof fn nobody_turns_up_in_vain(
   claim is_displaced(grounds, booking, today)
 }
 
-// No family is left expecting a place that it was promised or offered, and no longer has.
+// No family is left expecting a place that it was promised or offered, or agreed to, and no longer has.
 pub proof fn nobody_counts_on_a_lost_place(
   diary: Diary,
   told: Told,
@@ -194,6 +194,7 @@ pub proof fn nobody_counts_on_a_lost_place(
     or heard == :awaiting_venue(spot)
     or heard == :offered(spot, is_alongside)
     or heard == :offer_passed(spot)
+    or told.new_places_of(booking.id).has(spot)
   require booking.held != spot and not (booking.standing == :on and booking.spot == spot)
 
   claim if calls_to_make(diary, told, today) returns calls {
