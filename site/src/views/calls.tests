@@ -311,3 +311,22 @@ test "both contacts are warned when the neighbour that they agreed to can't take
     "Land trust hui: {refusal} Thu 4 Mar, morning and afternoon. {stay_home}",
   ]
 }
+
+test "an offer doesn't replace the news that a booking has been put off or cancelled" {
+  tab = open_tab("/")
+  hold(tab, class, "Tue 9 Mar")
+  tab.click("Called Whaea Rina")
+  tab.click("Withdraw the offer")
+  is_cancelled = each(false, true)
+  tab.click(if is_cancelled { "Cancel the gathering" } else { "Wait for a date" })
+  has_heard = each(false, true)
+  if has_heard { tab.click("Called Whaea Rina") }
+  if is_cancelled { tab.click("Change this arrangement") }
+  hold(tab, class, "Tue 9 Mar")
+  offer = "Offer Classroom, Tue 9 Mar, evening. It's held for them until they answer."
+  off = "It can't go ahead as booked for Tue 2 Mar, evening."
+  said = if has_heard { offer } else { "{off} {offer} Ask the guests not to set out yet." }
+  expect lines(tab) == ["Te reo class: {said}"]
+  tab.click("Called Whaea Rina")
+  expect lines(tab).is_empty()
+}
