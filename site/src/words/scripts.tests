@@ -46,7 +46,9 @@ fn check(desk: Desk, booking: Booking, belief: Belief) {
   match belief {
     :on(_) if booking.standing == :on and not is_allowed =>
       expect line.contains("It can't go ahead as booked for {span_text(booking.spot.span)}.")
-    :on(spot) if booking.standing != :on or booking.spot != spot => expect not line.is_empty()
+    :on(_) if booking.standing != :on and booking.held != booking.spot =>
+      expect ["It can't go ahead", "It's put off"].any(it => line.contains(it))
+    :on(spot) if booking.spot != spot => expect not line.is_empty()
     else => {}
   }
 }
@@ -116,7 +118,7 @@ fn Run.ring(edit self, call: Call) {
   for at, line in script(@desk.diary.grounds, call, today) {
     booking = said[at].booking
     edit belief = @beliefs[if booking.gathering.title == "second" { 1 } else { 0 }]
-    if booking.standing != :on or line.contains("It can't go ahead") {
+    if ["It can't go ahead", "It's put off"].any(it => line.contains(it)) {
       belief = :off
     } else if ["It's going ahead", "may not stay on"].any(it => line.contains(it)) {
       belief = :on(booking.spot)
