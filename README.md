@@ -183,7 +183,8 @@ this version has saved can't be opened by the one before.
   out. The yes brings another call, and so does having to ask again. If the family answers before that
   first call is marked as made, the call stays.
 - A neighbour who has been asked is chased each day, until they answer or the place's last day is past.
-- A call with an offer also gives the warning, if the booking must move and its contact hasn't had it.
+- A call with an offer also gives the warning, if the booking must move, is put off or is cancelled,
+  and its contact hasn't heard that.
 - A warning is about one place. Once a booking has agreed to another, or its time or spaces have been
   corrected, each contact is warned afresh of a loss, even if the call about the change was never made.
 - **No answer** tells nobody anything. Its count clears when the call is made or no longer needed, or

@@ -39,7 +39,7 @@ pub data Update {
   is_new_contact: Bool,
   // The places that it has been given since its contact heard that.
   new_places: List<Spot>,
-  // Whether it must move from where it's booked while an offer is held, and if its contact knows.
+  // Whether it can't go ahead where it was booked while an offer is held, and if its contact knows.
   warning: Warning,
   // Its places that a neighbour has yet to confirm, and those confirmed since the family last
   // heard.
@@ -76,7 +76,7 @@ pub data Told {
   // The places that each booking has been given, by a yes or a correction, since its contact last
   // heard. The family may be counting on them, and what it heard wasn't about them.
   new_places: Map<BookingId, List<Spot>> = Map(),
-  // The bookings whose family knew that it must move, when it last heard of an offer.
+  // The bookings whose family knew that it couldn't go ahead, when it last heard of an offer.
   warned: List<BookingId> = [],
   // The places that each family was last told a neighbour hadn't confirmed.
   unconfirmed: Map<BookingId, List<Spot>> = Map(),
@@ -134,7 +134,9 @@ pub fn Told.note_new_place(edit self, id: BookingId, spot: Spot) {
 
 // Whether a family knows that its booking can't go ahead in the place that it has now.
 pub fn Told.is_warned(self, booking: Booking) -> Bool {
-  (@heard(booking) == :must_move or @warned.has(booking.id))
+  heard = @heard(booking)
+  knows_it_is_off = booking.standing != :on and heard is :waiting | :cancelled
+  (heard == :must_move or knows_it_is_off or @warned.has(booking.id))
     and @new_places_of(booking.id).is_empty()
 }
 
@@ -186,7 +188,11 @@ pub fn Told.update(self, grounds: Grounds, booking: Booking, news: News) -> Upda
 
 fn Told.warning_for(self, grounds: Grounds, booking: Booking) -> Warning {
   if booking.held is none or booking.went_ahead { return :not_needed }
-  if trouble(grounds, booking) is not some(:must_move(_)) { return :not_needed }
+  is_stood_down = booking.standing != :on and booking.held != booking.spot
+  if not is_stood_down and trouble(grounds, booking) is not some(:must_move(_)) {
+    return :not_needed
+  }
+
   if @is_warned(booking) and not @new_contacts.has(booking.id) { :given } else { :owed }
 }
 
@@ -325,11 +331,13 @@ spec fn asks(call: Call, neighbour: Neighbour, enquiry: Enquiry) -> Bool {
 spec fn is_in_time(call: Call) -> Bool {
   match call.message {
     :family(said) => every it in said {
-      sets_out_no_sooner(it.booking, call.departure) and (every spot in it.new_places { call.departure <= sets_out(it.booking, spot) }) and match it.heard {
-        :going_ahead(spot) | :awaiting_venue(spot) | :offered(spot, _) | :offer_passed(spot) =>
-          call.departure <= sets_out(it.booking, spot)
-        else => true
-      }
+      sets_out_no_sooner(it.booking, call.departure)
+        and (every spot in it.new_places { call.departure <= sets_out(it.booking, spot) })
+        and match it.heard {
+          :going_ahead(spot) | :awaiting_venue(spot) | :offered(spot, _) | :offer_passed(spot) =>
+            call.departure <= sets_out(it.booking, spot)
+          else => true
+        }
     }
     :neighbour(_, wanted, released) => (every it in wanted {
       call.departure <= day_of(it.request.spot.span.first)
@@ -789,10 +797,16 @@ pub proof fn a_new_contact_is_rung(diary: Diary, told: Told, today: Int, booking
 // An offer never stands in for the warning that a booking can't go ahead where it is.
 pub proof fn no_offer_replaces_the_warning(diary: Diary, told: Told, today: Int, booking: Booking) {
   require diary.bookings.has(booking) and booking.held is not none and not booking.went_ahead
+
+  spec heard = told.heard(booking)
+
   require is_displaced(diary.grounds, booking, today)
+    or (booking.standing != :on and booking.held != booking.spot)
   require told.new_contacts.has(booking.id)
     or not told.new_places_of(booking.id).is_empty()
-    or (told.heard(booking) != :must_move and not told.warned.has(booking.id))
+    or (heard != :must_move
+      and not told.warned.has(booking.id)
+      and (booking.standing == :on or heard is not :waiting | :cancelled))
 
   spec update = told.update(diary.grounds, booking, news_of(diary, booking, today))
   claim if calls_to_make(diary, told, today) returns calls {

@@ -44,6 +44,11 @@ fn upgraded_from_third(take third: DeskV3) -> Desk {
   var DeskV3 { diary, told, made_calls, tries, is_example } = take third
   for booking in diary.bookings {
     if may_have_old_news(diary, told, booking) { told.note_new_place(booking.id, booking.spot) }
+
+    // One that was put off or cancelled, and has heard an offer, is taken to know why.
+    if booking.standing != :on and told.heard(booking) is :offered(_, _) | :offer_passed(_) {
+      told.warned.push(booking.id)
+    }
   }
 
   Desk { diary, told, made_calls, tries, is_example }

@@ -415,3 +415,12 @@ test "in an older diary, a lone contact who was warned after a move isn't rung a
   make_calls(edit desk)
   expect owed(through_third_version(desk)).is_empty()
 }
+
+test "in an older diary, a family that was put off and has heard an offer isn't rung again" {
+  var (desk, hui) = displaced()
+  desk.diary.stand_down(party_of(desk.diary, hui), [hui], :waiting)
+  offer(edit desk.diary, hui, all_day(hall, 19))
+  make_calls(edit desk)
+  desk.told.warned.clear()
+  expect owed(through_third_version(desk)).is_empty()
+}

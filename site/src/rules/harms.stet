@@ -178,7 +178,8 @@ pub proof fn nobody_turns_up_in_vain(
   claim is_displaced(grounds, booking, today)
 }
 
-// No family is left expecting a place that it was promised or offered, or agreed to, and no longer has.
+// No family is left expecting a place that it was promised or offered, or agreed to, and no longer
+// has.
 pub proof fn nobody_counts_on_a_lost_place(
   diary: Diary,
   told: Told,
