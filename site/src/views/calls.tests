@@ -330,3 +330,82 @@ test "an offer doesn't replace the news that a booking has been put off or cance
   tab.click("Called Whaea Rina")
   expect lines(tab).is_empty()
 }
+
+// Hōne has been warned and offered Friday 12 March, and the tangihanga now ends on Thursday.
+fn free_the_unveilings_date() -> BrowserTab {
+  tab = open_saved_example()
+  hold(tab, unveiling, "Fri 12 Mar")
+  make_every_call(tab)
+  tab.click("Change")
+  tab.type("Until", "2027-03-04")
+  tab.click("Set aside")
+  tab
+}
+
+fn unveilings_row(tab: BrowserTab) -> Text {
+  go_to(tab, "Bookings")
+  row = tab.texts(css("tbody tr")).first_where(it => it.contains(unveiling)) else ""
+  go_to(tab, "Calls")
+  row
+}
+
+test "a family with an offer hears that its own date is free again, and that the offer is held" {
+  tab = free_the_unveilings_date()
+  expect cases_at(tab, "held") == [unveiling] and people(tab) == ["Hōne"]
+  expect lines(tab) == [
+    "Unveiling for Nanny Pare: Its own date, Fri 5 Mar, morning and afternoon, is free again. Offer "
+      + "Wharenui and Wharekai, Fri 12 Mar, morning and afternoon. It's still held for them until they "
+      + "answer.",
+  ]
+  tab.click("They said yes")
+  expect cases_at(tab, "settled") == [unveiling] and people(tab).is_empty()
+  expect unveilings_row(tab).contains("Fri 12 Mar") and people(tab).is_empty()
+}
+
+test "a no leaves a call that it's going ahead, unless they've heard that their date is free" {
+  tab = free_the_unveilings_date()
+  has_heard = each(false, true)
+  if has_heard { tab.click("Called Hōne") }
+  tab.click("They said no")
+  row = unveilings_row(tab)
+  expect row.contains("Fri 5 Mar") and row.ends_with("Booked")
+  going_ahead = "Unveiling for Nanny Pare: It's going ahead in Wharenui and Wharekai, Fri 5 Mar, "
+    + "morning and afternoon."
+  expect lines(tab) == if has_heard { [] } else { [going_ahead] }
+}
+
+test "a family that loses its date again is warned again, just if it had heard the good news" {
+  tab = free_the_unveilings_date()
+  has_heard = each(false, true)
+  if has_heard { tab.click("Called Hōne") }
+  tab.click("Extend by a day")
+  expect cases_at(tab, "held") == [unveiling]
+  if each(false, true) { tab.click("They said no") }
+  expect lines(tab).map(it => it.contains(warning)) == if has_heard { [true] } else { [] }
+}
+
+test "a family whose date is free again hears that the tangihanga will be on the grounds" {
+  tab = open_saved_example()
+  hold(tab, tournament, "Thu 11 Mar")
+  make_every_call(tab)
+  go_to(tab, "Tikanga")
+  tab.click("Sport or kapa haka: May share the grounds")
+  go_to(tab, "Queue")
+  expect lines(tab) == [
+    "Kī-o-rahi tournament: Its own date, Thu 4 Mar, morning to evening, is free again. Its spaces are "
+      + "free, but the tangihanga for Koro Wiremu will be on the grounds. Offer Playing field, Thu 11 "
+      + "Mar, morning to evening. It's still held for them until they answer.",
+  ]
+  tab.click("They said no")
+  expect lines(tab) == [
+    "Kī-o-rahi tournament: Ask whether they'd still like to come on Thu 4 Mar, morning to evening.",
+  ]
+}
+
+test "a date that has passed isn't said to be free again" {
+  tab = free_the_unveilings_date()
+  wait(96h)
+  expect people(tab) == ["Hōne"]
+  wait(24h)
+  expect cases_at(tab, "held") == [unveiling] and people(tab).is_empty()
+}
