@@ -23,7 +23,8 @@ type Turn =
   | put_off
   | correct_first(Week)
 
-type Belief = on(Spot) | off
+// Where a family thinks that it's going ahead, and whether that's from hearing it's free again.
+data Belief { place: Spot?, is_regained: Bool = false }
 
 data Run { desk: Desk, beliefs: List<Belief> }
 
@@ -42,15 +43,23 @@ test "whatever a family last heard or agreed to, it's rung if that's no longer s
 
 fn check(desk: Desk, booking: Booking, belief: Belief) {
   line = line_for(desk, booking)
-  is_allowed = desk.diary.grounds.allows(:hui, booking.spot)
-  match belief {
-    :on(_) if booking.standing == :on and not is_allowed =>
+  has_place = booking.standing == :on and desk.diary.grounds.allows(:hui, booking.spot)
+  if line.contains("is free again") { expect belief.place is none and has_place }
+  match belief.place {
+    none => if has_place { expect says_it_is_on(line) }
+    some(spot) if has_place => expect spot == booking.spot or not line.is_empty()
+    some(_) if booking.standing == :on =>
       expect line.contains("It can't go ahead as booked for {span_text(booking.spot.span)}.")
-    :on(_) if booking.standing != :on and booking.held != booking.spot =>
-      expect ["It can't go ahead", "It's put off"].any(it => line.contains(it))
-    :on(spot) if booking.spot != spot => expect not line.is_empty()
-    else => {}
+    some(_) => expect says_it_is_off(line) or booking.held == booking.spot
   }
+}
+
+fn says_it_is_on(line: Str) -> Bool {
+  ["It's going ahead", "may not stay on", "is free again"].any(it => line.contains(it))
+}
+
+fn says_it_is_off(line: Str) -> Bool {
+  ["It can't go ahead", "It's put off"].any(it => line.contains(it))
 }
 
 fn line_for(desk: Desk, booking: Booking) -> Text {
@@ -67,7 +76,11 @@ fn warned_families(second_contact: Str) -> Run {
   var diary = quiet_diary()
   second = Gathering { ..gathering(), title: "second", contact: second_contact }
   diary.link([diary.add(gathering(), spot_in(0, 0), :now), diary.add(second, spot_in(0, 1), :now)])
-  var run = Run { beliefs: diary.bookings.map(it => Belief.on(it.spot)), desk: Desk { diary } }
+  var run = Run {
+    beliefs: diary.bookings.map(it => Belief { place: it.spot }),
+    desk: Desk { diary },
+  }
+
   run.take_turn(:start_or_end_funeral(0))
   run.take_turn(:ring_all)
   run
@@ -89,13 +102,13 @@ fn Run.take_turn(edit self, turn: Turn) {
       @take_turn(:say_yes)
     }
     :say_yes => {
-      for at, booking in bookings { @beliefs[at] = :on(booking.held else return) }
+      for at, booking in bookings { @beliefs[at] = Belief { place: booking.held else return } }
       @desk.answer(party, :yes, today)
     }
     :say_no => {
       if bookings[0].held is none { return }
       if bookings[1].gathering.contact == "Mere" {
-        for at, booking in bookings { @beliefs[at] = @belief_after_no(booking) }
+        for at, booking in bookings { @beliefs[at] = @belief_after_no(booking, @beliefs[at]) }
       }
 
       @desk.answer(party, :no, today)
@@ -108,7 +121,7 @@ fn Run.take_turn(edit self, turn: Turn) {
       if bookings[0].standing != :on or bookings[0].spot == spot { return }
       correction = Correction { gathering: gathering(), spot, linked: [bookings[1].id] }
       @desk.correct(bookings[0].id, correction, :before_tangihanga, today)
-      @beliefs[0] = :on(spot)
+      @beliefs[0] = Belief { place: spot }
     }
   }
 }
@@ -118,20 +131,22 @@ fn Run.ring(edit self, call: Call) {
   for at, line in script(@desk.diary.grounds, call, today) {
     booking = said[at].booking
     edit belief = @beliefs[if booking.gathering.title == "second" { 1 } else { 0 }]
-    if ["It can't go ahead", "It's put off"].any(it => line.contains(it)) {
-      belief = :off
-    } else if ["It's going ahead", "may not stay on"].any(it => line.contains(it)) {
-      belief = :on(booking.spot)
+    if says_it_is_off(line) { belief = Belief { place: none } }
+    if says_it_is_on(line) {
+      belief = Belief { place: booking.spot, is_regained: line.contains("is free again") }
     }
   }
 
   @desk.note_call(call, [], today)
 }
 
-// A lone contact who says no is taken to know how the booking stands.
-fn Run.belief_after_no(self, booking: Booking) -> Belief {
-  is_on = booking.standing == :on and @desk.diary.grounds.allows(:hui, booking.spot)
-  if is_on { :on(booking.spot) } else { :off }
+// A lone contact's no counts as a first warning. Only a call tells of a date that has come back, or
+// that has been lost again since.
+fn Run.belief_after_no(self, booking: Booking, before: Belief) -> Belief {
+  is_allowed = @desk.diary.grounds.allows(:hui, booking.spot)
+  is_on =
+    booking.standing == :on and before.place is not none and (is_allowed or before.is_regained)
+  Belief { place: if is_on { booking.spot } else { none } }
 }
 
 fn Run.start_or_end_funeral(edit self, week: Week) {
