@@ -101,9 +101,12 @@ A booking is *over* once its date has passed and there's nothing left to decide.
   whether it went ahead. An offer doesn't replace the warning: if that's still owed, the call has both.
 - **A family that's noted as expecting a place is rung** if it loses that place before the date. That
   takes in a place that it agreed to, and hasn't yet been rung about.
+- **A family that's noted as warned is rung when it gets its place back** before the date, even while
+  an offer is held. That a no leaves that call on the list is only tested.
 - **A new name or number is rung,** if the booking is in the queue and isn't over.
-- **Called counts only what was in the call, and No answer tells nobody anything.** A family that has
-  just answered an offer is taken to know how it stands, unless the offer was to more than one contact.
+- **Called counts only what was in the call, and No answer tells nobody anything.** One contact's
+  answer to an offer never counts as word to another. A lone contact who answers is taken to know how
+  it stands, but for the exceptions under Neighbours and calls.
 - **The calls are in order** of when they're due. A family's is due by the day that its guests would
   set out, even for a date that it heard or agreed to and that has since changed, and a neighbour's by the day that it's about.
 
@@ -185,6 +188,11 @@ this version has saved can't be opened by the one before.
 - A neighbour who has been asked is chased each day, until they answer or the place's last day is past.
 - A call with an offer also gives the warning, if the booking must move, is put off or is cancelled,
   and its contact hasn't heard that.
+- If what stopped a warned family's booking goes away during an offer, a call says that its own date is
+  free again and that the offer is still held. A yes moves them. A no before that call is marked as
+  made leaves a call that says how the booking stands. If they've heard it and lose the date again,
+  they're warned again, and a no doesn't count as that warning. Nothing is said to be free once it has
+  passed.
 - A warning is about one place. Once a booking has agreed to another, or its time or spaces have been
   corrected, each contact is warned afresh of a loss, even if the call about the change was never made.
 - **No answer** tells nobody anything. Its count clears when the call is made or no longer needed, or

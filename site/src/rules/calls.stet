@@ -26,7 +26,8 @@ pub type News =
   | waiting
   | cancelled
 
-pub type Warning = not_needed | owed | given
+// A warning is lifted once what stopped the booking has gone, until its family has heard that.
+pub type Warning = not_needed | owed | given | lifted
 
 pub data Update {
   booking: Booking,
@@ -78,6 +79,8 @@ pub data Told {
   new_places: Map<BookingId, List<Spot>> = Map(),
   // The bookings whose family knew that it couldn't go ahead, when it last heard of an offer.
   warned: List<BookingId> = [],
+  // And those whose family has heard, during an offer, that its own date is free again.
+  reassured: List<BookingId> = [],
   // The places that each family was last told a neighbour hadn't confirmed.
   unconfirmed: Map<BookingId, List<Spot>> = Map(),
   // The bookings that a neighbour has said yes to since their family last heard.
@@ -190,10 +193,20 @@ fn Told.warning_for(self, grounds: Grounds, booking: Booking) -> Warning {
   if booking.held is none or booking.went_ahead { return :not_needed }
   is_stood_down = booking.standing != :on and booking.held != booking.spot
   if not is_stood_down and trouble(grounds, booking) is not some(:must_move(_)) {
-    return :not_needed
+    return if booking.standing == :on and @is_warned(booking) { :lifted } else { :not_needed }
   }
 
   if @is_warned(booking) and not @new_contacts.has(booking.id) { :given } else { :owed }
+}
+
+// A no only answers the offer. So a family that hasn't heard that its own date is free again, or is
+// lost again since, still believes what it was last told of that.
+pub fn Told.old_news_of_own_date(self, grounds: Grounds, booking: Booking) -> News? {
+  match @warning_for(grounds, booking) {
+    :lifted => :must_move
+    :owed if booking.standing == :on and @reassured.has(booking.id) => :going_ahead(booking.spot)
+    else => none
+  }
 }
 
 // A place that it has to leave, or that it has been to, is no longer waiting on anyone.
@@ -231,10 +244,12 @@ pub fn updates(diary: Diary, told: Told, today: Int) -> List<Update> {
       news is :offered(_, _) | :could_share and told.has_missed_a_funeral(diary.grounds, booking)
     knows_of_venues = told.confirmed_since(booking).is_empty()
       and told.heard_unconfirmed(booking.id) == unconfirmed_places(diary.grounds, booking)
+    warning = told.warning_for(diary.grounds, booking)
+    knows_of_own_date = warning != :owed and (warning != :lifted or booking.has_passed(today))
     is_known = heard == news
       and new_places.all(it => news.place() == it)
       and knows_of_venues
-      and told.warning_for(diary.grounds, booking) != :owed
+      and knows_of_own_date
       and not is_asked_again
       and not told.new_contacts.has(booking.id)
     if is_known or (has_happened and not is_expected) { return none }
@@ -717,7 +732,12 @@ pub fn Told.hear(edit self, update: Update) {
   @funerals[update.booking.id] = copy update.funerals
   _ = @new_places.swap_remove(update.booking.id)
   @warned.retain(id => id != update.booking.id)
-  if update.warning != :not_needed { @warned.push(update.booking.id) }
+  if update.warning is :owed | :given { @warned.push(update.booking.id) }
+  if update.warning != :not_needed or update.booking.held is none {
+    @reassured.retain(id => id != update.booking.id)
+  }
+
+  if update.warning == :lifted { @reassured.push(update.booking.id) }
   @unconfirmed[update.booking.id] = copy update.unconfirmed
   if not update.confirmed.is_empty() { @newly_confirmed.retain(id => id != update.booking.id) }
   if update.is_new_contact { @new_contacts.retain(id => id != update.booking.id) }
@@ -811,6 +831,22 @@ pub proof fn no_offer_replaces_the_warning(diary: Diary, told: Told, today: Int,
   spec update = told.update(diary.grounds, booking, news_of(diary, booking, today))
   claim if calls_to_make(diary, told, today) returns calls {
     update.warning == :owed and any call in calls { passes_on(call, update) }
+  }
+}
+
+// Nor does it stand in for the news that a family has its own place back.
+pub proof fn a_regained_place_is_passed_on(diary: Diary, told: Told, today: Int, booking: Booking) {
+  require diary.bookings.has(booking) and booking.standing == :on and not booking.went_ahead
+  require day_of(booking.spot.span.last) >= today
+  require diary.grounds.allows(booking.gathering.needs.kind, booking.spot)
+  require told.heard(booking) == :must_move or (booking.held is not none and told.warned.has(booking.id))
+  require told.new_places_of(booking.id).is_empty()
+
+  spec update = told.update(diary.grounds, booking, news_of(diary, booking, today))
+  claim if calls_to_make(diary, told, today) returns calls {
+    update.news != :must_move
+      and (booking.held is none or update.warning == :lifted)
+      and any call in calls { passes_on(call, update) }
   }
 }
 

@@ -134,7 +134,7 @@ const most_made_calls = 100
 // A family that has just answered an offer knows how it now stands, and needs no call to say so.
 // If the offer was to several contacts, the page can't tell which answered, so each is still rung.
 // So is one that says yes without having heard that the offer is now during the funeral itself, or
-// that a neighbour hasn't confirmed.
+// that a neighbour hasn't confirmed, and one that says no without the latest on its own date.
 pub fn Desk.answer(edit self, party: PartyId, answer: Answer, today: Int) {
   spec has_passed = any it in old @diary.bookings {
     it.party == party and it.held is some(held) and day_of(held.span.last) < today
@@ -211,9 +211,11 @@ pub fn Desk.answer(edit self, party: PartyId, answer: Answer, today: Int) {
   end_offer(edit @diary, party, answer, unaware, today)
   @told.funerals.retain((id, _) => not unaware.has(id))
   if asked.any(a => asked.any(b => not has_same_contact(a.gathering, b.gathering))) { return }
-  for booking in @diary.bookings.filter(it => asked.any(before => before.id == it.id)) {
-    if unaware.has(booking.id) { continue }
-    @told.hear_by_answering(@told.update(@diary.grounds, booking, news_of(@diary, booking, today)))
+  for before in asked.filter(it => not unaware.has(it.id)) {
+    booking = @diary.booking(before.id) else panic("an answer loses no booking")
+    old_news = if answer == :no { @told.old_news_of_own_date(@diary.grounds, before) } else { none }
+    news = old_news else news_of(@diary, booking, today)
+    @told.hear_by_answering(@told.update(@diary.grounds, booking, news))
   }
 }
 

@@ -341,3 +341,15 @@ test "a booking that's made shorter gives back just the time that it has left" {
   make_every_call(tab)
   expect cases_at(tab, "settled") == [tournament] and people(tab).is_empty()
 }
+
+test "good news during an offer doesn't say that an unconfirmed place is held" {
+  tab = open_saved_example()
+  hold(tab, tournament, school)
+  make_every_call(tab)
+  tab.click("Change")
+  tab.click("Remove")
+  expect said_about(tab, tournament)
+    == "Kī-o-rahi tournament: Its own date, Thu 4 Mar, morning to evening, is free again. The offer of "
+      + "Sports ground at Kōwhai School, Thu 4 Mar, morning to evening, still stands. Kōwhai School "
+      + "hasn't confirmed. Ask the guests not to set out yet."
+}

@@ -52,7 +52,12 @@ fn request_text(marae: Marae, request: Request) -> Text {
 fn update_text(grounds: Grounds, update: Update, today: Int) -> Text {
   marae = grounds.marae
   warning = warning_text(update, today)
-  opening: List<Text?> = [withdrawal(marae, update), reason(grounds, update), warning]
+  opening: List<Text?> = [
+    withdrawal(marae, update),
+    good_news(update, today),
+    reason(grounds, update, today),
+    warning,
+  ]
   var sentences = opening.filter_map(it => it)
   for spot in update.confirmed {
     sentences.push("{venue_name(marae, spot.venue)} has confirmed{which(marae, update, spot)}.")
@@ -78,6 +83,15 @@ fn warning_text(update: Update, today: Int) -> Text? {
   "It can't go ahead as booked for {span_text(update.booking.spot.span)}."
 }
 
+fn good_news(update: Update, today: Int) -> Text? {
+  if not is_free_again(update, today) { return none }
+  "Its own date, {span_text(update.booking.spot.span)}, is free again."
+}
+
+fn is_free_again(update: Update, today: Int) -> Bool {
+  update.warning == :lifted and not update.booking.has_passed(today)
+}
+
 // A place is only spelled out if it isn't the one that the news is about.
 fn which(marae: Marae, update: Update, spot: Spot) -> Text {
   if update.news.place() == spot { return "" }
@@ -101,9 +115,9 @@ fn withdrawal(marae: Marae, update: Update) -> Text? {
 }
 
 // A family that has been warned doesn't need the reason again, and nor does one that may have come.
-fn reason(grounds: Grounds, update: Update) -> Text? {
+fn reason(grounds: Grounds, update: Update, today: Int) -> Text? {
   was_warned = update.heard is :must_move | :offered(_, _) | :offer_passed(_)
-  is_news = update.is_new_contact or not update.new_places.is_empty() or update.warning == :owed
+  is_news = update.is_new_contact or not update.new_places.is_empty() or update.warning == :owed or is_free_again(update, today)
   if was_warned and not is_news { return none }
   if update.news is :offer_passed(_) or update.booking.went_ahead { return none }
   trouble_text(grounds, update.booking)
@@ -112,6 +126,7 @@ fn reason(grounds: Grounds, update: Update) -> Text? {
 fn news_text(marae: Marae, update: Update, today: Int) -> Text {
   booked = span_text(update.booking.spot.span)
   is_unconfirmed = update.news.place() is some(place) and update.unconfirmed.has(place)
+  still = if is_free_again(update, today) { " still" } else { "" }
   match update.news {
     :going_ahead(_) if update.booking.went_ahead => "We have it as having gone ahead on {booked}."
     :going_ahead(_) | :could_share if update.booking.has_passed(today) =>
@@ -124,11 +139,13 @@ fn news_text(marae: Marae, update: Update, today: Int) -> Text {
     :could_share => "Ask whether they'd still like to come on {booked}."
     :linked_in_doubt =>
       "A booking that it's linked to may have to move, so it may not stay on {booked}."
+    :offered(spot, _) if is_unconfirmed and is_free_again(update, today) =>
+      "The offer of {where_and_when(marae, spot)}, still stands."
     :offered(spot, _) if is_unconfirmed => "Offer {where_and_when(marae, spot)}."
-    :offered(spot, _) if update.is_overtaken => "Offer {where_and_when(marae, spot)}. {during_the_funeral} It's held for them until they answer."
+    :offered(spot, _) if update.is_overtaken => "Offer {where_and_when(marae, spot)}. {during_the_funeral} It's{still} held for them until they answer."
     :offered(spot, is_alongside) => {
       alongside = if is_alongside { ", alongside the tangihanga" } else { "" }
-      "Offer {where_and_when(marae, spot)}{alongside}. It's held for them until they answer."
+      "Offer {where_and_when(marae, spot)}{alongside}. It's{still} held for them until they answer."
     }
     :offer_passed(spot) if update.booking.has_passed_offer(today) and is_unconfirmed =>
       never_confirmed(marae, spot)
