@@ -1,6 +1,7 @@
 import test_tabs { BrowserTab, css, open_tab, wait }
 import ./steps { agree, birthday, cases_at, class, health_hui, hold, last_toast, linked, open_case }
-import ./steps { go_to, scripts, settle_at, tournament, unveiling }
+import ./steps { go_to, make_every_call, open_saved_example, scripts, settle_at, tournament }
+import ./steps { unveiling }
 
 with test_tabs
 
@@ -299,4 +300,70 @@ test "a family that's thinking over the clearing up is rung again when the funer
   tab.click("Called Whaea Rina")
   tab.click("Extend by a day")
   expect scripts(tab).size == 1 and scripts(tab)[0].contains("now during the tangihanga itself")
+}
+
+fn remove_earlier_tangihanga(tab: BrowserTab) {
+  tab.click("Earlier tangihanga")
+  tab.click("Koro Wiremu")
+  tab.click("Remove")
+}
+
+const lost_its_date = "It lost its date."
+
+test "gatherings that were turned away stay to decide when their tangihanga is removed" {
+  set_time_limit(120s)
+  tab = open_saved_example()
+  make_every_call(tab)
+  wait(24h * 7)
+  open_case(tab, unveiling)
+  expect tab.is_visible(lost_its_date)
+  remove_earlier_tangihanga(tab)
+  expect last_toast(tab) == "The tangihanga was removed. No change to the queue."
+  tab.reload()
+  expect cases_at(tab, "to_decide") == [linked, unveiling, health_hui, tournament]
+  expect tab.texts(css(".tally")) == ["4"]
+
+  open_case(tab, health_hui)
+  expect tab.texts(css(".position")) == [lost_its_date]
+  tab.click("It went ahead")
+  hold(tab, unveiling, "Fri 12 Mar")
+  expect scripts(tab) == [
+    "Unveiling for Nanny Pare: Offer Wharenui and Wharekai, Fri 12 Mar, morning and afternoon. It's "
+      + "held for them until they answer.",
+  ]
+  tab.click("They said yes")
+  expect cases_at(tab, "to_decide") == [linked, tournament]
+  expect cases_at(tab, "settled") == [unveiling] and not tab.is_visible(lost_its_date)
+}
+
+test "the example's gatherings stay to decide even if all that was done to it is undone" {
+  set_time_limit(120s)
+  tab = open_saved_example()
+  tab.click("Undo")
+  wait(24h * 7)
+  remove_earlier_tangihanga(tab)
+  expect cases_at(tab, "to_decide") == [linked, unveiling, health_hui, tournament]
+}
+
+fn flip_sharing(tab: BrowserTab, kind: Str) {
+  go_to(tab, "Tikanga")
+  tab.click("{kind}: May share the grounds")
+  go_to(tab, "Queue")
+}
+
+test "a later tikanga only clears a gathering that wasn't displaced when its date passed" {
+  set_time_limit(120s)
+  tab = open_saved_example()
+  make_every_call(tab)
+  wait(24h * 4)
+  flip_sharing(tab, "Sport or kapa haka")
+  expect cases_at(tab, "to_decide").has(tournament)
+  open_case(tab, tournament)
+  expect tab.texts(css(".position")) == [lost_its_date] and scripts(tab).is_empty()
+
+  wait(24h * 26)
+  flip_sharing(tab, "Class or wānanga")
+  expect cases_at(tab, "to_decide").has(class)
+  flip_sharing(tab, "Class or wānanga")
+  expect cases_at(tab, "to_decide") == [linked, unveiling, health_hui, tournament]
 }
