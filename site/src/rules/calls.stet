@@ -839,7 +839,8 @@ pub proof fn a_regained_place_is_passed_on(diary: Diary, told: Told, today: Int,
   require diary.bookings.has(booking) and booking.standing == :on and not booking.went_ahead
   require day_of(booking.spot.span.last) >= today
   require diary.grounds.allows(booking.gathering.needs.kind, booking.spot)
-  require told.heard(booking) == :must_move or (booking.held is not none and told.warned.has(booking.id))
+  require told.heard(booking) == :must_move
+    or (booking.held is not none and told.warned.has(booking.id))
   require told.new_places_of(booking.id).is_empty()
 
   spec update = told.update(diary.grounds, booking, news_of(diary, booking, today))

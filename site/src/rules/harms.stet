@@ -281,6 +281,31 @@ pub proof fn waiting_clears_no_case(diary: Diary, today: Int, later: Int, bookin
   nobody_is_forgotten(saved, later, booking)
 }
 
+// Nor by anything that's done afterward to a tangihanga, the tikanga or the places.
+pub proof fn no_later_change_clears_a_case(
+  diary: Diary,
+  today: Int,
+  grounds: Grounds,
+  later: Int,
+  at: Int,
+) {
+  spec saved = noted(diary, today)
+
+  require 0 <= at < saved.bookings.size and grounds.next_id >= saved.grounds.next_id
+
+  spec booking = saved.bookings[at]
+
+  require not booking.went_ahead and is_displaced(saved.grounds, booking, today)
+  require today <= day_of(booking.spot.span.last) < later
+
+  spec after = changed_to(saved, grounds, later)
+  claim any case in queue(after, later) {
+    case.bookings.has(after.bookings[at]) and (case.stage == :to_decide or case.stage == :held)
+  }
+
+  nobody_is_forgotten(after, later, after.bookings[at])
+}
+
 // The diary as the page saves it after any change.
 fn noted(diary: Diary, today: Int) -> Diary {
   var after = copy diary

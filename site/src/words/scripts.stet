@@ -117,7 +117,10 @@ fn withdrawal(marae: Marae, update: Update) -> Text? {
 // A family that has been warned doesn't need the reason again, and nor does one that may have come.
 fn reason(grounds: Grounds, update: Update, today: Int) -> Text? {
   was_warned = update.heard is :must_move | :offered(_, _) | :offer_passed(_)
-  is_news = update.is_new_contact or not update.new_places.is_empty() or update.warning == :owed or is_free_again(update, today)
+  is_news = update.is_new_contact
+    or not update.new_places.is_empty()
+    or update.warning == :owed
+    or is_free_again(update, today)
   if was_warned and not is_news { return none }
   if update.news is :offer_passed(_) or update.booking.went_ahead { return none }
   trouble_text(grounds, update.booking)
