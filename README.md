@@ -38,8 +38,9 @@ These rules are proved for every diary, except where one says otherwise. The cla
 site/src/rules and at the top of app.stet. REVIEWS.md has the bugs that are known.
 
 An *offer* is an alternative that's held until a family answers. A booking is *displaced* if its spaces
-are set aside, a neighbour has turned it down, or the tikanga keeps it off the grounds. One that's said
-to have gone ahead isn't, and nor is one that shared the grounds as agreed before the tikanga changed.
+are set aside, a neighbour has turned it down, or the tikanga keeps it off the grounds, or if that was
+so when its date passed. One that's said to have gone ahead isn't, and nor is one that shared the
+grounds as agreed before the tikanga changed.
 A booking is *over* once its date has passed and there's nothing left to decide.
 
 ### Spaces and offers
@@ -64,12 +65,13 @@ A booking is *over* once its date has passed and there's nothing left to decide.
 
 - **Nobody is forgotten.** A displaced booking is in the queue, to be decided or awaiting an answer. So
   is one that still needs a date, and one that could have shared the grounds and whose offer ended
-  without a yes. None of them leaves just because its date goes by. For one that the tikanga barred
-  after it had agreed to share, that rests on the page noting the bar, which is only tested.
+  without a yes. None of them leaves just because its date goes by.
+- **A gathering that was displaced when its date passed stays in the queue,** whatever is later done to
+  a tangihanga, the tikanga or the places. That rests on the page noting what's displaced after each
+  change, which is only tested.
 - **A displaced gathering only counts as having happened when the secretary says so.** She can only say
   so once it has passed, and it's then over unless it moves. A correction that would make it over asks
-  her first. For a gathering that has passed, this rule and the one above hold only while the
-  tangihanga and the tikanga stay as they are. Changing either can drop it (REVIEWS.md, bug 3).
+  her first. One that was only displaced after its date clears when that's put right.
 - **The queue is in order,** within each stage, of when each case's first guests set out.
 - **No family is settled beside a funeral that it didn't agree to.** A yes only covers a funeral that
   the offer was during when the family was last rung about it, or else when it was held. Choosing
@@ -233,6 +235,9 @@ this version has saved can't be opened by the one before.
 - A displaced booking stays in the queue after its date, until it's decided or said to have gone ahead.
   So does one that could have shared the grounds, and has had an offer. Any other leaves once it's
   over, unless one that it's linked to is in the queue. It's then unticked, but can still move.
+- One that was displaced when its date passed says "It lost its date", and stays even once its place is
+  free. In an older diary, so does any that's displaced and has passed. One that an older version
+  cleared after it was turned away comes back, if the diary still shows that it was.
 - Deleting a booking is for mistakes. Cancelling one brings a call to its family.
 - Tabs in one browser share the diary. A change in one clears the other's Undo. A form that was
   left open isn't saved if another tab has since changed or removed what it shows.

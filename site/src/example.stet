@@ -172,6 +172,7 @@ pub fn example_desk(today: Int) -> Desk {
   var grounds = copy diary.grounds
   grounds.put_tangihanga(tangihanga)
   diary.change_grounds(grounds, today)
+  diary.note_barred(today)
   Desk { diary, is_example: true }
 }
 

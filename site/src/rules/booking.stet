@@ -59,6 +59,8 @@ pub data Booking {
   beside_funerals: List<TangihangaId> = [],
   // Whether it couldn't stay where it is, as things stood before its date passed.
   was_barred: Bool = false,
+  // Whether its date has passed while that was so. Freeing its place then gives it nothing back.
+  lost_date: Bool = false,
   declined: List<Spot> = [],
   // The latest alternative, if it had to be withdrawn before the family answered.
   lost_hold: Spot? = none,

@@ -3,7 +3,7 @@
 import json { Json }
 import ./booking { Booking, BookingId, PartyId, Terms, sets_out, sets_out_no_sooner }
 import ./cases {
-  has_passed_unconfirmed, is_displaced, is_over, is_overtaken, needs_deciding, trouble,
+  has_passed_unconfirmed, is_displaced, is_over, is_overtaken, must_move, needs_deciding, trouble,
 }
 import ./diary { Diary }
 import ./grounds { Grounds }
@@ -110,7 +110,7 @@ pub fn news_of(diary: Diary, booking: Booking, today: Int) -> News {
   }
 
   match trouble(diary.grounds, booking) {
-    some(:must_move(_)) => :must_move
+    some(:must_move(_) | :lost_date) => :must_move
     some(:could_share(_)) => :could_share
     some(:needs_date) => :waiting
     none if has_undecided_link(diary, booking, today) => :linked_in_doubt
@@ -192,7 +192,7 @@ pub fn Told.update(self, grounds: Grounds, booking: Booking, news: News) -> Upda
 fn Told.warning_for(self, grounds: Grounds, booking: Booking) -> Warning {
   if booking.held is none or booking.went_ahead { return :not_needed }
   is_stood_down = booking.standing != :on and booking.held != booking.spot
-  if not is_stood_down and trouble(grounds, booking) is not some(:must_move(_)) {
+  if not is_stood_down and not must_move(grounds, booking) {
     return if booking.standing == :on and @is_warned(booking) { :lifted } else { :not_needed }
   }
 
@@ -837,7 +837,7 @@ pub proof fn no_offer_replaces_the_warning(diary: Diary, told: Told, today: Int,
 // Nor does it stand in for the news that a family has its own place back.
 pub proof fn a_regained_place_is_passed_on(diary: Diary, told: Told, today: Int, booking: Booking) {
   require diary.bookings.has(booking) and booking.standing == :on and not booking.went_ahead
-  require day_of(booking.spot.span.last) >= today
+  require day_of(booking.spot.span.last) >= today and not booking.lost_date
   require diary.grounds.allows(booking.gathering.needs.kind, booking.spot)
   require told.heard(booking) == :must_move
     or (booking.held is not none and told.warned.has(booking.id))

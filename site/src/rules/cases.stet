@@ -8,7 +8,7 @@ import ./spot { home }
 import ./tangihanga { Tangihanga, TangihangaId }
 
 // A booking that could share the grounds is in trouble too, until its family has agreed to.
-pub type Trouble = must_move(Obstacle) | could_share(TangihangaId) | needs_date
+pub type Trouble = must_move(Obstacle) | lost_date | could_share(TangihangaId) | needs_date
 
 pub table Stage | label: Str {
   to_decide     | "To decide"
@@ -41,11 +41,16 @@ pub fn trouble(grounds: Grounds, booking: Booking) -> Trouble? {
     return :must_move(obstacle)
   }
 
+  if booking.lost_date { return :lost_date }
   if grounds.tangihanga.first_where(it => is_unagreed(booking, it)) is some(host) {
     return :could_share(host.id)
   }
 
   if booking.needs_date { :needs_date } else { none }
+}
+
+pub fn must_move(grounds: Grounds, booking: Booking) -> Bool {
+  trouble(grounds, booking) is some(:must_move(_) | :lost_date)
 }
 
 fn is_unagreed(booking: Booking, host: Tangihanga) -> Bool {
@@ -55,6 +60,7 @@ fn is_unagreed(booking: Booking, host: Tangihanga) -> Bool {
 spec fn is_in_trouble(grounds: Grounds, booking: Booking) -> Bool {
   booking.standing == :on
     and (not grounds.allows(booking.gathering.needs.kind, booking.spot)
+      or booking.lost_date
       or booking.needs_date
       or any it in grounds.tangihanga {
         it.is_during(booking.spot) and not booking.has_agreed_to(it)
@@ -228,9 +234,9 @@ pub fn is_over(grounds: Grounds, booking: Booking, today: Int) -> Bool {
   if booking.went_ahead { return true }
   if booking.is_unconfirmed() { return false }
   match trouble(grounds, booking) {
-    some(_) if booking.needs_date => false
+    some(_) if booking.needs_date or booking.lost_date => false
     some(:must_move(:may_not_share(_))) => went_ahead_alongside(grounds, booking)
-    some(:must_move(_) | :needs_date) => false
+    some(:must_move(_) | :lost_date | :needs_date) => false
     some(:could_share(_)) => not booking.was_offered
     none => true
   }
@@ -268,12 +274,14 @@ pub fn Case.has_hold(self) -> Bool { @bookings.any(it => it.held is not none) }
 
 // Its spaces are set aside, a neighbour has turned it down, or the tikanga keeps it off the
 // grounds. That last doesn't count if it had agreed to share them, and was over before it was
-// barred. None of them does once it has passed, and the secretary has said that it went ahead.
+// barred. Or one of those was so when its date passed. None of them counts once it has passed, and
+// the secretary has said that it went ahead.
 pub spec fn is_displaced(grounds: Grounds, booking: Booking, today: Int) -> Bool {
   spot = booking.spot
   booking.standing == :on
     and not (booking.went_ahead and booking.held is none and day_of(spot.span.last) < today)
-    and ((any it in grounds.tangihanga { it.takes(spot) })
+    and (booking.lost_date
+      or (any it in grounds.tangihanga { it.takes(spot) })
       or (spot.venue != home and grounds.marae.is_closed(spot))
       or (not grounds.marae.tikanga.may_share.has(booking.gathering.needs.kind)
         and any it in grounds.tangihanga {

@@ -136,7 +136,7 @@ fn look_of(diary: Diary, booking: Booking) -> Look {
 
   in_the_way = if booking.went_ahead { none } else { trouble(diary.grounds, booking) }
   match in_the_way {
-    some(:must_move(_) | :needs_date) => :must_move
+    some(:must_move(_) | :lost_date | :needs_date) => :must_move
     some(:could_share(_)) => :could_share
     none if booking.is_unconfirmed() and not booking.went_ahead => :venue
     none if booking.first_spot is none => :booked

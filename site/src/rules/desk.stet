@@ -2,7 +2,7 @@
 import json { Json }
 import ./booking { Booking, BookingId, Gathering, PartyId }
 import ./calls { Call, Enquiry, Message, Question, Told, calls_to_make, news_of, was_put_to }
-import ./cases { has_passed_unconfirmed, is_over, is_queued }
+import ./cases { has_passed_unconfirmed, is_over, is_queued, must_move }
 import ./diary { Diary, Taken, leaves_others_alone }
 import ./objection { Objection }
 import ./span { day_of }
@@ -26,7 +26,8 @@ pub Desk is Json {
   fn upgrade(take old: DeskV3) -> Desk { upgraded_from_third(old) }
 }
 
-// The third version didn't note a place that was agreed after a family was last rung.
+// The third version didn't note a place that was agreed after a family was last rung, or keep a
+// lost date lost.
 data DeskV3 {
   diary: Diary,
   told: Told = Told {},
@@ -42,6 +43,7 @@ pub DeskV3 is Json {
 
 fn upgraded_from_third(take third: DeskV3) -> Desk {
   var DeskV3 { diary, told, made_calls, tries, is_example } = take third
+  diary.mark_barred(diary.bookings.filter(it => would_outlast_its_date(diary, it)).map(it => it.id))
   for booking in diary.bookings {
     if may_have_old_news(diary, told, booking) { told.note_new_place(booking.id, booking.spot) }
 
@@ -52,6 +54,11 @@ fn upgraded_from_third(take third: DeskV3) -> Desk {
   }
 
   Desk { diary, told, made_calls, tries, is_example }
+}
+
+fn would_outlast_its_date(diary: Diary, booking: Booking) -> Bool {
+  must_move(diary.grounds, booking)
+    and not is_over(diary.grounds, booking, day_of(booking.spot.span.last) + 1)
 }
 
 // One of several contacts may last have heard that it was off before it moved. There's no telling.

@@ -1,10 +1,10 @@
 import ./booking { BookingId, Gathering }
 import ./calls { News, Reply, calls_to_make }
-import ./cases { queue }
+import ./cases { Stage, queue }
 import ./diary { Move }
 import ./fixtures { agree, all_day, book, classroom, gathering, hall, offer, party_of, quiet_diary }
 import ./fixtures {
-  close, confirm, koro, next_door, put, reopen_next_door, set_aside, their_hall, today,
+  close, confirm, koro, next_door, permit, put, reopen_next_door, set_aside, their_hall, today,
 }
 import ./removal { is_neighbour_needed }
 import ./span { Span, whole_days }
@@ -423,4 +423,50 @@ test "in an older diary, a family that was put off and has heard an offer isn't 
   make_calls(edit desk)
   desk.told.warned.clear()
   expect owed(through_third_version(desk)).is_empty()
+}
+
+fn stages_once_removed(take desk: Desk, day: Int) -> List<Stage> {
+  var grounds = copy desk.diary.grounds
+  grounds.remove_tangihanga(koro.id)
+  desk.diary.change_grounds(grounds, day)
+  queue(desk.diary, day).map(it => it.stage)
+}
+
+test "one that was only displaced after its date clears when that's put right, unless it's older" {
+  var desk = Desk { diary: quiet_diary() }
+  _ = book(edit desk.diary, hall, 12)
+  desk.tidy(today)
+  set_aside(edit desk.diary)
+  desk.tidy(20)
+  expect stages_once_removed(desk, 21) == []
+  expect stages_once_removed(through_third_version(desk), 21) == [:to_decide]
+}
+
+test "in an older diary, one that shared the grounds before the tikanga changed stays over" {
+  var (desk, hui) = displaced()
+  agree(edit desk.diary, hui, all_day(classroom, 12))
+  permit(edit desk.diary, :hui, :share_grounds, false, day: 20)
+  var older = through_third_version(desk)
+  older.catch_up(20)
+  expect queue(older.diary, 20).is_empty()
+}
+
+test "one that a neighbour turned away stays to decide when the place is opened again" {
+  var desk = Desk { diary: quiet_diary() }
+  _ = book(edit desk.diary, their_hall, 12)
+  close(edit desk.diary, all_day(their_hall, 12))
+  desk.tidy(today)
+  reopen_next_door(edit desk.diary)
+  desk.catch_up(13)
+  expect queue(desk.diary, 13).map(it => it.stage) == [:to_decide]
+}
+
+test "a lost date goes with a correction to a free place, and stays with one that isn't free" {
+  var (desk, hui) = displaced()
+  desk.tidy(today)
+  desk.catch_up(20)
+  day = each(13, 25)
+  correction = Correction { gathering: gathering(), spot: all_day(hall, day), linked: [] }
+  desk.correct(hui, correction, :before_tangihanga, 20)
+  expect stages_once_removed(desk, 30) == if day == 13 { [:to_decide] } else { [] }
 }

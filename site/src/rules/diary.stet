@@ -48,6 +48,10 @@ pub type Diary { pub readonly grounds: Grounds, pub readonly bookings: List<Book
   claim every method except [mark_gone_ahead] { marks_no_more(old @bookings, @bookings) }
   // However else an offer ends, only a yes forgets that it was made.
   claim every method except [accept] { forgets_no_offer(old @bookings, @bookings) }
+  // Only a move, or noting what's still to come, forgets that a booking couldn't stay where it is.
+  claim every method except [accept, revise, note_barred] {
+    forgets_no_bar(old @bookings, @bookings)
+  }
   // Nothing else gives a booking a neighbour's yes, widens one, or brings back one that has ended.
   claim every method except [note_yes, confirm_agreed_moves] {
     gains_no_yes(old @bookings, @bookings)
@@ -94,6 +98,12 @@ spec fn marks_no_more(before: [Booking], after: [Booking]) -> Bool {
 spec fn forgets_no_offer(before: [Booking], after: [Booking]) -> Bool {
   every was in before {
     every now in after { now.id != was.id or now.was_offered or not was.was_offered }
+  }
+}
+
+spec fn forgets_no_bar(before: [Booking], after: [Booking]) -> Bool {
+  every was in before {
+    every now in after { now.id != was.id or now.was_barred or not was.was_barred }
   }
 }
 
@@ -189,8 +199,21 @@ pub fn Diary.revise(
         went_ahead = before.went_ahead and spot == before.spot
         needs_date = before.needs_date and spot == before.spot
         spot_yes = if spot == before.spot { before.spot_yes } else { yes_after_move(before, spot) }
-        @bookings[at]
-          == Booking { ..before, gathering, spot, held, beside, went_ahead, needs_date, spot_yes }
+        was_barred = before.was_barred
+          and (spot == before.spot or not @grounds.allows(gathering.needs.kind, spot))
+        lost_date = before.lost_date and spot == before.spot
+        @bookings[at] == Booking {
+          ..before,
+          gathering,
+          spot,
+          held,
+          beside,
+          went_ahead,
+          needs_date,
+          spot_yes,
+          was_barred,
+          lost_date,
+        }
       } else {
         @bookings[at] == Booking { ..before, held }
       }
@@ -211,6 +234,8 @@ pub fn Diary.revise(
     @bookings[at].beside.clear()
     @bookings[at].went_ahead = false
     @bookings[at].needs_date = false
+    @bookings[at].was_barred = before.was_barred and not @grounds.allows(gathering.needs.kind, spot)
+    @bookings[at].lost_date = false
     @bookings[at].spot_yes = yes_after_move(before, spot)
   }
 
@@ -326,7 +351,7 @@ pub fn Diary.accept(edit self, party: PartyId, unaware: [BookingId] = []) {
       now.spot == held
         and now.standing == :on
         and now.held is none
-        and not now.went_ahead
+        and not (now.went_ahead or now.was_barred or now.lost_date)
         and now.gathering == before.gathering
         and now.spot_yes == before.yes_for(held)
         and (if now.spot_yes is some(yes) { yes.spot.includes(held) })
@@ -369,6 +394,8 @@ fn accepted(booking: Booking, grounds: Grounds, is_unaware: Bool) -> Booking {
     standing: :on,
     held: none,
     was_offered: false,
+    was_barred: false,
+    lost_date: false,
     needs_date: false,
     went_ahead: false,
     spot_yes: booking.yes_for(spot),
@@ -494,7 +521,8 @@ pub fn Diary.release(edit self, party: PartyId) {
 
 // Enters a tangihanga, extends one, or changes the marae or its tikanga. No booking moves. A party
 // loses its hold, and all of it, just if some of that hold is no longer allowed or breaks the
-// rules. A neighbour's yes ends where it has closed.
+// rules. A neighbour's yes ends where it has closed. One that was barred when its date passed has
+// lost that date, whatever the grounds become.
 pub fn Diary.change_grounds(edit self, take grounds: Grounds, today: Int) {
   require grounds.next_id >= @grounds.next_id
   claim @grounds == grounds and @bookings.size == old @bookings.size
@@ -504,12 +532,13 @@ pub fn Diary.change_grounds(edit self, take grounds: Grounds, today: Int) {
 
   claim every at, before in old @bookings {
     spot_yes = unrefused_yes(before, grounds)
+    lost_date = before.was_barred and day_of(before.spot.span.last) < today
     if any it in old @bookings {
       it.party == before.party and is_hold_lost(it, grounds, today)
     } {
-      @bookings[at] == Booking { ..before, spot_yes, held: none, lost_hold: before.held }
+      @bookings[at] == Booking { ..before, spot_yes, lost_date, held: none, lost_hold: before.held }
     } else {
-      @bookings[at] == Booking { ..before, spot_yes }
+      @bookings[at] == Booking { ..before, spot_yes, lost_date }
     }
   }
 
@@ -521,14 +550,16 @@ pub fn Diary.change_grounds(edit self, take grounds: Grounds, today: Int) {
 
   losers = @bookings.filter(it => is_hold_lost(it, grounds, today))
   @bookings = @bookings.map(booking => {
-    kept = Booking { ..booking, spot_yes: unrefused_yes(booking, grounds) }
+    lost_date = booking.was_barred and booking.has_passed(today)
+    kept = Booking { ..booking, spot_yes: unrefused_yes(booking, grounds), lost_date }
     if losers.any(it => it.party == booking.party) { withdrawn(kept) } else { kept }
   })
 
   @grounds = grounds
 }
 
-// A diary that's opened may have been saved with an offer that the rules had come to forbid.
+// A diary that's opened may have been saved with an offer that the rules had come to forbid, or
+// before some of its dates were lost.
 pub fn Diary.review_offers(edit self, today: Int) { @change_grounds(copy @grounds, today) }
 
 fn is_hold_lost(booking: Booking, grounds: Grounds, today: Int) -> Bool {
@@ -553,8 +584,7 @@ fn withdrawn(booking: Booking) -> Booking {
 }
 
 // Notes which of the bookings to come can't stay where they are. Once a date has passed, nothing
-// else would tell one that the tikanga had barred from one that went ahead before the tikanga
-// changed.
+// else would tell one that was turned away from one that was only displaced afterward.
 pub fn Diary.note_barred(edit self, today: Int) {
   claim @bookings.size == old @bookings.size
   claim every at, before in old @bookings {
@@ -570,6 +600,12 @@ pub fn Diary.note_barred(edit self, today: Int) {
     if day_of(booking.spot.span.last) < today { continue }
     booking.was_barred = not @grounds.allows(booking.gathering.needs.kind, booking.spot)
   }
+}
+
+// For a diary from before a lost date stayed lost.
+pub fn Diary.mark_barred(edit self, ids: [BookingId]) {
+  @bookings =
+    @bookings.map(it => if ids.has(it.id) { Booking { ..it, was_barred: true } } else { it })
 }
 
 // For a diary that the first version saved. Its offers and agreements stand for the days as they

@@ -303,7 +303,24 @@ pub proof fn no_later_change_clears_a_case(
     case.bookings.has(after.bookings[at]) and (case.stage == :to_decide or case.stage == :held)
   }
 
-  nobody_is_forgotten(after, later, after.bookings[at])
+  what_was_turned_away_stays(saved, grounds, later, at)
+}
+
+// However many changes there have been, since none of them forgets that it was barred.
+pub proof fn what_was_turned_away_stays(diary: Diary, grounds: Grounds, today: Int, at: Int) {
+  require 0 <= at < diary.bookings.size and grounds.next_id >= diary.grounds.next_id
+
+  spec booking = diary.bookings[at]
+
+  require booking.standing == :on and booking.was_barred and not booking.went_ahead
+  require day_of(booking.spot.span.last) < today
+
+  spec after = changed_to(diary, grounds, today)
+  claim any case in queue(after, today) {
+    case.bookings.has(after.bookings[at]) and (case.stage == :to_decide or case.stage == :held)
+  }
+
+  nobody_is_forgotten(after, today, after.bookings[at])
 }
 
 // The diary as the page saves it after any change.

@@ -52,7 +52,7 @@ fn status_of(booking: Booking) -> Text {
   if booking.standing == :cancelled { return "Cancelled" }
   if is_over(state.grounds, booking, state.today) { return "Past" }
   match trouble(state.grounds, booking) {
-    some(:must_move(_)) => "Must move"
+    some(:must_move(_) | :lost_date) => "Must move"
     some(:could_share(_)) => "Could share"
     some(:needs_date) => "Needs a date"
     none if booking.is_unconfirmed() => Stage.venue.label

@@ -2,10 +2,10 @@
 import icons { Icon }
 import ../deciding
 import ../rules/booking { Booking }
-import ../rules/cases { Case }
+import ../rules/cases { Case, must_move }
 import ../state
 import ../words/places { spot_text }
-import ../words/reasons { case_title, must_move, needs_text, trouble_text }
+import ../words/reasons { case_title, lost_its_date, needs_text, trouble_text }
 import ./calls { CallList }
 import ./hold { Hold, PassedUnconfirmed }
 import ./options { Options }
@@ -93,6 +93,7 @@ view Position(booking: Booking, is_past: Bool) {
     <p class="position">"Its date has passed. If it didn't go ahead, it can still move."</p>
   } else if trouble_text(state.grounds, booking) is some(reason) {
     <p class="position" class.trouble={must_move(state.grounds, booking)}>{reason}</p>
+    if booking.lost_date and reason != lost_its_date { <p class="position trouble">{lost_its_date}</p> }
   } else if booking.standing == :waiting {
     <p class="position">"Waiting for a new date. Its spaces have been freed."</p>
   } else if booking.standing == :cancelled {

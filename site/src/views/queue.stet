@@ -1,9 +1,9 @@
 // The cases, by stage, each starting with those whose guests set out soonest.
 import icons { Icon }
 import ../deciding
-import ../rules/cases { Case, Stage, trouble }
+import ../rules/cases { Case, Stage, must_move, trouble }
 import ../state
-import ../words/reasons { case_summary, case_title, must_move }
+import ../words/reasons { case_summary, case_title }
 
 pub view Queue() {
   <nav class="queue" aria-label="Queue">

@@ -14,6 +14,7 @@ import ./dates { day_text, relative_day_text }
 import ./places { listed, spaces_text, venue_name }
 
 pub const during_the_funeral = "It's now during the tangihanga itself."
+pub const lost_its_date = "It lost its date."
 
 pub fn case_title(case: Case) -> Text {
   case.whole_party().map(it => it.gathering.title).join(" + ")
@@ -46,10 +47,6 @@ pub fn reply_text(marae: Marae, enquiry: Enquiry) -> Text {
   }
 }
 
-pub fn must_move(grounds: Grounds, booking: Booking) -> Bool {
-  trouble(grounds, booking) is some(:must_move(_))
-}
-
 pub fn contacts_text(bookings: [Booking]) -> Text {
   var names = List<Text>()
   for booking in bookings {
@@ -79,6 +76,7 @@ pub fn trouble_text(grounds: Grounds, booking: Booking) -> Text? {
   match try trouble(grounds, booking) {
     :must_move(obstacle) =>
       obstacle_text(grounds, booking.gathering.needs.kind, booking.spot, obstacle)
+    :lost_date => lost_its_date
     :could_share(id) =>
       "Its spaces are free, but {tangihanga_text(grounds, id)} will be on the grounds."
     :needs_date => "They still need a date."
