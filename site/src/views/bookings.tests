@@ -1,7 +1,7 @@
 import test_tabs { css, open_tab, role, wait }
 import ../steps { agree, birthday, cases_at, class, fill_in_booking, go_to, health_hui, hold }
 import ../steps { is_in_view, linked, open_case, problem_on_saving, scripts, second_button, pick }
-import ../steps { tournament, unveiling }
+import ../steps { correct, open_saved_example, tournament, unveiling }
 
 with test_tabs
 
@@ -257,4 +257,50 @@ test "Save is in view at 1280 by 800, and so is the reason for a refusal" {
   expect is_in_view(tab, "Save") and is_in_view(tab, second_button)
   tab.resize(360, 740)
   expect is_in_view(tab, "Save") and not tab.overflows_horizontally(css("dialog"))
+}
+
+test "a booking that's waiting or cancelled can't be corrected to another day, but can otherwise" {
+  tab = open_saved_example()
+  open_case(tab, unveiling)
+  (decision, standing, news) = each(
+    ("Wait for a date", "waiting for a date", "It's put off from Fri 5 Mar, morning and"),
+    (
+      "Cancel the gathering",
+      "cancelled",
+      "It's cancelled, and won't go ahead on Fri 5 Mar, morning and",
+    ),
+  )
+  tab.click(decision)
+  saved = tab.stored(:unsent, "desk")
+  go_to(tab, "Bookings")
+  tab.click(unveiling)
+  for date in ["2027-03-20", "2027-03-03", "2027-02-05"] {
+    tab.type("From", date)
+    expect problem_on_saving(tab)
+      == ["It's {standing}, so nothing was saved. Choose a new date from its case in the queue."]
+    expect tab.value("From") == date and not tab.is_visible(second_button)
+  }
+
+  expect tab.stored(:unsent, "desk") == saved
+  tab.click("Close")
+  correct(tab, unveiling, [("Guests", "80")], then: "Bookings")
+  tab.click(unveiling)
+  expect tab.value("Guests") == "80"
+  tab.click("Close")
+  go_to(tab, "Calls")
+  expect scripts(tab).any(it => it.starts_with("{unveiling}: {news}"))
+}
+
+test "a waiting booking gets its new date from its case" {
+  tab = open_saved_example()
+  open_case(tab, unveiling)
+  tab.click("Wait for a date")
+  tab.click("Something else…")
+  tab.type("Beginning", "2027-03-20")
+  for space in ["Wharenui", "Wharekai"] { tab.click(space) }
+  tab.click("Hold this for Hōne")
+  tab.click("They said yes")
+  expect cases_at(tab, "settled") == [unveiling]
+  expect tab.texts(css(".case .spot"))
+    == ["Sat 20 Mar, morning and afternoon · Wharenui and Wharekai"]
 }
