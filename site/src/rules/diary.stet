@@ -52,6 +52,9 @@ pub type Diary { pub readonly grounds: Grounds, pub readonly bookings: List<Book
   claim every method except [accept, revise, note_barred] {
     forgets_no_bar(old @bookings, @bookings)
   }
+  // The day of a booking that's waiting or cancelled is the one that its family is told is off. So
+  // it only changes when the booking is on again, with its spaces kept for it.
+  claim every method { keeps_days_that_are_off(old @bookings, @bookings) }
   // Nothing else gives a booking a neighbour's yes, widens one, or brings back one that has ended.
   claim every method except [note_yes, confirm_agreed_moves] {
     gains_no_yes(old @bookings, @bookings)
@@ -104,6 +107,16 @@ spec fn forgets_no_offer(before: [Booking], after: [Booking]) -> Bool {
 spec fn forgets_no_bar(before: [Booking], after: [Booking]) -> Bool {
   every was in before {
     every now in after { now.id != was.id or now.was_barred or not was.was_barred }
+  }
+}
+
+spec fn keeps_days_that_are_off(before: [Booking], after: [Booking]) -> Bool {
+  every was in before {
+    every now in after {
+      now.id != was.id
+        or now.standing == :on
+        or day_of(now.spot.span.first) == day_of(was.spot.span.first)
+    }
   }
 }
 

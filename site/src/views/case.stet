@@ -93,7 +93,9 @@ view Position(booking: Booking, is_past: Bool) {
     <p class="position">"Its date has passed. If it didn't go ahead, it can still move."</p>
   } else if trouble_text(state.grounds, booking) is some(reason) {
     <p class="position" class.trouble={must_move(state.grounds, booking)}>{reason}</p>
-    if booking.lost_date and reason != lost_its_date { <p class="position trouble">{lost_its_date}</p> }
+    if booking.lost_date and reason != lost_its_date {
+      <p class="position trouble">{lost_its_date}</p>
+    }
   } else if booking.standing == :waiting {
     <p class="position">"Waiting for a new date. Its spaces have been freed."</p>
   } else if booking.standing == :cancelled {
