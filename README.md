@@ -72,6 +72,8 @@ A booking is *over* once its date has passed and there's nothing left to decide.
 - **A displaced gathering only counts as having happened when the secretary says so.** She can only say
   so once it has passed, and it's then over unless it moves. A correction that would make it over asks
   her first. One that was only displaced after its date clears when that's put right.
+- **A booking that's waiting or cancelled keeps its first day,** which is the one that its family is told
+  is off, until a yes books it again.
 - **The queue is in order,** within each stage, of when each case's first guests set out.
 - **No family is settled beside a funeral that it didn't agree to.** A yes only covers a funeral that
   the offer was during when the family was last rung about it, or else when it was held. Choosing
@@ -224,6 +226,9 @@ this version has saved can't be opened by the one before.
   ticked bookings that have passed. Like any decision, it waits for the answer to a linked booking's
   offer. It needs no call, unless the family still expects another place that's yet to come.
 - A correction that would make a queued booking over asks whether it went ahead, unless it's cancelled.
+- While a booking is waiting or cancelled, the form refuses a change to its first day, and says to choose
+  a new date from its case. All else about it can be corrected. A cancelled one that has passed has no
+  case, so it's entered afresh.
 - A family has one offer at a time, and keeps its old spaces until it says yes.
 - The search suggests up to four later dates, at our own marae, that leave the guests time to travel.
   It can miss an unusual mix of spaces. **Something else…** takes any free spot that keeps the rules.

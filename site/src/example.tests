@@ -157,7 +157,11 @@ fn take_step(edit desk: Desk, step: Step, today: Int) {
       }
 
       _ = desk.correct(booking.id, correction, :now, today, went_ahead: true) catch why {
-        expect why is :obstacle(_) | :booked_by(_) | :held_for(_)
+        if booking.standing == :on or days == 0 {
+          expect why is :obstacle(_) | :booked_by(_) | :held_for(_)
+        } else {
+          expect why == if booking.standing == :waiting { :is_waiting } else { :is_cancelled }
+        }
       }
     }
     :add_weeks(like, days, more_weeks, taken) => {

@@ -188,7 +188,7 @@ pub fn Diary.add(edit self, take gathering: Gathering, take spot: Spot, taken: T
 }
 
 // Corrects a booking. If its time, spaces or needs change, then what was held for its party may no
-// longer suit, and is let go.
+// longer suit, and is let go. One that's waiting or cancelled only gets a new day by an offer.
 pub fn Diary.revise(
   edit self,
   id: BookingId,
@@ -241,6 +241,11 @@ pub fn Diary.revise(
 
   at = @bookings.find_where(it => it.id == id) else fail Objection.no_such_booking
   before = copy @bookings[at]
+  if day_of(spot.span.first) != day_of(before.spot.span.first) {
+    if before.standing == :waiting { fail Objection.is_waiting }
+    if before.standing == :cancelled { fail Objection.is_cancelled }
+  }
+
   if spot != before.spot { @check_entry(id, gathering.needs.kind, spot, taken) }
   if spot != before.spot or gathering.needs != before.gathering.needs { @release(before.party) }
   if spot != before.spot {

@@ -3,7 +3,7 @@ import ./fixtures { agree, all_day, book, classroom, gathering, hall, offer, par
 import ./fixtures { permit, quiet_diary, set_aside, their_hall, today }
 import ./fixtures { close, confirm, next_door, reopen_next_door }
 import ./marae { Space }
-import ./span { whole_days }
+import ./span { Span, whole_days }
 import ./spot { SpaceId }
 import ./tikanga { Tikanga }
 
@@ -249,4 +249,13 @@ test "a neighbour can't say yes to a date that has passed" {
   day = each(12, 13)
   confirm(edit diary, hui, day: day)
   expect diary.bookings[0].is_unconfirmed() == (day == 13)
+}
+
+test "a booking that's off can be corrected to other spaces or times that begin on its day" {
+  var diary = quiet_diary()
+  hui = book(edit diary, hall, 12)
+  diary.stand_down(party_of(diary, hui), [hui], each(Standing.waiting, Standing.cancelled))
+  spot = Spot { ..all_day(classroom, 12), span: Span { first: 51, last: 53 } }
+  diary.revise(hui, gathering(guests: 16), spot, :now)
+  expect diary.bookings[0].spot == spot
 }

@@ -233,10 +233,9 @@ test "a correction that would make a queued booking over asks first whether it w
 
 test "one that isn't in the queue, or that would still be, is corrected to the past unasked" {
   tab = open_tab("/")
-  open_case(tab, unveiling)
-  tab.click("Wait for a date")
+  agree(tab, tournament, "Kōwhai School")
   go_to(tab, "Bookings")
-  tab.click(each(birthday, unveiling))
+  tab.click(each(birthday, tournament))
   tab.type("From", "2027-02-05")
   tab.click("Save")
   expect tab.count(css("dialog")) == 0

@@ -15,6 +15,7 @@ import ./places { listed, spaces_text, venue_name }
 
 pub const during_the_funeral = "It's now during the tangihanga itself."
 pub const lost_its_date = "It lost its date."
+const choose_from_case = "Choose a new date from its case in the queue."
 
 pub fn case_title(case: Case) -> Text {
   case.whole_party().map(it => it.gathering.title).join(" + ")
@@ -117,6 +118,8 @@ pub fn objection_text(diary: Diary, kind: Kind, spot: Spot, objection: Objection
     :already_held => "Something else is already being held for them."
     :no_such_booking => "That booking is no longer in the diary."
     :would_be_over => "That time has passed, so nothing was saved. Check the date."
+    :is_waiting => "It's waiting for a date, so nothing was saved. {choose_from_case}"
+    :is_cancelled => "It's cancelled, so nothing was saved. {choose_from_case}"
   }
 }
 
