@@ -1,6 +1,6 @@
 import test_tabs { BrowserTab, css, open_tab, role }
 import ../steps { cases_at, fill_in_booking, go_to, hold, is_in_view, last_toast, linked }
-import ../steps { open_saved_example, problem_on_saving, scripts, second_button }
+import ../steps { headlines, open_saved_example, problem_on_saving, scripts, second_button }
 
 with test_tabs
 
@@ -215,4 +215,31 @@ test "a week that another tab takes while the form is open is refused" {
     == ["Nothing was added. Week 1, Mon 29 Mar: Waiata practice is booked in Wharenui then."]
   first.type("From", "2027-04-05")
   expect problem_on_saving(first) == [] and row_count(first) == 14 and row_count(second) == 14
+}
+
+fn open_first_kapa_haka(weeks: Str) -> BrowserTab {
+  tab = open_saved_example()
+  fill_in_weeks(tab, "Kapa haka", "Wharenui", "2027-03-02", "evening", weeks)
+  tab.click("Save")
+  tab.click(second_button)
+  go_to(tab, "Queue")
+  tab.click(css(".case-button", text: "Kapa haka Guests set out tomorrow Must move"))
+  tab
+}
+
+test "a weekly group is offered dates after the weeks on which it already meets" {
+  tab = open_first_kapa_haka("3")
+  expect tab.texts(css(".avenue-other_date .option"))
+    == ["23 Mar", "30 Mar", "6 Apr", "13 Apr"].map(day => "Tue {day} Wharenui")
+}
+
+test "if it meets every week within the limit no date is suggested, but one can still be chosen" {
+  tab = open_first_kapa_haka("10")
+  expect headlines(tab) == ["Te Pae Marae", "Kōwhai School"]
+  expect tab.texts(css(".avenue-other_date .nothing")) == ["No date was found within 8 weeks."]
+  tab.click("Something else…")
+  tab.type("Beginning", "2027-03-09")
+  tab.click("Classroom")
+  tab.click("Hold this for Pita")
+  expect tab.texts(css(".hold li")) == ["Tue 9 Mar, evening · Classroom"]
 }
