@@ -82,6 +82,33 @@ pub proof fn nothing_taken_is_suggested(
   }
 }
 
+// No group is shown another date that has a moment when it's already meeting, or may be.
+pub proof fn no_group_is_suggested_its_own_time(
+  diary: Diary,
+  case: Case,
+  chosen: [Booking],
+  today: Int,
+  other: Booking,
+  space: SpaceId,
+  slot: Int,
+) {
+  require diary.bookings.has(other) and every it in chosen { it.id != other.id }
+  require is_booked(other, space, slot) or is_offered(other, space, slot)
+
+  claim if alternatives(diary, case, chosen, today) returns found {
+    every option in found {
+      every at, move in option.moves {
+        moving = chosen[at]
+        if moving.gathering.title == other.gathering.title
+            and moving.gathering.contact == other.gathering.contact
+            and move.spot.span != moving.spot.span {
+          slot < move.spot.span.first or move.spot.span.last < slot
+        }
+      }
+    }
+  }
+}
+
 // An extension frees nothing. It adds that tangihanga's spaces for the next morning, afternoon,
 // evening and night after its clearing up, and takes nothing else from anyone.
 pub proof fn an_extension_adds_just_a_day(
