@@ -58,6 +58,9 @@ A booking is *over* once its date has passed and there's nothing left to decide.
   and kitchen that the guests need, unless the family chose those spaces itself. An offer that's yet to
   pass still keeps these rules after any change to the tikanga or the places. Looking up the spaces and
   their sizes is only tested, as is checking the offers in a diary that's opened.
+- **No group is suggested a new time when it already meets,** by the booked or offered time of another
+  booking with exactly the same name and contact, unless that one is moving with it. That the search
+  then goes on to later dates is only tested.
 - **A space counts as needed** while a tangihanga, an offer, or a booking that's displaced or still to
   come has it. That the page then won't remove it is only tested.
 
@@ -167,6 +170,9 @@ this version has saved can't be opened by the one before.
   the tangihanga touches go to the queue.
 - A booking that lasts more than seven days can't repeat, since it would run into its own next week.
   The last week, like any date, can't be over ten years away.
+- Other dates skip the times when a booking with the same name and contact is on or has an offer, whatever
+  its phone number. The time that a waiting or cancelled one had doesn't count, though an offer to it
+  does. **Something else…** still allows such a time.
 - If a neighbour's call is about two cases of the same name, its answer buttons give their dates too.
 
 ## Neighbours and calls

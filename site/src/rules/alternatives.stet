@@ -24,6 +24,9 @@ pub data Alternative { avenue: Avenue, moves: List<Move> }
 pub fn alternatives(diary: Diary, case: Case, chosen: [Booking], today: Int) -> List<Alternative> {
   claim every found in result { can_offer(diary, chosen, found.moves, today) }
   claim every found in result { moves_together(chosen, found.moves) }
+  claim every found in result {
+    every at, move in found.moves { not already_meets(diary, chosen, chosen[at], move.spot.span) }
+  }
 
   var found = List<Alternative>()
   if chosen.is_empty() { return found }
@@ -65,17 +68,37 @@ fn can_offer(diary: Diary, chosen: [Booking], moves: [Move], today: Int) -> Bool
   true
 }
 
-// It isn't if the family has turned it down, or if it would leave all as it is to no purpose.
+// It isn't if the family has turned it down, if it would leave all as it is to no purpose, or if
+// they already meet then.
 fn is_worth_asking(diary: Diary, chosen: [Booking], moves: [Move]) -> Bool {
+  claim if result {
+    every at, booking in chosen {
+      not already_meets(diary, chosen, booking, moves[at].spot.span)
+    }
+  }
+
   var is_new = false, is_change = false
   for at, booking in chosen {
     spot = moves[at].spot
+    if already_meets(diary, chosen, booking, spot.span) { return false }
     if not booking.declined.has(spot) { is_new = true }
     if spot != booking.spot or booking.standing != :on { is_change = true }
     if trouble(diary.grounds, booking) is not none { is_change = true }
   }
 
   is_new and is_change
+}
+
+// Whether a new time for a booking runs into another of the same group's, such as a later week of a
+// class. Those that are moving with it will have left theirs.
+fn already_meets(diary: Diary, chosen: [Booking], booking: Booking, span: Span) -> Bool {
+  span != booking.spot.span
+    and diary.bookings.any(
+      other => other.gathering.title == booking.gathering.title
+        and other.gathering.contact == booking.gathering.contact
+        and not chosen.any(it => it.id == other.id)
+        and other.places().any(it => it.span.overlaps(span))
+    )
 }
 
 fn avenue_of(chosen: [Booking], moves: [Move]) -> Avenue {

@@ -130,3 +130,48 @@ test "however a moved hui's numbers change, it's offered four dates, each with r
   later = first_spots(diary, hui).filter(it => day_of(it.span.first) > 13)
   expect later.size == 4 and later.all(it => it.spaces == [hall] or guests <= 20)
 }
+
+type Other =
+  | booked
+  | offered
+  | waiting
+  | cancelled
+  | waiting_with_offer
+  | other_name
+  | other_contact
+
+test "a date is skipped just if the same group is booked or has an offer then" {
+  var diary = quiet_diary(), namesake = gathering()
+  hui = book(edit diary, hall, 12)
+  other = each(Other.all)
+  if other == :other_name { namesake.title = "Hui" }
+  if other == :other_contact { namesake.contact = "Hana" }
+  is_offered = other is :offered | :waiting_with_offer
+  id = diary.add(namesake, all_day(classroom, if is_offered { 20 } else { 19 }), :now)
+  if other is :waiting | :waiting_with_offer {
+    diary.stand_down(party_of(diary, id), [id], :waiting)
+  }
+
+  if other == :cancelled { diary.stand_down(party_of(diary, id), [id], :cancelled) }
+  if is_offered { offer(edit diary, id, all_day(classroom, 19)) }
+  set_aside(edit diary)
+  expect first_spots(diary, hui).has(all_day(hall, 19)) != (is_offered or other == :booked)
+}
+
+test "a group's booking doesn't count against one that's moving with it" {
+  var diary = quiet_diary()
+  diary.link([book(edit diary, hall, 12), book(edit diary, classroom, 19)])
+  set_aside(edit diary)
+  case = queue(diary, today)[0]
+  is_moving_too = each(false, true)
+  found = alternatives(diary, case, case.bookings[..if is_moving_too { 2 } else { 1 }], today)
+  expect found.any(it => it.moves[0].spot == all_day(hall, 19)) == is_moving_too
+}
+
+test "the first date isn't offered back once the same group meets then" {
+  var diary = quiet_diary()
+  hui = book(edit diary, hall, 12)
+  agree(edit diary, hui, all_day(hall, 19))
+  _ = book(edit diary, classroom, 12)
+  expect first_spots(diary, hui).all(it => it.span != whole_days(12, 12))
+}
