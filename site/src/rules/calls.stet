@@ -239,7 +239,8 @@ pub fn updates(diary: Diary, told: Told, today: Int) -> List<Update> {
     (heard, news) = (told.heard(booking), news_of(diary, booking, today))
     has_happened = news is :going_ahead(spot) and day_of(spot.span.last) < today
     new_places = told.new_places_of(booking.id)
-    is_expected = expected_places(heard, new_places).any(it => day_of(it.span.last) >= today)
+    is_expected = (heard.place() is some(spot) and day_of(spot.span.last) >= today)
+      or new_places.any(it => day_of(it.span.last) >= today)
     is_asked_again =
       news is :offered(_, _) | :could_share and told.has_missed_a_funeral(diary.grounds, booking)
     knows_of_venues = told.confirmed_since(booking).is_empty()
@@ -255,11 +256,6 @@ pub fn updates(diary: Diary, told: Told, today: Int) -> List<Update> {
     if is_known or (has_happened and not is_expected) { return none }
     told.update(diary.grounds, booking, news)
   })
-}
-
-// Until it's rung, a family may set out for the place that it last heard of, or for a newer one.
-fn expected_places(heard: News, new_places: [Spot]) -> List<Spot> {
-  if heard.place() is some(spot) { [spot] + new_places } else { copy new_places }
 }
 
 // Whether it says so, if its news is of a place that a neighbour hasn't confirmed.
@@ -345,19 +341,21 @@ spec fn asks(call: Call, neighbour: Neighbour, enquiry: Enquiry) -> Bool {
 // Nobody sets out before a call is due, for any place that it's about or that they were told of.
 spec fn is_in_time(call: Call) -> Bool {
   match call.message {
-    :family(said) => every it in said {
-      sets_out_no_sooner(it.booking, call.departure)
-        and (every spot in it.new_places { call.departure <= sets_out(it.booking, spot) })
-        and match it.heard {
-          :going_ahead(spot) | :awaiting_venue(spot) | :offered(spot, _) | :offer_passed(spot) =>
-            call.departure <= sets_out(it.booking, spot)
-          else => true
-        }
-    }
+    :family(said) => every it in said { is_in_time_for(it, call.departure) }
     :neighbour(_, wanted, released) => (every it in wanted {
       call.departure <= day_of(it.request.spot.span.first)
     }) and every it in released { call.departure <= day_of(it.spot.span.first) }
   }
+}
+
+spec fn is_in_time_for(update: Update, day: Int) -> Bool {
+  sets_out_no_sooner(update.booking, day)
+    and (every spot in update.new_places { day <= sets_out(update.booking, spot) })
+    and match update.heard {
+      :going_ahead(spot) | :awaiting_venue(spot) | :offered(spot, _) | :offer_passed(spot) =>
+        day <= sets_out(update.booking, spot)
+      else => true
+    }
 }
 
 // Each neighbour hears of whatever it's keeping for a booking that no longer has it.
@@ -468,11 +466,15 @@ fn contact_for(booking: Booking) -> (Int, Text, Text) {
   (Int(booking.party), booking.gathering.contact, booking.gathering.phone)
 }
 
+// Until it's rung, a family may set out for the place that it last heard of, or for a newer one.
 fn first_departure(update: Update) -> Int {
+  claim is_in_time_for(update, result)
+
   booking = update.booking
-  expected = expected_places(update.heard, update.new_places)
-  soonest = expected.map(it => booking.departure_for(it)).min() else return booking.departure()
-  min(booking.departure(), soonest)
+  var soonest = booking.departure()
+  if update.heard.place() is some(spot) { soonest = min(soonest, booking.departure_for(spot)) }
+  for spot in update.new_places { soonest = min(soonest, booking.departure_for(spot)) }
+  soonest
 }
 
 fn neighbour_calls(diary: Diary, told: Told, today: Int) -> List<Call> {
@@ -762,6 +764,11 @@ pub proof fn the_displaced_are_warned(diary: Diary, told: Told, today: Int, book
   claim if is_news and calls_to_make(diary, told, today) returns calls {
     any call in calls { passes_on(call, warning) }
   }
+
+  // The warning names no place, so it can't pass for news of one that has been given since.
+  prove news_of(diary, booking, today) == :must_move
+  prove told.new_places_of(booking.id).is_empty()
+    or not told.new_places_of(booking.id).all(it => News.must_move.place() == it)
 }
 
 // Nothing is held for a family without its being told what, and of each funeral that it's during,
