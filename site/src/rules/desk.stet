@@ -176,6 +176,16 @@ pub fn Desk.answer(edit self, party: PartyId, answer: Answer, today: Int) {
       }
   }
 
+  // No earlier warning counts for the place that a family has just said yes to.
+  claim every at, before in old @diary.bookings {
+    if is_answer
+        and answer is :yes | :already_agreed
+        and before.party == party
+        and before.held is not none {
+      not @told.is_warned(@diary.bookings[at])
+    }
+  }
+
   // A yes only covers a funeral that the offer was during when it was last put to the family.
   claim every at, before in old @diary.bookings {
     if is_answer
@@ -208,6 +218,9 @@ pub fn Desk.answer(edit self, party: PartyId, answer: Answer, today: Int) {
   for done, booking in asked {
     invariant every it in @diary.bookings { @told.heard(it) == (old @told).heard(it) }
     invariant every it in asked[..done] { @told.families.has(it.id) }
+    invariant every it in asked[..done] {
+      answer is :no | :still_need_date or not @told.new_places_of(it.id).is_empty()
+    }
 
     @told.families[booking.id] = @told.heard(booking)
     if answer is :yes | :already_agreed | :went_ahead and booking.held is some(held) {
@@ -219,6 +232,12 @@ pub fn Desk.answer(edit self, party: PartyId, answer: Answer, today: Int) {
   @told.funerals.retain((id, _) => not unaware.has(id))
   if asked.any(a => asked.any(b => not has_same_contact(a.gathering, b.gathering))) { return }
   for before in asked.filter(it => not unaware.has(it.id)) {
+    invariant every it in @diary.bookings {
+      if answer is :yes | :already_agreed and any was in asked { was.id == it.id } {
+        not @told.is_warned(it)
+      }
+    }
+
     booking = @diary.booking(before.id) else panic("an answer loses no booking")
     old_news = if answer == :no { @told.old_news_of_own_date(@diary.grounds, before) } else { none }
     news = old_news else news_of(@diary, booking, today)
