@@ -537,7 +537,10 @@ fn to_give_back(diary: Diary, told: Told, neighbour: Neighbour, today: Int) -> L
 
   marae = diary.grounds.marae
   kept = told.neighbours.filter(it => may_be_keeping(marae, neighbour, it, today))
-  unwanted_parts(diary, kept).filter(it => may_be_keeping(marae, neighbour, it, today))
+  parts = unwanted_parts(diary, kept)
+  prove has_all_unwanted(diary, told, neighbour, today, parts)
+
+  parts.filter(it => may_be_keeping(marae, neighbour, it, today))
 }
 
 // The parts of what a neighbour is keeping that their bookings no longer have. Where a booking and

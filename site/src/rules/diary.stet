@@ -610,13 +610,14 @@ pub fn Diary.note_barred(edit self, today: Int) {
       @bookings[at] == before
     } else {
       was_barred = not @grounds.allows(before.gathering.needs.kind, before.spot)
-      @bookings[at] == Booking { ..before, was_barred }
+      @bookings[at] == Booking { ..before, was_barred, lost_date: false }
     }
   }
 
   for edit booking in @bookings {
     if day_of(booking.spot.span.last) < today { continue }
     booking.was_barred = not @grounds.allows(booking.gathering.needs.kind, booking.spot)
+    booking.lost_date = false
   }
 }
 

@@ -314,40 +314,47 @@ pub proof fn no_later_change_clears_a_case(
   today: Int,
   grounds: Grounds,
   later: Int,
-  at: Int,
+  booking: Booking,
+  now: Booking,
 ) {
   spec saved = noted(diary, today)
 
-  require 0 <= at < saved.bookings.size and grounds.next_id >= saved.grounds.next_id
-
-  spec booking = saved.bookings[at]
-
+  require saved.bookings.has(booking) and grounds.next_id >= saved.grounds.next_id
   require not booking.went_ahead and is_displaced(saved.grounds, booking, today)
   require today <= day_of(booking.spot.span.last) < later
 
   spec after = changed_to(saved, grounds, later)
+
+  require after.bookings.has(now) and now.id == booking.id
+
   claim any case in queue(after, later) {
-    case.bookings.has(after.bookings[at]) and (case.stage == :to_decide or case.stage == :held)
+    case.bookings.has(now) and (case.stage == :to_decide or case.stage == :held)
   }
 
-  what_was_turned_away_stays(saved, grounds, later, at)
+  what_was_turned_away_stays(saved, grounds, later, booking, now)
 }
 
 // However many changes there have been, since none of them forgets that it was barred.
-pub proof fn what_was_turned_away_stays(diary: Diary, grounds: Grounds, today: Int, at: Int) {
-  require 0 <= at < diary.bookings.size and grounds.next_id >= diary.grounds.next_id
-
-  spec booking = diary.bookings[at]
-
+pub proof fn what_was_turned_away_stays(
+  diary: Diary,
+  grounds: Grounds,
+  today: Int,
+  booking: Booking,
+  now: Booking,
+) {
+  require diary.bookings.has(booking) and grounds.next_id >= diary.grounds.next_id
   require booking.standing == :on and booking.was_barred and not booking.went_ahead
   require day_of(booking.spot.span.last) < today
 
   spec after = changed_to(diary, grounds, today)
+
+  require after.bookings.has(now) and now.id == booking.id
+
   claim any case in queue(after, today) {
-    case.bookings.has(after.bookings[at]) and (case.stage == :to_decide or case.stage == :held)
+    case.bookings.has(now) and (case.stage == :to_decide or case.stage == :held)
   }
 
-  nobody_is_forgotten(after, today, after.bookings[at])
+  nobody_is_forgotten(after, today, now)
 }
 
 // The diary as the page saves it after any change.
