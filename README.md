@@ -35,29 +35,33 @@ grounds, keeps unveilings at home, and allows a day to prepare.
 ## The rules, and what's proved
 
 These rules are proved for every diary, except where one says otherwise. The claims are in
-site/src/rules and at the top of app.stet. REVIEWS.md has the bugs that are known.
+site/src/rules and at the top of app.stet. The bugs that are known are under Limits, and are
+numbered as in REVIEWS.md.
 
 An *offer* is an alternative that's held until a family answers. A booking is *displaced* if its spaces
 are set aside, a neighbour has turned it down, or the tikanga keeps it off the grounds, or if that was
 so when its date passed. One that's said to have gone ahead isn't, and nor is one that shared the
-grounds as agreed before the tikanga changed.
-A booking is *over* once its date has passed and there's nothing left to decide.
+grounds as agreed before the tikanga changed. A booking is *over* once its date has passed and there's
+nothing left to decide.
 
 ### Spaces and offers
 
 - **The tangihanga's spaces are never on offer,** from the start of preparation to the end of clearing
-  up. No booking is added or moved there, except by the booking form's second button, **It was booked
-  before word came**. That this button only shows after a refusal is only tested.
+  up, on the days that were saved for it (see bug 9). No booking is added or moved there, except by the
+  booking form's second button, **It was booked before word came**. That this button only shows after a
+  refusal is only tested.
 - **What's held for a family is theirs alone.** No space is held or booked for two gatherings at once.
   A family that says yes gets just what was held, and can't say yes once its last day has passed.
 - **It stays held.** Deciding, adding, correcting, deleting or linking one family's bookings leaves
   every other family's as they were. Linked bookings count as one family's, so linking a booking with
-  one that has an offer can end that offer.
-- **What's suggested or held keeps the community's rules:** who may share the grounds, go to a
-  neighbour or change date, and how far one move may go. It's as long as the booking, and has the room
-  and kitchen that the guests need, unless the family chose those spaces itself. An offer that's yet to
-  pass still keeps these rules after any change to the tikanga or the places. Looking up the spaces and
-  their sizes is only tested, as is checking the offers in a diary that's opened.
+  one that has an offer can end that offer. That Delete acts on the booking that its form shows isn't
+  proved, and isn't always so (bug 5).
+- **What's suggested or held keeps the rules on sharing the grounds, changing date and how far one move
+  may go.** The rule on who may go to a neighbour is only kept for a neighbour other than the one where
+  the booking is, or last was (bug 8). It's as long as the booking, and has the room and kitchen that
+  the guests need, unless the family chose those spaces itself. An offer that's yet to pass still keeps
+  as much after any change to the tikanga or the places. Looking up the spaces and their sizes is only
+  tested, as is checking the offers in a diary that's opened.
 - **No group is suggested a new time when it already meets,** by the booked or offered time of another
   booking with exactly the same name and contact, unless that one is moving with it. That the search
   then goes on to later dates is only tested.
@@ -76,10 +80,11 @@ A booking is *over* once its date has passed and there's nothing left to decide.
   so once it has passed, and it's then over unless it moves. A correction that would make it over asks
   her first. One that was only displaced after its date clears when that's put right.
 - **A booking that's waiting or cancelled keeps its first day,** which is the one that its family is told
-  is off, until a yes books it again.
+  is off, until it's booked again.
 - **The queue is in order,** within each stage, of when each case's first guests set out.
-- **No family is settled beside a funeral that it didn't agree to.** A yes only covers a funeral that
-  the offer was during when the family was last rung about it, or else when it was held. Choosing
+- **No case is settled beside a funeral unless a yes is noted for that funeral.** A yes is only noted
+  for one that the offer was during when the family was last rung about it, or else when it was held.
+  That the family knew of it isn't proved, since the call may not mention a second one (bug 6). Choosing
   **They've already agreed** is the secretary's word that they know. This is about the funeral itself,
   and not its preparation or clearing up.
 - **An extension adds just a day,** in that tangihanga's spaces, and frees nothing. Entering, changing,
@@ -94,28 +99,31 @@ A booking is *over* once its date has passed and there's nothing left to decide.
   one venue and as far apart in time as when they were linked, or both waiting, or both cancelled. A
   flagged case is never settled, and linking or unlinking others doesn't clear its flag. Each
   suggestion keeps that first spacing, even if a time has since been corrected (bug 4).
-- **Every week that's added is the booking as typed,** a whole number of weeks later, with none missing.
-  They're all refused just if one couldn't be added alone, or would run into the next.
+- **Every week that's added is the same as the first,** a whole number of weeks later, with none
+  missing. They're all refused just if one couldn't be added alone, or would run into the next. That
+  the first is what was typed isn't proved (bug 9).
 - **One week leaves the others alone.** Only the first is linked with what was chosen. Correcting,
-  moving, cancelling or deleting one changes no other, unless the secretary links the two.
+  moving, cancelling or deleting one changes no other, unless the secretary links the two. As above,
+  Delete may act on the wrong booking (bug 5).
 
 ### Calls to families
 
 - **A displaced family is on the list to be warned,** under its own contact and number, unless it's
-  noted as warned, and as having been given no place since. The call to a family that could share the
-  grounds is only tested.
+  noted as warned and has been given no place since. After a yes, no earlier warning counts. That the
+  same goes for a correction is only tested, as is the call to a family that could share the grounds.
 - **Each offer brings a call,** and another if a funeral comes over it. Once it has passed, a call asks
-  whether it went ahead. An offer doesn't replace the warning: if that's still owed, the call has both.
+  whether it went ahead. An offer doesn't replace the warning that a booking is displaced, put off or
+  cancelled: if that's still owed, the call has both.
 - **A family that's noted as expecting a place is rung** if it loses that place before the date. That
   takes in a place that it agreed to, and hasn't yet been rung about.
 - **A family that's noted as warned is rung when it gets its place back** before the date, even while
   an offer is held. That a no leaves that call on the list is only tested.
 - **A new name or number is rung,** if the booking is in the queue and isn't over.
 - **Called counts only what was in the call, and No answer tells nobody anything.** One contact's
-  answer to an offer never counts as word to another. A lone contact who answers is taken to know how
-  it stands, but for the exceptions under Neighbours and calls.
+  answer to an offer never counts as word to another.
 - **The calls are in order** of when they're due. A family's is due by the day that its guests would
-  set out, even for a date that it heard or agreed to and that has since changed, and a neighbour's by the day that it's about.
+  set out, even for a date that it heard or agreed to and that has since changed, and a neighbour's by
+  the day that it's about.
 
 ### Neighbours
 
@@ -152,7 +160,7 @@ The first two rules leave out a booking that's said to have gone ahead.
 All else is only tested too. That includes whether a free alternative is found and can be held, which
 booking a newly linked one is put in step with, that no call is due too soon, and the call that tells a
 neighbour it's firm. The tests read back the lists and measure the chart, run the example through
-generated decisions, and click at random.
+generated decisions, check the calls against a record of what each family has heard, and click at random.
 
 A backup, or what the browser has saved, is checked as it's read. It's refused if it offers what's set
 aside, promises a space twice, or has an id that's used twice or would be given out again. Any
@@ -170,9 +178,9 @@ this version has saved can't be opened by the one before.
   the tangihanga touches go to the queue.
 - A booking that lasts more than seven days can't repeat, since it would run into its own next week.
   The last week, like any date, can't be over ten years away.
-- Other dates skip the times when a booking with the same name and contact is on or has an offer, whatever
-  its phone number. The time that a waiting or cancelled one had doesn't count, though an offer to it
-  does. **Something else…** still allows such a time.
+- Suggested dates skip the booked or offered time of another booking with exactly the same name and
+  contact, whatever its phone number. The time that a waiting or cancelled one had doesn't count, though
+  an offer to it does. **Something else…** still allows such a time.
 - If a neighbour's call is about two cases of the same name, its answer buttons give their dates too.
 
 ## Neighbours and calls
@@ -198,6 +206,8 @@ this version has saved can't be opened by the one before.
 - A neighbour who has been asked is chased each day, until they answer or the place's last day is past.
 - A call with an offer also gives the warning, if the booking must move, is put off or is cancelled,
   and its contact hasn't heard that.
+- A lone contact who answers an offer is taken to know how it stands, except as this list says. If the
+  offer was to more than one contact, each is still rung.
 - If what stopped a warned family's booking goes away during an offer, a call says that its own date is
   free again and that the offer is still held. A yes moves them. A no before that call is marked as
   made leaves a call that says how the booking stands. If they've heard it and lose the date again,
@@ -254,6 +264,23 @@ this version has saved can't be opened by the one before.
   left open isn't saved if another tab has since changed or removed what it shows.
 
 ## Limits
+
+These six bugs are known, and are left for now. REVIEWS.md has the steps for each.
+
+- **Bug 4.** Once a linked booking's time of day is corrected, a card may change a gathering's time
+  without saying so, and two cards may read alike. Check the chart before reading one out.
+- **Bug 5.** Delete, in a form that was left open while another tab undid that booking and added
+  another, can delete the other one.
+- **Bug 6.** When a second tangihanga comes over an offer or a class that could share, the new call
+  doesn't mention it, and a yes then settles the family beside it.
+- **Bug 8.** Once a booking has been agreed at a neighbour, that neighbour can still be suggested, held
+  and settled for it after the tikanga keeps its kind at home.
+- **Bug 9.** Typing a new From date across a month's end can pull Until back, which cuts a tangihanga
+  or a booking down to one day. Check Until before saving.
+- **Bug 10.** Typing a number into "Move a gathering by at most" applies each digit as it's typed, which
+  can withdraw an offer that's within the new limit.
+
+And by design:
 
 - Linked bookings can't move onto each other's old spaces and time in one step, since a family keeps
   those until it says yes. They move one at a time, and are flagged in between.

@@ -1,5 +1,9 @@
 # Reviews
 
+Bugs 1, 2, 3 and 7 have since been fixed, and so have two of the things for the owner to decide: "A no
+counts as hearing that the old date is back on" and "A weekly class is offered its own later weeks".
+The owner has left the rest as they are.
+
 ## 9 January 2027, of 835ea0c
 
 I read all the code but its tests and styles, and drove the page in the simulated browser and in
