@@ -160,7 +160,8 @@ The first two rules leave out a booking that's said to have gone ahead.
 All else is only tested too. That includes whether a free alternative is found and can be held, which
 booking a newly linked one is put in step with, that no call is due too soon, and the call that tells a
 neighbour it's firm. The tests read back the lists and measure the chart, run the example through
-generated decisions, check the calls against a record of what each family has heard, and click at random.
+generated decisions, check the calls against a record of what each family has heard, and click at
+random.
 
 A backup, or what the browser has saved, is checked as it's read. It's refused if it offers what's set
 aside, promises a space twice, or has an id that's used twice or would be given out again. Any
@@ -261,7 +262,8 @@ this version has saved can't be opened by the one before.
   cleared after it was turned away comes back, if the diary still shows that it was.
 - Deleting a booking is for mistakes. Cancelling one brings a call to its family.
 - Tabs in one browser share the diary. A change in one clears the other's Undo. A form that was
-  left open isn't saved if another tab has since changed or removed what it shows.
+  left open isn't saved if another tab has since changed or removed what it shows, though its Delete
+  isn't checked (bug 5).
 
 ## Limits
 

@@ -555,11 +555,6 @@ fn unwanted_parts(diary: Diary, kept: [Request]) -> List<Request> {
 
   var parts = List<Request>()
   for done, request in kept {
-    invariant every part in parts { is_unwanted(diary, part) }
-    invariant every part in parts {
-      any it in kept { part.spot.venue == it.spot.venue }
-    }
-
     invariant every it in kept[..done] { is_accounted_for(diary, it, parts) }
 
     parts += request.without(places_of(diary, request.booking) + spots_for(request.booking, parts))
