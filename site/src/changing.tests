@@ -1,7 +1,9 @@
 import test_tabs { BrowserTab, css, open_tab, wait }
-import ./steps { agree, birthday, cases_at, class, health_hui, hold, last_toast, linked, open_case }
-import ./steps { go_to, make_every_call, open_saved_example, scripts, settle_at, tournament }
-import ./steps { unveiling }
+import ./steps {
+  agree, birthday, cases_at, class, correct, enter_tangihanga, go_to, health_hui, hold, last_toast,
+  linked, make_every_call, open_case, open_saved_example, people, scripts, settle_at, toggle,
+  tournament, unveiling,
+}
 
 with test_tabs
 
@@ -81,10 +83,7 @@ test "a tangihanga needs a name, spaces, and days that make sense" {
 
 test "extending, changing or removing one tangihanga leaves another as it was" {
   tab = open_tab("/")
-  tab.click("Enter another tangihanga")
-  tab.type("Tangihanga for", "Kuia Mere")
-  tab.type("From", "2027-03-20")
-  tab.click("Set aside")
+  enter_tangihanga(tab, [("From", "2027-03-20")])
   koro = "Tue 2 Mar afternoon to Fri 5 Mar afternoon"
   tab.click(css(".summary + .summary button", text: "Extend by a day"))
   expect tab.texts(css(".summary .when")) == [koro, "Sat 20 Mar morning to Sun 21 Mar afternoon"]
@@ -136,13 +135,9 @@ test "an offer that's withdrawn after the booked date has passed reopens its cas
   hold(tab, class, "Tue 9 Mar")
   tab.click("Called Whaea Rina")
   wait(48h)
-  tab.click("Enter another tangihanga")
-  tab.type("Tangihanga for", "Kuia Mere")
-  tab.type("From", "2027-03-09")
-  tab.click("Classroom")
-  tab.click("Set aside")
+  enter_tangihanga(tab, [("From", "2027-03-09")], spaces: ["Classroom"])
   expect cases_at(tab, "to_decide").has(class)
-  expect tab.texts(css(".script p")) == [
+  expect scripts(tab) == [
     "Te reo class: We can no longer offer Classroom, Tue 9 Mar, evening. "
       + "Its date, Tue 2 Mar, evening, has passed. Ask whether they need a new one.",
   ]
@@ -152,19 +147,15 @@ type Change = no_neighbours | room_for(Int)
 
 fn make_change(tab: BrowserTab, change: Change) {
   match change {
-    :no_neighbours => {
-      go_to(tab, "Tikanga")
-      tab.click("Sport or kapa haka: May go to a neighbour")
-    }
+    :no_neighbours => toggle(tab, "Sport or kapa haka: May go to a neighbour")
     :room_for(guests) => {
       go_to(tab, "Places")
       tab.click("Change Sports ground at Kōwhai School")
       tab.type("Room outdoors", "{guests}")
       tab.click("Save")
+      go_to(tab, "Queue")
     }
   }
-
-  go_to(tab, "Queue")
 }
 
 fn offer_the_school(tab: BrowserTab) {
@@ -204,23 +195,17 @@ test "what a family has already said yes to stays settled when the rules change"
 }
 
 // Friday evening is in the clearing up, until the tangihanga is extended.
-fn move_class_to_friday(tab: BrowserTab) {
-  go_to(tab, "Bookings")
-  tab.click(class)
-  tab.type("From", "2027-03-05")
-  tab.click("Save")
-  go_to(tab, "Queue")
-}
+const on_friday = ("From", "2027-03-05")
 
 test "agreeing to share the clearing up isn't agreeing to share the funeral itself" {
   tab = open_tab("/")
-  move_class_to_friday(tab)
+  correct(tab, class, [on_friday], then: "Queue")
   agree(tab, class, "Go ahead as booked")
   tab.click("Extend by a day")
   expect cases_at(tab, "to_decide").has(class)
   expect last_toast(tab) == "Extended to Sat 6 Mar. 1 new case, 1 case reopened."
   expect tab.texts(css(".case .badge")) == ["Reopened", "Could share"]
-  expect tab.texts(css(".who strong")) == ["Whaea Rina"]
+  expect people(tab) == ["Whaea Rina"]
   expect scripts(tab) == [
     "Te reo class: Its spaces are free, but the tangihanga for Koro Wiremu will be on the grounds. "
       + "It's now during the tangihanga itself. Ask whether they'd still like to come on Fri 5 Mar, "
@@ -234,7 +219,7 @@ test "agreeing to share the clearing up isn't agreeing to share the funeral itse
 
 test "an offer in the clearing up stays held when the funeral reaches it, and they're rung again" {
   tab = open_tab("/")
-  move_class_to_friday(tab)
+  correct(tab, class, [on_friday], then: "Queue")
   hold(tab, class, "Go ahead as booked")
   tab.click("Called Whaea Rina")
   tab.click("Extend by a day")
@@ -254,7 +239,7 @@ test "an offer in the clearing up stays held when the funeral reaches it, and th
 test "an agreement that the first version saved stands for the days as they were then" {
   tab = open_tab("/")
   is_on_friday = each(false, true)
-  if is_on_friday { move_class_to_friday(tab) }
+  if is_on_friday { correct(tab, class, [on_friday], then: "Queue") }
   agree(tab, class, "Go ahead as booked")
   saved = tab.stored(:unsent, "desk") else ""
   expect saved.contains(`"stet_version":4,`)
@@ -279,7 +264,7 @@ test "a class that agreed to share the funeral itself stays settled through an e
 
 test "a yes from a family that hasn't heard of the extension doesn't settle it beside the funeral" {
   tab = open_tab("/")
-  move_class_to_friday(tab)
+  correct(tab, class, [on_friday], then: "Queue")
   hold(tab, class, "Go ahead as booked")
   if each(true, false) { tab.click("Called Whaea Rina") }
   expect tab.count(css(".caution")) == 0
@@ -295,7 +280,7 @@ test "a yes from a family that hasn't heard of the extension doesn't settle it b
 
 test "a family that's thinking over the clearing up is rung again when the funeral reaches it" {
   tab = open_tab("/")
-  move_class_to_friday(tab)
+  correct(tab, class, [on_friday], then: "Queue")
   open_case(tab, class)
   tab.click("Called Whaea Rina")
   tab.click("Extend by a day")
@@ -345,25 +330,19 @@ test "the example's gatherings stay to decide even if all that was done to it is
   expect cases_at(tab, "to_decide") == [linked, unveiling, health_hui, tournament]
 }
 
-fn flip_sharing(tab: BrowserTab, kind: Str) {
-  go_to(tab, "Tikanga")
-  tab.click("{kind}: May share the grounds")
-  go_to(tab, "Queue")
-}
-
 test "a later tikanga only clears a gathering that wasn't displaced when its date passed" {
   set_time_limit(120s)
   tab = open_saved_example()
   make_every_call(tab)
   wait(24h * 4)
-  flip_sharing(tab, "Sport or kapa haka")
+  toggle(tab, "Sport or kapa haka: May share the grounds")
   expect cases_at(tab, "to_decide").has(tournament)
   open_case(tab, tournament)
   expect tab.texts(css(".position")) == [lost_its_date] and scripts(tab).is_empty()
 
   wait(24h * 26)
-  flip_sharing(tab, "Class or wānanga")
+  toggle(tab, "Class or wānanga: May share the grounds")
   expect cases_at(tab, "to_decide").has(class)
-  flip_sharing(tab, "Class or wānanga")
+  toggle(tab, "Class or wānanga: May share the grounds")
   expect cases_at(tab, "to_decide") == [linked, unveiling, health_hui, tournament]
 }

@@ -1,6 +1,9 @@
 import test_tabs { BrowserTab, css, open_tab, wait }
-import ./steps { agree, cases_at, class, headlines, health_hui, hold, linked, open_case, pick }
-import ./steps { birthday, go_to, open_saved_example, scripts, settle_at, tournament, unveiling }
+import ./steps {
+  agree, birthday, cases_at, change_tangihanga, class, enter_tangihanga, go_to, headlines,
+  health_hui, hold, is_queued, linked, open_case, open_saved_example, people, pick, rows_of,
+  scripts, settle_at, tournament, unveiling,
+}
 
 with test_tabs
 
@@ -153,11 +156,9 @@ test "a cancelled booking's guests don't keep its case at the top of the queue" 
 
 test "a linked booking whose date passes before the answer is flagged if it's left behind" {
   tab = open_tab("/")
-  tab.click("Change")
-  tab.type("From", "2027-03-04")
-  tab.type("From, time of day", "morning")
-  tab.type("Preparation before", "None")
-  tab.click("Set aside")
+  change_tangihanga(tab, [
+    ("From", "2027-03-04"), ("From, time of day", "morning"), ("Preparation before", "None"),
+  ])
   hold(tab, linked, "Wed 17 Mar")
   wait(72h)
   tab.click("They said no")
@@ -175,22 +176,12 @@ test "a linked booking whose date passes before the answer is flagged if it's le
   expect cases_at(tab, "settled") == [linked]
 }
 
-// It has the same spaces as the example's, and a day to prepare.
-fn enter_tangihanga(tab: BrowserTab, from: Str, until: Str) {
-  tab.click("Enter a tangihanga")
-  tab.type("Tangihanga for", "Kuia Mere")
-  tab.type("From", from)
-  tab.type("Until", until)
-  tab.click("Set aside")
-}
-
-fn is_queued(tab: BrowserTab, title: Str) -> Bool {
-  tab.texts(css(".case-button strong")).has(title)
-}
+// From Sunday, with a day to prepare, so that it takes the birthday's space on Saturday.
+const after_the_birthday = [("From", "2027-03-07"), ("Until", "2027-03-09")]
 
 fn is_to_be_rung(tab: BrowserTab, who: Str) -> Bool {
   go_to(tab, "Calls")
-  is_listed = tab.texts(css(".who strong")).has(who)
+  is_listed = people(tab).has(who)
   go_to(tab, "Queue")
   is_listed
 }
@@ -198,7 +189,7 @@ fn is_to_be_rung(tab: BrowserTab, who: Str) -> Bool {
 test "yesterday's gathering can be said to have gone ahead, and then stays over" {
   tab = open_saved_example()
   wait(144h)
-  enter_tangihanga(tab, "2027-03-07", "2027-03-09")
+  enter_tangihanga(tab, after_the_birthday, button: "Enter a tangihanga")
   expect cases_at(tab, "to_decide").has(birthday) and is_to_be_rung(tab, "Lena")
   open_case(tab, birthday)
   tab.click("It went ahead")
@@ -214,7 +205,7 @@ test "yesterday's gathering can be said to have gone ahead, and then stays over"
 test "a gathering that ends today can't be said to have gone ahead" {
   tab = open_saved_example()
   wait(120h)
-  enter_tangihanga(tab, "2027-03-07", "2027-03-09")
+  enter_tangihanga(tab, after_the_birthday, button: "Enter a tangihanga")
   open_case(tab, birthday)
   expect cases_at(tab, "to_decide").has(birthday) and not tab.is_visible("It went ahead")
 }
@@ -300,7 +291,7 @@ test "an offer that went ahead is booked as it was offered, and is over" {
   expect not is_queued(tab, unveiling) and not is_to_be_rung(tab, "Hōne")
   go_to(tab, "Bookings")
   tab.click("Show past bookings")
-  row = tab.texts(css("tbody tr")).first_where(it => it.contains(unveiling)) else ""
+  row = rows_of(tab, unveiling)[0]
   expect row.contains("Fri 12 Mar, morning and afternoon") and row.ends_with("Past")
 }
 

@@ -50,6 +50,37 @@ pub fn correct(tab: BrowserTab, title: Str, entries: [(Str, Str)], then: Str = "
   go_to(tab, then)
 }
 
+// Enters a tangihanga for Kuia Mere. It has the same spaces as the last, apart from any that are
+// named, which are ticked or unticked.
+pub fn enter_tangihanga(
+  tab: BrowserTab,
+  entries: [(Str, Str)],
+  spaces: [Str] = [],
+  button: Str = "Enter another tangihanga",
+) {
+  tab.click(button)
+  tab.type("Tangihanga for", "Kuia Mere")
+  set_aside(tab, entries, spaces)
+}
+
+pub fn change_tangihanga(tab: BrowserTab, entries: [(Str, Str)], spaces: [Str] = []) {
+  tab.click("Change")
+  set_aside(tab, entries, spaces)
+}
+
+fn set_aside(tab: BrowserTab, entries: [(Str, Str)], spaces: [Str]) {
+  for (field, entry) in entries { tab.type(field, entry) }
+  for space in spaces { tab.click(space) }
+  tab.click("Set aside")
+}
+
+// Ticks or unticks a box under Tikanga, and goes back to the queue.
+pub fn toggle(tab: BrowserTab, rule: Str) {
+  go_to(tab, "Tikanga")
+  tab.click(rule)
+  go_to(tab, "Queue")
+}
+
 pub fn make_every_call(tab: BrowserTab) {
   go_to(tab, "Calls")
   for who in people(tab) { tab.click("Called {who}") }
@@ -63,6 +94,15 @@ pub fn headlines(tab: BrowserTab) -> List<Text> { tab.texts(css(".option strong"
 
 pub fn cases_at(tab: BrowserTab, stage: Str) -> List<Text> {
   tab.texts(css(".stage-{stage} .case-button strong"))
+}
+
+pub fn is_queued(tab: BrowserTab, title: Str) -> Bool {
+  tab.texts(css(".case-button strong")).has(title)
+}
+
+// The rows that are showing under Bookings and have this title, each without it.
+pub fn rows_of(tab: BrowserTab, title: Str) -> List<Text> {
+  tab.texts(css("tbody tr")).filter_map(row => "{try row.strip_prefix("{title} ")}")
 }
 
 // What's to be said in each call that's showing.

@@ -1,6 +1,8 @@
 import test_tabs { BrowserTab, css, open_tab, role }
-import ../steps { agree, cases_at, class, fill_in_booking, go_to, headlines, hold, linked }
-import ../steps { open_case, scripts, tournament, unveiling }
+import ../steps {
+  agree, cases_at, class, enter_tangihanga, fill_in_booking, go_to, headlines, hold, linked,
+  open_case, scripts, tournament, unveiling,
+}
 
 with test_tabs
 
@@ -16,9 +18,7 @@ test "a secretary starts with her own marae, enters a tangihanga, and gets a que
   go_to(tab, "Queue")
   expect tab.is_visible("No booking has to move.")
 
-  tab.click("Enter a tangihanga")
-  tab.type("Tangihanga for", "Kuia Mere")
-  tab.click("Set aside")
+  enter_tangihanga(tab, [], button: "Enter a tangihanga")
   expect cases_at(tab, "to_decide") == ["Committee"]
   expect headlines(tab) == ["Thu 11 Mar", "Thu 18 Mar", "Thu 25 Mar", "Thu 1 Apr"]
 }

@@ -1,6 +1,8 @@
 import test_tabs { BrowserTab, css, open_tab, role }
-import ../steps { cases_at, fill_in_booking, go_to, hold, is_in_view, last_toast, linked }
-import ../steps { headlines, open_saved_example, problem_on_saving, scripts, second_button }
+import ../steps {
+  cases_at, fill_in_booking, go_to, headlines, hold, is_in_view, last_toast, linked,
+  open_saved_example, problem_on_saving, rows_of, scripts, second_button,
+}
 
 with test_tabs
 
@@ -20,11 +22,6 @@ fn add_waiata(tab: BrowserTab) {
 }
 
 fn row_count(tab: BrowserTab) -> Int { tab.count(css("td .link")) }
-
-// The table's rows that have this title, each without it.
-fn rows_of(tab: BrowserTab, title: Str) -> List<Text> {
-  tab.texts(css("tbody tr")).filter_map(row => "{try row.strip_prefix("{title} ")}")
-}
 
 fn open_row(tab: BrowserTab, when: Str) {
   at = tab.texts(css("tbody tr")).find_where(it => it.contains(when)) else panic("no such row")

@@ -1,7 +1,9 @@
 import test_tabs { css, open_tab, role, wait }
-import ../steps { agree, birthday, cases_at, class, fill_in_booking, go_to, health_hui, hold }
-import ../steps { is_in_view, linked, open_case, problem_on_saving, scripts, second_button, pick }
-import ../steps { correct, open_saved_example, tournament, unveiling }
+import ../steps {
+  agree, birthday, cases_at, class, correct, fill_in_booking, go_to, health_hui, hold, is_in_view,
+  is_queued, linked, open_case, open_saved_example, pick, problem_on_saving, scripts, second_button,
+  tournament, unveiling,
+}
 
 with test_tabs
 
@@ -94,11 +96,7 @@ test "correcting a number keeps a hold, and adding guests withdraws it" {
   tab = open_tab("/")
   hold(tab, health_hui, "Committee room")
   for (field, entry, held) in [("Phone", "021 555 0000", 1), ("Guests", "20", 0)] {
-    go_to(tab, "Bookings")
-    tab.click(health_hui)
-    tab.type(field, entry)
-    tab.click("Save")
-    go_to(tab, "Queue")
+    correct(tab, health_hui, [(field, entry)], then: "Queue")
     expect cases_at(tab, "held").size == held
   }
 }
@@ -152,11 +150,7 @@ test "two that have moved apart stay flagged when a third is linked with one of 
 
 test "changing the time of one linked booking flags them, until they're unlinked" {
   tab = open_tab("/")
-  go_to(tab, "Bookings")
-  tab.click("Land trust hui")
-  tab.type("From", "2027-03-20")
-  tab.click("Save")
-  go_to(tab, "Queue")
+  correct(tab, "Land trust hui", [("From", "2027-03-20")], then: "Queue")
   expect tab.texts(css(".case .badge")) == ["Must move", "Not together"]
   tab.click("Unlink them")
   expect tab.texts(css(".case h2")) == ["Owners' overnight stay"]
@@ -171,19 +165,13 @@ test "a neighbour still hears that its spaces are free when the booking is delet
   tab.click(tournament)
   tab.click("Delete")
   go_to(tab, "Calls")
-  expect tab.texts(css(".script p")).count(it => it.starts_with("We no longer need Sports ground"))
-    == 1
+  expect scripts(tab).count(it => it.starts_with("We no longer need Sports ground")) == 1
 }
 
 test "a booking that's moved by hand leaves its family to be rung" {
   tab = open_tab("/")
-  go_to(tab, "Bookings")
-  tab.click(health_hui)
-  tab.type("From", "2028-03-09")
-  tab.type("From", "2027-03-09")
-  tab.click("Save")
-  go_to(tab, "Calls")
-  expect tab.texts(css(".script p"))[4]
+  correct(tab, health_hui, [("From", "2028-03-09"), ("From", "2027-03-09")])
+  expect scripts(tab)[4]
     == "Kaumātua health hui: It's going ahead in Wharekai, Tue 9 Mar, morning and afternoon."
 }
 
@@ -199,11 +187,7 @@ test "a booking that's over is only listed on request" {
 
 test "a family whose booking is moved later by hand is rung before it sets out for the old date" {
   tab = open_tab("/")
-  go_to(tab, "Bookings")
-  tab.click(unveiling)
-  tab.type("From", "2027-04-20")
-  tab.click("Save")
-  go_to(tab, "Calls")
+  correct(tab, unveiling, [("From", "2027-04-20")])
   expect tab.texts(css(".who"))[2] == "Hōne 027 555 0117 Guests set out tomorrow"
 }
 
@@ -226,7 +210,7 @@ test "a correction that would make a queued booking over asks first whether it w
   tab.click("It went ahead")
   expect tab.count(css("dialog")) == 0
   go_to(tab, "Queue")
-  expect not tab.texts(css(".case-button strong")).has(unveiling)
+  expect not is_queued(tab, unveiling)
   go_to(tab, "Calls")
   expect not scripts(tab).any(it => it.contains(unveiling))
 }

@@ -1,11 +1,11 @@
 import test_tabs { BrowserTab, css, open_tab, role, wait }
-import ../steps { agree, birthday, cases_at, class, go_to, headlines, health_hui, hold, linked }
-import ../steps { correct, open_case, open_saved_example, people, pick, tournament, unveiling }
-import ../steps { make_every_call }
+import ../steps {
+  agree, birthday, cases_at, change_tangihanga, class, correct, enter_tangihanga, go_to, headlines,
+  health_hui, hold, linked, make_every_call, open_case, open_saved_example, people, pick, rows_of,
+  scripts, toggle, tournament, unveiling,
+}
 
 with test_tabs
-
-fn lines(tab: BrowserTab) -> List<Text> { tab.texts(css(".script p")) }
 
 test "every affected family is to be rung, those who travel soonest first" {
   tab = open_tab("/")
@@ -13,7 +13,7 @@ test "every affected family is to be rung, those who travel soonest first" {
   expect tab.texts(css(".tally")) == ["5", "5"]
   expect people(tab) == ["Mereana", "Whaea Rina", "Hōne", "Ana", "Tama"]
   expect tab.attribute(css("a", text: "027 555 0117"), "href") == "tel:0275550117"
-  expect lines(tab)[3]
+  expect scripts(tab)[3]
     == "Unveiling for Nanny Pare: Wharenui and Wharekai are set aside for the "
       + "tangihanga for Koro Wiremu. It can't go ahead as booked for Fri 5 Mar, morning and "
       + "afternoon. Ask the guests not to set out until we've found another way."
@@ -36,7 +36,7 @@ test "a neighbour is asked, the family gets the offer, and then the neighbour he
   tab.click("Called Tama")
   hold(tab, tournament, "Kōwhai School")
   request = "Sports ground for Kī-o-rahi tournament (80 guests), Thu 4 Mar, morning to evening."
-  expect lines(tab) == [
+  expect scripts(tab) == [
     "Ask them to hold {request}",
     "Kī-o-rahi tournament: Offer Sports ground at Kōwhai School, Thu 4 Mar, morning to evening. "
       + "Kōwhai School hasn't confirmed. Ask the guests not to set out yet.",
@@ -45,7 +45,7 @@ test "a neighbour is asked, the family gets the offer, and then the neighbour he
   tab.click("Called Dean Harris at Kōwhai School")
   tab.click("The venue said yes")
   tab.click("They said yes")
-  expect lines(tab) == ["Confirm {request}"]
+  expect scripts(tab) == ["Confirm {request}"]
 }
 
 const warning = "It can't go ahead as booked for Fri 5 Mar, morning and afternoon."
@@ -53,7 +53,7 @@ const warning = "It can't go ahead as booked for Fri 5 Mar, morning and afternoo
 test "an offer comes with the warning, until the family has had that" {
   tab = open_tab("/")
   hold(tab, unveiling, "Fri 12 Mar")
-  expect lines(tab) == [
+  expect scripts(tab) == [
     "Unveiling for Nanny Pare: Wharenui and Wharekai are set aside for the tangihanga for Koro "
       + "Wiremu. {warning} Offer Wharenui and Wharekai, Fri 12 Mar, morning and afternoon. It's held "
       + "for them until they answer. Ask the guests not to set out yet.",
@@ -61,20 +61,18 @@ test "an offer comes with the warning, until the family has had that" {
   tab.click("Called Hōne")
   tab.click("Withdraw the offer")
   hold(tab, unveiling, "Fri 19 Mar")
-  expect lines(tab)[0].contains("Fri 19 Mar") and not lines(tab)[0].contains(warning)
+  expect scripts(tab)[0].contains("Fri 19 Mar") and not scripts(tab)[0].contains(warning)
   correct(tab, unveiling, [("Who to ring", "Rewi")], then: "Queue")
-  expect people(tab) == ["Rewi"] and lines(tab)[0].contains(warning)
+  expect people(tab) == ["Rewi"] and scripts(tab)[0].contains(warning)
 }
 
 test "a family that has heard an offer is rung again when its booking comes to have to move" {
   tab = open_tab("/")
   hold(tab, class, "Tue 9 Mar")
-  expect not lines(tab)[0].contains("can't go ahead")
+  expect not scripts(tab)[0].contains("can't go ahead")
   tab.click("Called Whaea Rina")
-  tab.click("Change")
-  tab.click("Classroom")
-  tab.click("Set aside")
-  expect lines(tab) == [
+  change_tangihanga(tab, [], spaces: ["Classroom"])
+  expect scripts(tab) == [
     "Te reo class: Classroom is set aside for the tangihanga for Koro Wiremu. It can't go ahead as "
       + "booked for Tue 2 Mar, evening. Offer Classroom, Tue 9 Mar, evening. It's held for them until "
       + "they answer. Ask the guests not to set out yet.",
@@ -89,7 +87,8 @@ test "when a neighbour says no, the offer is withdrawn and the venue isn't sugge
   tab.click("The venue can't take them")
   expect headlines(tab) == ["Thu 11 Mar", "Thu 18 Mar", "Thu 25 Mar", "Thu 1 Apr"]
   expect people(tab) == ["Tama"]
-  expect lines(tab)[0].starts_with("Kī-o-rahi tournament: We can no longer offer Sports ground at")
+  expect scripts(tab)[0]
+    .starts_with("Kī-o-rahi tournament: We can no longer offer Sports ground at")
 }
 
 test "the list can be copied" {
@@ -108,11 +107,11 @@ test "the list can be copied" {
 test "a new contact is given the warning that the old one had" {
   tab = open_tab("/")
   go_to(tab, "Calls")
-  first_warning = lines(tab)[3]
+  first_warning = scripts(tab)[3]
   tab.click("Called Hōne")
   correct(tab, unveiling, [("Who to ring", "Rewi"), ("Phone", "027 555 0199")])
   expect people(tab) == ["Mereana", "Whaea Rina", "Rewi", "Ana", "Tama"]
-  expect tab.texts(css(".who a"))[2] == "027 555 0199" and lines(tab)[3] == first_warning
+  expect tab.texts(css(".who a"))[2] == "027 555 0199" and scripts(tab)[3] == first_warning
   tab.click("Called Rewi")
   expect not people(tab).has("Rewi")
 }
@@ -164,7 +163,7 @@ test "at any stage, a new name or number brings a call that says how things stan
   expect people(tab).is_empty()
   for entry in [("Who to ring", "Rewi"), ("Phone", "027 555 0199")] {
     correct(tab, title, [entry])
-    expect people(tab) == ["Rewi"] and lines(tab).size == 1 and lines(tab)[0].contains(news)
+    expect people(tab) == ["Rewi"] and scripts(tab).size == 1 and scripts(tab)[0].contains(news)
     tab.click("Called Rewi")
   }
 
@@ -185,9 +184,9 @@ const two_tries = "No answer: 2 tries, the last today (Mon 1 Mar)."
 test "an unanswered call keeps its place and its words, and counts its tries" {
   tab = open_saved_example()
   go_to(tab, "Calls")
-  (order, words) = (people(tab), lines(tab))
+  (order, words) = (people(tab), scripts(tab))
   for _ in 0..2 { tab.click("No answer from Hōne") }
-  expect people(tab) == order and order[2] == "Hōne" and lines(tab) == words
+  expect people(tab) == order and order[2] == "Hōne" and scripts(tab) == words
   expect tab.texts(css(".who"))[2].ends_with(two_tries) and tries(tab).size == 1
   expect tab.count(css(".made")) == 0
   tab.click("Copy")
@@ -204,7 +203,7 @@ test "an unanswered call keeps its place and its words, and counts its tries" {
     "Ask the guests not to set out",
     "Offer Wharenui and Wharekai, Fri 12 Mar",
   ] {
-    expect lines(tab)[0].contains(part)
+    expect scripts(tab)[0].contains(part)
   }
 
   for number in ["027 555 0199", "027 555 0117"] {
@@ -284,14 +283,10 @@ const stay_home = "Ask the guests not to set out until we've found another way."
 
 test "both contacts are warned when a new date is lost, whether or not they were rung about it" {
   tab = agree_with_two_contacts("Wed 17 Mar")
-  tab.click("Enter another tangihanga")
-  tab.type("Tangihanga for", "Kuia Mere")
-  tab.type("From", "2027-03-16")
-  tab.type("Until", "2027-03-18")
-  tab.click("Set aside")
+  enter_tangihanga(tab, [("From", "2027-03-16"), ("Until", "2027-03-18")])
   go_to(tab, "Calls")
   expect people(tab) == ["Mereana", "Rewi"]
-  expect lines(tab) == [
+  expect scripts(tab) == [
     "Owners' overnight stay: Wharenui and Wharekai are set aside for the tangihanga for Kuia Mere. "
       + "It can't go ahead as booked for Wed 17 Mar, evening and overnight. {stay_home}",
     "Land trust hui: Wharenui is set aside for the tangihanga for Kuia Mere. It can't go ahead as "
@@ -306,7 +301,7 @@ test "both contacts are warned when the neighbour that they agreed to can't take
   tab.click("The venue can't take them")
   refusal = "Te Pae Marae can't take them there at that time. It can't go ahead as booked for"
   expect people(tab) == ["Mereana", "Rewi"]
-  expect lines(tab) == [
+  expect scripts(tab) == [
     "Owners' overnight stay: {refusal} Wed 3 Mar, evening and overnight. {stay_home}",
     "Land trust hui: {refusal} Thu 4 Mar, morning and afternoon. {stay_home}",
   ]
@@ -326,9 +321,9 @@ test "an offer doesn't replace the news that a booking has been put off or cance
   offer = "Offer Classroom, Tue 9 Mar, evening. It's held for them until they answer."
   off = "It can't go ahead as booked for Tue 2 Mar, evening."
   said = if has_heard { offer } else { "{off} {offer} Ask the guests not to set out yet." }
-  expect lines(tab) == ["Te reo class: {said}"]
+  expect scripts(tab) == ["Te reo class: {said}"]
   tab.click("Called Whaea Rina")
-  expect lines(tab).is_empty()
+  expect scripts(tab).is_empty()
 }
 
 // Hōne has been warned and offered Friday 12 March, and the tangihanga now ends on Thursday.
@@ -336,30 +331,24 @@ fn free_the_unveilings_date() -> BrowserTab {
   tab = open_saved_example()
   hold(tab, unveiling, "Fri 12 Mar")
   make_every_call(tab)
-  tab.click("Change")
-  tab.type("Until", "2027-03-04")
-  tab.click("Set aside")
+  change_tangihanga(tab, [("Until", "2027-03-04")])
   tab
-}
-
-fn unveilings_row(tab: BrowserTab) -> Text {
-  go_to(tab, "Bookings")
-  row = tab.texts(css("tbody tr")).first_where(it => it.contains(unveiling)) else ""
-  go_to(tab, "Calls")
-  row
 }
 
 test "a family with an offer hears that its own date is free again, and that the offer is held" {
   tab = free_the_unveilings_date()
   expect cases_at(tab, "held") == [unveiling] and people(tab) == ["Hōne"]
-  expect lines(tab) == [
+  expect scripts(tab) == [
     "Unveiling for Nanny Pare: Its own date, Fri 5 Mar, morning and afternoon, is free again. Offer "
       + "Wharenui and Wharekai, Fri 12 Mar, morning and afternoon. It's still held for them until they "
       + "answer.",
   ]
   tab.click("They said yes")
   expect cases_at(tab, "settled") == [unveiling] and people(tab).is_empty()
-  expect unveilings_row(tab).contains("Fri 12 Mar") and people(tab).is_empty()
+  go_to(tab, "Bookings")
+  expect rows_of(tab, unveiling)[0].contains("Fri 12 Mar")
+  go_to(tab, "Calls")
+  expect people(tab).is_empty()
 }
 
 test "a no leaves a call that it's going ahead, unless they've heard that their date is free" {
@@ -367,11 +356,13 @@ test "a no leaves a call that it's going ahead, unless they've heard that their 
   has_heard = each(false, true)
   if has_heard { tab.click("Called Hōne") }
   tab.click("They said no")
-  row = unveilings_row(tab)
+  go_to(tab, "Bookings")
+  row = rows_of(tab, unveiling)[0]
   expect row.contains("Fri 5 Mar") and row.ends_with("Booked")
+  go_to(tab, "Calls")
   going_ahead = "Unveiling for Nanny Pare: It's going ahead in Wharenui and Wharekai, Fri 5 Mar, "
     + "morning and afternoon."
-  expect lines(tab) == if has_heard { [] } else { [going_ahead] }
+  expect scripts(tab) == if has_heard { [] } else { [going_ahead] }
 }
 
 test "a family that loses its date again is warned again, just if it had heard the good news" {
@@ -381,23 +372,21 @@ test "a family that loses its date again is warned again, just if it had heard t
   tab.click("Extend by a day")
   expect cases_at(tab, "held") == [unveiling]
   if each(false, true) { tab.click("They said no") }
-  expect lines(tab).map(it => it.contains(warning)) == if has_heard { [true] } else { [] }
+  expect scripts(tab).map(it => it.contains(warning)) == if has_heard { [true] } else { [] }
 }
 
 test "a family whose date is free again hears that the tangihanga will be on the grounds" {
   tab = open_saved_example()
   hold(tab, tournament, "Thu 11 Mar")
   make_every_call(tab)
-  go_to(tab, "Tikanga")
-  tab.click("Sport or kapa haka: May share the grounds")
-  go_to(tab, "Queue")
-  expect lines(tab) == [
+  toggle(tab, "Sport or kapa haka: May share the grounds")
+  expect scripts(tab) == [
     "Kī-o-rahi tournament: Its own date, Thu 4 Mar, morning to evening, is free again. Its spaces are "
       + "free, but the tangihanga for Koro Wiremu will be on the grounds. Offer Playing field, Thu 11 "
       + "Mar, morning to evening. It's still held for them until they answer.",
   ]
   tab.click("They said no")
-  expect lines(tab) == [
+  expect scripts(tab) == [
     "Kī-o-rahi tournament: Ask whether they'd still like to come on Thu 4 Mar, morning to evening.",
   ]
 }

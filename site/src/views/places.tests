@@ -1,6 +1,6 @@
 import test_tabs { css, open_tab, role }
 import ../steps {
-  agree, cases_at, go_to, headlines, last_toast, linked, open_case, settle_at, tournament,
+  agree, cases_at, go_to, headlines, last_toast, linked, open_case, scripts, settle_at, tournament,
 }
 
 with test_tabs
@@ -101,7 +101,7 @@ test "a neighbour that turns down one of a gathering's spaces still hears that t
   tab.click("Save")
   go_to(tab, "Queue")
   agree(tab, linked, "Wed 17 Mar")
-  expect tab.texts(css(".script p")) == [
+  expect scripts(tab) == [
     "We no longer need Wharenui and Wharekai for Owners' overnight stay (32 guests), Wed 3 Mar, evening and overnight.",
     "We no longer need Wharenui for Land trust hui (55 guests), Thu 4 Mar, morning and afternoon.",
   ]

@@ -1,16 +1,10 @@
 import test_tabs { BrowserTab, css, open_tab, wait }
 import ../steps {
-  agree, cases_at, class, go_to, headlines, health_hui, hold, last_toast, open_case,
+  agree, cases_at, class, go_to, headlines, health_hui, hold, is_queued, last_toast, open_case,
+  toggle, tournament, unveiling,
 }
-import ../steps { tournament, unveiling }
 
 with test_tabs
-
-fn toggle(tab: BrowserTab, rule: Str) {
-  go_to(tab, "Tikanga")
-  tab.click(rule)
-  go_to(tab, "Queue")
-}
 
 test "each permission opens or closes its own kind of alternative" {
   tab = open_tab("/")
@@ -53,7 +47,7 @@ test "it isn't if the bar was lifted in time, or only came afterwards" {
   expect cases_at(tab, "settled") == [class]
   wait(48h)
   toggle(tab, "Class or wānanga: May share the grounds")
-  expect not tab.texts(css(".case-button strong")).has(class)
+  expect not is_queued(tab, class)
 }
 
 test "the dates that are suggested keep to the weekday and the limit" {

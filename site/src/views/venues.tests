@@ -1,7 +1,9 @@
 import test_tabs { BrowserTab, css, open_tab, wait }
-import ../steps { agree, cases_at, correct, go_to, health_hui, hold, linked, open_case }
-import ../steps { fill_in_booking, open_saved_example, people, pick, scripts, second_button }
-import ../steps { make_every_call, settle_at, tournament }
+import ../steps {
+  agree, cases_at, correct, fill_in_booking, go_to, health_hui, hold, is_queued, linked,
+  make_every_call, open_case, open_saved_example, people, pick, scripts, second_button, settle_at,
+  tournament,
+}
 
 with test_tabs
 
@@ -243,7 +245,7 @@ test "one that went ahead unconfirmed leaves the queue and the calls" {
   set_time_limit(120s)
   tab = let_it_pass_unconfirmed()
   tab.click("It went ahead")
-  expect not tab.texts(css(".case-button strong")).has(tournament)
+  expect not is_queued(tab, tournament)
   go_to(tab, "Calls")
   expect not people(tab).has("Tama") and not people(tab).has(dean)
 }
