@@ -10,7 +10,7 @@ import ./rules/tangihanga { Tangihanga, TangihangaId }
 import ./rules/tikanga { starting_tikanga }
 
 const atea = SpaceId(1)
-const wharenui = SpaceId(2)
+pub const wharenui = SpaceId(2)
 const wharekai = SpaceId(3)
 const classroom = SpaceId(4)
 const committee_room = SpaceId(5)

@@ -1,15 +1,20 @@
-// Runs the example marae through many made-up days, and checks the jobs that aren't proved: that
-// what's suggested can be held and keeps linked bookings together, that the calls cover all that's
-// owed, that an extension reopens just what it reaches, and that nothing is said or shown to be at
-// a neighbour without its yes.
+// Runs the whole desk through drawn decisions and days, starting from the example marae, and checks
+// the jobs that aren't proved: that what's suggested can be held and keeps linked bookings
+// together, that the calls cover all that's owed, that an extension reopens just what it reaches,
+// and that nothing is said or shown to be at a neighbour without its yes.
 import json
+import ./example { example_desk, wharenui }
 import ./rules/alternatives { alternatives }
-import ./rules/booking { Booking, BookingId, Standing }
+import ./rules/booking { Booking, BookingId, Gathering, Standing }
 import ./rules/calls { Enquiry, by_answer, calls_to_make, news_of }
 import ./rules/cases { Case, queue }
-import ./rules/desk { Answer, Correction }
+import ./rules/desk { Answer, Correction, Desk }
 import ./rules/diary { Taken }
 import ./rules/fixtures { permit }
+import ./rules/grounds { Grounds }
+import ./rules/marae { Neighbour }
+import ./rules/span { Span, slot_at }
+import ./rules/spot { Spot, home }
 import ./rules/tikanga { Kind, Permission }
 import ./rules/weekly { add_weekly }
 import ./words/scripts { script }
@@ -126,103 +131,32 @@ fn take_step(edit desk: Desk, step: Step, today: Int) {
       chosen = case_at(desk, case, today) else return
       if not offer(edit desk, chosen, option, only_first, today) { return }
       if answer is some(reply) { desk.answer(chosen.party, reply, today) }
-      is_all_agreed = answer is some(:yes | :already_agreed) and not only_first
-      if is_all_agreed {
-        for it in queue(desk.diary, today).filter(it => it.party == chosen.party) {
-          is_waiting = it.bookings.any(booking => booking.is_unconfirmed())
-          expect it.stage == if is_waiting { :venue } else { :settled }
-        }
+      if answer is some(:yes | :already_agreed) and not only_first {
+        check_all_agreed(desk, chosen, today)
       }
     }
     :answer(case, reply) =>
       desk.answer((case_at(desk, case, today) else return).party, reply, today)
-    :put_off(case, is_cancelled) => {
-      chosen = case_at(desk, case, today) else return
-      standing: Standing = if is_cancelled { :cancelled } else { :waiting }
-      desk.diary.stand_down(chosen.party, [chosen.bookings[0].id], standing)
-    }
+    :put_off(case, is_cancelled) =>
+      put_off_first(edit desk, case_at(desk, case, today) else return, is_cancelled)
     :extend(days) => for _ in 0..days { extend(edit desk, today) }
     :permit(kind, permission, is_allowed) =>
       permit(edit desk.diary, kind, permission, is_allowed, day: today)
     :link(a, b) => desk.diary.link([booking_at(desk, a).id, booking_at(desk, b).id])
-    :move_by_hand(pick, days) => {
-      booking = booking_at(desk, pick)
-      span = booking.spot.span.starting_at(booking.spot.span.first + days * 4)
-        else panic("it's off the calendar")
-      linked = desk.diary.linked_with(booking.id).map(it => it.id)
-      correction = Correction {
-        gathering: booking.gathering,
-        spot: Spot { ..booking.spot, span },
-        linked,
-      }
-
-      _ = desk.correct(booking.id, correction, :now, today, went_ahead: true) catch why {
-        if booking.standing == :on or days == 0 {
-          expect why is :obstacle(_) | :booked_by(_) | :held_for(_)
-        } else {
-          expect why == if booking.standing == :waiting { :is_waiting } else { :is_cancelled }
-        }
-      }
-    }
-    :add_weeks(like, days, more_weeks, taken) => {
-      gathering = copy booking_at(desk, like).gathering
-      evening = slot_at(today + days, :evening)
-      spot = Spot { venue: home, spaces: [wharenui], span: Span { first: evening, last: evening } }
-      _ = add_weekly(edit desk.diary, gathering, spot, 1 + more_weeks, [], taken) catch refused {
-        expect refused.clashes.all(
-          it => it.objection is :obstacle(_) | :booked_by(_) | :held_for(_)
-        )
-      }
-    }
+    :move_by_hand(pick, days) => move_by_hand(edit desk, booking_at(desk, pick), days, today)
+    :add_weeks(like, days, more_weeks, taken) =>
+      add_weeks(edit desk, booking_at(desk, like).gathering, today + days, 1 + more_weeks, taken)
     :delete(pick) => if desk.diary.bookings.size > 1 {
       desk.diary.remove(booking_at(desk, pick).id)
     }
-    :turn_down(pick) => {
-      booking = booking_at(desk, pick)
-      var grounds = copy desk.diary.grounds
-      grounds.close([booking.held else booking.spot])
-      desk.diary.change_grounds(grounds, today)
-    }
-    :venue_says_yes(pick) => {
-      answered = answer_at(desk, pick, today)
-      desk.note_venue_yes(answered, today)
-      for it in answered {
-        expect desk.diary.booking(it.request.booking)?.lacks_yes_for(it.request.spot) == false
-        expect calls_to_make(desk.diary, desk.told, today)
-          .filter(call => call.is_about(it.request.booking))
-          .any(call => call.message is :family(_))
-      }
-    }
-    :reopen_venues => {
-      var grounds = copy desk.diary.grounds
-      for it in desk.diary.grounds.marae.neighbours {
-        grounds.put_neighbour(Neighbour { ..it, closed: [] })
-      }
-
-      desk.diary.change_grounds(grounds, today)
-    }
-    :change_guests(pick, is_more) => {
-      booking = booking_at(desk, pick)
-      var gathering = copy booking.gathering
-      gathering.needs.guests = max(0, gathering.needs.guests + if is_more { 1 } else { -1 })
-      linked = desk.diary.linked_with(booking.id).map(it => it.id)
-      correction = Correction { gathering, spot: booking.spot, linked }
-      desk.correct(booking.id, correction, :now, today, went_ahead: true)
-    }
+    :turn_down(pick) => turn_down(edit desk, booking_at(desk, pick), today)
+    :venue_says_yes(pick) => venue_says_yes(edit desk, answer_at(desk, pick, today), today)
+    :reopen_venues => reopen_venues(edit desk, today)
+    :change_guests(pick, is_more) =>
+      change_guests(edit desk, booking_at(desk, pick), is_more, today)
     :answer_for_unconfirmed(case, went_ahead) =>
       desk.answer_for_unconfirmed((case_at(desk, case, today) else return).party, went_ahead, today)
-    :no_answer(pick) => {
-      listed = calls_to_make(desk.diary, desk.told, today)
-      if listed.is_empty() { return }
-      tried = pick % listed.size
-      var counts = listed.map(it => desk.tries_at(it)?.count else 0)
-      counts[tried] += 1
-      desk.note_no_answer(listed[tried], today)
-      desk.tidy(today)
-      expect calls_to_make(desk.diary, desk.told, today).map(it => it.who)
-        == listed.map(it => it.who)
-      expect listed.map(it => desk.tries_at(it)?.count else 0) == counts
-    }
+    :no_answer(pick) => get_no_answer(edit desk, pick, today)
     :make_calls => make_calls(edit desk, today)
     :went_ahead(pick) => desk.diary.mark_gone_ahead([booking_at(desk, pick).id], today)
     :wait(_) => {}
@@ -246,6 +180,88 @@ fn offer(edit desk: Desk, case: Case, pick: Pick, only_first: Bool, today: Int) 
   if options.is_empty() { return false }
   desk.diary.hold(case.party, options[pick % options.size].moves, today)
   true
+}
+
+fn check_all_agreed(desk: Desk, case: Case, today: Int) {
+  for it in queue(desk.diary, today).filter(it => it.party == case.party) {
+    is_waiting = it.bookings.any(booking => booking.is_unconfirmed())
+    expect it.stage == if is_waiting { :venue } else { :settled }
+  }
+}
+
+fn put_off_first(edit desk: Desk, case: Case, is_cancelled: Bool) {
+  standing: Standing = if is_cancelled { :cancelled } else { :waiting }
+  desk.diary.stand_down(case.party, [case.bookings[0].id], standing)
+}
+
+// Saves the booking form with its links as they were, and says that it went ahead if that's asked.
+fn correct(edit desk: Desk, id: BookingId, gathering: Gathering, spot: Spot, today: Int) {
+  linked = desk.diary.linked_with(id).map(it => it.id)
+  desk.correct(id, Correction { gathering, spot, linked }, :now, today, went_ahead: true)
+}
+
+fn move_by_hand(edit desk: Desk, booking: Booking, days: Pick, today: Int) {
+  span = booking.spot.span.starting_at(booking.spot.span.first + days * 4)
+    else panic("it's off the calendar")
+  spot = Spot { ..booking.spot, span }
+  _ = correct(edit desk, booking.id, booking.gathering, spot, today) catch why {
+    if booking.standing == :on or days == 0 {
+      expect why is :obstacle(_) | :booked_by(_) | :held_for(_)
+    } else {
+      expect why == if booking.standing == :waiting { :is_waiting } else { :is_cancelled }
+    }
+  }
+}
+
+fn change_guests(edit desk: Desk, booking: Booking, is_more: Bool, today: Int) {
+  var gathering = copy booking.gathering
+  gathering.needs.guests = max(0, gathering.needs.guests + if is_more { 1 } else { -1 })
+  correct(edit desk, booking.id, gathering, booking.spot, today)
+}
+
+fn add_weeks(edit desk: Desk, gathering: Gathering, day: Int, weeks: Int, taken: Taken) {
+  evening = slot_at(day, :evening)
+  spot = Spot { venue: home, spaces: [wharenui], span: Span { first: evening, last: evening } }
+  _ = add_weekly(edit desk.diary, gathering, spot, weeks, [], taken) catch refused {
+    expect refused.clashes.all(it => it.objection is :obstacle(_) | :booked_by(_) | :held_for(_))
+  }
+}
+
+fn turn_down(edit desk: Desk, booking: Booking, today: Int) {
+  var grounds = copy desk.diary.grounds
+  grounds.close([booking.held else booking.spot])
+  desk.diary.change_grounds(grounds, today)
+}
+
+fn venue_says_yes(edit desk: Desk, answered: [Enquiry], today: Int) {
+  desk.note_venue_yes(answered, today)
+  for it in answered {
+    expect desk.diary.booking(it.request.booking)?.lacks_yes_for(it.request.spot) == false
+    expect calls_to_make(desk.diary, desk.told, today)
+      .filter(call => call.is_about(it.request.booking))
+      .any(call => call.message is :family(_))
+  }
+}
+
+fn reopen_venues(edit desk: Desk, today: Int) {
+  var grounds = copy desk.diary.grounds
+  for it in desk.diary.grounds.marae.neighbours {
+    grounds.put_neighbour(Neighbour { ..it, closed: [] })
+  }
+
+  desk.diary.change_grounds(grounds, today)
+}
+
+fn get_no_answer(edit desk: Desk, pick: Pick, today: Int) {
+  listed = calls_to_make(desk.diary, desk.told, today)
+  if listed.is_empty() { return }
+  tried = pick % listed.size
+  var counts = listed.map(it => desk.tries_at(it)?.count else 0)
+  counts[tried] += 1
+  desk.note_no_answer(listed[tried], today)
+  desk.tidy(today)
+  expect calls_to_make(desk.diary, desk.told, today).map(it => it.who) == listed.map(it => it.who)
+  expect listed.map(it => desk.tries_at(it)?.count else 0) == counts
 }
 
 fn extend(edit desk: Desk, today: Int) {
