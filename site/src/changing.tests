@@ -1,8 +1,8 @@
 import test_tabs { BrowserTab, css, open_tab, wait }
 import ./steps {
-  agree, birthday, cases_at, class, correct, enter_tangihanga, go_to, health_hui, hold, last_toast,
-  linked, make_every_call, open_case, open_saved_example, people, scripts, settle_at, toggle,
-  tournament, unveiling,
+  agree, birthday, cases_at, class, correct, enter_tangihanga, go_to, health_hui, hold, is_queued,
+  last_toast, linked, make_every_call, open_case, open_saved_example, people, scripts, settle_at,
+  toggle, tournament, unveiling,
 }
 
 with test_tabs
@@ -319,6 +319,27 @@ test "gatherings that were turned away stay to decide when their tangihanga is r
   tab.click("They said yes")
   expect cases_at(tab, "to_decide") == [linked, tournament]
   expect cases_at(tab, "settled") == [unveiling] and not tab.is_visible(lost_its_date)
+}
+
+test "a gathering that lost its date says why, and can still wait or be cancelled" {
+  set_time_limit(120s)
+  tab = open_saved_example()
+  make_every_call(tab)
+  wait(24h * 7)
+  open_case(tab, unveiling)
+  expect tab.texts(css(".position"))
+    == ["Wharenui and Wharekai are set aside for the tangihanga for Koro Wiremu.", lost_its_date]
+  tab.click("Wait for a date")
+  open_case(tab, tournament)
+  tab.click("Cancel the gathering")
+  expect cases_at(tab, "waiting") == [unveiling] and not is_queued(tab, tournament)
+  go_to(tab, "Calls")
+  expect people(tab) == ["Hōne", "Tama"]
+  expect scripts(tab) == [
+    "Unveiling for Nanny Pare: It's put off from Fri 5 Mar, morning and afternoon, until we can agree "
+      + "on a new date.",
+    "Kī-o-rahi tournament: It's cancelled, and won't go ahead on Thu 4 Mar, morning to evening.",
+  ]
 }
 
 test "the example's gatherings stay to decide even if all that was done to it is undone" {

@@ -131,6 +131,13 @@ pub fn problem_on_saving(tab: BrowserTab) -> List<Text> {
   tab.texts(css("dialog [role=alert]"))
 }
 
+// Chooses a file with this text, and leaves it at the question or the refusal.
+pub fn offer_backup(tab: BrowserTab, text: Str) {
+  tab.add_file("backup.json", "application/json", text.bytes)
+  tab.click("Backups")
+  tab.type(css("input[type=file]"), "backup.json")
+}
+
 pub fn is_in_view(tab: BrowserTab, target: Str) -> Bool {
   (box, dialog) = (tab.bounding_box(target), tab.bounding_box(css("dialog")))
   dialog.y <= box.y and box.y + box.height <= min(dialog.y + dialog.height, 800.0)

@@ -1,7 +1,7 @@
 import test_tabs { BrowserTab, css, open_tab, role }
 import ../steps {
   agree, cases_at, class, enter_tangihanga, fill_in_booking, go_to, headlines, hold, linked,
-  open_case, scripts, tournament, unveiling,
+  offer_backup, open_case, scripts, tournament, unveiling,
 }
 
 with test_tabs
@@ -64,12 +64,6 @@ fn download_backup(tab: BrowserTab) -> Text {
   tab.click("Download a backup")
   tab.click("Close")
   tab.downloads()[0].body.utf8_lossy()
-}
-
-fn offer_backup(tab: BrowserTab, text: Str) {
-  tab.add_file("backup.json", "application/json", text.bytes)
-  tab.click("Backups")
-  tab.type(css("input[type=file]"), "backup.json")
 }
 
 test "a booking that's waiting on the last date that can be written is shown like any other" {

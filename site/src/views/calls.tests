@@ -1,8 +1,8 @@
 import test_tabs { BrowserTab, css, open_tab, role, wait }
 import ../steps {
   agree, birthday, cases_at, change_tangihanga, class, correct, enter_tangihanga, go_to, headlines,
-  health_hui, hold, linked, make_every_call, open_case, open_saved_example, people, pick, rows_of,
-  scripts, toggle, tournament, unveiling,
+  health_hui, hold, is_queued, linked, make_every_call, open_case, open_saved_example, people, pick,
+  rows_of, scripts, toggle, tournament, unveiling,
 }
 
 with test_tabs
@@ -373,6 +373,38 @@ test "a family that loses its date again is warned again, just if it had heard t
   expect cases_at(tab, "held") == [unveiling]
   if each(false, true) { tab.click("They said no") }
   expect scripts(tab).map(it => it.contains(warning)) == if has_heard { [true] } else { [] }
+}
+
+test "an offer that's withdrawn once the date is free leaves one call, that it's going ahead" {
+  tab = free_the_unveilings_date()
+  if each(false, true) { tab.click("Called Hōne") }
+  tab.click("Withdraw the offer")
+  expect not is_queued(tab, unveiling)
+  go_to(tab, "Calls")
+  expect people(tab) == ["Hōne"]
+  expect scripts(tab) == [
+    "Unveiling for Nanny Pare: We can no longer offer Wharenui and Wharekai, Fri 12 Mar, morning and "
+      + "afternoon. It's going ahead in Wharenui and Wharekai, Fri 5 Mar, morning and afternoon.",
+  ]
+}
+
+test "a new contact hears that the date is free again, and is warned when it's lost again" {
+  tab = free_the_unveilings_date()
+  correct(tab, unveiling, [("Who to ring", "Marama")])
+  offer = "Offer Wharenui and Wharekai, Fri 12 Mar, morning and afternoon."
+  expect people(tab) == ["Marama"]
+  expect scripts(tab) == [
+    "Unveiling for Nanny Pare: Its own date, Fri 5 Mar, morning and afternoon, is free again. {offer} "
+      + "It's still held for them until they answer.",
+  ]
+  make_every_call(tab)
+  tab.click("Extend by a day")
+  expect cases_at(tab, "held") == [unveiling] and people(tab) == ["Marama"]
+  expect scripts(tab) == [
+    "Unveiling for Nanny Pare: Wharenui and Wharekai are set aside for the tangihanga for Koro "
+      + "Wiremu. {warning} {offer} It's held for them until they answer. Ask the guests not to set "
+      + "out yet.",
+  ]
 }
 
 test "a family whose date is free again hears that the tangihanga will be on the grounds" {

@@ -1,8 +1,8 @@
 import test_tabs { BrowserTab, css, open_tab, wait }
 import ../steps {
   agree, cases_at, correct, fill_in_booking, go_to, health_hui, hold, is_queued, linked,
-  make_every_call, open_case, open_saved_example, people, pick, scripts, second_button, settle_at,
-  tournament,
+  make_every_call, open_case, open_saved_example, people, pick, rows_of, scripts, second_button,
+  settle_at, tournament,
 }
 
 with test_tabs
@@ -259,6 +259,24 @@ test "one that passed unconfirmed, and still needs a date, is to be decided" {
   expect cases_at(tab, "settled") == [tournament]
 }
 
+test "every screen shows that one which passed unconfirmed still needs a date" {
+  set_time_limit(120s)
+  tab = open_saved_example()
+  hold(tab, health_hui, "Te Pae Marae")
+  tab.click("They said yes")
+  make_every_call(tab)
+  wait(72h)
+  open_case(tab, health_hui)
+  tab.click("They still need a date")
+  expect cases_at(tab, "to_decide").has(health_hui)
+  expect tab.texts(css(".position")) == ["They still need a date."]
+  expect tab.count(css(".bar.look-must_move", text: health_hui)) == 1
+  go_to(tab, "Bookings")
+  expect rows_of(tab, health_hui)[0].ends_with("Needs a date")
+  go_to(tab, "Calls")
+  expect people(tab).is_empty()
+}
+
 test "that one linked booking went ahead doesn't confirm another that's still to come" {
   tab = open_saved_example()
   agree(tab, linked, "Te Pae Marae")
@@ -342,6 +360,38 @@ test "a booking that's made shorter gives back just the time that it has left" {
   ]
   make_every_call(tab)
   expect cases_at(tab, "settled") == [tournament] and people(tab).is_empty()
+}
+
+test "time is given back from both ends, and has to be asked for again" {
+  tab = settle_at_the_school()
+  afternoon = [("From, time of day", "afternoon"), ("Until, time of day", "afternoon")]
+  correct(tab, tournament, afternoon, then: "Queue")
+  expect cases_at(tab, "settled") == [tournament] and people(tab) == [dean, "Tama"]
+  expect scripts(tab).size == 4
+    and scripts(tab)[..3] == [
+      "Confirm {ground_on_thursday}, afternoon.",
+      "We no longer need {ground_on_thursday}, morning.",
+      "We no longer need {ground_on_thursday}, evening.",
+    ]
+  make_every_call(tab)
+  correct(tab, tournament, [("From, time of day", "morning")], then: "Queue")
+  expect cases_at(tab, "venue") == [tournament] and people(tab) == [dean, "Tama"]
+  expect scripts(tab).size == 2
+    and scripts(tab)[0] == "Ask them to hold {ground_on_thursday}, morning and afternoon."
+}
+
+test "a neighbour with nobody to ring and no number is listed by its own name" {
+  tab = open_saved_example()
+  make_every_call(tab)
+  go_to(tab, "Places")
+  tab.click("Change {school}")
+  for field in ["Who to ring", "Phone"] { tab.type(field, "") }
+  tab.click("Save")
+  go_to(tab, "Queue")
+  hold(tab, tournament, school)
+  go_to(tab, "Calls")
+  expect people(tab) == [school, "Tama"] and tab.texts(css(".who"))[0].contains("No number")
+  expect scripts(tab)[0] == "Ask them to hold {ground}"
 }
 
 test "good news during an offer doesn't say that an unconfirmed place is held" {
