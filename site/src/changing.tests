@@ -236,25 +236,6 @@ test "an offer in the clearing up stays held when the funeral reaches it, and th
   expect cases_at(tab, "settled") == [class]
 }
 
-test "an agreement that the first version saved stands for the days as they were then" {
-  tab = open_tab("/")
-  is_on_friday = each(false, true)
-  if is_on_friday { correct(tab, class, [on_friday], then: "Queue") }
-  agree(tab, class, "Go ahead as booked")
-  saved = tab.stored(:unsent, "desk") else ""
-  expect saved.contains(`"stet_version":4,`)
-  tab.store(
-    :unsent,
-    "desk",
-    saved.replace(`"stet_version":4,`, "").replace("_funerals", "_unknown"),
-  )
-  tab.reload()
-  expect cases_at(tab, "settled") == [class]
-  tab.click("Extend by a day")
-  tab.reload()
-  expect cases_at(tab, "to_decide").has(class) == is_on_friday
-}
-
 test "a class that agreed to share the funeral itself stays settled through an extension" {
   tab = open_tab("/")
   agree(tab, class, "Go ahead as booked")

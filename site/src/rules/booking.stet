@@ -27,6 +27,10 @@ pub data Gathering {
   note: Text = "",
 }
 
+pub fn Gathering.has_same_contact(self, other: Gathering) -> Bool {
+  @contact == other.contact and @phone == other.phone
+}
+
 // A booking that's waiting has been put off until a new date can be agreed.
 pub type Standing = on | waiting | cancelled
 

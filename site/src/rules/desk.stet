@@ -1,10 +1,11 @@
 // All that the page saves: the diary, and who has been told what.
 import json { Json }
 import ./booking { Booking, BookingId, Gathering, PartyId }
-import ./calls { Call, Enquiry, Message, Question, Told, calls_to_make, news_of, was_put_to }
-import ./cases { has_passed_unconfirmed, is_over, is_queued, must_move }
+import ./calls { Call, Enquiry, Message, Told, calls_to_make, news_of, was_put_to }
+import ./cases { has_passed_unconfirmed, is_over, is_queued }
 import ./diary { Diary, Taken, leaves_others_alone }
 import ./objection { Objection }
+import ./older/desks { DeskV3, fourth_from_third }
 import ./span { day_of }
 import ./spot { Spot }
 import ./tries { Tries, carried_over }
@@ -23,111 +24,7 @@ pub data Desk {
 pub Desk is Json {
   is_saved = true
   version = 4
-  fn upgrade(take old: DeskV3) -> Desk { upgraded_from_third(old) }
-}
-
-// The third version didn't note a place that was agreed after a family was last rung, or keep a
-// lost date lost.
-data DeskV3 {
-  diary: Diary,
-  told: Told = Told {},
-  made_calls: List<MadeCall> = [],
-  tries: List<Tries> = [],
-  is_example: Bool = false,
-}
-
-pub DeskV3 is Json {
-  version = 3
-  fn upgrade(take old: DeskV2) -> DeskV3 { upgraded_again(old) }
-}
-
-fn upgraded_from_third(take third: DeskV3) -> Desk {
-  var DeskV3 { diary, told, made_calls, tries, is_example } = take third
-  diary.mark_barred(diary.bookings.filter(it => would_outlast_its_date(diary, it)).map(it => it.id))
-  for booking in diary.bookings {
-    if may_have_old_news(diary, told, booking) { told.note_new_place(booking.id, booking.spot) }
-
-    // One that was put off or cancelled, and has heard an offer, is taken to know why.
-    if booking.standing != :on and told.heard(booking) is :offered(_, _) | :offer_passed(_) {
-      told.warned.push(booking.id)
-    }
-  }
-
-  Desk { diary, told, made_calls, tries, is_example }
-}
-
-fn would_outlast_its_date(diary: Diary, booking: Booking) -> Bool {
-  must_move(diary.grounds, booking)
-    and not is_over(diary.grounds, booking, day_of(booking.spot.span.last) + 1)
-}
-
-// One of several contacts may last have heard that it was off before it moved. There's no telling.
-fn may_have_old_news(diary: Diary, told: Told, booking: Booking) -> Bool {
-  booking.standing == :on
-    and booking.first_spot is not none
-    and (told.is_warned(booking) or told.heard(booking) is :waiting | :cancelled)
-    and diary.linked_with(booking.id)
-      .any(it => not has_same_contact(it.gathering, booking.gathering))
-}
-
-// The second version didn't record a neighbour's answer.
-data DeskV2 {
-  diary: Diary,
-  told: Told = Told {},
-  made_calls: List<MadeCall> = [],
-  is_example: Bool = false,
-}
-
-pub DeskV2 is Json {
-  version = 2
-  fn upgrade(take old: DeskV1) -> DeskV2 { upgraded(old) }
-}
-
-fn upgraded_again(take second: DeskV2) -> DeskV3 {
-  var DeskV2 { diary, told, made_calls, is_example } = take second
-  diary.confirm_agreed_moves()
-  told.questions = told.neighbours
-    .filter(it => not it.is_firm)
-    .map(it => Question { booking: it.booking, terms: it.terms(), day: none })
-  told.warned = diary.bookings.filter(it => shows_a_warning(made_calls, it)).map(it => it.id)
-  DeskV3 { diary, told, made_calls, is_example }
-}
-
-// Once a family had heard an offer, only the record of calls showed that it had been warned first.
-// If it has moved before, there's no telling which place that was about.
-fn shows_a_warning(made_calls: [MadeCall], booking: Booking) -> Bool {
-  gathering = booking.gathering
-  booking.held is not none
-    and booking.first_spot is none
-    and made_calls.any(
-      call => call.who == gathering.contact
-        and call.said.any(
-          it => it.starts_with("{gathering.title}: ") and it.contains("It can't go ahead as booked")
-        )
-    )
-}
-
-// The first version didn't tell a funeral's own days from its preparation and clearing up.
-data DeskV1 {
-  diary: Diary,
-  told: Told = Told {},
-  made_calls: List<MadeCall> = [],
-  is_example: Bool = false,
-}
-
-pub DeskV1 is Json
-
-// What a family was asked, and what it agreed to, stand for the days as they were saved.
-fn upgraded(take first: DeskV1) -> DeskV2 {
-  var DeskV1 { diary, told, made_calls, is_example } = take first
-  diary.upgrade_bookings()
-  for booking in diary.bookings {
-    if not told.families.has(booking.id) { continue }
-    asked_about = told.heard(booking).place() else booking.spot
-    told.funerals[booking.id] = diary.grounds.funerals_during(asked_about)
-  }
-
-  DeskV2 { diary, told, made_calls, is_example }
+  fn upgrade(take old: DeskV3) -> Desk { fourth_from_third(old) }
 }
 
 // `already_agreed` is a yes to the offer as it stands now, and not as they last heard it. The last
@@ -230,7 +127,7 @@ pub fn Desk.answer(edit self, party: PartyId, answer: Answer, today: Int) {
 
   end_offer(edit @diary, party, answer, unaware, today)
   @told.funerals.retain((id, _) => not unaware.has(id))
-  if asked.any(a => asked.any(b => not has_same_contact(a.gathering, b.gathering))) { return }
+  if asked.any(a => asked.any(b => not a.gathering.has_same_contact(b.gathering))) { return }
   for before in asked.filter(it => not unaware.has(it.id)) {
     invariant every it in @diary.bookings {
       if answer is :yes | :already_agreed and any was in asked { was.id == it.id } {
@@ -307,14 +204,10 @@ pub fn Desk.answer_for_unconfirmed(edit self, party: PartyId, went_ahead: Bool, 
   )
   ids = asked.map(it => it.id)
   if went_ahead { @diary.mark_gone_ahead(ids, today) } else { @diary.mark_needing_date(ids) }
-  if asked.any(a => asked.any(b => not has_same_contact(a.gathering, b.gathering))) { return }
+  if asked.any(a => asked.any(b => not a.gathering.has_same_contact(b.gathering))) { return }
   for booking in @diary.bookings.filter(it => ids.has(it.id)) {
     @told.hear(@told.update(@diary.grounds, booking, news_of(@diary, booking, today)))
   }
-}
-
-fn has_same_contact(a: Gathering, b: Gathering) -> Bool {
-  a.contact == b.contact and a.phone == b.phone
 }
 
 // What the booking form saves. A booking in the queue only becomes over if it's said to have gone
@@ -364,7 +257,7 @@ pub fn Desk.correct(
     desk.diary.mark_gone_ahead([id], today)
   }
 
-  if not has_same_contact(before.gathering, correction.gathering) {
+  if not before.gathering.has_same_contact(correction.gathering) {
     // One that has left the queue may come back before a call that it's still owed is made.
     is_owed = @told.heard(before) != news_of(@diary, before, today)
     if was_queued or is_owed or is_queued(desk.diary, id, today) { desk.told.new_contacts.push(id) }

@@ -1,50 +1,24 @@
 import ./booking { BookingId, Gathering }
 import ./calls { News, Reply, calls_to_make }
-import ./cases { Stage, queue }
+import ./cases { queue }
+import ./desk_fixtures {
+  agree_on, asked_next_door, displaced, make_calls, moved_with_two_contacts, news_owed, owed,
+  replies, stages_once_removed,
+}
 import ./diary { Move }
-import ./fixtures { agree, all_day, book, classroom, gathering, hall, offer, party_of, quiet_diary }
 import ./fixtures {
-  close, confirm, koro, next_door, permit, put, reopen_next_door, set_aside, their_hall, today,
+  agree, all_day, book, classroom, close, confirm, gathering, hall, koro, next_door, offer,
+  party_of, put, quiet_diary, reopen_next_door, set_aside, their_hall, today,
 }
 import ./removal { is_neighbour_needed }
 import ./span { Span, whole_days }
 import ./tangihanga { Tangihanga }
-
-// A hui on day 12, which the tangihanga has displaced.
-fn displaced() -> (Desk, BookingId) {
-  var diary = quiet_diary()
-  hui = book(edit diary, hall, 12)
-  set_aside(edit diary)
-  (Desk { diary }, hui)
-}
-
-fn owed(desk: Desk) -> List<Call> { calls_to_make(desk.diary, desk.told, today) }
-
-fn news_owed(desk: Desk) -> List<News> {
-  owed(desk)
-    .flat_map(call => if call.message is :family(said) { said.map(it => it.news) } else { [] })
-}
-
-// Whether each thing that's wanted of the neighbour is firm, and how many are given back.
-fn asked_next_door(desk: Desk) -> (List<Bool>, Int)? {
-  :neighbour(_, wanted, released) = try owed(desk).first()?.message else return none
-  (wanted.map(it => it.request.is_firm), released.size)
-}
 
 // The first and last slot of each thing that the neighbour is to be told we no longer need.
 fn given_back(desk: Desk) -> List<(Int, Int)> {
   owed(desk)
     .flat_map(call => if call.message is :neighbour(_, _, released) { released } else { [] })
     .map(it => (Int(it.spot.span.first), Int(it.spot.span.last)))
-}
-
-fn make_calls(edit desk: Desk) {
-  for call in owed(desk) { desk.note_call(call, [], today) }
-  expect owed(desk).is_empty()
-}
-
-fn replies(desk: Desk) -> List<Reply> {
-  desk.told.enquiries(desk.diary.bookings).map(it => it.reply)
 }
 
 fn venue_says_yes(edit desk: Desk) {
@@ -241,25 +215,6 @@ test "a new contact is warned even if the booking was out of the queue when it c
   expect owed(desk).map(it => it.who) == ["Rewi"] and news_owed(desk) == [:must_move]
 }
 
-// What the second version saved, with every call made. Mere has agreed to go next door, and Tui has
-// an offer there. Hana and Rewi have offers here, and only Hana was warned before hers.
-const second_backup: [u8] = embed "second_backup.json"
-
-fn older_desk() -> Desk {
-  json.try_decode<Desk>(second_backup.utf8_lossy()) else panic("it was refused")
-}
-
-test "in an older diary, a move that was agreed is confirmed, and an offer isn't" {
-  bookings = older_desk().diary.bookings
-  expect bookings.map(it => it.lacks_yes_for(it.held else it.spot)) == [false, false, false, true]
-  expect replies(older_desk()) == [:confirmed, :asked]
-  expect asked_next_door(older_desk()) == some(([false], 0))
-}
-
-test "an older diary's families are only rung if they've yet to be warned, or told of the venue" {
-  expect owed(older_desk()).map(it => it.who) == ["Pita at Next door", "Tui", "Rewi"]
-}
-
 fn is_neighbour_owed(desk: Desk, day: Int) -> Bool {
   calls_to_make(desk.diary, desk.told, day).any(it => it.message is :neighbour(_, _, _))
 }
@@ -367,88 +322,10 @@ test "a question about time that has since been given back doesn't count as havi
   expect replies(desk) == [:not_asked] and given_back(desk).is_empty()
 }
 
-// Mere and Hana have been warned, and one of them has since agreed to days 19 and 20 for both.
-fn moved_with_two_contacts() -> (Desk, List<BookingId>) {
-  var (desk, hui) = displaced()
-  visitors = Gathering { ..gathering(), contact: "Hana" }
-  stay = desk.diary.add(visitors, all_day(hall, 13), :before_tangihanga)
-  desk.diary.link([hui, stay])
-  make_calls(edit desk)
-  agree_on(edit desk, [hui, stay], 19)
-  (desk, [hui, stay])
-}
-
-fn agree_on(edit desk: Desk, ids: [BookingId], day: Int) {
-  party = party_of(desk.diary, ids[0])
-  moves = [0, 1].map(at => Move { booking: ids[at], spot: all_day(hall, day + at) })
-  desk.diary.hold(party, moves, today)
-  desk.answer(party, :already_agreed, today)
-}
-
 test "a call is due by a date that was agreed, even once another has been" {
   var (desk, ids) = moved_with_two_contacts()
   agree_on(edit desk, ids, 26)
   expect owed(desk).map(it => it.departure) == [19, 20]
-}
-
-// The same desk, as the third version would have saved it and this one reads it.
-fn through_third_version(desk: Desk) -> Desk {
-  saved = json.encode(desk)
-  expect saved.contains(`"stet_version":4,`)
-  older = saved.replace(`"stet_version":4,`, `"stet_version":3,`).replace("new_places", "unknown")
-  json.try_decode<Desk>(older) else panic("it was refused")
-}
-
-test "in an older diary, two contacts who may have lost a date that they agreed to are warned" {
-  var (desk, _) = moved_with_two_contacts()
-  is_lost_first = each(false, true)
-  if is_lost_first { set_aside(edit desk.diary, until: 20) }
-  desk = through_third_version(desk)
-  set_aside(edit desk.diary, until: 20)
-  expect news_owed(desk) == [:must_move, :must_move]
-}
-
-test "in an older diary, a lone contact who was warned after a move isn't rung again" {
-  var (desk, hui) = displaced()
-  agree(edit desk.diary, hui, all_day(hall, 19))
-  set_aside(edit desk.diary, until: 20)
-  make_calls(edit desk)
-  expect owed(through_third_version(desk)).is_empty()
-}
-
-test "in an older diary, a family that was put off and has heard an offer isn't rung again" {
-  var (desk, hui) = displaced()
-  desk.diary.stand_down(party_of(desk.diary, hui), [hui], :waiting)
-  offer(edit desk.diary, hui, all_day(hall, 19))
-  make_calls(edit desk)
-  desk.told.warned.clear()
-  expect owed(through_third_version(desk)).is_empty()
-}
-
-fn stages_once_removed(take desk: Desk, day: Int) -> List<Stage> {
-  var grounds = copy desk.diary.grounds
-  grounds.remove_tangihanga(koro.id)
-  desk.diary.change_grounds(grounds, day)
-  queue(desk.diary, day).map(it => it.stage)
-}
-
-test "one that was only displaced after its date clears when that's put right, unless it's older" {
-  var desk = Desk { diary: quiet_diary() }
-  _ = book(edit desk.diary, hall, 12)
-  desk.tidy(today)
-  set_aside(edit desk.diary)
-  desk.tidy(20)
-  expect stages_once_removed(desk, 21) == []
-  expect stages_once_removed(through_third_version(desk), 21) == [:to_decide]
-}
-
-test "in an older diary, one that shared the grounds before the tikanga changed stays over" {
-  var (desk, hui) = displaced()
-  agree(edit desk.diary, hui, all_day(classroom, 12))
-  permit(edit desk.diary, :hui, :share_grounds, false, day: 20)
-  var older = through_third_version(desk)
-  older.catch_up(20)
-  expect queue(older.diary, 20).is_empty()
 }
 
 test "one that a neighbour turned away stays to decide when the place is opened again" {

@@ -1,4 +1,4 @@
-// The marae's diary. Only this file can change a booking, and every function here has to keep the
+// The marae's diary. Only this module can change a booking, and every function here has to keep the
 // claims on Diary, as does a diary that's read from the browser's storage or from a file.
 import json { Json }
 import ./booking { Booking, BookingId, Gathering, PartyId, Standing, Terms, has_yes }
@@ -7,6 +7,8 @@ import ./objection { Objection, breaks_the_rules, keeps_the_rules, rival, unsuit
 import ./span { day_of }
 import ./spot { Spot, home }
 import ./tikanga { Kind }
+
+part older/bookings
 
 pub type Diary { pub readonly grounds: Grounds, pub readonly bookings: List<Booking>, next_id: Int }
   // No space or time that's set aside for a tangihanga is on offer to anyone. Nor is a spot that
@@ -619,43 +621,6 @@ pub fn Diary.note_barred(edit self, today: Int) {
     booking.was_barred = not @grounds.allows(booking.gathering.needs.kind, booking.spot)
     booking.lost_date = false
   }
-}
-
-// For a diary from before a lost date stayed lost.
-pub fn Diary.mark_barred(edit self, ids: [BookingId]) {
-  @bookings =
-    @bookings.map(it => if ids.has(it.id) { Booking { ..it, was_barred: true } } else { it })
-}
-
-// For a diary that the first version saved. Its offers and agreements stand for the days as they
-// are.
-pub fn Diary.upgrade_bookings(edit self) {
-  @bookings = @bookings.map(booking => Booking {
-    ..booking,
-    offered_funerals: if booking.held is some(held) { @grounds.funerals_during(held) } else { [] },
-    beside_funerals: @grounds.funerals_during(booking.spot).filter(id => booking.beside.has(id)),
-    was_offered: booking.was_offered or shows_an_offer(booking),
-  })
-}
-
-// For a diary from before neighbours' answers were recorded. What's been agreed counts as
-// confirmed.
-pub fn Diary.confirm_agreed_moves(edit self) {
-  @bookings = @bookings.map(booking => {
-    spot = booking.spot
-    if booking.standing != :on or spot.venue == home or @grounds.marae.is_closed(spot) {
-      return booking
-    }
-
-    Booking { ..booking, spot_yes: Terms { spot, guests: booking.gathering.needs.guests } }
-  })
-}
-
-// If it has both turned one down and agreed to one, there's no telling which came last.
-fn shows_an_offer(booking: Booking) -> Bool {
-  booking.held is not none
-    or booking.lost_hold is not none
-    or (not booking.declined.is_empty() and booking.first_spot is none)
 }
 
 // Puts bookings off, or cancels them. Their spots are freed, and so is what's held for the party.
