@@ -53,7 +53,7 @@ pub fn BookingDraft.filled_in(self, today: Int) -> (Gathering, Spot, Weeks) {
   if title.is_empty() { fail Mistake { text: "Give the gathering a name." } }
   guests = @guests else fail Mistake { text: "Say about how many guests there'll be." }
   span = @days.span(today)
-  if @id is none and day_of(span.last) < today { fail Mistake { text: "That time has passed." } }
+  if @id is none and span.has_passed(today) { fail Mistake { text: "That time has passed." } }
   weeks = read_weeks(@weeks)
   if contact.is_empty() { fail Mistake { text: "Say who to ring about it." } }
   gathering = Gathering {

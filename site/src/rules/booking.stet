@@ -89,10 +89,10 @@ pub fn Booking.occupies(self, spot: Spot) -> Bool { @standing == :on and @spot.c
 
 pub fn Booking.holds(self, spot: Spot) -> Bool { @held is some(held) and held.clashes_with(spot) }
 
-pub fn Booking.has_passed(self, today: Int) -> Bool { day_of(@spot.span.last) < today }
+pub fn Booking.has_passed(self, today: Int) -> Bool { @spot.span.has_passed(today) }
 
 pub fn Booking.has_passed_offer(self, today: Int) -> Bool {
-  @held is some(held) and day_of(held.span.last) < today
+  @held is some(held) and held.span.has_passed(today)
 }
 
 // Whether a spot is at a neighbour, and no yes covers this booking there.

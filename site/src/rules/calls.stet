@@ -237,10 +237,10 @@ pub fn updates(diary: Diary, told: Told, today: Int) -> List<Update> {
 
   diary.bookings.filter_map(booking => {
     (heard, news) = (told.heard(booking), news_of(diary, booking, today))
-    has_happened = news is :going_ahead(spot) and day_of(spot.span.last) < today
+    has_happened = news is :going_ahead(spot) and spot.span.has_passed(today)
     new_places = told.new_places_of(booking.id)
-    is_expected = (heard.place() is some(spot) and day_of(spot.span.last) >= today)
-      or new_places.any(it => day_of(it.span.last) >= today)
+    is_expected = (heard.place() is some(spot) and not spot.span.has_passed(today))
+      or new_places.any(it => not it.span.has_passed(today))
     is_asked_again =
       news is :offered(_, _) | :could_share and told.has_missed_a_funeral(diary.grounds, booking)
     knows_of_venues = told.confirmed_since(booking).is_empty()
@@ -644,7 +644,7 @@ pub fn Request.terms(self) -> Terms { Terms { spot: @spot, guests: @guests } }
 // some of it is closed, they may still be keeping the rest.
 fn may_be_keeping(marae: Marae, neighbour: Neighbour, request: Request, today: Int) -> Bool {
   request.spot.venue == neighbour.id
-    and day_of(request.spot.span.last) >= today
+    and not request.spot.span.has_passed(today)
     and not marae.is_wholly_closed(request.spot)
 }
 

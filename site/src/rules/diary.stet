@@ -442,7 +442,7 @@ pub fn Diary.note_yes(edit self, id: BookingId, terms: Terms, today: Int) {
     }
   }
 
-  if day_of(terms.spot.span.last) < today or @grounds.marae.is_closed(terms.spot) { return }
+  if terms.spot.span.has_passed(today) or @grounds.marae.is_closed(terms.spot) { return }
   @bookings = @bookings.map(it => if it.id == id { confirmed(it, terms) } else { it })
 }
 
@@ -617,7 +617,7 @@ pub fn Diary.note_barred(edit self, today: Int) {
   }
 
   for edit booking in @bookings {
-    if day_of(booking.spot.span.last) < today { continue }
+    if booking.has_passed(today) { continue }
     booking.was_barred = not @grounds.allows(booking.gathering.needs.kind, booking.spot)
     booking.lost_date = false
   }

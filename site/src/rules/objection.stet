@@ -62,7 +62,7 @@ pub fn breaks_the_rules(marae: Marae, booking: Booking, held: Spot, today: Int) 
   claim result
     == (day_of(held.span.last) >= today and not keeps_the_rules(marae, booking, held, today))
 
-  if day_of(held.span.last) < today { return false }
+  if held.span.has_passed(today) { return false }
   held.span.length() != booking.spot.span.length()
     or against_tikanga(marae, booking, held, today) is not none
     or lack_of_room(marae, booking, held) is not none
@@ -110,7 +110,7 @@ pub spec fn keeps_the_rules(marae: Marae, booking: Booking, spot: Spot, today: I
 // A gathering that's under way can still change its spaces.
 fn is_past(booking: Booking, spot: Spot, today: Int) -> Bool {
   is_under_way = booking.standing == :on and spot.span == booking.spot.span
-  day_of(if is_under_way { spot.span.last } else { spot.span.first }) < today
+  if is_under_way { spot.span.has_passed(today) } else { day_of(spot.span.first) < today }
 }
 
 fn against_tikanga(marae: Marae, booking: Booking, spot: Spot, today: Int) -> Objection? {

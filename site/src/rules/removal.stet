@@ -22,7 +22,7 @@ pub fn is_space_needed(desk: Desk, space: SpaceId, today: Int) -> Bool {
     or grounds.tangihanga.any(it => it.spaces.has(space) and not it.has_ended(today))
     or desk.told.neighbours.any(
       it => it.spot.spaces.has(space)
-        and day_of(it.spot.span.last) >= today
+        and not it.spot.span.has_passed(today)
         and not grounds.marae.is_wholly_closed(it.spot)
     )
 }

@@ -31,6 +31,9 @@ pub fn whole_days(first_day: Int, last_day: Int) -> Span {
 
 pub fn Span.has(self, slot: Int) -> Bool { @first <= slot <= @last }
 
+// Nothing has passed until its last day is over.
+pub fn Span.has_passed(self, today: Int) -> Bool { day_of(@last) < today }
+
 pub fn Span.length(self) -> Int { @last - @first + 1 }
 
 pub fn Span.overlaps(self, other: Span) -> Bool { @first <= other.last and other.first <= @last }
@@ -46,6 +49,8 @@ pub fn Span.starting_at(self, first: Int) -> Span? {
 
 expect day_of(slot_at(20_000, :night)) == 20_000 and part_of(slot_at(20_000, :night)) == :night
 expect slot_at(20_000, :night) + 1 == slot_at(20_001, :morning)
+
+expect whole_days(1, 2).has_passed(3) and not whole_days(1, 2).has_passed(2)
 
 expect whole_days(1, 2).overlaps(whole_days(2, 3))
   and not whole_days(1, 2).overlaps(whole_days(3, 3))

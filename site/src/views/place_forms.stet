@@ -6,7 +6,7 @@ import ../changing
 import ../rules/grounds { unsaved_id }
 import ../rules/marae { Neighbour, People, Space }
 import ../rules/removal { is_neighbour_needed, is_space_needed }
-import ../rules/span { day_of, whole_days }
+import ../rules/span { whole_days }
 import ../rules/spot { SpaceId, Spot, VenueId }
 import ../span_draft { Mistake, SpanDraft, draft_of }
 import ../state
@@ -85,9 +85,9 @@ pub view NeighbourForm(start: Neighbour, on.close) {
   var draft = start
 
   // Times that have passed are left as they are.
-  live past = start.closed.filter(it => day_of(it.span.last) < state.today)
+  live past = start.closed.filter(it => it.span.has_passed(state.today))
   var closed = start.closed
-    .filter(it => day_of(it.span.last) >= state.today)
+    .filter(it => not it.span.has_passed(state.today))
     .map(it => ClosedDraft { days: draft_of(it.span), spaces: it.spaces })
   var problem: Text? = none
 

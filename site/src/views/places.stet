@@ -4,7 +4,6 @@ import unicode
 import ../changing
 import ../rules/grounds { unsaved_id }
 import ../rules/marae { Neighbour, Space }
-import ../rules/span { day_of }
 import ../rules/spot { SpaceId, VenueId, home }
 import ../state
 import ../words/dates { span_text }
@@ -59,7 +58,7 @@ view NeighbourCard(neighbour: Neighbour, on.edit) {
         "Change"
       </button>
     </div>
-    for at, spot in neighbour.closed.filter(it => day_of(it.span.last) >= state.today) key at {
+    for at, spot in neighbour.closed.filter(it => not it.span.has_passed(state.today)) key at {
       <small class="closed">
         "Not available: {spaces_text(state.marae, spot.spaces)}, {span_text(spot.span)}"
       </small>

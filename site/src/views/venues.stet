@@ -3,7 +3,6 @@ import ../changing
 import ../deciding
 import ../rules/calls { Enquiry, by_answer }
 import ../rules/cases { Case }
-import ../rules/span { day_of }
 import ../state
 import ../words/dates { span_text }
 import ../words/places { spaces_text }
@@ -26,7 +25,7 @@ pub view Venues(case: Case) {
 // Like any decision, an answer is for the bookings that are ticked. They can't be while an offer
 // is held.
 fn can_be_answered(case: Case, enquiry: Enquiry) -> Bool {
-  day_of(enquiry.request.spot.span.last) >= state.today
+  not enquiry.request.spot.span.has_passed(state.today)
     and (case.has_hold() or deciding.chosen.any(it => it.id == enquiry.request.booking))
 }
 

@@ -64,7 +64,7 @@ fn update_text(grounds: Grounds, update: Update, today: Int) -> Text {
   }
 
   sentences.push(news_text(marae, update, today))
-  to_come = update.unconfirmed.filter(it => day_of(it.span.last) >= today)
+  to_come = update.unconfirmed.filter(it => not it.span.has_passed(today))
   for spot in to_come {
     sentences.push("{venue_name(marae, spot.venue)} hasn't confirmed{which(marae, update, spot)}.")
   }
