@@ -1,5 +1,6 @@
 // What to say in a call.
 import time { DayNumber }
+import ../rules/booking { Booking }
 import ../rules/calls { Call, Enquiry, Request, Update }
 import ../rules/desk { Desk }
 import ../rules/grounds { Grounds }
@@ -128,40 +129,73 @@ fn reason(grounds: Grounds, update: Update, today: Int) -> Text? {
 
 fn news_text(marae: Marae, update: Update, today: Int) -> Text {
   booked = span_text(update.booking.spot.span)
-  is_unconfirmed = update.news.place() is some(place) and update.unconfirmed.has(place)
-  still = if is_free_again(update, today) { " still" } else { "" }
   match update.news {
-    :going_ahead(_) if update.booking.went_ahead => "We have it as having gone ahead on {booked}."
-    :going_ahead(_) | :could_share if update.booking.has_passed(today) =>
-      "Its date, {booked}, has passed. Ask whether they need a new one."
-    :going_ahead(spot) => "It's going ahead in {where_and_when(marae, spot)}."
+    :going_ahead(spot) => going_ahead_text(marae, update.booking, spot, today)
     :awaiting_venue(spot) => "We're hoping for {where_and_when(marae, spot)}."
     :must_move => "It can't go ahead as booked for {booked}. Ask the guests not to set out until we've found another way."
-    :could_share if update.is_overtaken =>
-      "{during_the_funeral} Ask whether they'd still like to come on {booked}."
-    :could_share => "Ask whether they'd still like to come on {booked}."
+    :could_share => could_share_text(update, today)
     :linked_in_doubt =>
       "A booking that it's linked to may have to move, so it may not stay on {booked}."
-    :offered(spot, _) if is_unconfirmed and is_free_again(update, today) =>
-      "The offer of {where_and_when(marae, spot)}, still stands."
-    :offered(spot, _) if is_unconfirmed => "Offer {where_and_when(marae, spot)}."
-    :offered(spot, _) if update.is_overtaken => "Offer {where_and_when(marae, spot)}. {during_the_funeral} It's{still} held for them until they answer."
-    :offered(spot, is_alongside) => {
-      alongside = if is_alongside { ", alongside the tangihanga" } else { "" }
-      "Offer {where_and_when(marae, spot)}{alongside}. It's{still} held for them until they answer."
-    }
-    :offer_passed(spot) if update.booking.has_passed_offer(today) and is_unconfirmed =>
-      never_confirmed(marae, spot)
-    :offer_passed(spot) if update.booking.has_passed_offer(today) =>
-      "We held {where_and_when(marae, spot)}, but its date has passed. Ask whether it went ahead."
-    :offer_passed(spot) => {
-      opening = if is_unconfirmed { "We've offered" } else { "We're holding" }
-      "{opening} {where_and_when(marae, spot)}. It's linked to a booking whose date has passed, so ask whether that went ahead."
-    }
+    :offered(spot, is_alongside) => offer_text(marae, update, spot, is_alongside, today)
+    :offer_passed(spot) => passed_offer_text(marae, update, spot, today)
     :passed_unconfirmed(spot) => never_confirmed(marae, spot)
     :waiting => "It's put off from {booked}, until we can agree on a new date."
     :cancelled => "It's cancelled, and won't go ahead on {booked}."
   }
+}
+
+fn going_ahead_text(marae: Marae, booking: Booking, spot: Spot, today: Int) -> Text {
+  if booking.went_ahead {
+    return "We have it as having gone ahead on {span_text(booking.spot.span)}."
+  }
+
+  if booking.has_passed(today) { return passed_date_text(booking) }
+  "It's going ahead in {where_and_when(marae, spot)}."
+}
+
+fn could_share_text(update: Update, today: Int) -> Text {
+  if update.booking.has_passed(today) { return passed_date_text(update.booking) }
+  question = "Ask whether they'd still like to come on {span_text(update.booking.spot.span)}."
+  if update.is_overtaken { "{during_the_funeral} {question}" } else { question }
+}
+
+fn passed_date_text(booking: Booking) -> Text {
+  "Its date, {span_text(booking.spot.span)}, has passed. Ask whether they need a new one."
+}
+
+// After the news that its own date is free again, a family is reminded that the offer stands. A
+// place that a neighbour hasn't confirmed is never said to be held.
+fn offer_text(marae: Marae, update: Update, spot: Spot, is_alongside: Bool, today: Int) -> Text {
+  (place, is_reminder) = (where_and_when(marae, spot), is_free_again(update, today))
+  if update.unconfirmed.has(spot) {
+    return if is_reminder { "The offer of {place}, still stands." } else { "Offer {place}." }
+  }
+
+  offer = if update.is_overtaken {
+    "Offer {place}. {during_the_funeral}"
+  } else if is_alongside {
+    "Offer {place}, alongside the tangihanga."
+  } else {
+    "Offer {place}."
+  }
+
+  if is_reminder {
+    "{offer} It's still held for them until they answer."
+  } else {
+    "{offer} It's held for them until they answer."
+  }
+}
+
+// The part that has passed may be this booking's own, or only that of one that it's linked to.
+fn passed_offer_text(marae: Marae, update: Update, spot: Spot, today: Int) -> Text {
+  (place, is_unconfirmed) = (where_and_when(marae, spot), update.unconfirmed.has(spot))
+  if not update.booking.has_passed_offer(today) {
+    opening = if is_unconfirmed { "We've offered" } else { "We're holding" }
+    return "{opening} {place}. It's linked to a booking whose date has passed, so ask whether that went ahead."
+  }
+
+  if is_unconfirmed { return never_confirmed(marae, spot) }
+  "We held {place}, but its date has passed. Ask whether it went ahead."
 }
 
 fn never_confirmed(marae: Marae, spot: Spot) -> Text {

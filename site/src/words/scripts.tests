@@ -1,6 +1,6 @@
 // Follows what two linked bookings' families believe, from their own answers and the words of their
 // calls alone. The claims go by the page's notes of who has heard what, and this checks the notes.
-import ../rules/booking { Booking, BookingId, Gathering }
+import ../rules/booking { Gathering }
 import ../rules/calls { calls_to_make }
 import ../rules/desk { Correction }
 import ../rules/diary { Move }
