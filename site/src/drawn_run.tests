@@ -9,10 +9,11 @@ import ./rules/booking { Booking, BookingId, Gathering, Standing }
 import ./rules/calls { Enquiry, by_answer, calls_to_make, news_of }
 import ./rules/cases { Case, queue }
 import ./rules/desk { Answer, Correction, Desk }
-import ./rules/diary { Taken }
+import ./rules/diary { DateRefusal, Taken }
 import ./rules/fixtures { permit }
 import ./rules/grounds { Grounds }
 import ./rules/marae { Neighbour }
+import ./rules/objection { Objection }
 import ./rules/span { Span, slot_at }
 import ./rules/spot { Spot, home }
 import ./rules/tikanga { Kind, Permission }
@@ -206,9 +207,10 @@ fn move_by_hand(edit desk: Desk, booking: Booking, days: Pick, today: Int) {
   spot = Spot { ..booking.spot, span }
   _ = correct(edit desk, booking.id, booking.gathering, spot, today) catch why {
     if booking.standing == :on or days == 0 {
-      expect why is :obstacle(_) | :booked_by(_) | :held_for(_)
+      expect why is Objection(:obstacle(_) | :booked_by(_) | :held_for(_))
     } else {
-      expect why == if booking.standing == :waiting { :is_waiting } else { :is_cancelled }
+      expect why is DateRefusal(refusal)
+        and refusal == if booking.standing == :waiting { :is_waiting } else { :is_cancelled }
     }
   }
 }

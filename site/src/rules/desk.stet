@@ -3,7 +3,7 @@ import json { Json }
 import ./booking { Booking, BookingId, Gathering, PartyId }
 import ./calls { Call, Enquiry, Message, Told, calls_to_make, news_of, was_put_to }
 import ./cases { has_passed_unconfirmed, is_over, is_queued }
-import ./diary { Diary, Taken, leaves_others_alone }
+import ./diary { DateRefusal, Diary, Taken, leaves_others_alone }
 import ./objection { Objection }
 import ./older/desks { DeskV3, fourth_from_third }
 import ./span { day_of }
@@ -253,7 +253,7 @@ pub fn Desk.correct(
     it => it.id == id and it.standing == :on and is_over(desk.diary.grounds, it, today)
   )
   if was_queued and is_now_over {
-    if not went_ahead { fail Objection.would_be_over }
+    if not went_ahead { fail DateRefusal.would_be_over }
     desk.diary.mark_gone_ahead([id], today)
   }
 

@@ -76,6 +76,9 @@ pub data Move { booking: BookingId, spot: Spot }
 // joins the queue, like any other that has to move.
 pub type Taken = now | before_tangihanga
 
+// Why a booking can't be corrected to a date, however free that is.
+pub type DateRefusal = is_waiting | is_cancelled | would_be_over
+
 spec fn keeps_links_as_measured(before: [Booking], after: [Booking]) -> Bool {
   every a in before {
     every b in before {
@@ -244,8 +247,8 @@ pub fn Diary.revise(
   at = @bookings.find_where(it => it.id == id) else fail Objection.no_such_booking
   before = copy @bookings[at]
   if day_of(spot.span.first) != day_of(before.spot.span.first) {
-    if before.standing == :waiting { fail Objection.is_waiting }
-    if before.standing == :cancelled { fail Objection.is_cancelled }
+    if before.standing == :waiting { fail DateRefusal.is_waiting }
+    if before.standing == :cancelled { fail DateRefusal.is_cancelled }
   }
 
   if spot != before.spot { @check_entry(id, gathering.needs.kind, spot, taken) }

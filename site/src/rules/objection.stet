@@ -19,9 +19,6 @@ pub type Objection =
   | too_far_off
   | already_held
   | no_such_booking
-  | would_be_over
-  | is_waiting
-  | is_cancelled
 
 // Why no booking of this id may have a spot: it's another's, or is held for another.
 pub fn rival(bookings: [Booking], id: BookingId, spot: Spot) -> Objection? {

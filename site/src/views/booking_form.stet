@@ -7,7 +7,7 @@ import ../booking_draft { BookingDraft, draft_for }
 import ../rules/booking { Booking, BookingId, Gathering }
 import ../rules/cases { is_over }
 import ../rules/desk { Correction }
-import ../rules/diary { Taken }
+import ../rules/diary { DateRefusal, Taken }
 import ../rules/marae { Room }
 import ../rules/objection { Objection }
 import ../rules/span { day_of }
@@ -17,7 +17,7 @@ import ../rules/weekly { Clash, Refused, Weeks, add_weekly }
 import ../state
 import ../words/dates { day_text, span_text }
 import ../words/places { venue_name }
-import ../words/reasons { objection_text }
+import ../words/reasons { date_refusal_text, objection_text }
 import ../words/weeks { clashes_text, saved_text }
 import ./form_parts { Problem, SpacePicker, SpanFields, changed_elsewhere }
 
@@ -53,6 +53,7 @@ fn enter(start: BookingDraft, draft: BookingDraft, taken: Taken, went_ahead: Boo
   }) catch failure {
     return match failure {
       Objection(objection) => refusal_for(gathering, spot, objection)
+      DateRefusal(refusal) => refusal_for_date(gathering, spot, refusal)
       Refused(refused) => refusal_for_weeks(gathering, weeks, refused.clashes)
     }
   }
@@ -66,12 +67,13 @@ fn refusal_for(gathering: Gathering, spot: Spot, objection: Objection) -> Refusa
   Refusal {
     text: objection_text(state.diary, gathering.needs.kind, spot, objection),
     is_in_tangihanga: is_for_tangihanga(objection),
-    question: if objection == :would_be_over {
-      "Did {gathering.title} go ahead on {span_text(spot.span)}?"
-    } else {
-      none
-    },
   }
+}
+
+fn refusal_for_date(gathering: Gathering, spot: Spot, refusal: DateRefusal) -> Refusal {
+  text = date_refusal_text(refusal)
+  if refusal != :would_be_over { return Refusal { text } }
+  Refusal { text, question: "Did {gathering.title} go ahead on {span_text(spot.span)}?" }
 }
 
 // The second button can't get past another booking, so it waits until no week has one in its way.

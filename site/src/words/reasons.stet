@@ -2,7 +2,7 @@
 import ../rules/booking { Booking, BookingId, Needs }
 import ../rules/calls { Enquiry }
 import ../rules/cases { Case, trouble }
-import ../rules/diary { Diary }
+import ../rules/diary { DateRefusal, Diary }
 import ../rules/grounds { Grounds, Obstacle }
 import ../rules/marae { Marae }
 import ../rules/objection { Objection }
@@ -117,9 +117,14 @@ pub fn objection_text(diary: Diary, kind: Kind, spot: Spot, objection: Objection
     }
     :already_held => "Something else is already being held for them."
     :no_such_booking => "That booking is no longer in the diary."
-    :would_be_over => "That time has passed, so nothing was saved. Check the date."
+  }
+}
+
+pub fn date_refusal_text(refusal: DateRefusal) -> Text {
+  match refusal {
     :is_waiting => "It's waiting for a date, so nothing was saved. {choose_from_case}"
     :is_cancelled => "It's cancelled, so nothing was saved. {choose_from_case}"
+    :would_be_over => "That time has passed, so nothing was saved. Check the date."
   }
 }
 
