@@ -34,7 +34,9 @@ pub live options = if @case is some(open_case) and not open_case.has_hold() {
 }
 
 pub live could_have_gone_ahead = @chosen.any(
-  it => it.has_passed(state.today) and needs_deciding(state.grounds, it) and not it.went_ahead
+  it => it.has_passed(state.today)
+    and needs_deciding(state.grounds, it, state.today)
+    and not it.went_ahead
 )
 
 // This is none once what was picked is no longer to be had.

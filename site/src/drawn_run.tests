@@ -65,7 +65,7 @@ test "the desk stays sound through any run of decisions" (steps: List<Step>) {
 
     desk.catch_up(today)
     take_step(edit desk, step, today)
-    desk.tidy(today)
+    desk.note_consequences(today)
     yeses.retain(it => still_stands(desk, it))
     check_against(desk, yeses, today)
   }
@@ -261,7 +261,7 @@ fn get_no_answer(edit desk: Desk, pick: Pick, today: Int) {
   var counts = listed.map(it => desk.tries_at(it)?.count else 0)
   counts[tried] += 1
   desk.note_no_answer(listed[tried], today)
-  desk.tidy(today)
+  desk.note_consequences(today)
   expect calls_to_make(desk.diary, desk.told, today).map(it => it.who) == listed.map(it => it.who)
   expect listed.map(it => desk.tries_at(it)?.count else 0) == counts
 }

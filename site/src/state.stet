@@ -37,7 +37,7 @@ pub fn change<R: Owned, E>(make_change: pure fn(edit Desk) -> R fails E) -> R fa
   outcome = @store.change(saved => {
     saved.catch_up(day)
     made = make_change(edit saved)
-    saved.tidy(day)
+    saved.note_consequences(day)
     made
   })
 

@@ -32,7 +32,7 @@ pub fn alternatives(diary: Diary, case: Case, chosen: [Booking], today: Int) -> 
   if chosen.is_empty() { return found }
   for moves in proposals(diary, case, chosen, today) {
     if found.any(it => it.moves == moves) or not can_offer(diary, chosen, moves, today) { continue }
-    if is_worth_asking(diary, chosen, moves) {
+    if is_worth_asking(diary, chosen, moves, today) {
       found.push(Alternative { avenue: avenue_of(chosen, moves), moves })
     }
   }
@@ -70,7 +70,7 @@ fn can_offer(diary: Diary, chosen: [Booking], moves: [Move], today: Int) -> Bool
 
 // It isn't if the family has turned it down, if it would leave all as it is to no purpose, or if
 // they already meet then.
-fn is_worth_asking(diary: Diary, chosen: [Booking], moves: [Move]) -> Bool {
+fn is_worth_asking(diary: Diary, chosen: [Booking], moves: [Move], today: Int) -> Bool {
   claim if result {
     every at, booking in chosen {
       not already_meets(diary, chosen, booking, moves[at].spot.span)
@@ -83,7 +83,7 @@ fn is_worth_asking(diary: Diary, chosen: [Booking], moves: [Move]) -> Bool {
     if already_meets(diary, chosen, booking, spot.span) { return false }
     if not booking.declined.has(spot) { is_new = true }
     if spot != booking.spot or booking.standing != :on { is_change = true }
-    if trouble(diary.grounds, booking) is not none { is_change = true }
+    if trouble(diary.grounds, booking, today) is not none { is_change = true }
   }
 
   is_new and is_change
@@ -154,7 +154,7 @@ fn later_dates(diary: Diary, chosen: [Booking], today: Int) -> List<List<Move>> 
     }
 
     moves = arrange(diary, chosen, home, shift, 0) else continue
-    if can_offer(diary, chosen, moves, today) and is_worth_asking(diary, chosen, moves) {
+    if can_offer(diary, chosen, moves, today) and is_worth_asking(diary, chosen, moves, today) {
       found.push(moves)
     }
   }

@@ -61,10 +61,9 @@ pub data Booking {
   // takes in the funeral itself, as well as the preparation and clearing up.
   beside: List<TangihangaId> = [],
   beside_funerals: List<TangihangaId> = [],
-  // Whether it couldn't stay where it is, as things stood before its date passed.
+  // Whether it couldn't stay where it is. Diary.note_barred keeps this up to date until its date
+  // has passed, and from then on it's how things stood on that date.
   was_barred: Bool = false,
-  // Whether its date has passed while that was so. Freeing its place then gives it nothing back.
-  lost_date: Bool = false,
   declined: List<Spot> = [],
   // The latest alternative, if it had to be withdrawn before the family answered.
   lost_hold: Spot? = none,
@@ -80,7 +79,7 @@ pub data Booking {
   held_yes: Terms? = none,
 }
 
-pub Booking is Json
+pub Booking is Json { removed = ["lost_date"] }
 
 // Whether any of a spot is booked by this booking, or is held for it.
 pub fn Booking.blocks(self, spot: Spot) -> Bool { @occupies(spot) or @holds(spot) }
@@ -90,6 +89,9 @@ pub fn Booking.occupies(self, spot: Spot) -> Bool { @standing == :on and @spot.c
 pub fn Booking.holds(self, spot: Spot) -> Bool { @held is some(held) and held.clashes_with(spot) }
 
 pub fn Booking.has_passed(self, today: Int) -> Bool { @spot.span.has_passed(today) }
+
+// Whether its date went by while it couldn't stay. Freeing its place then gives it nothing back.
+pub fn Booking.has_lost_its_date(self, today: Int) -> Bool { @was_barred and @has_passed(today) }
 
 pub fn Booking.has_passed_offer(self, today: Int) -> Bool {
   @held is some(held) and held.span.has_passed(today)

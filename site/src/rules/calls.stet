@@ -109,7 +109,7 @@ pub fn news_of(diary: Diary, booking: Booking, today: Int) -> News {
     return :passed_unconfirmed(booking.spot)
   }
 
-  match trouble(diary.grounds, booking) {
+  match trouble(diary.grounds, booking, today) {
     some(:must_move(_) | :lost_date) => :must_move
     some(:could_share(_)) => :could_share
     some(:needs_date) => :waiting
@@ -121,7 +121,9 @@ pub fn news_of(diary: Diary, booking: Booking, today: Int) -> News {
 
 fn has_undecided_link(diary: Diary, booking: Booking, today: Int) -> Bool {
   party = diary.bookings.filter(it => it.party == booking.party)
-  party.any(it => needs_deciding(diary.grounds, it) and not is_over(diary.grounds, it, today))
+  party.any(
+    it => needs_deciding(diary.grounds, it, today) and not is_over(diary.grounds, it, today)
+  )
 }
 
 // A family that we haven't rung believes that its booking stands.
@@ -172,7 +174,7 @@ pub spec fn was_put_to(told: Told, booking: Booking, held: Spot, host: Tangihang
   }
 }
 
-pub fn Told.update(self, grounds: Grounds, booking: Booking, news: News) -> Update {
+pub fn Told.update(self, grounds: Grounds, booking: Booking, news: News, today: Int) -> Update {
   claim result.booking == booking and result.heard == @heard(booking) and result.news == news
 
   Update {
@@ -183,16 +185,16 @@ pub fn Told.update(self, grounds: Grounds, booking: Booking, news: News) -> Upda
     is_overtaken: is_overtaken(grounds, booking) or @has_missed_a_funeral(grounds, booking),
     is_new_contact: @new_contacts.has(booking.id),
     new_places: @new_places_of(booking.id),
-    warning: @warning_for(grounds, booking),
-    unconfirmed: unconfirmed_places(grounds, booking),
+    warning: @warning_for(grounds, booking, today),
+    unconfirmed: unconfirmed_places(grounds, booking, today),
     confirmed: @confirmed_since(booking),
   }
 }
 
-fn Told.warning_for(self, grounds: Grounds, booking: Booking) -> Warning {
+fn Told.warning_for(self, grounds: Grounds, booking: Booking, today: Int) -> Warning {
   if booking.held is none or booking.went_ahead { return :not_needed }
   is_stood_down = booking.standing != :on and booking.held != booking.spot
-  if not is_stood_down and not must_move(grounds, booking) {
+  if not is_stood_down and not must_move(grounds, booking, today) {
     return if booking.standing == :on and @is_warned(booking) { :lifted } else { :not_needed }
   }
 
@@ -201,8 +203,8 @@ fn Told.warning_for(self, grounds: Grounds, booking: Booking) -> Warning {
 
 // A no only answers the offer. So a family that hasn't heard that its own date is free again, or is
 // lost again since, still believes what it was last told of that.
-pub fn Told.old_news_of_own_date(self, grounds: Grounds, booking: Booking) -> News? {
-  match @warning_for(grounds, booking) {
+pub fn Told.old_news_of_own_date(self, grounds: Grounds, booking: Booking, today: Int) -> News? {
+  match @warning_for(grounds, booking, today) {
     :lifted => :must_move
     :owed if booking.standing == :on and @reassured.has(booking.id) => :going_ahead(booking.spot)
     else => none
@@ -210,17 +212,18 @@ pub fn Told.old_news_of_own_date(self, grounds: Grounds, booking: Booking) -> Ne
 }
 
 // A place that it has to leave, or that it has been to, is no longer waiting on anyone.
-fn unconfirmed_places(grounds: Grounds, booking: Booking) -> List<Spot> {
+fn unconfirmed_places(grounds: Grounds, booking: Booking, today: Int) -> List<Spot> {
   claim if booking.held is some(held) and booking.lacks_yes_for(held) { result.has(held) }
   claim if booking.is_unconfirmed()
       and not booking.went_ahead
-      and trouble(grounds, booking) is none {
+      and trouble(grounds, booking, today) is none {
     result.has(booking.spot)
   }
 
   booking.places().filter(
     spot => booking.lacks_yes_for(spot)
-      and (booking.held == spot or (trouble(grounds, booking) is none and not booking.went_ahead))
+      and (booking.held == spot
+        or (trouble(grounds, booking, today) is none and not booking.went_ahead))
   )
 }
 
@@ -244,8 +247,8 @@ pub fn updates(diary: Diary, told: Told, today: Int) -> List<Update> {
     is_asked_again =
       news is :offered(_, _) | :could_share and told.has_missed_a_funeral(diary.grounds, booking)
     knows_of_venues = told.confirmed_since(booking).is_empty()
-      and told.heard_unconfirmed(booking.id) == unconfirmed_places(diary.grounds, booking)
-    warning = told.warning_for(diary.grounds, booking)
+      and told.heard_unconfirmed(booking.id) == unconfirmed_places(diary.grounds, booking, today)
+    warning = told.warning_for(diary.grounds, booking, today)
     knows_of_own_date = warning != :owed and (warning != :lifted or booking.has_passed(today))
     is_known = heard == news
       and new_places.all(it => news.place() == it)
@@ -254,7 +257,7 @@ pub fn updates(diary: Diary, told: Told, today: Int) -> List<Update> {
       and not is_asked_again
       and not told.new_contacts.has(booking.id)
     if is_known or (has_happened and not is_expected) { return none }
-    told.update(diary.grounds, booking, news)
+    told.update(diary.grounds, booking, news, today)
   })
 }
 
@@ -757,7 +760,7 @@ pub proof fn the_displaced_are_warned(diary: Diary, told: Told, today: Int, book
   require diary.bookings.has(booking) and booking.held is none
   require is_displaced(diary.grounds, booking, today)
 
-  spec warning = told.update(diary.grounds, booking, :must_move)
+  spec warning = told.update(diary.grounds, booking, :must_move, today)
   spec is_news = told.heard(booking) != :must_move or not told.new_places_of(booking.id).is_empty()
   claim if is_news and calls_to_make(diary, told, today) returns calls {
     any call in calls { passes_on(call, warning) }
@@ -786,7 +789,9 @@ pub proof fn every_offer_is_passed_on(
     or any host in diary.grounds.funerals_during(held) { not was_put_to(told, booking, held, host) }
 
   claim if is_news and calls_to_make(diary, told, today) returns calls {
-    any call in calls { passes_on(call, told.update(diary.grounds, booking, offer)) }
+    any call in calls {
+      passes_on(call, told.update(diary.grounds, booking, offer, today))
+    }
   }
 }
 
@@ -801,7 +806,7 @@ pub proof fn every_passed_offer_is_asked_about(
   require diary.bookings.has(booking) and booking.held == held
   require diary.has_passed_offer(booking.party, today)
 
-  spec question = told.update(diary.grounds, booking, :offer_passed(held))
+  spec question = told.update(diary.grounds, booking, :offer_passed(held), today)
   claim if told.heard(booking) != question.news
       and calls_to_make(diary, told, today) returns calls {
     any call in calls { passes_on(call, question) }
@@ -813,7 +818,7 @@ pub proof fn a_new_contact_is_rung(diary: Diary, told: Told, today: Int, booking
   require diary.bookings.has(booking) and told.new_contacts.has(booking.id)
   require not is_over(diary.grounds, booking, today)
 
-  spec update = told.update(diary.grounds, booking, news_of(diary, booking, today))
+  spec update = told.update(diary.grounds, booking, news_of(diary, booking, today), today)
   claim if calls_to_make(diary, told, today) returns calls {
     any call in calls { passes_on(call, update) }
   }
@@ -833,7 +838,7 @@ pub proof fn no_offer_replaces_the_warning(diary: Diary, told: Told, today: Int,
       and not told.warned.has(booking.id)
       and (booking.standing == :on or heard is not :waiting | :cancelled))
 
-  spec update = told.update(diary.grounds, booking, news_of(diary, booking, today))
+  spec update = told.update(diary.grounds, booking, news_of(diary, booking, today), today)
   claim if calls_to_make(diary, told, today) returns calls {
     update.warning == :owed and any call in calls { passes_on(call, update) }
   }
@@ -842,13 +847,13 @@ pub proof fn no_offer_replaces_the_warning(diary: Diary, told: Told, today: Int,
 // Nor does it stand in for the news that a family has its own place back.
 pub proof fn a_regained_place_is_passed_on(diary: Diary, told: Told, today: Int, booking: Booking) {
   require diary.bookings.has(booking) and booking.standing == :on and not booking.went_ahead
-  require day_of(booking.spot.span.last) >= today and not booking.lost_date
+  require day_of(booking.spot.span.last) >= today
   require diary.grounds.allows(booking.gathering.needs.kind, booking.spot)
   require told.heard(booking) == :must_move
     or (booking.held is not none and told.warned.has(booking.id))
   require told.new_places_of(booking.id).is_empty()
 
-  spec update = told.update(diary.grounds, booking, news_of(diary, booking, today))
+  spec update = told.update(diary.grounds, booking, news_of(diary, booking, today), today)
   claim if calls_to_make(diary, told, today) returns calls {
     update.news != :must_move
       and (booking.held is none or update.warning == :lifted)
@@ -865,7 +870,7 @@ pub proof fn what_passed_unconfirmed_is_asked_about(
 ) {
   require diary.bookings.has(booking) and has_passed_unconfirmed(diary.grounds, booking, today)
 
-  spec question = told.update(diary.grounds, booking, :passed_unconfirmed(booking.spot))
+  spec question = told.update(diary.grounds, booking, :passed_unconfirmed(booking.spot), today)
   claim if told.heard(booking) != question.news
       and calls_to_make(diary, told, today) returns calls {
     any call in calls { passes_on(call, question) }

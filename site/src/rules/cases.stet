@@ -7,7 +7,8 @@ import ./span { day_of }
 import ./spot { home }
 import ./tangihanga { Tangihanga, TangihangaId }
 
-// A booking that could share the grounds is in trouble too, until its family has agreed to.
+// A booking that could share the grounds is in trouble too, until its family has agreed to. One
+// that has lost its date is given as must_move for as long as something is still in its way.
 pub type Trouble = must_move(Obstacle) | lost_date | could_share(TangihangaId) | needs_date
 
 pub table Stage | label: Str {
@@ -33,15 +34,15 @@ pub data Case {
   is_flagged: Bool,
 }
 
-pub fn trouble(grounds: Grounds, booking: Booking) -> Trouble? {
-  claim (result is none) == not is_in_trouble(grounds, booking)
+pub fn trouble(grounds: Grounds, booking: Booking, today: Int) -> Trouble? {
+  claim (result is none) == not is_in_trouble(grounds, booking, today)
 
   if booking.standing != :on { return none }
   if grounds.obstacle(booking.gathering.needs.kind, booking.spot) is some(obstacle) {
     return :must_move(obstacle)
   }
 
-  if booking.lost_date { return :lost_date }
+  if booking.has_lost_its_date(today) { return :lost_date }
   if grounds.tangihanga.first_where(it => is_unagreed(booking, it)) is some(host) {
     return :could_share(host.id)
   }
@@ -49,18 +50,18 @@ pub fn trouble(grounds: Grounds, booking: Booking) -> Trouble? {
   if booking.needs_date { :needs_date } else { none }
 }
 
-pub fn must_move(grounds: Grounds, booking: Booking) -> Bool {
-  trouble(grounds, booking) is some(:must_move(_) | :lost_date)
+pub fn must_move(grounds: Grounds, booking: Booking, today: Int) -> Bool {
+  trouble(grounds, booking, today) is some(:must_move(_) | :lost_date)
 }
 
 fn is_unagreed(booking: Booking, host: Tangihanga) -> Bool {
   host.is_during(booking.spot) and not booking.has_agreed_to(host)
 }
 
-spec fn is_in_trouble(grounds: Grounds, booking: Booking) -> Bool {
+spec fn is_in_trouble(grounds: Grounds, booking: Booking, today: Int) -> Bool {
   booking.standing == :on
     and (not grounds.allows(booking.gathering.needs.kind, booking.spot)
-      or booking.lost_date
+      or (booking.was_barred and day_of(booking.spot.span.last) < today)
       or booking.needs_date
       or any it in grounds.tangihanga {
         it.is_during(booking.spot) and not booking.has_agreed_to(it)
@@ -81,7 +82,7 @@ pub fn is_overtaken(grounds: Grounds, booking: Booking) -> Bool {
 pub fn queue(diary: Diary, today: Int) -> List<Case> {
   spec to_come = diary.bookings.filter(it => not is_over(diary.grounds, it, today))
   claim every at in 1..result.size { result[at - 1].departure <= result[at].departure }
-  claim every case in result { is_true_to_its_bookings(diary.grounds, case) }
+  claim every case in result { is_true_to_its_bookings(diary.grounds, case, today) }
   claim every case in result {
     every it in case.bookings { to_come.has(it) and it.party == case.party }
   }
@@ -99,7 +100,7 @@ pub fn queue(diary: Diary, today: Int) -> List<Case> {
   }
 
   claim every it in to_come {
-    if is_touched(diary, it) {
+    if is_touched(diary, it, today) {
       any case in result { case.party == it.party }
     }
   }
@@ -122,14 +123,14 @@ pub fn queue(diary: Diary, today: Int) -> List<Case> {
     }
 
     invariant every it in current[..done] {
-      if is_touched(diary, it) {
+      if is_touched(diary, it, today) {
         any case in cases { case.party == it.party }
       }
     }
 
     if cases.any(it => it.party == booking.party) { continue }
-    if is_touched(diary, booking) {
-      cases.push(case_of(diary.grounds, current, over, booking.party))
+    if is_touched(diary, booking, today) {
+      cases.push(case_of(diary.grounds, current, over, booking.party, today))
     }
   }
 
@@ -142,15 +143,21 @@ pub fn is_queued(diary: Diary, id: BookingId, today: Int) -> Bool {
   queue(diary, today).any(case => case.bookings.any(it => it.id == id))
 }
 
-fn is_touched(diary: Diary, booking: Booking) -> Bool {
+fn is_touched(diary: Diary, booking: Booking, today: Int) -> Bool {
   has_history(booking)
     or booking.is_unconfirmed()
-    or trouble(diary.grounds, booking) is not none
+    or trouble(diary.grounds, booking, today) is not none
     or diary.bookings.any(other => other.party == booking.party and not are_in_step(booking, other))
 }
 
-fn case_of(grounds: Grounds, current: [Booking], over: [Booking], party: PartyId) -> Case {
-  claim result.party == party and is_true_to_its_bookings(grounds, result)
+fn case_of(
+  grounds: Grounds,
+  current: [Booking],
+  over: [Booking],
+  party: PartyId,
+  today: Int,
+) -> Case {
+  claim result.party == party and is_true_to_its_bookings(grounds, result, today)
   claim every it in result.bookings { current.has(it) and it.party == party }
   claim every it in current {
     if it.party == party { result.bookings.has(it) }
@@ -168,7 +175,7 @@ fn case_of(grounds: Grounds, current: [Booking], over: [Booking], party: PartyId
     else panic("a case has a booking")
   Case {
     party,
-    stage: stage_of(grounds, bookings, is_flagged),
+    stage: stage_of(grounds, bookings, is_flagged, today),
     departure: soonest.departure(),
     travel_from: soonest.gathering.travel_from,
     bookings,
@@ -177,11 +184,11 @@ fn case_of(grounds: Grounds, current: [Booking], over: [Booking], party: PartyId
   }
 }
 
-spec fn is_true_to_its_bookings(grounds: Grounds, case: Case) -> Bool {
+spec fn is_true_to_its_bookings(grounds: Grounds, case: Case, today: Int) -> Bool {
   (case.stage == :to_decide)
-      == (any it in case.bookings { is_in_trouble(grounds, it) and it.held is none })
+      == (any it in case.bookings { is_in_trouble(grounds, it, today) and it.held is none })
     and (case.stage is :to_decide | :held
-      or every it in case.bookings { not is_in_trouble(grounds, it) })
+      or every it in case.bookings { not is_in_trouble(grounds, it, today) })
     and (case.stage == :to_decide
       or (case.stage == :held) == any it in case.bookings { it.held is not none })
     and (case.stage is :to_decide | :held
@@ -208,8 +215,8 @@ pub spec fn moved_together(a: Booking, b: Booking) -> Bool {
         and a.spot.span.first - b.spot.span.first == a.linked_at - b.linked_at))
 }
 
-fn stage_of(grounds: Grounds, bookings: [Booking], is_flagged: Bool) -> Stage {
-  if bookings.any(it => needs_deciding(grounds, it)) { return :to_decide }
+fn stage_of(grounds: Grounds, bookings: [Booking], is_flagged: Bool, today: Int) -> Stage {
+  if bookings.any(it => needs_deciding(grounds, it, today)) { return :to_decide }
   if bookings.any(it => it.held is not none) { return :held }
   if bookings.any(it => it.is_unconfirmed()) { return :venue }
   if is_flagged { return :apart }
@@ -231,14 +238,17 @@ fn has_history(booking: Booking) -> Bool {
 pub fn is_over(grounds: Grounds, booking: Booking, today: Int) -> Bool {
   if not booking.has_passed(today) { return false }
   if booking.held is not none or booking.standing == :waiting { return false }
-  if booking.went_ahead { return true }
-  if booking.is_unconfirmed() { return false }
-  match trouble(grounds, booking) {
-    some(_) if booking.needs_date or booking.lost_date => false
-    some(:must_move(:may_not_share(_))) => went_ahead_alongside(grounds, booking)
-    some(:must_move(_) | :lost_date | :needs_date) => false
-    some(:could_share(_)) => not booking.was_offered
-    none => true
+  if booking.went_ahead or booking.standing == :cancelled { return true }
+  if booking.has_lost_its_date(today) or booking.needs_date or booking.is_unconfirmed() {
+    return false
+  }
+
+  has_agreed = not grounds.tangihanga.any(it => is_unagreed(booking, it))
+  match grounds.obstacle(booking.gathering.needs.kind, booking.spot) {
+    none => has_agreed or not booking.was_offered
+    // One that has shared the grounds as agreed isn't brought back by a later change of tikanga.
+    some(:may_not_share(_)) => has_agreed
+    some(:set_aside(_) | :venue_closed) => false
   }
 }
 
@@ -248,23 +258,19 @@ pub fn has_passed_unconfirmed(grounds: Grounds, booking: Booking, today: Int) ->
     and booking.has_passed(today)
     and booking.held is none
     and not booking.went_ahead
-    and trouble(grounds, booking) is none
-}
-
-// One that has shared the grounds as agreed isn't brought back by a later change of tikanga.
-fn went_ahead_alongside(grounds: Grounds, booking: Booking) -> Bool {
-  not booking.was_barred and not grounds.tangihanga.any(it => is_unagreed(booking, it))
+    and trouble(grounds, booking, today) is none
 }
 
 // Whether one of its bookings is to be decided again, after something had been offered or agreed.
-pub fn Case.is_reopened(self, grounds: Grounds) -> Bool {
+pub fn Case.is_reopened(self, grounds: Grounds, today: Int) -> Bool {
   @bookings.any(
-    it => needs_deciding(grounds, it) and (it.first_spot is not none or it.lost_hold is not none)
+    it => needs_deciding(grounds, it, today)
+      and (it.first_spot is not none or it.lost_hold is not none)
   )
 }
 
-pub fn needs_deciding(grounds: Grounds, booking: Booking) -> Bool {
-  booking.held is none and trouble(grounds, booking) is not none
+pub fn needs_deciding(grounds: Grounds, booking: Booking, today: Int) -> Bool {
+  booking.held is none and trouble(grounds, booking, today) is not none
 }
 
 // All of its bookings, whether they're over or not, in the order that they were to begin.
@@ -280,15 +286,12 @@ pub spec fn is_displaced(grounds: Grounds, booking: Booking, today: Int) -> Bool
   spot = booking.spot
   booking.standing == :on
     and not (booking.went_ahead and booking.held is none and day_of(spot.span.last) < today)
-    and (booking.lost_date
+    and ((booking.was_barred and day_of(spot.span.last) < today)
       or (any it in grounds.tangihanga { it.takes(spot) })
       or (spot.venue != home and grounds.marae.is_closed(spot))
       or (not grounds.marae.tikanga.may_share.has(booking.gathering.needs.kind)
         and any it in grounds.tangihanga {
-          it.is_during(spot)
-            and (day_of(spot.span.last) >= today
-              or booking.was_barred
-              or not booking.has_agreed_to(it))
+          it.is_during(spot) and (day_of(spot.span.last) >= today or not booking.has_agreed_to(it))
         }))
 }
 
@@ -300,7 +303,7 @@ pub proof fn nobody_is_forgotten(diary: Diary, today: Int, booking: Booking) {
   }
 
   // It's in trouble, and its date going by doesn't end that.
-  prove is_in_trouble(diary.grounds, booking)
+  prove is_in_trouble(diary.grounds, booking, today)
   prove not is_over(diary.grounds, booking, today)
 }
 

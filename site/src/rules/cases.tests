@@ -42,7 +42,7 @@ test "an extension reopens the moves and holds that it reaches, and no others" {
 
   set_aside(edit diary, until: 15)
   expect stages(diary) == [:to_decide, :settled, :to_decide, :settled, :to_decide]
-  expect queue(diary, today).map(it => it.is_reopened(diary.grounds))
+  expect queue(diary, today).map(it => it.is_reopened(diary.grounds, today))
     == [true, false, true, false, false]
 }
 

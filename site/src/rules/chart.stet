@@ -54,9 +54,9 @@ pub fn first_day_showing(span: Span, today: Int) -> Int {
   }
 }
 
-pub fn blocks(diary: Diary, considered: [Move], week: Span) -> List<Block> {
+pub fn blocks(diary: Diary, considered: [Move], week: Span, today: Int) -> List<Block> {
   everything =
-    grounds_uses(diary) + diary.bookings.flat_map(it => booking_uses(diary, it, considered))
+    grounds_uses(diary) + diary.bookings.flat_map(it => booking_uses(diary, it, considered, today))
   uses = everything.filter(it => it.spot.span.overlaps(week)).sorted_by(it => Int(it.look))
   diary.grounds.marae.venues().map(venue => {
     spaces = diary.grounds.marae.spaces_at(venue)
@@ -109,9 +109,9 @@ fn grounds_uses(diary: Diary) -> List<Use> {
   uses
 }
 
-fn booking_uses(diary: Diary, booking: Booking, considered: [Move]) -> List<Use> {
+fn booking_uses(diary: Diary, booking: Booking, considered: [Move], today: Int) -> List<Use> {
   use = Use {
-    look: look_of(diary, booking),
+    look: look_of(diary, booking, today),
     title: booking.gathering.title,
     spot: booking.spot,
     party: booking.party,
@@ -127,14 +127,14 @@ fn booking_uses(diary: Diary, booking: Booking, considered: [Move]) -> List<Use>
   uses
 }
 
-fn look_of(diary: Diary, booking: Booking) -> Look {
+fn look_of(diary: Diary, booking: Booking, today: Int) -> Look {
   // Nothing looks settled at a neighbour without its yes, and nothing else looks to be waiting on
   // one.
   spec lacks_yes = booking.is_unconfirmed() and not booking.went_ahead
   claim if lacks_yes { result is not :agreed | :booked }
-  claim (result == :venue) == (lacks_yes and trouble(diary.grounds, booking) is none)
+  claim (result == :venue) == (lacks_yes and trouble(diary.grounds, booking, today) is none)
 
-  in_the_way = if booking.went_ahead { none } else { trouble(diary.grounds, booking) }
+  in_the_way = if booking.went_ahead { none } else { trouble(diary.grounds, booking, today) }
   match in_the_way {
     some(:must_move(_) | :lost_date | :needs_date) => :must_move
     some(:could_share(_)) => :could_share

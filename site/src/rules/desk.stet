@@ -136,9 +136,14 @@ pub fn Desk.answer(edit self, party: PartyId, answer: Answer, today: Int) {
     }
 
     booking = @diary.booking(before.id) else panic("an answer loses no booking")
-    old_news = if answer == :no { @told.old_news_of_own_date(@diary.grounds, before) } else { none }
+    old_news = if answer == :no {
+      @told.old_news_of_own_date(@diary.grounds, before, today)
+    } else {
+      none
+    }
+
     news = old_news else news_of(@diary, booking, today)
-    @told.hear_by_answering(@told.update(@diary.grounds, booking, news))
+    @told.hear_by_answering(@told.update(@diary.grounds, booking, news, today))
   }
 }
 
@@ -206,7 +211,7 @@ pub fn Desk.answer_for_unconfirmed(edit self, party: PartyId, went_ahead: Bool, 
   if went_ahead { @diary.mark_gone_ahead(ids, today) } else { @diary.mark_needing_date(ids) }
   if asked.any(a => asked.any(b => not a.gathering.has_same_contact(b.gathering))) { return }
   for booking in @diary.bookings.filter(it => ids.has(it.id)) {
-    @told.hear(@told.update(@diary.grounds, booking, news_of(@diary, booking, today)))
+    @told.hear(@told.update(@diary.grounds, booking, news_of(@diary, booking, today), today))
   }
 }
 
@@ -326,7 +331,8 @@ pub fn Desk.note_venue_yes(edit self, answered: [Enquiry], today: Int) {
   }
 }
 
-// The page does this before every change, since a call may have gone just by its date passing.
+// The page does this before every change. It withdraws any offer that was saved after the rules had
+// come to forbid it, and drops the tries at calls that have gone just by their dates passing.
 pub fn Desk.catch_up(edit self, today: Int) {
   @diary.review_offers(today)
   if @tries.is_empty() { return }
@@ -334,8 +340,10 @@ pub fn Desk.catch_up(edit self, today: Int) {
   @tries.retain(it => listed.any(call => it.is_for(call)))
 }
 
-// And it does this after every change.
-pub fn Desk.tidy(edit self, today: Int) {
+// And it does this after every change, to note what couldn't be worked out later: which bookings
+// can't stay where they are, which questions have lapsed, and which call each count of tries is
+// for.
+pub fn Desk.note_consequences(edit self, today: Int) {
   @diary.note_barred(today)
   @told.drop_lapsed_questions(@diary)
   if @tries.is_empty() { return }

@@ -23,7 +23,7 @@ fn given_back(desk: Desk) -> List<(Int, Int)> {
 
 fn venue_says_yes(edit desk: Desk) {
   desk.note_venue_yes(desk.told.enquiries(desk.diary.bookings), today)
-  desk.tidy(today)
+  desk.note_consequences(today)
 }
 
 test "a family is warned, then offered an alternative, and needs no call once it has agreed" {
@@ -241,7 +241,7 @@ test "a place that's held again is asked for again, however the last time ended"
   if each(false, true) { venue_says_yes(edit desk) }
   if each(false, true) { close(edit desk.diary, spot) }
   desk.diary.release(party_of(desk.diary, hui))
-  desk.tidy(today)
+  desk.note_consequences(today)
   reopen_next_door(edit desk.diary)
   offer(edit desk.diary, hui, spot)
   expect replies(desk) == [:not_asked] and is_neighbour_owed(desk, today)
@@ -250,7 +250,7 @@ test "a place that's held again is asked for again, however the last time ended"
 fn correct_to(edit desk: Desk, id: BookingId, guests: Int, spot: Spot) {
   correction = Correction { gathering: gathering(guests: guests), spot, linked: [] }
   desk.correct(id, correction, :now, today)
-  desk.tidy(today)
+  desk.note_consequences(today)
 }
 
 test "a neighbour who has been asked hears of any correction, and is asked afresh for more" {
@@ -332,7 +332,7 @@ test "one that a neighbour turned away stays to decide when the place is opened 
   var desk = Desk { diary: quiet_diary() }
   _ = book(edit desk.diary, their_hall, 12)
   close(edit desk.diary, all_day(their_hall, 12))
-  desk.tidy(today)
+  desk.note_consequences(today)
   reopen_next_door(edit desk.diary)
   desk.catch_up(13)
   expect queue(desk.diary, 13).map(it => it.stage) == [:to_decide]
@@ -340,7 +340,7 @@ test "one that a neighbour turned away stays to decide when the place is opened 
 
 test "a lost date goes with a correction to a free place, and stays with one that isn't free" {
   var (desk, hui) = displaced()
-  desk.tidy(today)
+  desk.note_consequences(today)
   desk.catch_up(20)
   day = each(13, 25)
   correction = Correction { gathering: gathering(), spot: all_day(hall, day), linked: [] }

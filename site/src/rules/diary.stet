@@ -219,7 +219,6 @@ pub fn Diary.revise(
         spot_yes = if spot == before.spot { before.spot_yes } else { yes_after_move(before, spot) }
         was_barred = before.was_barred
           and (spot == before.spot or not @grounds.allows(gathering.needs.kind, spot))
-        lost_date = before.lost_date and spot == before.spot
         @bookings[at] == Booking {
           ..before,
           gathering,
@@ -230,7 +229,6 @@ pub fn Diary.revise(
           needs_date,
           spot_yes,
           was_barred,
-          lost_date,
         }
       } else {
         @bookings[at] == Booking { ..before, held }
@@ -258,7 +256,6 @@ pub fn Diary.revise(
     @bookings[at].went_ahead = false
     @bookings[at].needs_date = false
     @bookings[at].was_barred = before.was_barred and not @grounds.allows(gathering.needs.kind, spot)
-    @bookings[at].lost_date = false
     @bookings[at].spot_yes = yes_after_move(before, spot)
   }
 
@@ -374,7 +371,7 @@ pub fn Diary.accept(edit self, party: PartyId, unaware: [BookingId] = []) {
       now.spot == held
         and now.standing == :on
         and now.held is none
-        and not (now.went_ahead or now.was_barred or now.lost_date)
+        and not (now.went_ahead or now.was_barred)
         and now.gathering == before.gathering
         and now.spot_yes == before.yes_for(held)
         and (if now.spot_yes is some(yes) { yes.spot.includes(held) })
@@ -418,7 +415,6 @@ fn accepted(booking: Booking, grounds: Grounds, is_unaware: Bool) -> Booking {
     held: none,
     was_offered: false,
     was_barred: false,
-    lost_date: false,
     needs_date: false,
     went_ahead: false,
     spot_yes: booking.yes_for(spot),
@@ -544,8 +540,7 @@ pub fn Diary.release(edit self, party: PartyId) {
 
 // Enters a tangihanga, extends one, or changes the marae or its tikanga. No booking moves. A party
 // loses its hold, and all of it, just if some of that hold is no longer allowed or breaks the
-// rules. A neighbour's yes ends where it has closed. One that was barred when its date passed has
-// lost that date, whatever the grounds become.
+// rules. A neighbour's yes ends where it has closed.
 pub fn Diary.change_grounds(edit self, take grounds: Grounds, today: Int) {
   require grounds.next_id >= @grounds.next_id
   claim @grounds == grounds and @bookings.size == old @bookings.size
@@ -555,13 +550,12 @@ pub fn Diary.change_grounds(edit self, take grounds: Grounds, today: Int) {
 
   claim every at, before in old @bookings {
     spot_yes = unrefused_yes(before, grounds)
-    lost_date = before.was_barred and day_of(before.spot.span.last) < today
     if any it in old @bookings {
       it.party == before.party and is_hold_lost(it, grounds, today)
     } {
-      @bookings[at] == Booking { ..before, spot_yes, lost_date, held: none, lost_hold: before.held }
+      @bookings[at] == Booking { ..before, spot_yes, held: none, lost_hold: before.held }
     } else {
-      @bookings[at] == Booking { ..before, spot_yes, lost_date }
+      @bookings[at] == Booking { ..before, spot_yes }
     }
   }
 
@@ -573,16 +567,15 @@ pub fn Diary.change_grounds(edit self, take grounds: Grounds, today: Int) {
 
   losers = @bookings.filter(it => is_hold_lost(it, grounds, today))
   @bookings = @bookings.map(booking => {
-    lost_date = booking.was_barred and booking.has_passed(today)
-    kept = Booking { ..booking, spot_yes: unrefused_yes(booking, grounds), lost_date }
+    kept = Booking { ..booking, spot_yes: unrefused_yes(booking, grounds) }
     if losers.any(it => it.party == booking.party) { withdrawn(kept) } else { kept }
   })
 
   @grounds = grounds
 }
 
-// A diary that's opened may have been saved with an offer that the rules had come to forbid, or
-// before some of its dates were lost.
+// A diary that's opened may have been saved with an offer that the rules had come to forbid, so its
+// offers are judged as they would be after any change to the grounds.
 pub fn Diary.review_offers(edit self, today: Int) { @change_grounds(copy @grounds, today) }
 
 fn is_hold_lost(booking: Booking, grounds: Grounds, today: Int) -> Bool {
@@ -615,14 +608,13 @@ pub fn Diary.note_barred(edit self, today: Int) {
       @bookings[at] == before
     } else {
       was_barred = not @grounds.allows(before.gathering.needs.kind, before.spot)
-      @bookings[at] == Booking { ..before, was_barred, lost_date: false }
+      @bookings[at] == Booking { ..before, was_barred }
     }
   }
 
   for edit booking in @bookings {
     if booking.has_passed(today) { continue }
     booking.was_barred = not @grounds.allows(booking.gathering.needs.kind, booking.spot)
-    booking.lost_date = false
   }
 }
 

@@ -227,7 +227,7 @@ pub proof fn nobody_counts_on_a_lost_place(
 
   claim if calls_to_make(diary, told, today) returns calls {
     any call in calls {
-      passes_on(call, told.update(diary.grounds, booking, news_of(diary, booking, today)))
+      passes_on(call, told.update(diary.grounds, booking, news_of(diary, booking, today), today))
     }
   }
 }
@@ -503,11 +503,11 @@ pub proof fn nobody_sets_out_unwarned_for_a_neighbour(
   require booking.held == spot
     or (booking.standing == :on
       and booking.spot == spot
-      and trouble(diary.grounds, booking) is none)
+      and trouble(diary.grounds, booking, today) is none)
   require spot.venue != home and covers(spot, space, slot) and not is_welcome(booking, space, slot)
   require not told.heard_unconfirmed(booking.id).has(spot)
 
-  spec update = told.update(diary.grounds, booking, news_of(diary, booking, today))
+  spec update = told.update(diary.grounds, booking, news_of(diary, booking, today), today)
   claim if calls_to_make(diary, told, today) returns calls {
     update.unconfirmed.has(spot) and any call in calls { passes_on(call, update) }
   }

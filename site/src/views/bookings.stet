@@ -51,7 +51,7 @@ fn status_of(booking: Booking) -> Text {
   if booking.standing == :waiting { return "Waiting for a date" }
   if booking.standing == :cancelled { return "Cancelled" }
   if is_over(state.grounds, booking, state.today) { return "Past" }
-  match trouble(state.grounds, booking) {
+  match trouble(state.grounds, booking, state.today) {
     some(:must_move(_) | :lost_date) => "Must move"
     some(:could_share(_)) => "Could share"
     some(:needs_date) => "Needs a date"

@@ -2,10 +2,10 @@
 import icons { Icon }
 import ../deciding
 import ../rules/booking { Booking }
-import ../rules/cases { Case, must_move }
+import ../rules/cases { Case, trouble }
 import ../state
 import ../words/places { spot_text }
-import ../words/reasons { case_title, lost_its_date, needs_text, trouble_text }
+import ../words/reasons { case_title, needs_text, trouble_text }
 import ./calls { CallList }
 import ./hold { Hold, PassedUnconfirmed }
 import ./options { Options }
@@ -91,10 +91,12 @@ view Position(booking: Booking, is_past: Bool) {
     <p class="position">"Recorded as having gone ahead."</p>
   } else if is_past and booking.standing == :on {
     <p class="position">"Its date has passed. If it didn't go ahead, it can still move."</p>
-  } else if trouble_text(state.grounds, booking) is some(reason) {
-    <p class="position" class.trouble={must_move(state.grounds, booking)}>{reason}</p>
-    if booking.lost_date and reason != lost_its_date {
-      <p class="position trouble">{lost_its_date}</p>
+  } else if trouble(state.grounds, booking, state.today) is some(found) {
+    <p class="position" class.trouble={found is :must_move(_) | :lost_date}>
+      {trouble_text(state.grounds, booking, found)}
+    </p>
+    if found is :must_move(_) and booking.has_lost_its_date(state.today) {
+      <p class="position trouble">{trouble_text(state.grounds, booking, :lost_date)}</p>
     }
   } else if booking.standing == :waiting {
     <p class="position">"Waiting for a new date. Its spaces have been freed."</p>

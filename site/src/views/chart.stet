@@ -46,7 +46,7 @@ pub view Chart() {
           }
         </div>
       </div>
-      for block in blocks(state.diary, deciding.picked?.moves else [], @week) {
+      for block in blocks(state.diary, deciding.picked?.moves else [], @week, state.today) {
         <VenueBlock block={block} week={@week}/>
       }
     </div>

@@ -10,7 +10,7 @@ import ../words/reasons { contacts_text, during_the_funeral }
 
 pub view Hold(case: Case) {
   live offered = case.bookings.filter(it => it.held is not none)
-  live undecided = case.bookings.filter(it => needs_deciding(state.grounds, it))
+  live undecided = case.bookings.filter(it => needs_deciding(state.grounds, it, state.today))
 
   <section class="hold">
     <h3><Icon name={icons.lock}/>"Held for {contacts_text(@offered)} alone, until they answer"</h3>

@@ -36,11 +36,15 @@ view CaseButton(case: Case) {
 
 pub view Badges(case: Case) {
   <span class="badges">
-    if case.is_reopened(state.grounds) { <span class="badge warning">"Reopened"</span> }
+    if case.is_reopened(state.grounds, state.today) {
+      <span class="badge warning">"Reopened"</span>
+    }
     if case.stage == :to_decide {
-      if case.bookings.any(it => must_move(state.grounds, it)) {
+      if case.bookings.any(it => must_move(state.grounds, it, state.today)) {
         <span class="badge danger">"Must move"</span>
-      } else if case.bookings.any(it => trouble(state.grounds, it) is some(:could_share(_))) {
+      } else if case.bookings.any(
+        it => trouble(state.grounds, it, state.today) is some(:could_share(_))
+      ) {
         <span class="badge sharing">"Could share"</span>
       } else {
         <span class="badge warning">"Needs a date"</span>

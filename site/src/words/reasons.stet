@@ -1,7 +1,7 @@
 // Why a booking is in the queue, and why it can't have a spot, in words.
 import ../rules/booking { Booking, BookingId, Needs }
 import ../rules/calls { Enquiry }
-import ../rules/cases { Case, trouble }
+import ../rules/cases { Case, Trouble }
 import ../rules/diary { DateRefusal, Diary }
 import ../rules/grounds { Grounds, Obstacle }
 import ../rules/marae { Marae }
@@ -14,7 +14,6 @@ import ./dates { day_text, relative_day_text }
 import ./places { listed, spaces_text, venue_name }
 
 pub const during_the_funeral = "It's now during the tangihanga itself."
-pub const lost_its_date = "It lost its date."
 const choose_from_case = "Choose a new date from its case in the queue."
 
 pub fn case_title(case: Case) -> Text {
@@ -73,11 +72,11 @@ pub fn tangihanga_text(grounds: Grounds, id: TangihangaId) -> Text {
   "the tangihanga for {found.name}"
 }
 
-pub fn trouble_text(grounds: Grounds, booking: Booking) -> Text? {
-  match try trouble(grounds, booking) {
+pub fn trouble_text(grounds: Grounds, booking: Booking, trouble: Trouble) -> Text {
+  match trouble {
     :must_move(obstacle) =>
       obstacle_text(grounds, booking.gathering.needs.kind, booking.spot, obstacle)
-    :lost_date => lost_its_date
+    :lost_date => "It lost its date."
     :could_share(id) =>
       "Its spaces are free, but {tangihanga_text(grounds, id)} will be on the grounds."
     :needs_date => "They still need a date."

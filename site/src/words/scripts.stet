@@ -2,6 +2,7 @@
 import time { DayNumber }
 import ../rules/booking { Booking }
 import ../rules/calls { Call, Enquiry, Request, Update }
+import ../rules/cases { trouble }
 import ../rules/desk { Desk }
 import ../rules/grounds { Grounds }
 import ../rules/marae { Marae }
@@ -124,7 +125,7 @@ fn reason(grounds: Grounds, update: Update, today: Int) -> Text? {
     or is_free_again(update, today)
   if was_warned and not is_news { return none }
   if update.news is :offer_passed(_) or update.booking.went_ahead { return none }
-  trouble_text(grounds, update.booking)
+  trouble_text(grounds, update.booking, try trouble(grounds, update.booking, today))
 }
 
 fn news_text(marae: Marae, update: Update, today: Int) -> Text {

@@ -36,7 +36,7 @@ test "whatever a family last heard or agreed to, it's rung if that's no longer s
   for turn in turns[..min(turns.size, 30)] {
     run.desk.catch_up(today)
     run.take_turn(turn)
-    run.desk.tidy(today)
+    run.desk.note_consequences(today)
     for at, booking in run.desk.diary.bookings { check(run.desk, booking, run.beliefs[at]) }
   }
 }

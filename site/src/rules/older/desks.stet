@@ -104,8 +104,8 @@ pub fn fourth_from_third(take third: DeskV3) -> Desk {
 }
 
 fn would_outlast_its_date(diary: Diary, booking: Booking) -> Bool {
-  must_move(diary.grounds, booking)
-    and not is_over(diary.grounds, booking, day_of(booking.spot.span.last) + 1)
+  day_after = day_of(booking.spot.span.last) + 1
+  must_move(diary.grounds, booking, day_after) and not is_over(diary.grounds, booking, day_after)
 }
 
 // One of several contacts may last have heard that it was off before it moved. There's no telling.

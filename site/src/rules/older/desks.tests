@@ -153,9 +153,9 @@ test "in an older diary, a family that was put off and has heard an offer isn't 
 test "one that was only displaced after its date clears when that's put right, unless it's older" {
   var desk = Desk { diary: quiet_diary() }
   _ = book(edit desk.diary, hall, 12)
-  desk.tidy(today)
+  desk.note_consequences(today)
   set_aside(edit desk.diary)
-  desk.tidy(20)
+  desk.note_consequences(20)
   expect stages_once_removed(desk, 21) == []
   expect stages_once_removed(through_third_version(desk), 21) == [:to_decide]
 }
