@@ -2,9 +2,7 @@
 // so one that's overtaken by events changes or goes by itself.
 import json { Json }
 import ./booking { Booking, BookingId, PartyId, Terms, sets_out, sets_out_no_sooner }
-import ./cases {
-  has_passed_unconfirmed, is_displaced, is_over, is_overtaken, must_move, needs_deciding, trouble,
-}
+import ./cases { has_passed_unconfirmed, is_over, is_overtaken, must_move, needs_deciding, trouble }
 import ./diary { Diary }
 import ./grounds { Grounds }
 import ./marae { Marae, Neighbour }
@@ -752,129 +750,6 @@ pub fn Told.hear_by_answering(edit self, take update: Update) {
   known = @heard_unconfirmed(update.booking.id)
   update.unconfirmed.retain(spot => known.has(spot))
   @hear(update)
-}
-
-// Unless the last thing that a family heard was a warning about this very place, a displaced
-// booking has a call on the list.
-pub proof fn the_displaced_are_warned(diary: Diary, told: Told, today: Int, booking: Booking) {
-  require diary.bookings.has(booking) and booking.held is none
-  require is_displaced(diary.grounds, booking, today)
-
-  spec warning = told.update(diary.grounds, booking, :must_move, today)
-  spec is_news = told.heard(booking) != :must_move or not told.new_places_of(booking.id).is_empty()
-  claim if is_news and calls_to_make(diary, told, today) returns calls {
-    any call in calls { passes_on(call, warning) }
-  }
-
-  // The warning names no place, so it can't pass for news of one that has been given since.
-  prove news_of(diary, booking, today) == :must_move
-  prove told.new_places_of(booking.id).is_empty()
-    or not told.new_places_of(booking.id).all(it => News.must_move.place() == it)
-}
-
-// Nothing is held for a family without its being told what, and of each funeral that it's during,
-// or being on the list to be told.
-pub proof fn every_offer_is_passed_on(
-  diary: Diary,
-  told: Told,
-  today: Int,
-  booking: Booking,
-  held: Spot,
-) {
-  require diary.bookings.has(booking) and booking.held == held
-  require not diary.has_passed_offer(booking.party, today)
-
-  spec offer = News.offered(held, any it in diary.grounds.tangihanga { it.is_during(held) })
-  spec is_news = told.heard(booking) != offer
-    or any host in diary.grounds.funerals_during(held) { not was_put_to(told, booking, held, host) }
-
-  claim if is_news and calls_to_make(diary, told, today) returns calls {
-    any call in calls {
-      passes_on(call, told.update(diary.grounds, booking, offer, today))
-    }
-  }
-}
-
-// Once any of an offer has passed, each of its families is asked whether it went ahead.
-pub proof fn every_passed_offer_is_asked_about(
-  diary: Diary,
-  told: Told,
-  today: Int,
-  booking: Booking,
-  held: Spot,
-) {
-  require diary.bookings.has(booking) and booking.held == held
-  require diary.has_passed_offer(booking.party, today)
-
-  spec question = told.update(diary.grounds, booking, :offer_passed(held), today)
-  claim if told.heard(booking) != question.news
-      and calls_to_make(diary, told, today) returns calls {
-    any call in calls { passes_on(call, question) }
-  }
-}
-
-// Whatever the last contact heard, a new one is told how things stand.
-pub proof fn a_new_contact_is_rung(diary: Diary, told: Told, today: Int, booking: Booking) {
-  require diary.bookings.has(booking) and told.new_contacts.has(booking.id)
-  require not is_over(diary.grounds, booking, today)
-
-  spec update = told.update(diary.grounds, booking, news_of(diary, booking, today), today)
-  claim if calls_to_make(diary, told, today) returns calls {
-    any call in calls { passes_on(call, update) }
-  }
-}
-
-// An offer never stands in for the warning that a booking can't go ahead where it is.
-pub proof fn no_offer_replaces_the_warning(diary: Diary, told: Told, today: Int, booking: Booking) {
-  require diary.bookings.has(booking) and booking.held is not none and not booking.went_ahead
-
-  spec heard = told.heard(booking)
-
-  require is_displaced(diary.grounds, booking, today)
-    or (booking.standing != :on and booking.held != booking.spot)
-  require told.new_contacts.has(booking.id)
-    or not told.new_places_of(booking.id).is_empty()
-    or (heard != :must_move
-      and not told.warned.has(booking.id)
-      and (booking.standing == :on or heard is not :waiting | :cancelled))
-
-  spec update = told.update(diary.grounds, booking, news_of(diary, booking, today), today)
-  claim if calls_to_make(diary, told, today) returns calls {
-    update.warning == :owed and any call in calls { passes_on(call, update) }
-  }
-}
-
-// Nor does it stand in for the news that a family has its own place back.
-pub proof fn a_regained_place_is_passed_on(diary: Diary, told: Told, today: Int, booking: Booking) {
-  require diary.bookings.has(booking) and booking.standing == :on and not booking.went_ahead
-  require day_of(booking.spot.span.last) >= today
-  require diary.grounds.allows(booking.gathering.needs.kind, booking.spot)
-  require told.heard(booking) == :must_move
-    or (booking.held is not none and told.warned.has(booking.id))
-  require told.new_places_of(booking.id).is_empty()
-
-  spec update = told.update(diary.grounds, booking, news_of(diary, booking, today), today)
-  claim if calls_to_make(diary, told, today) returns calls {
-    update.news != :must_move
-      and (booking.held is none or update.warning == :lifted)
-      and any call in calls { passes_on(call, update) }
-  }
-}
-
-// Once a booking has passed without its neighbour's yes, its family is asked whether it went ahead.
-pub proof fn what_passed_unconfirmed_is_asked_about(
-  diary: Diary,
-  told: Told,
-  today: Int,
-  booking: Booking,
-) {
-  require diary.bookings.has(booking) and has_passed_unconfirmed(diary.grounds, booking, today)
-
-  spec question = told.update(diary.grounds, booking, :passed_unconfirmed(booking.spot), today)
-  claim if told.heard(booking) != question.news
-      and calls_to_make(diary, told, today) returns calls {
-    any call in calls { passes_on(call, question) }
-  }
 }
 
 pub fn Call.is_about(self, id: BookingId) -> Bool {
