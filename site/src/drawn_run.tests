@@ -6,13 +6,14 @@ import json
 import ./example { example_desk, wharenui }
 import ./rules/alternatives { alternatives }
 import ./rules/booking { Booking, BookingId, Gathering, Standing }
-import ./rules/calls { Enquiry, by_answer, calls_to_make, news_of }
+import ./rules/calls { Enquiry, by_answer, calls_to_make }
 import ./rules/cases { Case, queue }
 import ./rules/desk { Answer, Correction, Desk }
 import ./rules/diary { DateRefusal, Taken }
 import ./rules/fixtures { permit }
 import ./rules/grounds { Grounds }
 import ./rules/marae { Neighbour }
+import ./rules/news { news_of }
 import ./rules/objection { Objection }
 import ./rules/span { Span, slot_at }
 import ./rules/spot { Spot, home }
@@ -119,7 +120,7 @@ fn offer_next_door(edit desk: Desk, case: Case, today: Int) {
 
 // What one press of "The venue said yes" would be for.
 fn answer_at(desk: Desk, pick: Pick, today: Int) -> List<Enquiry> {
-  enquiries = desk.told.enquiries(desk.diary.bookings)
+  enquiries = desk.told.neighbours.enquiries(desk.diary.bookings)
   groups = by_answer(
     enquiries.filter(it => it.reply != :confirmed and is_next_door(desk, it.request.spot, today))
   )
@@ -298,9 +299,9 @@ fn make_calls(edit desk: Desk, today: Int) {
   for call in calls_to_make(desk.diary, desk.told, today) { desk.note_call(call, [], today) }
   expect calls_to_make(desk.diary, desk.told, today).is_empty()
   for booking in desk.diary.bookings.filter(it => it.spot.span.last >= slot_at(today, :morning)) {
-    expect desk.told.heard(booking) == news_of(desk.diary, booking, today)
+    expect desk.told.families.heard(booking) == news_of(desk.diary, booking, today)
     if booking.standing == :on and is_next_door(desk, booking.spot, today) {
-      expect desk.told.neighbours.any(
+      expect desk.told.neighbours.keeping.any(
         it => it.spot == booking.spot and (it.is_firm or booking.is_unconfirmed())
       )
     }
@@ -308,10 +309,12 @@ fn make_calls(edit desk: Desk, today: Int) {
 
   // Each neighbour is keeping all that's on offer there, and nothing that we no longer need.
   for held in desk.diary.bookings.filter_map(it => it.held) {
-    if is_next_door(desk, held, today) { expect desk.told.neighbours.any(it => it.spot == held) }
+    if is_next_door(desk, held, today) {
+      expect desk.told.neighbours.keeping.any(it => it.spot == held)
+    }
   }
 
-  for kept in desk.told.neighbours.filter(it => is_next_door(desk, it.spot, today)) {
+  for kept in desk.told.neighbours.keeping.filter(it => is_next_door(desk, it.spot, today)) {
     expect desk.diary.bookings.any(
       it => it.id == kept.booking
         and if kept.is_firm {

@@ -1,11 +1,13 @@
 // All that the page saves: the diary, and who has been told what.
 import json { Json }
 import ./booking { Booking, BookingId, Gathering, PartyId }
-import ./calls { Call, Enquiry, Message, Told, calls_to_make, news_of, was_put_to }
+import ./calls { Call, Enquiry, Message, Told, calls_to_make }
 import ./cases { has_passed_unconfirmed, is_over, is_queued }
 import ./diary { DateRefusal, Diary, Taken, leaves_others_alone }
+import ./families { was_put_to }
+import ./news { news_of }
 import ./objection { Objection }
-import ./older/desks { DeskV3, fourth_from_third }
+import ./older/desks { DeskV4, fifth_from_fourth }
 import ./span { day_of }
 import ./spot { Spot }
 import ./tries { Tries, carried_over }
@@ -23,8 +25,8 @@ pub data Desk {
 
 pub Desk is Json {
   is_saved = true
-  version = 4
-  fn upgrade(take old: DeskV3) -> Desk { fourth_from_third(old) }
+  version = 5
+  fn upgrade(take old: DeskV4) -> Desk { fifth_from_fourth(old) }
 }
 
 // `already_agreed` is a yes to the offer as it stands now, and not as they last heard it. The last
@@ -51,7 +53,7 @@ pub fn Desk.answer(edit self, party: PartyId, answer: Answer, today: Int) {
     if is_answer and before.party == party and before.held is some(held) {
       is_answered(before, held, now, answer, today)
     } else {
-      now == before and @told.heard(now) == (old @told).heard(before)
+      now == before and @told.families.heard(now) == (old @told.families).heard(before)
     }
   }
 
@@ -64,7 +66,7 @@ pub fn Desk.answer(edit self, party: PartyId, answer: Answer, today: Int) {
 
   // One person's answer never counts as word to someone else.
   claim every at, before in old @diary.bookings {
-    @told.heard(@diary.bookings[at]) == (old @told).heard(before)
+    @told.families.heard(@diary.bookings[at]) == (old @told.families).heard(before)
       or every it in old @diary.bookings {
         if it.party == party and it.held is not none {
           it.gathering.contact == before.gathering.contact
@@ -79,7 +81,7 @@ pub fn Desk.answer(edit self, party: PartyId, answer: Answer, today: Int) {
         and answer is :yes | :already_agreed
         and before.party == party
         and before.held is not none {
-      not @told.is_warned(@diary.bookings[at])
+      not @told.families.is_warned(@diary.bookings[at])
     }
   }
 
@@ -90,7 +92,7 @@ pub fn Desk.answer(edit self, party: PartyId, answer: Answer, today: Int) {
         and before.party == party
         and before.held is some(held) {
       every host in @diary.bookings[at].beside_funerals {
-        was_put_to(old @told, before, held, host)
+        was_put_to(old @told.families, before, held, host)
       }
     }
   }
@@ -99,7 +101,9 @@ pub fn Desk.answer(edit self, party: PartyId, answer: Answer, today: Int) {
   asked = @diary.bookings.filter(it => it.party == party and it.held is not none)
 
   unaware = asked
-    .filter(it => answer is :yes | :went_ahead and @told.has_missed_a_funeral(@diary.grounds, it))
+    .filter(
+      it => answer is :yes | :went_ahead and @told.families.has_missed_a_funeral(@diary.grounds, it)
+    )
     .map(it => it.id)
 
   prove every it in @diary.bookings {
@@ -107,43 +111,44 @@ pub fn Desk.answer(edit self, party: PartyId, answer: Answer, today: Int) {
         and it.party == party
         and not unaware.has(it.id)
         and it.held is some(held) {
-      every host in @diary.grounds.funerals_during(held) { was_put_to(@told, it, held, host) }
+      every host in @diary.grounds.funerals_during(held) {
+        was_put_to(@told.families, it, held, host)
+      }
     }
   }
 
-  // What each family believes is written down first, or a move would pass for known to it.
   for done, booking in asked {
-    invariant every it in @diary.bookings { @told.heard(it) == (old @told).heard(it) }
-    invariant every it in asked[..done] { @told.families.has(it.id) }
-    invariant every it in asked[..done] {
-      answer is :no | :still_need_date or not @told.new_places_of(it.id).is_empty()
+    invariant every it in @diary.bookings {
+      @told.families.heard(it) == (old @told.families).heard(it)
     }
 
-    @told.families[booking.id] = @told.heard(booking)
-    if answer is :yes | :already_agreed | :went_ahead and booking.held is some(held) {
-      @told.note_new_place(booking.id, held)
+    invariant every it in asked[..done] { @told.families.knowledge(it.id).news is not none }
+    invariant every it in asked[..done] {
+      answer is :no | :still_need_date or not @told.families.knowledge(it.id).new_places.is_empty()
     }
+
+    is_taken = answer is :yes | :already_agreed | :went_ahead
+    @told.families.note_answer(booking, is_taken, unaware.has(booking.id))
   }
 
   end_offer(edit @diary, party, answer, unaware, today)
-  @told.funerals.retain((id, _) => not unaware.has(id))
   if asked.any(a => asked.any(b => not a.gathering.has_same_contact(b.gathering))) { return }
   for before in asked.filter(it => not unaware.has(it.id)) {
     invariant every it in @diary.bookings {
       if answer is :yes | :already_agreed and any was in asked { was.id == it.id } {
-        not @told.is_warned(it)
+        not @told.families.is_warned(it)
       }
     }
 
     booking = @diary.booking(before.id) else panic("an answer loses no booking")
     old_news = if answer == :no {
-      @told.old_news_of_own_date(@diary.grounds, before, today)
+      @told.families.old_news_of_own_date(@diary.grounds, before, today)
     } else {
       none
     }
 
     news = old_news else news_of(@diary, booking, today)
-    @told.hear_by_answering(@told.update(@diary.grounds, booking, news, today))
+    @told.families.hear_by_answering(@told.families.update(@diary.grounds, booking, news, today))
   }
 }
 
@@ -211,7 +216,9 @@ pub fn Desk.answer_for_unconfirmed(edit self, party: PartyId, went_ahead: Bool, 
   if went_ahead { @diary.mark_gone_ahead(ids, today) } else { @diary.mark_needing_date(ids) }
   if asked.any(a => asked.any(b => not a.gathering.has_same_contact(b.gathering))) { return }
   for booking in @diary.bookings.filter(it => ids.has(it.id)) {
-    @told.hear(@told.update(@diary.grounds, booking, news_of(@diary, booking, today), today))
+    @told.families.hear(
+      @told.families.update(@diary.grounds, booking, news_of(@diary, booking, today), today)
+    )
   }
 }
 
@@ -246,7 +253,7 @@ pub fn Desk.correct(
       and (old @diary).booking(id) is some(before) {
     (before.gathering.contact == correction.gathering.contact
         and before.gathering.phone == correction.gathering.phone)
-      or @told.new_contacts.has(id)
+      or @told.families.knowledge(id).is_new_contact
   }
 
   before = @diary.booking(id) else fail Objection.no_such_booking
@@ -264,8 +271,10 @@ pub fn Desk.correct(
 
   if not before.gathering.has_same_contact(correction.gathering) {
     // One that has left the queue may come back before a call that it's still owed is made.
-    is_owed = @told.heard(before) != news_of(@diary, before, today)
-    if was_queued or is_owed or is_queued(desk.diary, id, today) { desk.told.new_contacts.push(id) }
+    is_owed = @told.families.heard(before) != news_of(@diary, before, today)
+    if was_queued or is_owed or is_queued(desk.diary, id, today) {
+      desk.told.families.note_new_contact(id)
+    }
   }
 
   self = desk
@@ -275,19 +284,12 @@ pub fn Desk.correct(
 fn Desk.revise(edit self, id: BookingId, take gathering: Gathering, take spot: Spot, taken: Taken) {
   claim leaves_others_alone(old @diary.bookings, @diary.bookings, (old @diary).booking(id)?.party)
   claim every at, before in old @diary.bookings {
-    @told.heard(@diary.bookings[at]) == (old @told).heard(before)
+    @told.families.heard(@diary.bookings[at]) == (old @told.families).heard(before)
   }
 
   before = @diary.booking(id) else fail Objection.no_such_booking
   @diary.revise(id, gathering, spot, taken)
-  if before.spot == spot { return }
-  heard = @told.heard(before)
-  @told.families[id] = heard
-
-  // News of where it's going ahead shows by itself whether it's out of date.
-  if before.standing == :on and heard is not :going_ahead(_) | :awaiting_venue(_) {
-    @told.note_new_place(id, spot)
-  }
+  if before.spot != spot { @told.families.note_correction(before, spot) }
 }
 
 pub fn Desk.note_call(edit self, call: Call, take said: List<Text>, today: Int) {
@@ -319,7 +321,7 @@ fn Desk.note(edit self, message: Message, today: Int) {
 pub fn Desk.note_venue_yes(edit self, answered: [Enquiry], today: Int) {
   for it in answered {
     @diary.note_yes(it.request.booking, it.request.terms(), today)
-    @told.newly_confirmed.push(it.request.booking)
+    @told.families.note_venue_yes(it.request.booking)
   }
 
   first = answered.first() else return
@@ -345,7 +347,7 @@ pub fn Desk.catch_up(edit self, today: Int) {
 // for.
 pub fn Desk.note_consequences(edit self, today: Int) {
   @diary.note_barred(today)
-  @told.drop_lapsed_questions(@diary)
+  @told.neighbours.drop_lapsed_questions(@diary)
   if @tries.is_empty() { return }
   @tries = carried_over(@tries, @diary, calls_to_make(@diary, @told, today))
 }

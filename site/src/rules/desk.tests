@@ -1,5 +1,5 @@
 import ./booking { BookingId, Gathering }
-import ./calls { News, Reply, calls_to_make }
+import ./calls { Reply, calls_to_make }
 import ./cases { queue }
 import ./desk_fixtures {
   agree_on, asked_next_door, displaced, make_calls, moved_with_two_contacts, news_owed, owed,
@@ -10,6 +10,7 @@ import ./fixtures {
   agree, all_day, book, classroom, close, confirm, gathering, hall, koro, next_door, offer,
   party_of, put, quiet_diary, reopen_next_door, set_aside, their_hall, today,
 }
+import ./news { News }
 import ./removal { is_neighbour_needed }
 import ./span { Span, whole_days }
 import ./tangihanga { Tangihanga }
@@ -22,7 +23,7 @@ fn given_back(desk: Desk) -> List<(Int, Int)> {
 }
 
 fn venue_says_yes(edit desk: Desk) {
-  desk.note_venue_yes(desk.told.enquiries(desk.diary.bookings), today)
+  desk.note_venue_yes(desk.told.neighbours.enquiries(desk.diary.bookings), today)
   desk.note_consequences(today)
 }
 
@@ -283,7 +284,7 @@ test "an answer counts as having rung about all of its case, and nothing of anot
   correct_to(edit desk, hui, 15, all_day(their_hall, 13))
   correct_to(edit desk, other, 15, all_day(their_hall, 21))
   expect asked_next_door(desk) == some(([true, true], 2))
-  desk.note_venue_yes(desk.told.enquiries(desk.diary.bookings[..1]), today)
+  desk.note_venue_yes(desk.told.neighbours.enquiries(desk.diary.bookings[..1]), today)
   expect replies(desk) == [:confirmed, :not_asked]
   call =
     owed(desk).first_where(it => it.who == "Pita at Next door") else panic("Pita isn't to be rung")

@@ -1,10 +1,11 @@
 // Desks, steps and questions that the tests of today's desk share with those of older ones.
 import ./booking { BookingId, Gathering }
-import ./calls { Call, News, Reply, calls_to_make }
+import ./calls { Call, Reply, calls_to_make }
 import ./cases { Stage, queue }
 import ./desk { Desk }
 import ./diary { Move }
 import ./fixtures { all_day, book, gathering, hall, koro, party_of, quiet_diary, set_aside, today }
+import ./news { News }
 
 // A hui on day 12, which the tangihanga has displaced.
 pub fn displaced() -> (Desk, BookingId) {
@@ -33,7 +34,7 @@ pub fn make_calls(edit desk: Desk) {
 }
 
 pub fn replies(desk: Desk) -> List<Reply> {
-  desk.told.enquiries(desk.diary.bookings).map(it => it.reply)
+  desk.told.neighbours.enquiries(desk.diary.bookings).map(it => it.reply)
 }
 
 // Mere and Hana have been warned, and one of them has since agreed to days 19 and 20 for both.

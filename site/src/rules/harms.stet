@@ -2,17 +2,17 @@
 // diary's own tests for a clash, so a slip in those couldn't hide here.
 import ./alternatives { alternatives }
 import ./booking { Booking, BookingId, Gathering, Terms, has_yes }
-import ./calls {
-  News, Request, Told, Update, calls_to_make, has_open, news_of, passes_on, was_put_to,
-}
+import ./calls { Request, Told, calls_to_make, has_open, passes_on }
 import ./cases {
   Case, has_passed_unconfirmed, is_displaced, is_over, moved_together, nobody_is_forgotten, queue,
   together_or_flagged, trouble,
 }
 import ./desk { Correction, Desk }
 import ./diary { Diary, Move, Taken, enters_only_where_allowed }
+import ./families { Update, was_put_to }
 import ./grounds { Grounds }
 import ./marae { Neighbour }
+import ./news { News, news_of }
 import ./objection { keeps_the_rules }
 import ./span { day_of }
 import ./spot { SpaceId, Spot, home }
@@ -213,16 +213,17 @@ pub proof fn the_displaced_are_warned(diary: Diary, told: Told, today: Int, book
   require diary.bookings.has(booking) and booking.held is none
   require is_displaced(diary.grounds, booking, today)
 
-  spec warning = told.update(diary.grounds, booking, :must_move, today)
-  spec is_news = told.heard(booking) != :must_move or not told.new_places_of(booking.id).is_empty()
+  spec warning = told.families.update(diary.grounds, booking, :must_move, today)
+  spec is_news = told.families.heard(booking) != :must_move
+    or not told.families.knowledge(booking.id).new_places.is_empty()
   claim if is_news and calls_to_make(diary, told, today) returns calls {
     any call in calls { passes_on(call, warning) }
   }
 
   // The warning names no place, so it can't pass for news of one that has been given since.
   prove news_of(diary, booking, today) == :must_move
-  prove told.new_places_of(booking.id).is_empty()
-    or not told.new_places_of(booking.id).all(it => News.must_move.place() == it)
+  prove told.families.knowledge(booking.id).new_places.is_empty()
+    or not told.families.knowledge(booking.id).new_places.all(it => News.must_move.place() == it)
 }
 
 // Nothing is held for a family without its being told what, and of each funeral that it's during,
@@ -238,12 +239,14 @@ pub proof fn every_offer_is_passed_on(
   require not diary.has_passed_offer(booking.party, today)
 
   spec offer = News.offered(held, any it in diary.grounds.tangihanga { it.is_during(held) })
-  spec is_news = told.heard(booking) != offer
-    or any host in diary.grounds.funerals_during(held) { not was_put_to(told, booking, held, host) }
+  spec is_news = told.families.heard(booking) != offer
+    or any host in diary.grounds.funerals_during(held) {
+      not was_put_to(told.families, booking, held, host)
+    }
 
   claim if is_news and calls_to_make(diary, told, today) returns calls {
     any call in calls {
-      passes_on(call, told.update(diary.grounds, booking, offer, today))
+      passes_on(call, told.families.update(diary.grounds, booking, offer, today))
     }
   }
 }
@@ -259,8 +262,8 @@ pub proof fn every_passed_offer_is_asked_about(
   require diary.bookings.has(booking) and booking.held == held
   require diary.has_passed_offer(booking.party, today)
 
-  spec question = told.update(diary.grounds, booking, :offer_passed(held), today)
-  claim if told.heard(booking) != question.news
+  spec question = told.families.update(diary.grounds, booking, :offer_passed(held), today)
+  claim if told.families.heard(booking) != question.news
       and calls_to_make(diary, told, today) returns calls {
     any call in calls { passes_on(call, question) }
   }
@@ -268,10 +271,10 @@ pub proof fn every_passed_offer_is_asked_about(
 
 // Whatever the last contact heard, a new one is told how things stand.
 pub proof fn a_new_contact_is_rung(diary: Diary, told: Told, today: Int, booking: Booking) {
-  require diary.bookings.has(booking) and told.new_contacts.has(booking.id)
+  require diary.bookings.has(booking) and told.families.knowledge(booking.id).is_new_contact
   require not is_over(diary.grounds, booking, today)
 
-  spec update = told.update(diary.grounds, booking, news_of(diary, booking, today), today)
+  spec update = told.families.update(diary.grounds, booking, news_of(diary, booking, today), today)
   claim if calls_to_make(diary, told, today) returns calls {
     any call in calls { passes_on(call, update) }
   }
@@ -281,17 +284,17 @@ pub proof fn a_new_contact_is_rung(diary: Diary, told: Told, today: Int, booking
 pub proof fn no_offer_replaces_the_warning(diary: Diary, told: Told, today: Int, booking: Booking) {
   require diary.bookings.has(booking) and booking.held is not none and not booking.went_ahead
 
-  spec heard = told.heard(booking)
+  spec heard = told.families.heard(booking)
 
   require is_displaced(diary.grounds, booking, today)
     or (booking.standing != :on and booking.held != booking.spot)
-  require told.new_contacts.has(booking.id)
-    or not told.new_places_of(booking.id).is_empty()
+  require told.families.knowledge(booking.id).is_new_contact
+    or not told.families.knowledge(booking.id).new_places.is_empty()
     or (heard != :must_move
-      and not told.warned.has(booking.id)
+      and told.families.knowledge(booking.id).own_date != :warned
       and (booking.standing == :on or heard is not :waiting | :cancelled))
 
-  spec update = told.update(diary.grounds, booking, news_of(diary, booking, today), today)
+  spec update = told.families.update(diary.grounds, booking, news_of(diary, booking, today), today)
   claim if calls_to_make(diary, told, today) returns calls {
     update.warning == :owed and any call in calls { passes_on(call, update) }
   }
@@ -302,11 +305,11 @@ pub proof fn a_regained_place_is_passed_on(diary: Diary, told: Told, today: Int,
   require diary.bookings.has(booking) and booking.standing == :on and not booking.went_ahead
   require day_of(booking.spot.span.last) >= today
   require diary.grounds.allows(booking.gathering.needs.kind, booking.spot)
-  require told.heard(booking) == :must_move
-    or (booking.held is not none and told.warned.has(booking.id))
-  require told.new_places_of(booking.id).is_empty()
+  require told.families.heard(booking) == :must_move
+    or (booking.held is not none and told.families.knowledge(booking.id).own_date == :warned)
+  require told.families.knowledge(booking.id).new_places.is_empty()
 
-  spec update = told.update(diary.grounds, booking, news_of(diary, booking, today), today)
+  spec update = told.families.update(diary.grounds, booking, news_of(diary, booking, today), today)
   claim if calls_to_make(diary, told, today) returns calls {
     update.news != :must_move
       and (booking.held is none or update.warning == :lifted)
@@ -323,8 +326,9 @@ pub proof fn what_passed_unconfirmed_is_asked_about(
 ) {
   require diary.bookings.has(booking) and has_passed_unconfirmed(diary.grounds, booking, today)
 
-  spec question = told.update(diary.grounds, booking, :passed_unconfirmed(booking.spot), today)
-  claim if told.heard(booking) != question.news
+  spec question =
+    told.families.update(diary.grounds, booking, :passed_unconfirmed(booking.spot), today)
+  claim if told.families.heard(booking) != question.news
       and calls_to_make(diary, told, today) returns calls {
     any call in calls { passes_on(call, question) }
   }
@@ -340,19 +344,22 @@ pub proof fn nobody_counts_on_a_lost_place(
   spot: Spot,
   is_alongside: Bool,
 ) {
-  spec heard = told.heard(booking)
+  spec heard = told.families.heard(booking)
 
   require diary.bookings.has(booking) and day_of(spot.span.last) >= today
   require heard == :going_ahead(spot)
     or heard == :awaiting_venue(spot)
     or heard == :offered(spot, is_alongside)
     or heard == :offer_passed(spot)
-    or told.new_places_of(booking.id).has(spot)
+    or told.families.knowledge(booking.id).new_places.has(spot)
   require booking.held != spot and not (booking.standing == :on and booking.spot == spot)
 
   claim if calls_to_make(diary, told, today) returns calls {
     any call in calls {
-      passes_on(call, told.update(diary.grounds, booking, news_of(diary, booking, today), today))
+      passes_on(
+        call,
+        told.families.update(diary.grounds, booking, news_of(diary, booking, today), today),
+      )
     }
   }
 }
@@ -368,7 +375,9 @@ pub proof fn nothing_is_kept_for_nobody(
   slot: Int,
 ) {
   require diary.grounds.marae.neighbours.has(neighbour) and kept.spot.venue == neighbour.id
-  require told.neighbours.has(kept) and covers(kept.spot, space, slot) and day_of(slot) >= today
+  require told.neighbours.keeping.has(kept)
+    and covers(kept.spot, space, slot)
+    and day_of(slot) >= today
   require every it in diary.grounds.marae.neighbours {
     every spot in it.closed { not covers(spot, space, slot) }
   }
@@ -630,9 +639,9 @@ pub proof fn nobody_sets_out_unwarned_for_a_neighbour(
       and booking.spot == spot
       and trouble(diary.grounds, booking, today) is none)
   require spot.venue != home and covers(spot, space, slot) and not is_welcome(booking, space, slot)
-  require not told.heard_unconfirmed(booking.id).has(spot)
+  require not told.families.knowledge(booking.id).unconfirmed.has(spot)
 
-  spec update = told.update(diary.grounds, booking, news_of(diary, booking, today), today)
+  spec update = told.families.update(diary.grounds, booking, news_of(diary, booking, today), today)
   claim if calls_to_make(diary, told, today) returns calls {
     update.unconfirmed.has(spot) and any call in calls { passes_on(call, update) }
   }
@@ -655,9 +664,9 @@ pub proof fn no_neighbour_is_left_unasked(
   require covers(spot, space, slot)
     and day_of(slot) >= today
     and not is_welcome(booking, space, slot)
-  require every it in told.questions { it.booking != booking.id or it.day != today }
+  require every it in told.neighbours.questions { it.booking != booking.id or it.day != today }
 
-  claim if told.enquiries(diary.bookings) returns _
+  claim if told.neighbours.enquiries(diary.bookings) returns _
       and calls_to_make(diary, told, today) returns calls {
     any call in calls {
       call.phone == neighbour.phone
@@ -668,7 +677,7 @@ pub proof fn no_neighbour_is_left_unasked(
 
   // It has an enquiry that's unanswered, about a place that the neighbour may be keeping.
   prove booking.lacks_yes_for(spot) and not diary.grounds.marae.is_wholly_closed(spot)
-  prove has_open(told.enquiries(diary.bookings), booking.id, spot)
+  prove has_open(told.neighbours.enquiries(diary.bookings), booking.id, spot)
 }
 
 // No two weeks that are entered together are linked, whatever was chosen for the first.

@@ -20,7 +20,7 @@ pub fn is_space_needed(desk: Desk, space: SpaceId, today: Int) -> Bool {
   to_come = desk.diary.bookings.filter(it => not is_over(grounds, it, today))
   to_come.any(it => it.spot.spaces.has(space) or (it.held?.spaces.has(space) else false))
     or grounds.tangihanga.any(it => it.spaces.has(space) and not it.has_ended(today))
-    or desk.told.neighbours.any(
+    or desk.told.neighbours.keeping.any(
       it => it.spot.spaces.has(space)
         and not it.spot.span.has_passed(today)
         and not grounds.marae.is_wholly_closed(it.spot)

@@ -38,7 +38,7 @@ pub view Hold(case: Case) {
 }
 
 view Answers(party: PartyId, offered: [Booking]) {
-  if offered.any(it => state.desk.told.has_missed_a_funeral(state.grounds, it)) {
+  if offered.any(it => state.desk.told.families.has_missed_a_funeral(state.grounds, it)) {
     <p class="caution">
       "{during_the_funeral} Tell them, and mark the call as made, or a yes won't cover that."
     </p>

@@ -9,7 +9,7 @@ import ../words/places { spaces_text }
 import ../words/reasons { reply_text }
 
 pub view Venues(case: Case) {
-  live enquiries = state.desk.told.enquiries(case.bookings)
+  live enquiries = state.desk.told.neighbours.enquiries(case.bookings)
     .filter(it => not state.marae.is_closed(it.request.spot))
 
   for group in by_answer(@enquiries) key (group[0].request.spot.venue, group[0].request.is_firm) {

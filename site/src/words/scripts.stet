@@ -1,9 +1,10 @@
 // What to say in a call.
 import time { DayNumber }
 import ../rules/booking { Booking }
-import ../rules/calls { Call, Enquiry, Request, Update }
+import ../rules/calls { Call, Enquiry, Request }
 import ../rules/cases { trouble }
 import ../rules/desk { Desk }
+import ../rules/families { Update }
 import ../rules/grounds { Grounds }
 import ../rules/marae { Marae }
 import ../rules/span { day_of }

@@ -1,18 +1,43 @@
 // What earlier versions of the page saved, oldest first. A desk that's opened is converted one
 // version at a time, until it's today's. What that does to its bookings is in bookings.stet.
 import json { Json }
-import ../booking { Booking }
-import ../calls { Question, Told }
+import ../booking { Booking, BookingId }
+import ../calls { Neighbours, Question, Request, Told }
 import ../cases { is_over, must_move }
 import ../desk { Desk, MadeCall }
 import ../diary { Diary }
+import ../families { Families, Knowledge, OwnDate, nothing_heard }
+import ../news { News }
 import ../span { day_of }
+import ../spot { Spot }
+import ../tangihanga { TangihangaId }
 import ../tries { Tries }
+
+// Who had been told what, up to the fourth version. The earlier ones had only some of these. Each
+// of the first eight has become a field of a family's Knowledge, which says what it's for.
+pub data ToldV4 {
+  families: Map<BookingId, News> = Map(),
+  funerals: Map<BookingId, List<TangihangaId>> = Map(),
+  new_contacts: List<BookingId> = [],
+  new_places: Map<BookingId, List<Spot>> = Map(),
+  warned: List<BookingId> = [],
+  reassured: List<BookingId> = [],
+  unconfirmed: Map<BookingId, List<Spot>> = Map(),
+  newly_confirmed: List<BookingId> = [],
+  neighbours: List<Request> = [],
+  questions: List<Question> = [],
+}
+
+pub ToldV4 is Json
+
+fn ToldV4.heard(self, booking: Booking) -> News {
+  @families.get(booking.id) else :going_ahead(booking.spot)
+}
 
 // The first version didn't tell a funeral's own days from its preparation and clearing up.
 data DeskV1 {
   diary: Diary,
-  told: Told = Told {},
+  told: ToldV4 = ToldV4 {},
   made_calls: List<MadeCall> = [],
   is_example: Bool = false,
 }
@@ -35,7 +60,7 @@ fn second_from_first(take first: DeskV1) -> DeskV2 {
 // The second version didn't record a neighbour's answer, or whether an offer came with a warning.
 data DeskV2 {
   diary: Diary,
-  told: Told = Told {},
+  told: ToldV4 = ToldV4 {},
   made_calls: List<MadeCall> = [],
   is_example: Bool = false,
 }
@@ -75,9 +100,9 @@ fn shows_a_warning(made_calls: [MadeCall], booking: Booking) -> Bool {
 
 // The third version didn't note a place that was agreed after a family was last rung, or keep a
 // lost date lost.
-pub data DeskV3 {
+data DeskV3 {
   diary: Diary,
-  told: Told = Told {},
+  told: ToldV4 = ToldV4 {},
   made_calls: List<MadeCall> = [],
   tries: List<Tries> = [],
   is_example: Bool = false,
@@ -88,11 +113,13 @@ pub DeskV3 is Json {
   fn upgrade(take old: DeskV2) -> DeskV3 { third_from_second(old) }
 }
 
-pub fn fourth_from_third(take third: DeskV3) -> Desk {
+fn fourth_from_third(take third: DeskV3) -> DeskV4 {
   var DeskV3 { diary, told, made_calls, tries, is_example } = take third
   diary.mark_barred(diary.bookings.filter(it => would_outlast_its_date(diary, it)).map(it => it.id))
   for booking in diary.bookings {
-    if may_have_old_news(diary, told, booking) { told.note_new_place(booking.id, booking.spot) }
+    if may_have_old_news(diary, told, booking) {
+      told.new_places.get_or_insert(booking.id, []).push(booking.spot)
+    }
 
     // One that was put off or cancelled, and has heard an offer, is taken to know why.
     if booking.standing != :on and told.heard(booking) is :offered(_, _) | :offer_passed(_) {
@@ -100,7 +127,7 @@ pub fn fourth_from_third(take third: DeskV3) -> Desk {
     }
   }
 
-  Desk { diary, told, made_calls, tries, is_example }
+  DeskV4 { diary, told, made_calls, tries, is_example }
 }
 
 fn would_outlast_its_date(diary: Diary, booking: Booking) -> Bool {
@@ -109,10 +136,52 @@ fn would_outlast_its_date(diary: Diary, booking: Booking) -> Bool {
 }
 
 // One of several contacts may last have heard that it was off before it moved. There's no telling.
-fn may_have_old_news(diary: Diary, told: Told, booking: Booking) -> Bool {
+fn may_have_old_news(diary: Diary, told: ToldV4, booking: Booking) -> Bool {
   booking.standing == :on
     and booking.first_spot is not none
-    and (told.is_warned(booking) or told.heard(booking) is :waiting | :cancelled)
+    and (told.warned.has(booking.id) or told.heard(booking) is :must_move | :waiting | :cancelled)
     and diary.linked_with(booking.id)
       .any(it => not it.gathering.has_same_contact(booking.gathering))
+}
+
+// The fourth version spread what a family knew over eight collections.
+pub data DeskV4 {
+  diary: Diary,
+  told: ToldV4 = ToldV4 {},
+  made_calls: List<MadeCall> = [],
+  tries: List<Tries> = [],
+  is_example: Bool = false,
+}
+
+pub DeskV4 is Json {
+  version = 4
+  fn upgrade(take old: DeskV3) -> DeskV4 { fourth_from_third(old) }
+}
+
+pub fn fifth_from_fourth(take fourth: DeskV4) -> Desk {
+  DeskV4 { diary, told, made_calls, tries, is_example } = take fourth
+  known = Map.of(diary.bookings, it => (it.id, told.knowledge(it.id)))
+  families = Families(by_booking: known.filter((_, it) => it != nothing_heard))
+  neighbours = Neighbours { keeping: told.neighbours, questions: told.questions }
+  Desk { diary, told: Told { families, neighbours }, made_calls, tries, is_example }
+}
+
+fn ToldV4.knowledge(self, id: BookingId) -> Knowledge {
+  own_date: OwnDate = if @warned.has(id) {
+    :warned
+  } else if @reassured.has(id) {
+    :reassured
+  } else {
+    :unmentioned
+  }
+
+  Knowledge {
+    news: @families.get(id),
+    own_date,
+    funerals: @funerals.get(id) else [],
+    unconfirmed: @unconfirmed.get(id) else [],
+    new_places: @new_places.get(id) else [],
+    is_new_contact: @new_contacts.has(id),
+    is_newly_confirmed: @newly_confirmed.has(id),
+  }
 }

@@ -11,7 +11,7 @@ import ../desk_fixtures {
   stages_once_removed,
 }
 import ../fixtures {
-  all_day, book, classroom, hall, offer, party_of, permit, quiet_diary, set_aside, today,
+  all_day, book, classroom, hall, koro, offer, party_of, permit, quiet_diary, set_aside, today,
 }
 
 // What the first version of the page saved for a hui with an offer, and another that's sharing.
@@ -83,13 +83,10 @@ test "an agreement that the first version saved stands for the days as they were
   is_on_friday = each(false, true)
   if is_on_friday { correct(tab, class, [("From", "2027-03-05")], then: "Queue") }
   agree(tab, class, "Go ahead as booked")
-  saved = tab.stored(:unsent, "desk") else ""
-  expect saved.contains(`"stet_version":4,`)
-  tab.store(
-    :unsent,
-    "desk",
-    saved.replace(`"stet_version":4,`, "").replace("_funerals", "_unknown"),
-  )
+  desk = json.try_decode<Desk>(tab.stored(:unsent, "desk") else "") else panic("it wasn't saved")
+  first = json.encode(DeskV1 { diary: desk.diary, told: as_third_version(desk).told })
+  expect first.contains("_funerals") and not first.contains("stet_version")
+  tab.store(:unsent, "desk", first.replace("_funerals", "_unknown"))
   tab.reload()
   expect cases_at(tab, "settled") == [class]
   tab.click("Extend by a day")
@@ -116,13 +113,30 @@ test "an older diary's families are only rung if they've yet to be warned, or to
   expect owed(second_desk()).map(it => it.who) == ["Pita at Next door", "Tui", "Rewi"]
 }
 
-// The same desk, as the third version would have saved it and this one reads it.
-fn through_third_version(desk: Desk) -> Desk {
-  saved = json.encode(desk)
-  expect saved.contains(`"stet_version":4,`)
-  older = saved.replace(`"stet_version":4,`, `"stet_version":3,`).replace("new_places", "unknown")
-  json.try_decode<Desk>(older) else panic("it was refused")
+// The same desk, with all that the third version would have saved of it.
+fn as_third_version(desk: Desk) -> DeskV3 {
+  neighbours = desk.told.neighbours
+  var told = ToldV4 { neighbours: neighbours.keeping, questions: neighbours.questions }
+  for id in desk.diary.bookings.map(it => it.id) {
+    known = desk.told.families.knowledge(id)
+    if known.news is some(news) { told.families[id] = news }
+    told.funerals[id] = known.funerals
+    told.unconfirmed[id] = known.unconfirmed
+    if known.own_date == :warned { told.warned.push(id) }
+    if known.is_new_contact { told.new_contacts.push(id) }
+    if known.is_newly_confirmed { told.newly_confirmed.push(id) }
+  }
+
+  DeskV3 { diary: desk.diary, told, made_calls: desk.made_calls, tries: desk.tries }
 }
+
+fn opened(third: DeskV3) -> Desk {
+  saved = json.encode(third).replace(`{"diary":`, `{"stet_version":3,"diary":`)
+  expect saved.starts_with(`{"stet_version":3,`)
+  json.try_decode<Desk>(saved) else panic("it was refused")
+}
+
+fn through_third_version(desk: Desk) -> Desk { opened(as_third_version(desk)) }
 
 test "in an older diary, two contacts who may have lost a date that they agreed to are warned" {
   var (desk, _) = moved_with_two_contacts()
@@ -146,8 +160,9 @@ test "in an older diary, a family that was put off and has heard an offer isn't 
   desk.diary.stand_down(party_of(desk.diary, hui), [hui], :waiting)
   offer(edit desk.diary, hui, all_day(hall, 19))
   make_calls(edit desk)
-  desk.told.warned.clear()
-  expect owed(through_third_version(desk)).is_empty()
+  var third = as_third_version(desk)
+  third.told.warned.clear()
+  expect owed(opened(third)).is_empty()
 }
 
 test "one that was only displaced after its date clears when that's put right, unless it's older" {
@@ -167,6 +182,25 @@ test "in an older diary, one that shared the grounds before the tikanga changed 
   var older = through_third_version(desk)
   older.catch_up(20)
   expect queue(older.diary, 20).is_empty()
+}
+
+test "each thing that the fourth version noted of a family goes to its own place" {
+  spot = `{"venue":0,"spaces":[3],"span":{"first":48,"last":51}}`
+  (noted, known) = each(
+    (`"families":[[2,"must_move"]]`, Knowledge { news: :must_move }),
+    (`"funerals":[[2,[5]]]`, Knowledge { funerals: [koro.id] }),
+    (`"new_contacts":[2]`, Knowledge { is_new_contact: true }),
+    (`"new_places":[[2,[` + spot + "]]]", Knowledge { new_places: [all_day(classroom, 12)] }),
+    (`"warned":[2]`, Knowledge { own_date: :warned }),
+    (`"reassured":[2]`, Knowledge { own_date: :reassured }),
+    (`"unconfirmed":[[2,[` + spot + "]]]", Knowledge { unconfirmed: [all_day(classroom, 12)] }),
+    (`"newly_confirmed":[2]`, Knowledge { is_newly_confirmed: true }),
+  )
+  desk = read_backup(`"told": {"families":[],`, `"stet_version":4,"told": {` + noted + ",")
+    else panic("it was refused")
+  expect desk.diary.bookings.map(it => desk.told.families.knowledge(it.id))
+    == [nothing_heard, known]
+  expect json.try_decode<Desk>(json.encode(desk)) == desk
 }
 
 // The fourth version downloaded both of these from the example. In the first, Marama has an offer
