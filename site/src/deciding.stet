@@ -2,10 +2,10 @@
 import widgets/toasts
 import ./rules/alternatives { alternatives }
 import ./rules/booking { Booking, BookingId, PartyId, Standing }
-import ./rules/calls { Enquiry }
 import ./rules/cases { Case, needs_deciding }
 import ./rules/desk { Answer }
 import ./rules/diary { Move }
+import ./rules/neighbours { Enquiry }
 import ./rules/span { Span }
 import ./state
 

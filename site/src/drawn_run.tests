@@ -6,13 +6,14 @@ import json
 import ./example { example_desk, wharenui }
 import ./rules/alternatives { alternatives }
 import ./rules/booking { Booking, BookingId, Gathering, Standing }
-import ./rules/calls { Enquiry, by_answer, calls_to_make }
+import ./rules/calls { calls_to_make }
 import ./rules/cases { Case, queue }
 import ./rules/desk { Answer, Correction, Desk }
 import ./rules/diary { DateRefusal, Taken }
 import ./rules/fixtures { permit }
 import ./rules/grounds { Grounds }
 import ./rules/marae { Neighbour }
+import ./rules/neighbours { Enquiry, by_answer }
 import ./rules/news { news_of }
 import ./rules/objection { Objection }
 import ./rules/span { Span, slot_at }

@@ -1,10 +1,11 @@
 // All that the page saves: the diary, and who has been told what.
 import json { Json }
 import ./booking { Booking, BookingId, Gathering, PartyId }
-import ./calls { Call, Enquiry, Message, Told, calls_to_make }
+import ./calls { Call, Message, Told, calls_to_make }
 import ./cases { has_passed_unconfirmed, is_over, is_queued }
 import ./diary { DateRefusal, Diary, Taken, leaves_others_alone }
 import ./families { was_put_to }
+import ./neighbours { Enquiry }
 import ./news { news_of }
 import ./objection { Objection }
 import ./older/desks { DeskV4, fifth_from_fourth }

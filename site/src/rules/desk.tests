@@ -1,5 +1,5 @@
 import ./booking { BookingId, Gathering }
-import ./calls { Reply, calls_to_make }
+import ./calls { calls_to_make }
 import ./cases { queue }
 import ./desk_fixtures {
   agree_on, asked_next_door, displaced, make_calls, moved_with_two_contacts, news_owed, owed,
@@ -10,6 +10,7 @@ import ./fixtures {
   agree, all_day, book, classroom, close, confirm, gathering, hall, koro, next_door, offer,
   party_of, put, quiet_diary, reopen_next_door, set_aside, their_hall, today,
 }
+import ./neighbours { Reply }
 import ./news { News }
 import ./removal { is_neighbour_needed }
 import ./span { Span, whole_days }

@@ -1,10 +1,11 @@
 // Desks, steps and questions that the tests of today's desk share with those of older ones.
 import ./booking { BookingId, Gathering }
-import ./calls { Call, Reply, calls_to_make }
+import ./calls { Call, calls_to_make }
 import ./cases { Stage, queue }
 import ./desk { Desk }
 import ./diary { Move }
 import ./fixtures { all_day, book, gathering, hall, koro, party_of, quiet_diary, set_aside, today }
+import ./neighbours { Reply }
 import ./news { News }
 
 // A hui on day 12, which the tangihanga has displaced.

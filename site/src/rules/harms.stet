@@ -2,7 +2,7 @@
 // diary's own tests for a clash, so a slip in those couldn't hide here.
 import ./alternatives { alternatives }
 import ./booking { Booking, BookingId, Gathering, Terms, has_yes }
-import ./calls { Request, Told, calls_to_make, has_open, passes_on }
+import ./calls { Told, calls_to_make, passes_on }
 import ./cases {
   Case, has_passed_unconfirmed, is_displaced, is_over, moved_together, nobody_is_forgotten, queue,
   together_or_flagged, trouble,
@@ -12,6 +12,7 @@ import ./diary { Diary, Move, Taken, enters_only_where_allowed }
 import ./families { Update, was_put_to }
 import ./grounds { Grounds }
 import ./marae { Neighbour }
+import ./neighbours { Request, has_open }
 import ./news { News, news_of }
 import ./objection { keeps_the_rules }
 import ./span { day_of }

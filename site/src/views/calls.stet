@@ -2,7 +2,8 @@
 import icons { Icon }
 import time { DayNumber }
 import widgets/toasts
-import ../rules/calls { Call, by_answer }
+import ../rules/calls { Call }
+import ../rules/neighbours { by_answer }
 import ../state
 import ../words/dates { day_text }
 import ../words/scripts { answer_label, call_sheet, script, tries_text, urgency_text }

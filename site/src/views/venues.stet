@@ -1,8 +1,8 @@
 // How a case stands with the neighbours, and the buttons that record their answers.
 import ../changing
 import ../deciding
-import ../rules/calls { Enquiry, by_answer }
 import ../rules/cases { Case }
+import ../rules/neighbours { Enquiry, by_answer }
 import ../state
 import ../words/dates { span_text }
 import ../words/places { spaces_text }

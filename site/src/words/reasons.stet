@@ -1,10 +1,10 @@
 // Why a booking is in the queue, and why it can't have a spot, in words.
 import ../rules/booking { Booking, BookingId, Needs }
-import ../rules/calls { Enquiry }
 import ../rules/cases { Case, Trouble }
 import ../rules/diary { DateRefusal, Diary }
 import ../rules/grounds { Grounds, Obstacle }
 import ../rules/marae { Marae }
+import ../rules/neighbours { Enquiry }
 import ../rules/objection { Objection }
 import ../rules/span { day_of }
 import ../rules/spot { Spot }

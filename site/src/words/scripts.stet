@@ -1,12 +1,13 @@
 // What to say in a call.
 import time { DayNumber }
 import ../rules/booking { Booking }
-import ../rules/calls { Call, Enquiry, Request }
+import ../rules/calls { Call }
 import ../rules/cases { trouble }
 import ../rules/desk { Desk }
 import ../rules/families { Update }
 import ../rules/grounds { Grounds }
 import ../rules/marae { Marae }
+import ../rules/neighbours { Enquiry, Request }
 import ../rules/span { day_of }
 import ../rules/spot { Spot }
 import ../rules/tries { Tries }

@@ -2,11 +2,12 @@
 // version at a time, until it's today's. What that does to its bookings is in bookings.stet.
 import json { Json }
 import ../booking { Booking, BookingId }
-import ../calls { Neighbours, Question, Request, Told }
+import ../calls { Told }
 import ../cases { is_over, must_move }
 import ../desk { Desk, MadeCall }
 import ../diary { Diary }
 import ../families { Families, Knowledge, OwnDate, nothing_heard }
+import ../neighbours { Neighbours, Question, Request }
 import ../news { News }
 import ../span { day_of }
 import ../spot { Spot }
