@@ -2,9 +2,9 @@
 import json { Json }
 import ./booking { Booking, BookingId, Gathering, PartyId }
 import ./calls { Call, Message, Told, calls_to_make }
-import ./cases { has_passed_unconfirmed, is_over, is_queued }
+import ./cases { has_passed_unconfirmed, is_over, is_queued, must_move }
 import ./diary { DateRefusal, Diary, Taken, leaves_others_alone }
-import ./families { was_put_to }
+import ./families { Families, was_put_to }
 import ./neighbours { Enquiry }
 import ./news { news_of }
 import ./objection { Objection }
@@ -30,18 +30,22 @@ pub Desk is Json {
   fn upgrade(take old: DeskV4) -> Desk { fifth_from_fourth(old) }
 }
 
-// `already_agreed` is a yes to the offer as it stands now, and not as they last heard it. The last
-// two are the only answers to an offer that has passed, and don't answer any other.
-pub type Answer = yes | already_agreed | no | went_ahead | still_need_date
+// An offer that has passed has its own two answers, which don't answer any other. A family that
+// takes an offer does so as it last heard it, unless the secretary says that they've already
+// agreed.
+pub table Answer  | is_for_passed_offer: Bool | takes_offer: Bool | takes_it_as_heard: Bool {
+  yes             | false                     | true              | true
+  already_agreed  | false                     | true              | false
+  no              | false                     | false             | false
+  went_ahead      | true                      | true              | true
+  still_need_date | true                      | false             | false
+}
 
 pub data Correction { gathering: Gathering, spot: Spot, linked: List<BookingId> }
 
 const most_made_calls = 100
 
-// A family that has just answered an offer knows how it now stands, and needs no call to say so.
-// If the offer was to several contacts, the page can't tell which answered, so each is still rung.
-// So is one that says yes without having heard that the offer is now during the funeral itself, or
-// that a neighbour hasn't confirmed, and one that says no without the latest on its own date.
+// Ends a party's offer with its family's answer, and notes what they know by having given it.
 pub fn Desk.answer(edit self, party: PartyId, answer: Answer, today: Int) {
   spec has_passed = any it in old @diary.bookings {
     it.party == party and it.held is some(held) and day_of(held.span.last) < today
@@ -98,58 +102,61 @@ pub fn Desk.answer(edit self, party: PartyId, answer: Answer, today: Int) {
     }
   }
 
-  if @diary.has_passed_offer(party, today) != (answer is :went_ahead | :still_need_date) { return }
+  if @diary.has_passed_offer(party, today) != answer.is_for_passed_offer { return }
   asked = @diary.bookings.filter(it => it.party == party and it.held is not none)
-
-  unaware = asked
-    .filter(
-      it => answer is :yes | :went_ahead and @told.families.has_missed_a_funeral(@diary.grounds, it)
-    )
-    .map(it => it.id)
-
-  prove every it in @diary.bookings {
-    if answer is :yes | :went_ahead
-        and it.party == party
-        and not unaware.has(it.id)
-        and it.held is some(held) {
-      every host in @diary.grounds.funerals_during(held) {
-        was_put_to(@told.families, it, held, host)
-      }
-    }
-  }
-
-  for done, booking in asked {
-    invariant every it in @diary.bookings {
-      @told.families.heard(it) == (old @told.families).heard(it)
-    }
-
-    invariant every it in asked[..done] { @told.families.knowledge(it.id).news is not none }
-    invariant every it in asked[..done] {
-      answer is :no | :still_need_date or not @told.families.knowledge(it.id).new_places.is_empty()
-    }
-
-    is_taken = answer is :yes | :already_agreed | :went_ahead
-    @told.families.note_answer(booking, is_taken, unaware.has(booking.id))
-  }
-
+  unaware = @unaware_of_a_funeral(asked, answer)
+  @told.families.note_answer(asked, answer.takes_offer, unaware)
   end_offer(edit @diary, party, answer, unaware, today)
+  @let_lone_contact_hear(asked, answer, unaware, today)
+}
+
+// Those that are taking an offer without having heard that it's now during a funeral itself.
+fn Desk.unaware_of_a_funeral(self, asked: [Booking], answer: Answer) -> List<BookingId> {
+  if not answer.takes_it_as_heard { return [] }
+  asked.filter(it => @told.families.has_missed_a_funeral(@diary.grounds, it)).map(it => it.id)
+}
+
+// A lone contact who has just answered knows how things now stand, and needs no call to say so,
+// unless a funeral has yet to be put to them. If several contacts were asked, the page can't tell
+// which answered, so each is still rung. The bookings in `asked` are as they were before the
+// answer.
+fn Desk.let_lone_contact_hear(
+  edit self,
+  asked: [Booking],
+  answer: Answer,
+  unaware: [BookingId],
+  today: Int,
+) {
+  spec families = old @told.families
+  claim @diary == old @diary
+  claim hears_only_as_a_lone_contact(families, @told.families, asked)
+  claim answer == :no or warns_nobody_falsely(families, @told.families, @diary, today)
+
   if asked.any(a => asked.any(b => not a.gathering.has_same_contact(b.gathering))) { return }
   for before in asked.filter(it => not unaware.has(it.id)) {
-    invariant every it in @diary.bookings {
-      if answer is :yes | :already_agreed and any was in asked { was.id == it.id } {
-        not @told.families.is_warned(it)
+    invariant hears_only_as_a_lone_contact(families, @told.families, asked)
+    invariant answer == :no or warns_nobody_falsely(families, @told.families, @diary, today)
+
+    @told.families.hear_by_answering(@diary, before, answer == :no, today)
+  }
+}
+
+spec fn hears_only_as_a_lone_contact(before: Families, after: Families, asked: [Booking]) -> Bool {
+  every id: BookingId {
+    after.knowledge(id).news == before.knowledge(id).news or any one in asked {
+      one.id == id and every it in asked {
+        it.gathering.contact == one.gathering.contact and it.gathering.phone == one.gathering.phone
       }
     }
+  }
+}
 
-    booking = @diary.booking(before.id) else panic("an answer loses no booking")
-    old_news = if answer == :no {
-      @told.families.old_news_of_own_date(@diary.grounds, before, today)
-    } else {
-      none
+// No booking that can stay where it is comes to count as warned that it can't.
+spec fn warns_nobody_falsely(before: Families, after: Families, diary: Diary, today: Int) -> Bool {
+  every it in diary.bookings {
+    if it.standing == :on and not must_move(diary.grounds, it, today) and after.is_warned(it) {
+      before.is_warned(it)
     }
-
-    news = old_news else news_of(@diary, booking, today)
-    @told.families.hear_by_answering(@told.families.update(@diary.grounds, booking, news, today))
   }
 }
 
@@ -169,6 +176,12 @@ fn end_offer(edit diary: Diary, party: PartyId, answer: Answer, unaware: [Bookin
     if answer is :yes | :went_ahead and before.party == party and before.held is some(held) {
       diary.bookings[at].beside_funerals
         == if unaware.has(before.id) { [] } else { diary.grounds.funerals_during(held) }
+    }
+  }
+
+  claim every at, before in old diary.bookings {
+    if answer is :yes | :already_agreed and before.party == party and before.held is not none {
+      diary.bookings[at].standing == :on and not must_move(diary.grounds, diary.bookings[at], today)
     }
   }
 
@@ -196,7 +209,7 @@ spec fn is_answered(before: Booking, held: Spot, now: Booking, answer: Answer, t
 }
 
 // Whether the party's bookings that passed without a neighbour's yes went ahead, or still need a
-// date. As with an offer, a family that answers needs no call, unless there are several contacts.
+// date.
 pub fn Desk.answer_for_unconfirmed(edit self, party: PartyId, went_ahead: Bool, today: Int) {
   claim @diary.bookings.size == old @diary.bookings.size
   claim every at, before in old @diary.bookings {
@@ -215,12 +228,7 @@ pub fn Desk.answer_for_unconfirmed(edit self, party: PartyId, went_ahead: Bool, 
   )
   ids = asked.map(it => it.id)
   if went_ahead { @diary.mark_gone_ahead(ids, today) } else { @diary.mark_needing_date(ids) }
-  if asked.any(a => asked.any(b => not a.gathering.has_same_contact(b.gathering))) { return }
-  for booking in @diary.bookings.filter(it => ids.has(it.id)) {
-    @told.families.hear(
-      @told.families.update(@diary.grounds, booking, news_of(@diary, booking, today), today)
-    )
-  }
+  @let_lone_contact_hear(asked, if went_ahead { :went_ahead } else { :still_need_date }, [], today)
 }
 
 // What the booking form saves. A booking in the queue only becomes over if it's said to have gone

@@ -241,22 +241,26 @@ fn own_date_after(update: Update, before: OwnDate) -> OwnDate {
   }
 }
 
-// Only a call tells a family that a neighbour hasn't confirmed, since its guests may be setting
-// out.
-pub fn Families.hear_by_answering(edit self, take update: Update) {
-  known = @knowledge(update.booking.id)
-  update.unconfirmed.retain(spot => known.unconfirmed.has(spot))
+// A family has answered about a booking, which is given as it was before that, and so knows how it
+// stands now. But only a call tells it that a neighbour hasn't confirmed, since its guests may be
+// setting out.
+pub fn Families.hear_by_answering(
+  edit self,
+  diary: Diary,
+  before: Booking,
+  is_no: Bool,
+  today: Int,
+) {
+  booking = diary.booking(before.id) else panic("an answer loses no booking")
+  old_news = if is_no { @old_news_of_own_date(diary.grounds, before, today) } else { none }
+  var update = @update(diary.grounds, booking, old_news else news_of(diary, booking, today), today)
+  update.unconfirmed.retain(spot => @knowledge(booking.id).unconfirmed.has(spot))
   @hear(update)
 }
 
 // A no only answers the offer. So a family that hasn't heard that its own date is free again, or is
 // lost again since, still believes what it was last told of that.
-pub fn Families.old_news_of_own_date(
-  self,
-  grounds: Grounds,
-  booking: Booking,
-  today: Int,
-) -> News? {
+fn Families.old_news_of_own_date(self, grounds: Grounds, booking: Booking, today: Int) -> News? {
   was_reassured = @knowledge(booking.id).own_date == :reassured
   match @warning_for(grounds, booking, today) {
     :lifted => :must_move
@@ -265,21 +269,39 @@ pub fn Families.old_news_of_own_date(
   }
 }
 
-// A booking's offer is about to end with an answer, which may have come from another contact.
-pub fn Families.note_answer(
-  edit self,
-  booking: Booking,
-  is_taken: Bool,
-  has_missed_a_funeral: Bool,
-) {
-  @write_down_belief(booking)
-  edit known = @entry(booking.id)
-  if is_taken and booking.held is some(held) { known.new_places.push(held) }
+// The offers to these bookings are about to end with an answer, which may have come from just one
+// of their contacts. Those that are unaware haven't heard of a funeral that has come over their
+// offer.
+pub fn Families.note_answer(edit self, asked: [Booking], takes_offer: Bool, unaware: [BookingId]) {
+  claim only_writes_down_beliefs(old self, self, asked)
+  claim every it in asked { has_noted_answer(self, it, takes_offer) }
 
-  // It's now to be asked about sharing with that funeral. If it was last asked about sharing its
-  // old place, the funerals that it heard of then would pass for its having been asked about this
-  // one.
-  if has_missed_a_funeral { known.funerals.clear() }
+  for done, booking in asked {
+    invariant only_writes_down_beliefs(old self, self, asked)
+    invariant every it in asked[..done] { has_noted_answer(self, it, takes_offer) }
+
+    @write_down_belief(booking)
+    edit known = @entry(booking.id)
+    if takes_offer and booking.held is some(held) { known.new_places.push(held) }
+
+    // It's now to be asked about sharing with that funeral. If it was last asked about sharing its
+    // old place, the funerals that it heard of then would pass for its having been asked.
+    if unaware.has(booking.id) { known.funerals.clear() }
+  }
+}
+
+spec fn only_writes_down_beliefs(before: Families, after: Families, asked: [Booking]) -> Bool {
+  every id: BookingId {
+    news = after.knowledge(id).news
+    news == before.knowledge(id).news
+      or any it in asked { it.id == id and news == before.heard(it) }
+  }
+}
+
+spec fn has_noted_answer(families: Families, booking: Booking, takes_offer: Bool) -> Bool {
+  known = families.knowledge(booking.id)
+  known.news is not none
+    and if takes_offer and booking.held is some(held) { known.new_places.has(held) }
 }
 
 // A booking has been corrected to another spot. Its family still believes what it did before, so
