@@ -13,7 +13,7 @@ import ./families { Update, was_put_to }
 import ./grounds { Grounds }
 import ./marae { Neighbour }
 import ./neighbours { Request, has_open }
-import ./news { News, news_of }
+import ./news { News, news_of, unconfirmed_places }
 import ./objection { keeps_the_rules }
 import ./span { day_of }
 import ./spot { SpaceId, Spot, home }
@@ -536,6 +536,11 @@ pub proof fn nobody_is_settled_beside_a_funeral_unasked(
   claim any case in queue(diary, today) {
     case.bookings.has(booking) and (case.stage == :to_decide or case.stage == :held)
   }
+
+  // It's still to come, and hasn't agreed to share the grounds with this host.
+  prove not is_over(diary.grounds, booking, today)
+  prove host.is_during(booking.spot) and not booking.has_agreed_to(host)
+  prove trouble(diary.grounds, booking, today) is not none
 }
 
 // Whatever the grounds have become, a gathering that went ahead is never to be decided again.
@@ -646,6 +651,10 @@ pub proof fn nobody_sets_out_unwarned_for_a_neighbour(
   claim if calls_to_make(diary, told, today) returns calls {
     update.unconfirmed.has(spot) and any call in calls { passes_on(call, update) }
   }
+
+  // No yes covers the place, so it's among those that the family has to hear are unconfirmed.
+  prove booking.lacks_yes_for(spot)
+  prove unconfirmed_places(diary.grounds, booking, today).has(spot)
 }
 
 // A neighbour that has yet to answer is on the list on each day that it hasn't been asked.
