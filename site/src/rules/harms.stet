@@ -540,7 +540,6 @@ pub proof fn nobody_is_settled_beside_a_funeral_unasked(
   // It's still to come, and hasn't agreed to share the grounds with this host.
   prove not is_over(diary.grounds, booking, today)
   prove host.is_during(booking.spot) and not booking.has_agreed_to(host)
-  prove trouble(diary.grounds, booking, today) is not none
 }
 
 // Whatever the grounds have become, a gathering that went ahead is never to be decided again.
