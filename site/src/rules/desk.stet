@@ -31,8 +31,7 @@ pub Desk is Json {
 }
 
 // An offer that has passed has its own two answers, which don't answer any other. A family that
-// takes an offer does so as it last heard it, unless the secretary says that they've already
-// agreed.
+// takes an offer does so as it last heard it, but `already_agreed` is a yes to it as it stands now.
 pub table Answer  | is_for_passed_offer: Bool | takes_offer: Bool | takes_it_as_heard: Bool {
   yes             | false                     | true              | true
   already_agreed  | false                     | true              | false
@@ -118,8 +117,7 @@ fn Desk.unaware_of_a_funeral(self, asked: [Booking], answer: Answer) -> List<Boo
 
 // A lone contact who has just answered knows how things now stand, and needs no call to say so,
 // unless a funeral has yet to be put to them. If several contacts were asked, the page can't tell
-// which answered, so each is still rung. The bookings in `asked` are as they were before the
-// answer.
+// which answered, so each is still rung. `asked` has the bookings as they were beforehand.
 fn Desk.let_lone_contact_hear(
   edit self,
   asked: [Booking],
@@ -352,8 +350,7 @@ pub fn Desk.catch_up(edit self, today: Int) {
 }
 
 // And it does this after every change, to note what couldn't be worked out later: which bookings
-// can't stay where they are, which questions have lapsed, and which call each count of tries is
-// for.
+// can't stay where they are, which questions have lapsed, and which call each count belongs to.
 pub fn Desk.note_consequences(edit self, today: Int) {
   @diary.note_barred(today)
   @told.neighbours.drop_lapsed_questions(@diary)

@@ -14,7 +14,7 @@ import ./neighbours { Reply }
 import ./news { News }
 import ./removal { is_neighbour_needed }
 import ./span { Span, whole_days }
-import ./tangihanga { Tangihanga }
+import ./tangihanga { Tangihanga, TangihangaId }
 
 // The first and last slot of each thing that the neighbour is to be told we no longer need.
 fn given_back(desk: Desk) -> List<(Int, Int)> {
@@ -200,6 +200,25 @@ test "however a funeral moves, a class is only settled beside it if that's what 
       expect owed(desk).size == 1
     }
   }
+}
+
+test "after a yes that missed one funeral, no other counts as put to the family until it's rung" {
+  var desk = Desk { diary: quiet_diary() }
+  class = book(edit desk.diary, classroom, 12)
+  set_aside(edit desk.diary)
+  offer(edit desk.diary, class, all_day(classroom, 12))
+  make_calls(edit desk)
+  second = Tangihanga { ..koro, id: TangihangaId(6) }
+  put(edit desk.diary, second)
+  desk.answer(party_of(desk.diary, class), :yes, today)
+
+  // The second is moved away, and the same offer is made again.
+  put(edit desk.diary, Tangihanga { ..second, span: whole_days(30, 31) })
+  offer(edit desk.diary, class, all_day(classroom, 12))
+  is_rung = each(false, true)
+  if is_rung { make_calls(edit desk) }
+  desk.answer(party_of(desk.diary, class), :yes, today)
+  expect queue(desk.diary, today)[0].stage == if is_rung { :settled } else { :to_decide }
 }
 
 test "a new contact is warned even if the booking was out of the queue when it changed" {

@@ -270,8 +270,7 @@ fn Families.old_news_of_own_date(self, grounds: Grounds, booking: Booking, today
 }
 
 // The offers to these bookings are about to end with an answer, which may have come from just one
-// of their contacts. Those that are unaware haven't heard of a funeral that has come over their
-// offer.
+// of their contacts. The unaware haven't heard of a funeral that has come over their offer.
 pub fn Families.note_answer(edit self, asked: [Booking], takes_offer: Bool, unaware: [BookingId]) {
   claim only_writes_down_beliefs(old self, self, asked)
   claim every it in asked { has_noted_answer(self, it, takes_offer) }
@@ -284,8 +283,8 @@ pub fn Families.note_answer(edit self, asked: [Booking], takes_offer: Bool, unaw
     edit known = @entry(booking.id)
     if takes_offer and booking.held is some(held) { known.new_places.push(held) }
 
-    // It's now to be asked about sharing with that funeral. If it was last asked about sharing its
-    // old place, the funerals that it heard of then would pass for its having been asked.
+    // A yes that missed one funeral covers none, so each has to be put to the family afresh. Those
+    // that it heard of before would otherwise pass for that.
     if unaware.has(booking.id) { known.funerals.clear() }
   }
 }
