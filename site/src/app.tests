@@ -1,6 +1,10 @@
-import test_tabs { BrowserTab, css, open_tab, role }
-import ./steps { agree, birthday, cases_at, go_to, headlines, health_hui, hold, open_case, pick }
-import ./steps { tournament, unveiling }
+import test_tabs { BrowserTab, css, open_blank_tab, open_tab, role, wait }
+import time
+import ./steps {
+  agree, birthday, cases_at, go_to, headlines, health_hui, hold, open_case, people, pick, scripts,
+  tournament, unveiling,
+}
+import ./words/dates { day_text }
 
 with test_tabs
 
@@ -22,6 +26,35 @@ test "the queue has each affected booking, starting with those whose guests set 
   ]
   expect tab.texts(css(".case-button .badge"))
     == ["Must move", "Linked", "Could share", "Must move", "Must move", "Must move"]
+}
+
+test "the example in README.md runs as it's shown, on any day" {
+  set_time_limit(120s)
+  tab = open_blank_tab()
+
+  // These are each day of one week, and 28 December.
+  wait(24h * each(0, 1, 2, 3, 4, 5, 6, 302))
+  tab.visit("/")
+  expect cases_at(tab, "to_decide").size == 5
+  open_case(tab, unveiling)
+  expect tab.is_visible("Wharenui and Wharekai are set aside for the tangihanga for Koro Wiremu.")
+  today = time.date(Clock.now()).day_number()
+  (own_date, new_date) = (day_text(today + 4), day_text(today + 11))
+  expect tab.texts(css(".avenue-other_date strong"))[0] == new_date
+  pick(tab, new_date)
+  tab.click("Hold it for Hōne")
+  expect cases_at(tab, "held") == [unveiling]
+  expect scripts(tab) == [
+    "Unveiling for Nanny Pare: Wharenui and Wharekai are set aside for the tangihanga for Koro "
+      + "Wiremu. It can't go ahead as booked for {own_date}, morning and afternoon. Offer Wharenui "
+      + "and Wharekai, {new_date}, morning and afternoon. It's held for them until they answer. Ask "
+      + "the guests not to set out yet.",
+  ]
+  tab.click("Called Hōne")
+  tab.click("They said yes")
+  expect cases_at(tab, "settled") == [unveiling]
+  go_to(tab, "Calls")
+  expect people(tab) == ["Mereana", "Whaea Rina", "Ana", "Tama"]
 }
 
 test "every screen fits a phone, and choosing a case brings it to the top" {
